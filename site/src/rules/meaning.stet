@@ -1,0 +1,53 @@
+// Which meaning a term takes: its own department's, then the general one, then the reader's choice.
+import ./entry { Department }
+
+// An entry that a word could stand for.
+pub data Meaning { id: Text, department: Department }
+
+pub type Reason = own_department | general | chosen
+pub data Settled { id: Text, reason: Reason }
+
+// The meanings that are in the running, for a word in a text of the department `home`.
+pub fn shortlist(meanings: [Meaning], home: Department) -> List<Meaning> {
+  claim result.is_empty() == meanings.is_empty()
+
+  own = meanings.filter(meaning => meaning.department == home)
+  if not own.is_empty() { return own }
+
+  general = meanings.filter(meaning => meaning.department == :general)
+  if not general.is_empty() { return general }
+
+  meanings
+}
+
+// Returns none while the reader has yet to choose. `chosen` is the id that she picked, if any.
+pub fn settle(meanings: [Meaning], home: Department, chosen: Text?) -> Settled? {
+  spec own = meanings.filter(meaning => meaning.department == home)
+  spec general = meanings.filter(meaning => meaning.department == :general)
+  spec is_clear = own.size == 1 or (own.is_empty() and general.size == 1)
+
+  claim if own.size == 1 { result?.id == own[0].id }
+  claim if own.is_empty() and general.size == 1 { result?.id == general[0].id }
+  claim if own.is_empty() and general.is_empty() {
+    every meaning in meanings {
+      if chosen == meaning.id { result?.id == chosen }
+    }
+  }
+
+  // The page never guesses.
+  claim if not is_clear and result is some(settled) { chosen == settled.id }
+
+  // Nothing, not even a choice, gives a word a foreign meaning where its department has its own.
+  claim if not own.is_empty() and result is some(settled) {
+    own.any(meaning => meaning.id == settled.id)
+  }
+
+  options = shortlist(meanings, home)
+  if options is [only] {
+    if only.department == :general { return Settled { id: only.id, reason: :general } }
+    if only.department == home { return Settled { id: only.id, reason: :own_department } }
+  }
+
+  id = try chosen
+  if options.any(option => option.id == id) { Settled { id, reason: :chosen } } else { none }
+}
