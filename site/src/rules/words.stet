@@ -1,0 +1,62 @@
+// Splits text into the words and signs that names are matched by.
+import unicode
+
+// A word, or one sign such as "&". `start` and `end` count bytes, and `key` ignores case.
+pub data Token { start: Int, end: Int, key: Text }
+
+// Spaces aren't tokens, and nor is a hyphen after a word, so "burn-rate" reads as "burn rate".
+pub fn tokenize(text: Str) -> List<Token> {
+  var tokens = List<Token>(), is_in_word = false
+  for (start, char) in unicode.char_indices(text) {
+    end = start + "{char}".size
+    is_letter = unicode.is_word_char(char)
+    is_gap = unicode.trim("{char}").is_empty() or (is_in_word and char is '-' | '‐' | '‑')
+    key = if char == '’' { "'" } else { "{unicode.lower_char(char)}" }
+    if is_letter and is_in_word {
+      edit word = tokens[tokens.size - 1]
+      word.end = end
+      word.key.add(key)
+    } else if not is_gap {
+      tokens.push(Token { start, end, key })
+    }
+
+    is_in_word = is_letter
+  }
+
+  tokens
+}
+
+// What a run of tokens is looked up by.
+pub fn phrase_key(tokens: [Token]) -> Text {
+  var key = ""
+  for i, token in tokens {
+    if i > 0 and tokens[i - 1].end < token.start { key.add(" ") }
+    key.add(token.key)
+  }
+
+  key
+}
+
+// Two names have the same key if they differ only in case, spacing and hyphens.
+pub fn name_key(name: Str) -> Text { phrase_key(tokenize(name)) }
+
+// Whether it has capitals that the start of a sentence wouldn't explain, as "IT" and "SaaS" have.
+pub fn is_in_capitals(text: Str) -> Bool {
+  letters = text.char_list()
+  capitals = letters.count(unicode.is_upper)
+  capitals > 1 or (capitals == 1 and not letters.any(unicode.is_lower))
+}
+
+const longest_abbreviation = 5
+
+pub fn is_abbreviation(name: Str) -> Bool {
+  name.char_count() <= longest_abbreviation and is_in_capitals(name)
+}
+
+expect name_key("  Go-to-Market\u{a0} plan ") == "go to market plan"
+expect name_key("P&L") == "p&l"
+expect name_key("burn - rate") == "burn - rate"
+expect name_key("Employer’s Café") == "employer's café"
+expect tokenize("é, b").map(token => (token.start, token.end)) == [(0, 2), (2, 3), (4, 5)]
+expect is_abbreviation(each("IT", "SaaS", "P&L", "Q1", "OKRs"))
+expect not is_abbreviation(each("It", "Churn", "1:1", "RUNWAY"))
