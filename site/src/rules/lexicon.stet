@@ -1,0 +1,94 @@
+// Every way that the glossary's terms may be written, and the search for them in a text.
+import ./entry { Entry }
+import ./forms
+import ./meaning { Meaning }
+import ./words { Token }
+
+// How a spelling came to be known: the glossary gives it, or it's a plural, or it's a guess.
+type Source = given | inflected | initials
+
+data Spelling { meaning: Meaning, source: Source, needs_capitals: Bool }
+
+// The bytes from `start` to `end` name a term, which has these meanings.
+pub data Mention { start: Int, end: Int, meanings: List<Meaning> }
+
+// `openings` has the first tokens of each spelling, so that a search knows when to give up.
+pub type Lexicon { spellings: Map<Text, List<Spelling>> = Map(), openings: Set<Text> = Set() }
+
+pub fn Lexicon.new() -> Lexicon { Lexicon {} }
+
+pub fn Lexicon.add(edit self, id: Str, entry: Entry) {
+  meaning = Meaning { id, department: entry.department }
+  for name in [entry.term] + entry.aliases {
+    key = words.name_key(name)
+    needs_capitals = words.is_abbreviation(name)
+    @add_spelling(key, Spelling { meaning, source: :given, needs_capitals })
+    for form in forms.inflections(key) {
+      // "OKRs" is the plural of "OKR", but "AWS" isn't that of "AW".
+      if needs_capitals and name.ends_with("S") and form.size <= key.size { continue }
+      @add_spelling(form, Spelling { meaning, source: :inflected, needs_capitals })
+    }
+  }
+
+  for letters in forms.likely_abbreviations(words.name_key(entry.term)) {
+    guess = Spelling { meaning, source: :initials, needs_capitals: true }
+    @add_spelling(letters, guess)
+    @add_spelling("{letters}s", guess)
+  }
+}
+
+fn Lexicon.add_spelling(edit self, key: Str, spelling: Spelling) {
+  @spellings.get_or_insert(key, []).push(spelling)
+  tokens = words.tokenize(key)
+  for count in 1..=tokens.size { @openings.add(words.phrase_key(tokens[..count])) }
+}
+
+// Finds the terms in a text, from left to right. Where names overlap, the longest wins.
+pub fn Lexicon.spot(self, text: Str) -> List<Mention> {
+  tokens = words.tokenize(text)
+  var mentions = List<Mention>()
+  for i, token in tokens {
+    if mentions.last() is some(previous) and token.start < previous.end { continue }
+    if @longest_mention(text, tokens[i..]) is some(mention) { mentions.push(mention) }
+  }
+
+  mentions
+}
+
+fn Lexicon.longest_mention(self, text: Str, tokens: [Token]) -> Mention? {
+  var longest: Mention? = none
+  for count in 1..=tokens.size {
+    key = words.phrase_key(tokens[..count])
+    if not @openings.has(key) { break }
+
+    (start, end) = (tokens[0].start, tokens[count - 1].end)
+    written = text.slice(start, end) else panic("a token is made of whole characters")
+    meanings = meanings_of(written, @spellings.get(key) else continue)
+    if not meanings.is_empty() { longest = Mention { start, end, meanings } }
+  }
+
+  longest
+}
+
+fn meanings_of(written: Str, spellings: [Spelling]) -> List<Meaning> {
+  has_capitals = words.is_in_capitals(written)
+  fitting = spellings.filter(spelling => has_capitals or not spelling.needs_capitals)
+
+  var meanings = List<Meaning>()
+  for spelling in fitting {
+    if fitting.any(other => outranks(other, spelling)) { continue }
+    if not meanings.has(spelling.meaning) { meanings.push(spelling.meaning) }
+  }
+
+  meanings
+}
+
+// A guess yields to any real name. A plural only yields within its department, as when Sales has
+// both "booking" and "bookings", since between departments it's the context that decides.
+fn outranks(a: Spelling, b: Spelling) -> Bool {
+  match b.source {
+    :given => false
+    :inflected => a.source == :given and a.meaning.department == b.meaning.department
+    :initials => a.source != :initials
+  }
+}

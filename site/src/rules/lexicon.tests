@@ -1,0 +1,65 @@
+import ./entry { Department }
+import ./passage { Passage }
+
+fn term(name: Str, aliases: List<Text> = [], department: Department = :general) -> Entry {
+  Entry { term: name, aliases, department, definition: "" }
+}
+
+fn lexicon_of(entries: [Entry]) -> Lexicon {
+  var lexicon = Lexicon()
+  for entry in entries { lexicon.add(entry.term, entry) }
+  lexicon
+}
+
+// Each term that's found, as it's written, with the entries that it may stand for.
+fn spotted(entries: [Entry], text: Str) -> List<Text> {
+  passage = Passage("", :general, text, lexicon_of(entries).spot(text))
+  terms = passage.parts.filter(part => not part.meanings.is_empty())
+  terms.map(part => "{part.text}={part.meanings.map(meaning => meaning.id).join("|")}")
+}
+
+test "terms are spotted in any case, as plurals, with hyphens and before 's" {
+  entries = [term("Sprint"), term("Burn rate"), term("Café")]
+  expect spotted(entries, "SPRINTS, a sprint’s burn-rate, CAFÉS.")
+    == ["SPRINTS=Sprint", "sprint=Sprint", "burn-rate=Burn rate", "CAFÉS=Café"]
+}
+
+test "a term isn't spotted inside a word, or across a full stop" {
+  entries = [term("Lead"), term("Burn rate")]
+  expect spotted(entries, "Leaders mislead. Fires burn. Rate them. éLead").is_empty()
+}
+
+test "the longest name wins, and a shorter one is found if the longer breaks off" {
+  entries = [term("Net"), term("Net revenue retention"), term("Revenue")]
+  expect spotted(entries, "net revenue retention, net revenue")
+    == ["net revenue retention=Net revenue retention", "net=Net", "revenue=Revenue"]
+}
+
+test "an abbreviation needs its capitals" {
+  entries = [term("IT"), term("Month on month", aliases: ["MoM"]), term("OKRs"), term("AWS")]
+  expect spotted(entries, "It has its mom. IT has an OKR, MoM. AW, AWS")
+    == ["IT=IT", "OKR=OKRs", "MoM=Month on month", "AWS=AWS"]
+}
+
+test "initials are guessed, unless the glossary gives them to another term" {
+  work = term("Statement of work")
+  expect spotted([work], "Sow SOWs, an SoW") == ["SOWs=Statement of work", "SoW=Statement of work"]
+  expect spotted([work, term("Wallet", aliases: ["SOW"])], "SOW") == ["SOW=Wallet"]
+}
+
+test "names may have signs in them" {
+  entries = [term("P&L"), term("1:1"), term("C"), term("C++"), term(".NET")]
+  expect spotted(entries, "P&Ls, 1:1s, C++, C and .NET. NET")
+    == ["P&Ls=P&L", "1:1s=1:1", "C++=C++", "C=C", ".NET=.NET"]
+}
+
+test "an exact name beats a plural in the same department, but not in another" {
+  expect spotted([term("Booking"), term("Bookings")], "bookings") == ["bookings=Bookings"]
+  rooms = term("Booking", department: :named("Facilities"))
+  expect spotted([rooms, term("Bookings")], "bookings") == ["bookings=Booking|Bookings"]
+}
+
+test "any name is found where it stands alone, and any text can be cut" (name: Text, other: Text) {
+  _ = spotted([term(name), term(other)], "{other}{name} {name}-{other}")
+  expect spotted([term(name)], " {name} ").size == if words.name_key(name) == "" { 0 } else { 1 }
+}

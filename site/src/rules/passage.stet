@@ -1,0 +1,38 @@
+// A text that has been cut at its terms.
+import ./entry { Department }
+import ./lexicon { Mention }
+import ./meaning { Meaning }
+
+// A term, or the ordinary words between two terms, which have no meanings.
+pub data Part { text: Text, meanings: List<Meaning> = [] }
+
+// A definition or a message. `home` is the department that it was written in.
+pub type Passage {
+  pub readonly id: Text,
+  pub readonly home: Department,
+  pub readonly text: Text,
+  pub readonly parts: List<Part>,
+}
+  // Cutting a text never loses, adds or changes a byte of it.
+  claim @parts.flat_map(part => part.text.bytes) == @text.bytes
+
+pub fn Passage.new(id: Str, home: Department, text: Str, mentions: [Mention]) -> Passage {
+  claim result.id == id and result.home == home and result.text == text
+
+  var parts = List<Part>(), done = 0
+  for mention in mentions {
+    if done != mention.start {
+      parts.push(Part { text: between(text, done, mention.start) })
+    }
+
+    parts.push(Part { text: between(text, mention.start, mention.end), meanings: mention.meanings })
+    done = mention.end
+  }
+
+  if done < text.size { parts.push(Part { text: between(text, done, text.size) }) }
+  Passage { id, home, text, parts }
+}
+
+fn between(text: Str, start: Int, end: Int) -> Str {
+  text.slice(start, end) else panic("mentions are in order, and made of whole characters")
+}
