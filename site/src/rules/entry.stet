@@ -16,3 +16,9 @@ pub data Entry {
   department: Department = :general,
   definition: Text,
 }
+
+// A line that couldn't be read as an entry. Lines count from 1.
+pub data Skipped { line: Int, text: Text }
+
+// What was found in a pasted glossary.
+pub data Pasted { entries: List<Entry>, skipped: List<Skipped> }

@@ -1,0 +1,50 @@
+// Recognizes departments in the ways that people write them.
+import ./entry { Department }
+import ./words
+
+const general_names: [Str] = [
+  "", "-", "all", "all departments", "common", "company", "company wide", "everyone", "general",
+  "shared",
+]
+
+const usual_names: [Str] = [
+  "accounting", "data", "design", "engineering", "facilities", "finance", "hr", "it", "legal",
+  "marketing", "operations", "ops", "people", "procurement", "product", "recruiting", "sales",
+  "security", "support",
+]
+
+const title_words: [Str] = ["glossary", "jargon", "terms"]
+
+pub fn named(name: Str) -> Department {
+  if general_names.has(words.name_key(name)) { :general } else { :named(name) }
+}
+
+// Whether most companies have a department of this name, counting "general".
+pub fn is_usual(name: Str) -> Bool {
+  key = words.name_key(without_title(name))
+  usual_names.has(key) or general_names.has(key)
+}
+
+// "Finance terms" begins a department, but "Acme glossary" is just the document's title.
+pub fn under_heading(heading: Str) -> Department {
+  name = without_title(heading)
+  is_title = heading.lower_ascii().contains("glossary") and not is_usual(name)
+  if is_title { :general } else { named(name) }
+}
+
+fn without_title(heading: Str) -> Text {
+  heading.words().list().filter(word => not title_words.has(word.lower_ascii())).join(" ")
+}
+
+// The departments that have been met, so that "SALES" and "Sales" come out as one.
+pub type Register { first_spellings: Map<Text, Text> = Map() }
+
+pub fn Register.new() -> Register { Register {} }
+
+pub fn Register.has(self, name: Str) -> Bool { @first_spellings.has(words.name_key(name)) }
+
+// Returns the department as it was first spelled.
+pub fn Register.enter(edit self, department: Department) -> Department {
+  :named(name) = department else return :general
+  :named(copy @first_spellings.get_or_insert(words.name_key(name), name))
+}

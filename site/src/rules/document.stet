@@ -1,0 +1,114 @@
+// Reads a glossary that was pasted from a document or a wiki, with an entry on each line.
+import unicode
+import ./departments
+import ./entry { Department, Entry, Pasted, Skipped }
+import ./headwords
+
+const separators: [Str] = [": ", " - ", " – ", "—", " = ", "\t"]
+const bullets: [Str] = ["- ", "* ", "• ", "•\t"]
+
+// More words than this make a sentence, and not a term or a heading.
+const most_words_in_name = 10
+
+// A line that isn't blank. `is_attached` says that there's text on the line just above it.
+data Line { number: Int, indent: Int, is_attached: Bool, text: Text }
+
+type Kind = heading(Text) | entry(term: Text, definition: Text) | more_definition | unclear
+
+pub fn read(source: Str) -> Pasted {
+  lines = lines_of(source)
+  var entries = List<Entry>(), skipped = List<Skipped>(), department = Department.general
+  var entry_line: Line? = none
+  for i, line in lines {
+    kind = kind_of(line, entry_line, lines.get(i + 1))
+    if kind is not :more_definition {
+      entry_line = if kind is :entry(..) { line } else { none }
+    }
+
+    match kind {
+      // The letters of an alphabetical list aren't departments.
+      :heading(name) => if name.char_count() > 1 { department = departments.under_heading(name) }
+      :entry(term, definition) => entries.push(Entry { term, department, definition })
+      :more_definition => extend(edit entries[entries.size - 1].definition, line.text)
+      :unclear => skipped.push(Skipped { line: line.number, text: line.text })
+    }
+  }
+
+  Pasted { entries: headwords.unpack(entries), skipped }
+}
+
+fn lines_of(source: Str) -> List<Line> {
+  var lines = List<Line>()
+  for i, raw in source.lines() {
+    var text = unicode.trim(raw)
+    for bullet in bullets { text = text.trim_prefix(bullet) }
+    plain = Text(unicode.trim(text.replace("**", "")))
+    if plain.is_empty() { continue }
+
+    indent = raw.size - raw.trim_start().size
+    lines.push(Line { number: i + 1, indent, is_attached: lines.last()?.number == i, text: plain })
+  }
+
+  lines
+}
+
+// `entry_line` began the entry that's being read, if there is one.
+fn kind_of(line: Line, entry_line: Line?, next: Line?) -> Kind {
+  if marked_heading(line.text) is some(name) { return :heading(name) }
+  if entry_line is some(first) and continues(line, first) { return :more_definition }
+  if split_entry(line.text) is some((term, definition)) { return :entry(term, definition) }
+
+  // A name on a line of its own is a heading if entries follow it, and a term if prose does.
+  name = line.text.trim_suffix(":")
+  below = next else return :unclear
+  if not is_name(name) or name.ends_with(".") or marked_heading(below.text) is not none {
+    return :unclear
+  }
+
+  if split_entry(below.text) is not none {
+    // In the midst of other entries, it's more likely a term whose definition is missing.
+    is_among_entries = line.is_attached and entry_line is not none
+    return if is_among_entries and not departments.is_usual(name) {
+      :unclear
+    } else {
+      :heading(name)
+    }
+  }
+
+  if below.is_attached { :entry(name, "") } else { :unclear }
+}
+
+fn continues(line: Line, first: Line) -> Bool {
+  is_awaited = line.number == first.number + 1 and split_entry(first.text) is none
+  is_prose = split_entry(line.text) is none
+  is_wrapped =
+    line.indent > first.indent or line.text.first_chars(1).char_list().any(unicode.is_lower)
+  line.is_attached and (is_awaited or (is_prose and (is_wrapped or line.text.ends_with("."))))
+}
+
+// The name in "## Finance" or "[Finance]".
+fn marked_heading(text: Str) -> Str? {
+  if text.starts_with("#") and split_entry(text) is none {
+    return text.trim_chars(ascii_set("#: "))
+  }
+
+  (try (try text.strip_prefix("[")).strip_suffix("]")).trim()
+}
+
+// Cuts a line at its first separator, into a term and a definition.
+fn split_entry(text: Str) -> (Str, Str)? {
+  separator = try separators.min_by(it => text.find_bytes(it) else text.size)
+  (before, some(after)) = text.cut_text(separator) else return none
+  (term, definition) = (unicode.trim(before).trim_suffix(":"), unicode.trim(after))
+  if is_name(term) and not definition.is_empty() { (term, definition) } else { none }
+}
+
+fn is_name(text: Str) -> Bool {
+  name = text.cut_text(" (").0
+  name.char_list().any(unicode.is_word_char) and name.words().list().size <= most_words_in_name
+}
+
+fn extend(edit definition: Text, more: Str) {
+  if not definition.is_empty() { definition.add(" ") }
+  definition.add(more)
+}

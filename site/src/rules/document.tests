@@ -1,0 +1,74 @@
+fn summary(source: Str) -> List<Text> {
+  read(source).entries.map(it => {
+    "{it.department.label()}|{it.term}|{it.aliases.join(",")}|{it.definition}"
+  })
+}
+
+test "an entry may have any of the usual separators, a bullet or bold" {
+  line = each(
+    "1:1: A chat - weekly: always.",
+    "1:1 - A chat - weekly: always.",
+    "1:1—A chat - weekly: always.",
+    "1:1 = A chat - weekly: always.",
+    "1:1:\tA chat - weekly: always.\r\n",
+    "  - **1:1:** A chat - weekly: always.",
+  )
+  expect summary(line) == ["General|1:1||A chat - weekly: always."]
+}
+
+test "a heading gives its department to the entries below it" {
+  heading = each("## Sales", "[Sales]", "Sales:", "Sales", "Sales terms", "# Sales glossary")
+  expect summary("Al: a\n{heading}\nBo: b\n\nC\nCy: c\n# Company-wide\nDi: d")
+    == ["General|Al||a", "Sales|Bo||b", "Sales|Cy||c", "General|Di||d"]
+}
+
+expect summary("# The Acme Glossary\nAl: a") == ["General|Al||a"]
+expect summary("Al [Sales]: a\nBo [SALES]: b") == ["Sales|Al||a", "Sales|Bo||b"]
+
+test "parentheses hold abbreviations, or a department that's usual or named elsewhere" {
+  source = """
+    Annual recurring revenue (ARR, run rate) [Finance]: a
+    Pipeline (Sales): b
+    Human resources (HR): c
+    Batch (Kitchen): d
+    401(k) [Kitchen]: e
+    """
+  expect summary(source) == [
+    "Finance|Annual recurring revenue|ARR,run rate|a",
+    "Sales|Pipeline||b",
+    "General|Human resources|HR|c",
+    "Kitchen|Batch||d",
+    "Kitchen|401(k)||e",
+  ]
+}
+
+test "a definition may be wrapped, or be on the line below its term" {
+  expect summary("Al: one\ntwo\n  Three\nAnd four.\n\nBo\nFive.\nCy:\n  Six")
+    == ["General|Al||one two Three And four.", "General|Bo||Five.", "General|Cy||Six"]
+}
+
+test "a line that isn't understood is reported, and doesn't become a department" {
+  source = "Welcome to the team.\n\nAl: a\nBacklog:\nCy: c\n\nThe end"
+  expect summary(source) == ["General|Al||a", "General|Cy||c"]
+  expect read(source).skipped.map(it => it.line) == [1, 4, 7]
+}
+
+table Scrap | text: Str {
+  word      | "Al"
+  lower     | "bo"
+  colon     | ": "
+  dash      | " - "
+  newline   | "\n"
+  space     | " "
+  hash      | "#"
+  round     | " (x)"
+  square    | " [y]"
+  stop      | "."
+  bold      | "**"
+}
+
+test "whatever is pasted, each entry has a term and a definition" (scraps: List<Scrap>) {
+  for found in read(scraps.map(scrap => scrap.text).join("")).entries {
+    expect not found.term.is_blank() and not found.definition.is_blank()
+  }
+}
