@@ -1,0 +1,36 @@
+// Which terms the reader has asked to unfold. The text itself is never changed.
+
+// The term at `position` among a passage's parts, taken to mean the entry `id`.
+pub data Step { position: Int, id: Text }
+
+// The terms to go through, from the outermost text inward, to come to a definition.
+pub type Route = List<Step>
+
+pub type Folds { open: Set<Route> = Set() }
+
+pub fn Folds.new() -> Folds {
+  claim result.is_flat()
+
+  Folds {}
+}
+
+pub fn Folds.is_flat(self) -> Bool { @open.is_empty() }
+
+pub fn Folds.is_open(self, route: Route) -> Bool { @open.has(route) }
+
+pub fn Folds.unfold(edit self, route: Route) {
+  claim every other: Route {
+    @is_open(other) == (other == route or (old self).is_open(other))
+  }
+
+  _ = @open.add(route)
+}
+
+// Folds a term, with all that's inside it, and nothing else.
+pub fn Folds.fold(edit self, route: Route) {
+  claim every other: Route {
+    @is_open(other) == ((old self).is_open(other) and not route.is_prefix_of(other))
+  }
+
+  @open.retain(other => other.size < route.size or other[..route.size] != route)
+}

@@ -1,0 +1,116 @@
+// Lays out a passage with the definitions of its unfolded terms in place.
+import ./folds { Folds, Route, Step }
+import ./glossary { Glossary }
+import ./meaning { Settled }
+import ./passage { Part, Passage }
+import ./reader { Reader }
+
+// A term is a `circle` where it stands inside its own definition, however deeply.
+pub type State = known | circle | folded | unfolded
+pub type Role = no_term | ordinary_word | undecided | term(Settled, State)
+
+// The part at `position` in the definition that `within` leads to. For the passage's own parts,
+// `within` is empty.
+pub data Piece { within: Route, position: Int, part: Part, role: Role }
+
+// The way to this term's definition, given the entry that it means.
+pub fn Piece.route(self, id: Str) -> Route { @within + [Step { position: @position, id }] }
+
+// One reader, reading one passage.
+pub data Reading { glossary: read Glossary, reader: read Reader, passage: read Passage }
+
+// The pieces in the order that they're read, with each unfolded term just before its definition.
+pub fn Reading.pieces(self, folds: Folds) -> List<Piece> {
+  // Folded, it's the original text. Unfolded, the original is still all there, in order.
+  claim if folds.is_flat() {
+    result.flat_map(it => it.part.text.bytes) == @passage.text.bytes
+  }
+
+  claim parts_at_depth(result, 0) == @passage.parts
+
+  // Each word comes from the definition that its route says, and no route goes too far.
+  claim every piece in result { @is_sound(piece, folds) }
+
+  @pieces_at([], folds)
+}
+
+fn Reading.pieces_at(self, within: Route, folds: Folds) -> List<Piece> {
+  proved require @stops_in_time(within)
+
+  claim every piece in result { @is_sound(piece, folds) and piece.within.size >= within.size }
+  claim parts_at_depth(result, within.size) == @source(within).parts
+  claim if folds.is_flat() {
+    result.flat_map(it => it.part.text.bytes) == @source(within).text.bytes
+  }
+
+  parts = @source(within).parts
+  var pieces = List<Piece>()
+  for position, part in parts {
+    invariant parts_at_depth(pieces, within.size) == parts[..position]
+    invariant if folds.is_flat() {
+      pieces.flat_map(it => it.part.text.bytes) == parts[..position].flat_map(it => it.text.bytes)
+    }
+
+    role = @role_of(part, position, within, folds)
+    piece = Piece { within: copy within, position, part, role }
+    pieces.push(piece)
+    if role is :term(meant, :unfolded) {
+      inside = @pieces_at(piece.route(meant.id), folds)
+      prove inside.filter(it => it.within.size == within.size).is_empty()
+      pieces.append(inside)
+    }
+  }
+
+  pieces
+}
+
+fn Reading.role_of(self, part: Part, position: Int, within: Route, folds: Folds) -> Role {
+  meant = match @reader.sense(part, @source(within)) {
+    :no_term => return :no_term
+    :ordinary_word => return :ordinary_word
+    :undecided => return :undecided
+    :settled(meant) => meant
+  }
+
+  id = meant.id
+  if @reader.known.has(id) { return :term(meant, :known) }
+  if id == @passage.id or within.any(step => step.id == id) { return :term(meant, :circle) }
+  :term(meant, if folds.is_open(within + [Step { position, id }]) { :unfolded } else { :folded })
+}
+
+// The passage that a route leads to.
+pub fn Reading.source(self, route: Route) -> read Passage {
+  last = route.last() else return @passage
+  @glossary.article(last.id).definition
+}
+
+spec fn parts_at_depth(pieces: [Piece], depth: Int) -> [Part] {
+  pieces.filter(it => it.within.size == depth).map(it => it.part)
+}
+
+// The route enters no known term, and never comes round to a definition that it's already inside.
+spec fn Reading.stops_in_time(self, route: [Step]) -> Bool {
+  every i in 0..route.size {
+    not @reader.known.has(route[i].id)
+      and route[i].id != @passage.id
+      and every earlier in 0..i { route[earlier].id != route[i].id }
+  }
+}
+
+spec fn Reading.is_sound(self, piece: Piece, folds: Folds) -> Bool {
+  source = @source(piece.within)
+  if not @stops_in_time(piece.within) or source.parts.get(piece.position) != piece.part {
+    return false
+  }
+
+  // A term is read in the department of its own definition, and not that of the outermost text.
+  :settled(meant) = @reader.sense(piece.part, source) else return piece.role is not :term(..)
+
+  // Nothing else stops a term that she has asked to unfold.
+  may_unfold = not @reader.known.has(meant.id)
+    and meant.id != @passage.id
+    and piece.within.all(step => step.id != meant.id)
+  piece.role is :term(shown, state)
+    and shown == meant
+    and (state == :unfolded) == (may_unfold and folds.is_open(piece.route(meant.id)))
+}
