@@ -1,0 +1,69 @@
+// Finds the definitions that lead back to each other.
+import graph { Graph }
+import ./glossary { Article, Glossary }
+import ./reader { Reader, question_about }
+
+// Each member leads to every other. `ways_out` are the other entries that they mention, so if there
+// are none, these definitions only lead to each other.
+pub data Circle { members: List<Text>, ways_out: List<Text> }
+
+pub fn Circle.is_closed(self) -> Bool { @ways_out.is_empty() }
+
+// The entries that a definition leads to, and those that it may, depending on a choice.
+data Targets { sure: Set<Text> = Set(), possible: Set<Text> = Set() }
+
+// A graph of the sure links. Its nodes are numbered by their places in `ids`.
+pub type Links { ids: List<Text>, targets: Map<Text, Targets>, graph: Graph }
+
+pub fn Links.new(glossary: Glossary, reader: Reader) -> Links {
+  ids = glossary.articles.keys()
+  var nodes = Map<Text, Int>(), targets = Map<Text, Targets>()
+  for node, id in ids {
+    nodes[id] = node
+    targets[id] = targets_of(glossary.article(id), reader)
+  }
+
+  edges = Graph.of_lists(ids.map(id => targets[id].sure.keys().map(target => nodes[target])))
+  Links { ids, targets, graph: edges }
+}
+
+fn targets_of(article: Article, reader: Reader) -> Targets {
+  var targets = Targets {}
+  for part in article.definition.parts {
+    options: List<Text> = match reader.sense(part, article.definition) {
+      :settled(meant) => [meant.id]
+      :undecided => question_about(part, article.definition).options
+      :no_term | :ordinary_word => continue
+    }
+
+    // A word with one option can lead nowhere else, so its circle shows before she has chosen.
+    for id in options.filter(option => option != article.id) {
+      _ = targets.possible.add(id)
+      if options.size == 1 { _ = targets.sure.add(id) }
+    }
+  }
+
+  targets
+}
+
+pub fn Links.leads_to(self, from: Str, to: Str) -> Bool { @targets[from].sure.has(to) }
+
+// The closed circles come first. A definition that just repeats its own term isn't a circle.
+pub fn Links.circles(self) -> List<Circle> {
+  groups = @graph.strongly_connected_components().to_lists().filter(nodes => nodes.size > 1)
+  found = groups.map(nodes => @circle_of(nodes.reversed().map(node => copy @ids[node])))
+  found.sorted_by(circle => not circle.is_closed())
+}
+
+fn Links.circle_of(self, take members: List<Text>) -> Circle {
+  inside = Set.of(members)
+  mentioned = Set.of(members.flat_map(id => @targets[id].possible.keys()))
+  Circle { members, ways_out: mentioned.keys().filter(id => not inside.has(id)) }
+}
+
+// The shortest way from an entry back to itself, which has that entry at both ends.
+pub fn Links.way_round(self, id: Str) -> List<Text>? {
+  start = try @ids.find(id)
+  nodes = try @graph.shortest_path(start, node => node == start)
+  nodes.map(node => copy @ids[node])
+}
