@@ -1,0 +1,15 @@
+.read-screen { display: flex; align-items: start; }
+
+aside {
+  position: sticky;
+  top: var(--look-bars);
+  flex: 0 0 17.5rem;
+  height: calc(100dvh - var(--look-bars));
+  padding: 1.25rem 1.25rem 0;
+  border-inline-end: 1px solid var(--border);
+}
+
+main { flex: 1; }
+header { display: grid; gap: 0.5rem; }
+.aliases { margin: 0; color: var(--muted-foreground); font: italic 1.35rem var(--font-heading); }
+.trail { display: flex; flex-wrap: wrap; align-items: center; gap: 0.3rem; color: var(--muted-foreground); }

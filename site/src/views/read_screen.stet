@@ -1,0 +1,57 @@
+// The main screen: the index, and the entry that's open.
+import icons { Icon }
+import ../rules/glossary { Article }
+import ../rules/reader { Reader }
+import ../state/library
+import ../state/place
+import ./department_badge { DepartmentBadge }
+import ./term_index { TermIndex }
+
+pub view ReadScreen() {
+  <div class="read-screen">
+    <aside class="wide-only"><TermIndex/></aside>
+    <main class="screen">
+      if place.trail.last() is some(id) {
+        <EntryPage key={id} article={library.glossary.article(id)}/>
+      }
+    </main>
+  </div>
+}
+
+view EntryPage(article: Article) {
+  <title>"{article.entry.term} · The Unfolding Glossary"</title>
+  <header>
+    if place.trail.size > 1 { <Trail/> }
+    <div class="row">
+      <h1>{article.entry.term}</h1>
+      if not article.entry.aliases.is_empty() {
+        <p class="aliases">{article.entry.aliases.join(", ")}</p>
+      }
+      <DepartmentBadge department={article.entry.department}/>
+    </div>
+  </header>
+  <p class="passage">
+    for i, part in article.definition.parts key i {
+      if (Reader {}).sense(part, article.definition) is :settled(meant) {
+        <a href={place.link_onward(meant.id)} aria-label="Follow {library.glossary.term(meant.id)}">
+          {part.text}
+        </a>
+      } else {
+        {part.text}
+      }
+    }
+  </p>
+}
+
+view Trail() {
+  <nav class="trail" aria-label="Your trail">
+    for id in place.trail {
+      if place.trail.last() == id {
+        <span aria-current="page">{library.glossary.term(id)}</span>
+      } else {
+        <a href={place.link_onward(id)}>{library.glossary.term(id)}</a>
+        <Icon name={icons.chevron_right}/>
+      }
+    }
+  </nav>
+}
