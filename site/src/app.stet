@@ -1,5 +1,7 @@
 import icons { Icon }
 import site
+import widgets/toasts
+import widgets/tooltips
 import ./views/read_screen { ReadScreen }
 
 const config = site.Config { base: "./" }
@@ -10,5 +12,7 @@ view Page() {
       <a class="brand" href="?"><Icon name={icons.map}/>"The Unfolding Glossary"</a>
     </header>
     <ReadScreen/>
+    <toasts.ToastList/>
+    <tooltips.Tooltips/>
   </div>
 }

@@ -1,4 +1,5 @@
 // Turns pieces into text for people to read.
+import ./layers
 import ./unfolding { Piece, Reading }
 
 // A definition that's set inside a sentence leaves its last full stop behind.
@@ -20,4 +21,23 @@ pub fn plain_text(reading: Reading, pieces: [Piece]) -> Text {
   }
 
   text + ")".repeat(depth)
+}
+
+// Says what's still in the way of a text that has only familiar words.
+pub fn outlook(pieces: [Piece]) -> Text {
+  left = layers.next_layer(pieces).size
+  undecided = pieces.count(piece => piece.role == :undecided)
+  circles = pieces.count(piece => piece.role is :term(_, :circle))
+
+  var notes = List<Text>()
+  if left > 0 { notes.push("{left.with_noun("term", "terms")} to unfold.") }
+  if undecided > 0 {
+    notes.push("{undecided.with_noun("word needs", "words need")} your choice.")
+  }
+
+  if circles > 0 {
+    notes.push("{circles.with_noun("term leads", "terms lead")} back in a circle.")
+  }
+
+  if notes.is_empty() { "Only familiar words remain." } else { notes.join(" ") }
 }

@@ -16,6 +16,11 @@ pub data Piece { within: Route, position: Int, part: Part, role: Role }
 // The way to this term's definition, given the entry that it means.
 pub fn Piece.route(self, id: Str) -> Route { @within + [Step { position: @position, id }] }
 
+// Tells this piece from all the others, and stays the same as the text unfolds around it.
+pub fn Piece.address(self) -> Text {
+  (@within.map(step => "{step.position}") + ["{@position}"]).join("-")
+}
+
 // One reader, reading one passage.
 pub data Reading { glossary: read Glossary, reader: read Reader, passage: read Passage }
 

@@ -1,11 +1,12 @@
 // The main screen: the index, and the entry that's open.
 import icons { Icon }
 import ../rules/glossary { Article }
-import ../rules/reader { Reader }
 import ../state/library
 import ../state/place
 import ./department_badge { DepartmentBadge }
 import ./term_index { TermIndex }
+import ./terms_used { TermsUsed }
+import ./unfolder { Unfolder }
 
 pub view ReadScreen() {
   <div class="read-screen">
@@ -30,17 +31,8 @@ view EntryPage(article: Article) {
       <DepartmentBadge department={article.entry.department}/>
     </div>
   </header>
-  <p class="passage">
-    for i, part in article.definition.parts key i {
-      if (Reader {}).sense(part, article.definition) is :settled(meant) {
-        <a href={place.link_onward(meant.id)} aria-label="Follow {library.glossary.term(meant.id)}">
-          {part.text}
-        </a>
-      } else {
-        {part.text}
-      }
-    }
-  </p>
+  <Unfolder passage={article.definition}/>
+  <TermsUsed passage={article.definition}/>
 }
 
 view Trail() {

@@ -1,0 +1,23 @@
+.terms-used {
+  display: grid;
+  grid-template-columns: repeat(auto-fill, minmax(min(17rem, 100%), 1fr));
+  gap: 0.75rem;
+  margin: 0;
+  padding: 0;
+}
+
+li {
+  display: flex;
+  flex-direction: column;
+  gap: 0.4rem;
+  margin: 0;
+  padding: 0.8rem 0.9rem;
+  border: 1px solid var(--border);
+  border-radius: 0.7rem;
+  overflow-wrap: anywhere;
+}
+
+header, footer { display: flex; align-items: center; justify-content: space-between; gap: 0.5rem; }
+header > :first-child { font: 600 1.1rem var(--font-heading); }
+p { flex: 1; margin: 0; }
+small { color: var(--muted-foreground); font-size: 0.75rem; }

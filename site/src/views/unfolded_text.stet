@@ -1,0 +1,61 @@
+// Draws the pieces of a passage as one paragraph, with a tint and an underline for each layer.
+import icons { Icon }
+import ../rules/folds { Route }
+import ../rules/meaning { Settled }
+import ../rules/prose
+import ../rules/unfolding { Piece, Reading, State }
+import ../state/library
+import ../state/place
+
+const tint_count = 5
+
+pub view UnfoldedText(reading: Reading, pieces: [Piece], on.unfold: Route, on.fold: Route) {
+  <p class="passage">
+    for i, piece in pieces key piece.address() {
+      // An unfolded term is drawn as the label of its definition, one layer down.
+      depth = piece.within.size + (if piece.role is :term(_, :unfolded) { 1 } else { 0 })
+      tint = if depth == 0 { 0 } else { (depth - 1) % tint_count + 1 }
+      ends_layer = (pieces.get(i + 1)?.within.size else 0) < piece.within.size
+      <span class="layer-{tint}" class.inner={depth > 0} class.ends-layer={ends_layer}>
+        match piece.role {
+          :term(meant, state) => <Term
+            text={piece.part.text}
+            meant={meant}
+            state={state}
+            on.toggle={
+              route = piece.route(meant.id)
+              if state == :unfolded { on.fold(route) } else { on.unfold(route) }
+            }
+          />
+          else => "{prose.wording(reading, piece)}"
+        }
+      </span>
+    }
+  </p>
+}
+
+view Term(text: Str, meant: Settled, state: State, on.toggle) {
+  live entry = library.glossary.article(meant.id).entry
+  live name = "{@entry.term} ({@entry.department.label()})"
+
+  match state {
+    :folded | :unfolded => <button
+      class="plain term"
+      aria-expanded={state == :unfolded}
+      data-tip={@name}
+      on.click={on.toggle()}
+    >
+      {text}
+    </button>
+    :known => <a class="term known" href={place.link_onward(meant.id)} data-tip="You know {@name}">
+      {text}
+    </a>
+    :circle => <a
+      class="term circle"
+      href={place.link_onward(meant.id)}
+      data-tip="A circle: you're already inside {@name}"
+    >
+      {text}<Icon name={icons.rotate_ccw}/>
+    </a>
+  }
+}

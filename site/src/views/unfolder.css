@@ -1,0 +1,19 @@
+.sheet {
+  border: 1px solid var(--border);
+  border-radius: 0.9rem;
+  background: var(--card);
+  box-shadow: 0 12px 30px -22px #5a3a1480;
+  --inset: clamp(1rem, 3vw, 2rem);
+}
+
+footer {
+  display: flex;
+  flex-wrap: wrap;
+  align-items: center;
+  gap: 0.6rem 1.25rem;
+  padding: 0.8rem var(--inset);
+  border-top: 1px dashed var(--border);
+}
+
+.row { --gap: 0.5rem; }
+.outlook { flex: 1 1 16rem; margin: 0; color: var(--muted-foreground); font-size: 0.9rem; }

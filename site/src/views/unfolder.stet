@@ -1,0 +1,61 @@
+// A passage whose terms unfold in place, with the buttons that unfold and fold all of them.
+import icons { Icon }
+import widgets/toasts
+import ../rules/folds { Folds }
+import ../rules/layers
+import ../rules/passage { Passage }
+import ../rules/prose
+import ../rules/reader { Reader }
+import ../rules/unfolding { Reading }
+import ../state/library
+import ./unfolded_text { UnfoldedText }
+
+pub view Unfolder(passage: Passage) {
+  var folds = Folds()
+  var reader = Reader {}
+
+  live reading = Reading { glossary: library.glossary, reader: @reader, passage }
+  live pieces = @reading.pieces(@folds)
+  live terms_left = layers.next_layer(@pieces).size
+  live is_original = @pieces.all(piece => piece.within.is_empty())
+
+  <section class="sheet" aria-label="The text">
+    <UnfoldedText
+      reading={@reading}
+      pieces={@pieces}
+      on.unfold={@folds.unfold(value)}
+      on.fold={@folds.fold(value)}
+    />
+    <footer>
+      <div class="row">
+        <button
+          class="primary"
+          disabled={@terms_left == 0}
+          on.click={layers.unfold_all(@reading, edit @folds)}
+        >
+          <Icon name={icons.unfold_horizontal}/>"Unfold all"
+        </button>
+        <button disabled={@terms_left == 0} on.click={layers.unfold_layer(@reading, edit @folds)}>
+          <Icon name={icons.layers}/>"One layer"
+        </button>
+        <button disabled={@is_original} on.click={@folds = Folds()}>
+          <Icon name={icons.fold_horizontal}/>"Fold back"
+        </button>
+        <button class="ghost" on.click={copy_text(prose.plain_text(@reading, @pieces))}>
+          <Icon name={icons.clipboard_copy}/>"Copy"
+        </button>
+      </div>
+      <p class="outlook" role="status">{prose.outlook(@pieces)}</p>
+    </footer>
+  </section>
+}
+
+action copy_text(text: Text) {
+  skip if running
+
+  if await Clipboard.write(text) {
+    toasts.show("Copied.", kind: :success)
+  } else {
+    toasts.show("This browser wouldn't copy it.", kind: :error)
+  }
+}

@@ -1,0 +1,50 @@
+import test_tabs { css, open_tab }
+
+with test_tabs
+
+test "a term unfolds where it stands, and folds away with all that's inside it" {
+  tab = open_tab("/?trail=sales.pipeline")
+  original = "All the opportunities that might close this quarter."
+  expect tab.texts(css(".passage")) == [original] and tab.is_disabled("Fold back")
+
+  tab.click("opportunities")
+  expect tab.is_focused("opportunities")
+  tab.click("lead")
+  expect tab.texts(css(".layer-1")) == ["opportunities", "A", "who has asked for a price"]
+  expect tab.texts(css(".layer-2")) == ["lead", "Someone who might buy from us"]
+
+  tab.click("opportunities")
+  expect tab.texts(css(".passage")) == [original]
+  tab.click("opportunities")
+  expect tab.count(css(".layer-2")) == 0
+}
+
+test "layers unfold until only familiar words remain, and what's copied is what shows" {
+  tab = open_tab("/?trail=sales.pipeline")
+  expect tab.texts(css(".outlook")) == ["3 terms to unfold."]
+  tab.click("One layer")
+  expect tab.texts(css(".outlook")) == ["1 term to unfold."]
+  tab.click("One layer")
+  expect tab.texts(css(".outlook")) == ["Only familiar words remain."]
+  expect tab.is_disabled("One layer") and tab.is_disabled("Unfold all")
+
+  tab.click("Copy")
+  expect tab.copied()
+    == "All the opportunities (A lead (Someone who might buy from us) who has asked for a price) "
+      + "that might close (Get a signature) this quarter (Three months of the company's year)."
+
+  tab.click("Fold back")
+  tab.click("Copy")
+  expect tab.copied() == "All the opportunities that might close this quarter."
+}
+
+test "unfolding all stops at a circle, and says so" {
+  tab = open_tab("/?trail=general.sync")
+  tab.click("Unfold all")
+  expect tab.texts(css(".passage [aria-expanded=true]")) == ["alignment", "buy-in"]
+  expect tab.texts(css(".passage .circle")) == ["alignment"]
+  expect tab.texts(css(".outlook")) == ["1 term leads back in a circle."]
+
+  tab.click("Follow Alignment")
+  expect tab.texts(css(".passage")) == ["Having buy-in from everyone."]
+}
