@@ -4,6 +4,7 @@ import ../rules/glossary { Article }
 import ../state/library
 import ../state/place
 import ./department_badge { DepartmentBadge }
+import ./known_box { KnownBox }
 import ./term_index { TermIndex }
 import ./terms_used { TermsUsed }
 import ./unfolder { Unfolder }
@@ -29,6 +30,7 @@ view EntryPage(article: Article) {
         <p class="aliases">{article.entry.aliases.join(", ")}</p>
       }
       <DepartmentBadge department={article.entry.department}/>
+      <KnownBox id={article.id} class="end"/>
     </div>
   </header>
   <Unfolder passage={article.definition}/>

@@ -16,3 +16,5 @@ li a:hover { background: var(--muted); }
 li a[aria-current] { background: var(--card); box-shadow: inset 0 0 0 1px var(--border); font-weight: 600; }
 li small { color: var(--muted-foreground); font-size: 0.72rem; font-weight: 400; }
 .index-term { flex: 1; min-width: 0; overflow-wrap: anywhere; }
+.tick { color: var(--known); }
+.tick :global(svg) { display: inline; margin-inline-start: 0.3rem; vertical-align: -0.15em; }

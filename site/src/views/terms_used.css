@@ -21,3 +21,5 @@ header, footer { display: flex; align-items: center; justify-content: space-betw
 header > :first-child { font: 600 1.1rem var(--font-heading); }
 p { flex: 1; margin: 0; }
 small { color: var(--muted-foreground); font-size: 0.75rem; }
+.known-box { flex: none; font-size: 0.8rem; }
+li.known { border-color: transparent; background: color-mix(in srgb, var(--known) 9%, transparent); }

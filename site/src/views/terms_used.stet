@@ -1,10 +1,11 @@
 // The terms in a passage, to follow one at a time.
 import ../rules/meaning { Reason, Settled }
 import ../rules/passage { Passage }
-import ../rules/reader { Reader }
 import ../state/library
 import ../state/place
+import ../state/progress
 import ./department_badge { DepartmentBadge }
+import ./known_box { KnownBox }
 
 table explain(reason: Reason) -> Str {
   :own_department => "Its own department's meaning"
@@ -20,8 +21,8 @@ pub view TermsUsed(passage: Passage) {
     <h2>"The terms that it uses"</h2>
     <ul class="terms-used">
       for i, part in @terms key i {
-        if (Reader {}).sense(part, passage) is :settled(meant) {
-          <li><SettledTerm meant={meant}/></li>
+        if progress.marks.sense(part, passage) is :settled(meant) {
+          <li class.known={progress.knows(meant.id)}><SettledTerm meant={meant}/></li>
         }
       }
     </ul>
@@ -36,5 +37,5 @@ view SettledTerm(meant: Settled) {
     <DepartmentBadge department={@entry.department}/>
   </header>
   <p>{@entry.definition}</p>
-  <footer><small>{explain(meant.reason)}</small></footer>
+  <footer><small>{explain(meant.reason)}</small><KnownBox id={meant.id} class="known-box"/></footer>
 }

@@ -5,16 +5,15 @@ import ../rules/folds { Folds }
 import ../rules/layers
 import ../rules/passage { Passage }
 import ../rules/prose
-import ../rules/reader { Reader }
 import ../rules/unfolding { Reading }
 import ../state/library
+import ../state/progress
 import ./unfolded_text { UnfoldedText }
 
 pub view Unfolder(passage: Passage) {
   var folds = Folds()
-  var reader = Reader {}
 
-  live reading = Reading { glossary: library.glossary, reader: @reader, passage }
+  live reading = Reading { glossary: library.glossary, reader: progress.marks, passage }
   live pieces = @reading.pieces(@folds)
   live terms_left = layers.next_layer(@pieces).size
   live is_original = @pieces.all(piece => piece.within.is_empty())

@@ -1,0 +1,15 @@
+// What the reader has marked, which is kept in this browser.
+import storage
+import ../rules/reader { Reader }
+import ./library
+
+live saved = storage.slot("glossary.reader", Reader {})
+
+pub live marks = @saved.value
+
+// Marks on entries that have left the glossary are kept, in case they come back, but not counted.
+pub live known_count = library.glossary.articles.count((id, _) => @marks.known.has(id))
+
+pub fn knows(id: Str) -> Bool { @marks.known.has(id) }
+
+pub fn set_known(id: Str, is_known: Bool) { @saved.change(it => it.set_known(id, is_known)) }

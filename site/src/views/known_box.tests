@@ -1,0 +1,34 @@
+import test_tabs { css, open_tab }
+
+with test_tabs
+
+test "marking an unfolded term as known folds it, and it then leads to its entry" {
+  tab = open_tab("/?trail=sales.pipeline")
+  tab.click("Unfold all")
+  tab.click("I know this: Opportunity")
+  expect tab.texts(css(".passage [aria-expanded=true]")) == ["close", "quarter"]
+  expect tab.texts(css(".outlook")) == ["Only familiar words remain."]
+
+  tab.click("opportunities")
+  expect tab.texts(css("h1")) == ["Opportunity"] and tab.is_checked("I know this: Opportunity")
+}
+
+test "to know one department's meaning isn't to know another's" {
+  tab = open_tab("/?trail=engineering.lead")
+  tab.click("I know this: Lead")
+  tab.visit("/?trail=sales.opportunity")
+  expect tab.texts(css(".outlook")) == ["1 term to unfold."]
+  tab.visit("/?trail=engineering.pull-request")
+  expect tab.texts(css(".passage .known")) == ["lead"] and tab.is_disabled("Unfold all")
+}
+
+test "marks made in two tabs are all counted, outlast a reload, and can be taken back" {
+  (first, second) = (open_tab("/"), open_tab("/"))
+  first.click("I know this: Blocker")
+  second.click("I know this: Account executive")
+  first.reload()
+  expect first.texts(css(".tally")) == ["You know 2 of 54 terms"]
+  expect first.texts(css(".index-term:has(.tick)")) == ["Account executive", "Blocker"]
+  first.click("I know this: Account executive")
+  expect second.texts(css(".tally")) == ["You know 1 of 54 terms"]
+}
