@@ -30,3 +30,6 @@ h2 { margin: 0; font-size: 1.3rem; }
   margin-inline: auto;
   padding: 1.5rem clamp(1rem, 3.5vw, 2.75rem) 4rem;
 }
+
+/* This menu opens from inside a passage, whose type it would otherwise inherit. */
+.chooser { font: 0.93rem / 1.4 var(--font-sans); white-space: normal; }

@@ -9,6 +9,14 @@ import ./reader { Reader }
 pub type State = known | circle | folded | unfolded
 pub type Role = no_term | ordinary_word | undecided | term(Settled, State)
 
+pub fn Role.is_hers_to_choose(self) -> Bool {
+  match self {
+    :no_term => false
+    :ordinary_word | :undecided => true
+    :term(meant, _) => meant.reason == :chosen
+  }
+}
+
 // The part at `position` in the definition that `within` leads to. For the passage's own parts,
 // `within` is empty.
 pub data Piece { within: Route, position: Int, part: Part, role: Role }

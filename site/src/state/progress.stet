@@ -1,6 +1,6 @@
 // What the reader has marked, which is kept in this browser.
 import storage
-import ../rules/reader { Reader }
+import ../rules/reader { Choice, Question, Reader }
 import ./library
 
 live saved = storage.slot("glossary.reader", Reader {})
@@ -13,3 +13,9 @@ pub live known_count = library.glossary.articles.count((id, _) => @marks.known.h
 pub fn knows(id: Str) -> Bool { @marks.known.has(id) }
 
 pub fn set_known(id: Str, is_known: Bool) { @saved.change(it => it.set_known(id, is_known)) }
+
+pub fn choose(question: Question, choice: Choice) {
+  @saved.change(it => it.choices[question] = copy choice)
+}
+
+pub fn set_takes_only_meanings(is_on: Bool) { @saved.change(it => it.takes_only_meanings = is_on) }

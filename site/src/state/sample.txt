@@ -42,6 +42,7 @@ Launch: The day when a finished epic gets some PR.
 Public relations (PR): Getting the press to write about us.
 Lead: Anyone who has given us an email address.
 Funnel: The steps from stranger to lead to customer.
+Campaign: A run of adverts that fills the funnel before a launch.
 
 [Operations]
 Project manager (PM): The person who keeps a statement of work on schedule.

@@ -27,8 +27,8 @@ test "marks made in two tabs are all counted, outlast a reload, and can be taken
   first.click("I know this: Blocker")
   second.click("I know this: Account executive")
   first.reload()
-  expect first.texts(css(".tally")) == ["You know 2 of 54 terms"]
+  expect first.texts(css(".tally")) == ["You know 2 of 55 terms"]
   expect first.texts(css(".index-term:has(.tick)")) == ["Account executive", "Blocker"]
   first.click("I know this: Account executive")
-  expect second.texts(css(".tally")) == ["You know 1 of 54 terms"]
+  expect second.texts(css(".tally")) == ["You know 1 of 55 terms"]
 }

@@ -1,9 +1,11 @@
 // The terms in a passage, to follow one at a time.
 import ../rules/meaning { Reason, Settled }
-import ../rules/passage { Passage }
+import ../rules/passage { Part, Passage }
+import ../rules/reader { question_about }
 import ../state/library
 import ../state/place
 import ../state/progress
+import ./chooser { Chooser }
 import ./department_badge { DepartmentBadge }
 import ./known_box { KnownBox }
 
@@ -21,15 +23,23 @@ pub view TermsUsed(passage: Passage) {
     <h2>"The terms that it uses"</h2>
     <ul class="terms-used">
       for i, part in @terms key i {
-        if progress.marks.sense(part, passage) is :settled(meant) {
-          <li class.known={progress.knows(meant.id)}><SettledTerm meant={meant}/></li>
+        match progress.marks.sense(part, passage) {
+          :settled(meant) => <li class.known={progress.knows(meant.id)}>
+            <SettledTerm meant={meant}>
+              <Chooser part={part} passage={passage} class="link" aria-label="Change {part.text}">
+                "Change"
+              </Chooser>
+            </SettledTerm>
+          </li>
+          :undecided => <li class="undecided"><OpenTerm part={part} passage={passage}/></li>
+          :ordinary_word | :no_term => {}
         }
       }
     </ul>
   </section>
 }
 
-view SettledTerm(meant: Settled) {
+view SettledTerm(meant: Settled, children: view()) {
   live entry = library.glossary.article(meant.id).entry
 
   <header>
@@ -37,5 +47,31 @@ view SettledTerm(meant: Settled) {
     <DepartmentBadge department={@entry.department}/>
   </header>
   <p>{@entry.definition}</p>
-  <footer><small>{explain(meant.reason)}</small><KnownBox id={meant.id} class="known-box"/></footer>
+  <footer>
+    <small>
+      {explain(meant.reason)} if meant.reason == :chosen { " · " children() }
+    </small>
+    <KnownBox id={meant.id} class="known-box"/>
+  </footer>
+}
+
+view OpenTerm(part: Part, passage: Passage) {
+  live options = question_about(part, passage).options
+  live owners =
+    Set.of(@options.map(id => library.glossary.article(id).entry.department.label())).keys()
+
+  <header><span>{part.text}</span></header>
+  <p>
+    "It has {@options.size.with_noun("meaning", "meanings")} in {@owners.join(" and ")}, so it's for you to say what fits here."
+  </p>
+  <footer>
+    <Chooser
+      part={part}
+      passage={passage}
+      class="small"
+      aria-label="Choose a meaning for {part.text}"
+    >
+      "Choose a meaning"
+    </Chooser>
+  </footer>
 }

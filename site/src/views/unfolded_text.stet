@@ -2,10 +2,12 @@
 import icons { Icon }
 import ../rules/folds { Route }
 import ../rules/meaning { Settled }
+import ../rules/passage { Passage }
 import ../rules/prose
 import ../rules/unfolding { Piece, Reading, State }
 import ../state/library
 import ../state/place
+import ./chooser { Chooser }
 
 const tint_count = 5
 
@@ -27,7 +29,11 @@ pub view UnfoldedText(reading: Reading, pieces: [Piece], on.unfold: Route, on.fo
               if state == :unfolded { on.fold(route) } else { on.unfold(route) }
             }
           />
-          else => "{prose.wording(reading, piece)}"
+          :no_term => "{prose.wording(reading, piece)}"
+          :undecided | :ordinary_word => {}
+        }
+        if piece.role.is_hers_to_choose() {
+          <InlineChooser piece={piece} source={reading.source(piece.within)}/>
         }
       </span>
     }
@@ -58,4 +64,23 @@ view Term(text: Str, meant: Settled, state: State, on.toggle) {
       {text}<Icon name={icons.rotate_ccw}/>
     </a>
   }
+}
+
+// The word itself opens the menu until it has a meaning, and after that a small arrow does.
+view InlineChooser(piece: Piece, source: Passage) {
+  <Chooser
+    part={piece.part}
+    passage={source}
+    class="plain term question"
+    class.ordinary={piece.role == :ordinary_word}
+    aria-label="{piece.part.text}: choose its meaning"
+  >
+    match piece.role {
+      :undecided => {
+        {piece.part.text}<Icon name={icons.circle_question_mark}/>
+      }
+      :term(..) => <Icon name={icons.chevron_down}/>
+      else => "{piece.part.text}"
+    }
+  </Chooser>
 }

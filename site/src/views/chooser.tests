@@ -1,0 +1,60 @@
+import test_tabs { css, open_tab }
+
+with test_tabs
+
+test "the same word takes each department's meaning, and the page says why" {
+  tab = open_tab("/?trail=engineering.hotfix")
+  expect tab.texts(css(".terms-used a")) == ["Pull request", "Backlog", "Pipeline", "Incident"]
+  expect tab.texts(css(".terms-used .badge"))
+    == ["Engineering", "General", "Engineering", "Engineering"]
+  expect tab.texts(css(".terms-used small"))[..2]
+    == ["Its own department's meaning", "The general meaning"]
+  expect tab.count(css(".question")) == 0
+
+  tab.visit("/")
+  tab.click("pipeline")
+  expect tab.has_text(css(".passage"), "All the opportunities")
+}
+
+test "the reader chooses where the departments don't, and can change her mind" {
+  tab = open_tab("/")
+  expect tab.texts(css(".outlook")) == ["5 terms to unfold. 1 word needs your choice."]
+  tab.click("PM: choose its meaning")
+  tab.press("escape")
+  expect tab.texts(css(".undecided p"))
+    == ["It has 2 meanings in Product and Operations, so it's for you to say what fits here."]
+
+  tab.click("Choose a meaning for PM")
+  tab.click(css(".option strong", text: "Product manager"))
+  tab.reload()
+  tab.click("PM")
+  expect tab.has_text(css(".passage"), "who decides what goes on")
+
+  tab.click("Change PM")
+  tab.click(css(".option strong", text: "Project manager"))
+  expect tab.texts(css(".outlook")) == ["6 terms to unfold."]
+  tab.click("PM")
+  expect tab.has_text(css(".passage"), "who keeps a statement of work")
+}
+
+test "a choice that's made inside an unfolded definition belongs to that definition" {
+  tab = open_tab("/?trail=marketing.campaign")
+  tab.click("launch: choose its meaning")
+  tab.click(css(".option strong"))
+  tab.click("launch")
+  tab.click("PR: choose its meaning")
+  tab.click(css(".option strong", text: "Public relations"))
+  tab.click("Follow Launch")
+  expect tab.texts(css(".terms-used a")) == ["Epic", "Public relations"]
+}
+
+test "she can take every only meaning at once, or call a word ordinary" {
+  tab = open_tab("/?trail=marketing.campaign")
+  expect tab.texts(css(".outlook")) == ["1 term to unfold. 1 word needs your choice."]
+  tab.click("launch: choose its meaning")
+  tab.click("Always take a word's only meaning")
+  expect tab.texts(css(".outlook")) == ["2 terms to unfold."]
+  tab.click("It's an ordinary word here")
+  expect tab.texts(css(".outlook")) == ["1 term to unfold."]
+  expect tab.texts(css(".passage")) == ["A run of adverts that fills the funnel before a launch."]
+}
