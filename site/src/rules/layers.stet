@@ -1,6 +1,7 @@
 // Unfolds many terms at once. Each meaning is unfolded only once, since to repeat a definition at
 // every mention could double the text with each layer.
 import ./folds { Folds, Route }
+import ./reader { Question, question_about }
 import ./unfolding { Piece, Reading }
 
 // The entries whose definitions are in the text.
@@ -13,6 +14,22 @@ pub fn explained(pieces: [Piece]) -> Set<Text> {
   }
 
   ids
+}
+
+// One mention of each term and each open question in the text, outermost first.
+pub fn first_mentions(reading: Reading, pieces: [Piece]) -> List<Piece> {
+  var terms = Set<Text>(), questions = Set<Question>(), mentions = List<Piece>()
+  for piece in pieces.sorted_by(it => it.within.size) {
+    is_new = match piece.role {
+      :term(meant, _) => terms.add(meant.id)
+      :undecided => questions.add(question_about(piece.part, reading.source(piece.within)))
+      :no_term | :ordinary_word => false
+    }
+
+    if is_new { mentions.push(piece) }
+  }
+
+  mentions
 }
 
 // The first mention of each term that could be unfolded, and isn't yet explained.

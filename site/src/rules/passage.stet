@@ -36,14 +36,3 @@ pub fn Passage.new(id: Str, home: Department, text: Str, mentions: [Mention]) ->
 fn between(text: Str, start: Int, end: Int) -> Str {
   text.slice(start, end) else panic("mentions are in order, and made of whole characters")
 }
-
-// The first mention of each term.
-pub fn Passage.terms(self) -> List<Part> {
-  var seen = Set<List<Meaning>>(), terms = List<Part>()
-  for part in @parts {
-    options = meaning.shortlist(part.meanings, @home)
-    if not options.is_empty() and seen.add(options) { terms.push(part) }
-  }
-
-  terms
-}

@@ -22,7 +22,7 @@ test "the reader chooses where the departments don't, and can change her mind" {
   tab.click("PM: choose its meaning")
   tab.press("escape")
   expect tab.texts(css(".undecided p"))
-    == ["It has 2 meanings in Product and Operations, so it's for you to say what fits here."]
+    == ["It has 2 meanings (Product, Operations), and it's for you to say what fits here."]
 
   tab.click("Choose a meaning for PM")
   tab.click(css(".option strong", text: "Product manager"))

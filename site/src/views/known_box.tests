@@ -13,6 +13,19 @@ test "marking an unfolded term as known folds it, and it then leads to its entry
   expect tab.texts(css("h1")) == ["Opportunity"] and tab.is_checked("I know this: Opportunity")
 }
 
+test "a term that unfolding reveals gets one card, and can be marked there" {
+  tab = open_tab("/?trail=sales.pipeline")
+  expect tab.texts(css(".terms-used a")) == ["Opportunity", "Close", "Quarter"]
+  tab.click("Unfold all")
+  expect tab.texts(css(".terms-used a")) == ["Opportunity", "Close", "Quarter", "Lead"]
+
+  tab.visit("/")
+  tab.click("Unfold all")
+  expect tab.texts(css(".passage .repeat")) == ["lead"]
+  tab.click("I know this: Lead")
+  expect tab.texts(css(".passage .known")) == ["leads", "lead"]
+}
+
 test "to know one department's meaning isn't to know another's" {
   tab = open_tab("/?trail=engineering.lead")
   tab.click("I know this: Lead")

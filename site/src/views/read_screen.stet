@@ -6,7 +6,6 @@ import ../state/place
 import ./department_badge { DepartmentBadge }
 import ./known_box { KnownBox }
 import ./term_index { TermIndex }
-import ./terms_used { TermsUsed }
 import ./unfolder { Unfolder }
 
 pub view ReadScreen() {
@@ -34,7 +33,6 @@ view EntryPage(article: Article) {
     </div>
   </header>
   <Unfolder passage={article.definition}/>
-  <TermsUsed passage={article.definition}/>
 }
 
 view Trail() {

@@ -14,7 +14,7 @@ pub view TermIndex() {
       <progress value={progress.known_count} max={@sorted.size}></progress>
     </label>
     <ul>
-      for article in @sorted row_height 34 {
+      for article in @sorted {
         <li>
           <a
             href={place.link_to(article.id)}

@@ -1,7 +1,9 @@
-// The terms in a passage, to follow one at a time.
+// A card for each term that shows in the text, from which to follow it or mark it as known.
+import ../rules/layers
 import ../rules/meaning { Reason, Settled }
 import ../rules/passage { Part, Passage }
 import ../rules/reader { question_about }
+import ../rules/unfolding { Piece, Reading }
 import ../state/library
 import ../state/place
 import ../state/progress
@@ -15,31 +17,27 @@ table explain(reason: Reason) -> Str {
   :chosen         => "Your choice"
 }
 
-pub view TermsUsed(passage: Passage) {
-  live terms = passage.terms()
+pub view TermsUsed(reading: Reading, pieces: [Piece]) {
+  live mentions = layers.first_mentions(reading, pieces)
 
-  if @terms.is_empty() { return }
   <section class="stack">
-    <h2>"The terms that it uses"</h2>
-    <ul class="terms-used">
-      for i, part in @terms key i {
-        match progress.marks.sense(part, passage) {
-          :settled(meant) => <li class.known={progress.knows(meant.id)}>
-            <SettledTerm meant={meant}>
-              <Chooser part={part} passage={passage} class="link" aria-label="Change {part.text}">
-                "Change"
-              </Chooser>
-            </SettledTerm>
+    <h2>"Terms to follow"</h2>
+    <ul class="terms-used" tabindex="-1">
+      for piece in @mentions key piece.address() {
+        source = reading.source(piece.within)
+        if piece.role is :term(meant, state) {
+          <li class.known={state == :known}>
+            <SettledTerm meant={meant} part={piece.part} source={source}/>
           </li>
-          :undecided => <li class="undecided"><OpenTerm part={part} passage={passage}/></li>
-          :ordinary_word | :no_term => {}
+        } else {
+          <li class="undecided"><OpenTerm part={piece.part} source={source}/></li>
         }
       }
     </ul>
   </section>
 }
 
-view SettledTerm(meant: Settled, children: view()) {
+view SettledTerm(meant: Settled, part: Part, source: Passage) {
   live entry = library.glossary.article(meant.id).entry
 
   <header>
@@ -49,29 +47,35 @@ view SettledTerm(meant: Settled, children: view()) {
   <p>{@entry.definition}</p>
   <footer>
     <small>
-      {explain(meant.reason)} if meant.reason == :chosen { " · " children() }
+      {explain(meant.reason)}
+      if meant.reason == :chosen {
+        " · "
+        <Chooser part={part} passage={source} class="link" aria-label="Change {part.text}">
+          "Change"
+        </Chooser>
+      }
     </small>
     <KnownBox id={meant.id} class="known-box"/>
   </footer>
 }
 
-view OpenTerm(part: Part, passage: Passage) {
-  live options = question_about(part, passage).options
-  live owners =
-    Set.of(@options.map(id => library.glossary.article(id).entry.department.label())).keys()
+view OpenTerm(part: Part, source: Passage) {
+  live options = question_about(part, source).options
+  live owners = Set.of(@options.map(id => library.glossary.article(id).entry.department.label()))
 
-  <header><span>{part.text}</span></header>
-  <p>
-    "It has {@options.size.with_noun("meaning", "meanings")} in {@owners.join(" and ")}, so it's for you to say what fits here."
-  </p>
-  <footer>
+  <header>
+    <span>{part.text}</span>
     <Chooser
       part={part}
-      passage={passage}
+      passage={source}
       class="small"
       aria-label="Choose a meaning for {part.text}"
     >
       "Choose a meaning"
     </Chooser>
-  </footer>
+  </header>
+  <p>
+    "It has {@options.size.with_noun("meaning", "meanings")} ({@owners.keys().join(", ")}), "
+    "and it's for you to say what fits here."
+  </p>
 }

@@ -25,7 +25,7 @@
 
 .ends-layer { padding-inline-end: 0.3em; border-start-end-radius: 0.4em; }
 
-.inner:has(> .term[aria-expanded="true"]:not(.question)) {
+.inner:has(> .unfolded) {
   padding-inline: 0.2em 0.35em;
   border-start-start-radius: 0.4em;
 }
@@ -52,9 +52,10 @@
 .passage :global(.term.question) { color: var(--question); }
 .passage :global(.term.ordinary) { color: inherit; text-decoration: underline dotted 1px var(--muted-foreground); }
 .passage a.term.known { color: inherit; text-decoration: underline 1px var(--known); }
+.passage button.term.repeat { color: inherit; text-decoration-thickness: 1px; }
 .passage a.term.circle { color: var(--circle); text-decoration: none; }
 
-.passage button.term[aria-expanded="true"] {
+.passage button.term.unfolded {
   padding: 0.12em 0.45em;
   border-radius: 0.35em;
   background: color-mix(in srgb, var(--ink) 48%, var(--card));

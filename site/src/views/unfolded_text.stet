@@ -1,6 +1,7 @@
 // Draws the pieces of a passage as one paragraph, with a tint and an underline for each layer.
 import icons { Icon }
 import ../rules/folds { Route }
+import ../rules/layers
 import ../rules/meaning { Settled }
 import ../rules/passage { Passage }
 import ../rules/prose
@@ -12,6 +13,8 @@ import ./chooser { Chooser }
 const tint_count = 5
 
 pub view UnfoldedText(reading: Reading, pieces: [Piece], on.unfold: Route, on.fold: Route) {
+  live explained = layers.explained(pieces)
+
   <p class="passage">
     for i, piece in pieces key piece.address() {
       // An unfolded term is drawn as the label of its definition, one layer down.
@@ -24,6 +27,7 @@ pub view UnfoldedText(reading: Reading, pieces: [Piece], on.unfold: Route, on.fo
             text={piece.part.text}
             meant={meant}
             state={state}
+            is_repeat={state == :folded and @explained.has(meant.id)}
             on.toggle={
               route = piece.route(meant.id)
               if state == :unfolded { on.fold(route) } else { on.unfold(route) }
@@ -40,15 +44,17 @@ pub view UnfoldedText(reading: Reading, pieces: [Piece], on.unfold: Route, on.fo
   </p>
 }
 
-view Term(text: Str, meant: Settled, state: State, on.toggle) {
+view Term(text: Str, meant: Settled, state: State, is_repeat: Bool, on.toggle) {
   live entry = library.glossary.article(meant.id).entry
   live name = "{@entry.term} ({@entry.department.label()})"
 
   match state {
     :folded | :unfolded => <button
       class="plain term"
+      class.unfolded={state == :unfolded}
+      class.repeat={is_repeat}
       aria-expanded={state == :unfolded}
-      data-tip={@name}
+      data-tip={if is_repeat { "{@name} is unfolded elsewhere in this text" } else { @name }}
       on.click={on.toggle()}
     >
       {text}

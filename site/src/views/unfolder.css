@@ -6,13 +6,13 @@
   --inset: clamp(1rem, 3vw, 2rem);
 }
 
-footer {
+header {
   display: flex;
   flex-wrap: wrap;
   align-items: center;
   gap: 0.6rem 1.25rem;
   padding: 0.8rem var(--inset);
-  border-top: 1px dashed var(--border);
+  border-bottom: 1px dashed var(--border);
 }
 
 .row { --gap: 0.5rem; }

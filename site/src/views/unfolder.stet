@@ -8,6 +8,7 @@ import ../rules/prose
 import ../rules/unfolding { Reading }
 import ../state/library
 import ../state/progress
+import ./terms_used { TermsUsed }
 import ./unfolded_text { UnfoldedText }
 
 pub view Unfolder(passage: Passage) {
@@ -17,15 +18,10 @@ pub view Unfolder(passage: Passage) {
   live pieces = @reading.pieces(@folds)
   live terms_left = layers.next_layer(@pieces).size
   live is_original = @pieces.all(piece => piece.within.is_empty())
+  live has_terms = @pieces.any(piece => piece.role is :term(..) | :undecided)
 
   <section class="sheet" aria-label="The text">
-    <UnfoldedText
-      reading={@reading}
-      pieces={@pieces}
-      on.unfold={@folds.unfold(value)}
-      on.fold={@folds.fold(value)}
-    />
-    <footer>
+    <header>
       <div class="row">
         <button
           class="primary"
@@ -45,8 +41,15 @@ pub view Unfolder(passage: Passage) {
         </button>
       </div>
       <p class="outlook" role="status">{prose.outlook(@pieces)}</p>
-    </footer>
+    </header>
+    <UnfoldedText
+      reading={@reading}
+      pieces={@pieces}
+      on.unfold={@folds.unfold(value)}
+      on.fold={@folds.fold(value)}
+    />
   </section>
+  if @has_terms { <TermsUsed reading={@reading} pieces={@pieces}/> }
 }
 
 action copy_text(text: Text) {
