@@ -1,8 +1,6 @@
-fn summary(source: Str) -> List<Text> {
-  read(source).entries.map(it => {
-    "{it.department.label()}|{it.term}|{it.aliases.join(",")}|{it.definition}"
-  })
-}
+import ./helpers { summary_of }
+
+fn summary(source: Str) -> List<Text> { read(source).entries.map(summary_of) }
 
 test "an entry may have any of the usual separators, a bullet or bold" {
   line = each(
