@@ -15,9 +15,10 @@
   --circle: light-dark(#7a43b6, #c9a5f2);
 }
 
+.shell > header { padding-inline: 1.25rem; }
 .brand { font: 600 1.2rem var(--font-heading); }
 h1 { margin: 0; font-size: clamp(1.9rem, 4vw, 2.6rem); font-weight: 600; overflow-wrap: anywhere; }
-h2 { margin: 0; font-size: 1.3rem; }
+h2 { margin: 0; font: 600 1.3rem var(--font-heading); }
 
 .screen {
   display: grid;

@@ -1,7 +1,10 @@
 import icons { Icon }
 import site
+import widgets/dialog
 import widgets/toasts
 import widgets/tooltips
+import ./state/place { Screen }
+import ./views/paste_screen { PasteScreen }
 import ./views/read_screen { ReadScreen }
 
 const config = site.Config { base: "./" }
@@ -10,9 +13,23 @@ view Page() {
   <div class="shell">
     <header>
       <a class="brand" href="?"><Icon name={icons.map}/>"The Unfolding Glossary"</a>
+      <nav aria-label="Screens">
+        <ScreenLink screen={:entries}><Icon name={icons.book_open}/></ScreenLink>
+        <ScreenLink screen={:paste}><Icon name={icons.clipboard_paste}/></ScreenLink>
+      </nav>
     </header>
-    <ReadScreen/>
+    match place.screen {
+      :entries => <ReadScreen/>
+      :paste => <PasteScreen/>
+    }
+    <dialog.ConfirmDialog/>
     <toasts.ToastList/>
     <tooltips.Tooltips/>
   </div>
+}
+
+view ScreenLink(screen: Screen, children: view()) {
+  <a href={place.link_to_screen(screen)} aria-current={if place.screen == screen { "page" }}>
+    children() {screen.label}
+  </a>
 }

@@ -1,8 +1,18 @@
-// The glossary that's being read.
-import ../rules/document
+// The glossary that's being read. It's the sample until the reader has pasted one, so it's never
+// empty.
+import storage
 import ../rules/glossary { Glossary }
+import ../rules/pasting
 
-const sample: Str = embed "sample.txt"
+pub const sample: Str = embed "sample.txt"
 
-pub live glossary = Glossary(document.read(sample).entries)
+// Her glossary is saved just as she pasted it, lines that weren't understood included.
+live saved = storage.slot("glossary.source", Text(""))
+live own_entries = pasting.read(@source).entries
+
+pub live source = @saved.value
+pub live is_sample = @own_entries.is_empty()
+pub live glossary = Glossary(if @is_sample { pasting.read(sample).entries } else { @own_entries })
 pub live departments = @glossary.departments()
+
+pub fn save(text: Str) { @saved.set(text) }

@@ -2,8 +2,14 @@
 import router
 import ./library
 
-// The entries that she has followed, ending with the one that's open. It's empty only if the
-// glossary is.
+pub table Screen | label: Str {
+  entries        | "Read"
+  paste          | "Your glossary"
+}
+
+pub live screen = Screen.from_name(router.query("screen") else "") else :entries
+
+// The entries that she has followed, ending with the one that's open.
 pub live trail = trail_in(router.query("trail") else "")
 
 fn trail_in(address: Str) -> List<Text> {
@@ -24,3 +30,6 @@ pub fn link_onward(id: Str) -> Href {
   before = @trail[..@trail.find(id) else @trail.size]
   "?trail={(before + [Text(id)]).join(",")}"
 }
+
+// The trail comes along, so that she finds her entry again when she returns to it.
+pub fn link_to_screen(to: Screen) -> Href { "?screen={to.name}&trail={@trail.join(",")}" }

@@ -13,3 +13,14 @@ main { flex: 1; }
 header { display: grid; gap: 0.5rem; }
 .aliases { margin: 0; color: var(--muted-foreground); font: italic 1.35rem var(--font-heading); }
 .trail { display: flex; flex-wrap: wrap; align-items: center; gap: 0.3rem; color: var(--muted-foreground); }
+
+.welcome {
+  display: flex;
+  flex-wrap: wrap;
+  justify-content: space-between;
+  gap: 0.25rem 1rem;
+  margin: 0;
+  padding: 0.6rem 1rem;
+  border-radius: 0.7rem;
+  background: color-mix(in srgb, #e0a526 17%, transparent);
+}

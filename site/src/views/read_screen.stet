@@ -12,11 +12,22 @@ pub view ReadScreen() {
   <div class="read-screen">
     <aside class="wide-only"><TermIndex/></aside>
     <main class="screen">
+      if library.is_sample { <Welcome/> }
       if place.trail.last() is some(id) {
         <EntryPage key={id} article={library.glossary.article(id)}/>
       }
     </main>
   </div>
+}
+
+view Welcome() {
+  <p class="welcome">
+    <span>
+      <strong>"Press an underlined word to unfold it."</strong>
+      " This is a made-up company's glossary, to try it on."
+    </span>
+    <a href={place.link_to_screen(:paste)}>"Paste your own"</a>
+  </p>
 }
 
 view EntryPage(article: Article) {

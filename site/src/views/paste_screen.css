@@ -1,0 +1,1 @@
+.source { --code-min-height: 13rem; --code-max-height: 19rem; }

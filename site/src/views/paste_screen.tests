@@ -1,0 +1,98 @@
+import test_tabs { css, open_tab }
+
+with test_tabs
+
+const kitchen = "[Kitchen]\nPass: Where the HC checks <b>covers</b>.\nHead chef (HC): The boss.\n\nAsk if unsure.\n\n[General]\nCover: One meal."
+
+test "a pasted glossary is previewed, linked and kept" {
+  tab = open_tab("/")
+  tab.click("Paste your own")
+  tab.type("Glossary text", kitchen)
+  expect tab.is_visible("3 entries found")
+  expect tab.texts(css("tbody tr:nth-child(2) td")) == ["Head chef", "HC", "Kitchen", "The boss."]
+  expect tab.texts(css(".skipped li")) == ["Line 5: Ask if unsure."]
+
+  tab.click("Use this glossary")
+  tab.reload()
+  expect not tab.is_visible("Paste your own")
+  expect tab.texts(css(".index-term")) == ["Cover", "Head chef", "Pass"]
+  tab.click("Unfold all")
+  tab.click("Copy")
+  expect tab.copied() == "Where the HC (The boss) checks <b>covers (One meal)</b>."
+
+  tab.click("Your glossary")
+  expect tab.value("Glossary text") == kitchen
+}
+
+test "a text without entries can't be used" {
+  tab = open_tab("/?screen=paste")
+  expect tab.is_disabled("Use this glossary")
+  tab.type("Glossary text", "Dear all, welcome.")
+  expect tab.is_disabled("Use this glossary")
+}
+
+test "every line of the sample is understood" {
+  tab = open_tab("/?screen=paste")
+  tab.click("Fill in the sample")
+  expect tab.is_visible("55 entries found") and tab.count(css(".skipped")) == 0
+}
+
+test "a half-written draft outlasts another screen and a reload, until it's discarded" {
+  tab = open_tab("/?screen=paste&trail=sales.quota")
+  tab.type("Glossary text", "Cover: One")
+  tab.click("Read")
+  expect tab.texts(css("h1")) == ["Quota"]
+  tab.reload()
+  tab.click("Your glossary")
+  expect tab.value("Glossary text") == "Cover: One"
+  tab.click("Discard changes")
+  tab.reload()
+  expect tab.value("Glossary text") == ""
+}
+
+test "a mark stays with its term when the glossary is edited" {
+  tab = open_tab("/")
+  tab.click("I know this: Sync")
+  tab.click("Your glossary")
+  tab.type("Glossary text", kitchen)
+  tab.click("Use this glossary")
+  tab.click("I know this: Cover")
+  tab.click("Your glossary")
+  tab.type("Glossary text", "Apron: Cloth.\n{kitchen.replace("One meal", "A guest")}")
+  tab.click("Use this glossary")
+  expect tab.texts(css(".index-term:has(.tick)")) == ["Cover"]
+  expect tab.texts(css(".tally")) == ["You know 1 of 4 terms"]
+}
+
+test "a file can be dropped, and one that isn't text changes nothing" {
+  tab = open_tab("/?screen=paste")
+  tab.add_file("terms.csv", "text/csv", "Term,Definition\nCover,One meal".bytes)
+  tab.add_file("terms.xlsx", "application/zip", [0x50, 0xff, 0xfe])
+  tab.drop_files(css(".source"), ["terms.csv"])
+  tab.drop_files(css(".source"), ["terms.xlsx"])
+  expect tab.has_text(css(".toasts"), "isn't a UTF-8 text file")
+  expect tab.is_visible("1 entry found")
+}
+
+test "removing her glossary asks first, and brings the sample back in every tab" {
+  (tab, other) = (open_tab("/?screen=paste"), open_tab("/"))
+  tab.type("Glossary text", kitchen)
+  tab.click("Use this glossary")
+  other.click("Unfold all")
+  tab.click("Your glossary")
+  tab.click("Remove my glossary")
+  tab.click("Cancel")
+  expect other.texts(css("h1")) == ["Pass"]
+  tab.click("Remove my glossary")
+  tab.click("Remove")
+  expect other.texts(css("h1")) == ["Pipeline review"]
+}
+
+test "a glossary that can't be saved can still be read, and she's told" {
+  tab = open_tab("/?screen=paste")
+  tab.type("Glossary text", kitchen)
+  tab.set_storage_full(true)
+  tab.click("Use this glossary")
+  expect tab.texts(css("h1")) == ["Pass"]
+  expect tab.is_visible("Your changes couldn't be saved on this device.")
+}
