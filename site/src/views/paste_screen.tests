@@ -1,3 +1,4 @@
+// The code field needs a layout, so these tests run in Chromium, which is slow to start.
 import test_tabs { css, open_tab }
 
 with test_tabs
@@ -5,6 +6,7 @@ with test_tabs
 const kitchen = "[Kitchen]\nPass: Where the HC checks <b>covers</b>.\nHead chef (HC): The boss.\n\nAsk if unsure.\n\n[General]\nCover: One meal."
 
 test "a pasted glossary is previewed, linked and kept" {
+  set_time_limit(120s)
   tab = open_tab("/")
   tab.click("Paste your own")
   tab.type("Glossary text", kitchen)
@@ -25,6 +27,7 @@ test "a pasted glossary is previewed, linked and kept" {
 }
 
 test "a text without entries can't be used" {
+  set_time_limit(120s)
   tab = open_tab("/?screen=paste")
   expect tab.is_disabled("Use this glossary")
   tab.type("Glossary text", "Dear all, welcome.")
@@ -32,12 +35,14 @@ test "a text without entries can't be used" {
 }
 
 test "every line of the sample is understood" {
+  set_time_limit(120s)
   tab = open_tab("/?screen=paste")
   tab.click("Fill in the sample")
   expect tab.is_visible("55 entries found") and tab.count(css(".skipped")) == 0
 }
 
 test "a half-written draft outlasts another screen and a reload, until it's discarded" {
+  set_time_limit(120s)
   tab = open_tab("/?screen=paste&trail=sales.quota")
   tab.type("Glossary text", "Cover: One")
   tab.click("Read")
@@ -51,6 +56,7 @@ test "a half-written draft outlasts another screen and a reload, until it's disc
 }
 
 test "a mark stays with its term when the glossary is edited" {
+  set_time_limit(120s)
   tab = open_tab("/")
   tab.click("I know this: Sync")
   tab.click("Your glossary")
@@ -65,6 +71,7 @@ test "a mark stays with its term when the glossary is edited" {
 }
 
 test "a file can be dropped, and one that isn't text changes nothing" {
+  set_time_limit(120s)
   tab = open_tab("/?screen=paste")
   tab.add_file("terms.csv", "text/csv", "Term,Definition\nCover,One meal".bytes)
   tab.add_file("terms.xlsx", "application/zip", [0x50, 0xff, 0xfe])
@@ -75,6 +82,7 @@ test "a file can be dropped, and one that isn't text changes nothing" {
 }
 
 test "removing her glossary asks first, and brings the sample back in every tab" {
+  set_time_limit(120s)
   (tab, other) = (open_tab("/?screen=paste"), open_tab("/"))
   tab.type("Glossary text", kitchen)
   tab.click("Use this glossary")
@@ -89,6 +97,7 @@ test "removing her glossary asks first, and brings the sample back in every tab"
 }
 
 test "a glossary that can't be saved can still be read, and she's told" {
+  set_time_limit(120s)
   tab = open_tab("/?screen=paste")
   tab.type("Glossary text", kitchen)
   tab.set_storage_full(true)
