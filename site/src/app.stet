@@ -4,6 +4,8 @@ import widgets/dialog
 import widgets/toasts
 import widgets/tooltips
 import ./state/place { Screen }
+import ./state/progress
+import ./views/circles_screen { CirclesScreen }
 import ./views/paste_screen { PasteScreen }
 import ./views/read_screen { ReadScreen }
 
@@ -15,11 +17,15 @@ view Page() {
       <a class="brand" href="?"><Icon name={icons.map}/>"The Unfolding Glossary"</a>
       <nav aria-label="Screens">
         <ScreenLink screen={:entries}><Icon name={icons.book_open}/></ScreenLink>
+        <ScreenLink screen={:circles} count={progress.circles_found.size}>
+          <Icon name={icons.rotate_ccw}/>
+        </ScreenLink>
         <ScreenLink screen={:paste}><Icon name={icons.clipboard_paste}/></ScreenLink>
       </nav>
     </header>
     match place.screen {
       :entries => <ReadScreen/>
+      :circles => <CirclesScreen/>
       :paste => <PasteScreen/>
     }
     <dialog.ConfirmDialog/>
@@ -28,8 +34,9 @@ view Page() {
   </div>
 }
 
-view ScreenLink(screen: Screen, children: view()) {
+view ScreenLink(screen: Screen, count: Int = 0, children: view()) {
   <a href={place.link_to_screen(screen)} aria-current={if place.screen == screen { "page" }}>
     children() {screen.label}
+    if count > 0 { <span class="badge">"{count}"</span> }
   </a>
 }

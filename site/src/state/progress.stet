@@ -1,5 +1,6 @@
 // What the reader has marked, which is kept in this browser.
 import storage
+import ../rules/circles { Links }
 import ../rules/reader { Choice, Question, Reader }
 import ./library
 
@@ -9,6 +10,10 @@ pub live marks = @saved.value
 
 // Marks on entries that have left the glossary are kept, in case they come back, but not counted.
 pub live known_count = library.glossary.articles.count((id, _) => @marks.known.has(id))
+
+// Her choices decide where some words lead, so they can make or break a circle.
+pub live links = Links(library.glossary, @marks)
+pub live circles_found = @links.circles()
 
 pub fn knows(id: Str) -> Bool { @marks.known.has(id) }
 

@@ -3,6 +3,7 @@ import icons { Icon }
 import ../rules/glossary { Article }
 import ../state/library
 import ../state/place
+import ./circles_screen { CircleNotice }
 import ./department_badge { DepartmentBadge }
 import ./known_box { KnownBox }
 import ./term_index { TermIndex }
@@ -42,6 +43,7 @@ view EntryPage(article: Article) {
       <DepartmentBadge department={article.entry.department}/>
       <KnownBox id={article.id} class="end"/>
     </div>
+    <CircleNotice id={article.id}/>
   </header>
   <Unfolder passage={article.definition}/>
 }

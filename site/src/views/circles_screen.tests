@@ -1,0 +1,41 @@
+import test_tabs { css, open_tab }
+
+with test_tabs
+
+test "the sample's circles are counted, sorted into closed and not, and drawn" {
+  tab = open_tab("/?screen=circles")
+  expect tab.texts(css("nav .badge")) == ["4"]
+  expect tab.texts(css(".closed .member a"))
+    == ["Alignment", "Buy-in", "Synergy", "Value-add", "Win-win"]
+  expect tab.texts(css(".closed .ring text")) == tab.texts(css(".closed .member a"))
+  expect tab.texts(css(".leaky .ways-out a"))
+    == ["Annual recurring revenue", "Ladder up", "Quarter"]
+
+  expect tab.count(css(".closed .arrow")) == 6
+  expect tab.count(css(`.arrow[aria-label="Synergy uses Win-win"]`)) == 1
+  expect tab.count(css(`.arrow[aria-label="Win-win uses Synergy"]`)) == 0
+}
+
+test "an entry on a circle shows the way round, and one that only leads into it doesn't" {
+  tab = open_tab("/?trail=general.win-win")
+  expect tab.texts(css(".circle-notice strong")) == ["Win-win → Value-add → Synergy → Win-win"]
+  expect tab.has_text(css(".circle-notice"), "only lead to each other")
+  tab.visit("/?trail=general.north-star")
+  expect tab.has_text(css(".circle-notice"), "leads back to itself")
+  tab.visit("/?trail=general.sync")
+  expect tab.count(css(".circle-notice")) == 0
+}
+
+test "knowing one term of a circle lets the other unfold to familiar words" {
+  tab = open_tab("/?trail=general.alignment")
+  tab.click("I know this: Alignment")
+  tab.click("Unfold all")
+  expect tab.texts(css(".outlook")) == ["Only familiar words remain."]
+}
+
+test "a glossary without circles says so" {
+  tab = open_tab("/?screen=circles")
+  tab.store(:local, "glossary.source", `"Sprint: A sprint is two weeks."`)
+  expect tab.is_visible("No circles were found in this glossary.")
+  expect tab.count(css("nav .badge")) == 0
+}
