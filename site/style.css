@@ -34,3 +34,10 @@ h2 { margin: 0; font: 600 1.3rem var(--font-heading); }
 
 /* This menu opens from inside a passage, whose type it would otherwise inherit. */
 .chooser { font: 0.93rem / 1.4 var(--font-sans); white-space: normal; }
+
+/* A layer of unfolding has the same color in the text and on the map. */
+.layer-1 { --lines: 1; --ink: #e0a526; }
+.layer-2 { --lines: 2; --ink: #e2764a; }
+.layer-3 { --lines: 3; --ink: #3fa08b; }
+.layer-4 { --lines: 4; --ink: #5b8fd9; }
+.layer-5 { --lines: 5; --ink: #c467a8; }

@@ -26,6 +26,11 @@ pub fn Folds.unfold(edit self, route: Route) {
   _ = @open.add(route)
 }
 
+// Unfolds a term, and those that it's inside.
+pub fn Folds.unfold_down_to(edit self, route: Route) {
+  for depth in 1..=route.size { @unfold(route[..depth]) }
+}
+
 // Folds a term, with all that's inside it, and nothing else.
 pub fn Folds.fold(edit self, route: Route) {
   claim every other: Route {

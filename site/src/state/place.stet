@@ -4,7 +4,7 @@ import ./library
 
 pub table Screen | label: Str {
   entries        | "Read"
-  circles | "Circles"
+  circles        | "Circles"
   paste          | "Your glossary"
 }
 

@@ -17,12 +17,6 @@
   font-size: 0.88em;
 }
 
-.layer-1 { --lines: 1; --ink: #e0a526; }
-.layer-2 { --lines: 2; --ink: #e2764a; }
-.layer-3 { --lines: 3; --ink: #3fa08b; }
-.layer-4 { --lines: 4; --ink: #5b8fd9; }
-.layer-5 { --lines: 5; --ink: #c467a8; }
-
 .ends-layer { padding-inline-end: 0.3em; border-start-end-radius: 0.4em; }
 
 .inner:has(> .unfolded) {

@@ -17,3 +17,10 @@ header {
 
 .row { --gap: 0.5rem; }
 .outlook { flex: 1 1 16rem; margin: 0; color: var(--muted-foreground); font-size: 0.9rem; }
+
+.beneath { display: grid; grid-template-columns: minmax(0, 1fr); align-items: start; gap: 1.75rem; }
+
+@media (min-width: 70rem) {
+  .beneath { grid-template-columns: minmax(0, 1.3fr) minmax(0, 1fr); }
+  .beneath > :global(.map) { position: sticky; top: calc(var(--look-bars) + 1rem); }
+}

@@ -8,6 +8,7 @@ import ../rules/prose
 import ../rules/unfolding { Reading }
 import ../state/library
 import ../state/progress
+import ./term_map { TermMap }
 import ./terms_used { TermsUsed }
 import ./unfolded_text { UnfoldedText }
 
@@ -49,7 +50,12 @@ pub view Unfolder(passage: Passage) {
       on.fold={@folds.fold(value)}
     />
   </section>
-  if @has_terms { <TermsUsed reading={@reading} pieces={@pieces}/> }
+  if @has_terms {
+    <div class="beneath">
+      <TermMap reading={@reading} folds={edit @folds}/>
+      <TermsUsed reading={@reading} pieces={@pieces}/>
+    </div>
+  }
 }
 
 action copy_text(text: Text) {

@@ -10,13 +10,13 @@ test "a term unfolds where it stands, and folds away with all that's inside it" 
   tab.click("opportunities")
   expect tab.is_focused("opportunities")
   tab.click("lead")
-  expect tab.texts(css(".layer-1")) == ["opportunities", "A", "who has asked for a price"]
-  expect tab.texts(css(".layer-2")) == ["lead", "Someone who might buy from us"]
+  expect tab.texts(css(".passage .layer-1")) == ["opportunities", "A", "who has asked for a price"]
+  expect tab.texts(css(".passage .layer-2")) == ["lead", "Someone who might buy from us"]
 
   tab.click("opportunities")
   expect tab.texts(css(".passage")) == [original]
   tab.click("opportunities")
-  expect tab.count(css(".layer-2")) == 0
+  expect tab.count(css(".passage .layer-2")) == 0
 }
 
 test "layers unfold until only familiar words remain, and what's copied is what shows" {
