@@ -6,6 +6,7 @@ import widgets/tooltips
 import ./state/place { Screen }
 import ./state/progress
 import ./views/circles_screen { CirclesScreen }
+import ./views/decode_screen { DecodeScreen }
 import ./views/paste_screen { PasteScreen }
 import ./views/read_screen { ReadScreen }
 
@@ -17,6 +18,7 @@ view Page() {
       <a class="brand" href="?"><Icon name={icons.map}/>"The Unfolding Glossary"</a>
       <nav aria-label="Screens">
         <ScreenLink screen={:entries}><Icon name={icons.book_open}/></ScreenLink>
+        <ScreenLink screen={:decode}><Icon name={icons.message_square_text}/></ScreenLink>
         <ScreenLink screen={:circles} count={progress.circles_found.size}>
           <Icon name={icons.rotate_ccw}/>
         </ScreenLink>
@@ -25,6 +27,7 @@ view Page() {
     </header>
     match place.screen {
       :entries => <ReadScreen/>
+      :decode => <DecodeScreen/>
       :circles => <CirclesScreen/>
       :paste => <PasteScreen/>
     }

@@ -4,6 +4,7 @@ import ./library
 
 pub table Screen | label: Str {
   entries        | "Read"
+  decode | "Decode"
   circles        | "Circles"
   paste          | "Your glossary"
 }
@@ -28,6 +29,7 @@ pub fn link_to(id: Str) -> Href { "?trail={id}" }
 
 // Adds an entry to the trail, or goes back to it if it's already there.
 pub fn link_onward(id: Str) -> Href {
+  if @screen != :entries { return link_to(id) }
   before = @trail[..@trail.find(id) else @trail.size]
   "?trail={(before + [Text(id)]).join(",")}"
 }

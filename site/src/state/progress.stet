@@ -24,3 +24,8 @@ pub fn choose(question: Question, choice: Choice) {
 }
 
 pub fn set_takes_only_meanings(is_on: Bool) { @saved.change(it => it.takes_only_meanings = is_on) }
+
+pub fn forget_choices_in(passage: Str) {
+  if @marks.choices.all((question, _) => question.passage != passage) { return }
+  @saved.change(it => it.choices.retain((question, _) => question.passage != passage))
+}

@@ -1,0 +1,54 @@
+import test_tabs { css, open_tab }
+
+with test_tabs
+
+test "the sender's department decides what a message means" {
+  tab = open_tab("/?screen=decode")
+  tab.type("Message", "Ask the lead.")
+  tab.click("Unfold all")
+  expect tab.has_text(css(".passage"), "Someone who might buy")
+  tab.type("Sent from", "Engineering")
+  tab.click("Unfold all")
+  expect tab.has_text(css(".passage"), "The engineer who guides")
+  tab.type("Sent from", "I don't know")
+  expect tab.texts(css(".outlook")) == ["1 word needs your choice."]
+}
+
+test "a choice isn't carried over to the next message" {
+  tab = open_tab("/?screen=decode")
+  tab.type("Message", "Ask the PM.")
+  tab.click("Choose a meaning for PM")
+  tab.click(css(".option strong", text: "Product manager"))
+  expect tab.texts(css(".outlook")) == ["1 term to unfold."]
+  tab.type("Message", "The PM is away.")
+  expect tab.texts(css(".outlook")) == ["1 word needs your choice."]
+}
+
+test "an untidy message folds back to exactly what was pasted" {
+  untidy = "  Hi 👋,\n\n\ttwo  SOWs, a BURN-rate & the Quota’s <b>.  "
+  tab = open_tab("/?screen=decode")
+  tab.type("Message", untidy)
+  tab.click("Unfold all")
+  expect tab.texts(css(".passage .unfolded")) == ["SOWs", "Quota", "ARR"]
+  tab.click("Fold back")
+  tab.click("Copy")
+  expect tab.copied() == untidy
+}
+
+test "following a term starts a new trail, and the message is there on her return" {
+  tab = open_tab("/?screen=decode")
+  tab.type("Message", "")
+  expect tab.is_visible("Once there's a message, you can unfold it here.")
+  tab.type("Message", "Quota!")
+  tab.click("Follow Quota")
+  expect tab.texts(css("h1")) == ["Quota"] and tab.count(css(".trail")) == 0
+  tab.back()
+  expect tab.value("Message") == "Quota!"
+}
+
+test "with her own glossary, no sender is taken for granted" {
+  tab = open_tab("/?screen=decode")
+  tab.store(:local, "glossary.source", `"Lead [Sales]: A buyer."`)
+  tab.type("Message", "Ask the lead.")
+  expect tab.texts(css(".outlook")) == ["1 word needs your choice."]
+}
