@@ -19,7 +19,7 @@ pub fn Lexicon.new() -> Lexicon { Lexicon {} }
 
 pub fn Lexicon.add(edit self, id: Str, entry: Entry) {
   meaning = Meaning { id, department: entry.department }
-  for name in [entry.term] + entry.aliases {
+  for name in entry.names() {
     key = words.name_key(name)
     needs_capitals = words.is_abbreviation(name)
     @add_spelling(key, Spelling { meaning, source: :given, needs_capitals })

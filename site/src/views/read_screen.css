@@ -11,7 +11,8 @@ aside {
 
 main { flex: 1; }
 header { display: grid; gap: 0.5rem; }
-.aliases { margin: 0; color: var(--muted-foreground); font: italic 1.35rem var(--font-heading); }
+header p { margin: 0; }
+.aliases { color: var(--muted-foreground); font: italic 1.35rem var(--font-heading); }
 .trail { display: flex; flex-wrap: wrap; align-items: center; gap: 0.3rem; color: var(--muted-foreground); }
 
 .welcome {

@@ -1,5 +1,7 @@
 // The main screen: the index, and the entry that's open.
 import icons { Icon }
+import widgets/dialog
+import ../rules/finding
 import ../rules/glossary { Article }
 import ../state/library
 import ../state/place
@@ -14,6 +16,7 @@ pub view ReadScreen() {
     <aside class="wide-only"><TermIndex/></aside>
     <main class="screen">
       if library.is_sample { <Welcome/> }
+      <IndexDrawer/>
       if place.trail.last() is some(id) {
         <EntryPage key={id} article={library.glossary.article(id)}/>
       }
@@ -31,6 +34,18 @@ view Welcome() {
   </p>
 }
 
+// A phone has no room for the index beside the entry.
+view IndexDrawer() {
+  var is_open = false
+
+  <button class="narrow-only" on.click={@is_open = true}><Icon name={icons.search}/>"Browse all terms"</button>
+  if @is_open {
+    <dialog.Sheet side={:left} aria-label="Index" on.close={@is_open = false}>
+      <TermIndex on.pick={@is_open = false}/>
+    </dialog.Sheet>
+  }
+}
+
 view EntryPage(article: Article) {
   <title>"{article.entry.term} · The Unfolding Glossary"</title>
   <header>
@@ -43,9 +58,20 @@ view EntryPage(article: Article) {
       <DepartmentBadge department={article.entry.department}/>
       <KnownBox id={article.id} class="end"/>
     </div>
+    <Namesakes article={article}/>
     <CircleNotice id={article.id}/>
   </header>
   <Unfolder passage={article.definition}/>
+}
+
+view Namesakes(article: Article) {
+  live others = finding.namesakes(library.glossary, article)
+
+  if @others.is_empty() { return }
+  <p class="row muted namesakes">
+    "Not to be confused with"
+    for id in @others { <a href={place.link_onward(id)}>{library.glossary.article(id).entry.title()}</a> }
+  </p>
 }
 
 view Trail() {

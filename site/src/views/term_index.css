@@ -18,3 +18,5 @@ li small { color: var(--muted-foreground); font-size: 0.72rem; font-weight: 400;
 .index-term { flex: 1; min-width: 0; overflow-wrap: anywhere; }
 .tick { color: var(--known); }
 .tick :global(svg) { display: inline; margin-inline-start: 0.3rem; vertical-align: -0.15em; }
+.segmented { width: 100%; }
+.segmented button { flex: 1 1 auto; }

@@ -45,8 +45,7 @@ pub view UnfoldedText(reading: Reading, pieces: [Piece], on.unfold: Route, on.fo
 }
 
 view Term(text: Str, meant: Settled, state: State, is_repeat: Bool, on.toggle) {
-  live entry = library.glossary.article(meant.id).entry
-  live name = "{@entry.term} ({@entry.department.label()})"
+  live name = library.glossary.article(meant.id).entry.title()
 
   match state {
     :folded | :unfolded => <button

@@ -1,0 +1,51 @@
+import test_tabs { css, open_tab }
+
+with test_tabs
+
+test "a search puts names before definitions, and understands abbreviations and plurals" {
+  tab = open_tab("/")
+  tab.type("Find a term", "roadmap ")
+  expect tab.texts(css(".index-term")) == ["Roadmap", "Product manager"]
+  tab.type("Find a term", "SOWs")
+  expect tab.texts(css(".index-term")) == ["Statement of work"]
+  tab.type("Find a term", "marketing")
+  expect tab.texts(css(".index-term")) == ["Campaign", "Funnel", "Lead", "Public relations"]
+  tab.type("Find a term", "zebra")
+  expect tab.is_visible("No term matches.")
+}
+
+test "a term becomes easy once she knows all that it uses" {
+  tab = open_tab("/?trail=sales.lead")
+  tab.type("Find a term", "sales")
+  tab.click("Easy next")
+  expect tab.texts(css(".index-term")) == ["Close", "Lead"]
+  tab.click("I know this: Lead")
+  expect tab.texts(css(".index-term")) == ["Account executive", "Close", "Opportunity"]
+  tab.click("Known")
+  expect tab.texts(css(".index-term")) == ["Lead"]
+}
+
+test "an entry links to the others that share its name or its abbreviation" {
+  tab = open_tab("/?trail=sales.lead")
+  expect tab.texts(css(".namesakes a")) == ["Lead (Engineering)", "Lead (Marketing)"]
+  tab.visit("/?trail=engineering.pull-request")
+  tab.click("Public relations (Marketing)")
+  expect tab.texts(css("h1")) == ["Public relations"]
+}
+
+test "on a phone the index is in a drawer, and every screen fits" {
+  set_time_limit(120s)
+  tab = open_tab("/")
+  tab.resize(360, 740)
+  tab.click("Unfold all")
+  expect not tab.overflows_horizontally(css("html"))
+
+  tab.click("Browse all terms")
+  tab.click(css("dialog .index-term", text: "Accrual"))
+  expect tab.texts(css("h1")) == ["Accrual"] and tab.count(css("dialog")) == 0
+
+  for screen in ["decode", "circles", "paste"] {
+    tab.visit("/?screen={screen}")
+    expect not tab.overflows_horizontally(css("html"))
+  }
+}
