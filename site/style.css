@@ -7,6 +7,7 @@
   --font-size: 15px;
   --background: light-dark(#faf6ef, #191613);
   --card: light-dark(#fffefb, #23201c);
+  --branch: light-dark(#d3c8b6, #524a40);
 
   /* A term has the same color for its state wherever it's drawn. */
   --jargon: var(--primary-text);
@@ -16,6 +17,7 @@
 }
 
 .shell > header { padding-inline: 1.25rem; }
+.shell > header .badge { background: var(--circle); color: var(--background); }
 .brand { font: 600 1.2rem var(--font-heading); }
 h1 { margin: 0; font-size: clamp(1.9rem, 4vw, 2.6rem); font-weight: 600; overflow-wrap: anywhere; }
 h2 { margin: 0; font: 600 1.3rem var(--font-heading); }

@@ -28,7 +28,7 @@ pub fn Folds.unfold(edit self, route: Route) {
 
 // Unfolds a term, and those that it's inside.
 pub fn Folds.unfold_down_to(edit self, route: Route) {
-  for depth in 1..=route.size { @unfold(route[..depth]) }
+  for depth in 1..=route.size { @unfold(copy route[..depth]) }
 }
 
 // Folds a term, with all that's inside it, and nothing else.

@@ -6,7 +6,7 @@ import ./progress
 
 // No entry has this id, since theirs all have a dot.
 const id = "message"
-const example = "Can we sync before the close? The lead says that our pipeline has a blocker."
+const example = "Time for a quick sync? The lead says that our pipeline has a blocker."
 
 // Each is none until she has set it, and `sender` is a department's label.
 data Message { text: Text? = none, sender: Text? = none }

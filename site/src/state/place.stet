@@ -4,7 +4,7 @@ import ./library
 
 pub table Screen | label: Str {
   entries        | "Read"
-  decode | "Decode"
+  decode         | "Decode"
   circles        | "Circles"
   paste          | "Your glossary"
 }

@@ -1,5 +1,5 @@
 [Sales]
-Pipeline review: A weekly sync where AEs check that their pipeline will cover quota, and raise blockers with the PM.
+Pipeline review: A weekly sync where AEs check that their pipeline will cover quota, and raise any blockers with the PM before it is too late.
 Account executive (AE): The seller who turns leads into customers.
 Pipeline: All the opportunities that might close this quarter.
 Opportunity: A lead who has asked for a price.
@@ -63,6 +63,6 @@ North star: The goal that all our OKRs ladder up to.
 Objectives and key results (OKRs): Each quarter's targets, chosen to move the needle.
 Move the needle: Make progress toward the north star.
 Ladder up: Help with a larger goal.
-Synergy: The value-add of a win-win.
+Synergy: A win-win that brings a value-add.
 Value-add: Anything that unlocks synergies.
 Win-win: A value-add for both sides.

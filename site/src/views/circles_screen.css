@@ -20,5 +20,5 @@ article p { margin: 0; }
 .member a { margin-inline-end: 0.2rem; font: 600 1.05rem var(--font-heading); }
 article .ways-out { margin-top: auto; padding-top: 0.5rem; border-top: 1px dashed var(--border); }
 
-.circle-notice { display: flex; align-items: center; gap: 0.6rem; margin: 0; color: var(--circle); }
+.circle-notice { display: flex; align-items: center; gap: 0.6rem; margin: 0; color: var(--circle); font-size: 0.9rem; }
 .circle-notice :global(svg) { flex: none; }

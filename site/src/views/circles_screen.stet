@@ -49,9 +49,10 @@ view CircleCard(circle: Circle) {
       <p class="member"><a href={place.link_to(id)}>{entry.term}</a>" {entry.definition}"</p>
     }
     if not circle.is_closed() {
-      <p class="row muted ways-out">
+      <p class="muted ways-out">
         "They also use"
-        for id in circle.ways_out {
+        for i, id in circle.ways_out key id {
+          if i == 0 { " " } else { ", " }
           <a href={place.link_to(id)}>{library.glossary.term(id)}</a>
         }
       </p>

@@ -6,7 +6,7 @@ test "the sample's circles are counted, sorted into closed and not, and drawn" {
   tab = open_tab("/?screen=circles")
   expect tab.texts(css("nav .badge")) == ["4"]
   expect tab.texts(css(".closed .member a"))
-    == ["Alignment", "Buy-in", "Synergy", "Value-add", "Win-win"]
+    == ["Alignment", "Buy-in", "Synergy", "Win-win", "Value-add"]
   expect tab.texts(css(".closed .ring text")) == tab.texts(css(".closed .member a"))
   expect tab.texts(css(".leaky .ways-out a"))
     == ["Annual recurring revenue", "Ladder up", "Quarter"]

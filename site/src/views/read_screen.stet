@@ -15,7 +15,7 @@ pub view ReadScreen() {
   <div class="read-screen">
     <aside class="wide-only"><TermIndex/></aside>
     <main class="screen">
-      if library.is_sample { <Welcome/> }
+      if library.is_sample and place.trail.size == 1 { <Welcome/> }
       <IndexDrawer/>
       if place.trail.last() is some(id) {
         <EntryPage key={id} article={library.glossary.article(id)}/>
@@ -38,7 +38,9 @@ view Welcome() {
 view IndexDrawer() {
   var is_open = false
 
-  <button class="narrow-only" on.click={@is_open = true}><Icon name={icons.search}/>"Browse all terms"</button>
+  <button class="narrow-only" on.click={@is_open = true}>
+    <Icon name={icons.search}/>"Browse all terms"
+  </button>
   if @is_open {
     <dialog.Sheet side={:left} aria-label="Index" on.close={@is_open = false}>
       <TermIndex on.pick={@is_open = false}/>
@@ -70,7 +72,9 @@ view Namesakes(article: Article) {
   if @others.is_empty() { return }
   <p class="row muted namesakes">
     "Not to be confused with"
-    for id in @others { <a href={place.link_onward(id)}>{library.glossary.article(id).entry.title()}</a> }
+    for id in @others {
+      <a href={place.link_onward(id)}>{library.glossary.article(id).entry.title()}</a>
+    }
   </p>
 }
 

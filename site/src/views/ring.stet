@@ -6,6 +6,7 @@ import ../state/progress
 const width = 440.0
 const height = 210.0
 const radius = 68.0
+const inner_radius = 55.0
 const full_turn = 6.283185307179586
 
 // An arrow stops this many radians short of a term's dot.
@@ -31,8 +32,8 @@ pub view Ring(members: [Text]) {
       <g>
         for to, target in members if progress.links.leads_to(id, target) key target {
           <Arrow
-            from={F64(from) * @step + clearance}
-            to={F64(to) * @step - clearance}
+            from={F64(from) * @step}
+            to={F64(to) * @step}
             is_on_rim={to == (from + 1) % members.size}
             label="{library.glossary.term(id)} uses {library.glossary.term(target)}"
           />
@@ -45,8 +46,16 @@ pub view Ring(members: [Text]) {
 
 // An arrow to the next term follows the rim, and any other cuts across.
 view Arrow(from: F64, to: F64, is_on_rim: Bool, label: Str) {
-  (start, end) = (point_at(from), point_at(to))
-  heading = if is_on_rim { to } else { (end.y - start.y).atan2(end.x - start.x) }
+  (start, end) = if is_on_rim {
+    (point_at(from + clearance), point_at(to - clearance))
+  } else {
+    (
+      point_at(from - clearance, distance: inner_radius),
+      point_at(to + clearance, distance: inner_radius),
+    )
+  }
+
+  heading = if is_on_rim { to - clearance } else { (end.y - start.y).atan2(end.x - start.x) }
 
   <g class="arrow" role="img" aria-label={label}>
     if is_on_rim {
@@ -72,6 +81,12 @@ view Stop(angle: F64, id: Str) {
     y={label.y}
     text-anchor={if side > 0.1 { "start" } else if side < -0.1 { "end" } else { "middle" }}
   >
-    {unicode.truncate(library.glossary.term(id), if side.abs() > 0.1 { 18 } else { 40 })}
+    {short_name(id, if side.abs() > 0.1 { 18 } else { 40 })}
   </text>
+}
+
+// The first of an entry's names that fits, such as its abbreviation.
+fn short_name(id: Str, columns: Int) -> Text {
+  names = library.glossary.article(id).entry.names()
+  unicode.truncate(names.first_where(name => name.char_count() <= columns) else names[0], columns)
 }

@@ -31,12 +31,7 @@ pub view TermIndex(on.pick) {
       "You know {progress.known_count} of {library.glossary.articles.size.with_noun("term", "terms")}"
       <progress value={progress.known_count} max={library.glossary.articles.size}></progress>
     </label>
-    <input
-      type="search"
-      aria-label="Find a term"
-      placeholder="Find a term or a department"
-      value={edit @query}
-    />
+    <input type="search" aria-label="Find a term" placeholder="Find a term" value={edit @query}/>
     <div class="segmented" role="group" aria-label="Show">
       for choice in Filter.all {
         <button aria-pressed={@filter == choice} data-tip={choice.tip} on.click={@filter = choice}>

@@ -40,6 +40,9 @@ test "on a phone the index is in a drawer, and every screen fits" {
   tab.click("Unfold all")
   expect not tab.overflows_horizontally(css("html"))
 
+  tab.click("Follow Quota")
+  expect tab.bounding_box(css("h1")).y > 0.0
+
   tab.click("Browse all terms")
   tab.click(css("dialog .index-term", text: "Accrual"))
   expect tab.texts(css("h1")) == ["Accrual"] and tab.count(css("dialog")) == 0

@@ -4,7 +4,7 @@ ol {
   margin: 0;
   padding: 0;
   overflow-x: auto;
-  --line: 1.5px solid light-dark(#d3c8b6, #524a40);
+  --line: 1.5px solid var(--branch);
 }
 
 li { position: relative; display: flex; align-items: center; margin: 0; padding-inline-start: 1rem; }

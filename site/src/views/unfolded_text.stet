@@ -17,6 +17,9 @@ pub view UnfoldedText(reading: Reading, pieces: [Piece], on.unfold: Route, on.fo
 
   <p class="passage">
     for i, piece in pieces key piece.address() {
+      words = prose.wording(reading, piece)
+      if words.is_empty() { continue }
+
       // An unfolded term is drawn as the label of its definition, one layer down.
       depth = piece.within.size + (if piece.role is :term(_, :unfolded) { 1 } else { 0 })
       tint = if depth == 0 { 0 } else { (depth - 1) % tint_count + 1 }
@@ -33,7 +36,7 @@ pub view UnfoldedText(reading: Reading, pieces: [Piece], on.unfold: Route, on.fo
               if state == :unfolded { on.fold(route) } else { on.unfold(route) }
             }
           />
-          :no_term => "{prose.wording(reading, piece)}"
+          :no_term => "{words}"
           :undecided | :ordinary_word => {}
         }
         if piece.role.is_hers_to_choose() {

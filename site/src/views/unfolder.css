@@ -18,7 +18,21 @@ header {
 .row { --gap: 0.5rem; }
 .outlook { flex: 1 1 16rem; margin: 0; color: var(--muted-foreground); font-size: 0.9rem; }
 
-.beneath { display: grid; grid-template-columns: minmax(0, 1fr); align-items: start; gap: 1.75rem; }
+.beneath {
+  display: grid;
+  grid-template-columns: minmax(0, 1fr);
+  align-items: start;
+  gap: 1.75rem;
+
+  /* Otherwise the browser would hold this still, and push the growing text off the top. */
+  overflow-anchor: none;
+}
+
+@media (max-width: 36rem) {
+  .row { --gap: 0.3rem; }
+  .row button { padding-inline: 0.55rem; font-size: 0.88rem; }
+  .row :global(svg) { display: none; }
+}
 
 @media (min-width: 70rem) {
   .beneath { grid-template-columns: minmax(0, 1.3fr) minmax(0, 1fr); }
