@@ -19,7 +19,7 @@ pub fn explained(pieces: [Piece]) -> Set<Text> {
 // One mention of each term and each open question in the text, outermost first.
 pub fn first_mentions(reading: Reading, pieces: [Piece]) -> List<Piece> {
   var terms = Set<Text>(), questions = Set<Question>(), mentions = List<Piece>()
-  for piece in pieces.sorted_by(it => it.within.size) {
+  for piece in pieces.filter(it => it.role.is_listed()).sorted_by(it => it.within.size) {
     is_new = match piece.role {
       :term(meant, _) => terms.add(meant.id)
       :undecided => questions.add(question_about(piece.part, reading.source(piece.within)))

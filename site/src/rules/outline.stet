@@ -26,7 +26,7 @@ pub fn Outline.new(reading: Reading) -> Outline {
 }
 
 fn terms_of(reading: Reading, folds: Folds) -> List<Piece> {
-  reading.pieces(folds).filter(piece => piece.role is :term(..) | :undecided)
+  reading.pieces(folds).filter(piece => piece.role.is_listed())
 }
 
 fn lay_out(terms: [Piece]) -> List<Node> {

@@ -5,9 +5,15 @@ import ./meaning { Settled }
 import ./passage { Part, Passage }
 import ./reader { Reader }
 
-// A term is a `circle` where it stands inside its own definition, however deeply.
-pub type State = known | circle | folded | unfolded
+// A term is `itself` where its definition just names it, as in "A sprint is two weeks". It's a
+// `circle` where other definitions have led back to it.
+pub type State = itself | known | circle | folded | unfolded
 pub type Role = no_term | ordinary_word | undecided | term(Settled, State)
+
+// Whether it belongs in a list of the terms that a text uses.
+pub fn Role.is_listed(self) -> Bool {
+  self == :undecided or (self is :term(_, state) and state != :itself)
+}
 
 pub fn Role.is_hers_to_choose(self) -> Bool {
   match self {
@@ -86,8 +92,10 @@ fn Reading.role_of(self, part: Part, position: Int, within: Route, folds: Folds)
   }
 
   id = meant.id
+  is_inside = id == @passage.id or within.any(step => step.id == id)
+  if is_inside and id == @source(within).id { return :term(meant, :itself) }
   if @reader.known.has(id) { return :term(meant, :known) }
-  if id == @passage.id or within.any(step => step.id == id) { return :term(meant, :circle) }
+  if is_inside { return :term(meant, :circle) }
   :term(meant, if folds.is_open(within + [Step { position, id }]) { :unfolded } else { :folded })
 }
 

@@ -33,9 +33,13 @@ test "knowing one term of a circle lets the other unfold to familiar words" {
   expect tab.texts(css(".outlook")) == ["Only familiar words remain."]
 }
 
-test "a glossary without circles says so" {
+test "a definition that just names its own term isn't a circle" {
   tab = open_tab("/?screen=circles")
   tab.store(:local, "glossary.source", `"Sprint: A sprint is two weeks."`)
   expect tab.is_visible("No circles were found in this glossary.")
   expect tab.count(css("nav .badge")) == 0
+  tab.click("Read")
+  expect tab.texts(css(".passage")) == ["A sprint is two weeks."]
+  expect tab.texts(css(".outlook")) == ["Only familiar words remain."]
+  expect tab.count(css(".terms-used")) == 0
 }

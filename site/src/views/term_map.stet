@@ -46,7 +46,7 @@ view MapTerm(piece: Piece, edit folds: Folds) {
       :known => <span class="node known" data-tip={name}>
         {piece.part.text}<Icon name={icons.check}/>
       </span>
-      :circle => <span class="node circle" data-tip={name}>
+      :circle | :itself => <span class="node circle" data-tip={name}>
         {piece.part.text}<Icon name={icons.rotate_ccw}/>
       </span>
       :folded | :unfolded => <button

@@ -61,6 +61,7 @@ view Term(text: Str, meant: Settled, state: State, is_repeat: Bool, on.toggle) {
     >
       {text}
     </button>
+    :itself => "{text}"
     :known => <a class="term known" href={place.link_onward(meant.id)} data-tip="You know {@name}">
       {text}
     </a>

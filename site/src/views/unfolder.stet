@@ -19,7 +19,7 @@ pub view Unfolder(passage: Passage) {
   live pieces = @reading.pieces(@folds)
   live terms_left = layers.next_layer(@pieces).size
   live is_original = @pieces.all(piece => piece.within.is_empty())
-  live has_terms = @pieces.any(piece => piece.role is :term(..) | :undecided)
+  live has_terms = @pieces.any(piece => piece.role.is_listed())
 
   <section class="sheet" aria-label="The text">
     <header>
