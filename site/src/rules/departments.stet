@@ -8,9 +8,10 @@ const general_names: [Str] = [
 ]
 
 const usual_names: [Str] = [
-  "accounting", "data", "design", "engineering", "facilities", "finance", "hr", "it", "legal",
-  "marketing", "operations", "ops", "people", "procurement", "product", "recruiting", "sales",
-  "security", "support",
+  "accounting", "compliance", "customer success", "customer support", "data", "design",
+  "engineering", "facilities", "finance", "hr", "human resources", "it", "legal", "marketing",
+  "operations", "ops", "people", "procurement", "product", "recruiting", "sales", "security",
+  "support",
 ]
 
 const title_words: [Str] = ["glossary", "jargon", "terms"]

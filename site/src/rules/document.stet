@@ -20,7 +20,13 @@ pub fn read(source: Str) -> Pasted {
   var entries = List<Entry>(), skipped = List<Skipped>(), department = Department.general
   var entry_line: Line? = none
   for i, line in lines {
-    kind = kind_of(line, entry_line, lines.get(i + 1))
+    awaits_definition = entries.last()?.definition == ""
+    kind: Kind = if awaits_definition {
+      :more_definition
+    } else {
+      kind_of(line, entry_line, lines[i + 1..])
+    }
+
     if kind is not :more_definition {
       entry_line = if kind is :entry(..) { line } else { none }
     }
@@ -40,9 +46,7 @@ pub fn read(source: Str) -> Pasted {
 fn lines_of(source: Str) -> List<Line> {
   var lines = List<Line>()
   for i, raw in source.lines() {
-    var text = unicode.trim(raw)
-    for bullet in bullets { text = text.trim_prefix(bullet) }
-    plain = Text(unicode.trim(text.replace("**", "")))
+    plain = without_markup(raw)
     if plain.is_empty() { continue }
 
     indent = raw.size - raw.trim_start().size
@@ -52,22 +56,48 @@ fn lines_of(source: Str) -> List<Line> {
   lines
 }
 
+// Drops a list's bullet or number, and the stars around bold words.
+fn without_markup(line: Str) -> Text {
+  var text = unicode.trim(line)
+  for bullet in bullets { text = text.trim_prefix(bullet) }
+  (first_word, rest) = text.cut_in(ascii_set(" \t"))
+  if first_word.ends_with(".") and first_word.trim_suffix(".").to_int() is not none {
+    text = rest else text
+  }
+
+  unicode.trim(text.replace("**", ""))
+}
+
 // `entry_line` began the entry that's being read, if there is one.
-fn kind_of(line: Line, entry_line: Line?, next: Line?) -> Kind {
-  if marked_heading(line.text) is some(name) { return :heading(name) }
+fn kind_of(line: Line, entry_line: Line?, rest: [Line]) -> Kind {
+  if marked_heading(line.text) is some(name) {
+    return if heads_a_definition(name, rest) { :entry(name, "") } else { :heading(name) }
+  }
+
   if entry_line is some(first) and continues(line, first) { return :more_definition }
   if split_entry(line.text) is some((term, definition)) { return :entry(term, definition) }
 
-  // A name on a line of its own is a heading if entries follow it, and a term if prose does.
+  below = rest.first() else return :unclear
+  kind_of_bare_name(line, below, is_among_entries: line.is_attached and entry_line is not none)
+}
+
+// A wiki often makes each term a heading, with only sentences between it and the next.
+fn heads_a_definition(name: Str, rest: [Line]) -> Bool {
+  section = rest[..rest.find_where(it => marked_heading(it.text) is not none) else rest.size]
+  first = section.first() else return false
+  is_prose = first.text.ends_with(".") and section.all(it => split_entry(it.text) is none)
+  is_prose and is_name(name) and departments.under_heading(name) != :general
+}
+
+// A name on a line of its own is a heading if entries follow it, and a term if prose does.
+fn kind_of_bare_name(line: Line, below: Line, is_among_entries: Bool) -> Kind {
   name = line.text.trim_suffix(":")
-  below = next else return :unclear
   if not is_name(name) or name.ends_with(".") or marked_heading(below.text) is not none {
     return :unclear
   }
 
   if split_entry(below.text) is not none {
     // In the midst of other entries, it's more likely a term whose definition is missing.
-    is_among_entries = line.is_attached and entry_line is not none
     return if is_among_entries and not departments.is_usual(name) {
       :unclear
     } else {
@@ -79,18 +109,16 @@ fn kind_of(line: Line, entry_line: Line?, next: Line?) -> Kind {
 }
 
 fn continues(line: Line, first: Line) -> Bool {
-  is_awaited = line.number == first.number + 1 and split_entry(first.text) is none
   is_prose = split_entry(line.text) is none
   is_wrapped =
     line.indent > first.indent or line.text.first_chars(1).char_list().any(unicode.is_lower)
-  line.is_attached and (is_awaited or (is_prose and (is_wrapped or line.text.ends_with("."))))
+  line.is_attached and is_prose and (is_wrapped or line.text.ends_with("."))
 }
 
 // The name in "## Finance" or "[Finance]".
 fn marked_heading(text: Str) -> Str? {
-  if text.starts_with("#") and split_entry(text) is none {
-    return text.trim_chars(ascii_set("#: "))
-  }
+  if split_entry(text) is not none { return none }
+  if text.starts_with("#") { return text.trim_chars(ascii_set("#: ")) }
 
   (try (try text.strip_prefix("[")).strip_suffix("]")).trim()
 }

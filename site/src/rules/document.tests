@@ -23,6 +23,16 @@ test "a heading gives its department to the entries below it" {
 expect summary("# The Acme Glossary\nAl: a") == ["General|Al||a"]
 expect summary("Al [Sales]: a\nBo [SALES]: b") == ["Sales|Al||a", "Sales|Bo||b"]
 
+expect summary("1. [Sales] Al: a [b]\n2.\tHR (Human resources): c")
+  == ["Sales|Al||a [b]", "General|HR|Human resources|c"]
+
+test "a heading that has only sentences under it is a term" {
+  source =
+    "# Glossary\nHello.\n## Sales\n### Lead\n\nA buyer.\n## Kitchen\nOur words.\nPass: A shelf."
+  expect summary(source) == ["Sales|Lead||A buyer.", "Kitchen|Pass||A shelf."]
+  expect read(source).skipped.map(it => it.line) == [2, 8]
+}
+
 test "parentheses hold abbreviations, or a department that's usual or named elsewhere" {
   source = """
     Annual recurring revenue (ARR, run rate) [Finance]: a

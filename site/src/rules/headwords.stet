@@ -10,7 +10,7 @@ import ./words
 pub fn unpack(take entries: List<Entry>) -> List<Entry> {
   var register = Register()
   for edit entry in entries {
-    if take_bracketed(edit entry.term, " [", "]") is some(name) {
+    if take_bracketed(edit entry.term, "[", "]") is some(name) {
       entry.department = departments.named(name)
     }
 
@@ -21,7 +21,9 @@ pub fn unpack(take entries: List<Entry>) -> List<Entry> {
   for edit entry in entries {
     for note in take_notes(edit entry.term) {
       is_department = register.has(note) or departments.is_usual(note)
-      if is_department and not is_short_for(note, entry.term) {
+      if is_department
+          and not is_short_for(note, entry.term)
+          and not is_short_for(entry.term, note) {
         entry.department = register.enter(departments.named(note))
       } else {
         entry.aliases.push(note)
@@ -48,8 +50,10 @@ fn take_notes(edit term: Text) -> List<Text> {
 fn take_bracketed(edit text: Text, open: Str, close: Str) -> Text? {
   (before, some(rest)) = text.cut_text(open) else return none
   (inside, some(after)) = rest.cut_text(close) else return none
+  if before.is_blank() and after.is_blank() { return none }
+
   found = Text(unicode.trim(inside))
-  text = "{before.trim_end()}{after}"
+  text = "{before.trim_end()}{after}".trim()
   found
 }
 

@@ -7,6 +7,10 @@ test "a header names the columns, in any order" {
   expect summary(source) == ["Sales|Account executive|AE,rep|Sells, a lot", "General|Sync||A chat"]
 }
 
+test "a Markdown table is a table too" {
+  expect summary("| Term | Meaning |\n|:--|---|\n| **Sync** | A chat |") == ["General|Sync||A chat"]
+}
+
 test "cells that were copied without a header are told apart by their length" {
   expect summary(each("Lead\tSales\tA likely buyer", "Lead\tA likely buyer\tSales"))
     == ["Sales|Lead||A likely buyer"]

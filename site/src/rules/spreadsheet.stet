@@ -17,7 +17,12 @@ table column_titled(title: Str) -> Column {
 
 // Returns none if the text isn't a table.
 pub fn read(source: Str) -> Pasted? {
-  separator = csv.guess_separator(source)
+  separator: csv.Separator = if source.trim().starts_with("|") {
+    '|'
+  } else {
+    csv.guess_separator(source)
+  }
+
   rows = rows_of(source, separator) catch _ { return none }
   titled = (try rows.first()).cells.map(cell => column_titled(cell.lower_ascii()))
   has_header = titled.has(:term) and titled.has(:definition)
@@ -41,8 +46,11 @@ fn rows_of(source: Str, separator: csv.Separator) -> List<Row> {
   repaired = csv.repair(source, separator, leniency: csv.Leniency { quotes: :allow_stray })
   var reader = csv.reader(repaired, separator), rows = List<Row>()
   while reader.next() {
-    cells = reader.row.map(cell => Text(unicode.trim(cell)))
-    if cells.any(cell => not cell.is_empty()) { rows.push(Row { line: reader.line, cells }) }
+    cells = reader.row.map(cell => Text(unicode.trim(cell.replace("**", ""))))
+
+    // A Markdown table has a row of dashes under its header.
+    is_blank = cells.join("").trim_chars(ascii_set("-:")).is_empty()
+    if not is_blank { rows.push(Row { line: reader.line, cells }) }
   }
 
   rows
