@@ -25,3 +25,17 @@ test "going round a circle doesn't make the trail grow" {
 test "an address for an entry that isn't there opens the first one" {
   expect open_tab("/?trail=gone,,").texts(css("h1")) == ["Pipeline review"]
 }
+
+test "another tab may change the glossary under an unfolded text and an open menu" {
+  tab = open_tab("/")
+  tab.click("Unfold all")
+  tab.click("PM: choose its meaning")
+  tab.store(:local, "glossary.source", `"Pipeline review [Sales]: A sync.\nSync: A chat."`)
+  expect tab.texts(css(".passage .inner")) == ["sync", "A chat"]
+  expect tab.texts(css(".terms-used a")) == ["Sync"]
+}
+
+test "no run of presses, typing and reloads breaks the page" {
+  set_time_limit(240s)
+  open_tab(each("/", "/?screen=decode")).run_random_steps(60)
+}

@@ -9,7 +9,7 @@ aside {
   border-inline-end: 1px solid var(--border);
 }
 
-main { flex: 1; }
+main { flex: 1; outline: none; }
 header { display: grid; gap: 0.5rem; }
 header p { margin: 0; }
 .aliases { color: var(--muted-foreground); font: italic 1.35rem var(--font-heading); }

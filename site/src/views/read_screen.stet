@@ -14,7 +14,7 @@ import ./unfolder { Unfolder }
 pub view ReadScreen() {
   <div class="read-screen">
     <aside class="wide-only"><TermIndex/></aside>
-    <main class="screen">
+    <main class="screen" tabindex="-1">
       if library.is_sample and place.trail.size == 1 { <Welcome/> }
       <IndexDrawer/>
       if place.trail.last() is some(id) {
