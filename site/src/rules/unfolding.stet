@@ -133,5 +133,6 @@ spec fn Reading.is_sound(self, piece: Piece, folds: Folds) -> Bool {
     and piece.within.all(step => step.id != meant.id)
   piece.role is :term(shown, state)
     and shown == meant
+    and (state is :folded | :unfolded) == may_unfold
     and (state == :unfolded) == (may_unfold and folds.is_open(piece.route(meant.id)))
 }
