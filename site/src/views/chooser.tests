@@ -42,7 +42,8 @@ test "a choice that's made inside an unfolded definition belongs to that definit
   tab.click("launch: choose its meaning")
   tab.click(css(".option strong"))
   tab.click("launch")
-  tab.click("PR: choose its meaning")
+  button: Str = each("PR: choose its meaning", "Choose a meaning for PR")
+  tab.click(button)
   tab.click(css(".option strong", text: "Public relations"))
   tab.click("Follow Launch")
   expect tab.texts(css(".terms-used a")) == ["Epic", "Public relations"]

@@ -43,3 +43,13 @@ test "a definition that just names its own term isn't a circle" {
   expect tab.texts(css(".outlook")) == ["Only familiar words remain."]
   expect tab.count(css(".terms-used")) == 0
 }
+
+test "an arrow's head is at the term that's used, on the rim or across it" {
+  tab = open_tab("/?screen=circles")
+  arrow = each("Win-win uses Value-add", "Synergy uses Value-add")
+  placing = tab.attribute(css("[aria-label=\"{arrow}\"] .head"), "transform") else ""
+  numbers = placing.split_in(ascii_set("( )")).filter_map(word => word.to_float())
+
+  // Value-add is two thirds of the way round, which is at (161, 139).
+  expect (numbers[0] - 161.0).abs() < 20.0 and (numbers[1] - 139.0).abs() < 20.0
+}

@@ -23,3 +23,12 @@ test "a term on the map unfolds the text down to it, and folds it again" {
   tab.click("alignment on the map")
   expect tab.texts(css(".passage .unfolded")) == ["sync", "quota"]
 }
+
+test "a term is drawn in its layer's column, on a branch from its parent's row" {
+  set_time_limit(120s)
+  tab = open_tab("/")
+  quarter = `li:has([aria-label="quarter on the map"])`
+  position = tab.attribute(css(quarter), "style") else ""
+  expect position == "grid-area: 5 / 2;"
+  expect (tab.attribute(css("{quarter} .branch"), "style") else "").contains("height: 76px")
+}
