@@ -52,3 +52,45 @@ test "with her own glossary, no sender is taken for granted" {
   tab.type("Message", "Ask the lead.")
   expect tab.texts(css(".outlook")) == ["1 word needs your choice."]
 }
+
+test "a circle is reported when its terms are unfolded side by side, until she knows one" {
+  tab = open_tab("/?screen=decode")
+  tab.type("Message", "We need alignment and buy-in.")
+  tab.click("Unfold all")
+  expect tab.texts(css(".outlook")) == ["1 term leads back in a circle."]
+  expect tab.texts(css(".passage .circle")) == ["alignment"]
+  expect tab.texts(css(".map .circle")) == ["alignment"]
+  tab.click("Copy")
+  expect tab.copied()
+    == "We need alignment (Having buy-in from everyone) "
+      + "and buy-in (What people give once there is alignment)."
+
+  tab.click("I know this: Buy-in")
+  expect tab.texts(css(".outlook")) == ["Only familiar words remain."]
+  expect tab.count(css(".circle")) == 0
+}
+
+test "a circle of three is reported, but a mere repeat isn't" {
+  tab = open_tab("/?screen=decode")
+  tab.type("Sent from", "Sales")
+  tab.type("Message", "Our OKRs move the needle toward the north star.")
+  tab.click("Unfold all")
+  expect tab.texts(css(".outlook")) == ["1 term leads back in a circle."]
+  expect tab.texts(css(".passage .circle")) == ["OKRs"]
+
+  tab.type("Message", "The lead is an opportunity.")
+  tab.click("Unfold all")
+  expect tab.texts(css(".outlook")) == ["Only familiar words remain."]
+  expect tab.texts(css(".passage .repeat")) == ["lead"] and tab.count(css(".circle")) == 0
+}
+
+test "a repeat that closes a circle can still be unfolded by hand, and folded back" {
+  tab = open_tab("/?screen=decode")
+  tab.type("Message", "We need alignment and buy-in.")
+  tab.click("Unfold all")
+  tab.click(css(each(".passage .circle", ".map .circle")))
+  expect tab.texts(css(".passage .unfolded")) == ["alignment", "buy-in", "alignment"]
+  expect tab.texts(css(".passage .circle")) == ["buy-in"]
+  tab.click("Fold back")
+  expect tab.texts(css(".passage")) == ["We need alignment and buy-in."]
+}
