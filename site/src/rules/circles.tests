@@ -1,5 +1,9 @@
+import ./folds { Folds }
 import ./helpers { glossary_of }
+import ./layers
+import ./prose
 import ./reader { Question }
+import ./unfolding { Piece, Reading }
 
 test "a closed circle is told from one with a way out, and what leads into one isn't in it" {
   links = Links(glossary_of("Al: bo\nBo: al, cy\nCy: a cy\nDi: ed\nEd: fay\nFay: eds"), Reader {})
@@ -43,13 +47,18 @@ fn reaches(edges: [(Node, Node)], from: Int, to: Int, steps: Int = node_count) -
   false
 }
 
-test "circles agree with a search of every way through the glossary" (edges: List<(Node, Node)>) {
-  nodes = List.filled_by(node_count, node => node)
+const nodes = List.filled_by(node_count, node => node)
+
+fn glossary_with(edges: [(Node, Node)]) -> Glossary {
   lines = nodes.map(node => {
     "t{node}: see {edges.filter(edge => edge.0 == node).map(edge => "t{edge.1}").join(" ")}"
   })
 
-  circles = Links(glossary_of(lines.join("\n")), Reader {}).circles()
+  glossary_of(lines.join("\n"))
+}
+
+test "circles agree with a search of every way through the glossary" (edges: List<(Node, Node)>) {
+  circles = Links(glossary_with(edges), Reader {}).circles()
   for node in nodes {
     others = nodes.filter(other => other != node and reaches(edges, node, other))
     partners = others.filter(other => reaches(edges, other, node))
@@ -60,4 +69,50 @@ test "circles agree with a search of every way through the glossary" (edges: Lis
       expect found.is_closed() == (partners == others)
     }
   }
+}
+
+// Whether some of the nodes `among` lead round to each other, without leaving them.
+fn has_circle(edges: [(Node, Node)], among: [Int]) -> Bool {
+  inner = edges.filter(((from, to)) => from != to and among.has(from) and among.has(to))
+  among.any(node => reaches(inner, node, node))
+}
+
+fn is_unfolded(node: Int, pieces: [Piece]) -> Bool {
+  pieces.any(piece => piece.within.last()?.id == "general.t{node}")
+}
+
+// The text is t0's definition, which she reads either as that entry or as a message.
+test "the status reports a circle just when unknown terms in the text lead round" (
+  edges: List<(Node, Node)>,
+  known: Node?,
+  picks: List<u8>,
+) {
+  is_entry = each(true, false)
+  glossary = glossary_with(edges)
+  definition = glossary.article("general.t0").definition
+  passage = if is_entry { definition } else { glossary.link("message", :general, definition.text) }
+  reader = Reader { known: Set.of(nodes.filter(it => known == it).map(it => "general.t{it}")) }
+  reading = Reading { glossary, reader, passage }
+  unknown = nodes.filter(node => known != node)
+
+  var folds = Folds()
+  for pick in picks {
+    routes = reading.pieces(folds).filter_map(piece => {
+      :term(meant, :folded) = piece.role else return none
+      some(piece.route(meant.id))
+    })
+
+    if routes.is_empty() { break }
+    folds.unfold(routes[Int(pick) % routes.size])
+    pieces = reading.pieces(folds)
+    shown = unknown.filter(node => is_unfolded(node, pieces) or (is_entry and node == 0))
+    expect prose.outlook(pieces).contains("circle") == has_circle(edges, shown)
+  }
+
+  if each(true, false) { folds = Folds() }
+  layers.unfold_all(reading, edit folds)
+  status = prose.outlook(reading.pieces(folds))
+  rests_on = unknown.filter(node => reaches(edges.filter(edge => known != edge.1), 0, node))
+  expect status.contains("circle") == has_circle(edges, rests_on)
+  expect (status == "Only familiar words remain.") == not has_circle(edges, rests_on)
 }
