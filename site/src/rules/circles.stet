@@ -2,6 +2,7 @@
 import graph { Graph }
 import ./glossary { Article, Glossary }
 import ./reader { Reader, question_about }
+import ./unfolding { Piece }
 
 // Each member leads to every other. `ways_out` are the other entries that they mention, so if there
 // are none, these definitions only lead to each other.
@@ -66,4 +67,40 @@ pub fn Links.way_round(self, id: Str) -> List<Text>? {
   start = try @ids.find(id)
   nodes = try @graph.shortest_path(start, node => node == start)
   nodes.map(node => copy @ids[node])
+}
+
+// The places among `pieces` where a circle closes. That's at a term inside its own definition, or
+// at a repeat whose definition was unfolded earlier in the text and leads round to it.
+pub fn closings(pieces: [Piece]) -> Set<Int> {
+  groups = side_by_side_groups(pieces)
+  var earlier = Set<Text>(), found = Set<Int>()
+  for at, piece in pieces {
+    :term(meant, state) = piece.role else continue
+    if state == :unfolded { _ = earlier.add(meant.id) }
+
+    source = piece.within.last() else continue
+    is_repeat = state == :folded and earlier.has(meant.id)
+    if state == :circle or (is_repeat and groups[meant.id] == groups[source.id]) {
+      _ = found.add(at)
+    }
+  }
+
+  found
+}
+
+// Gives the same number to the definitions that lead to each other in the text. A term inside its
+// own definition isn't followed, since every circle through it already closes there.
+fn side_by_side_groups(pieces: [Piece]) -> Map<Text, Int> {
+  var edges = List<(Text, Text)>(), groups = Map<Text, Int>()
+  for piece in pieces {
+    if piece.role is :term(meant, :folded | :unfolded) and piece.within.last() is some(source) {
+      edges.push((source.id, meant.id))
+    }
+  }
+
+  for number, ids in graph.strongly_connected_components(edges.map(edge => edge.0), edges) {
+    for id in ids { groups[id] = number }
+  }
+
+  groups
 }

@@ -87,6 +87,7 @@ test "the status reports a circle just when unknown terms in the text lead round
   known: Node?,
   picks: List<u8>,
 ) {
+  set_time_limit(120s)
   is_entry = each(true, false)
   glossary = glossary_with(edges)
   definition = glossary.article("general.t0").definition

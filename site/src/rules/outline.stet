@@ -1,4 +1,5 @@
 // The tree of the terms that a passage rests on, laid out on a grid.
+import ./circles
 import ./folds { Folds }
 import ./layers
 import ./unfolding { Piece, Reading }
@@ -8,7 +9,7 @@ const most_nodes = 48
 
 // A term's first child is on its row, and the others are below. `drop` is how many rows a node is
 // below its parent. The passage itself is the parent of the first column, and is on row 0.
-pub data Node { piece: Piece, column: Int, row: Int, drop: Int }
+pub data Node { piece: Piece, column: Int, row: Int, drop: Int, closes_circle: Bool }
 
 // `is_cut_short` says that there are deeper layers, which didn't fit.
 pub data Outline { nodes: List<Node>, is_cut_short: Bool }
@@ -30,12 +31,13 @@ fn terms_of(reading: Reading, folds: Folds) -> List<Piece> {
 }
 
 fn lay_out(terms: [Piece]) -> List<Node> {
+  closings = circles.closings(terms)
   var nodes = List<Node>(), row = 0
-  for piece in terms {
+  for at, piece in terms {
     column = piece.within.size
     if nodes.last() is some(previous) and column <= previous.column { row += 1 }
     parent_row = nodes.last_where(node => node.column < column)?.row else 0
-    nodes.push(Node { piece, column, row, drop: row - parent_row })
+    nodes.push(Node { piece, column, row, drop: row - parent_row, closes_circle: closings.has(at) })
   }
 
   nodes

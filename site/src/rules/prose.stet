@@ -1,4 +1,5 @@
 // Turns pieces into text for people to read.
+import ./circles
 import ./layers
 import ./unfolding { Piece, Reading }
 
@@ -27,7 +28,7 @@ pub fn plain_text(reading: Reading, pieces: [Piece]) -> Text {
 pub fn outlook(pieces: [Piece]) -> Text {
   left = layers.next_layer(pieces).size
   undecided = pieces.count(piece => piece.role == :undecided)
-  circles = pieces.count(piece => piece.role is :term(_, :circle))
+  closings = circles.closings(pieces).size
 
   var notes = List<Text>()
   if left > 0 { notes.push("{left.with_noun("term", "terms")} to unfold.") }
@@ -35,8 +36,8 @@ pub fn outlook(pieces: [Piece]) -> Text {
     notes.push("{undecided.with_noun("word needs", "words need")} your choice.")
   }
 
-  if circles > 0 {
-    notes.push("{circles.with_noun("term leads", "terms lead")} back in a circle.")
+  if closings > 0 {
+    notes.push("{closings.with_noun("term leads", "terms lead")} back in a circle.")
   }
 
   if notes.is_empty() { "Only familiar words remain." } else { notes.join(" ") }

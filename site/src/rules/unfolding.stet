@@ -6,7 +6,8 @@ import ./passage { Part, Passage }
 import ./reader { Reader }
 
 // A term is `itself` where its definition just names it, as in "A sprint is two weeks". It's a
-// `circle` where other definitions have led back to it.
+// `circle` where the definitions that it's inside have led back to it. A circle can also close at
+// a `folded` repeat, and `circles.closings` finds both kinds.
 pub type State = itself | known | circle | folded | unfolded
 pub type Role = no_term | ordinary_word | undecided | term(Settled, State)
 

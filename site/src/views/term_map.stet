@@ -21,7 +21,7 @@ pub view TermMap(reading: Reading, edit folds: Folds) {
           style.grid-row="{node.row + 1}"
         >
           <span class="branch" style.height="{node.drop * row_pixels}px"></span>
-          <MapTerm piece={node.piece} folds={edit @folds}/>
+          <MapTerm piece={node.piece} closes_circle={node.closes_circle} folds={edit @folds}/>
           if @outline.nodes.any(other => other.row == node.row and other.column > node.column) {
             <span class="stem"></span>
           }
@@ -39,7 +39,7 @@ pub view TermMap(reading: Reading, edit folds: Folds) {
   </section>
 }
 
-view MapTerm(piece: Piece, edit folds: Folds) {
+view MapTerm(piece: Piece, closes_circle: Bool, edit folds: Folds) {
   if piece.role is :term(meant, state) {
     (name, route) = (library.glossary.term(meant.id), piece.route(meant.id))
     match state {
@@ -51,6 +51,7 @@ view MapTerm(piece: Piece, edit folds: Folds) {
       </span>
       :folded | :unfolded => <button
         class="plain node"
+        class.circle={closes_circle}
         aria-label="{piece.part.text} on the map"
         aria-pressed={@folds.is_open(route)}
         data-tip={name}
@@ -59,6 +60,7 @@ view MapTerm(piece: Piece, edit folds: Folds) {
         }
       >
         {piece.part.text}
+        if closes_circle { <Icon name={icons.rotate_ccw}/> }
       </button>
     }
   } else {

@@ -47,6 +47,7 @@
 .passage :global(.term.ordinary) { color: inherit; text-decoration: underline dotted 1px var(--muted-foreground); }
 .passage a.term.known { color: inherit; text-decoration: underline 1px var(--known); }
 .passage button.term.repeat { color: inherit; text-decoration-thickness: 1px; }
+.passage button.term.circle { color: var(--circle); }
 .passage a.term.circle { color: var(--circle); text-decoration: none; }
 
 .passage button.term.unfolded {

@@ -1,5 +1,6 @@
 // Draws the pieces of a passage as one paragraph, with a tint and an underline for each layer.
 import icons { Icon }
+import ../rules/circles
 import ../rules/folds { Route }
 import ../rules/layers
 import ../rules/meaning { Settled }
@@ -14,6 +15,7 @@ const tint_count = 5
 
 pub view UnfoldedText(reading: Reading, pieces: [Piece], on.unfold: Route, on.fold: Route) {
   live explained = layers.explained(pieces)
+  live closings = circles.closings(pieces)
 
   <p class="passage">
     for i, piece in pieces key piece.address() {
@@ -31,6 +33,7 @@ pub view UnfoldedText(reading: Reading, pieces: [Piece], on.unfold: Route, on.fo
             meant={meant}
             state={state}
             is_repeat={state == :folded and @explained.has(meant.id)}
+            closes_circle={@closings.has(i)}
             on.toggle={
               route = piece.route(meant.id)
               if state == :unfolded { on.fold(route) } else { on.unfold(route) }
@@ -47,7 +50,7 @@ pub view UnfoldedText(reading: Reading, pieces: [Piece], on.unfold: Route, on.fo
   </p>
 }
 
-view Term(text: Str, meant: Settled, state: State, is_repeat: Bool, on.toggle) {
+view Term(text: Str, meant: Settled, state: State, is_repeat: Bool, closes_circle: Bool, on.toggle) {
   live name = library.glossary.article(meant.id).entry.title()
 
   match state {
@@ -55,11 +58,13 @@ view Term(text: Str, meant: Settled, state: State, is_repeat: Bool, on.toggle) {
       class="plain term"
       class.unfolded={state == :unfolded}
       class.repeat={is_repeat}
+      class.circle={closes_circle}
       aria-expanded={state == :unfolded}
-      data-tip={if is_repeat { "{@name} is unfolded elsewhere in this text" } else { @name }}
+      data-tip={tip(@name, is_repeat, closes_circle)}
       on.click={on.toggle()}
     >
       {text}
+      if closes_circle { <Icon name={icons.rotate_ccw}/> }
     </button>
     :itself => "{text}"
     :known => <a class="term known" href={place.link_onward(meant.id)} data-tip="You know {@name}">
@@ -73,6 +78,11 @@ view Term(text: Str, meant: Settled, state: State, is_repeat: Bool, on.toggle) {
       {text}<Icon name={icons.rotate_ccw}/>
     </a>
   }
+}
+
+fn tip(name: Str, is_repeat: Bool, closes_circle: Bool) -> Text {
+  if closes_circle { return "A circle: {name} is unfolded earlier, and leads back here" }
+  if is_repeat { "{name} is unfolded elsewhere in this text" } else { name }
 }
 
 // The word itself opens the menu until it has a meaning, and after that a small arrow does.
