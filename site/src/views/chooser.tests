@@ -1,3 +1,4 @@
+import json
 import test_tabs { css, open_tab }
 
 with test_tabs
@@ -58,4 +59,38 @@ test "she can take every only meaning at once, or call a word ordinary" {
   tab.click("It's an ordinary word here")
   expect tab.texts(css(".outlook")) == ["1 term to unfold."]
   expect tab.texts(css(".passage")) == ["A run of adverts that fills the funnel before a launch."]
+}
+
+// Only Sales gives the name "SOW". Legal's are initials that the page works out.
+const two_sows = """
+  [Legal]
+  Deal: Needs a signed SOW.
+  Statement of work: A contract.
+  [Finance]
+  Audit: Checks each SOW.
+  [Sales]
+  Share of wallet (SOW): Our part of their spend.
+  Plan: Grow our SOW.
+  """
+
+test "initials take their own department's meaning first, and then the general one" {
+  (heading, id, expected) = each(
+    ("[Sales]", "legal.deal", "Needs a signed SOW (A contract)."),
+    ("[Sales]", "sales.plan", "Grow our SOW (Our part of their spend)."),
+    ("[General]", "legal.deal", "Needs a signed SOW (A contract)."),
+    ("[General]", "finance.audit", "Checks each SOW (Our part of their spend)."),
+    ("[Legal]", "legal.deal", "Needs a signed SOW (Our part of their spend)."),
+  )
+  tab = open_tab("/?trail={id}")
+  tab.store(:local, "glossary.source", json.encode(two_sows.replace("[Sales]", heading)))
+  tab.click("Unfold all")
+  tab.click("Copy")
+  expect tab.copied() == expected
+}
+
+test "otherwise she chooses among the initials and the given names" {
+  tab = open_tab("/?trail=finance.audit")
+  tab.store(:local, "glossary.source", json.encode(Text(two_sows)))
+  tab.click("SOW: choose its meaning")
+  expect tab.texts(css(".option strong")) == ["Statement of work", "Share of wallet"]
 }
