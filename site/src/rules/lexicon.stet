@@ -71,6 +71,13 @@ fn Lexicon.longest_mention(self, text: Str, tokens: [Token]) -> Mention? {
 }
 
 fn meanings_of(written: Str, spellings: [Spelling]) -> List<Meaning> {
+  // A department that has a meaning for a word keeps one, whatever the others call by that word.
+  claim every spelling in spellings {
+    if words.is_in_capitals(written) or not spelling.needs_capitals {
+      result.any(meaning => meaning.department == spelling.meaning.department)
+    }
+  }
+
   has_capitals = words.is_in_capitals(written)
   fitting = spellings.filter(spelling => has_capitals or not spelling.needs_capitals)
 

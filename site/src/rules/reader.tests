@@ -33,3 +33,35 @@ test "her standing answer covers a word with one meaning, until she says that it
   reader.choices[question_in("door")] = :ordinary_word
   expect sense_in("door", reader) == :ordinary_word
 }
+
+// The ways in which a department may come to have a meaning for "SOW" and "SOWs", or have none.
+table Naming | headword: Str {
+  absent     | "Other"
+  term       | "SOW"
+  plural     | "SOWs"
+  word       | "Sow"
+  alias      | "Wallet (SOW)"
+  initials   | "Statement of work"
+}
+
+test "however each department names a term, its own comes first, then the general one" (
+  own: Naming,
+  general: Naming,
+  sales: Naming,
+  finance: Naming,
+) {
+  namings = [("legal", own), ("general", general), ("sales", sales), ("finance", finance)]
+  lines = namings.map(((department, naming)) => "{naming.headword} [{department}]: {department}")
+  glossary = glossary_of("Deal [legal]: {each("SOW", "SOWs")}\n{lines.join("\n")}")
+  deal = glossary.article("legal.deal").definition
+  sense = Reader {}.sense(deal.parts[0], deal)
+
+  owners = namings.filter(it => it.1 != :absent).map(it => Text(it.0))
+  if own != :absent or general != :absent {
+    expect sense is :settled(meant) and glossary.article(meant.id).entry.definition == owners[0]
+  } else {
+    options = question_about(deal.parts[0], deal).options
+    expect options.map(id => glossary.article(id).entry.definition) == owners
+    expect sense == if owners.is_empty() { Sense.no_term } else { Sense.undecided }
+  }
+}
