@@ -50,7 +50,14 @@ pub view UnfoldedText(reading: Reading, pieces: [Piece], on.unfold: Route, on.fo
   </p>
 }
 
-view Term(text: Str, meant: Settled, state: State, is_repeat: Bool, closes_circle: Bool, on.toggle) {
+view Term(
+  text: Str,
+  meant: Settled,
+  state: State,
+  is_repeat: Bool,
+  closes_circle: Bool,
+  on.toggle,
+) {
   live name = library.glossary.article(meant.id).entry.title()
 
   match state {
@@ -81,7 +88,10 @@ view Term(text: Str, meant: Settled, state: State, is_repeat: Bool, closes_circl
 }
 
 fn tip(name: Str, is_repeat: Bool, closes_circle: Bool) -> Text {
-  if closes_circle { return "A circle: {name} is unfolded earlier, and leads back here" }
+  if closes_circle {
+    return "A circle: {name} is unfolded earlier, and leads back here"
+  }
+
   if is_repeat { "{name} is unfolded elsewhere in this text" } else { name }
 }
 
