@@ -82,7 +82,11 @@ fn meanings_of(written: Str, spellings: [Spelling]) -> List<Meaning> {
   fitting = spellings.filter(spelling => has_capitals or not spelling.needs_capitals)
 
   var meanings = List<Meaning>()
-  for spelling in fitting {
+  for i, spelling in fitting {
+    invariant every done in fitting[..i] {
+      meanings.has(done.meaning) or fitting.any(other => outranks(other, done))
+    }
+
     if fitting.any(other => outranks(other, spelling)) { continue }
     if not meanings.has(spelling.meaning) { meanings.push(spelling.meaning) }
   }
@@ -90,12 +94,13 @@ fn meanings_of(written: Str, spellings: [Spelling]) -> List<Meaning> {
   meanings
 }
 
-// A guess yields to any real name. A plural only yields within its department, as when Sales has
-// both "booking" and "bookings", since between departments it's the context that decides.
+// A plural yields to a given name, as when Sales has both "booking" and "bookings", and a guess
+// yields to either. That's only within a department, since between them the context decides.
 fn outranks(a: Spelling, b: Spelling) -> Bool {
+  if a.meaning.department != b.meaning.department { return false }
   match b.source {
     :given => false
-    :inflected => a.source == :given and a.meaning.department == b.meaning.department
+    :inflected => a.source == :given
     :initials => a.source != :initials
   }
 }

@@ -41,7 +41,7 @@ test "an abbreviation needs its capitals" {
     == ["IT=IT", "OKR=OKRs", "MoM=Month on month", "AWS=AWS"]
 }
 
-test "initials are guessed, unless the glossary gives them to another term" {
+test "initials are guessed, unless their department gives them to another term" {
   work = term("Statement of work")
   expect spotted([work], "Sow SOWs, an SoW") == ["SOWs=Statement of work", "SoW=Statement of work"]
   expect spotted([work, term("Wallet", aliases: ["SOW"])], "SOW") == ["SOW=Wallet"]
