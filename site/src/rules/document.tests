@@ -33,6 +33,41 @@ test "a heading that has only sentences under it is a term" {
   expect read(source).skipped.map(it => it.line) == [2, 8]
 }
 
+test "a colon in a definition doesn't turn its heading into a department" {
+  source = """
+    ## Sales
+    ### Lead
+    A likely buyer.
+    ### Quota
+    A target: what a seller must bring in.
+    ### Demo
+    Showing a lead the product.
+    """
+  expect summary(source) == [
+    "Sales|Lead||A likely buyer.",
+    "Sales|Quota||A target: what a seller must bring in.",
+    "Sales|Demo||Showing a lead the product.",
+  ]
+}
+
+test "a dash in a definition doesn't turn the name above it into a department" {
+  source = """
+    Churn
+    Customers who leave.
+
+    Retention
+    Customers who stay - the opposite of churn.
+
+    Runway
+    Months of cash left.
+    """
+  expect summary(source) == [
+    "General|Churn||Customers who leave.",
+    "General|Retention||Customers who stay - the opposite of churn.",
+    "General|Runway||Months of cash left.",
+  ]
+}
+
 test "parentheses hold abbreviations, or a department that's usual or named elsewhere" {
   source = """
     Annual recurring revenue (ARR, run rate) [Finance]: a
