@@ -115,3 +115,51 @@ test "whatever is pasted, each entry has a term and a definition" (scraps: List<
     expect not found.term.is_blank() and not found.definition.is_blank()
   }
 }
+
+// What may stand under a term. Only the first two show by themselves that it's a term.
+table Wording | is_plain: Bool | text: Str {
+  sentence    | true           | "A target."
+  sentences   | true           | "A target.\nIt's set yearly."
+  colon       | false          | "A target: a sum."
+  hyphen      | false          | "A target - a sum."
+  dash        | false          | "A target—a sum."
+  equals      | false          | "Sum = price times count"
+  wrapped     | false          | "A target: what a\nseller must\nbring in."
+  labeled     | false          | "Means: a target.\nExample: ten deals."
+}
+
+// How a wiki sets out a term, and whether it leaves a blank line after the definition.
+table Layout | before: Str | after: Str | gap: Str {
+  hashes     | "### "      | "\n"       | "\n"
+  spaced     | "### "      | "\n\n"     | "\n\n"
+  brackets   | "["         | "]\n"      | "\n"
+  bare       | ""          | "\n"       | "\n\n"
+  tight      | ""          | "\n"       | "\n"
+  bold       | "**"        | ":**\n  "  | "\n\n"
+}
+
+data Topic { wording: Wording, begins_department: Bool }
+
+test "a wiki in which most terms are plainly terms reads back as it was written" (
+  layout: Layout,
+  drawn: List<Topic>,
+) {
+  var topics = drawn
+  while topics.count(it => it.wording.is_plain) * 2 <= topics.size {
+    topics.push(Topic { wording: :sentence, begins_department: false })
+  }
+
+  var source = "", department = "General", expected = List<Text>()
+  for i, topic in topics {
+    if topic.begins_department {
+      department = "Unit {i}"
+      source.add("## {department}\n")
+    }
+
+    source.add("{layout.before}Term {i}{layout.after}{topic.wording.text}{layout.gap}")
+    expected.push("{department}|Term {i}||{topic.wording.text.replace("\n", " ")}")
+  }
+
+  expect summary(source) == expected
+  expect read(source).skipped.is_empty()
+}
