@@ -15,23 +15,20 @@ data Line { number: Int, indent: Int, is_attached: Bool, text: Text }
 
 type Kind = heading(Text) | entry(term: Text, definition: Text) | more_definition | unclear
 
+// `bare` is the level of the names on lines of their own, with text directly under them.
+type Level = hashes(Int) | brackets | bare
+
+// It may name either a department or a term. `at` is its place among the lines.
+data Heading { at: Int, level: Level, name: Text }
+
 pub fn read(source: Str) -> Pasted {
   lines = lines_of(source)
+  var kinds = kinds_of(lines)
+  settle_levels(lines, edit kinds)
+
   var entries = List<Entry>(), skipped = List<Skipped>(), department = Department.general
-  var entry_line: Line? = none
   for i, line in lines {
-    awaits_definition = entries.last()?.definition == ""
-    kind: Kind = if awaits_definition {
-      :more_definition
-    } else {
-      kind_of(line, entry_line, lines[i + 1..])
-    }
-
-    if kind is not :more_definition {
-      entry_line = if kind is :entry(..) { line } else { none }
-    }
-
-    match kind {
+    match kinds[i] {
       // The letters of an alphabetical list aren't departments.
       :heading(name) => if name.char_count() > 1 { department = departments.under_heading(name) }
       :entry(term, definition) => entries.push(Entry { term, department, definition })
@@ -68,6 +65,27 @@ fn without_markup(line: Str) -> Text {
   unicode.trim(text.replace("**", ""))
 }
 
+// What each line seems to be, going by the lines around it.
+fn kinds_of(lines: [Line]) -> List<Kind> {
+  var kinds = List<Kind>(), entry_line: Line? = none
+  for i, line in lines {
+    awaits_definition = kinds.last() is some(:entry(_, ""))
+    kind: Kind = if awaits_definition {
+      :more_definition
+    } else {
+      kind_of(line, entry_line, lines[i + 1..])
+    }
+
+    if kind is not :more_definition {
+      entry_line = if kind is :entry(..) { line } else { none }
+    }
+
+    kinds.push(kind)
+  }
+
+  kinds
+}
+
 // `entry_line` began the entry that's being read, if there is one.
 fn kind_of(line: Line, entry_line: Line?, rest: [Line]) -> Kind {
   if marked_heading(line.text) is some(name) {
@@ -83,7 +101,7 @@ fn kind_of(line: Line, entry_line: Line?, rest: [Line]) -> Kind {
 
 // A wiki often makes each term a heading, with only sentences between it and the next.
 fn heads_a_definition(name: Str, rest: [Line]) -> Bool {
-  section = rest[..rest.find_where(it => marked_heading(it.text) is not none) else rest.size]
+  section = rest[..rest.find_where(it => is_marked(it.text)) else rest.size]
   first = section.first() else return false
   is_prose = first.text.ends_with(".") and section.all(it => split_entry(it.text) is none)
   is_prose and is_name(name) and departments.under_heading(name) != :general
@@ -91,11 +109,7 @@ fn heads_a_definition(name: Str, rest: [Line]) -> Bool {
 
 // A name on a line of its own is a heading if entries follow it, and a term if prose does.
 fn kind_of_bare_name(line: Line, below: Line, is_among_entries: Bool) -> Kind {
-  name = line.text.trim_suffix(":")
-  if not is_name(name) or name.ends_with(".") or marked_heading(below.text) is not none {
-    return :unclear
-  }
-
+  name = bare_name(line, below) else return :unclear
   if split_entry(below.text) is not none {
     // In the midst of other entries, it's more likely a term whose definition is missing.
     return if is_among_entries and not departments.is_usual(name) {
@@ -108,6 +122,75 @@ fn kind_of_bare_name(line: Line, below: Line, is_among_entries: Bool) -> Kind {
   if below.is_attached { :entry(name, "") } else { :unclear }
 }
 
+fn bare_name(line: Line, below: Line) -> Text? {
+  name = line.text.trim_suffix(":")
+  if not is_name(name) or name.ends_with(".") or marked_heading(below.text) is not none {
+    return none
+  }
+
+  Text(name)
+}
+
+// Where more than half of a level's headings are terms, so is each that has text under it, and all
+// that text is its definition.
+fn settle_levels(lines: [Line], edit kinds: List<Kind>) {
+  by_line = List.filled_by(lines.size, at => heading_at(at, lines, kinds[at]))
+  headings = by_line.filter_map(it => it)
+
+  // Bare names come last, since those that turn out to be in a definition don't count.
+  for level in Set.of(headings.map(it => it.level)).keys().sorted_by(it => it == :bare) {
+    peers = headings.filter(it => it.level == level and kinds[it.at] != :more_definition)
+    if peers.count(it => kinds[it.at] is :entry(_, "")) * 2 <= peers.size { continue }
+
+    for heading in peers {
+      if heading.name.is_empty() or kinds[heading.at] == :more_definition { continue }
+      text = text_under(heading, lines, kinds, by_line)
+
+      // One heading alone, with entries under it, is the page's title.
+      is_title = peers.size == 1 and text.any(at => kinds[at] is :entry(..))
+      if text.is_empty() or is_title { continue }
+
+      kinds[heading.at] = :entry(heading.name, "")
+      for at in text { kinds[at] = :more_definition }
+    }
+  }
+}
+
+fn heading_at(at: Int, lines: [Line], kind: Kind) -> Heading? {
+  text = lines[at].text
+  is_whole_entry = kind is :entry(_, definition) and not definition.is_empty()
+  if kind == :more_definition or (is_whole_entry and not is_marked(text)) { return none }
+
+  hashes = text.skip(0, ascii_set("#"))
+  if hashes > 0 {
+    return Heading { at, level: :hashes(hashes), name: without_hashes(text) }
+  }
+
+  if marked_heading(text) is some(name) { return Heading { at, level: :brackets, name } }
+
+  below = try lines.get(at + 1)
+  if not below.is_attached { return none }
+  Heading { at, level: :bare, name: try bare_name(lines[at], below) }
+}
+
+// The places of the lines up to the next heading, apart from rules such as "---". Only a marked
+// heading ends a marked heading's text, and a blank line also ends a bare name's.
+fn text_under(heading: Heading, lines: [Line], kinds: [Kind], by_line: [Heading?]) -> List<Int> {
+  var places = List<Int>()
+  for at in heading.at + 1..lines.size {
+    line = lines[at]
+    if by_line[at] is some(next) and next.level != :bare { break }
+    if heading.level == :bare {
+      is_next_name = by_line[at] is not none or kinds[at] is :heading(_)
+      if not line.is_attached or (is_next_name and not continues(line, lines[heading.at])) { break }
+    }
+
+    if not line.text.trim_chars(ascii_set("-=_*")).is_empty() { places.push(at) }
+  }
+
+  places
+}
+
 fn continues(line: Line, first: Line) -> Bool {
   is_prose = split_entry(line.text) is none
   is_wrapped =
@@ -118,10 +201,18 @@ fn continues(line: Line, first: Line) -> Bool {
 // The name in "## Finance" or "[Finance]".
 fn marked_heading(text: Str) -> Str? {
   if split_entry(text) is not none { return none }
-  if text.starts_with("#") { return text.trim_chars(ascii_set("#: ")) }
+  if text.starts_with("#") { return without_hashes(text) }
 
   (try (try text.strip_prefix("[")).strip_suffix("]")).trim()
 }
+
+// "## Stage 1: Discovery" is marked as a heading, though it looks like an entry. "#help: Ask"
+// isn't.
+fn is_marked(text: Str) -> Bool {
+  text.cut(' ').0.trim_chars(ascii_set("#")).is_empty() or marked_heading(text) is not none
+}
+
+fn without_hashes(text: Str) -> Str { text.trim_chars(ascii_set("#: ")) }
 
 // Cuts a line at its first separator, into a term and a definition.
 fn split_entry(text: Str) -> (Str, Str)? {

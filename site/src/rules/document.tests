@@ -68,6 +68,44 @@ test "a dash in a definition doesn't turn the name above it into a department" {
   ]
 }
 
+const two_terms = "### Al\nOne.\n### Bo\nTwo.\n"
+const two_names = "Al\nOne.\n\nBo\nTwo.\n"
+
+test "a level's headings are all terms only if more than half are, whatever the other levels" {
+  expect summary("### Al\nOne.\n### Sales\nCy: c") == ["General|Al||One.", "Sales|Cy||c"]
+  expect summary("Al\nOne.\n\nSales\nCy: c") == ["General|Al||One.", "Sales|Cy||c"]
+
+  heading = each("## Sales", "#### Sales", "[Sales]", "### Legal\n### Sales")
+  expect summary("{each(two_terms, two_names)}{heading}\nCy: c")
+    == ["General|Al||One.", "General|Bo||Two.", "Sales|Cy||c"]
+}
+
+test "among terms, a heading with any text under it is a term, and one with none isn't" {
+  (rest, last) = each(
+    ("### Cy\nA lead.\n\nKinds\n- Warm\n- Cold", "General|Cy||A lead. Kinds Warm Cold"),
+    ("### Cy\nNo full stop", "General|Cy||No full stop"),
+    ("### Company\nUs.\n#help: ask", "General|Company||Us. #help: ask"),
+    ("### Stage 1: Discovery\nA call.", "General|Stage 1: Discovery||A call."),
+    ("\n---\n### Sales\n---\n### Cy\nThree.", "Sales|Cy||Three."),
+    ("###\nCy: c", "General|Cy||c"),
+  )
+  expect summary(two_terms + rest) == ["General|Al||One.", "General|Bo||Two.", Text(last)]
+}
+
+test "a bare name's text ends at a blank line or a department, and may be indented" {
+  (rest, last) = each(
+    ("\nCy: c", "General|Cy||c"),
+    ("Sales\n\nCy: c", "Sales|Cy||c"),
+    ("Cy\n  A sum: what\n  Sales must\n  earn.", "General|Cy||A sum: what Sales must earn."),
+  )
+  expect summary(two_names + rest) == ["General|Al||One.", "General|Bo||Two.", Text(last)]
+}
+
+test "a title with a welcome under it doesn't swallow the entries" {
+  source = each("# Handbook\nWelcome.\n\n{two_names}", "Handbook\nWelcome.\nAl: One.\nBo: Two.")
+  expect summary(source) == ["General|Handbook||Welcome.", "General|Al||One.", "General|Bo||Two."]
+}
+
 test "parentheses hold abbreviations, or a department that's usual or named elsewhere" {
   source = """
     Annual recurring revenue (ARR, run rate) [Finance]: a
