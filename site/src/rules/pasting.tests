@@ -7,6 +7,21 @@ test "a header names the columns, in any order" {
   expect summary(source) == ["Sales|Account executive|AE,rep|Sells, a lot", "General|Sync||A chat"]
 }
 
+const acronyms = "ARR,What subscribers pay in a year.,Finance\nMRR,A twelfth of ARR.,Finance"
+
+test "a header needn't have a column that's titled as the term" {
+  expect summary("Acronym,Definition,Department\n{acronyms}")
+    == ["Finance|ARR||What subscribers pay in a year.", "Finance|MRR||A twelfth of ARR."]
+  expect summary("Business Term,Definition,Owner\n{acronyms}")
+    == ["General|ARR||What subscribers pay in a year.", "General|MRR||A twelfth of ARR."]
+}
+
+test "what an acronym stands for is another name for it" {
+  source =
+    "Acronym\tStands for\tDefinition\nAE\tAccount executive\tThe seller who signs new customers."
+  expect summary(source) == ["General|AE|Account executive|The seller who signs new customers."]
+}
+
 test "a Markdown table is a table too" {
   expect summary("| Term | Meaning |\n|:--|---|\n| **Sync** | A chat |") == ["General|Sync||A chat"]
 }

@@ -26,6 +26,18 @@ test "a pasted glossary is previewed, linked and kept" {
   expect tab.value("Glossary text") == kitchen
 }
 
+test "a table of acronyms is previewed and linked" {
+  set_time_limit(120s)
+  tab = open_tab("/?screen=paste")
+  rows = "MRR,A twelfth of ARR.,Finance\nARR,What subscribers pay in a year.,Finance"
+  tab.type("Glossary text", "Acronym,Definition,Department\n{rows}")
+  expect tab.is_visible("2 entries found")
+  tab.click("Use this glossary")
+  tab.click("Unfold all")
+  tab.click("Copy")
+  expect tab.copied() == "A twelfth of ARR (What subscribers pay in a year)."
+}
+
 test "a text without entries can't be used" {
   set_time_limit(120s)
   tab = open_tab("/?screen=paste")
