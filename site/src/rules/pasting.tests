@@ -49,3 +49,60 @@ test "a document isn't taken for a table because it has commas or tabs" {
 }
 
 test "any text can be pasted" (source: Text) { _ = read(source) }
+
+table Format | edge: Str | separator: Str | quote: Str {
+  commas     | ""        | ","            | "\""
+  semicolons | ""        | ";"            | ""
+  cells      | ""        | "\t"           | ""
+  markdown   | "|"       | " | "          | ""
+}
+
+fn Format.row(self, cells: [Text]) -> Text {
+  "{@edge}{cells.map(cell => "{@quote}{cell}{@quote}").join(@separator)}{@edge}\n"
+}
+
+table TermTitle | text: Str {
+  term          | "Term"
+  acronym       | "Acronym"
+  abbreviation  | "ABBREVIATION"
+  shortened     | "Abbr."
+  unknown       | "Business Term"
+}
+
+type DefinitionTitle = definition | meaning | description
+
+// Each number says where a column is put in. One that's none is left out.
+data Sheet {
+  format: Format,
+  term: TermTitle,
+  definition: (DefinitionTitle, u8),
+  department: u8?,
+  untitled: u8?,
+  has_stands_for: Bool,
+  has_owner: Bool,
+}
+
+test "a table reads back as it was written, whatever its term's column is called" (sheet: Sheet) {
+  var columns: List<(Text, Text)> = [(sheet.term.text, "AE")]
+  if sheet.has_stands_for { columns.push(("Stands for", "Accounts, executive")) }
+  if sheet.has_owner { columns.push(("Owner", "Jo")) }
+  movable: List<(u8?, Text, Text)> = [
+    (sheet.definition.1, sheet.definition.0.name, "A seller: signs, deals"),
+    (sheet.department, "Team", "Sales"),
+    (sheet.untitled, "", "Row"),
+  ]
+  for (place, title, cell) in movable {
+    if place is some(at) { columns.insert(Int(at) % (columns.size + 1), (title, cell)) }
+  }
+
+  var source = sheet.format.row(columns.map(it => it.0)), expected = List<Text>()
+  for n in 1..=each(0, 1, 3) {
+    source.add(sheet.format.row(columns.map(it => "{it.1} {n}")))
+    department = if sheet.department is none { "General" } else { "Sales {n}" }
+    alias = if sheet.has_stands_for { "Accounts, executive {n}" } else { "" }
+    expected.push("{department}|AE {n}|{alias}|A seller: signs, deals {n}")
+  }
+
+  expect summary(source) == expected
+  expect read(source).skipped.is_empty()
+}
