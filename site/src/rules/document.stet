@@ -215,7 +215,7 @@ fn is_marked(text: Str) -> Bool {
 fn without_hashes(text: Str) -> Str { text.trim_chars(ascii_set("#: ")) }
 
 // Cuts a line at its first separator, into a term and a definition.
-fn split_entry(text: Str) -> (Str, Str)? {
+pub fn split_entry(text: Str) -> (Str, Str)? {
   separator = try separators.min_by(it => text.find_bytes(it) else text.size)
   (before, some(after)) = text.cut_text(separator) else return none
   (term, definition) = (unicode.trim(before).trim_suffix(":"), unicode.trim(after))

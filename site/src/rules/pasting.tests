@@ -22,6 +22,22 @@ test "what an acronym stands for is another name for it" {
   expect summary(source) == ["General|AE|Account executive|The seller who signs new customers."]
 }
 
+test "a column titled as the term is the term, and keeps its other names" {
+  source =
+    "Owner,Stands for,Acronym,Term,Meaning\nJo,Sales rep,SR,Rep,a\nJo,Sync,,Sync,b\nJo,-,,Cy,c"
+  expect summary(source) == ["General|Rep|SR,Sales rep|a", "General|Sync||b", "General|Cy||c"]
+}
+
+test "an entry isn't taken for a header because it has a title's word in it" {
+  expect summary("Spec: A name, description, and owner.\nAl: a, b, c")
+    == ["General|Spec||A name, description, and owner.", "General|Al||a, b, c"]
+  expect summary("Each has a term, definition, and owner.\nAl: a") == ["General|Al||a"]
+  expect summary("Description\tA ticket's text\tProduct\nLead\tA likely buyer\tSales")
+    == ["Product|Description||A ticket's text", "Sales|Lead||A likely buyer"]
+  expect summary("Meaning\tA sense\nLead\tA likely buyer")
+    == ["General|Meaning||A sense", "General|Lead||A likely buyer"]
+}
+
 test "a Markdown table is a table too" {
   expect summary("| Term | Meaning |\n|:--|---|\n| **Sync** | A chat |") == ["General|Sync||A chat"]
 }

@@ -2,16 +2,19 @@
 import csv
 import unicode
 import ./departments
+import ./document
 import ./entry { Entry, Pasted, Skipped }
 import ./headwords
 
-type Column = term | definition | department | aliases | other
+type Column = term | definition | department | aliases | stands_for | other | untitled
 
 table column_titled(title: Str) -> Column {
   "term" or "word" or "name"                 => :term
   "definition" or "meaning" or "description" => :definition
   "department" or "dept" or "team"           => :department
   "abbreviation" or "acronym" or "alias" or "aliases" => :aliases
+  "stands for"                               => :stands_for
+  ""                                         => :untitled
   else                                       => :other
 }
 
@@ -24,11 +27,11 @@ pub fn read(source: Str) -> Pasted? {
   }
 
   rows = rows_of(source, separator) catch _ { return none }
-  titled = (try rows.first()).cells.map(cell => column_titled(cell.lower_ascii()))
-  has_header = titled.has(:term) and titled.has(:definition)
+  header = header_of(rows, separator)
+  has_header = header is not none
   if not has_header and separator != '\t' { return none }
 
-  columns = if has_header { titled } else { try guess_columns(rows) }
+  columns = header else try guess_columns(rows)
   var entries = List<Entry>(), skipped = List<Skipped>()
   for row in rows[if has_header { 1 } else { 0 }..] {
     match row.entry(columns) {
@@ -56,6 +59,30 @@ fn rows_of(source: Str, separator: csv.Separator) -> List<Row> {
   rows
 }
 
+// The columns that the first row names, if it's a header.
+fn header_of(rows: [Row], separator: csv.Separator) -> List<Column>? {
+  titles = (try rows.first()).cells
+  var columns = titles.map(title => column_titled(title.lower_ascii()))
+  definition = try columns.find(:definition)
+  if columns.has(:term) { return columns }
+  term = try columns.find_where(column => column is not (:definition | :department | :untitled))
+
+  // A document isn't a table just because it begins "Spec: A name, description, and owner."
+  is_document = titles[..=max(term, definition)].any(it => document.split_entry(it) is not none)
+    or rows.count(row => row.cells.size > 1) * 2 <= rows.size
+  if is_document or (separator == '\t' and defines_a_title(columns, rows[1..])) { return none }
+
+  columns[term] = :term
+  columns
+}
+
+// Cells with no header may begin with an entry for the word "Description". Then the first column
+// has terms in it, so it isn't the wordiest.
+fn defines_a_title(columns: [Column], rows: [Row]) -> Bool {
+  sizes = List.filled_by(columns.size, at => rows.sum(row => row.cells.get(at)?.size else 0))
+  columns[1..].all(it => it is :other | :untitled) and sizes.any(size => size > sizes[0])
+}
+
 // With three columns and no header, the term comes first, and the wordier of the rest defines it.
 fn guess_columns(rows: [Row]) -> List<Column>? {
   full = rows.filter(row => row.cells.size == 3 and row.cells.all(cell => not cell.is_empty()))
@@ -74,7 +101,14 @@ fn Row.entry(self, columns: [Column]) -> Entry? {
   is_too_long = @cells.size > columns.size and not @cells[columns.size..].join("").is_empty()
   if term.is_empty() or definition.is_empty() or is_too_long { return none }
 
-  aliases = headwords.split_names(@cell(columns, :aliases))
+  // What a term stands for is one name, even if it has commas in it. A mere dash is none.
+  var aliases = headwords.split_names(@cell(columns, :aliases))
+  in_full = @cell(columns, :stands_for)
+  is_name = in_full.char_list().any(unicode.is_word_char)
+  if is_name and in_full != term and not aliases.has(in_full) {
+    aliases.push(in_full)
+  }
+
   Entry { term, definition, aliases, department: departments.named(@cell(columns, :department)) }
 }
 
