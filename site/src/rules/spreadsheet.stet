@@ -105,9 +105,7 @@ fn Row.entry(self, columns: [Column]) -> Entry? {
   var aliases = headwords.split_names(@cell(columns, :aliases))
   in_full = @cell(columns, :stands_for)
   is_name = in_full.char_list().any(unicode.is_word_char)
-  if is_name and in_full != term and not aliases.has(in_full) {
-    aliases.push(in_full)
-  }
+  if is_name and in_full != term and not aliases.has(in_full) { aliases.push(in_full) }
 
   Entry { term, definition, aliases, department: departments.named(@cell(columns, :department)) }
 }

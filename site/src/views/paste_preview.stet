@@ -76,7 +76,9 @@ pub view FormatHelp() {
       </div>
       <div>
         <pre>"Term,Department,Definition\nLead,Sales,A likely buyer."</pre>
-        <p>"Cells from a spreadsheet, or CSV. There may be Abbreviation and “Stands for” columns too."</p>
+        <p>
+          "Cells from a spreadsheet, or CSV. There may be Abbreviation and “Stands for” columns too."
+        </p>
       </div>
     </div>
   </section>
