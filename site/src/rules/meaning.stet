@@ -10,6 +10,9 @@ pub data Settled { id: Text, reason: Reason }
 // The meanings that are in the running, for a word in a text of the department `home`.
 pub fn shortlist(meanings: [Meaning], home: Department) -> List<Meaning> {
   claim result.is_empty() == meanings.is_empty()
+  claim every meaning: Meaning {
+    result.has(meaning) == (meanings.has(meaning) and is_nearest(meaning, meanings, home))
+  }
 
   own = meanings.filter(meaning => meaning.department == home)
   if not own.is_empty() { return own }
@@ -42,6 +45,18 @@ pub fn settle(meanings: [Meaning], home: Department, chosen: Text?) -> Settled? 
     own.any(meaning => meaning.id == settled.id)
   }
 
+  // Where two are general, a choice stays between them. And it's always one of the word's meanings.
+  claim if result is some(settled) { may_mean(settled.id, meanings, home) }
+
+  // Any choice that the order allows is taken.
+  claim if chosen is some(id) and may_mean(id, meanings, home) { result?.id == id }
+
+  // She's told truly why, which also decides whether she can change it.
+  claim if result is some(settled) {
+    (settled.reason == :chosen) == not is_clear
+      and (settled.reason == :own_department) == (own.size == 1 and home != :general)
+  }
+
   options = shortlist(meanings, home)
   if options is [only] {
     if only.department == :general { return Settled { id: only.id, reason: :general } }
@@ -50,4 +65,19 @@ pub fn settle(meanings: [Meaning], home: Department, chosen: Text?) -> Settled? 
 
   id = try chosen
   if options.any(option => option.id == id) { Settled { id, reason: :chosen } } else { none }
+}
+
+// Whether the order of departments lets a word with these meanings stand for the entry `id`.
+pub spec fn may_mean(id: Str, meanings: [Meaning], home: Department) -> Bool {
+  any meaning in meanings { meaning.id == id and is_nearest(meaning, meanings, home) }
+}
+
+spec fn is_nearest(meaning: Meaning, meanings: [Meaning], home: Department) -> Bool {
+  every other in meanings {
+    distance(meaning.department, home) <= distance(other.department, home)
+  }
+}
+
+spec fn distance(department: Department, home: Department) -> Int {
+  if department == home { 0 } else if department == :general { 1 } else { 2 }
 }

@@ -31,3 +31,13 @@ test "where a department defines a word twice, the reader chooses between those 
   expect settle(meanings, :named("Sales"), "everyone") is none
   expect settle(meanings, :named("Sales"), "sales 2")?.id == "sales 2"
 }
+
+test "where two meanings are general, the reader chooses between those two" {
+  second = Meaning { id: "everyone 2", department: :general }
+  meanings = [legal, everyone, second]
+  home = each(Department.named("Sales"), Department.general)
+  expect shortlist(meanings, home) == [everyone, second]
+  expect settle(meanings, home, none) is none
+  expect settle(meanings, home, "legal") is none
+  expect settle(meanings, home, "everyone 2") == Settled { id: "everyone 2", reason: :chosen }
+}
