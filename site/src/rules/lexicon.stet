@@ -78,6 +78,19 @@ fn meanings_of(written: Str, spellings: [Spelling]) -> List<Meaning> {
     }
   }
 
+  // A word has no meaning but those whose spellings count, and it has each of those once.
+  claim every meaning in result {
+    any spelling in spellings {
+      spelling.meaning == meaning and counts(spelling, written, spellings)
+    }
+  }
+
+  claim every spelling in spellings {
+    if counts(spelling, written, spellings) { result.has(spelling.meaning) }
+  }
+
+  claim result.all_distinct(meaning => meaning)
+
   has_capitals = words.is_in_capitals(written)
   fitting = spellings.filter(spelling => has_capitals or not spelling.needs_capitals)
 
@@ -102,5 +115,26 @@ fn outranks(a: Spelling, b: Spelling) -> Bool {
     :given => false
     :inflected => a.source == :given
     :initials => a.source != :initials
+  }
+}
+
+// A spelling counts if it fits what's written, and none of its department's that fits is surer.
+spec fn counts(spelling: Spelling, written: Str, spellings: [Spelling]) -> Bool {
+  fits(spelling, written) and every other in spellings {
+    if fits(other, written) and other.meaning.department == spelling.meaning.department {
+      doubt(spelling.source) <= doubt(other.source)
+    }
+  }
+}
+
+spec fn fits(spelling: Spelling, written: Str) -> Bool {
+  not spelling.needs_capitals or words.is_in_capitals(written)
+}
+
+spec fn doubt(source: Source) -> Int {
+  match source {
+    :given => 0
+    :inflected => 1
+    :initials => 2
   }
 }

@@ -63,3 +63,17 @@ test "any name is found where it stands alone, and any text can be cut" (name: T
   _ = spotted([term(name), term(other)], "{other}{name} {name}-{other}")
   expect spotted([term(name)], " {name} ").size == if words.name_key(name) == "" { 0 } else { 1 }
 }
+
+test "an abbreviation that ends in a capital S isn't a plural" {
+  expect spotted([term("HRIS"), term("KPIs")], "HRI, HRIS, KPI") == ["HRIS=HRIS", "KPI=KPIs"]
+}
+
+test "a name that doesn't fit neither counts nor beats one that does" {
+  expect spotted([term("ADS"), term("Ad")], "ads, Ads, ADS") == ["ads=Ad", "Ads=Ad", "ADS=ADS"]
+}
+
+test "a department keeps both of its definitions, and an entry that fits twice counts once" {
+  entries = [term("Pull request", aliases: ["PR", "pr"]), term("Press release", aliases: ["PR"])]
+  expect spotted(entries, "PR, PRs")
+    == ["PR=Pull request|Press release", "PRs=Pull request|Press release"]
+}
