@@ -51,6 +51,9 @@ pub fn Reading.pieces(self, folds: Folds) -> List<Piece> {
   // Each word comes from the definition that its route says, and no route goes too far.
   claim every piece in result { @is_sound(piece, folds) }
 
+  // An unfolded term is followed at once by the whole of its definition.
+  claim @has_whole_definitions(result)
+
   @pieces_at([], folds)
 }
 
@@ -63,10 +66,15 @@ fn Reading.pieces_at(self, within: Route, folds: Folds) -> List<Piece> {
     result.flat_map(it => it.part.text.bytes) == @source(within).text.bytes
   }
 
+  claim every piece in result { within.is_prefix_of(piece.within) }
+  claim @has_whole_definitions(result)
+
   parts = @source(within).parts
   var pieces = List<Piece>()
   for position, part in parts {
     invariant parts_at_depth(pieces, within.size) == parts[..position]
+    invariant @has_whole_definitions(pieces)
+    invariant every done in pieces { within.is_prefix_of(done.within) }
     invariant if folds.is_flat() {
       pieces.flat_map(it => it.part.text.bytes) == parts[..position].flat_map(it => it.text.bytes)
     }
@@ -136,4 +144,20 @@ spec fn Reading.is_sound(self, piece: Piece, folds: Folds) -> Bool {
     and shown == meant
     and (state is :folded | :unfolded) == may_unfold
     and (state == :unfolded) == (may_unfold and folds.is_open(piece.route(meant.id)))
+}
+
+spec fn Reading.has_whole_definitions(self, pieces: [Piece]) -> Bool {
+  every at, piece in pieces {
+    if piece.role is :term(meant, :unfolded) {
+      @begins_with(pieces[at + 1..], piece.route(meant.id))
+    }
+  }
+}
+
+// Up to the first piece that's less deep, these are the definition that `route` leads to: all of
+// its parts in order, and nothing else but what's inside them.
+spec fn Reading.begins_with(self, pieces: [Piece], route: Route) -> Bool {
+  inside = pieces[..pieces.find_where(it => it.within.size < route.size) else pieces.size]
+  parts_at_depth(inside, route.size) == @source(route).parts
+    and every piece in inside { route.is_prefix_of(piece.within) }
 }
