@@ -43,9 +43,9 @@ pub fn name_key(name: Str) -> Text { phrase_key(tokenize(name)) }
 // Whether it has capitals that the start of a sentence wouldn't explain, as "IT" and "SaaS" have.
 pub fn is_in_capitals(text: Str) -> Bool {
   spec upper = text.char_list().count(unicode.is_upper)
-  claim if upper == 0 { not result }  // "it"
+  claim if upper == 0 { not result }                                             // "it"
   claim if upper == 1 and text.char_list().any(unicode.is_lower) { not result }  // "It"
-  claim if upper >= 2 { result }  // "IT"
+  claim if upper >= 2 { result }                                                 // "IT"
 
   letters = text.char_list()
   capitals = letters.count(unicode.is_upper)
