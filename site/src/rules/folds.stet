@@ -18,6 +18,13 @@ pub fn Folds.is_flat(self) -> Bool { @open.is_empty() }
 
 pub fn Folds.is_open(self, route: Route) -> Bool { @open.has(route) }
 
+// `is_open`, for a route that a claim has put together.
+pub spec fn Folds.has(self, route: [Step]) -> Bool { @open.has(route) }
+
+pub spec fn Folds.includes(self, other: Folds) -> Bool {
+  every route in other.open { @open.has(route) }
+}
+
 pub fn Folds.unfold(edit self, route: Route) {
   claim every other: Route {
     @is_open(other) == (other == route or (old self).is_open(other))

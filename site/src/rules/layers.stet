@@ -4,9 +4,11 @@ import ./folds { Folds, Route }
 import ./reader { Question, question_about }
 import ./unfolding { Piece, Reading }
 
+part proofs/layers
+
 // The entries whose definitions are in the text.
 pub fn explained(pieces: [Piece]) -> Set<Text> {
-  claim every id in result { is_explained(id, pieces) }
+  claim every id: Text { result.has(id) == is_explained(id, pieces) }
 
   var ids = Set<Text>()
   for piece in pieces {
@@ -34,7 +36,8 @@ pub fn first_mentions(reading: Reading, pieces: [Piece]) -> List<Piece> {
 
 // The first mention of each term that could be unfolded, and isn't yet explained.
 pub fn next_layer(pieces: [Piece]) -> List<Route> {
-  claim if result.is_empty() { is_all_explained(pieces) }
+  claim result.is_empty() == is_all_explained(pieces)
+  claim every route in result { leads_to_a_new_term(route, pieces) }
 
   var covered = explained(pieces), routes = List<Route>()
   for i, piece in pieces {
@@ -43,6 +46,12 @@ pub fn next_layer(pieces: [Piece]) -> List<Route> {
         if done.role is :term(meant, :folded) { covered.has(meant.id) }
       }
     }
+
+    invariant every id: Text {
+      if is_explained(id, pieces) { covered.has(id) }
+    }
+
+    invariant every route in routes { leads_to_a_new_term(route, pieces) }
 
     if piece.role is :term(meant, :folded) and covered.add(meant.id) {
       routes.push(piece.route(meant.id))
@@ -56,18 +65,55 @@ pub fn next_layer(pieces: [Piece]) -> List<Route> {
 pub fn unfold_layer(reading: Reading, edit folds: Folds) -> ignorable Bool {
   claim result or is_all_explained(reading.pieces(folds))
 
-  routes = next_layer(reading.pieces(folds))
+  open_next_layer(reading.pieces(folds), edit folds)
+}
+
+pub fn unfold_all(reading: Reading, edit folds: Folds) {
+  claim is_all_explained(reading.pieces(folds))
+  claim folds.includes(old folds)
+  claim terminates
+
+  var pieces = reading.pieces(folds)
+  loop {
+    invariant pieces == reading.pieces(folds) and reading.is_layout(pieces, folds)
+    invariant folds.includes(old folds)
+    decreases unexplained_count(reading.glossary.articles.keys(), pieces)
+
+    spec (fewer, before) = (folds, pieces)
+    if not open_next_layer(pieces, edit folds) { return }
+    pieces = reading.pieces(folds)
+    proof explains_more(reading, fewer, before, folds, pieces)
+  }
+}
+
+fn open_next_layer(pieces: [Piece], edit folds: Folds) -> Bool {
+  claim folds.includes(old folds)
+  claim if result {
+    opens_a_new_term(folds, pieces)
+  } else {
+    is_all_explained(pieces) and identical(folds, old folds)
+  }
+
+  routes = next_layer(pieces)
   if routes.is_empty() { return false }
   for route in routes { folds.unfold(route) }
   true
 }
 
-pub fn unfold_all(reading: Reading, edit folds: Folds) {
-  claim is_all_explained(reading.pieces(folds))
+spec fn opens_a_new_term(folds: Folds, pieces: [Piece]) -> Bool {
+  any route: Route { folds.has(route) and leads_to_a_new_term(route, pieces) }
+}
 
-  loop {
-    if not unfold_layer(reading, edit folds) { return }
+spec fn leads_to_a_new_term(route: Route, pieces: [Piece]) -> Bool {
+  any piece in pieces {
+    piece.role is :term(meant, :folded)
+      and not is_explained(meant.id, pieces)
+      and route == piece.way_to(meant.id)
   }
+}
+
+spec fn unexplained_count(ids: [Text], pieces: [Piece]) -> Int {
+  ids.count(id => not is_explained(id, pieces))
 }
 
 spec fn is_explained(id: Str, pieces: [Piece]) -> Bool {

@@ -5,6 +5,8 @@ import ./meaning { Settled }
 import ./passage { Part, Passage }
 import ./reader { Reader }
 
+part proofs/unfolding
+
 // A term is `itself` where its definition just names it, as in "A sprint is two weeks". It's a
 // `circle` where the definitions that it's inside have led back to it. A circle can also close at
 // a `folded` repeat, and `circles.closings` finds both kinds.
@@ -54,6 +56,11 @@ pub fn Reading.pieces(self, folds: Folds) -> List<Piece> {
   // An unfolded term is followed at once by the whole of its definition.
   claim @has_whole_definitions(result)
 
+  // A definition is in the text just when its term is unfolded there.
+  claim @is_layout(result, folds)
+
+  claim terminates
+
   @pieces_at([], folds)
 }
 
@@ -61,19 +68,25 @@ fn Reading.pieces_at(self, within: Route, folds: Folds) -> List<Piece> {
   proved require @stops_in_time(within)
 
   claim every piece in result { @is_sound(piece, folds) and piece.within.size >= within.size }
-  claim parts_at_depth(result, within.size) == @source(within).parts
+  claim parts_at_depth(result, within.size) == @text_at(within).parts
   claim if folds.is_flat() {
-    result.flat_map(it => it.part.text.bytes) == @source(within).text.bytes
+    result.flat_map(it => it.part.text.bytes) == @text_at(within).text.bytes
   }
 
   claim every piece in result { within.is_prefix_of(piece.within) }
   claim @has_whole_definitions(result)
+  claim @shows_all_of(within, result) and @shows_unfolded(result) and hang_from(within, result)
+  claim if within.last() is some(last) { @glossary.articles.has(last.id) }
+  decreases @room_below(within)
 
   parts = @source(within).parts
   var pieces = List<Piece>()
   for position, part in parts {
     invariant parts_at_depth(pieces, within.size) == parts[..position]
     invariant @has_whole_definitions(pieces)
+    invariant every done in 0..position { has_piece(pieces, within, done) }
+    invariant @shows_unfolded(pieces)
+    invariant hang_from(within, pieces)
     invariant every done in pieces { within.is_prefix_of(done.within) }
     invariant if folds.is_flat() {
       pieces.flat_map(it => it.part.text.bytes) == parts[..position].flat_map(it => it.text.bytes)
@@ -93,6 +106,9 @@ fn Reading.pieces_at(self, within: Route, folds: Folds) -> List<Piece> {
 }
 
 fn Reading.role_of(self, part: Part, position: Int, within: Route, folds: Folds) -> Role {
+  proved require @stops_in_time(within) and @text_at(within).parts.get(position) == part
+  claim @is_sound(Piece { within, position, part, role: result }, folds)
+
   meant = match @reader.sense(part, @source(within)) {
     :no_term => return :no_term
     :ordinary_word => return :ordinary_word
@@ -110,9 +126,20 @@ fn Reading.role_of(self, part: Part, position: Int, within: Route, folds: Folds)
 
 // The passage that a route leads to.
 pub fn Reading.source(self, route: Route) -> read Passage {
+  claim result == @text_at(route)
+  claim if route.last() is some(last) { @glossary.articles.has(last.id) }
+
   last = route.last() else return @passage
   @glossary.article(last.id).definition
 }
+
+// Claims use these two in place of `source` and `route`, since a spec can't panic.
+pub spec fn Reading.text_at(self, route: [Step]) -> Passage {
+  last = route.last() else return @passage
+  @glossary.articles.get(last.id)?.definition else @passage
+}
+
+pub spec fn Piece.way_to(self, id: Text) -> [Step] { @within + [Step { position: @position, id }] }
 
 spec fn parts_at_depth(pieces: [Piece], depth: Int) -> [Part] {
   pieces.filter(it => it.within.size == depth).map(it => it.part)
@@ -128,7 +155,7 @@ spec fn Reading.stops_in_time(self, route: [Step]) -> Bool {
 }
 
 spec fn Reading.is_sound(self, piece: Piece, folds: Folds) -> Bool {
-  source = @source(piece.within)
+  source = @text_at(piece.within)
   if not @stops_in_time(piece.within) or source.parts.get(piece.position) != piece.part {
     return false
   }
@@ -143,21 +170,64 @@ spec fn Reading.is_sound(self, piece: Piece, folds: Folds) -> Bool {
   piece.role is :term(shown, state)
     and shown == meant
     and (state is :folded | :unfolded) == may_unfold
-    and (state == :unfolded) == (may_unfold and folds.is_open(piece.route(meant.id)))
+    and (state == :unfolded) == (may_unfold and folds.has(piece.way_to(meant.id)))
 }
 
 spec fn Reading.has_whole_definitions(self, pieces: [Piece]) -> Bool {
   every at, piece in pieces {
     if piece.role is :term(meant, :unfolded) {
-      @begins_with(pieces[at + 1..], piece.route(meant.id))
+      @begins_with(pieces[at + 1..], piece.way_to(meant.id))
     }
   }
 }
 
 // Up to the first piece that's less deep, these are the definition that `route` leads to: all of
 // its parts in order, and nothing else but what's inside them.
-spec fn Reading.begins_with(self, pieces: [Piece], route: Route) -> Bool {
+spec fn Reading.begins_with(self, pieces: [Piece], route: [Step]) -> Bool {
   inside = pieces[..pieces.find_where(it => it.within.size < route.size) else pieces.size]
-  parts_at_depth(inside, route.size) == @source(route).parts
+  parts_at_depth(inside, route.size) == @text_at(route).parts
     and every piece in inside { route.is_prefix_of(piece.within) }
+}
+
+// All that's known of `pieces(folds)`, apart from its order.
+pub spec fn Reading.is_layout(self, pieces: [Piece], folds: Folds) -> Bool {
+  @shows_all_of([], pieces)
+    and @shows_unfolded(pieces)
+    and hang_from([], pieces)
+    and every piece in pieces { @is_sound(piece, folds) }
+}
+
+pub spec fn Piece.unfolds(self, id: Str) -> Bool {
+  @role is :term(meant, :unfolded) and meant.id == id
+}
+
+spec fn has_piece(pieces: [Piece], within: [Step], position: Int) -> Bool {
+  any piece in pieces { piece.within == within and piece.position == position }
+}
+
+spec fn Reading.shows_all_of(self, route: [Step], pieces: [Piece]) -> Bool {
+  every position in 0..@text_at(route).parts.size { has_piece(pieces, route, position) }
+}
+
+spec fn Reading.shows_unfolded(self, pieces: [Piece]) -> Bool {
+  every piece in pieces {
+    if piece.role is :term(meant, :unfolded) {
+      @glossary.articles.has(meant.id) and @shows_all_of(piece.way_to(meant.id), pieces)
+    }
+  }
+}
+
+// Each piece is in the text that `top` leads to, or in the definition of an unfolded one.
+spec fn hang_from(top: [Step], pieces: [Piece]) -> Bool {
+  every piece in pieces {
+    piece.within == top or any term in pieces {
+      term.role is :term(meant, :unfolded) and term.way_to(meant.id) == piece.within
+    }
+  }
+}
+
+// Each step inward uses up one of the glossary's entries.
+spec fn Reading.room_below(self, route: [Step]) -> Int {
+  if route.last() is some(last) and not @glossary.articles.has(last.id) { return 0 }
+  1 + @glossary.articles.keys().count(id => route.all(step => step.id != id))
 }
