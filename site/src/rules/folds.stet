@@ -35,6 +35,10 @@ pub fn Folds.unfold(edit self, route: Route) {
 
 // Unfolds a term, and those that it's inside.
 pub fn Folds.unfold_down_to(edit self, route: Route) {
+  claim every other: Route {
+    @is_open(other) == ((old self).is_open(other) or (other.size > 0 and other.is_prefix_of(route)))
+  }
+
   for depth in 1..=route.size { @unfold(copy route[..depth]) }
 }
 

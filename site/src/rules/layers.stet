@@ -39,18 +39,26 @@ pub fn next_layer(pieces: [Piece]) -> List<Route> {
   claim result.is_empty() == is_all_explained(pieces)
   claim every route in result { leads_to_a_new_term(route, pieces) }
 
+  // No such term is left out, and none is there twice.
+  claim every piece in pieces {
+    if piece.role is :term(meant, :folded) and not is_explained(meant.id, pieces) {
+      result.any(route => ends_at(route, meant.id))
+    }
+  }
+
+  claim result.all_distinct(route => route.last()?.id)
+
   var covered = explained(pieces), routes = List<Route>()
   for i, piece in pieces {
-    invariant if routes.is_empty() {
-      every id in covered { is_explained(id, pieces) } and every done in pieces[..i] {
-        if done.role is :term(meant, :folded) { covered.has(meant.id) }
-      }
-    }
-
     invariant every id: Text {
-      if is_explained(id, pieces) { covered.has(id) }
+      covered.has(id) == (is_explained(id, pieces) or routes.any(route => ends_at(route, id)))
     }
 
+    invariant every done in pieces[..i] {
+      if done.role is :term(meant, :folded) { covered.has(meant.id) }
+    }
+
+    invariant routes.all_distinct(route => route.last()?.id)
     invariant every route in routes { leads_to_a_new_term(route, pieces) }
 
     if piece.role is :term(meant, :folded) and covered.add(meant.id) {
@@ -64,6 +72,7 @@ pub fn next_layer(pieces: [Piece]) -> List<Route> {
 // Returns false if there was nothing left to unfold.
 pub fn unfold_layer(reading: Reading, edit folds: Folds) -> ignorable Bool {
   claim result or is_all_explained(reading.pieces(folds))
+  claim has_next_layer(folds, old folds, reading.pieces(old folds))
 
   open_next_layer(reading.pieces(folds), edit folds)
 }
@@ -87,7 +96,7 @@ pub fn unfold_all(reading: Reading, edit folds: Folds) {
 }
 
 fn open_next_layer(pieces: [Piece], edit folds: Folds) -> Bool {
-  claim folds.includes(old folds)
+  claim has_next_layer(folds, old folds, pieces) and folds.includes(old folds)
   claim if result {
     opens_a_new_term(folds, pieces)
   } else {
@@ -98,6 +107,13 @@ fn open_next_layer(pieces: [Piece], edit folds: Folds) -> Bool {
   if routes.is_empty() { return false }
   for route in routes { folds.unfold(route) }
   true
+}
+
+spec fn ends_at(route: Route, id: Str) -> Bool { route.last() is some(last) and last.id == id }
+
+spec fn has_next_layer(after: Folds, before: Folds, pieces: [Piece]) -> Bool {
+  layer = next_layer(pieces)
+  every route: Route { after.has(route) == (before.has(route) or layer.has(route)) }
 }
 
 spec fn opens_a_new_term(folds: Folds, pieces: [Piece]) -> Bool {
