@@ -3,6 +3,7 @@ import site
 import widgets/dialog
 import widgets/toasts
 import widgets/tooltips
+import ./rules/prose
 import ./state/place { Screen }
 import ./state/progress
 import ./views/circles_screen { CirclesScreen }
@@ -11,6 +12,9 @@ import ./views/paste_screen { PasteScreen }
 import ./views/read_screen { ReadScreen }
 
 const config = site.Config { base: "./" }
+
+// What's proved of `plain_text` is true of all that the page copies.
+claim before Clipboard.write(text) { prose.plain_text returned text }
 
 view Page() {
   <div class="shell">

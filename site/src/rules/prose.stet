@@ -1,11 +1,13 @@
 // Turns pieces into text for people to read.
 import ./circles
+import ./folds { Folds }
 import ./layers
 import ./unfolding { Piece, Reading }
 
 // A definition that's set inside a sentence leaves its last full stop behind.
 pub fn wording(reading: Reading, piece: Piece) -> Text {
   claim if piece.within.is_empty() { result == piece.part.text }
+  claim result.bytes == words_of(reading, piece)
 
   if piece.within.is_empty() or piece.role != :no_term { return piece.part.text }
   is_last = piece.position == reading.source(piece.within).parts.size - 1
@@ -14,14 +16,59 @@ pub fn wording(reading: Reading, piece: Piece) -> Text {
 
 // The text with each unfolded term's definition after it, in parentheses.
 pub fn plain_text(reading: Reading, pieces: [Piece]) -> Text {
+  // Every piece is there once and in order, and all that's added is the parentheses.
+  claim result.bytes == worded(reading, pieces) + parentheses(depth_after(pieces), 0)
+  claim if pieces.all(it => it.within.is_empty()) {
+    result.bytes == pieces.flat_map(it => it.part.text.bytes)
+  }
+
   var text = "", depth = 0
-  for piece in pieces {
+  for at, piece in pieces {
+    invariant depth == depth_after(pieces[..at]) and text.bytes == worded(reading, pieces[..at])
+    invariant if pieces.all(it => it.within.is_empty()) {
+      text.bytes == pieces[..at].flat_map(it => it.part.text.bytes)
+    }
+
     text.add(if piece.within.size > depth { " (" } else { ")".repeat(depth - piece.within.size) })
     text.add(wording(reading, piece))
     depth = piece.within.size
   }
 
   text + ")".repeat(depth)
+}
+
+// What she copies is the original, byte for byte, after "Fold back", and whenever else no term is
+// unfolded, as when she has folded each one or marked it as known.
+pub proof fn folded_copy_is_original(reading: Reading, folds: Folds) {
+  claim if reading.pieces(folds) returns pieces
+      and (folds.is_flat() or unfolding.is_all_folded(pieces)) {
+    if plain_text(reading, pieces) returns copied { copied == reading.passage.text }
+  }
+}
+
+spec fn worded(reading: Reading, pieces: [Piece]) -> [u8] {
+  last = pieces.last() else return []
+  earlier = pieces[..pieces.size - 1]
+  worded(reading, earlier)
+    + parentheses(depth_after(earlier), last.within.size)
+    + words_of(reading, last)
+}
+
+spec fn words_of(reading: Reading, piece: Piece) -> [u8] {
+  bytes = piece.part.text.bytes
+  ends_definition =
+    piece.within.size > 0 and piece.position + 1 == reading.text_at(piece.within).parts.size
+  if ends_definition and piece.role == :no_term and bytes.last() == '.' {
+    bytes[..bytes.size - 1]
+  } else {
+    bytes
+  }
+}
+
+spec fn depth_after(pieces: [Piece]) -> Int { pieces.last()?.within.size else 0 }
+
+spec fn parentheses(from_depth: Int, to_depth: Int) -> [u8] {
+  if to_depth > from_depth { " (".bytes } else { ")".repeat(from_depth - to_depth).bytes }
 }
 
 // Says what's still in the way of a text that has only familiar words.

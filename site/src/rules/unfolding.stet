@@ -49,6 +49,16 @@ pub fn Reading.pieces(self, folds: Folds) -> List<Piece> {
   }
 
   claim parts_at_depth(result, 0) == @passage.parts
+  claim if folds.is_flat() { is_all_folded(result) }
+  claim if is_all_folded(result) {
+    result.all(it => it.within.is_empty())
+      and result.flat_map(it => it.part.text.bytes) == @passage.text.bytes
+  } by {
+    prove result.all(it => it.within.is_empty())
+    prove result.filter(it => it.within.size == 0) == result
+    prove result.map(it => it.part) == @passage.parts
+    flat_map_same(result, it => it.part.text.bytes, @passage.parts, it => it.text.bytes)
+  }
 
   // Each word comes from the definition that its route says, and no route goes too far.
   claim every piece in result { @is_sound(piece, folds) }
@@ -140,6 +150,10 @@ pub spec fn Reading.text_at(self, route: [Step]) -> Passage {
 }
 
 pub spec fn Piece.way_to(self, id: Text) -> [Step] { @within + [Step { position: @position, id }] }
+
+pub spec fn is_all_folded(pieces: [Piece]) -> Bool {
+  every piece in pieces { piece.role is not :term(_, :unfolded) }
+}
 
 spec fn parts_at_depth(pieces: [Piece], depth: Int) -> [Part] {
   pieces.filter(it => it.within.size == depth).map(it => it.part)

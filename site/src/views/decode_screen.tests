@@ -94,3 +94,13 @@ test "a repeat that closes a circle can still be unfolded by hand, and folded ba
   tab.click("Fold back")
   expect tab.texts(css(".passage")) == ["We need alignment and buy-in."]
 }
+
+test "the copy is also the original once she has folded each term, or come to know it" {
+  tab = open_tab("/?screen=decode")
+  tab.type("Message", " Quotas (all of them).")
+  tab.click("Unfold all")
+  way: Str = each("Quotas", "Quotas on the map", "I know this: Quota")
+  tab.click(way)
+  tab.click("Copy")
+  expect tab.copied() == " Quotas (all of them)." and tab.is_disabled("Fold back")
+}
