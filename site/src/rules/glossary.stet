@@ -1,6 +1,7 @@
 // A glossary whose definitions have been linked to each other.
 import ./entry { Department, Entry }
 import ./lexicon { Lexicon }
+import ./meaning { Meaning }
 import ./passage { Passage }
 import ./words
 
@@ -9,14 +10,69 @@ pub data Article { key id: Text, entry: Entry, definition: Passage }
 
 // `articles` is by id, in the order that they were written.
 pub type Glossary { pub readonly articles: Map<Text, Article>, lexicon: Lexicon }
+  // A definition is its entry's own text, and is read in its entry's department.
+  claim every id, article in @articles { article.is_filed_under(id) }
+  // Each meaning that's found for a word is one of these entries, and has that entry's department.
+  claim every _, article in @articles { links_to(@articles, article.definition) }
+  claim every meaning: Meaning {
+    if @lexicon.has(meaning) { is_among(@articles, meaning) }
+  }
+
+spec fn links_to(articles: Map<Text, Article>, passage: Passage) -> Bool {
+  every part in passage.parts {
+    every meaning in part.meanings { is_among(articles, meaning) }
+  }
+}
+
+spec fn is_among(articles: Map<Text, Article>, meaning: Meaning) -> Bool {
+  articles.get(meaning.id)?.entry.department == meaning.department
+}
+
+spec fn Article.is_filed_under(self, id: Str) -> Bool {
+  @id == id
+    and @definition.id == id
+    and @definition.home == @entry.department
+    and @definition.text == @entry.definition
+}
 
 pub fn Glossary.new(entries: [Entry]) -> Glossary {
+  // No entry is lost to a namesake, and none is made up.
+  claim every entry in entries {
+    any _, article in result.articles { article.entry == entry }
+  }
+
+  claim every _, article in result.articles { entries.has(article.entry) }
+
   named = with_ids(entries)
   var lexicon = Lexicon(), articles = Map<Text, Article>()
-  for id, entry in named { lexicon.add(id, entry) }
   for id, entry in named {
+    invariant every it: Meaning {
+      if lexicon.has(it) { named.get(it.id)?.department == it.department }
+    }
+
+    lexicon.add(id, entry)
+  }
+
+  for id, entry in named {
+    invariant every done, kept in named { _rest.has(done) or articles.get(done)?.entry == kept }
+    invariant every _, article in articles {
+      every part in article.definition.parts {
+        every it in part.meanings { lexicon.has(it) }
+      }
+    }
+
     definition = Passage(id, entry.department, entry.definition, lexicon.spot(entry.definition))
     articles[id] = Article { id, entry, definition }
+  }
+
+  prove every it: Meaning {
+    if lexicon.has(it) { is_among(articles, it) }
+  }
+
+  prove every _, article in articles { links_to(articles, article.definition) } by {
+    prove every part in article.definition.parts {
+      every it in part.meanings { lexicon.has(it) }
+    }
   }
 
   Glossary { articles, lexicon }
@@ -25,6 +81,12 @@ pub fn Glossary.new(entries: [Entry]) -> Glossary {
 // An id such as "finance.burn-rate" doesn't depend on the entry's place or its definition, so a
 // reader's marks outlast an edit. An entry that was pasted twice is kept once.
 fn with_ids(entries: [Entry]) -> Map<Text, Entry> {
+  claim every entry in entries {
+    any _, kept in result { kept == entry }
+  }
+
+  claim every _, kept in result { entries.has(kept) }
+
   var named = Map<Text, Entry>()
   for entry in entries {
     stem = "{slug(entry.department.label())}.{slug(entry.term)}"
@@ -51,7 +113,8 @@ pub fn Glossary.term(self, id: Str) -> Str { @article(id).entry.term }
 
 // Links a text that isn't in the glossary, such as a colleague's message.
 pub fn Glossary.link(self, id: Str, home: Department, text: Str) -> Passage {
-  claim result.text == text
+  claim result.id == id and result.home == home and result.text == text
+  claim links_to(@articles, result)
 
   Passage(id, home, text, @lexicon.spot(text))
 }

@@ -17,7 +17,19 @@ pub type Lexicon { spellings: Map<Text, List<Spelling>> = Map(), openings: Set<T
 
 pub fn Lexicon.new() -> Lexicon { Lexicon {} }
 
+// Whether some spelling has this meaning.
+pub spec fn Lexicon.has(self, meaning: Meaning) -> Bool {
+  opaque
+  any _, spellings in @spellings { spellings.any(spelling => spelling.meaning == meaning) }
+}
+
 pub fn Lexicon.add(edit self, id: Str, entry: Entry) {
+  claim every it: Meaning {
+    if @has(it) {
+      (old self).has(it) or (it.id == id and it.department == entry.department)
+    }
+  }
+
   meaning = Meaning { id, department: entry.department }
   for name in entry.names() {
     key = words.name_key(name)
@@ -38,6 +50,10 @@ pub fn Lexicon.add(edit self, id: Str, entry: Entry) {
 }
 
 fn Lexicon.add_spelling(edit self, key: Str, spelling: Spelling) {
+  claim every it: Meaning {
+    if @has(it) { (old self).has(it) or it == spelling.meaning }
+  }
+
   @spellings.get_or_insert(key, []).push(spelling)
   tokens = words.tokenize(key)
   for count in 1..=tokens.size { @openings.add(words.phrase_key(tokens[..count])) }
@@ -45,6 +61,8 @@ fn Lexicon.add_spelling(edit self, key: Str, spelling: Spelling) {
 
 // Finds the terms in a text, from left to right. Where names overlap, the longest wins.
 pub fn Lexicon.spot(self, text: Str) -> List<Mention> {
+  claim every mention in result { mention.meanings.all(meaning => @has(meaning)) }
+
   tokens = words.tokenize(text)
   var mentions = List<Mention>()
   for i, token in tokens {
@@ -56,6 +74,8 @@ pub fn Lexicon.spot(self, text: Str) -> List<Mention> {
 }
 
 fn Lexicon.longest_mention(self, text: Str, tokens: [Token]) -> Mention? {
+  claim if result is some(mention) { mention.meanings.all(meaning => @has(meaning)) }
+
   var longest: Mention? = none
   for count in 1..=tokens.size {
     key = words.phrase_key(tokens[..count])

@@ -19,6 +19,12 @@ pub type Passage {
 pub fn Passage.new(id: Str, home: Department, text: Str, mentions: [Mention]) -> Passage {
   claim result.id == id and result.home == home and result.text == text
 
+  // Its terms are just the mentions, with their meanings.
+  claim every mention in mentions { result.parts.any(part => is_cut_for(part, mention, text)) }
+  claim every part in result.parts {
+    part.meanings.is_empty() or mentions.any(mention => is_cut_for(part, mention, text))
+  }
+
   var parts = List<Part>(), done = 0
   for mention in mentions {
     if done != mention.start {
@@ -35,4 +41,8 @@ pub fn Passage.new(id: Str, home: Department, text: Str, mentions: [Mention]) ->
 
 fn between(text: Str, start: Int, end: Int) -> Str {
   text.slice(start, end) else panic("mentions are in order, and made of whole characters")
+}
+
+spec fn is_cut_for(part: Part, mention: Mention, text: Str) -> Bool {
+  text.slice(mention.start, mention.end) == part.text and part.meanings == mention.meanings
 }
