@@ -1,8 +1,11 @@
 // Finds the definitions that lead back to each other.
 import graph { Graph }
 import ./glossary { Article, Glossary }
+import ./layers
 import ./reader { Reader, question_about }
 import ./unfolding { Piece }
+
+part proofs/circles
 
 // Each member leads to every other. `ways_out` are the other entries that they mention, so if there
 // are none, these definitions only lead to each other.
@@ -72,9 +75,22 @@ pub fn Links.way_round(self, id: Str) -> List<Text>? {
 // The places among `pieces` where a circle closes. That's at a term inside its own definition, or
 // at a repeat whose definition was unfolded earlier in the text and leads round to it.
 pub fn closings(pieces: [Piece]) -> Set<Int> {
+  claim every at in 0..pieces.size {
+    if closes_circle(pieces, at) { result.has(at) }
+  }
+
+  claim every at in result {
+    0 <= at < pieces.size and (pieces[at].role is :term(_, :circle) or repeats(pieces, at))
+  }
+
   groups = side_by_side_groups(pieces)
   var earlier = Set<Text>(), found = Set<Int>()
   for at, piece in pieces {
+    invariant every id: Text { earlier.has(id) == layers.is_explained(id, pieces[..at]) }
+    invariant every done in 0..at {
+      if closes_circle(pieces, done) { found.has(done) }
+    }
+
     :term(meant, state) = piece.role else continue
     if state == :unfolded { _ = earlier.add(meant.id) }
 
@@ -91,8 +107,22 @@ pub fn closings(pieces: [Piece]) -> Set<Int> {
 // Gives the same number to the definitions that lead to each other in the text. A term inside its
 // own definition isn't followed, since every circle through it already closes there.
 fn side_by_side_groups(pieces: [Piece]) -> Map<Text, Int> {
+  claim every ring: List<Text> {
+    if is_ring(pieces, ring) {
+      every id in ring { result.get(id) == result.get(ring[0]) }
+    }
+  } by {
+    ring_is_one_group(pieces, ring, result)
+  }
+
   var edges = List<(Text, Text)>(), groups = Map<Text, Int>()
-  for piece in pieces {
+  for at, piece in pieces {
+    invariant every done in pieces[..at] {
+      if done.role is :term(meant, :folded | :unfolded) and done.within.last() is some(source) {
+        edges.has((source.id, meant.id))
+      }
+    }
+
     if piece.role is :term(meant, :folded | :unfolded) and piece.within.last() is some(source) {
       edges.push((source.id, meant.id))
     }
@@ -102,5 +132,45 @@ fn side_by_side_groups(pieces: [Piece]) -> Map<Text, Int> {
     for id in ids { groups[id] = number }
   }
 
+  // The library's search isn't proved, so this checks what the claim needs of it.
+  if edges.any(edge => groups[edge.0] < groups[edge.1]) {
+    panic("a group comes after those that it leads to")
+  }
+
+  prove every edge in edges { is_in_order(groups, edge.0, edge.1) }
   groups
+}
+
+// The piece is a term inside its own definition, or a repeat that's on a ring with the definition
+// that it's in.
+pub spec fn closes_circle(pieces: [Piece], at: Int) -> Bool {
+  require 0 <= at < pieces.size
+
+  :term(meant, state) = pieces[at].role else return false
+  source = pieces[at].within.last() else return false
+  state == :circle
+    or (repeats(pieces, at) and any ring: List<Text> {
+      is_ring(pieces, ring) and ring.has(source.id) and ring.has(meant.id)
+    })
+}
+
+spec fn repeats(pieces: [Piece], at: Int) -> Bool {
+  require 0 <= at < pieces.size
+
+  pieces[at].role is :term(meant, :folded) and layers.is_explained(meant.id, pieces[..at])
+}
+
+// In the text, each of these entries' definitions has the next, and the last entry is the first.
+pub spec fn is_ring(pieces: [Piece], ring: [Text]) -> Bool {
+  ring.size > 1
+    and ring[0] == ring[ring.size - 1]
+    and every i in 1..ring.size { shows_link(pieces, ring[i - 1], ring[i]) }
+}
+
+pub spec fn shows_link(pieces: [Piece], from: Text, to: Text) -> Bool {
+  any piece in pieces {
+    piece.role is :term(meant, :folded | :unfolded)
+      and meant.id == to
+      and piece.within.last()?.id == from
+  }
 }

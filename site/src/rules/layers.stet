@@ -132,12 +132,12 @@ spec fn unexplained_count(ids: [Text], pieces: [Piece]) -> Int {
   ids.count(id => not is_explained(id, pieces))
 }
 
-spec fn is_explained(id: Str, pieces: [Piece]) -> Bool {
+pub spec fn is_explained(id: Str, pieces: [Piece]) -> Bool {
   pieces.any(it => it.role is :term(meant, :unfolded) and meant.id == id)
 }
 
 // Any term that's still folded is unfolded somewhere else in the text.
-spec fn is_all_explained(pieces: [Piece]) -> Bool {
+pub spec fn is_all_explained(pieces: [Piece]) -> Bool {
   every piece in pieces {
     if piece.role is :term(meant, :folded) { is_explained(meant.id, pieces) }
   }

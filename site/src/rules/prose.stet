@@ -73,9 +73,21 @@ spec fn parentheses(from_depth: Int, to_depth: Int) -> [u8] {
 
 // Says what's still in the way of a text that has only familiar words.
 pub fn outlook(pieces: [Piece]) -> Text {
+  spec is_familiar = result == "Only familiar words remain."
+  spec is_done = layers.is_all_explained(pieces) and pieces.all(it => it.role != :undecided)
+  claim if is_familiar {
+    is_done and every at in 0..pieces.size { not circles.closes_circle(pieces, at) }
+  }
+
+  claim if is_done and circles.closings(pieces).is_empty() { is_familiar }
+
   left = layers.next_layer(pieces).size
   undecided = pieces.count(piece => piece.role == :undecided)
-  closings = circles.closings(pieces).size
+  status_line(left, undecided, circles.closings(pieces).size)
+}
+
+fn status_line(left: Size, undecided: Size, closings: Size) -> Text {
+  claim (result == "Only familiar words remain.") == (left + undecided + closings == 0)
 
   var notes = List<Text>()
   if left > 0 { notes.push("{left.with_noun("term", "terms")} to unfold.") }
