@@ -4,6 +4,8 @@ import ./folds { Folds }
 import ./layers
 import ./unfolding { Piece, Reading }
 
+part proofs/prose
+
 // A definition that's set inside a sentence leaves its last full stop behind.
 pub fn wording(reading: Reading, piece: Piece) -> Text {
   claim if piece.within.is_empty() { result == piece.part.text }
@@ -73,13 +75,13 @@ spec fn parentheses(from_depth: Int, to_depth: Int) -> [u8] {
 
 // Says what's still in the way of a text that has only familiar words.
 pub fn outlook(pieces: [Piece]) -> Text {
-  spec is_familiar = result == "Only familiar words remain."
+  spec says_familiar = result == "Only familiar words remain."
   spec is_done = layers.is_all_explained(pieces) and pieces.all(it => it.role != :undecided)
-  claim if is_familiar {
+  claim if says_familiar {
     is_done and every at in 0..pieces.size { not circles.closes_circle(pieces, at) }
   }
 
-  claim if is_done and circles.closings(pieces).is_empty() { is_familiar }
+  claim if is_done and circles.closings(pieces).is_empty() { says_familiar }
 
   left = layers.next_layer(pieces).size
   undecided = pieces.count(piece => piece.role == :undecided)
@@ -100,4 +102,24 @@ fn status_line(left: Size, undecided: Size, closings: Size) -> Text {
   }
 
   if notes.is_empty() { "Only familiar words remain." } else { notes.join(" ") }
+}
+
+// When she's told that only familiar words remain, she can follow any chain of unknown terms from
+// the text through the glossary. Each is unfolded, none has a word that needs her choice, and the
+// chain never comes back to one of them, or to the text itself.
+pub proof fn familiar_is_true(reading: Reading, folds: Folds, chain: List<Text>) {
+  claim if reading.pieces(folds) returns pieces
+      and outlook(pieces) returns "Only familiar words remain."
+      and reading.rests_on(chain) {
+    reading.is_decided(reading.passage) and chain.all_distinct(id => id) and every id in chain {
+      id != reading.passage.id
+        and layers.is_explained(id, pieces)
+        and reading.is_decided(reading.text_of(id))
+    }
+  } by {
+    spec shown = reading.pieces(folds)
+    reading.passage_is_shown(shown, folds, "")
+    chain_is_shown(reading, folds, shown, chain, chain.size)
+    chain_has_no_circle(reading, folds, shown, chain)
+  }
 }

@@ -86,6 +86,7 @@ fn Reading.pieces_at(self, within: Route, folds: Folds) -> List<Piece> {
   claim every piece in result { within.is_prefix_of(piece.within) }
   claim @has_whole_definitions(result)
   claim @shows_all_of(within, result) and @shows_unfolded(result) and hang_from(within, result)
+  claim @definitions_follow(result)
   claim if within.last() is some(last) { @glossary.articles.has(last.id) }
   decreases @room_below(within)
 
@@ -96,6 +97,7 @@ fn Reading.pieces_at(self, within: Route, folds: Folds) -> List<Piece> {
     invariant @has_whole_definitions(pieces)
     invariant every done in 0..position { has_piece(pieces, within, done) }
     invariant @shows_unfolded(pieces)
+    invariant @definitions_follow(pieces)
     invariant hang_from(within, pieces)
     invariant every done in pieces { within.is_prefix_of(done.within) }
     invariant if folds.is_flat() {
@@ -143,10 +145,33 @@ pub fn Reading.source(self, route: Route) -> read Passage {
   @glossary.article(last.id).definition
 }
 
+// The text uses the first of these entries, whose definition uses the second, and so on, and she
+// knows none of them. It goes by the glossary alone, whatever is unfolded.
+pub spec fn Reading.rests_on(self, chain: [Text]) -> Bool {
+  every i, id in chain {
+    @uses_unknown(if i == 0 { @passage } else { @text_of(chain[i - 1]) }, id)
+  }
+}
+
+// A definition that just names its own term doesn't use it.
+pub spec fn Reading.uses_unknown(self, text: Passage, id: Text) -> Bool {
+  id != text.id
+    and not @reader.known.has(id)
+    and any part in text.parts { @reader.sense(part, text).means(id) }
+}
+
+pub spec fn Reading.is_decided(self, text: Passage) -> Bool {
+  every part in text.parts { @reader.sense(part, text) != :undecided }
+}
+
+pub spec fn Reading.text_of(self, id: Text) -> Passage {
+  @glossary.articles.get(id)?.definition else @passage
+}
+
 // Claims use these two in place of `source` and `route`, since a spec can't panic.
 pub spec fn Reading.text_at(self, route: [Step]) -> Passage {
   last = route.last() else return @passage
-  @glossary.articles.get(last.id)?.definition else @passage
+  @text_of(last.id)
 }
 
 pub spec fn Piece.way_to(self, id: Text) -> [Step] { @within + [Step { position: @position, id }] }
@@ -175,7 +200,12 @@ spec fn Reading.is_sound(self, piece: Piece, folds: Folds) -> Bool {
   }
 
   // A term is read in the department of its own definition, and not that of the outermost text.
-  :settled(meant) = @reader.sense(piece.part, source) else return piece.role is not :term(..)
+  meant = match @reader.sense(piece.part, source) {
+    :no_term => return piece.role == :no_term
+    :ordinary_word => return piece.role == :ordinary_word
+    :undecided => return piece.role == :undecided
+    :settled(meant) => meant
+  }
 
   // Nothing else stops a term that she has asked to unfold.
   may_unfold = not @reader.known.has(meant.id)
@@ -183,6 +213,8 @@ spec fn Reading.is_sound(self, piece: Piece, folds: Folds) -> Bool {
     and piece.within.all(step => step.id != meant.id)
   piece.role is :term(shown, state)
     and shown == meant
+    and (state == :itself) == (meant.id == source.id)
+    and (state == :known) == (meant.id != source.id and @reader.known.has(meant.id))
     and (state is :folded | :unfolded) == may_unfold
     and (state == :unfolded) == (may_unfold and folds.has(piece.way_to(meant.id)))
 }
@@ -208,6 +240,7 @@ pub spec fn Reading.is_layout(self, pieces: [Piece], folds: Folds) -> Bool {
   @shows_all_of([], pieces)
     and @shows_unfolded(pieces)
     and hang_from([], pieces)
+    and @definitions_follow(pieces)
     and every piece in pieces { @is_sound(piece, folds) }
 }
 
@@ -227,6 +260,14 @@ spec fn Reading.shows_unfolded(self, pieces: [Piece]) -> Bool {
   every piece in pieces {
     if piece.role is :term(meant, :unfolded) {
       @glossary.articles.has(meant.id) and @shows_all_of(piece.way_to(meant.id), pieces)
+    }
+  }
+}
+
+spec fn Reading.definitions_follow(self, pieces: [Piece]) -> Bool {
+  every at, piece in pieces {
+    if piece.role is :term(meant, :unfolded) {
+      @shows_all_of(piece.way_to(meant.id), pieces[at + 1..])
     }
   }
 }

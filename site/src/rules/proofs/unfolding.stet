@@ -34,3 +34,64 @@ pub proof fn Reading.stays_unfolded(
   prove @is_sound(piece, fewer)
   prove has_piece(after, piece.within, piece.position)
 }
+
+// No word waits for her choice, and no term is inside its own definition.
+pub spec fn is_unhindered(pieces: [Piece]) -> Bool {
+  every piece in pieces {
+    piece.role != :undecided and piece.role is not :term(_, :circle)
+  }
+}
+
+// `shown` has a mention of the entry `id` that could be unfolded, or is, directly in `within`.
+pub spec fn has_mention(shown: [Piece], within: [Step], id: Text) -> Bool {
+  any piece in shown {
+    piece.within == within and piece.role is :term(meant, :folded | :unfolded) and meant.id == id
+  }
+}
+
+// What the glossary says of the outermost text can be seen in the pieces.
+pub proof fn Reading.passage_is_shown(self, pieces: [Piece], folds: Folds, id: Text) {
+  require @is_layout(pieces, folds), is_unhindered(pieces)
+  claim @is_decided(@passage)
+  claim if @uses_unknown(@passage, id) { has_mention(pieces, [], id) }
+
+  @text_is_shown([], pieces, folds, id)
+}
+
+// The same goes for an unfolded term's definition, in the pieces after that term.
+pub proof fn Reading.definition_is_shown(
+  self,
+  pieces: [Piece],
+  folds: Folds,
+  at: Int,
+  term: Text,
+  id: Text,
+) {
+  require @is_layout(pieces, folds), is_unhindered(pieces)
+  require 0 <= at < pieces.size, pieces[at].unfolds(term)
+  claim @is_decided(@text_of(term))
+  claim if @uses_unknown(@text_of(term), id) {
+    id != @passage.id and has_mention(pieces[at + 1..], pieces[at].way_to(term), id)
+  }
+
+  @text_is_shown(pieces[at].way_to(term), pieces[at + 1..], folds, id)
+}
+
+proof fn Reading.text_is_shown(self, route: [Step], shown: [Piece], folds: Folds, id: Text) {
+  spec text = @text_at(route)
+
+  require @shows_all_of(route, shown), is_unhindered(shown)
+  require every piece in shown { @is_sound(piece, folds) }
+
+  claim @is_decided(text)
+  claim if @uses_unknown(text, id) { id != @passage.id and has_mention(shown, route, id) }
+
+  prove every position, part in text.parts {
+    @reader.sense(part, text) != :undecided
+      and if @reader.sense(part, text).means(id) and id != text.id and not @reader.known.has(id) {
+        id != @passage.id and has_mention(shown, route, id)
+      }
+  } by {
+    prove has_piece(shown, route, position)
+  }
+}
