@@ -77,3 +77,52 @@ test "a department keeps both of its definitions, and an entry that fits twice c
   expect spotted(entries, "PR, PRs")
     == ["PR=Pull request|Press release", "PRs=Pull request|Press release"]
 }
+
+// "cashflow" begins with another word, and "café" has more bytes than letters.
+table Noun | text: Str  | capitals: Str {
+  cash     | "cash"     | "CASH"
+  cashflow | "cashflow" | "Cashflow"
+  cafe     | "café"     | "CAFÉ"
+}
+
+// What follows a word, and whether a name can go on across it.
+table Gap | text: Str   | joins: Bool {
+  space   | " "         | true
+  wrap    | " \n\u{a0}" | true
+  hyphen  | "-"         | true
+  stop    | ". "        | false
+  dash    | " - "       | false
+}
+
+data Typed { noun: Noun, has_capitals: Bool, is_plural: Bool, gap: Gap }
+type Name = List<Noun> where 1 <= it.size <= 3
+
+fn Typed.word(self) -> Text {
+  "{if @has_capitals { @noun.capitals } else { @noun.text }}{if @is_plural { "s" } else { "" }}"
+}
+
+fn text_of(typed: [Typed]) -> Text { typed.map(it => "{it.word()}{it.gap.text}").join("") }
+fn spelled(name: [Noun]) -> Text { name.map(noun => noun.text).join(" ") }
+
+// The slow and obvious model, which goes by whole words and never looks at the text.
+fn spotted_slowly(names: [Name], typed: [Typed]) -> List<Text> {
+  if typed.is_empty() { return [] }
+  for size in reverse 1..=typed.size {
+    (first, last) = (typed[..size - 1], typed[size - 1])
+    name = typed[..size].map(it => it.noun)
+    if names.any(it => it == name) and first.all(it => it.gap.joins and not it.is_plural) {
+      return ["{text_of(first)}{last.word()}={spelled(name)}"]
+        + spotted_slowly(names, typed[size..])
+    }
+  }
+
+  spotted_slowly(names, typed[1..])
+}
+
+test "spotting agrees with a search for the longest name, from left to right" (
+  names: List<Name>,
+  typed: List<Typed>,
+) {
+  entries = names.map(name => term(spelled(name)))
+  expect spotted(entries, text_of(typed)) == spotted_slowly(names, typed)
+}
