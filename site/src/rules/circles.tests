@@ -33,6 +33,18 @@ test "a circle between departments is found, and a choice can complete one" {
     == [Circle { members: ["general.al", "sales.bo"], ways_out: [] }]
 }
 
+test "a word that she has called ordinary leads nowhere" {
+  var reader = Reader {}
+  reader.choices[Question { passage: "legal.al", options: ["sales.bo"] }] = :ordinary_word
+  expect Links(glossary_of("Al [Legal]: bo\nBo [Sales]: al"), reader).circles().is_empty()
+}
+
+test "a circle isn't called closed while a word in it waits for her choice" {
+  glossary = glossary_of("Al: bo\nBo: al, cy\nCy [Legal]: plain\nCy [Sales]: plain")
+  expect Links(glossary, Reader {}).circles()
+    == [Circle { members: ["general.al", "general.bo"], ways_out: ["legal.cy", "sales.cy"] }]
+}
+
 const node_count = 5
 type Node = Int where 0 <= it < node_count
 

@@ -53,3 +53,13 @@ test "an arrow's head is at the term that's used, on the rim or across it" {
   // Value-add is two thirds of the way round, which is at (161, 139).
   expect (numbers[0] - 161.0).abs() < 20.0 and (numbers[1] - 139.0).abs() < 20.0
 }
+
+test "her choice can make a circle, and the list and the entry then show it" {
+  tab = open_tab("/")
+  tab.store(:local, "glossary.source", `"Al: A bo.\nBo [Legal]: Plain.\nBo [Sales]: An al."`)
+  expect tab.count(css("nav .badge")) == 0
+  tab.click("bo: choose its meaning")
+  tab.click(css(".option small", text: "An al."))
+  expect tab.texts(css("nav .badge")) == ["1"]
+  expect tab.texts(css(".circle-notice strong")) == ["Al → Bo → Al"]
+}

@@ -104,3 +104,12 @@ test "the copy is also the original once she has folded each term, or come to kn
   tab.click("Copy")
   expect tab.copied() == " Quotas (all of them)." and tab.is_disabled("Fold back")
 }
+
+test "each place where a circle closes is counted" {
+  tab = open_tab("/?screen=decode")
+  tab.store(:local, "glossary.source", `"Al: bo\nBo: al\nCy: di\nDi: cy"`)
+  tab.type("Message", "Al, Cy and Di")
+  tab.click("Unfold all")
+  expect tab.texts(css(".outlook")) == ["2 terms lead back in a circle."]
+  expect tab.texts(css(".passage .circle")) == ["al", "cy"]
+}
