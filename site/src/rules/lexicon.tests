@@ -72,6 +72,10 @@ test "a name that doesn't fit neither counts nor beats one that does" {
   expect spotted([term("ADS"), term("Ad")], "ads, Ads, ADS") == ["ads=Ad", "Ads=Ad", "ADS=ADS"]
 }
 
+test "initials yield to a plural in their department" {
+  expect spotted([term("Cost of goods sold"), term("Cog")], "COGS") == ["COGS=Cog"]
+}
+
 test "a department keeps both of its definitions, and an entry that fits twice counts once" {
   entries = [term("Pull request", aliases: ["PR", "pr"]), term("Press release", aliases: ["PR"])]
   expect spotted(entries, "PR, PRs")

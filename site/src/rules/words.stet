@@ -63,5 +63,5 @@ expect name_key("P&L") == "p&l"
 expect name_key("burn - rate") == "burn - rate"
 expect name_key("Employer’s Café") == "employer's café"
 expect tokenize("é, b").map(token => (token.start, token.end)) == [(0, 2), (2, 3), (4, 5)]
-expect is_abbreviation(each("IT", "SaaS", "P&L", "Q1", "OKRs"))
+expect is_abbreviation(each("IT", "SaaS", "P&L", "Q1", "OKRs", "SMART"))
 expect not is_abbreviation(each("It", "Churn", "1:1", "RUNWAY"))
