@@ -94,3 +94,11 @@ test "otherwise she chooses among the initials and the given names" {
   tab.click("SOW: choose its meaning")
   expect tab.texts(css(".option strong")) == ["Statement of work", "Share of wallet"]
 }
+
+test "a word is asked about once in each definition that has it" {
+  tab = open_tab("/")
+  tab.store(:local, "glossary.source", `"Al: cy, cy, bo\nBo: cy\nCy [Sales]: Plain."`)
+  expect tab.count(css(".terms-used .undecided")) == 1
+  tab.click("Unfold all")
+  expect tab.count(css(".terms-used .undecided")) == 2
+}

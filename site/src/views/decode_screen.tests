@@ -113,3 +113,28 @@ test "each place where a circle closes is counted" {
   expect tab.texts(css(".outlook")) == ["2 terms lead back in a circle."]
   expect tab.texts(css(".passage .circle")) == ["al", "cy"]
 }
+
+test "a new message starts folded, and leaves her choices in the entries alone" {
+  tab = open_tab("/")
+  tab.click("Choose a meaning for PM")
+  tab.click(css(".option strong", text: "Project manager"))
+  tab.click("Decode")
+  tab.type("Message", "Ask the PM to sync.")
+  tab.click("Choose a meaning for PM")
+  tab.click(css(".option strong", text: "Product manager"))
+  tab.click("Unfold all")
+
+  tab.type("Message", "Ask the PM to sync now.")
+  expect tab.texts(css(".passage")) == ["Ask the PM to sync now."]
+  tab.click("Read")
+  expect tab.is_visible("Follow Project manager")
+}
+
+test "the folded text is drawn whole, whatever each word is to her" {
+  tab = open_tab("/?screen=decode")
+  tab.type("Message", "SYNCS quotas PMs launches.")
+  tab.click("I know this: Quota")
+  tab.click("Choose a meaning for launches")
+  tab.click("It's an ordinary word here")
+  expect tab.texts(css(".passage")) == ["SYNCS quotas PMs launches."]
+}

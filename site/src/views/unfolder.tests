@@ -48,3 +48,11 @@ test "unfolding all stops at a circle, and says so" {
   tab.click("Follow Alignment")
   expect tab.texts(css(".passage")) == ["Having buy-in from everyone."]
 }
+
+test "another entry opens folded, even if it has the same term in the same place" {
+  tab = open_tab("/")
+  tab.store(:local, "glossary.source", `"Al: A cy.\nBo: One cy.\nCy: Plain."`)
+  tab.click("Unfold all")
+  tab.click(css(".index-term", text: "Bo"))
+  expect tab.texts(css(".passage")) == ["One cy."]
+}
