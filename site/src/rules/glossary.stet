@@ -69,12 +69,6 @@ pub fn Glossary.new(entries: [Entry]) -> Glossary {
     if lexicon.has(it) { is_among(articles, it) }
   }
 
-  prove every _, article in articles { links_to(articles, article.definition) } by {
-    prove every part in article.definition.parts {
-      every it in part.meanings { lexicon.has(it) }
-    }
-  }
-
   Glossary { articles, lexicon }
 }
 

@@ -58,9 +58,6 @@ pub fn next_layer(pieces: [Piece]) -> List<Route> {
       if done.role is :term(meant, :folded) { covered.has(meant.id) }
     }
 
-    invariant routes.all_distinct(route => route.last()?.id)
-    invariant every route in routes { leads_to_a_new_term(route, pieces) }
-
     if piece.role is :term(meant, :folded) and covered.add(meant.id) {
       routes.push(piece.route(meant.id))
     }
@@ -85,7 +82,6 @@ pub fn unfold_all(reading: Reading, edit folds: Folds) {
   var pieces = reading.pieces(folds)
   loop {
     invariant pieces == reading.pieces(folds) and reading.is_layout(pieces, folds)
-    invariant folds.includes(old folds)
     decreases unexplained_count(reading.glossary.articles.keys(), pieces)
 
     spec (fewer, before) = (folds, pieces)

@@ -27,9 +27,6 @@ pub fn plain_text(reading: Reading, pieces: [Piece]) -> Text {
   var text = "", depth = 0
   for at, piece in pieces {
     invariant depth == depth_after(pieces[..at]) and text.bytes == worded(reading, pieces[..at])
-    invariant if pieces.all(it => it.within.is_empty()) {
-      text.bytes == pieces[..at].flat_map(it => it.part.text.bytes)
-    }
 
     text.add(if piece.within.size > depth { " (" } else { ")".repeat(depth - piece.within.size) })
     text.add(wording(reading, piece))

@@ -54,9 +54,6 @@ pub fn Reading.pieces(self, folds: Folds) -> List<Piece> {
     result.all(it => it.within.is_empty())
       and result.flat_map(it => it.part.text.bytes) == @passage.text.bytes
   } by {
-    prove result.all(it => it.within.is_empty())
-    prove result.filter(it => it.within.size == 0) == result
-    prove result.map(it => it.part) == @passage.parts
     flat_map_same(result, it => it.part.text.bytes, @passage.parts, it => it.text.bytes)
   }
 

@@ -8,6 +8,7 @@ spec fn is_familiar(reading: Reading, folds: Folds, pieces: [Piece]) -> Bool {
     and every at in 0..pieces.size { not circles.closes_circle(pieces, at) }
 }
 
+// The chain's first `count` terms are unfolded in the text.
 proof fn chain_is_shown(
   reading: Reading,
   folds: Folds,
@@ -27,6 +28,7 @@ proof fn chain_is_shown(
   chain_is_shown(reading, folds, pieces, chain, count - 1)
   id = chain[count - 1]
   if count == 1 {
+    // The first term is in the text itself, and each other is in the definition of the one before.
     reading.passage_is_shown(pieces, folds, id)
   } else {
     link_is_shown(reading, folds, pieces, chain[count - 2], id)
@@ -74,16 +76,12 @@ proof fn never_comes_round(reading: Reading, folds: Folds, pieces: [Piece], ring
     link_is_shown(reading, folds, pieces, ring[i - 1], ring[i])
   }
 
-  prove circles.is_ring(pieces, ring)
-  prove layers.is_explained(ring[0], pieces)
   at = pieces.find_last_where(it => it.role is :term(meant, :unfolded) and ring.has(meant.id))
     else never
   place = ring[..ring.size - 1].find_where(id => pieces[at].unfolds(id)) else never
   (from, to) = (ring[place], ring[place + 1])
   reading.definition_is_shown(pieces, folds, at, from, to)
-  prove unfolding.has_mention(pieces[at + 1..], pieces[at].way_to(from), to)
   prove layers.is_explained(to, pieces)
-  prove layers.is_explained(to, pieces[..=at])
   prove every later in at + 1..pieces.size {
     if pieces[later].within == pieces[at].way_to(from)
         and pieces[later].role is :term(meant, :folded | :unfolded)

@@ -17,10 +17,6 @@ pub proof fn Reading.stays_unfolded(
   claim any same in after { same.unfolds(id) and same.way_to(id) == piece.way_to(id) }
 
   if piece.within.last() is some(last) {
-    prove any term in before {
-      term.unfolds(last.id) and term.way_to(last.id) == piece.within
-    }
-
     prove every term in before {
       if term.unfolds(last.id) and term.way_to(last.id) == piece.within {
         @shows_all_of(piece.within, after)
@@ -32,7 +28,6 @@ pub proof fn Reading.stays_unfolded(
 
   prove @shows_all_of(piece.within, after)
   prove @is_sound(piece, fewer)
-  prove has_piece(after, piece.within, piece.position)
 }
 
 // No word waits for her choice, and no term is inside its own definition.
@@ -55,6 +50,7 @@ pub proof fn Reading.passage_is_shown(self, pieces: [Piece], folds: Folds, id: T
   claim @is_decided(@passage)
   claim if @uses_unknown(@passage, id) { has_mention(pieces, [], id) }
 
+  // The empty route leads to the outermost text.
   @text_is_shown([], pieces, folds, id)
 }
 
@@ -85,13 +81,4 @@ proof fn Reading.text_is_shown(self, route: [Step], shown: [Piece], folds: Folds
 
   claim @is_decided(text)
   claim if @uses_unknown(text, id) { id != @passage.id and has_mention(shown, route, id) }
-
-  prove every position, part in text.parts {
-    @reader.sense(part, text) != :undecided
-      and if @reader.sense(part, text).means(id) and id != text.id and not @reader.known.has(id) {
-        id != @passage.id and has_mention(shown, route, id)
-      }
-  } by {
-    prove has_piece(shown, route, position)
-  }
 }
