@@ -91,6 +91,7 @@ pub fn unfold_all(reading: Reading, edit folds: Folds) {
   }
 }
 
+// Returns false if there was nothing left to unfold.
 fn open_next_layer(pieces: [Piece], edit folds: Folds) -> Bool {
   claim has_next_layer(folds, old folds, pieces) and folds.includes(old folds)
   claim if result {

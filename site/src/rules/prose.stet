@@ -45,6 +45,7 @@ pub proof fn folded_copy_is_original(reading: Reading, folds: Folds) {
   }
 }
 
+// The text so far, without the parentheses that have yet to close.
 spec fn worded(reading: Reading, pieces: [Piece]) -> [u8] {
   last = pieces.last() else return []
   earlier = pieces[..pieces.size - 1]
@@ -78,6 +79,7 @@ pub fn outlook(pieces: [Piece]) -> Text {
     is_done and every at in 0..pieces.size { not circles.closes_circle(pieces, at) }
   }
 
+  // Otherwise only a circle holds it back, and `closings` claims where one may be found.
   claim if is_done and circles.closings(pieces).is_empty() { says_familiar }
 
   left = layers.next_layer(pieces).size
