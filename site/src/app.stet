@@ -16,6 +16,9 @@ const config = site.Config { base: "./" }
 // What's proved of `plain_text` is true of all that the page copies.
 claim before Clipboard.write(text) { prose.plain_text returned text }
 
+// What she pastes or marks stays in her browser.
+claim never uses network
+
 view Page() {
   <div class="shell">
     <header>
