@@ -54,11 +54,13 @@ proof fn link_is_shown(reading: Reading, folds: Folds, pieces: [Piece], from: Te
 proof fn chain_has_no_circle(reading: Reading, folds: Folds, pieces: [Piece], chain: List<Text>) {
   require is_familiar(reading, folds, pieces), reading.rests_on(chain)
   require every id in chain { layers.is_explained(id, pieces) }
+  require chain.size <= Size.max_items()
   claim chain.all_distinct(id => id)
 
   prove every later in 0..chain.size {
     every earlier in 0..later { chain[earlier] != chain[later] }
   } by {
+    // If they were the same, the part of the chain between them would be a ring.
     never_comes_round(reading, folds, pieces, chain[earlier..=later])
   }
 }
@@ -66,7 +68,7 @@ proof fn chain_has_no_circle(reading: Reading, folds: Folds, pieces: [Piece], ch
 // Of a ring's terms, take the one that's unfolded last. Its definition mentions another of them,
 // which must be folded there and unfolded earlier. So a circle would close at that mention.
 proof fn never_comes_round(reading: Reading, folds: Folds, pieces: [Piece], ring: List<Text>) {
-  require is_familiar(reading, folds, pieces), ring.size > 1
+  require is_familiar(reading, folds, pieces), 1 < ring.size <= Size.max_items()
   require every id in ring { layers.is_explained(id, pieces) }
   require every i in 1..ring.size { reading.uses_unknown(reading.text_of(ring[i - 1]), ring[i]) }
   claim ring[0] != ring[ring.size - 1]
@@ -88,5 +90,11 @@ proof fn never_comes_round(reading: Reading, folds: Folds, pieces: [Piece], ring
         and meant.id == to {
       circles.closes_circle(pieces, later)
     }
+  } by {
+    // Nothing on the ring is unfolded after `at`, so this mention is a repeat.
+    prove pieces[later].role is :term(_, :folded)
+    prove layers.is_explained(to, pieces[..later])
+    prove circles.is_ring(pieces, ring) and ring.has(from) and ring.has(to)
+    prove pieces[later].within.last()?.id == from
   }
 }
