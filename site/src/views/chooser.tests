@@ -102,3 +102,17 @@ test "a word is asked about once in each definition that has it" {
   tab.click("Unfold all")
   expect tab.count(css(".terms-used .undecided")) == 2
 }
+
+test "to call one name ordinary says nothing of the entry's other names" {
+  tab = open_tab("/?screen=decode")
+  tab.type("Message", "Give him a prod about production.")
+  tab.click("prod: choose its meaning")
+  tab.click("It's an ordinary word here")
+  tab.reload()
+  expect tab.texts(css(".outlook")) == ["1 word needs your choice."]
+
+  tab.click("Choose a meaning for production")
+  tab.click(css(".option strong"))
+  tab.click("Unfold all")
+  expect tab.texts(css(".passage .unfolded")) == ["production"]
+}
