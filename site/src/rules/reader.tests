@@ -65,3 +65,26 @@ test "however each department names a term, its own comes first, then the genera
     expect sense == if owners.is_empty() { Sense.no_term } else { Sense.undecided }
   }
 }
+
+// Ways to write one entry's names. Those with the same number are the same word.
+table Written | word: Int | text: Str {
+  lower       | 0         | "product manager"
+  hyphenated  | 0         | "Product-Manager"
+  short       | 1         | "PM"
+  alias       | 2         | "lead"
+  capitals    | 2         | "LEAD"
+  plural      | 3         | "leads"
+}
+
+test "a choice holds for just the word that it was made for" (
+  asked: Written,
+  other: Written,
+  is_ordinary: Bool,
+) {
+  glossary = glossary_of("Product manager (PM, lead) [Product]: A planner.")
+  passage = glossary.link("message", :general, "{asked.text}, {other.text}")
+  var reader = Reader {}
+  choice: Choice = if is_ordinary { :ordinary_word } else { :meaning("product.product-manager") }
+  reader.choices[question_about(passage.parts[0], passage)] = choice
+  expect (reader.sense(passage.parts[2], passage) != :undecided) == (asked.word == other.word)
+}
