@@ -171,8 +171,13 @@ test "whatever she does, the copy and the status agree with a plain model" (
         options = model.options(source, word)
         choice: Int? = options.get(Int(answer) % (options.size + 1))
         model.choices[(source, word)] = choice
-        question = Question { passage: ids[source], options: options.map(it => copy ids[it]) }
-        reader.choices[question] = if choice is some(it) {
+        question = Question {
+          passage: ids[source],
+          word: word.name,
+          options: options.map(it => copy ids[it]),
+        }
+
+        reader.answers[question] = if choice is some(it) {
           :meaning(ids[it])
         } else {
           :ordinary_word

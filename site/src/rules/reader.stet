@@ -2,19 +2,26 @@
 import json { Json }
 import ./meaning { Settled }
 import ./passage { Part, Passage }
+import ./words
 
 // She may also say that a word isn't jargon where it stands, as with "close" in "close the door".
 pub type Choice = meaning(Text) | ordinary_word
 pub Choice is Json
 
-// A word that the departments don't settle: the id of its passage, and those of its meanings.
-pub data Question { passage: Text, options: List<Text> }
+// A word that the departments don't settle: its passage's id, its key, and its meanings' ids.
+pub data Question { passage: Text, word: Text, options: List<Text> }
 pub Question is Json
 
+// Earlier versions of the page saved a question without its word.
+pub data WordlessQuestion { passage: Text, options: List<Text> }
+pub WordlessQuestion is Json
+
+// `choices` has the answers that those versions saved, which hold until she answers again.
 // `takes_only_meanings` is her standing answer to the questions that have just one option.
 pub data Reader {
   known: Set<Text> = Set(),
-  choices: Map<Question, Choice> = Map(),
+  answers: Map<Question, Choice> = Map(),
+  choices: Map<WordlessQuestion, Choice> = Map(),
   takes_only_meanings: Bool = false,
 }
 
@@ -25,7 +32,7 @@ pub type Sense = no_term | settled(Settled) | undecided | ordinary_word
 pub spec fn Sense.means(self, id: Str) -> Bool { self is :settled(meant) and meant.id == id }
 
 pub fn question_about(part: Part, passage: Passage) -> Question {
-  claim result.passage == passage.id
+  claim result.passage == passage.id and result.word == words.name_key(part.text)
 
   // She's offered all that the order of departments allows, and nothing else.
   claim every id: Text {
@@ -33,7 +40,7 @@ pub fn question_about(part: Part, passage: Passage) -> Question {
   }
 
   options = meaning.shortlist(part.meanings, passage.home).map(option => option.id)
-  Question { passage: passage.id, options }
+  Question { passage: passage.id, word: words.name_key(part.text), options }
 }
 
 // What a part of a passage means to her.
@@ -48,9 +55,10 @@ pub fn Reader.sense(self, part: Part, passage: Passage) -> Sense {
   }
 
   claim if own.is_empty() and general.is_empty() and result is :settled(it) {
-    @choices.any((question, choice) => question.passage == passage.id and choice == :meaning(it.id))
-      or (@takes_only_meanings and part.meanings.size == 1)
+    @has_said(:meaning(it.id), part, passage) or (@takes_only_meanings and part.meanings.size == 1)
   }
+
+  claim if result == :ordinary_word { @has_said(:ordinary_word, part, passage) }
 
   // Nothing that she has saved gets round the order of departments.
   claim if result is :settled(it) { meaning.may_mean(it.id, part.meanings, passage.home) }
@@ -58,7 +66,7 @@ pub fn Reader.sense(self, part: Part, passage: Passage) -> Sense {
   // A term that the departments don't settle is what she said of it here, and waits until she has.
   claim (result == :no_term) == part.meanings.is_empty()
   claim if not is_clear and not part.meanings.is_empty() {
-    match @choices.get(question_about(part, passage)) {
+    match @choice_for(question_about(part, passage)) {
       some(:ordinary_word) => result == :ordinary_word
       some(:meaning(id)) if meaning.may_mean(id, part.meanings, passage.home) => result.means(id)
       none if @takes_only_meanings and part.meanings.size == 1 => result.means(part.meanings[0].id)
@@ -74,8 +82,21 @@ pub fn Reader.sense(self, part: Part, passage: Passage) -> Sense {
 }
 
 fn Reader.answer(self, question: Question) -> Choice? {
-  if @choices.get(question) is some(choice) { return choice }
+  if @choice_for(question) is some(choice) { return choice }
   if @takes_only_meanings and question.options is [only] { :meaning(only) } else { none }
+}
+
+fn Reader.choice_for(self, question: Question) -> Choice? {
+  if @answers.get(question) is some(choice) { return choice }
+  @choices.get(WordlessQuestion { passage: question.passage, options: question.options })
+}
+
+// She made this choice in this passage, and for this word, if its word was saved.
+spec fn Reader.has_said(self, choice: Choice, part: Part, passage: Passage) -> Bool {
+  @choices.any((asked, said) => said == choice and asked.passage == passage.id)
+    or any asked, said in @answers {
+      said == choice and asked.passage == passage.id and asked.word == words.name_key(part.text)
+    }
 }
 
 pub fn Reader.set_known(edit self, id: Str, is_known: Bool) {
@@ -86,4 +107,16 @@ pub fn Reader.set_known(edit self, id: Str, is_known: Bool) {
   claim identical(self, Reader { ..old self, known: @known })
 
   if is_known { _ = @known.add(id) } else { _ = @known.swap_remove(id) }
+}
+
+pub fn Reader.has_answered_in(self, passage: Str) -> Bool {
+  @answers.any((asked, _) => asked.passage == passage)
+    or @choices.any((asked, _) => asked.passage == passage)
+}
+
+pub fn Reader.forget_answers_in(edit self, passage: Str) {
+  claim not @has_answered_in(passage)
+
+  @answers.retain((asked, _) => asked.passage != passage)
+  @choices.retain((asked, _) => asked.passage != passage)
 }

@@ -18,7 +18,7 @@ fn sense_in(id: Str, reader: Reader) -> Sense {
 
 test "a choice holds only in the entry where it was made" {
   var reader = Reader {}
-  reader.choices[question_in("memo")] = :meaning("data.pipeline")
+  reader.answers[question_in("memo")] = :meaning("data.pipeline")
   expect sense_in("memo", reader) == :settled(Settled { id: "data.pipeline", reason: :chosen })
   expect sense_in("note", reader) == :undecided
 }
@@ -30,7 +30,7 @@ test "her standing answer covers a word with one meaning, until she says that it
   expect sense_in("door", reader) == :settled(Settled { id: "finance.close", reason: :chosen })
   expect sense_in("note", reader) == :undecided
 
-  reader.choices[question_in("door")] = :ordinary_word
+  reader.answers[question_in("door")] = :ordinary_word
   expect sense_in("door", reader) == :ordinary_word
 }
 
@@ -85,6 +85,6 @@ test "a choice holds for just the word that it was made for" (
   passage = glossary.link("message", :general, "{asked.text}, {other.text}")
   var reader = Reader {}
   choice: Choice = if is_ordinary { :ordinary_word } else { :meaning("product.product-manager") }
-  reader.choices[question_about(passage.parts[0], passage)] = choice
+  reader.answers[question_about(passage.parts[0], passage)] = choice
   expect (reader.sense(passage.parts[2], passage) != :undecided) == (asked.word == other.word)
 }

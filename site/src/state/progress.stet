@@ -20,12 +20,11 @@ pub fn knows(id: Str) -> Bool { @marks.known.has(id) }
 pub fn set_known(id: Str, is_known: Bool) { @saved.change(it => it.set_known(id, is_known)) }
 
 pub fn choose(question: Question, choice: Choice) {
-  @saved.change(it => it.choices[question] = copy choice)
+  @saved.change(it => it.answers[question] = copy choice)
 }
 
 pub fn set_takes_only_meanings(is_on: Bool) { @saved.change(it => it.takes_only_meanings = is_on) }
 
 pub fn forget_choices_in(passage: Str) {
-  if @marks.choices.all((question, _) => question.passage != passage) { return }
-  @saved.change(it => it.choices.retain((question, _) => question.passage != passage))
+  if @marks.has_answered_in(passage) { @saved.change(it => it.forget_answers_in(passage)) }
 }

@@ -1,5 +1,6 @@
 import json
 import test_tabs { css, open_tab }
+import ../state/library
 
 with test_tabs
 
@@ -115,4 +116,19 @@ test "to call one name ordinary says nothing of the entry's other names" {
   tab.click(css(".option strong"))
   tab.click("Unfold all")
   expect tab.texts(css(".passage .unfolded")) == ["production"]
+}
+
+test "a choice that was saved without its word holds until she changes it" {
+  tab = open_tab("/")
+  options = `["product.product-manager","operations.project-manager"]`
+  question = `{"passage":"sales.pipeline-review","options":` + options + "}"
+  choice = `{"meaning":"operations.project-manager"}`
+  tab.store(:local, "glossary.source", json.encode(Text(library.sample)))
+  tab.store(:local, "glossary.reader", `{"choices":[[` + "{question},{choice}]]}")
+  expect tab.is_visible("Follow Project manager")
+
+  tab.click("Change PM")
+  tab.click(css(".option strong", text: "Product manager"))
+  tab.reload()
+  expect tab.is_visible("Follow Product manager")
 }
