@@ -132,3 +132,12 @@ test "a choice that was saved without its word holds until she changes it" {
   tab.reload()
   expect tab.is_visible("Follow Product manager")
 }
+
+test "a choice outlasts the sorting of the glossary" {
+  tab = open_tab("/")
+  tab.store(:local, "glossary.source", `"Al: A PM.\nPM [Sales]: A seller.\nPM [Legal]: A lawyer."`)
+  tab.click("Choose a meaning for PM")
+  tab.click(css(".option small", text: "A seller."))
+  tab.store(:local, "glossary.source", `"Al: A PM.\nPM [Legal]: A lawyer.\nPM [Sales]: A seller."`)
+  expect tab.texts(css(".terms-used p")) == ["A seller."]
+}
