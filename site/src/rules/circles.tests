@@ -28,15 +28,14 @@ test "a circle between departments is found, and a choice can complete one" {
   expect Links(glossary, reader).circles().is_empty()
 
   question = Question { passage: "general.al", word: "bo", options: ["legal.bo", "sales.bo"] }
-  reader.answers[question] = :meaning("sales.bo")
+  reader.choose(question, :meaning("sales.bo"))
   expect Links(glossary, reader).circles()
     == [Circle { members: ["general.al", "sales.bo"], ways_out: [] }]
 }
 
 test "a word that she has called ordinary leads nowhere" {
   var reader = Reader {}
-  reader.answers[Question { passage: "legal.al", word: "bo", options: ["sales.bo"] }] =
-    :ordinary_word
+  reader.choose(Question { passage: "legal.al", word: "bo", options: ["sales.bo"] }, :ordinary_word)
   expect Links(glossary_of("Al [Legal]: bo\nBo [Sales]: al"), reader).circles().is_empty()
 }
 

@@ -177,11 +177,7 @@ test "whatever she does, the copy and the status agree with a plain model" (
           options: options.map(it => copy ids[it]),
         }
 
-        reader.answers[question] = if choice is some(it) {
-          :meaning(ids[it])
-        } else {
-          :ordinary_word
-        }
+        reader.choose(question, if choice is some(it) { :meaning(ids[it]) } else { :ordinary_word })
       }
       :toggle_only_meanings => {
         model.takes_only_meanings = not model.takes_only_meanings

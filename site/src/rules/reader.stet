@@ -109,6 +109,8 @@ pub fn Reader.set_known(edit self, id: Str, is_known: Bool) {
   if is_known { _ = @known.add(id) } else { _ = @known.swap_remove(id) }
 }
 
+pub fn Reader.choose(edit self, question: Question, choice: Choice) { @answers[question] = choice }
+
 pub fn Reader.has_answered_in(self, passage: Str) -> Bool {
   @answers.any((asked, _) => asked.passage == passage)
     or @choices.any((asked, _) => asked.passage == passage)

@@ -18,7 +18,7 @@ fn sense_in(id: Str, reader: Reader) -> Sense {
 
 test "a choice holds only in the entry where it was made" {
   var reader = Reader {}
-  reader.answers[question_in("memo")] = :meaning("data.pipeline")
+  reader.choose(question_in("memo"), :meaning("data.pipeline"))
   expect sense_in("memo", reader) == :settled(Settled { id: "data.pipeline", reason: :chosen })
   expect sense_in("note", reader) == :undecided
 }
@@ -30,7 +30,7 @@ test "her standing answer covers a word with one meaning, until she says that it
   expect sense_in("door", reader) == :settled(Settled { id: "finance.close", reason: :chosen })
   expect sense_in("note", reader) == :undecided
 
-  reader.answers[question_in("door")] = :ordinary_word
+  reader.choose(question_in("door"), :ordinary_word)
   expect sense_in("door", reader) == :ordinary_word
 }
 
@@ -85,6 +85,25 @@ test "a choice holds for just the word that it was made for" (
   passage = glossary.link("message", :general, "{asked.text}, {other.text}")
   var reader = Reader {}
   choice: Choice = if is_ordinary { :ordinary_word } else { :meaning("product.product-manager") }
-  reader.answers[question_about(passage.parts[0], passage)] = choice
+  reader.choose(question_about(passage.parts[0], passage), choice)
   expect (reader.sense(passage.parts[2], passage) != :undecided) == (asked.word == other.word)
+}
+
+type Team = sales | legal | finance
+
+test "a choice holds while the word has the same meanings, in whatever order" (
+  before: [Team; 3],
+  after: [Team; 3],
+) {
+  (asked, edited) = (message_among(before), message_among(after))
+  var reader = Reader {}
+  reader.choose(question_about(asked.parts[0], asked), :meaning("{before[0].name}.pm"))
+  has_same_meanings = Team.all.all(team => before.has(team) == after.has(team))
+  expect reader.sense(edited.parts[0], edited)
+    == if has_same_meanings { reader.sense(asked.parts[0], asked) } else { Sense.undecided }
+}
+
+fn message_among(teams: [Team]) -> Passage {
+  lines = teams.map(team => "PM [{team.name}]: A job.")
+  glossary_of(lines.join("\n")).link("message", :general, "PM")
 }
