@@ -7,6 +7,9 @@ test "a term that names itself is easy, but one that waits for her choice isn't"
   expect is_ready_to_learn(glossary.article("general.sprint"), reader)
   expect not is_ready_to_learn(glossary.article("general.door"), reader)
 
-  reader.choose(Question { passage: "general.door", word: "close", options: ["finance.close"] }, :ordinary_word)
+  reader.choose(
+    Question { passage: "general.door", word: "close", options: ["finance.close"] },
+    :ordinary_word,
+  )
   expect is_ready_to_learn(glossary.article("general.door"), reader)
 }

@@ -12,6 +12,9 @@ pub Choice is Json
 pub data Question { passage: Text, word: Text, options: List<Text> }
 pub Question is Json
 
+// It's the same question if the glossary's entries change places.
+fn Question.as_saved(self) -> Question { Question { ..self, options: @options.sorted() } }
+
 // Earlier versions of the page saved a question without its word.
 pub data WordlessQuestion { passage: Text, options: List<Text> }
 pub WordlessQuestion is Json
@@ -87,7 +90,7 @@ fn Reader.answer(self, question: Question) -> Choice? {
 }
 
 fn Reader.choice_for(self, question: Question) -> Choice? {
-  if @answers.get(question) is some(choice) { return choice }
+  if @answers.get(question.as_saved()) is some(choice) { return choice }
   @choices.get(WordlessQuestion { passage: question.passage, options: question.options })
 }
 
@@ -109,7 +112,12 @@ pub fn Reader.set_known(edit self, id: Str, is_known: Bool) {
   if is_known { _ = @known.add(id) } else { _ = @known.swap_remove(id) }
 }
 
-pub fn Reader.choose(edit self, question: Question, choice: Choice) { @answers[question] = choice }
+pub fn Reader.choose(edit self, question: Question, choice: Choice) {
+  claim @choice_for(question) == choice
+  claim identical(self, Reader { ..old self, answers: @answers })
+
+  @answers[question.as_saved()] = choice
+}
 
 pub fn Reader.has_answered_in(self, passage: Str) -> Bool {
   @answers.any((asked, _) => asked.passage == passage)
