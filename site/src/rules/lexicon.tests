@@ -130,3 +130,8 @@ test "spotting agrees with a search for the longest name, from left to right" (
   entries = names.map(name => term(spelled(name)))
   expect spotted(entries, text_of(typed)) == spotted_slowly(names, typed)
 }
+
+test "POS isn't the plural of PO, and POs aren't a POS" {
+  entries = [term("PO", department: each(:general, :named("Finance"))), term("POS"), term("AE")]
+  expect spotted(entries, "POs, POS, AES, AEs") == ["POs=PO", "POS=POS", "AEs=AE"]
+}
