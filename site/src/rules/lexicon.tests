@@ -135,3 +135,25 @@ test "POS isn't the plural of PO, and POs aren't a POS" {
   entries = [term("PO", department: each(:general, :named("Finance"))), term("POS"), term("AE")]
   expect spotted(entries, "POs, POS, AES, AEs") == ["POs=PO", "POS=POS", "AEs=AE"]
 }
+
+// A way to give an abbreviation, and the letters that it gives.
+table Abbreviated | name: Str                       | letters: Str {
+  bare            | "DMS"                           | "DMS"
+  shorter         | "DM"                            | "DM"
+  plural          | "DMs"                           | "DM"
+  longer          | "DMSS"                          | "DMSS"
+  initials        | "Data management system"        | "DMS"
+  more_initials   | "Data management system server" | "DMSS"
+}
+
+test "an abbreviation is its capitals, and only a small s makes it a plural" (
+  given: Set<Abbreviated>,
+  written: Abbreviated,
+  is_plural: Bool,
+) {
+  names = given.keys()
+  text = "{written.letters}{if is_plural { "s" } else { "" }}"
+  found = lexicon_of(names.map(it => term(it.name))).spot(text)
+  expect found.flat_map(mention => mention.meanings.map(meaning => meaning.id))
+    == names.filter(it => it.letters == written.letters).map(it => Text(it.name))
+}
