@@ -2,12 +2,13 @@
 import ./entry { Entry }
 import ./forms
 import ./meaning { Meaning }
-import ./words { Token }
+import ./words { Casing, Token }
 
 // How a spelling came to be known: the glossary gives it, or it's a plural, or it's a guess.
 type Source = given | inflected | initials
 
-data Spelling { meaning: Meaning, source: Source, needs_capitals: Bool }
+// Only an abbreviation has a `casing`, in which it must be written.
+data Spelling { meaning: Meaning, source: Source, casing: Casing? }
 
 // The bytes from `start` to `end` name a term, which has these meanings.
 pub data Mention { start: Int, end: Int, meanings: List<Meaning> }
@@ -33,20 +34,34 @@ pub fn Lexicon.add(edit self, id: Str, entry: Entry) {
   meaning = Meaning { id, department: entry.department }
   for name in entry.names() {
     key = words.name_key(name)
-    needs_capitals = words.is_abbreviation(name)
-    @add_spelling(key, Spelling { meaning, source: :given, needs_capitals })
-    for form in forms.inflections(key) {
-      // "OKRs" is the plural of "OKR", but "AWS" isn't that of "AW".
-      if needs_capitals and name.ends_with("S") and form.size <= key.size { continue }
-      @add_spelling(form, Spelling { meaning, source: :inflected, needs_capitals })
+    casing: Casing? = if words.is_abbreviation(name) { words.casing_of(name) } else { none }
+    @add_spelling(key, Spelling { meaning, source: :given, casing })
+    for (form, form_casing) in other_forms(key, casing) {
+      @add_spelling(form, Spelling { meaning, source: :inflected, casing: form_casing })
     }
   }
 
   for letters in forms.likely_abbreviations(words.name_key(entry.term)) {
-    guess = Spelling { meaning, source: :initials, needs_capitals: true }
+    guess = Spelling { meaning, source: :initials, casing: :capitals }
     @add_spelling(letters, guess)
-    @add_spelling("{letters}s", guess)
+    @add_spelling("{letters}s", Spelling { ..guess, casing: :capitals_and_small_s })
   }
+}
+
+// A name's plurals, or its singular. "OKRs" is the plural of "OKR", but "AWS" isn't that of "AW".
+fn other_forms(key: Str, casing: Casing?) -> List<(Text, Casing?)> {
+  if casing == :capitals_and_small_s { return [(Text(key.trim_suffix("s")), :capitals)] }
+
+  var found = List<(Text, Casing?)>()
+  for form in forms.inflections(key) {
+    if casing is none {
+      found.push((form, none))
+    } else if form.size > key.size {
+      found.push((form, :capitals_and_small_s))
+    }
+  }
+
+  found
 }
 
 fn Lexicon.add_spelling(edit self, key: Str, spelling: Spelling) {
@@ -93,7 +108,7 @@ fn Lexicon.longest_mention(self, text: Str, tokens: [Token]) -> Mention? {
 fn meanings_of(written: Str, spellings: [Spelling]) -> List<Meaning> {
   // A department that has a meaning for a word keeps one, whatever the others call by that word.
   claim every spelling in spellings {
-    if words.is_in_capitals(written) or not spelling.needs_capitals {
+    if fits(spelling, written) {
       result.any(meaning => meaning.department == spelling.meaning.department)
     }
   }
@@ -111,8 +126,8 @@ fn meanings_of(written: Str, spellings: [Spelling]) -> List<Meaning> {
 
   claim result.all_distinct(meaning => meaning)
 
-  has_capitals = words.is_in_capitals(written)
-  fitting = spellings.filter(spelling => has_capitals or not spelling.needs_capitals)
+  casing = words.casing_of(written)
+  fitting = spellings.filter(spelling => spelling.casing is none or spelling.casing == casing)
 
   var meanings = List<Meaning>()
   for i, spelling in fitting {
@@ -148,7 +163,7 @@ spec fn counts(spelling: Spelling, written: Str, spellings: [Spelling]) -> Bool 
 }
 
 spec fn fits(spelling: Spelling, written: Str) -> Bool {
-  not spelling.needs_capitals or words.is_in_capitals(written)
+  spelling.casing is none or spelling.casing == words.casing_of(written)
 }
 
 spec fn doubt(source: Source) -> Int {

@@ -153,7 +153,7 @@ test "an abbreviation is its capitals, and only a small s makes it a plural" (
 ) {
   names = given.keys()
   text = "{written.letters}{if is_plural { "s" } else { "" }}"
-  found = lexicon_of(names.map(it => term(it.name))).spot(text)
+  found = lexicon_of(names.map(it => term(it.name, department: :named(it.name)))).spot(text)
   expect found.flat_map(mention => mention.meanings.map(meaning => meaning.id))
     == names.filter(it => it.letters == written.letters).map(it => Text(it.name))
 }

@@ -52,6 +52,17 @@ pub fn is_in_capitals(text: Str) -> Bool {
   capitals > 1 or (capitals == 1 and not letters.any(unicode.is_lower))
 }
 
+// The plural "POs" is another word than "POS", though they have the same key.
+pub type Casing = ordinary | capitals | capitals_and_small_s
+
+pub fn casing_of(text: Str) -> Casing {
+  claim (result == :ordinary) == not is_in_capitals(text)
+  claim (result == :capitals_and_small_s) == (is_in_capitals(text) and text.bytes.last() == 's')
+
+  if not is_in_capitals(text) { return :ordinary }
+  if text.ends_with("s") { :capitals_and_small_s } else { :capitals }
+}
+
 const longest_abbreviation = 5
 
 pub fn is_abbreviation(name: Str) -> Bool {
