@@ -4,6 +4,12 @@ test "a singular and its plural lead to each other" {
     ("bonus", "bonuses"),
     ("hotfix", "hotfixes"),
     ("patch", "patches"),
+    ("sales blitz", "sales blitzes"),
+    ("buzz", "buzzes"),
+    ("quiz", "quizzes"),
+    ("vertex", "vertices"),
+    ("curriculum", "curricula"),
+    ("alumnus", "alumni"),
     ("leave policy", "leave policies"),
     ("analysis", "analyses"),
     ("index", "indices"),
