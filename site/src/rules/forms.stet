@@ -5,7 +5,8 @@ const endings: [(Str, Str)] = [
   ("", "s"), ("s", "ses"), ("x", "xes"), ("z", "zzes"), ("ch", "ches"), ("sh", "shes"),
   ("o", "oes"), ("y", "ies"), ("lf", "lves"), ("ife", "ives"), ("sis", "ses"), ("dex", "dices"),
   ("dix", "dices"), ("rix", "rices"), ("erion", "eria"), ("ndum", "nda"), ("man", "men"),
-  ("person", "people"), ("child", "children"),
+  ("person", "people"), ("child", "children"), ("z", "zes"), ("tex", "tices"), ("culum", "cula"),
+  ("mnus", "mni"),
 ]
 
 // These look like plurals, but mean something else without their "s".
