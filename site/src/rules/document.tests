@@ -201,3 +201,8 @@ test "a wiki in which most terms are plainly terms reads back as it was written"
   expect summary(source) == expected
   expect read(source).skipped.is_empty()
 }
+
+test "a no-break space after a term's colon doesn't join it to the entry above" {
+  expect summary("Lead: A buyer.\nQuota:\u{a0}Ten leads.")
+    == ["General|Lead||A buyer.", "General|Quota||Ten leads."]
+}

@@ -157,3 +157,9 @@ test "an abbreviation is its capitals, and only a small s makes it a plural" (
   expect found.flat_map(mention => mention.meanings.map(meaning => meaning.id))
     == names.filter(it => it.letters == written.letters).map(it => Text(it.name))
 }
+
+test "a term is spotted though it has a character that can't be seen, or a separate accent" {
+  expect spotted([term("\u{200b}Sprint")], "a sprint").size == 1
+  expect spotted([term("Backlog")], "the back\u{ad}log") == ["back\u{ad}log=Backlog"]
+  expect spotted([term("Café")], "cafe\u{301}s") == ["cafe\u{301}s=Café"]
+}
