@@ -206,3 +206,10 @@ test "a no-break space after a term's colon doesn't join it to the entry above" 
   expect summary("Lead: A buyer.\nQuota:\u{a0}Ten leads.")
     == ["General|Lead||A buyer.", "General|Quota||Ten leads."]
 }
+
+test "any kind of space may stand round a separator, and a definition keeps its own" {
+  space = each(" ", "\u{a0}", "\u{2002}", "\u{2009}", "\u{202f}", "\u{3000}")
+  separator = each(": ", " : ", " - ", " – ", " — ", " = ").replace(" ", space)
+  expect summary("Al: One.\nBo{separator}Two{space}kg.")
+    == ["General|Al||One.", "General|Bo||Two{space}kg."]
+}

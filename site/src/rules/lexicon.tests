@@ -1,3 +1,4 @@
+import unicode
 import ./entry { Department }
 import ./passage { Passage }
 
@@ -162,4 +163,17 @@ test "a term is spotted though it has a character that can't be seen, or a separ
   expect spotted([term("\u{200b}Sprint")], "a sprint").size == 1
   expect spotted([term("Backlog")], "the back\u{ad}log") == ["back\u{ad}log=Backlog"]
   expect spotted([term("Café")], "cafe\u{301}s") == ["cafe\u{301}s=Café"]
+}
+
+test "texts that look the same have the same terms" (in_name: u8, in_text: u8) {
+  unseen = each("\u{200b}", "\u{ad}", "\u{feff}", "\u{200e}", "\u{2060}")
+  name = with_inserted("Café rate", in_name, unseen)
+  text = with_inserted("a {each("café", "cafe\u{301}")}-rates, café rated", in_text, unseen)
+  found = spotted([term(name)], text).map(it => unicode.nfc(it.replace(unseen, "")))
+  expect found == ["café-rates=Café rate"]
+}
+
+fn with_inserted(text: Str, place: u8, extra: Str) -> Text {
+  start = text.first_chars(Int(place) % (text.char_count() + 1))
+  "{start}{extra}{text.trim_prefix(start)}"
 }
