@@ -215,11 +215,18 @@ fn is_marked(text: Str) -> Bool {
 fn without_hashes(text: Str) -> Str { text.trim_chars(ascii_set("#: ")) }
 
 // Cuts a line at its first separator, into a term and a definition.
-pub fn split_entry(text: Str) -> (Str, Str)? {
-  separator = try separators.min_by(it => text.find_bytes(it) else text.size)
-  (before, some(after)) = text.cut_text(separator) else return none
+pub fn split_entry(text: Str) -> (Text, Str)? {
+  plain = with_plain_spaces(text)
+  separator = try separators.min_by(it => plain.find_bytes(it) else plain.size)
+  (before, some(_)) = plain.cut_text(separator) else return none
+  after = text.trim_prefix(text.first_chars(before.char_count() + separator.char_count()))
   (term, definition) = (unicode.trim(before).trim_suffix(":"), unicode.trim(after))
-  if is_name(term) and not definition.is_empty() { (term, definition) } else { none }
+  if is_name(term) and not definition.is_empty() { (Text(term), definition) } else { none }
+}
+
+// A wiki often puts a no-break space after a bold term.
+fn with_plain_spaces(text: Str) -> Text {
+  unicode.split_where(text, char => unicode.category(char) == :space_separator).join(" ")
 }
 
 fn is_name(text: Str) -> Bool {

@@ -2,12 +2,14 @@
 import unicode
 
 // A word, or one sign such as "&". `start` and `end` count bytes, and `key` ignores case.
-pub data Token { start: Int, end: Int, key: Text }
+pub data Token { start: Int, end: Int, key: Text, follows_gap: Bool }
 
 // Spaces aren't tokens, and nor is a hyphen after a word, so "burn-rate" reads as "burn rate".
 pub fn tokenize(text: Str) -> List<Token> {
-  var tokens = List<Token>(), is_in_word = false
+  var tokens = List<Token>(), is_in_word = false, follows_gap = false
   for (start, char) in unicode.char_indices(text) {
+    if is_unseen(char) { continue }
+
     end = start + "{char}".size
     is_letter = unicode.is_word_char(char)
     is_gap = unicode.trim("{char}").is_empty() or (is_in_word and char is '-' | '‐' | '‑')
@@ -17,20 +19,27 @@ pub fn tokenize(text: Str) -> List<Token> {
       word.end = end
       word.key.add(key)
     } else if not is_gap {
-      tokens.push(Token { start, end, key })
+      tokens.push(Token { start, end, key, follows_gap })
     }
 
     is_in_word = is_letter
+    follows_gap = is_gap
   }
 
+  for edit token in tokens { token.key = unicode.nfc(token.key) }
   tokens
+}
+
+// A soft hyphen, a zero-width space and the like. What shapes or joins an emoji can be seen.
+fn is_unseen(char: Char) -> Bool {
+  unicode.is_default_ignorable(char) and char is not ('\u{fe0f}' | '\u{200d}')
 }
 
 // What a run of tokens is looked up by.
 pub fn phrase_key(tokens: [Token]) -> Text {
   var key = ""
   for i, token in tokens {
-    if i > 0 and tokens[i - 1].end < token.start { key.add(" ") }
+    if i > 0 and token.follows_gap { key.add(" ") }
     key.add(token.key)
   }
 
