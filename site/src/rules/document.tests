@@ -213,3 +213,8 @@ test "any kind of space may stand round a separator, and a definition keeps its 
   expect summary("Al: One.\nBo{separator}Two{space}kg.")
     == ["General|Al||One.", "General|Bo||Two{space}kg."]
 }
+
+test "a wrapped definition keeps a number that begins a line" {
+  expect summary("Legacy plan: One sold before\n2019. It has no cap.")
+    == ["General|Legacy plan||One sold before 2019. It has no cap."]
+}
