@@ -218,3 +218,19 @@ test "a wrapped definition keeps a number that begins a line" {
   expect summary("Legacy plan: One sold before\n2019. It has no cap.")
     == ["General|Legacy plan||One sold before 2019. It has no cap."]
 }
+
+table Said | text: Str {
+  word     | "sold"
+  sentence | "out."
+  year     | "2019."
+  negative | "-5."
+  item     | "2)"
+  letter   | "b."
+  plus     | "+"
+  more     | ">"
+}
+
+test "a definition is the same wherever its lines are wrapped" (drawn: List<(Said, Bool)>) {
+  wrapped = drawn.map(((said, wraps)) => "{if wraps { "\n  " } else { " " }}{said.text}").join("")
+  expect summary("Plan: One{wrapped}") == ["General|Plan||One{wrapped.replace("\n  ", " ")}"]
+}
