@@ -11,7 +11,8 @@ const bullets: [Str] = ["- ", "* ", "• ", "•\t"]
 const most_words_in_name = 10
 
 // A line that isn't blank. `is_attached` says that there's text on the line just above it.
-data Line { number: Int, indent: Int, is_attached: Bool, text: Text }
+// `text` is without a list's number. `whole` has it, since a wrapped line may begin with "2019."
+data Line { number: Int, indent: Int, is_attached: Bool, text: Text, whole: Text }
 
 type Kind = heading(Text) | entry(term: Text, definition: Text) | more_definition | unclear
 
@@ -32,7 +33,7 @@ pub fn read(source: Str) -> Pasted {
       // The letters of an alphabetical list aren't departments.
       :heading(name) => if name.char_count() > 1 { department = departments.under_heading(name) }
       :entry(term, definition) => entries.push(Entry { term, department, definition })
-      :more_definition => extend(edit entries[entries.size - 1].definition, line.text)
+      :more_definition => extend(edit entries[entries.size - 1].definition, line.whole)
       :unclear => skipped.push(Skipped { line: line.number, text: line.text })
     }
   }
@@ -43,26 +44,28 @@ pub fn read(source: Str) -> Pasted {
 fn lines_of(source: Str) -> List<Line> {
   var lines = List<Line>()
   for i, raw in source.lines() {
-    plain = without_markup(raw)
-    if plain.is_empty() { continue }
+    whole = without_markup(raw)
+    if whole.is_empty() { continue }
 
     indent = raw.size - raw.trim_start().size
-    lines.push(Line { number: i + 1, indent, is_attached: lines.last()?.number == i, text: plain })
+    is_attached = lines.last()?.number == i
+    lines.push(Line { number: i + 1, indent, is_attached, text: without_number(whole), whole })
   }
 
   lines
 }
 
-// Drops a list's bullet or number, and the stars around bold words.
+// Drops a list's bullet, and the stars around bold words.
 fn without_markup(line: Str) -> Text {
   var text = unicode.trim(line)
   for bullet in bullets { text = text.trim_prefix(bullet) }
-  (first_word, rest) = text.cut_in(ascii_set(" \t"))
-  if first_word.ends_with(".") and first_word.trim_suffix(".").to_int() is not none {
-    text = rest else text
-  }
-
   unicode.trim(text.replace("**", ""))
+}
+
+fn without_number(text: Str) -> Str {
+  (first_word, some(rest)) = text.cut_in(ascii_set(" \t")) else return text
+  is_number = first_word.ends_with(".") and first_word.trim_suffix(".").to_int() is not none
+  if is_number { unicode.trim(rest) } else { text }
 }
 
 // What each line seems to be, going by the lines around it.
