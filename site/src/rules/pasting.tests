@@ -122,3 +122,8 @@ test "a table reads back as it was written, whatever its term's column is called
   expect summary(source) == expected
   expect read(source).skipped.is_empty()
 }
+
+test "a term doesn't keep a word processor's bullet, or the marks around it" {
+  expect summary("● Lead: A buyer.\n1) Quota: Ten leads.\n*Deal* (\"DL\"): A sale.")
+    == ["General|Lead||A buyer.", "General|Quota||Ten leads.", "General|Deal|DL|A sale."]
+}
