@@ -1,3 +1,4 @@
+import ./glossary { Glossary }
 import ./helpers { summary_of }
 
 fn summary(source: Str) -> List<Text> { read(source).entries.map(summary_of) }
@@ -126,4 +127,27 @@ test "a table reads back as it was written, whatever its term's column is called
 test "a term doesn't keep a word processor's bullet, or the marks around it" {
   expect summary("● Lead: A buyer.\n1) Quota: Ten leads.\n*Deal* (\"DL\"): A sale.")
     == ["General|Lead||A buyer.", "General|Quota||Ten leads.", "General|Deal|DL|A sale."]
+}
+
+const list_marks: [Str] = [
+  "", "- ", "-\t", "+ ", "– ", "> ", "•", "•\u{a0}", "◦ ", "● ", "▪ ", "·\t", "\u{f0b7}\t", "o\t",
+  "1. ", "12) ", "(3) ", "1.2. ", "a. ", "b)\t",
+]
+
+const surrounds: [(Str, Str)] = [
+  ("", ""), ("*", "*"), ("***", "***"), ("_", "_"), ("__", "__"), ("`", "`"), ("\"", "\""),
+  ("“", "”"), ("[[", "]]"), ("[", "](https://example.com/a)"),
+]
+
+test "however a list marks its terms, they're spotted in each other's definitions" {
+  mark = list_marks[each(0..list_marks.size)]
+  (open, close) = surrounds[each(0..surrounds.size)]
+  names: [Str] = ["Lead", ".NET", "C++", "401(k)", "#help"]
+  lines = names.map(name => "{mark}{open}{name}{close} [Sales]: See {names.join(" or ")}")
+  glossary = Glossary(read(lines.join("\n")).entries)
+  expect glossary.departments() == [:general, :named("Sales")]
+  expect glossary.articles.values().map(it => it.entry.term) == names.map(name => Text(name))
+  for _, article in glossary.articles {
+    expect article.definition.parts.count(part => part.meanings.size == 1) == names.size
+  }
 }
