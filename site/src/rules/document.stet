@@ -1,17 +1,17 @@
 // Reads a glossary that was pasted from a document or a wiki, with an entry on each line.
 import unicode
+import ./decoration
 import ./departments
 import ./entry { Department, Entry, Pasted, Skipped }
 import ./headwords
 
 const separators: [Str] = [": ", " - ", " – ", "—", " = ", "\t"]
-const bullets: [Str] = ["- ", "* ", "• ", "•\t"]
 
 // More words than this make a sentence, and not a term or a heading.
 const most_words_in_name = 10
 
 // A line that isn't blank. `is_attached` says that there's text on the line just above it.
-// `text` is without a list's number. `whole` has it, since a wrapped line may begin with "2019."
+// `text` is without a list's mark. `whole` has it, since a wrapped line may begin with "2019."
 data Line { number: Int, indent: Int, is_attached: Bool, text: Text, whole: Text }
 
 type Kind = heading(Text) | entry(term: Text, definition: Text) | more_definition | unclear
@@ -44,28 +44,16 @@ pub fn read(source: Str) -> Pasted {
 fn lines_of(source: Str) -> List<Line> {
   var lines = List<Line>()
   for i, raw in source.lines() {
-    whole = without_markup(raw)
+    whole = decoration.without_bullet_or_bold(raw)
     if whole.is_empty() { continue }
 
     indent = raw.size - raw.trim_start().size
     is_attached = lines.last()?.number == i
-    lines.push(Line { number: i + 1, indent, is_attached, text: without_number(whole), whole })
+    text = Text(decoration.without_list_mark(whole))
+    lines.push(Line { number: i + 1, indent, is_attached, text, whole })
   }
 
   lines
-}
-
-// Drops a list's bullet, and the stars around bold words.
-fn without_markup(line: Str) -> Text {
-  var text = unicode.trim(line)
-  for bullet in bullets { text = text.trim_prefix(bullet) }
-  unicode.trim(text.replace("**", ""))
-}
-
-fn without_number(text: Str) -> Str {
-  (first_word, some(rest)) = text.cut_in(ascii_set(" \t")) else return text
-  is_number = first_word.ends_with(".") and first_word.trim_suffix(".").to_int() is not none
-  if is_number { unicode.trim(rest) } else { text }
 }
 
 // What each line seems to be, going by the lines around it.

@@ -1,5 +1,6 @@
 // Reads what stands before a definition, as in "Annual recurring revenue (ARR) [Finance]".
 import unicode
+import ./decoration
 import ./departments { Register }
 import ./entry { Entry }
 import ./forms
@@ -10,6 +11,7 @@ import ./words
 pub fn unpack(take entries: List<Entry>) -> List<Entry> {
   var register = Register()
   for edit entry in entries {
+    entry.term = decoration.without_link(entry.term)
     if take_bracketed(edit entry.term, "[", "]") is some(name) {
       entry.department = departments.named(name)
     }
@@ -29,6 +31,8 @@ pub fn unpack(take entries: List<Entry>) -> List<Entry> {
         entry.aliases.push(note)
       }
     }
+
+    entry.term = Text(decoration.without_emphasis(entry.term))
   }
 
   entries
@@ -36,7 +40,7 @@ pub fn unpack(take entries: List<Entry>) -> List<Entry> {
 
 // The names in a list such as "ARR, run rate".
 pub fn split_names(list: Str) -> List<Text> {
-  names = list.split_in(ascii_set(",;")).map(name => Text(unicode.trim(name)))
+  names = list.split_in(ascii_set(",;")).map(name => Text(decoration.without_emphasis(name)))
   names.filter(name => not name.is_empty())
 }
 
