@@ -234,3 +234,24 @@ test "a definition is the same wherever its lines are wrapped" (drawn: List<(Sai
   wrapped = drawn.map(((said, wraps)) => "{if wraps { "\n  " } else { " " }}{said.text}").join("")
   expect summary("Plan: One{wrapped}") == ["General|Plan||One{wrapped.replace("\n  ", " ")}"]
 }
+
+test "a department's heading may have a dash or a colon in it" {
+  expect summary("## Legal\nDeal: a\n## Sales - EMEA\nLead: b\n## Department: Finance\nClose: c")
+    == ["Legal|Deal||a", "Sales - EMEA|Lead||b", "Finance|Close||c"]
+}
+
+test "a heading that's a whole entry doesn't keep its marks" {
+  expect summary("### Lead: A buyer\n### Quota: Ten leads.\nDemo: A show.")
+    == ["General|Lead||A buyer", "General|Quota||Ten leads.", "General|Demo||A show."]
+}
+
+test "a sentence of welcome doesn't turn a department into a term" {
+  source = "## Sales\nWords that sellers use.\n### Lead\nA buyer."
+  expect summary(source) == ["Sales|Lead||A buyer."]
+  expect read(source).skipped.map(it => it.line) == [2]
+}
+
+test "an underlined heading doesn't swallow its entries" {
+  expect summary("Sales\n=====\nLead: a\n\nLegal\n-----\nLead: b")
+    == ["Sales|Lead||a", "Legal|Lead||b"]
+}
