@@ -255,3 +255,45 @@ test "an underlined heading doesn't swallow its entries" {
   expect summary("Sales\n=====\nLead: a\n\nLegal\n-----\nLead: b")
     == ["Sales|Lead||a", "Legal|Lead||b"]
 }
+
+// How a wiki begins a department, and what that adds to the department's name.
+table Opening | before: Str | suffix: Str | after: Str {
+  plain       | "## "       | ""          | "\n"
+  region      | "## "       | " - EMEA"   | "\n"
+  labeled     | "## Team: " | ""          | "\n\n"
+  bracketed   | "["         | ": EMEA"    | "]\n"
+  underlined  | ""          | ""          | "\n-----\n"
+}
+
+test "however departments are headed, each entry is in the one above it" (
+  openings: [Opening; 3],
+  has_headed_terms: Bool,
+) {
+  entry: Str = if has_headed_terms { "### Lead\nA person.\n\n" } else { "Lead: A person.\n\n" }
+  var source = "", expected = List<Text>()
+  for i, name in ["Sales", "Kitchen", "Legal"] {
+    source.add("{openings[i].before}{name}{openings[i].suffix}{openings[i].after}{entry}")
+    expected.push("{name}{openings[i].suffix}|Lead||A person.")
+  }
+
+  expect summary(source) == expected
+}
+
+test "any of the departments may have a welcome above its terms" (has_welcome: [Bool; 3]) {
+  var source = "", expected = List<Text>()
+  for i, name in ["Sales", "Kitchen", "Legal"] {
+    welcome = if has_welcome[i] { "Our words.\nAsk us.\n" } else { "" }
+    source.add("## {name}\n{welcome}### Product\nA thing.\n")
+    expected.push("{name}|Product||A thing.")
+  }
+
+  expect summary(source) == expected
+  expect read(source).skipped.size == 2 * has_welcome.count(it => it)
+}
+
+// What mustn't be taken for a department.
+expect summary("## Lead\nA buyer.\n## Product\nA thing.\n### Plan\nA price.")
+  == ["General|Lead||A buyer.", "General|Product||A thing.", "General|Plan||A price."]
+
+expect summary("{two_terms}### Cy\n\nNo stop\n---\n### Di\nFour.")[2..]
+  == ["General|Cy||No stop", "General|Di||Four."]
