@@ -14,7 +14,7 @@ const usual_names: [Str] = [
   "support",
 ]
 
-const title_words: [Str] = ["glossary", "jargon", "terms"]
+const title_words: [Str] = ["glossary", "jargon", "terms", "department:", "dept:", "team:"]
 
 pub fn named(name: Str) -> Department {
   if general_names.has(words.name_key(name)) { :general } else { :named(name) }

@@ -25,6 +25,7 @@ data Heading { at: Int, level: Level, name: Text }
 pub fn read(source: Str) -> Pasted {
   lines = lines_of(source)
   var kinds = kinds_of(lines)
+  settle_departments(lines, edit kinds)
   settle_levels(lines, edit kinds)
 
   var entries = List<Entry>(), skipped = List<Skipped>(), department = Department.general
@@ -49,11 +50,34 @@ fn lines_of(source: Str) -> List<Line> {
 
     indent = raw.size - raw.trim_start().size
     is_attached = lines.last()?.number == i
+    if is_attached and hashes_for(whole) is some(hashes) and may_be_underlined(lines) {
+      edit heading = lines[lines.size - 1]
+      heading.text = "{hashes} {heading.text}"
+      continue
+    }
+
     text = Text(decoration.without_list_mark(whole))
     lines.push(Line { number: i + 1, indent, is_attached, text, whole })
   }
 
   lines
+}
+
+fn is_rule(text: Str) -> Bool { text.trim_chars(ascii_set("-=_*")).is_empty() }
+
+// The marks that a heading's underline stands for.
+fn hashes_for(underline: Str) -> Str? {
+  if underline.size < 3 or not is_rule(underline) { return none }
+  if underline.starts_with("=") { "#" } else { "##" }
+}
+
+// Whether the last line is a name that stands apart, and isn't the text of a heading above it.
+fn may_be_underlined(lines: [Line]) -> Bool {
+  line = lines.last() else return false
+  if lines is [.., above, _] and (line.is_attached or level_of(above) > 1) { return false }
+  is_name(line.text)
+    and not (line.text.ends_with(".") or is_marked(line.text))
+    and split_entry(line.text) is none
 }
 
 // What each line seems to be, going by the lines around it.
@@ -83,12 +107,26 @@ fn kind_of(line: Line, entry_line: Line?, rest: [Line]) -> Kind {
     return if heads_a_definition(name, rest) { :entry(name, "") } else { :heading(name) }
   }
 
+  // "## Sales - EMEA" has entries or deeper headings under it, and "## Lead - a buyer" doesn't.
+  if is_marked(line.text) and split_entry(without_hashes(line.text)) is some((term, definition)) {
+    is_heading = not line.text.ends_with(".") and rest.first() is some(below) and heads(line, below)
+    return if is_heading { :heading(without_hashes(line.text)) } else { :entry(term, definition) }
+  }
+
   if entry_line is some(first) and continues(line, first) { return :more_definition }
   if split_entry(line.text) is some((term, definition)) { return :entry(term, definition) }
 
   below = rest.first() else return :unclear
   kind_of_bare_name(line, below, is_among_entries: line.is_attached and entry_line is not none)
 }
+
+fn heads(heading: Line, below: Line) -> Bool {
+  if is_marked(below.text) { return level_of(below) > level_of(heading) }
+  split_entry(below.text) is not none
+}
+
+// How many # marks a line begins with.
+fn level_of(line: Line) -> Int { line.text.skip(0, ascii_set("#")) }
 
 // A wiki often makes each term a heading, with only sentences between it and the next.
 fn heads_a_definition(name: Str, rest: [Line]) -> Bool {
@@ -110,7 +148,7 @@ fn kind_of_bare_name(line: Line, below: Line, is_among_entries: Bool) -> Kind {
     }
   }
 
-  if below.is_attached { :entry(name, "") } else { :unclear }
+  if below.is_attached and not is_rule(below.text) { :entry(name, "") } else { :unclear }
 }
 
 fn bare_name(line: Line, below: Line) -> Text? {
@@ -120,6 +158,28 @@ fn bare_name(line: Line, below: Line) -> Text? {
   }
 
   Text(name)
+}
+
+// Where more than half of a level's headings are usual departments, so is each that has deeper
+// headings under it. Any sentences before those are a welcome, and not its definition.
+fn settle_departments(lines: [Line], edit kinds: List<Kind>) {
+  by_line = List.filled_by(lines.size, at => heading_at(at, lines, kinds[at]))
+  headings = by_line.filter_map(it => it).filter(it => it.level is :hashes(_))
+  for level in Set.of(headings.map(it => it.level)) {
+    peers = headings.filter(it => it.level == level)
+    if peers.count(it => departments.is_usual(it.name)) * 2 <= peers.size { continue }
+
+    for i, heading in headings {
+      next = headings.get(i + 1) else break
+      if heading.level != level or not heads(lines[heading.at], lines[next.at]) { continue }
+
+      kinds[heading.at] = :heading(heading.name)
+      for at in heading.at + 1..next.at {
+        if kinds[at] != :more_definition { break }
+        kinds[at] = :unclear
+      }
+    }
+  }
 }
 
 // Where more than half of a level's headings are terms, so is each that has text under it, and all
@@ -152,7 +212,7 @@ fn heading_at(at: Int, lines: [Line], kind: Kind) -> Heading? {
   is_whole_entry = kind is :entry(_, definition) and not definition.is_empty()
   if kind == :more_definition or (is_whole_entry and not is_marked(text)) { return none }
 
-  hashes = text.skip(0, ascii_set("#"))
+  hashes = level_of(lines[at])
   if hashes > 0 {
     return Heading { at, level: :hashes(hashes), name: without_hashes(text) }
   }
@@ -176,7 +236,7 @@ fn text_under(heading: Heading, lines: [Line], kinds: [Kind], by_line: [Heading?
       if not line.is_attached or (is_next_name and not continues(line, lines[heading.at])) { break }
     }
 
-    if not line.text.trim_chars(ascii_set("-=_*")).is_empty() { places.push(at) }
+    if not is_rule(line.text) { places.push(at) }
   }
 
   places
@@ -191,10 +251,12 @@ fn continues(line: Line, first: Line) -> Bool {
 
 // The name in "## Finance" or "[Finance]".
 fn marked_heading(text: Str) -> Str? {
-  if split_entry(text) is not none { return none }
-  if text.starts_with("#") { return without_hashes(text) }
+  looks_like_entry = split_entry(text) is not none
+  if text.starts_with("#") and not looks_like_entry { return without_hashes(text) }
 
-  (try (try text.strip_prefix("[")).strip_suffix("]")).trim()
+  // "[Sales] Lead: A buyer [new]" is an entry.
+  name = (try (try text.strip_prefix("[")).strip_suffix("]")).trim()
+  if looks_like_entry and name.has(']') { none } else { name }
 }
 
 // "## Stage 1: Discovery" is marked as a heading, though it looks like an entry. "#help: Ask"
