@@ -297,3 +297,9 @@ expect summary("## Lead\nA buyer.\n## Product\nA thing.\n### Plan\nA price.")
 
 expect summary("{two_terms}### Cy\n\nNo stop\n---\n### Di\nFour.")[2..]
   == ["General|Cy||No stop", "General|Di||Four."]
+
+test "a heading keeps the signs of its name, and loses only its own marks" {
+  name = each("C#", "#help", "C++", "C# and F#")
+  heading = "### {name}{each("", ":", " ###")}"
+  expect summary("{heading}\nA tool.") == ["General|{name}||A tool."]
+}
