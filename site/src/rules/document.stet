@@ -265,7 +265,12 @@ fn is_marked(text: Str) -> Bool {
   text.cut(' ').0.trim_chars(ascii_set("#")).is_empty() or marked_heading(text) is not none
 }
 
-fn without_hashes(text: Str) -> Str { text.trim_chars(ascii_set("#: ")) }
+// Marks that close a heading stand apart from it, so "## C#" keeps its own.
+fn without_hashes(text: Str) -> Str {
+  name = text.trim_start_chars(ascii_set("#"))
+  unclosed = name.trim_end_chars(ascii_set("#"))
+  (if unclosed.ends_with(" ") { unclosed } else { name }).trim_chars(ascii_set(": "))
+}
 
 // Cuts a line at its first separator, into a term and a definition.
 pub fn split_entry(text: Str) -> (Text, Str)? {
