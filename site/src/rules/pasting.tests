@@ -151,3 +151,8 @@ test "however a list marks its terms, they're spotted in each other's definition
     expect article.definition.parts.count(part => part.meanings.size == 1) == names.size
   }
 }
+
+test "a term that two departments share is each one's own" {
+  expect summary("Lead (Sales, Marketing): A buyer.")
+    == ["Sales|Lead||A buyer.", "Marketing|Lead||A buyer."]
+}
