@@ -156,3 +156,20 @@ test "a term that two departments share is each one's own" {
   expect summary("Lead (Sales, Marketing): A buyer.")
     == ["Sales|Lead||A buyer.", "Marketing|Lead||A buyer."]
 }
+
+type Unit = sales | marketing | legal | kitchen
+
+test "each department that's listed for a term has it, and no other does" (listed: Set<Unit>) {
+  if listed.is_empty() { return }
+  names = listed.keys().map(it => it.name)
+  list = names.join(each(", ", "; ", "/", " / "))
+  source = each(
+    "Lead (LD) ({list}): A buyer.\nPass [kitchen]: A shelf.",
+    "Lead (LD) [{list}]: A buyer.\nPass [kitchen]: A shelf.",
+    "Term\tTeam\tMeaning\nLead (LD)\t{list}\tA buyer.\nPass\tkitchen\tA shelf.",
+  )
+  expect summary(source) == names.map(it => "{it}|Lead|LD|A buyer.") + ["kitchen|Pass||A shelf."]
+}
+
+expect summary("Al [Sales, EMEA]: a\nBo (A/B) [QA/QC]: b")
+  == ["Sales, EMEA|Al||a", "QA/QC|Bo|A/B|b"]
