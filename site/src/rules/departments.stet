@@ -42,7 +42,20 @@ pub type Register { first_spellings: Map<Text, Text> = Map() }
 
 pub fn Register.new() -> Register { Register {} }
 
-pub fn Register.has(self, name: Str) -> Bool { @first_spellings.has(words.name_key(name)) }
+fn Register.recognizes(self, name: Str) -> Bool {
+  @first_spellings.has(words.name_key(name)) or is_usual(name)
+}
+
+// The departments in "Sales" or "Sales, Marketing". It's none if they aren't recognized, and it's
+// only a list if all of them are, so "Sales, EMEA" stays whole.
+pub fn Register.enter_listed(edit self, list: Str) -> List<Department>? {
+  names = list.split_in(ascii_set(",;/")).map(it => it.trim()).filter(it => not it.is_empty())
+  if names.size > 1 and names.all(name => @recognizes(name)) {
+    return names.map(name => @enter(named(name)))
+  }
+
+  if @recognizes(list) { some([@enter(named(list))]) } else { none }
+}
 
 // Returns the department as it was first spelled.
 pub fn Register.enter(edit self, department: Department) -> Department {

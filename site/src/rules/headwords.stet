@@ -2,12 +2,12 @@
 import unicode
 import ./decoration
 import ./departments { Register }
-import ./entry { Entry }
+import ./entry { Department, Entry }
 import ./forms
 import ./words
 
 // Takes entries whose terms are still as they were written, and moves what's in their brackets to
-// their aliases and departments.
+// their aliases and departments. A term that departments share becomes an entry in each.
 pub fn unpack(take entries: List<Entry>) -> List<Entry> {
   var register = Register()
   for edit entry in entries {
@@ -20,22 +20,28 @@ pub fn unpack(take entries: List<Entry>) -> List<Entry> {
   }
 
   // A department that's first named further down counts too, so this needs a second pass.
+  var unpacked = List<Entry>()
   for edit entry in entries {
+    var owners = List<Department>()
     for note in take_notes(edit entry.term) {
-      is_department = register.has(note) or departments.is_usual(note)
-      if is_department
-          and not is_short_for(note, entry.term)
-          and not is_short_for(entry.term, note) {
-        entry.department = register.enter(departments.named(note))
+      if not is_short_for(note, entry.term)
+          and not is_short_for(entry.term, note)
+          and register.enter_listed(note) is some(listed) {
+        owners.append(listed)
       } else {
         entry.aliases.push(note)
       }
     }
 
+    if owners.is_empty() {
+      owners = register.enter_listed(entry.department.label()) else panic("it was entered above")
+    }
+
     entry.term = Text(decoration.without_emphasis(entry.term))
+    for department in Set.of(owners) { unpacked.push(Entry { ..entry, department }) }
   }
 
-  entries
+  unpacked
 }
 
 // The names in a list such as "ARR, run rate".
