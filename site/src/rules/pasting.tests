@@ -173,3 +173,8 @@ test "each department that's listed for a term has it, and no other does" (liste
 
 expect summary("Al [Sales, EMEA]: a\nBo (A/B) [QA/QC]: b")
   == ["Sales, EMEA|Al||a", "QA/QC|Bo|A/B|b"]
+
+test "a table's other names come from all their columns, and a dash isn't one" {
+  source = "Term,Acronym,Alias,Team,Definition\nAccount executive,AE,rep,Sales,a\nSync,-,N/A,—,b"
+  expect summary(source) == ["Sales|Account executive|AE,rep|a", "General|Sync||b"]
+}
