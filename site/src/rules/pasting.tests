@@ -178,3 +178,22 @@ test "a table's other names come from all their columns, and a dash isn't one" {
   source = "Term,Acronym,Alias,Team,Definition\nAccount executive,AE,rep,Sales,a\nSync,-,N/A,—,b"
   expect summary(source) == ["Sales|Account executive|AE,rep|a", "General|Sync||b"]
 }
+
+table Filler | text: Str {
+  blank      | ""
+  hyphen     | "-"
+  dash       | "—"
+  query      | "?"
+  na         | "N/A"
+  word       | "none"
+}
+
+// A cell that's none is filled in.
+test "a row has just the names and the department that are filled in" (cells: [Filler?; 5]) {
+  filled: [Str] = ["AE", "Acct exec", "rep", "Account executive", "Sales"]
+  row = List.filled_by(5, at => cells[at]?.text else filled[at]).join(",")
+  [entry] = read("Term,Acronym,Abbreviation,Alias,Stands for,Team,Meaning\nSeller,{row},a").entries
+    else panic("it has one row")
+  expect entry.aliases == [0, 1, 2, 3].filter(at => cells[at] is none).map(at => Text(filled[at]))
+  expect entry.department.label() == if cells[4] is none { "Sales" } else { "General" }
+}
