@@ -101,13 +101,25 @@ fn Row.entry(self, columns: [Column]) -> Entry? {
   is_too_long = @cells.size > columns.size and not @cells[columns.size..].join("").is_empty()
   if term.is_empty() or definition.is_empty() or is_too_long { return none }
 
-  // What a term stands for is one name, even if it has commas in it. A mere dash is none.
-  var aliases = headwords.split_names(@cell(columns, :aliases))
-  in_full = @cell(columns, :stands_for)
-  is_name = in_full.char_list().any(unicode.is_word_char)
-  if is_name and in_full != term and not aliases.has(in_full) { aliases.push(in_full) }
+  // What a term stands for is one name, even if it has commas in it.
+  var aliases = @filled(columns, :aliases).flat_map(cell => headwords.split_names(cell))
+  for in_full in @filled(columns, :stands_for) {
+    if in_full != term and not aliases.has(in_full) { aliases.push(in_full) }
+  }
 
-  Entry { term, definition, aliases, department: departments.named(@cell(columns, :department)) }
+  department = departments.named(@filled(columns, :department).first() else "")
+  Entry { term, definition, aliases, department }
+}
+
+// Its cells in the columns of one kind, apart from those that only say that they're empty.
+fn Row.filled(self, columns: [Column], wanted: Column) -> List<Text> {
+  var found = List<Text>()
+  for at, cell in @cells {
+    is_filler = cell.char_list().all(char => "-–—?./".contains("{char}")) or cell.lower_ascii() is "n/a" | "none"
+    if columns.get(at) == wanted and not is_filler { found.push(cell) }
+  }
+
+  found
 }
 
 fn Row.cell(self, columns: [Column], wanted: Column) -> Str {
