@@ -45,3 +45,10 @@ test "marks made in two tabs are all counted, outlast a reload, and can be taken
   first.click("I know this: Account executive")
   expect second.texts(css(".tally")) == ["You know 1 of 55 terms"]
 }
+
+test "to know the sample's meaning isn't to know her company's" {
+  tab = open_tab("/")
+  tab.click("I know this: Sync")
+  tab.store(:local, "glossary.source", `"Outage: A failed sync.\nSync: Copying data."`)
+  expect tab.texts(css(".outlook")) == ["1 term to unfold."]
+}
