@@ -1,4 +1,6 @@
+import json
 import test_tabs { css, open_tab }
+import ../state/library
 
 with test_tabs
 
@@ -51,4 +53,24 @@ test "to know the sample's meaning isn't to know her company's" {
   tab.click("I know this: Sync")
   tab.store(:local, "glossary.source", `"Outage: A failed sync.\nSync: Copying data."`)
   expect tab.texts(css(".outlook")) == ["1 term to unfold."]
+}
+
+test "whatever she marks in the sample or in her glossary stays there" {
+  sources = [`""`, json.encode(Text(library.sample))]
+  marked = each(0, 1)
+  tab = open_tab("/?trail=marketing.campaign")
+  tab.store(:local, "glossary.source", sources[marked])
+  untouched = tab.texts(css(".outlook"))
+  presses: List<Text> = each(
+    ["I know this: Funnel"],
+    ["launch: choose its meaning", "It's an ordinary word here"],
+    ["launch: choose its meaning", "Always take a word's only meaning"],
+  )
+  for label in presses { tab.click(label) }
+  changed = tab.texts(css(".outlook"))
+
+  tab.store(:local, "glossary.source", sources[1 - marked])
+  expect tab.texts(css(".outlook")) == untouched
+  tab.store(:local, "glossary.source", sources[marked])
+  expect tab.texts(css(".outlook")) == changed and changed != untouched
 }
