@@ -4,9 +4,11 @@ import ../rules/circles { Links }
 import ../rules/reader { Choice, Question, Reader }
 import ./library
 
-live saved = storage.slot("glossary.reader", Reader {})
+// The sample is another company's, so what she knows of it says nothing of her own glossary.
+live own = storage.slot("glossary.reader", Reader {})
+live of_sample = storage.slot("glossary.sample_reader", Reader {})
 
-pub live marks = @saved.value
+pub live marks = if library.is_sample { @of_sample.value } else { @own.value }
 
 // Marks on entries that have left the glossary are kept, in case they come back, but not counted.
 pub live known_count = library.glossary.articles.count((id, _) => @marks.known.has(id))
@@ -17,14 +19,22 @@ pub live circles_found = @links.circles()
 
 pub fn knows(id: Str) -> Bool { @marks.known.has(id) }
 
-pub fn set_known(id: Str, is_known: Bool) { @saved.change(it => it.set_known(id, is_known)) }
+pub fn set_known(id: Str, is_known: Bool) { change(it => it.set_known(id, is_known)) }
 
 pub fn choose(question: Question, choice: Choice) {
-  @saved.change(it => it.choose(question, choice))
+  change(it => it.choose(question, choice))
 }
 
-pub fn set_takes_only_meanings(is_on: Bool) { @saved.change(it => it.takes_only_meanings = is_on) }
+pub fn set_takes_only_meanings(is_on: Bool) { change(it => it.takes_only_meanings = is_on) }
 
+// A message stays when the glossary changes, so it may have choices in both.
 pub fn forget_choices_in(passage: Str) {
-  if @marks.has_answered_in(passage) { @saved.change(it => it.forget_answers_in(passage)) }
+  if @own.value.has_answered_in(passage) { @own.change(it => it.forget_answers_in(passage)) }
+  if @of_sample.value.has_answered_in(passage) {
+    @of_sample.change(it => it.forget_answers_in(passage))
+  }
+}
+
+fn change(make_change: pure fn(edit Reader)) {
+  if library.is_sample { @of_sample.change(make_change) } else { @own.change(make_change) }
 }
