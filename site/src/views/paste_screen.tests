@@ -117,3 +117,30 @@ test "a glossary that can't be saved can still be read, and she's told" {
   expect tab.texts(css("h1")) == ["Pass"]
   expect tab.is_visible("Your changes couldn't be saved on this device.")
 }
+
+test "a draft outlasts its tab" {
+  set_time_limit(120s)
+  tab = open_tab("/?screen=paste")
+  tab.type("Glossary text", kitchen)
+  tab.close()
+  expect open_tab("/?screen=paste").value("Glossary text") == kitchen
+}
+
+test "a tab that was left open doesn't undo what she saved in another" {
+  set_time_limit(120s)
+  (idle, tab) = (open_tab("/?screen=paste"), open_tab("/?screen=paste"))
+  tab.type("Glossary text", kitchen)
+  tab.click("Use this glossary")
+  expect idle.value("Glossary text") == kitchen
+}
+
+test "a file doesn't replace a draft until she agrees" {
+  set_time_limit(120s)
+  tab = open_tab("/?screen=paste")
+  tab.type("Glossary text", kitchen)
+  tab.add_file("terms.txt", "text/plain", "Al: a".bytes)
+  tab.drop_files(css(".source"), ["terms.txt"])
+  expect tab.value("Glossary text") == kitchen
+  tab.click("Replace")
+  expect tab.value("Glossary text") == "Al: a"
+}
