@@ -144,3 +144,35 @@ test "a file doesn't replace a draft until she agrees" {
   tab.click("Replace")
   expect tab.value("Glossary text") == "Al: a"
 }
+
+type Interruption = nothing | use | reload | reopen | read | decline_file
+
+test "whatever comes between her lines, in either of two tabs, none is lost" {
+  set_time_limit(300s)
+  var tabs = [open_tab("/?screen=paste"), open_tab("/?screen=paste")], written = ""
+  for i, interruption in Interruption.all + Interruption.all.reversed() {
+    edit tab = tabs[i % 2]
+    line = "Term {i}: A word.\n"
+    tab.type("Glossary text", tab.value("Glossary text") + line)
+    written.add(line)
+    match interruption {
+      :nothing => {}
+      :use | :read => {
+        tab.click(if interruption == :use { "Use this glossary" } else { "Read" })
+        tab.click("Your glossary")
+      }
+      :reload => tab.reload()
+      :reopen => {
+        tab.close()
+        tab = open_tab("/?screen=paste")
+      }
+      :decline_file => {
+        tab.add_file("terms.txt", "text/plain", "Al: a".bytes)
+        tab.drop_files(css(".source"), ["terms.txt"])
+        tab.click("Cancel")
+      }
+    }
+
+    expect tabs.map(it => it.value("Glossary text")) == [written, written]
+  }
+}
