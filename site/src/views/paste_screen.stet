@@ -12,9 +12,10 @@ import ../state/library
 import ./paste_preview { FormatHelp, Preview }
 
 pub view PasteScreen() {
-  // Changes that she hasn't yet used outlast a reload, and a visit to another screen.
-  live draft = storage.slot("glossary.draft", Text(""), area: :session)
-  var text = if @draft.value.is_empty() { library.source } else { @draft.value }
+  // Changes that she hasn't yet used are saved too, and are the same in every tab.
+  live draft = storage.slot("glossary.draft", Text(""), on.outside_change: show_latest())
+  live latest = if @draft.value.is_empty() { library.source } else { @draft.value }
+  var text = @latest
 
   live pasted = pasting.read(@text)
   live is_changed = @text != library.source
@@ -23,25 +24,41 @@ pub view PasteScreen() {
   task keep_draft {
     restart on @text
 
-    @draft.set(if @is_changed { @text } else { "" })
+    // To write back what came from another tab could undo what she has typed there since.
+    unused: Text = if @is_changed { @text } else { "" }
+    if unused != @draft.value { @draft.set(unused) }
   }
 
+  task follow_glossary {
+    restart on library.source
+
+    show_latest()
+  }
+
+  fn show_latest() { @text = @latest }
+
   fn use_glossary() {
-    library.save(@text)
+    // The draft goes first, since there may not be room for both.
     @draft.set("")
+    library.save(@text)
     router.push("?")
   }
 
   action open_file(files: List<File>) {
     restart if running
 
-    if await Files.read_text(files.first() else return) is some(content) {
-      @text = content
-    } else {
+    content = await Files.read_text(files.first() else return) else {
       toasts.show(
         "That isn't a UTF-8 text file. Try opening it and copying its text.",
         kind: :error,
       )
+      return
+    }
+
+    has_draft = @is_changed and not @text.is_blank()
+    question = "Replace the changes that you haven't used?"
+    if not has_draft or await dialog.confirm(question, accept: "Replace", is_destructive: true) {
+      @text = content
     }
   }
 
