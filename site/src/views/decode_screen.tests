@@ -138,3 +138,12 @@ test "the folded text is drawn whole, whatever each word is to her" {
   tab.click("It's an ordinary word here")
   expect tab.texts(css(".passage")) == ["SYNCS quotas PMs launches."]
 }
+
+test "a term that closes two circles is counted once" {
+  tab = open_tab("/?screen=decode")
+  tab.store(:local, "glossary.source", `"Al: bo, cy\nBo: al\nCy: al"`)
+  tab.type("Message", "Al")
+  tab.click("Unfold all")
+  expect tab.texts(css(".passage .circle")) == ["al", "al"]
+  expect tab.texts(css(".outlook")) == ["1 term leads back in a circle."]
+}
