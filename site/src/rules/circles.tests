@@ -120,6 +120,7 @@ test "the status reports a circle just when unknown terms in the text lead round
     pieces = reading.pieces(folds)
     shown = unknown.filter(node => is_unfolded(node, pieces) or (is_entry and node == 0))
     expect prose.outlook(pieces).contains("circle") == has_circle(edges, shown)
+    expect_marked_terms_counted(pieces)
   }
 
   if each(true, false) { folds = Folds() }
@@ -128,4 +129,12 @@ test "the status reports a circle just when unknown terms in the text lead round
   rests_on = unknown.filter(node => reaches(edges.filter(edge => known != edge.1), 0, node))
   expect status.contains("circle") == has_circle(edges, rests_on)
   expect (status == "Only familiar words remain.") == not has_circle(edges, rests_on)
+  expect_marked_terms_counted(reading.pieces(folds))
+}
+
+fn expect_marked_terms_counted(pieces: [Piece]) {
+  marked = closings(pieces).keys().map(at => copy pieces[at].part.text)
+  count = nodes.count(node => marked.has("t{node}"))
+  note = " {count.with_noun("term leads", "terms lead")} back in a circle."
+  expect " {prose.outlook(pieces)}".ends_with(note) == (count > 0)
 }
