@@ -84,7 +84,12 @@ pub fn outlook(pieces: [Piece]) -> Text {
 
   left = layers.next_layer(pieces).size
   undecided = pieces.count(piece => piece.role == :undecided)
-  status_line(left, undecided, circles.closings(pieces).size)
+  circling = Set.of(circles.closings(pieces).keys().map(at => meant_by(pieces[at])))
+  status_line(left, undecided, circling.size)
+}
+
+fn meant_by(piece: Piece) -> Text? {
+  if piece.role is :term(meant, _) { meant.id } else { none }
 }
 
 fn status_line(left: Size, undecided: Size, closings: Size) -> Text {

@@ -105,7 +105,7 @@ test "the copy is also the original once she has folded each term, or come to kn
   expect tab.copied() == " Quotas (all of them)." and tab.is_disabled("Fold back")
 }
 
-test "each place where a circle closes is counted" {
+test "each term at which a circle closes is counted" {
   tab = open_tab("/?screen=decode")
   tab.store(:local, "glossary.source", `"Al: bo\nBo: al\nCy: di\nDi: cy"`)
   tab.type("Message", "Al, Cy and Di")
