@@ -146,6 +146,16 @@ table Scrap | text: Str {
   square    | " [y]"
   stop      | "."
   bold      | "**"
+  section   | "\n## "
+  deeper    | "\n### "
+  usual     | "Sales"
+  underline | "\n---\n"
+  bullet    | "\n• "
+  number    | "\n1) "
+  italic    | "_"
+  open      | "["
+  close     | "]"
+  link      | "](z)"
 }
 
 test "whatever is pasted, each entry has a term and a definition" (scraps: List<Scrap>) {
@@ -302,4 +312,21 @@ test "a heading keeps the signs of its name, and loses only its own marks" {
   name = each("C#", "#help", "C++", "C# and F#")
   heading = "### {name}{each("", ":", " ###")}"
   expect summary("{heading}\nA tool.") == ["General|{name}||A tool."]
+}
+
+test "a page's title isn't a department, however it's written" {
+  title = each("# Acme handbook", "# Acme: words we use", "Acme handbook\n=====")
+  expect summary("{title}\nAl: a\n## Sales\nBo: b") == ["General|Al||a", "Sales|Bo||b"]
+}
+
+expect summary("# Sales\nAl: a") == ["Sales|Al||a"]
+expect summary("# Kitchen\nAl: a\n# Bar\nBo: b") == ["Kitchen|Al||a", "Bar|Bo||b"]
+
+test "among headings that are whole entries, no wording makes one a department" (wording: Wording) {
+  source = "## Al - One\n{wording.text}\n## Bo - Two\nMore.\n## Cy - Three\nMore."
+  expect summary(source) == [
+    "General|Al||One {wording.text.replace("\n", " ")}",
+    "General|Bo||Two More.",
+    "General|Cy||Three More.",
+  ]
 }

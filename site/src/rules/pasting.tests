@@ -197,3 +197,5 @@ test "a row has just the names and the department that are filled in" (cells: [F
   expect entry.aliases == [0, 1, 2, 3].filter(at => cells[at] is none).map(at => Text(filled[at]))
   expect entry.department.label() == if cells[4] is none { "Sales" } else { "General" }
 }
+
+expect read("Term,Definition\n[[]],a").entries.all(it => not it.term.is_blank())
