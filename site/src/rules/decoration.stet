@@ -32,7 +32,7 @@ fn is_numbering(mark: Str) -> Bool {
 pub fn without_link(text: Str) -> Text {
   inside = text.strip_prefix("[") else return text
   if inside.strip_prefix("[") is some(page) and page.cut_text("]]") is (name, some(after)) {
-    return "{name}{after}"
+    return if name.is_blank() { text } else { "{name}{after}" }
   }
 
   (label, some(rest)) = inside.cut(']') else return text

@@ -27,6 +27,7 @@ pub fn read(source: Str) -> Pasted {
   var kinds = kinds_of(lines)
   settle_departments(lines, edit kinds)
   settle_levels(lines, edit kinds)
+  if has_title(lines, kinds) { kinds[0] = :heading("General") }
 
   var entries = List<Entry>(), skipped = List<Skipped>(), department = Department.general
   for i, line in lines {
@@ -191,6 +192,7 @@ fn settle_levels(lines: [Line], edit kinds: List<Kind>) {
   // Bare names come last, since those that turn out to be in a definition don't count.
   for level in Set.of(headings.map(it => it.level)).keys().sorted_by(it => it == :bare) {
     peers = headings.filter(it => it.level == level and kinds[it.at] != :more_definition)
+    settle_whole_entries(peers, lines, by_line, edit kinds)
     if peers.count(it => kinds[it.at] is :entry(_, "")) * 2 <= peers.size { continue }
 
     for heading in peers {
@@ -204,6 +206,28 @@ fn settle_levels(lines: [Line], edit kinds: List<Kind>) {
       kinds[heading.at] = :entry(heading.name, "")
       for at in text { kinds[at] = :more_definition }
     }
+  }
+}
+
+// A page that begins with its only # heading has a title, unless that names a usual department.
+fn has_title(lines: [Line], kinds: [Kind]) -> Bool {
+  [:heading(name), ..] = kinds else return false
+  level_of(lines[0]) == 1
+    and not departments.is_usual(name)
+    and not lines[1..].any(line => level_of(line) == 1 and is_marked(line.text))
+}
+
+// Where more than half of them are whole entries, as "## PR - Pull request" is, so are the others
+// that look like one.
+fn settle_whole_entries(peers: [Heading], lines: [Line], by_line: [Heading?], edit kinds: List<Kind>) {
+  whole = peers.count(it => kinds[it.at] is :entry(_, definition) and not definition.is_empty())
+  if whole * 2 <= peers.size { return }
+
+  for heading in peers {
+    if kinds[heading.at] is not :heading(_) { continue }
+    (term, definition) = split_entry(heading.name) else continue
+    kinds[heading.at] = :entry(term, definition)
+    for at in text_under(heading, lines, kinds, by_line) { kinds[at] = :more_definition }
   }
 }
 
