@@ -177,3 +177,9 @@ fn with_inserted(text: Str, place: u8, extra: Str) -> Text {
   start = text.first_chars(Int(place) % (text.char_count() + 1))
   "{start}{extra}{text.trim_prefix(start)}"
 }
+
+test "a very long name doesn't hang the search of a text that nearly has it" {
+  set_time_limit(60s)
+  name = "-".repeat(4351)
+  expect spotted([term(name)], "{name.trim_suffix("-")} and {name}").size == 1
+}
