@@ -13,8 +13,17 @@ data Spelling { meaning: Meaning, source: Source, casing: Casing? }
 // The bytes from `start` to `end` name a term, which has these meanings.
 pub data Mention { start: Int, end: Int, meanings: List<Meaning> }
 
-// `openings` has the first tokens of each spelling, so that a search knows when to give up.
-pub type Lexicon { spellings: Map<Text, List<Spelling>> = Map(), openings: Set<Text> = Set() }
+// The spellings' tokens make a tree, whose nodes are numbered. A search follows its branches.
+const root = 0
+
+data Branch { from: Int, follows_gap: Bool, key: Text }
+
+fn branch(from: Int, token: Token) -> Branch {
+  Branch { from, follows_gap: from != root and token.follows_gap, key: token.key }
+}
+
+// `spellings` is by the node at which they end.
+pub type Lexicon { spellings: Map<Int, List<Spelling>> = Map(), nodes: Map<Branch, Int> = Map() }
 
 pub fn Lexicon.new() -> Lexicon { Lexicon {} }
 
@@ -69,9 +78,13 @@ fn Lexicon.add_spelling(edit self, key: Str, spelling: Spelling) {
     if @has(it) { (old self).has(it) or it == spelling.meaning }
   }
 
-  @spellings.get_or_insert(key, []).push(spelling)
-  tokens = words.tokenize(key)
-  for count in 1..=tokens.size { @openings.add(words.phrase_key(tokens[..count])) }
+  var node = root
+  for token in words.tokenize(key) {
+    unused = @nodes.size + 1
+    node = @nodes.get_or_insert(branch(node, token), unused)
+  }
+
+  @spellings.get_or_insert(node, []).push(spelling)
 }
 
 // Finds the terms in a text, from left to right. Where names overlap, the longest wins.
@@ -91,14 +104,14 @@ pub fn Lexicon.spot(self, text: Str) -> List<Mention> {
 fn Lexicon.longest_mention(self, text: Str, tokens: [Token]) -> Mention? {
   claim if result is some(mention) { mention.meanings.all(meaning => @has(meaning)) }
 
-  var longest: Mention? = none
-  for count in 1..=tokens.size {
-    key = words.phrase_key(tokens[..count])
-    if not @openings.has(key) { break }
+  var longest: Mention? = none, node = root
+  for token in tokens {
+    node = @nodes.get(branch(node, token)) else break
+    spellings = @spellings.get(node) else continue
 
-    (start, end) = (tokens[0].start, tokens[count - 1].end)
+    (start, end) = (tokens[0].start, token.end)
     written = text.slice(start, end) else panic("a token is made of whole characters")
-    meanings = meanings_of(written, @spellings.get(key) else continue)
+    meanings = meanings_of(written, spellings)
     if not meanings.is_empty() { longest = Mention { start, end, meanings } }
   }
 

@@ -26,7 +26,11 @@ pub fn tokenize(text: Str) -> List<Token> {
     follows_gap = is_gap
   }
 
-  for edit token in tokens { token.key = unicode.nfc(token.key) }
+  // An accent may have been typed apart from its letter.
+  for edit token in tokens {
+    if token.key.char_count() > 1 { token.key = unicode.nfc(token.key) }
+  }
+
   tokens
 }
 
@@ -35,19 +39,16 @@ fn is_unseen(char: Char) -> Bool {
   unicode.is_default_ignorable(char) and char is not ('\u{fe0f}' | '\u{200d}')
 }
 
-// What a run of tokens is looked up by.
-pub fn phrase_key(tokens: [Token]) -> Text {
+// Two names have the same key if they differ only in case, spacing and hyphens.
+pub fn name_key(name: Str) -> Text {
   var key = ""
-  for i, token in tokens {
+  for i, token in tokenize(name) {
     if i > 0 and token.follows_gap { key.add(" ") }
     key.add(token.key)
   }
 
   key
 }
-
-// Two names have the same key if they differ only in case, spacing and hyphens.
-pub fn name_key(name: Str) -> Text { phrase_key(tokenize(name)) }
 
 // Whether it has capitals that the start of a sentence wouldn't explain, as "IT" and "SaaS" have.
 pub fn is_in_capitals(text: Str) -> Bool {
