@@ -115,11 +115,15 @@ fn Row.entry(self, columns: [Column]) -> Entry? {
 fn Row.filled(self, columns: [Column], wanted: Column) -> List<Text> {
   var found = List<Text>()
   for at, cell in @cells {
-    is_filler = cell.char_list().all(char => "-–—?./".contains("{char}")) or cell.lower_ascii() is "n/a" | "none"
-    if columns.get(at) == wanted and not is_filler { found.push(cell) }
+    if columns.get(at) == wanted and not is_filler(cell) { found.push(cell) }
   }
 
   found
+}
+
+fn is_filler(cell: Str) -> Bool {
+  is_dash = cell.char_list().all(char => "-–—?./".contains("{char}"))
+  is_dash or cell.lower_ascii() is "n/a" | "none"
 }
 
 fn Row.cell(self, columns: [Column], wanted: Column) -> Str {
