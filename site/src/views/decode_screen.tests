@@ -147,3 +147,14 @@ test "a term that closes two circles is counted once" {
   expect tab.texts(css(".passage .circle")) == ["al", "al"]
   expect tab.texts(css(".outlook")) == ["1 term leads back in a circle."]
 }
+
+test "a new message also forgets what she chose in it under the other glossary" {
+  tab = open_tab("/?screen=decode")
+  tab.type("Message", "Ask the PM.")
+  tab.click("Choose a meaning for PM")
+  tab.click(css(".option strong", text: "Product manager"))
+  tab.store(:local, "glossary.source", `"Al: a"`)
+  tab.type("Message", "The PM is away.")
+  tab.store(:local, "glossary.source", `""`)
+  expect tab.texts(css(".outlook")) == ["1 word needs your choice."]
+}
