@@ -219,7 +219,12 @@ fn has_title(lines: [Line], kinds: [Kind]) -> Bool {
 
 // Where more than half of them are whole entries, as "## PR - Pull request" is, so are the others
 // that look like one.
-fn settle_whole_entries(peers: [Heading], lines: [Line], by_line: [Heading?], edit kinds: List<Kind>) {
+fn settle_whole_entries(
+  peers: [Heading],
+  lines: [Line],
+  by_line: [Heading?],
+  edit kinds: List<Kind>,
+) {
   whole = peers.count(it => kinds[it.at] is :entry(_, definition) and not definition.is_empty())
   if whole * 2 <= peers.size { return }
 
