@@ -1,5 +1,5 @@
 import ./glossary { Glossary }
-import ./helpers { summary_of }
+import ./helpers { summary_of, unfolded_in }
 
 fn summary(source: Str) -> List<Text> { read(source).entries.map(summary_of) }
 
@@ -199,3 +199,45 @@ test "a row has just the names and the department that are filled in" (cells: [F
 }
 
 expect read("Term,Definition\n[[]],a").entries.all(it => not it.term.is_blank())
+
+const wiki_page = """
+  # Glossary
+  ## Sales
+  | Term | Definition |
+  |-|-|
+  | Lead | A likely buyer. |
+  | Demo | Showing a lead the product. |
+  ## Engineering
+  | Term | Definition |
+  |-|-|
+  | Lead | The engineer who guides a team. |
+  """
+
+const wiki_cells = """
+  Sales
+  Term\tDefinition
+  Lead\tA likely buyer.
+  Demo\tShowing a lead the product.
+  Engineering
+  Term\tDefinition
+  Lead\tThe engineer who guides a team.
+  """
+
+const titled_csv = """
+  Acme glossary
+  Term,Definition,Department
+  Lead,A likely buyer.,Sales
+  Demo,Showing a lead the product.,Sales
+  Lead,The engineer who guides a team.,Engineering
+  """
+
+test "tables may stand under a title or headings" {
+  source = each(wiki_page, wiki_cells, titled_csv)
+  expect summary(source) == [
+    "Sales|Lead||A likely buyer.",
+    "Sales|Demo||Showing a lead the product.",
+    "Engineering|Lead||The engineer who guides a team.",
+  ]
+  expect read(source).skipped.is_empty()
+  expect unfolded_in(source, "sales.demo") == "Showing a lead (A likely buyer) the product."
+}
