@@ -241,3 +241,59 @@ test "tables may stand under a title or headings" {
   expect read(source).skipped.is_empty()
   expect unfolded_in(source, "sales.demo") == "Showing a lead (A likely buyer) the product."
 }
+
+table Title | text: Str {
+  absent    | ""
+  marked    | "# Glossary\n"
+  plain     | "Acme glossary\n"
+  welcoming | "# Our glossary\nRead it, and ask.\n\n"
+}
+
+// How a page begins a department.
+table Heading | before: Str | after: Str {
+  marked      | "## "       | "\n"
+  spaced      | "\n## "     | "\n\n"
+  introduced  | "\n## "     | "\nIf in doubt, ask us.\n\n"
+  bracketed   | "["         | "]\n"
+  plain       | ""          | "\n"
+  bold        | "\n**"      | ":**\n\n"
+}
+
+// Each row may name a department of its own, if the table has a column for that.
+data Section {
+  heading: Heading,
+  format: Format,
+  term: TermTitle,
+  is_reversed: Bool,
+  has_team: Bool,
+  rows: [Bool; 2],
+  has_entry_below: Bool,
+}
+
+fn Section.row(self, term: Text, definition: Text, team: Text) -> Text {
+  var cells: List<Text> = [term, definition]
+  if @has_team { cells.push(team) }
+  @format.row(if @is_reversed { cells.reversed() } else { cells })
+}
+
+test "a page of tables reads back as it was written" (title: Title, sections: [Section; 3]) {
+  var source = Text(title.text), expected = List<Text>()
+  for i, name in ["Sales", "Kitchen", "Legal"] {
+    section = sections[i]
+    source.add("{section.heading.before}{name}{section.heading.after}")
+    source.add(section.row(section.term.text, "Meaning", "Team"))
+    if section.format == :markdown { source.add("|-|-|\n") }
+    for n, is_general in section.rows {
+      source.add(section.row("Al {n}", "One, or two.", if is_general { "General" } else { "" }))
+      department = if is_general and section.has_team { "General" } else { name }
+      expected.push("{department}|Al {n}||One, or two.")
+    }
+
+    if section.has_entry_below {
+      source.add("\nBo: Three, or four; or five.\n")
+      expected.push("{name}|Bo||Three, or four; or five.")
+    }
+  }
+
+  expect summary(source) == expected
+}
