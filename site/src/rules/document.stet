@@ -1,20 +1,38 @@
-// Reads a glossary that was pasted from a document or a wiki, with an entry on each line.
+// Reads a glossary that was pasted from a document or a wiki, with an entry on each line or row.
 import unicode
 import ./decoration
 import ./departments
 import ./entry { Department, Entry, Pasted, Skipped }
 import ./headwords
+import ./spreadsheet { Row }
+import ./tables { Role }
 
 const separators: [Str] = [": ", " - ", " – ", "—", " = ", "\t"]
 
 // More words than this make a sentence, and not a term or a heading.
 const most_words_in_name = 10
 
+// More words than this lead into a table, as "Here are our terms:" does, and name no department.
+const most_words_before_colon = 3
+
 // A line that isn't blank. `is_attached` says that there's text on the line just above it.
 // `text` is without a list's mark. `whole` has it, since a wrapped line may begin with "2019."
-data Line { number: Int, indent: Int, is_attached: Bool, text: Text, whole: Text }
+data Line { number: Int, indent: Int, is_attached: Bool, text: Text, whole: Text, role: Role }
 
-type Kind = heading(Text) | entry(term: Text, definition: Text) | more_definition | unclear
+fn Line.is_marked(self) -> Bool { @role == :text and is_marked(@text) }
+
+// Whether it's the header or a row of a table of terms.
+fn Line.is_tabled(self) -> Bool { @role is :header | :row(_) }
+
+fn Line.begins_entries(self) -> Bool { @is_tabled() or is_entry(@text) }
+
+type Kind =
+  | heading(Text)
+  | entry(term: Text, definition: Text)
+  | more_definition
+  | header
+  | row(Row)
+  | unclear
 
 // `bare` is the level of the names on lines of their own, with text directly under them.
 type Level = hashes(Int) | brackets | bare
@@ -36,6 +54,8 @@ pub fn read(source: Str) -> Pasted {
       :heading(name) => if name.char_count() > 1 { department = departments.under_heading(name) }
       :entry(term, definition) => entries.push(Entry { term, department, definition })
       :more_definition => extend(edit entries[entries.size - 1].definition, line.whole)
+      :header => {}
+      :row(row) => entries.push(row.entry(under: department))
       :unclear => skipped.push(Skipped { line: line.number, text: line.text })
     }
   }
@@ -44,13 +64,13 @@ pub fn read(source: Str) -> Pasted {
 }
 
 fn lines_of(source: Str) -> List<Line> {
-  var lines = List<Line>()
-  for i, raw in source.lines() {
-    whole = decoration.without_bullet_or_bold(raw)
+  var lines = List<Line>(), last: Int? = none
+  for span in tables.spans_of(source) {
+    whole = decoration.without_bullet_or_bold(span.text)
     if whole.is_empty() { continue }
 
-    indent = raw.size - raw.trim_start().size
-    is_attached = lines.last()?.number == i
+    indent = span.text.size - span.text.trim_start().size
+    is_attached = last == span.first - 1
     if is_attached and hashes_for(whole) is some(hashes) and may_be_underlined(lines) {
       edit heading = lines[lines.size - 1]
       heading.text = "{hashes} {heading.text}"
@@ -58,7 +78,8 @@ fn lines_of(source: Str) -> List<Line> {
     }
 
     text = Text(decoration.without_list_mark(whole))
-    lines.push(Line { number: i + 1, indent, is_attached, text, whole })
+    lines.push(Line { number: span.first, indent, is_attached, text, whole, role: span.role })
+    last = span.last
   }
 
   lines
@@ -76,20 +97,22 @@ fn hashes_for(underline: Str) -> Str? {
 fn may_be_underlined(lines: [Line]) -> Bool {
   line = lines.last() else return false
   if lines is [.., above, _] and (line.is_attached or level_of(above) > 1) { return false }
-  is_name(line.text)
-    and not (line.text.ends_with(".") or is_marked(line.text))
-    and split_entry(line.text) is none
+  line.role == :text
+    and is_name(line.text)
+    and not (line.text.ends_with(".") or is_marked(line.text) or is_entry(line.text))
 }
 
 // What each line seems to be, going by the lines around it.
 fn kinds_of(lines: [Line]) -> List<Kind> {
-  var kinds = List<Kind>(), entry_line: Line? = none
+  var kinds = List<Kind>(), entry_line: read Line? = none
   for i, line in lines {
     awaits_definition = kinds.last() is some(:entry(_, ""))
-    kind: Kind = if awaits_definition {
-      :more_definition
-    } else {
-      kind_of(line, entry_line, lines[i + 1..])
+    kind: Kind = match line.role {
+      :header => :header
+      :row(row) => :row(row)
+      :text | :unread if awaits_definition => :more_definition
+      :unread => :unclear
+      :text => kind_of(line, entry_line, lines[i + 1..])
     }
 
     if kind is not :more_definition {
@@ -103,7 +126,7 @@ fn kinds_of(lines: [Line]) -> List<Kind> {
 }
 
 // `entry_line` began the entry that's being read, if there is one.
-fn kind_of(line: Line, entry_line: Line?, rest: [Line]) -> Kind {
+fn kind_of(line: Line, entry_line: read Line?, rest: [Line]) -> Kind {
   if marked_heading(line.text) is some(name) {
     return if heads_a_definition(name, rest) { :entry(name, "") } else { :heading(name) }
   }
@@ -117,30 +140,32 @@ fn kind_of(line: Line, entry_line: Line?, rest: [Line]) -> Kind {
   if entry_line is some(first) and continues(line, first) { return :more_definition }
   if split_entry(line.text) is some((term, definition)) { return :entry(term, definition) }
 
-  below = rest.first() else return :unclear
-  kind_of_bare_name(line, below, is_among_entries: line.is_attached and entry_line is not none)
+  kind_of_bare_name(line, rest, is_among_entries: line.is_attached and entry_line is not none)
 }
 
 fn heads(heading: Line, below: Line) -> Bool {
-  if is_marked(below.text) { return level_of(below) > level_of(heading) }
-  split_entry(below.text) is not none
+  if below.is_marked() { level_of(below) > level_of(heading) } else { below.begins_entries() }
 }
 
 // How many # marks a line begins with.
-fn level_of(line: Line) -> Int { line.text.skip(0, ascii_set("#")) }
+fn level_of(line: Line) -> Int {
+  if line.role == :text { line.text.skip(0, ascii_set("#")) } else { 0 }
+}
 
 // A wiki often makes each term a heading, with only sentences between it and the next.
 fn heads_a_definition(name: Str, rest: [Line]) -> Bool {
-  section = rest[..rest.find_where(it => is_marked(it.text)) else rest.size]
+  section = rest[..rest.find_where(it => it.is_marked()) else rest.size]
   first = section.first() else return false
-  is_prose = first.text.ends_with(".") and section.all(it => split_entry(it.text) is none)
+  is_prose = first.text.ends_with(".") and not section.any(it => it.begins_entries())
   is_prose and is_name(name) and departments.under_heading(name) != :general
 }
 
 // A name on a line of its own is a heading if entries follow it, and a term if prose does.
-fn kind_of_bare_name(line: Line, below: Line, is_among_entries: Bool) -> Kind {
+fn kind_of_bare_name(line: Line, rest: [Line], is_among_entries: Bool) -> Kind {
+  below = rest.first() else return :unclear
   name = bare_name(line, below) else return :unclear
-  if split_entry(below.text) is not none {
+  if kind_above_table(name, line, rest) is some(kind) { return kind }
+  if is_entry(below.text) {
     // In the midst of other entries, it's more likely a term whose definition is missing.
     return if is_among_entries and not departments.is_usual(name) {
       :unclear
@@ -152,13 +177,28 @@ fn kind_of_bare_name(line: Line, below: Line, is_among_entries: Bool) -> Kind {
   if below.is_attached and not is_rule(below.text) { :entry(name, "") } else { :unclear }
 }
 
-fn bare_name(line: Line, below: Line) -> Text? {
-  name = line.text.trim_suffix(":")
-  if not is_name(name) or name.ends_with(".") or marked_heading(below.text) is not none {
-    return none
+// A name heads the table under it. A title or a usual department does even with a welcome between.
+fn kind_above_table(name: Str, line: Line, rest: [Line]) -> Kind? {
+  below = try rest.first()
+  if below.role == :unread { return :unclear }
+  if below.is_tabled() {
+    is_lead_in = line.text.ends_with(":") and name.words().list().size > most_words_before_colon
+    return if is_lead_in { :unclear } else { :heading(name) }
   }
 
-  Text(name)
+  if departments.is_usual(name) or departments.under_heading(name) == :general {
+    next: read Line? = rest.first_where(it => it.is_marked() or it.begins_entries())
+    if next?.role == :header { return :heading(name) }
+  }
+
+  // The table's department isn't this name's definition.
+  if rest.get(1)?.role == :header and departments.is_usual(below.text) { :unclear } else { none }
+}
+
+fn bare_name(line: Line, below: Line) -> Text? {
+  name = line.text.trim_suffix(":")
+  is_above_heading = below.role == :text and marked_heading(below.text) is not none
+  if not is_name(name) or name.ends_with(".") or is_above_heading { none } else { Text(name) }
 }
 
 // Where more than half of a level's headings are usual departments, so is each that has deeper
@@ -214,7 +254,7 @@ fn has_title(lines: [Line], kinds: [Kind]) -> Bool {
   [:heading(name), ..] = kinds else return false
   level_of(lines[0]) == 1
     and not departments.is_usual(name)
-    and not lines[1..].any(line => level_of(line) == 1 and is_marked(line.text))
+    and not lines[1..].any(line => level_of(line) == 1 and line.is_marked())
 }
 
 // Where more than half of them are whole entries, as "## PR - Pull request" is, so are the others
@@ -237,6 +277,8 @@ fn settle_whole_entries(
 }
 
 fn heading_at(at: Int, lines: [Line], kind: Kind) -> Heading? {
+  if lines[at].role != :text { return none }
+
   text = lines[at].text
   is_whole_entry = kind is :entry(_, definition) and not definition.is_empty()
   if kind == :more_definition or (is_whole_entry and not is_marked(text)) { return none }
@@ -253,13 +295,13 @@ fn heading_at(at: Int, lines: [Line], kind: Kind) -> Heading? {
   Heading { at, level: :bare, name: try bare_name(lines[at], below) }
 }
 
-// The places of the lines up to the next heading, apart from rules such as "---". Only a marked
-// heading ends a marked heading's text, and a blank line also ends a bare name's.
+// The places of the lines up to the next heading or table, apart from rules such as "---". Only a
+// marked heading ends a marked heading's text, and a blank line also ends a bare name's.
 fn text_under(heading: Heading, lines: [Line], kinds: [Kind], by_line: [Heading?]) -> List<Int> {
   var places = List<Int>()
   for at in heading.at + 1..lines.size {
     line = lines[at]
-    if by_line[at] is some(next) and next.level != :bare { break }
+    if line.is_tabled() or (by_line[at] is some(next) and next.level != :bare) { break }
     if heading.level == :bare {
       is_next_name = by_line[at] is not none or kinds[at] is :heading(_)
       if not line.is_attached or (is_next_name and not continues(line, lines[heading.at])) { break }
@@ -290,7 +332,7 @@ fn marked_heading(text: Str) -> Str? {
 
 // "## Stage 1: Discovery" is marked as a heading, though it looks like an entry. "#help: Ask"
 // isn't.
-fn is_marked(text: Str) -> Bool {
+pub fn is_marked(text: Str) -> Bool {
   text.cut(' ').0.trim_chars(ascii_set("#")).is_empty() or marked_heading(text) is not none
 }
 
@@ -301,8 +343,10 @@ fn without_hashes(text: Str) -> Str {
   (if unclosed.ends_with(" ") { unclosed } else { name }).trim_chars(ascii_set(": "))
 }
 
+pub fn is_entry(text: Str) -> Bool { split_entry(text) is not none }
+
 // Cuts a line at its first separator, into a term and a definition.
-pub fn split_entry(text: Str) -> (Text, Str)? {
+fn split_entry(text: Str) -> (Text, Str)? {
   plain = with_plain_spaces(text)
   separator = try separators.min_by(it => plain.find_bytes(it) else plain.size)
   (before, some(_)) = plain.cut_text(separator) else return none

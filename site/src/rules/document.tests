@@ -156,6 +156,10 @@ table Scrap | text: Str {
   open      | "["
   close     | "]"
   link      | "](z)"
+  header    | "\nTerm,Meaning\n"
+  ruled     | "\n|Al|\n|-|\n"
+  comma     | ","
+  quote     | "\""
 }
 
 test "whatever is pasted, each entry has a term and a definition" (scraps: List<Scrap>) {

@@ -1,9 +1,9 @@
-// Reads a glossary that was copied from a spreadsheet, or saved as CSV.
+// Reads the header and the rows of one table, be it Markdown, a spreadsheet's cells or CSV.
 import csv
 import unicode
 import ./departments
 import ./document
-import ./entry { Entry, Pasted, Skipped }
+import ./entry { Department, Entry }
 import ./headwords
 
 type Column = term | definition | department | aliases | stands_for | other | untitled
@@ -18,8 +18,54 @@ table column_titled(title: Str) -> Column {
   else                                       => :other
 }
 
-// Returns none if the text isn't a table.
-pub fn read(source: Str) -> Pasted? {
+// It has no `titles` if its columns were guessed.
+pub type Table { pub readonly separator: csv.Separator, titles: List<Text>, columns: List<Column> }
+
+// A Markdown table whose header has no term or no definition.
+pub fn Table.unknown() -> Table { Table { separator: '|', titles: [], columns: [] } }
+
+pub fn Table.has_terms(self) -> Bool { @columns.has(:term) }
+
+// The table that these titles would head, if they have a term and a definition.
+pub fn headed(titles: [Text], separator: csv.Separator) -> Table? {
+  var columns = titles.map(title => column_titled(title.lower_ascii()))
+  if not columns.has(:definition) { return none }
+  if not columns.has(:term) {
+    term = try columns.find_where(column => column is not (:definition | :department | :untitled))
+    columns[term] = :term
+  }
+
+  Table { separator, titles: copy titles, columns }
+}
+
+pub fn Table.names_its_term(self) -> Bool {
+  @titles.any(title => column_titled(title.lower_ascii()) is :term | :aliases)
+}
+
+// A document isn't a table just because it has "Spec: A name, description, and owner."
+pub fn Table.reads_as_entry(self) -> Bool {
+  last = @columns.find_last_where(it => it is :term | :definition) else return false
+  @titles[..=last].any(title => document.is_entry(title))
+}
+
+// Nor because a definition wraps before "name, description, and owner."
+pub fn Table.reads_as_sentence(self) -> Bool {
+  @titles.any(title => column_titled(title.lower_ascii()) is :other | :untitled)
+    and @titles.any(title => title.bytes is ['a'..='z', ..])
+}
+
+// Cells with no header may begin with an entry for the word "Description". Then the first column
+// has terms in it, so it isn't the wordiest.
+pub fn Table.defines_a_title(self, rows: [List<Text>]) -> Bool {
+  sizes = List.filled_by(@columns.size, at => rows.sum(row => row.get(at)?.size else 0))
+  @separator == '\t'
+    and @columns[1..].all(it => it is :term | :other | :untitled)
+    and not @names_its_term()
+    and sizes.any(size => size > sizes[0])
+}
+
+// The table that a text begins with, if the whole of it looks like one.
+pub fn opening(source: Str) -> Table? {
   separator: csv.Separator = if source.trim().starts_with("|") {
     '|'
   } else {
@@ -27,95 +73,74 @@ pub fn read(source: Str) -> Pasted? {
   }
 
   rows = rows_of(source, separator) catch _ { return none }
-  header = header_of(rows, separator)
-  has_header = header is not none
-  if not has_header and separator != '\t' { return none }
-
-  columns = header else try guess_columns(rows)
-  var entries = List<Entry>(), skipped = List<Skipped>()
-  for row in rows[if has_header { 1 } else { 0 }..] {
-    match row.entry(columns) {
-      some(found) => entries.push(found)
-      none => skipped.push(Skipped { line: row.line, text: row.cells.join(" ").trim() })
-    }
-  }
-
-  Pasted { entries: headwords.unpack(entries), skipped }
+  if headed(try rows.first(), separator) is some(table) and table.heads(rows) { return table }
+  if separator != '\t' { return none }
+  Table { separator, titles: [], columns: try guess_columns(rows) }
 }
 
-data Row { line: Int, cells: List<Text> }
+fn Table.heads(self, rows: [List<Text>]) -> Bool {
+  if @titles.any(title => column_titled(title.lower_ascii()) == :term) { return true }
+  is_document = @reads_as_entry() or rows.count(row => row.size > 1) * 2 <= rows.size
+  not is_document and not @defines_a_title(rows[1..])
+}
 
-fn rows_of(source: Str, separator: csv.Separator) -> List<Row> {
+fn rows_of(source: Str, separator: csv.Separator) -> List<List<Text>> {
   repaired = csv.repair(source, separator, leniency: csv.Leniency { quotes: :allow_stray })
-  var reader = csv.reader(repaired, separator), rows = List<Row>()
-  while reader.next() {
-    cells = reader.row.map(cell => Text(unicode.trim(cell.replace("**", ""))))
-
-    // A Markdown table has a row of dashes under its header.
-    is_blank = cells.join("").trim_chars(ascii_set("-:")).is_empty()
-    if not is_blank { rows.push(Row { line: reader.line, cells }) }
-  }
-
-  rows
+  rows = csv.rows(repaired, separator).map(row => row.map(cell => tidy(cell)))
+  rows.filter(row => not is_blank(row))
 }
 
-// The columns that the first row names, if it's a header.
-fn header_of(rows: [Row], separator: csv.Separator) -> List<Column>? {
-  titles = (try rows.first()).cells
-  var columns = titles.map(title => column_titled(title.lower_ascii()))
-  definition = try columns.find(:definition)
-  if columns.has(:term) { return columns }
-  term = try columns.find_where(column => column is not (:definition | :department | :untitled))
-
-  // A document isn't a table just because it begins "Spec: A name, description, and owner."
-  is_document = titles[..=max(term, definition)].any(it => document.split_entry(it) is not none)
-    or rows.count(row => row.cells.size > 1) * 2 <= rows.size
-  if is_document or (separator == '\t' and defines_a_title(columns, rows[1..])) { return none }
-
-  columns[term] = :term
-  columns
+// Returns none unless the text is just one row, with its quotation marks in order.
+pub fn only_row(text: Str, separator: csv.Separator) -> List<Text>? {
+  rows = rows_of(text, separator) catch _ { return none }
+  if rows is [row] { row } else { none }
 }
 
-// Cells with no header may begin with an entry for the word "Description". Then the first column
-// has terms in it, so it isn't the wordiest.
-fn defines_a_title(columns: [Column], rows: [Row]) -> Bool {
-  sizes = List.filled_by(columns.size, at => rows.sum(row => row.cells.get(at)?.size else 0))
-  columns[1..].all(it => it is :other | :untitled) and sizes.any(size => size > sizes[0])
-}
+pub fn tidy(cell: Str) -> Text { unicode.trim(cell.replace("**", "")) }
+
+pub fn is_blank(cells: [Text]) -> Bool { cells.join("").trim_chars(ascii_set("-:")).is_empty() }
 
 // With three columns and no header, the term comes first, and the wordier of the rest defines it.
-fn guess_columns(rows: [Row]) -> List<Column>? {
-  full = rows.filter(row => row.cells.size == 3 and row.cells.all(cell => not cell.is_empty()))
-  if full.is_empty() or rows.count(row => row.cells.size == 3) * 2 <= rows.size { return none }
-  if full.sum(row => row.cells[1].size) >= full.sum(row => row.cells[2].size) {
+fn guess_columns(rows: [List<Text>]) -> List<Column>? {
+  full = rows.filter(row => row.size == 3 and row.all(cell => not cell.is_empty()))
+  if full.is_empty() or rows.count(row => row.size == 3) * 2 <= rows.size { return none }
+  if full.sum(row => row[1].size) >= full.sum(row => row[2].size) {
     some([:term, :definition, :department])
   } else {
     some([:term, :department, :definition])
   }
 }
 
-fn Row.entry(self, columns: [Column]) -> Entry? {
-  (term, definition) = (@cell(columns, :term), @cell(columns, :definition))
+// `department` is none if the row doesn't give one.
+pub type Row { term: Text, aliases: List<Text>, department: Department?, definition: Text }
+
+pub fn Row.entry(self, under: Department) -> Entry {
+  department = @department else under
+  Entry { term: @term, aliases: @aliases, department, definition: @definition }
+}
+
+pub fn Table.row(self, cells: [Text]) -> Row? {
+  (term, definition) = (@cell(cells, :term), @cell(cells, :definition))
 
   // A cell too many usually means an unquoted comma, which has cut the definition short.
-  is_too_long = @cells.size > columns.size and not @cells[columns.size..].join("").is_empty()
+  is_too_long = cells.size > @columns.size and not cells[@columns.size..].join("").is_empty()
   if term.is_empty() or definition.is_empty() or is_too_long { return none }
 
   // What a term stands for is one name, even if it has commas in it.
-  var aliases = @filled(columns, :aliases).flat_map(cell => headwords.split_names(cell))
-  for in_full in @filled(columns, :stands_for) {
+  var aliases = @filled(cells, :aliases).flat_map(cell => headwords.split_names(cell))
+  for in_full in @filled(cells, :stands_for) {
     if in_full != term and not aliases.has(in_full) { aliases.push(in_full) }
   }
 
-  department = departments.named(@filled(columns, :department).first() else "")
-  Entry { term, definition, aliases, department }
+  department = @filled(cells, :department).first().map(name => departments.named(name))
+  Row { term, definition, aliases, department }
 }
 
-// Its cells in the columns of one kind, apart from those that only say that they're empty.
-fn Row.filled(self, columns: [Column], wanted: Column) -> List<Text> {
+// The cells in the columns of one kind, apart from those that only say that they're empty.
+fn Table.filled(self, cells: [Text], wanted: Column) -> List<Text> {
   var found = List<Text>()
-  for at, cell in @cells {
-    if columns.get(at) == wanted and not is_filler(cell) { found.push(cell) }
+  for at, cell in cells {
+    if @columns.get(at) == wanted and not is_filler(cell) { found.push(cell) }
   }
 
   found
@@ -126,6 +151,6 @@ fn is_filler(cell: Str) -> Bool {
   is_dash or cell.lower_ascii() is "n/a" | "none"
 }
 
-fn Row.cell(self, columns: [Column], wanted: Column) -> Str {
-  @cells.get(columns.find(wanted) else return "") else ""
+fn Table.cell(self, cells: [Text], wanted: Column) -> Text {
+  cells.get(@columns.find(wanted) else return "") else ""
 }
