@@ -93,11 +93,15 @@ fn is_unfolded(node: Int, pieces: [Piece]) -> Bool {
   pieces.any(piece => piece.within.last()?.id == "general.t{node}")
 }
 
+// That's room for every edge among the nodes, and for repeats. Each pick lays out the text again.
+type Edges = List<(Node, Node)> where it.size <= 40
+type Picks = List<u8> where it.size <= 40
+
 // The text is t0's definition, which she reads either as that entry or as a message.
 test "the status reports a circle just when unknown terms in the text lead round" (
-  edges: List<(Node, Node)>,
+  edges: Edges,
   known: Node?,
-  picks: List<u8>,
+  picks: Picks,
 ) {
   set_time_limit(120s)
   is_entry = each(true, false)
