@@ -158,3 +158,23 @@ test "a new message also forgets what she chose in it under the other glossary" 
   tab.store(:local, "glossary.source", `""`)
   expect tab.texts(css(".outlook")) == ["1 word needs your choice."]
 }
+
+test "an abbreviation in small letters waits for her choice, unless it's short or a guess" {
+  tab = open_tab("/?screen=decode")
+  tab.type("Sent from", "Finance")
+  tab.type("Message", "cut opex and check the sla")
+  expect tab.texts(css(".outlook")) == ["2 words need your choice."]
+  for word in ["opex", "sla"] {
+    tab.click("Choose a meaning for {word}")
+    tab.click(css(".option strong"))
+  }
+
+  tab.click("Unfold all")
+  tab.click("Copy")
+  expect tab.copied()
+    == "cut opex (What it costs to keep the company running) "
+      + "and check the sla (Our promise of how seldom things will break)"
+
+  tab.type("Message", "we sow what the ae says")
+  expect tab.count(css(".passage .term")) == 0
+}
