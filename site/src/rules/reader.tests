@@ -107,3 +107,46 @@ fn message_among(teams: [Team]) -> Passage {
   lines = teams.map(team => "PM [{team.name}]: A job.")
   glossary_of(lines.join("\n")).link("message", :general, "PM")
 }
+
+// A way to give a name, and whether it's an abbreviation that's worth asking about.
+table Given | headword: Str            | letters: Str | may_ask: Bool {
+  absent    | "Other"                  | ""           | false
+  term      | "DMS"                    | "DMS"        | true
+  plural    | "DMSs"                   | "DMS"        | true
+  alias     | "Store (DmS)"            | "DMS"        | true
+  signed    | "D&M"                    | "D&M"        | true
+  short     | "DM"                     | "DM"         | false
+  shorts    | "DMs"                    | "DM"         | false
+  initials  | "Data management system" | "DMS"        | false
+}
+
+test "whatever its capitals, an abbreviation goes by the order of departments" (
+  given: [Given; 4],
+  takes_only_meanings: Bool,
+) {
+  places: [Str] = ["legal", "general", "sales", "finance"]
+  lines = [0, 1, 2, 3].map(at => "{given[at].headword} [{places[at]}]: {at}")
+  glossary = glossary_of(lines.join("\n"))
+  for word in ["DMS", "DMSs", "DMs", "dms", "Dms", "dmss", "DMSS", "dm", "d&m", "D&MS"] {
+    exact = [0, 1, 2, 3].filter(at => word.trim_suffix("s") == given[at].letters)
+    loose = [0, 1, 2, 3].filter(at => {
+      given[at].may_ask and ["", "S"].any(end => word.upper_ascii() == "{given[at].letters}{end}")
+    })
+
+    owners = if exact.is_empty() { loose } else { exact }
+    is_near = owners is [0 | 1, ..]
+    offered =
+      owners[..if is_near { 1 } else { owners.size }].map(at => glossary.articles.keys()[at])
+
+    passage = glossary.link("message", :named("legal"), word)
+    sense = Reader { takes_only_meanings }.sense(passage.parts[0], passage)
+    expect question_about(passage.parts[0], passage).options == offered
+    if is_near and not exact.is_empty() {
+      expect sense is :settled(meant) and meant.id == offered[0] and meant.reason != :chosen
+    } else if takes_only_meanings and offered is [only] {
+      expect sense == :settled(Settled { id: only, reason: :chosen })
+    } else {
+      expect sense == if offered.is_empty() { Sense.no_term } else { Sense.undecided }
+    }
+  }
+}
