@@ -7,11 +7,16 @@ import ./words { Casing, Token }
 // How a spelling came to be known: the glossary gives it, or it's a plural, or it's a guess.
 type Source = given | inflected | initials
 
-// Only an abbreviation has a `casing`, in which it must be written.
-data Spelling { meaning: Meaning, source: Source, casing: Casing? }
+// Only an abbreviation has a `casing`, in which it must be written. `may_be_miscased` says that
+// she's asked about it if it isn't.
+data Spelling { meaning: Meaning, source: Source, casing: Casing?, may_be_miscased: Bool = false }
 
-// The bytes from `start` to `end` name a term, which has these meanings.
-pub data Mention { start: Int, end: Int, meanings: List<Meaning> }
+// A shorter abbreviation would too often be a word, as "IT" and "AM" would.
+const shortest_miscased = 3
+
+// The bytes from `start` to `end` name a term, which has these meanings. If it `is_miscased`, they
+// would only name it with other capitals, as "opex" would OpEx.
+pub data Mention { start: Int, end: Int, meanings: List<Meaning>, is_miscased: Bool }
 
 // The spellings' tokens make a tree, whose nodes are numbered. A search follows its branches.
 const root = 0
@@ -44,9 +49,11 @@ pub fn Lexicon.add(edit self, id: Str, entry: Entry) {
   for name in entry.names() {
     key = words.name_key(name)
     casing: Casing? = if words.is_abbreviation(name) { words.casing_of(name) } else { none }
-    @add_spelling(key, Spelling { meaning, source: :given, casing })
+    may_be_miscased = name.trim_suffix("s").char_count() >= shortest_miscased
+    given = Spelling { meaning, source: :given, casing, may_be_miscased }
+    @add_spelling(key, given)
     for (form, form_casing) in other_forms(key, casing) {
-      @add_spelling(form, Spelling { meaning, source: :inflected, casing: form_casing })
+      @add_spelling(form, Spelling { ..given, source: :inflected, casing: form_casing })
     }
   }
 
@@ -111,11 +118,29 @@ fn Lexicon.longest_mention(self, text: Str, tokens: [Token]) -> Mention? {
 
     (start, end) = (tokens[0].start, token.end)
     written = text.slice(start, end) else panic("a token is made of whole characters")
-    meanings = meanings_of(written, spellings)
-    if not meanings.is_empty() { longest = Mention { start, end, meanings } }
+    fitting = meanings_of(written, spellings)
+    is_miscased = fitting.is_empty()
+    meanings = if is_miscased { miscased_meanings(spellings) } else { fitting }
+    if not meanings.is_empty() { longest = Mention { start, end, meanings, is_miscased } }
   }
 
   longest
+}
+
+// Without its capitals, "cogs" is as likely COGS as the plural of COG, so neither yields.
+fn miscased_meanings(spellings: [Spelling]) -> List<Meaning> {
+  claim every meaning: Meaning {
+    result.has(meaning) == spellings.any(it => it.may_be_miscased and it.meaning == meaning)
+  }
+
+  claim result.all_distinct(meaning => meaning)
+
+  var meanings = List<Meaning>()
+  for it in spellings {
+    if it.may_be_miscased and not meanings.has(it.meaning) { meanings.push(it.meaning) }
+  }
+
+  meanings
 }
 
 fn meanings_of(written: Str, spellings: [Spelling]) -> List<Meaning> {

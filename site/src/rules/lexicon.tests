@@ -12,11 +12,14 @@ fn lexicon_of(entries: [Entry]) -> Lexicon {
   lexicon
 }
 
-// Each term that's found, as it's written, with the entries that it may stand for.
+// Each term that's found, as it's written, with the entries that it may stand for. A question mark
+// says that it lacks its capitals.
 fn spotted(entries: [Entry], text: Str) -> List<Text> {
   passage = Passage("", :general, text, lexicon_of(entries).spot(text))
   terms = passage.parts.filter(part => not part.meanings.is_empty())
-  terms.map(part => "{part.text}={part.meanings.map(meaning => meaning.id).join("|")}")
+  terms.map(part => {
+    "{part.text}{if part.is_miscased { "?" } else { "=" }}{part.meanings.map(it => it.id).join("|")}"
+  })
 }
 
 test "terms are spotted in any case, as plurals, with hyphens and before 's" {
@@ -39,7 +42,7 @@ test "the longest name wins, and a shorter one is found if the longer breaks off
 test "an abbreviation needs its capitals" {
   entries = [term("IT"), term("Month on month", aliases: ["MoM"]), term("OKRs"), term("AWS")]
   expect spotted(entries, "It has its mom. IT has an OKR, MoM. AW, AWS")
-    == ["IT=IT", "OKR=OKRs", "MoM=Month on month", "AWS=AWS"]
+    == ["mom?Month on month", "IT=IT", "OKR=OKRs", "MoM=Month on month", "AWS=AWS"]
 }
 
 test "initials are guessed, unless their department gives them to another term" {
@@ -155,7 +158,8 @@ test "an abbreviation is its capitals, and only a small s makes it a plural" (
   names = given.keys()
   text = "{written.letters}{if is_plural { "s" } else { "" }}"
   found = lexicon_of(names.map(it => term(it.name, department: :named(it.name)))).spot(text)
-  expect found.flat_map(mention => mention.meanings.map(meaning => meaning.id))
+  fitting = found.filter(mention => not mention.is_miscased)
+  expect fitting.flat_map(mention => mention.meanings.map(meaning => meaning.id))
     == names.filter(it => it.letters == written.letters).map(it => Text(it.name))
 }
 
@@ -182,4 +186,9 @@ test "a very long name doesn't hang the search of a text that nearly has it" {
   set_time_limit(60s)
   name = "-".repeat(4351)
   expect spotted([term(name)], "{name.trim_suffix("-")} and {name}").size == 1
+}
+
+test "a word without its capitals may be an abbreviation, or another's plural" {
+  expect spotted([term("COGS"), term("COG"), term("OKRs")], "cogs, COGs, okr, OKRS")
+    == ["cogs?COGS|COG", "COGs=COG", "okr?OKRs", "OKRS?OKRs"]
 }

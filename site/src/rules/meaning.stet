@@ -57,13 +57,18 @@ pub fn settle(meanings: [Meaning], home: Department, chosen: Text?) -> Settled? 
       and (settled.reason == :own_department) == (own.size == 1 and home != :general)
   }
 
-  options = shortlist(meanings, home)
-  if options is [only] {
+  if shortlist(meanings, home) is [only] {
     if only.department == :general { return Settled { id: only.id, reason: :general } }
     if only.department == home { return Settled { id: only.id, reason: :own_department } }
   }
 
+  as_chosen(meanings, home, chosen)
+}
+
+// The meaning that she picked, if the order of departments allows it.
+pub fn as_chosen(meanings: [Meaning], home: Department, chosen: Text?) -> Settled? {
   id = try chosen
+  options = shortlist(meanings, home)
   if options.any(option => option.id == id) { Settled { id, reason: :chosen } } else { none }
 }
 

@@ -4,7 +4,7 @@ import ./lexicon { Mention }
 import ./meaning { Meaning }
 
 // A term, or the ordinary words between two terms, which have no meanings.
-pub data Part { text: Text, meanings: List<Meaning> = [] }
+pub data Part { text: Text, meanings: List<Meaning> = [], is_miscased: Bool = false }
 
 // A definition or a message. `home` is the department that it was written in.
 pub type Passage {
@@ -31,8 +31,9 @@ pub fn Passage.new(id: Str, home: Department, text: Str, mentions: [Mention]) ->
       parts.push(Part { text: between(text, done, mention.start) })
     }
 
-    parts.push(Part { text: between(text, mention.start, mention.end), meanings: mention.meanings })
-    done = mention.end
+    Mention { start, end, meanings, is_miscased } = mention
+    parts.push(Part { text: between(text, start, end), meanings, is_miscased })
+    done = end
   }
 
   if done < text.size { parts.push(Part { text: between(text, done, text.size) }) }
@@ -44,5 +45,7 @@ fn between(text: Str, start: Int, end: Int) -> Str {
 }
 
 spec fn is_cut_for(part: Part, mention: Mention, text: Str) -> Bool {
-  text.slice(mention.start, mention.end) == part.text and part.meanings == mention.meanings
+  text.slice(mention.start, mention.end) == part.text
+    and part.meanings == mention.meanings
+    and part.is_miscased == mention.is_miscased
 }

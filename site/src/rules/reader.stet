@@ -50,11 +50,22 @@ pub fn question_about(part: Part, passage: Passage) -> Question {
 pub fn Reader.sense(self, part: Part, passage: Passage) -> Sense {
   spec own = part.meanings.filter(it => it.department == passage.home)
   spec general = part.meanings.filter(it => it.department == :general)
-  spec is_clear = own.size == 1 or (own.is_empty() and general.size == 1)
+  spec is_clear = not part.is_miscased and (own.size == 1 or (own.is_empty() and general.size == 1))
+  spec nearest = if not own.is_empty() {
+    own
+  } else if not general.is_empty() {
+    general
+  } else {
+    part.meanings
+  }
 
-  claim if own.size == 1 { result is :settled(it) and it.id == own[0].id }
-  claim if own.is_empty() and general.size == 1 {
-    result is :settled(it) and it.id == general[0].id
+  claim if is_clear { result.means(nearest[0].id) }
+
+  // A word that lacks its capitals is never taken for a term without her say.
+  claim if part.is_miscased and result is :settled(it) {
+    it.reason == :chosen
+      and (@has_said(:meaning(it.id), part, passage)
+        or (@takes_only_meanings and nearest.size == 1))
   }
 
   claim if own.is_empty() and general.is_empty() and result is :settled(it) {
@@ -72,7 +83,7 @@ pub fn Reader.sense(self, part: Part, passage: Passage) -> Sense {
     match @choice_for(question_about(part, passage)) {
       some(:ordinary_word) => result == :ordinary_word
       some(:meaning(id)) if meaning.may_mean(id, part.meanings, passage.home) => result.means(id)
-      none if @takes_only_meanings and part.meanings.size == 1 => result.means(part.meanings[0].id)
+      none if @takes_only_meanings and nearest.size == 1 => result.means(nearest[0].id)
       else => result == :undecided
     }
   }
@@ -80,7 +91,13 @@ pub fn Reader.sense(self, part: Part, passage: Passage) -> Sense {
   if part.meanings.is_empty() { return :no_term }
   choice = @answer(question_about(part, passage))
   chosen: Text? = if choice is some(:meaning(id)) { id } else { none }
-  if meaning.settle(part.meanings, passage.home, chosen) is some(it) { return :settled(it) }
+  settled = if part.is_miscased {
+    meaning.as_chosen(part.meanings, passage.home, chosen)
+  } else {
+    meaning.settle(part.meanings, passage.home, chosen)
+  }
+
+  if settled is some(it) { return :settled(it) }
   if choice == :ordinary_word { :ordinary_word } else { :undecided }
 }
 
