@@ -1,4 +1,4 @@
-import ./helpers { summary_of }
+import ./helpers { glossary_of, summary_of, unfolded_in }
 
 fn summary(source: Str) -> List<Text> { read(source).entries.map(summary_of) }
 
@@ -333,4 +333,24 @@ test "among headings that are whole entries, no wording makes one a department" 
     "General|Bo||Two More.",
     "General|Cy||Three More.",
   ]
+}
+
+test "a section's entries stay in their department" {
+  source = """
+    ## Sales
+    Lead: A likely buyer.
+    ### Roles
+    Seller: Turns a lead into a customer.
+    ## Legal
+    ### Roles
+    Counsel: Checks contracts.
+    ## General
+    Lead: The head of a team.
+    """
+  expect glossary_of(source).departments() == [:general, :named("Sales"), :named("Legal")]
+  expect unfolded_in(source, "sales.seller") == "Turns a lead (A likely buyer) into a customer."
+}
+
+test "a range of letters isn't a department" {
+  expect summary("## A-C\nAl: a\n## D-M\nDi: d") == ["General|Al||a", "General|Di||d"]
 }
