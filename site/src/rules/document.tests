@@ -354,3 +354,46 @@ test "a section's entries stay in their department" {
 test "a range of letters isn't a department" {
   expect summary("## A-C\nAl: a\n## D-M\nDi: d") == ["General|Al||a", "General|Di||d"]
 }
+
+table Label | text: Str          | department: Str | is_usual: Bool {
+  sales     | "Sales"            | "Sales"         | true
+  legal     | "Legal terms"      | "Legal"         | true
+  general   | "General"          | "General"       | true
+  everyone  | "Company-wide"     | "General"       | true
+  roles     | "Roles"            | "Roles"         | false
+  kitchen   | "Kitchen"          | "Kitchen"       | false
+  glossary  | "Glossary"         | "General"       | false
+  company   | "Company glossary" | "General"       | false
+}
+
+// Each heading has from one to four # marks, and an entry under it.
+type Depth = Int where 1 <= it <= 4
+
+test "an entry is in the innermost usual department round it, or else its heading's" (
+  headings: [(Depth, Label); 6],
+) {
+  var source = "First: f\n", expected: List<Text> = ["General|First||f"]
+  for i, (depth, label) in headings {
+    around = List.filled_by(i + 1, at => at).filter(at => {
+      headings[at].1.is_usual and headings[at + 1..=i].all(later => later.0 > headings[at].0)
+    })
+
+    source.add("{"#".repeat(depth)} {label.text}\nAl: a\n")
+    expected.push("{headings[around.last() else i].1.department}|Al||a")
+  }
+
+  expect summary(source) == expected
+}
+
+test "a range of letters is read as a single letter is, wherever it stands" {
+  range = each("D-M", "D–M", "D - M", "D—M", "D to M", "É-Z")
+  page = each(
+    "?\nAl: a",
+    "Al: a\n\n**?**\nBo: b",
+    "Al: a\n?\nBo: b",
+    "## Kitchen\n### ?\nAl: a",
+    "## Sales\nAl: a\n## ?\n### Bo\nTwo.",
+    "[Kitchen]\n[?]\nTerm,Meaning\nAl,a\n?:\nTerm,Meaning\nBo,b",
+  )
+  expect summary(page.replace("?", range)) == summary(page.replace("?", "D"))
+}
