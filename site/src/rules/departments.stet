@@ -33,6 +33,15 @@ pub fn under_heading(heading: Str) -> Department {
   if is_title { :general } else { named(name) }
 }
 
+// "Glossary" and "Company glossary" are general, but aren't the heading of General. `is_top` says
+// that it has a single # mark.
+pub fn is_mere_title(heading: Str, is_top: Bool) -> Bool {
+  key = words.name_key(without_title(heading))
+  is_titled =
+    heading.lower_ascii().contains("glossary") or (is_top and key != words.name_key(heading))
+  key.is_empty() or (is_titled and key != "general" and general_names.has(key))
+}
+
 fn without_title(heading: Str) -> Text {
   heading.words().list().filter(word => not title_words.has(word.lower_ascii())).join(" ")
 }

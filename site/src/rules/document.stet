@@ -9,6 +9,8 @@ import ./tables { Role }
 
 const separators: [Str] = [": ", " - ", " – ", "—", " = ", "\t"]
 
+const range_signs: [Str] = ["-", "–", "—", " to "]
+
 // More words than this make a sentence, and not a term or a heading.
 const most_words_in_name = 10
 
@@ -37,6 +39,20 @@ type Kind =
 // `bare` is the level of the names on lines of their own, with text directly under them.
 type Level = hashes(Int) | brackets | bare
 
+fn Line.level(self) -> Level {
+  if not @is_marked() { return :bare }
+  if level_of(self) > 0 { :hashes(level_of(self)) } else { :brackets }
+}
+
+// A department in brackets or on a plain line stands beside those with ## marks.
+fn Level.is_deeper(self, outer: Level) -> Bool {
+  match self {
+    :hashes(count) => count > if outer is :hashes(fewer) { fewer } else { 2 }
+    :brackets => false
+    :bare => outer is :hashes(_)
+  }
+}
+
 // It may name either a department or a term. `at` is its place among the lines.
 data Heading { at: Int, level: Level, name: Text }
 
@@ -45,22 +61,58 @@ pub fn read(source: Str) -> Pasted {
   var kinds = kinds_of(lines)
   settle_departments(lines, edit kinds)
   settle_levels(lines, edit kinds)
-  if has_title(lines, kinds) { kinds[0] = :heading("General") }
+  homes = departments_of(lines, kinds)
 
-  var entries = List<Entry>(), skipped = List<Skipped>(), department = Department.general
+  var entries = List<Entry>(), skipped = List<Skipped>()
   for i, line in lines {
+    department = homes[i]
     match kinds[i] {
-      // The letters of an alphabetical list aren't departments.
-      :heading(name) => if name.char_count() > 1 { department = departments.under_heading(name) }
+      :heading(_) | :header => {}
       :entry(term, definition) => entries.push(Entry { term, department, definition })
       :more_definition => extend(edit entries[entries.size - 1].definition, line.whole)
-      :header => {}
       :row(row) => entries.push(row.entry(under: department))
       :unclear => skipped.push(Skipped { line: line.number, text: line.text })
     }
   }
 
   Pasted { entries: headwords.unpack(entries), skipped }
+}
+
+// The department that each line is in. `around` has the usual ones whose headings it's under.
+fn departments_of(lines: [Line], kinds: [Kind]) -> List<Department> {
+  var found = List<Department>(), around = List<(Level, Department)>(), current = Department.general
+  for at, line in lines {
+    level = line.level()
+    if level is :hashes(_) or (kinds[at] is :heading(name) and not is_letters(name)) {
+      around.truncate(around.find_where(outer => not level.is_deeper(outer.0)) else around.size)
+    }
+
+    if kinds[at] is :heading(name)
+        and not is_letters(name)
+        and not (at == 0 and has_title(lines, kinds)) {
+      own = departments.under_heading(name)
+      is_title = departments.is_mere_title(name, is_top: level == :hashes(1))
+      if departments.is_usual(name) and not is_title { around.push((level, own)) }
+      current = around.last()?.1 else own
+    }
+
+    found.push(current)
+  }
+
+  found
+}
+
+// "A" and "A-C" head parts of an alphabetical list, and aren't departments.
+fn is_letters(name: Str) -> Bool {
+  name.char_count() <= 1 or range_signs.any(sign => {
+    name.cut_text(sign) is (from, some(to)) and is_one_letter(from) and is_one_letter(to)
+  })
+}
+
+fn is_one_letter(text: Str) -> Bool {
+  letter = unicode.trim(text).trim_suffix(":")
+  letter.char_count() == 1
+    and letter.char_list().all(it => unicode.is_upper(it) or unicode.is_lower(it))
 }
 
 fn lines_of(source: Str) -> List<Line> {
@@ -347,6 +399,8 @@ pub fn is_entry(text: Str) -> Bool { split_entry(text) is not none }
 
 // Cuts a line at its first separator, into a term and a definition.
 fn split_entry(text: Str) -> (Text, Str)? {
+  if is_letters(text.trim_start_chars(ascii_set("#"))) { return none }
+
   plain = with_plain_spaces(text)
   separator = try separators.min_by(it => plain.find_bytes(it) else plain.size)
   (before, some(_)) = plain.cut_text(separator) else return none

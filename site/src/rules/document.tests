@@ -397,3 +397,18 @@ test "a range of letters is read as a single letter is, wherever it stands" {
   )
   expect summary(page.replace("?", range)) == summary(page.replace("?", "D"))
 }
+
+test "a plain name is deeper than any # heading, and brackets always begin a department" {
+  (outer, inner, department) = each(
+    ("## Sales", "**Roles**", "Sales"),
+    ("[Sales]", "### Roles", "Sales"),
+    ("Sales", "### Roles", "Sales"),
+    ("[Sales]", "## Roles", "Roles"),
+    ("## Sales", "[Roles]", "Roles"),
+    ("Sales", "Roles", "Roles"),
+    ("## Common terms", "### Roles", "General"),
+    ("# Company terms", "## Roles", "Roles"),
+    ("# Acme handbook", "## Roles", "Roles"),
+  )
+  expect summary("{outer}\nAl: a\n\n{inner}\nBo: b")[1] == "{department}|Bo||b"
+}

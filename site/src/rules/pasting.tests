@@ -283,15 +283,19 @@ test "a page of tables reads back as it was written" (title: Title, sections: [S
     source.add("{section.heading.before}{name}{section.heading.after}")
     source.add(section.row(section.term.text, "Meaning", "Team"))
     if section.format == :markdown { source.add("|-|-|\n") }
+
+    // A plain "Kitchen" under "## Sales" is a section of Sales.
+    is_under_sales = section.heading is :plain | :bold and sections[0].heading.before.has('#')
+    home: Str = if name == "Kitchen" and is_under_sales { "Sales" } else { name }
     for n, is_general in section.rows {
       source.add(section.row("Al {n}", "One, or two.", if is_general { "General" } else { "" }))
-      department = if is_general and section.has_team { "General" } else { name }
+      department = if is_general and section.has_team { "General" } else { home }
       expected.push("{department}|Al {n}||One, or two.")
     }
 
     if section.has_entry_below {
       source.add("\nBo: Three, or four; or five.\n")
-      expected.push("{name}|Bo||Three, or four; or five.")
+      expected.push("{home}|Bo||Three, or four; or five.")
     }
   }
 
