@@ -412,3 +412,10 @@ test "a plain name is deeper than any # heading, and brackets always begin a dep
   )
   expect summary("{outer}\nAl: a\n\n{inner}\nBo: b")[1] == "{department}|Bo||b"
 }
+
+test "an example under an entry is part of it, but a note after a blank line isn't" {
+  expect summary("Churn: Customers who leave.\nExample: 5 of 100 left.\n\nNote: A short loan.") == [
+    "General|Churn||Customers who leave. Example: 5 of 100 left.",
+    "General|Note||A short loan.",
+  ]
+}
