@@ -419,3 +419,28 @@ test "an example under an entry is part of it, but a note after a blank line isn
     "General|Note||A short loan.",
   ]
 }
+
+table Aside | written: Str             | text: Str {
+  example   | "Example: 5, of 100"     | "Example: 5, of 100"
+  note      | "  - **Note:** Roughly"  | "Note: Roughly"
+  see_also  | "See also: Bo."          | "See also: Bo."
+  capitals  | "SEE ALSO:\u{a0}Bo"      | "SEE ALSO:\u{a0}Bo"
+  italic    | "_Note_: Yearly"         | "_Note_: Yearly"
+  wrapped   | "Example:\n  Acme left." | "Example: Acme left."
+}
+
+const ways_to_define: [Str] = [
+  "Al: One.", "- Al - One.", "Al\nOne.", "### Al\nOne.", "### Al\n\nOne.", "[Al]\nOne.",
+  "### Al: One.", "Term,Meaning\nAl,One.",
+]
+
+test "however an entry is written, the asides under it continue its definition" (
+  asides: [Aside; 2],
+) {
+  for entry in ways_to_define {
+    lines = [entry] + asides.map(it => it.written)
+    definition = "One. {asides.map(it => it.text).join(" ")}"
+    expect summary("## Sales\nNote: A loan.\n\n{lines.join("\n")}\n## Legal\nBo: Two.")
+      == ["Sales|Note||A loan.", "Sales|Al||{definition}", "Legal|Bo||Two."]
+  }
+}
