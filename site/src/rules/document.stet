@@ -9,6 +9,7 @@ import ./tables { Role }
 
 const separators: [Str] = [": ", " - ", " – ", "—", " = ", "\t"]
 
+const aside_labels: [Str] = ["example", "note", "see also"]
 const range_signs: [Str] = ["-", "–", "—", " to "]
 
 // More words than this make a sentence, and not a term or a heading.
@@ -27,6 +28,9 @@ fn Line.is_marked(self) -> Bool { @role == :text and is_marked(@text) }
 fn Line.is_tabled(self) -> Bool { @role is :header | :row(_) }
 
 fn Line.begins_entries(self) -> Bool { @is_tabled() or is_entry(@text) }
+
+// Whether it continues the entry above it, if there is one.
+fn Line.is_aside(self) -> Bool { @role == :text and @is_attached and is_aside(@text) }
 
 type Kind =
   | heading(Text)
@@ -164,11 +168,13 @@ fn kinds_of(lines: [Line]) -> List<Kind> {
       :row(row) => :row(row)
       :text | :unread if awaits_definition => :more_definition
       :unread => :unclear
+      :text if line.is_aside() and entry_line is not none => :more_definition
+      :text if kinds.last() is some(:row(_)) => kind_of(line, none, lines[i + 1..])
       :text => kind_of(line, entry_line, lines[i + 1..])
     }
 
     if kind is not :more_definition {
-      entry_line = if kind is :entry(..) { line } else { none }
+      entry_line = if kind is :entry(..) | :row(_) { line } else { none }
     }
 
     kinds.push(kind)
@@ -185,7 +191,9 @@ fn kind_of(line: Line, entry_line: read Line?, rest: [Line]) -> Kind {
 
   // "## Sales - EMEA" has entries or deeper headings under it, and "## Lead - a buyer" doesn't.
   if is_marked(line.text) and split_entry(without_hashes(line.text)) is some((term, definition)) {
-    is_heading = not line.text.ends_with(".") and rest.first() is some(below) and heads(line, below)
+    is_heading = not line.text.ends_with(".")
+      and rest.first_where(it => not it.is_aside()) is some(below)
+      and heads(line, below)
     return if is_heading { :heading(without_hashes(line.text)) } else { :entry(term, definition) }
   }
 
@@ -208,7 +216,9 @@ fn level_of(line: Line) -> Int {
 fn heads_a_definition(name: Str, rest: [Line]) -> Bool {
   section = rest[..rest.find_where(it => it.is_marked()) else rest.size]
   first = section.first() else return false
-  is_prose = first.text.ends_with(".") and not section.any(it => it.begins_entries())
+  has_entries =
+    first.begins_entries() or section.any(it => it.begins_entries() and not it.is_aside())
+  is_prose = first.text.ends_with(".") and not has_entries
   is_prose and is_name(name) and departments.under_heading(name) != :general
 }
 
@@ -393,6 +403,11 @@ fn without_hashes(text: Str) -> Str {
   name = text.trim_start_chars(ascii_set("#"))
   unclosed = name.trim_end_chars(ascii_set("#"))
   (if unclosed.ends_with(" ") { unclosed } else { name }).trim_chars(ascii_set(": "))
+}
+
+pub fn is_aside(text: Str) -> Bool {
+  (label, some(_)) = text.cut(':') else return false
+  aside_labels.has(with_plain_spaces(label).trim_chars(ascii_set("*_ ")).lower_ascii())
 }
 
 pub fn is_entry(text: Str) -> Bool { split_entry(text) is not none }

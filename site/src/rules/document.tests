@@ -444,3 +444,7 @@ test "however an entry is written, the asides under it continue its definition" 
       == ["Sales|Note||A loan.", "Sales|Al||{definition}", "Legal|Bo||Two."]
   }
 }
+
+expect summary("### Al - One\nNote: Two.") == ["General|Al||One Note: Two."]
+expect summary("## Sales - EMEA\nNote: a\nBo: b") == ["Sales - EMEA|Note||a", "Sales - EMEA|Bo||b"]
+expect summary("Al: a\nNote - b\nNotes: c\n### Note: d").size == 4

@@ -2,6 +2,7 @@ import ./helpers { glossary_of }
 
 const source = """
   Memo: pipelines
+
   Note: pipeline
   Door: close
   Pipeline [Sales]: Deals.
