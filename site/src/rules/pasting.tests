@@ -301,3 +301,16 @@ test "a page of tables reads back as it was written" (title: Title, sections: [S
 
   expect summary(source) == expected
 }
+
+test "a row's number or category isn't its term" {
+  header = each("ID,Acronym,Definition", "Category,Acronym,Stands for")
+  source = "{header}\n1,ARR,Annual recurring revenue\n2,MRR,A twelfth of ARR"
+  expect summary(source)
+    == ["General|ARR||Annual recurring revenue", "General|MRR||A twelfth of ARR"]
+  expect unfolded_in(source, "general.mrr") == "A twelfth of ARR (Annual recurring revenue)"
+}
+
+test "what an acronym stands for is its definition, if it has no other" {
+  expect summary("Acronym,Stands for\nAE,Account executive\nPR,Pull request")
+    == ["General|AE||Account executive", "General|PR||Pull request"]
+}
