@@ -314,3 +314,27 @@ test "what an acronym stands for is its definition, if it has no other" {
   expect summary("Acronym,Stands for\nAE,Account executive\nPR,Pull request")
     == ["General|AE||Account executive", "General|PR||Pull request"]
 }
+
+table Labeling | title: Str {
+  id           | "ID"
+  hash         | "#"
+  short        | "No."
+  number       | "NUMBER"
+  category     | "Category"
+}
+
+test "columns that only label the rows change nothing, unless no other is left" (
+  format: Format,
+  term: TermTitle?,
+  labels: [(Labeling, u8); 2],
+) {
+  var columns: List<(Text, Text)> = [(each("Definition", "Stands for"), "Accounts, executive")]
+  if term is some(title) { columns.insert(0, (title.text, "AE")) }
+  for (label, at) in labels {
+    columns.insert(Int(at) % (columns.size + 1), (label.title, "7"))
+  }
+
+  rows = format.row(columns.map(it => it.0)) + format.row(columns.map(it => it.1))
+  expect summary("{each("", "# Glossary\n")}{rows}")
+    == ["General|{if term is none { "7" } else { "AE" }}||Accounts, executive"]
+}
