@@ -6,7 +6,7 @@ import ./document
 import ./entry { Department, Entry }
 import ./headwords
 
-type Column = term | definition | department | aliases | stands_for | other | untitled
+type Column = term | definition | department | aliases | stands_for | label | other | untitled
 
 table column_titled(title: Str) -> Column {
   "term" or "word" or "name"                 => :term
@@ -14,6 +14,7 @@ table column_titled(title: Str) -> Column {
   "department" or "dept" or "team"           => :department
   "abbreviation" or "acronym" or "alias" or "aliases" => :aliases
   "stands for"                               => :stands_for
+  "id" or "#" or "no." or "number" or "category" => :label
   ""                                         => :untitled
   else                                       => :other
 }
@@ -29,9 +30,14 @@ pub fn Table.has_terms(self) -> Bool { @columns.has(:term) }
 // The table that these titles would head, if they have a term and a definition.
 pub fn headed(titles: [Text], separator: csv.Separator) -> Table? {
   var columns = titles.map(title => column_titled(title.lower_ascii()))
-  if not columns.has(:definition) { return none }
+  if not columns.has(:definition) {
+    definition = try columns.find(:stands_for)
+    columns[definition] = :definition
+  }
+
   if not columns.has(:term) {
-    term = try columns.find_where(column => column is not (:definition | :department | :untitled))
+    term =
+      columns.find_where(it => it is :aliases | :stands_for | :other) else try columns.find(:label)
     columns[term] = :term
   }
 
