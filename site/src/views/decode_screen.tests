@@ -178,3 +178,35 @@ test "an abbreviation in small letters waits for her choice, unless it's short o
   tab.type("Message", "we sow what the ae says")
   expect tab.count(css(".passage .term")) == 0
 }
+
+test "a name that she calls ordinary shows the terms inside it, until she changes her mind" {
+  tab = open_tab("/?screen=decode")
+  tab.type("Sent from", "Engineering")
+  tab.type("Message", "Does the pipeline review each change?")
+  tab.click("pipeline review: choose its meaning")
+  tab.click("It's an ordinary word here")
+  expect tab.texts(css(".outlook")) == ["1 term to unfold."]
+  tab.click("One layer")
+  tab.click("Copy")
+  expect tab.copied()
+    == "Does the pipeline (The automatic steps that test each PR and then deploy it) "
+      + "review each change?"
+
+  tab.click("Fold back")
+  tab.click("Copy")
+  expect tab.copied() == "Does the pipeline review each change?"
+
+  tab.click("pipeline review: choose its meaning")
+  tab.click(css(".option strong", text: "Pipeline review"))
+  expect tab.texts(css(".terms-used a")) == ["Pipeline review"]
+}
+
+test "a time of day isn't a manager" {
+  tab = open_tab("/?screen=decode")
+  tab.type("Sent from", "Product")
+  tab.type("Message", "At 3 PM or 4:30 PM, ask the PM.")
+  tab.click("One layer")
+  tab.click("Copy")
+  expect tab.copied()
+    == "At 3 PM or 4:30 PM, ask the PM (The person who decides what goes on the roadmap)."
+}
