@@ -192,3 +192,15 @@ test "a word without its capitals may be an abbreviation, or another's plural" {
   expect spotted([term("COGS"), term("COG"), term("OKRs")], "cogs, COGs, okr, OKRS")
     == ["cogs?COGS|COG", "COGs=COG", "okr?OKRs", "OKRS?OKRs"]
 }
+
+test "AM or PM is no term just when it follows a time on the clock" {
+  entries = [term("AM"), term("Product manager", aliases: ["PM"])]
+  (before, half) = (each("", "At ", "9-", "when:"), each("AM", "PM"))
+  (minutes, are_minutes) = each(("", true), (":00", true), (".59", true), (":60", false), (":1", false), (".5", false), (":10", true))
+  for hour in 0..=24 {
+    text = "{before}{hour}{minutes} {half}, ask the {half}"
+    expect spotted(entries, text).size == if 1 <= hour <= 12 and are_minutes { 1 } else { 2 }
+  }
+}
+
+expect spotted([term("PM")], "Q3 PM, 3 PMs, at 3, PM, 2003 PM, 09:30\u{a0}PM").size == 4
