@@ -102,6 +102,7 @@ pub fn Lexicon.spot(self, text: Str) -> List<Mention> {
   var mentions = List<Mention>()
   for i, token in tokens {
     if mentions.last() is some(previous) and token.start < previous.end { continue }
+    if words.ends_in_time(tokens[..=i]) { continue }
     if @longest_mention(text, tokens[i..]) is some(mention) { mentions.push(mention) }
   }
 

@@ -196,7 +196,15 @@ test "a word without its capitals may be an abbreviation, or another's plural" {
 test "AM or PM is no term just when it follows a time on the clock" {
   entries = [term("AM"), term("Product manager", aliases: ["PM"])]
   (before, half) = (each("", "At ", "9-", "when:"), each("AM", "PM"))
-  (minutes, are_minutes) = each(("", true), (":00", true), (".59", true), (":60", false), (":1", false), (".5", false), (":10", true))
+  (minutes, are_minutes) = each(
+    ("", true),
+    (":00", true),
+    (".59", true),
+    (":60", false),
+    (":1", false),
+    (".5", false),
+    (":10", true),
+  )
   for hour in 0..=24 {
     text = "{before}{hour}{minutes} {half}, ask the {half}"
     expect spotted(entries, text).size == if 1 <= hour <= 12 and are_minutes { 1 } else { 2 }

@@ -79,6 +79,31 @@ pub fn is_abbreviation(name: Str) -> Bool {
   name.char_count() <= longest_abbreviation and is_in_capitals(name)
 }
 
+// Whether these tokens end in a time such as "3 PM" or "4:30 AM".
+pub fn ends_in_time(tokens: [Token]) -> Bool {
+  [.., _, last] = tokens else return false
+  if last.key is not ("am" | "pm") { return false }
+
+  before = tokens[..tokens.size - 1]
+  if has_fraction(before) {
+    minutes = before[before.size - 1].key
+    minutes.bytes is ['0'..='5', '0'..='9'] and ends_in_hour(before[..before.size - 2])
+  } else {
+    ends_in_hour(before)
+  }
+}
+
+fn ends_in_hour(tokens: [Token]) -> Bool {
+  hour = (tokens.last() else return false).key
+  hour.size <= 2 and hour.parse_digits(10) is some(1..=12) and not has_fraction(tokens)
+}
+
+// Whether the last token is joined to a number before it, as in "13:10" and "2.5".
+fn has_fraction(tokens: [Token]) -> Bool {
+  [.., whole, sign, last] = tokens else return false
+  whole.key.parse_digits(10) is not none and sign.key is ":" | "." and not (sign.follows_gap or last.follows_gap)
+}
+
 expect name_key("  Go-to-Market\u{a0} plan ") == "go to market plan"
 expect name_key("P&L") == "p&l"
 expect name_key("burn - rate") == "burn - rate"
