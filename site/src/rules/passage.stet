@@ -3,8 +3,9 @@ import ./entry { Department }
 import ./lexicon { Mention }
 import ./meaning { Meaning }
 
-// A term, or the ordinary words between two terms, which have no meanings.
-pub data Part { text: Text, meanings: List<Meaning> = [], is_miscased: Bool = false }
+// A term, or the ordinary words between two terms, which have no meanings. `end` counts the bytes
+// up to its end, so it stays the same however the text before it is cut.
+pub data Part { text: Text, end: Int, meanings: List<Meaning> = [], is_miscased: Bool = false }
 
 // A definition or a message. `home` is the department that it was written in.
 pub type Passage {
@@ -27,16 +28,19 @@ pub fn Passage.new(id: Str, home: Department, text: Str, mentions: [Mention]) ->
 
   var parts = List<Part>(), done = 0
   for mention in mentions {
-    if done != mention.start {
-      parts.push(Part { text: between(text, done, mention.start) })
+    Mention { start, end, meanings, is_miscased } = mention
+    if done != start {
+      parts.push(Part { text: between(text, done, start), end: start })
     }
 
-    Mention { start, end, meanings, is_miscased } = mention
-    parts.push(Part { text: between(text, start, end), meanings, is_miscased })
+    parts.push(Part { text: between(text, start, end), end, meanings, is_miscased })
     done = end
   }
 
-  if done < text.size { parts.push(Part { text: between(text, done, text.size) }) }
+  if done < text.size {
+    parts.push(Part { text: between(text, done, text.size), end: text.size })
+  }
+
   Passage { id, home, text, parts }
 }
 

@@ -122,9 +122,9 @@ fn linked(entries: [Written]) -> Glossary {
   }))
 }
 
-// Every word has an entry, so a definition's two words are its second and fourth parts.
+// In "é0. al. bo.", the two words end after 7 bytes and 11.
 fn route_of(way: Way, ids: [Text]) -> Route {
-  way.map(((which, entry)) => Step { position: 2 * which + 1, id: ids[entry] })
+  way.map(((which, entry)) => Step { end: 7 + 4 * which, id: ids[entry] })
 }
 
 test "whatever she does, the copy and the status agree with a plain model" (

@@ -31,11 +31,11 @@ pub fn Role.is_hers_to_choose(self) -> Bool {
 pub data Piece { within: Route, position: Int, part: Part, role: Role }
 
 // The way to this term's definition, given the entry that it means.
-pub fn Piece.route(self, id: Str) -> Route { @within + [Step { position: @position, id }] }
+pub fn Piece.route(self, id: Str) -> Route { @within + [Step { end: @part.end, id }] }
 
 // Tells this piece from all the others, and stays the same as the text unfolds around it.
 pub fn Piece.address(self) -> Text {
-  (@within.map(step => "{step.position}") + ["{@position}"]).join("-")
+  (@within.map(step => "{step.end}") + ["{@part.end}"]).join("-")
 }
 
 // One reader, reading one passage.
@@ -130,7 +130,10 @@ fn Reading.role_of(self, part: Part, position: Int, within: Route, folds: Folds)
   if is_inside and id == @source(within).id { return :term(meant, :itself) }
   if @reader.known.has(id) { return :term(meant, :known) }
   if is_inside { return :term(meant, :circle) }
-  :term(meant, if folds.is_open(within + [Step { position, id }]) { :unfolded } else { :folded })
+  :term(
+    meant,
+    if folds.is_open(within + [Step { end: part.end, id }]) { :unfolded } else { :folded },
+  )
 }
 
 // The passage that a route leads to.

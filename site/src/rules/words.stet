@@ -101,7 +101,9 @@ fn ends_in_hour(tokens: [Token]) -> Bool {
 // Whether the last token is joined to a number before it, as in "13:10" and "2.5".
 fn has_fraction(tokens: [Token]) -> Bool {
   [.., whole, sign, last] = tokens else return false
-  whole.key.parse_digits(10) is not none and sign.key is ":" | "." and not (sign.follows_gap or last.follows_gap)
+  whole.key.parse_digits(10) is not none
+    and sign.key is ":" | "."
+    and not (sign.follows_gap or last.follows_gap)
 }
 
 expect name_key("  Go-to-Market\u{a0} plan ") == "go to market plan"

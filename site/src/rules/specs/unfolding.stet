@@ -30,7 +30,7 @@ pub spec fn Reading.text_at(self, route: [Step]) -> Passage {
   @text_of(last.id)
 }
 
-pub spec fn Piece.way_to(self, id: Text) -> [Step] { @within + [Step { position: @position, id }] }
+pub spec fn Piece.way_to(self, id: Text) -> [Step] { @within + [Step { end: @part.end, id }] }
 
 pub spec fn is_all_folded(pieces: [Piece]) -> Bool {
   every piece in pieces { piece.role is not :term(_, :unfolded) }
