@@ -1,8 +1,9 @@
 // A glossary whose definitions have been linked to each other.
 import ./entry { Department, Entry }
-import ./lexicon { Lexicon }
+import ./lexicon { Lexicon, Mention }
 import ./meaning { Meaning }
 import ./passage { Passage }
+import ./reader { Reader }
 import ./words
 
 // An entry, with its definition cut at the terms that it uses.
@@ -111,6 +112,44 @@ pub fn Glossary.link(self, id: Str, home: Department, text: Str) -> Passage {
   claim links_to(@articles, result)
 
   Passage(id, home, text, @lexicon.spot(text))
+}
+
+// The glossary with each name that she has called ordinary cut at the shorter names within it.
+pub fn Glossary.as_read_by(self, reader: Reader) -> Glossary {
+  claim every id: Text { result.articles.get(id)?.entry == @articles.get(id)?.entry }
+
+  var articles = @articles
+  for id, article in @articles {
+    if not reader.has_answered_in(id) { continue }
+    articles[id] = Article { ..article, definition: @reread(article.definition, reader) }
+  }
+
+  Glossary { articles, lexicon: @lexicon }
+}
+
+// The same for one text.
+pub fn Glossary.reread(self, passage: Passage, reader: Reader) -> Passage {
+  claim result.id == passage.id and result.home == passage.home and result.text == passage.text
+  claim if links_to(@articles, passage) { links_to(@articles, result) }
+
+  // No name that's left as ordinary hides a term, and no other term is lost.
+  claim every part in result.parts {
+    if reader.sense(part, passage) == :ordinary_word { @lexicon.spot_within(part.text).is_empty() }
+  }
+
+  claim every part in passage.parts {
+    result.parts.has(part) or reader.sense(part, passage) == :ordinary_word
+  }
+
+  var reread = passage, position = 0
+  while position < reread.parts.size {
+    part = reread.parts[position]
+    is_ordinary = reader.sense(part, passage) == :ordinary_word
+    inside: List<Mention> = if is_ordinary { @lexicon.spot_within(part.text) } else { [] }
+    if inside.is_empty() { position += 1 } else { reread.open(position, inside) }
+  }
+
+  reread
 }
 
 // General comes first, whether or not it has entries, and then the others as they're first met.

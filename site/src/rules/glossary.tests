@@ -57,7 +57,8 @@ test "no name that she calls ordinary hides a shorter one" (
     if is_ordinary { reader.choose(question, :ordinary_word) }
   }
 
-  memo = glossary.article("general.memo").definition
+  hers = glossary.as_read_by(reader)
+  memo = hers.article("general.memo").definition
   left = memo.parts.filter(part => reader.sense(part, memo) == :undecided)
   expect left.map(part => part.text) == left_slowly(names, text, 3)
 }

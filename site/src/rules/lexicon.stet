@@ -99,11 +99,27 @@ pub fn Lexicon.spot(self, text: Str) -> List<Mention> {
   claim every mention in result { mention.meanings.all(meaning => @has(meaning)) }
 
   tokens = words.tokenize(text)
+  @spot_among(text, tokens, most_tokens: tokens.size)
+}
+
+// Finds the shorter names within one, in the same way.
+pub fn Lexicon.spot_within(self, name: Str) -> List<Mention> {
+  claim every mention in result { mention.meanings.all(meaning => @has(meaning)) }
+
+  tokens = words.tokenize(name)
+  @spot_among(name, tokens, most_tokens: tokens.size - 1)
+}
+
+fn Lexicon.spot_among(self, text: Str, tokens: [Token], most_tokens: Int) -> List<Mention> {
+  claim every mention in result { mention.meanings.all(meaning => @has(meaning)) }
+
   var mentions = List<Mention>()
   for i, token in tokens {
     if mentions.last() is some(previous) and token.start < previous.end { continue }
     if words.ends_in_time(tokens[..=i]) { continue }
-    if @longest_mention(text, tokens[i..]) is some(mention) { mentions.push(mention) }
+
+    ahead = tokens[i..min(i + most_tokens, tokens.size)]
+    if @longest_mention(text, ahead) is some(mention) { mentions.push(mention) }
   }
 
   mentions

@@ -7,45 +7,69 @@ import ./meaning { Meaning }
 // up to its end, so it stays the same however the text before it is cut.
 pub data Part { text: Text, end: Int, meanings: List<Meaning> = [], is_miscased: Bool = false }
 
-// A definition or a message. `home` is the department that it was written in.
+// A definition or a message. `home` is the department that it was written in. `opened` has the names
+// that have given way to the shorter ones inside them, outermost first.
 pub type Passage {
   pub readonly id: Text,
   pub readonly home: Department,
   pub readonly text: Text,
   pub readonly parts: List<Part>,
+  pub readonly opened: List<Part> = [],
 }
   // Cutting a text never loses, adds or changes a byte of it.
   claim @parts.flat_map(part => part.text.bytes) == @text.bytes
 
 pub fn Passage.new(id: Str, home: Department, text: Str, mentions: [Mention]) -> Passage {
   claim result.id == id and result.home == home and result.text == text
+  claim has_just(mentions, result.parts, text)
 
-  // Its terms are just the mentions, with their meanings.
-  claim every mention in mentions { result.parts.any(part => is_cut_for(part, mention, text)) }
-  claim every part in result.parts {
-    part.meanings.is_empty() or mentions.any(mention => is_cut_for(part, mention, text))
-  }
+  Passage { id, home, text, parts: cut(text, mentions, 0) }
+}
+
+// Cuts the name at `position` at these mentions in it.
+pub fn Passage.open(edit self, position: Int, mentions: [Mention]) {
+  require 0 <= position < @parts.size
+  claim @id == old @id and @home == old @home and @text == old @text
+
+  name = copy @parts[position]
+  inside = cut(name.text, mentions, name.end - name.text.size)
+  @parts = @parts[..position] + inside + @parts[position + 1..]
+  @opened.push(name)
+}
+
+// `offset` counts the passage's bytes before `text`.
+fn cut(text: Str, mentions: [Mention], offset: Int) -> List<Part> {
+  claim result.flat_map(part => part.text.bytes) == text.bytes
+  claim has_just(mentions, result, text)
 
   var parts = List<Part>(), done = 0
   for mention in mentions {
     Mention { start, end, meanings, is_miscased } = mention
     if done != start {
-      parts.push(Part { text: between(text, done, start), end: start })
+      parts.push(Part { text: between(text, done, start), end: offset + start })
     }
 
-    parts.push(Part { text: between(text, start, end), end, meanings, is_miscased })
+    parts.push(Part { text: between(text, start, end), end: offset + end, meanings, is_miscased })
     done = end
   }
 
   if done < text.size {
-    parts.push(Part { text: between(text, done, text.size), end: text.size })
+    parts.push(Part { text: between(text, done, text.size), end: offset + text.size })
   }
 
-  Passage { id, home, text, parts }
+  parts
 }
 
 fn between(text: Str, start: Int, end: Int) -> Str {
   text.slice(start, end) else panic("mentions are in order, and made of whole characters")
+}
+
+// The terms among the parts are just the mentions, with their meanings.
+spec fn has_just(mentions: [Mention], parts: [Part], text: Str) -> Bool {
+  (every mention in mentions { parts.any(part => is_cut_for(part, mention, text)) })
+    and every part in parts {
+      part.meanings.is_empty() or mentions.any(mention => is_cut_for(part, mention, text))
+    }
 }
 
 spec fn is_cut_for(part: Part, mention: Mention, text: Str) -> Bool {

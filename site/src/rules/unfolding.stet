@@ -18,7 +18,7 @@ pub fn Role.is_listed(self) -> Bool {
   self == :undecided or (self is :term(_, state) and state != :itself)
 }
 
-pub fn Role.is_hers_to_choose(self) -> Bool {
+fn Role.is_hers_to_choose(self) -> Bool {
   match self {
     :no_term => false
     :ordinary_word | :undecided => true
@@ -134,6 +134,14 @@ fn Reading.role_of(self, part: Part, position: Int, within: Route, folds: Folds)
     meant,
     if folds.is_open(within + [Step { end: part.end, id }]) { :unfolded } else { :folded },
   )
+}
+
+// The words that end with this piece and are hers to choose: its own, and then each longer name that
+// she has called ordinary.
+pub fn Reading.choosable_at(self, piece: Piece) -> List<Part> {
+  var parts = @source(piece.within).opened.filter(name => name.end == piece.part.end)
+  if piece.role.is_hers_to_choose() { parts.push(piece.part) }
+  parts.reversed()
 }
 
 // The passage that a route leads to.

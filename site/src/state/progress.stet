@@ -10,6 +10,9 @@ live of_sample = storage.slot("glossary.sample_reader", Reader {})
 
 pub live marks = if library.is_sample { @of_sample.value } else { @own.value }
 
+// Her choices alone, so that to mark a term as known doesn't cut the glossary afresh.
+pub live choices = Reader { answers: @marks.answers, choices: @marks.choices }
+
 // Marks on entries that have left the glossary are kept, in case they come back, but not counted.
 pub live known_count = library.glossary.articles.count((id, _) => @marks.known.has(id))
 

@@ -141,3 +141,29 @@ test "a choice outlasts the sorting of the glossary" {
   tab.store(:local, "glossary.source", `"Al: A PM.\nPM [Legal]: A lawyer.\nPM [Sales]: A seller."`)
   expect tab.texts(css(".terms-used p")) == ["A seller."]
 }
+
+test "names inside names open one at a time, even in an unfolded definition, and fold nothing" {
+  tab = open_tab("/")
+  source = "Al: A memo.\nMemo: The net burn rate of a cy.\nCy: Plain.\nRate: An al.\n"
+    + "[Finance]\nNet burn rate: Loss.\nBurn rate: Spend."
+  tab.store(:local, "glossary.source", json.encode(source))
+  tab.click("Unfold all")
+  for name in ["net burn rate", "burn rate"] {
+    tab.click("{name}: choose its meaning")
+    tab.click("It's an ordinary word here")
+    expect tab.is_focused("{name}: choose its meaning")
+    expect tab.texts(css(".passage .unfolded")) == ["memo", "cy"]
+  }
+
+  tab.reload()
+  tab.click("Unfold all")
+  tab.click("Copy")
+  expect tab.copied() == "A memo (The net burn rate (An al) of a cy (Plain))."
+  expect tab.texts(css(".circle-notice strong")) == ["Al → Memo → Rate → Al"]
+
+  tab.click("net burn rate: choose its meaning")
+  tab.click(css(".option strong"))
+  tab.click("Unfold all")
+  tab.click("Copy")
+  expect tab.copied() == "A memo (The net burn rate (Loss) of a cy (Plain))."
+}

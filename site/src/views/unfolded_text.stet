@@ -4,7 +4,7 @@ import ../rules/circles
 import ../rules/folds { Route }
 import ../rules/layers
 import ../rules/meaning { Settled }
-import ../rules/passage { Passage }
+import ../rules/passage { Part, Passage }
 import ../rules/prose
 import ../rules/unfolding { Piece, Reading, State }
 import ../state/library
@@ -42,8 +42,8 @@ pub view UnfoldedText(reading: Reading, pieces: [Piece], on.unfold: Route, on.fo
           :no_term => "{words}"
           :undecided | :ordinary_word => {}
         }
-        if piece.role.is_hers_to_choose() {
-          <InlineChooser piece={piece} source={reading.source(piece.within)}/>
+        for part in reading.choosable_at(piece) key part.text {
+          <InlineChooser part={part} piece={piece} source={reading.source(piece.within)}/>
         }
       </span>
     }
@@ -95,21 +95,24 @@ fn tip(name: Str, is_repeat: Bool, closes_circle: Bool) -> Text {
   if is_repeat { "{name} is unfolded elsewhere in this text" } else { name }
 }
 
-// The word itself opens the menu until it has a meaning, and after that a small arrow does.
-view InlineChooser(piece: Piece, source: Passage) {
+// The word itself opens the menu. Once it has a meaning, or has given way to the terms inside it, a
+// small arrow after its last piece does.
+view InlineChooser(part: Part, piece: Piece, source: Passage) {
+  live is_opened = part != piece.part
+
   <Chooser
-    part={piece.part}
+    part={part}
     passage={source}
     class="plain term question"
-    class.ordinary={piece.role == :ordinary_word}
-    aria-label="{piece.part.text}: choose its meaning"
+    class.ordinary={@is_opened or piece.role == :ordinary_word}
+    aria-label="{part.text}: choose its meaning"
+    data-tip={if @is_opened { "You've called “{part.text}” ordinary here" }}
   >
-    match piece.role {
-      :undecided => {
-        {piece.part.text}<Icon name={icons.circle_question_mark}/>
-      }
-      :term(..) => <Icon name={icons.chevron_down}/>
-      else => "{piece.part.text}"
+    if @is_opened or piece.role is :term(..) {
+      <Icon name={icons.chevron_down}/>
+    } else {
+      {part.text}
+      if piece.role == :undecided { <Icon name={icons.circle_question_mark}/> }
     }
   </Chooser>
 }
