@@ -74,3 +74,29 @@ test "whatever she marks in the sample or in her glossary stays there" {
   tab.store(:local, "glossary.source", sources[marked])
   expect tab.texts(css(".outlook")) == changed and changed != untouched
 }
+
+const product = "PM: Product manager."
+const project = "PM: Project manager."
+
+fn memo_with(lines: [Str]) -> Text { json.encode("Memo: Ask the PM.\n{lines.join("\n")}") }
+
+test "a mark and a choice stay with their definition when its twin moves, or it goes" {
+  tab = open_tab("/")
+  tab.store(:local, "glossary.source", memo_with([product, project]))
+  tab.click("Choose a meaning for PM")
+  tab.click(css(".option small", text: "Product manager."))
+  tab.click("I know this: PM")
+
+  if each(true, false) {
+    tab.store(:local, "glossary.source", memo_with([project, product]))
+    tab.reload()
+    expect tab.texts(css(".terms-used .known p")) == ["Product manager."]
+    expect tab.texts(css(".tally")) == ["You know 1 of 3 terms"]
+  }
+
+  tab.store(:local, "glossary.source", memo_with([project]))
+  expect tab.texts(css(".tally")) == ["You know 0 of 2 terms"]
+  tab.click("Unfold all")
+  tab.click("Copy")
+  expect tab.copied() == "Ask the PM (Project manager)."
+}
