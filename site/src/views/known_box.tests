@@ -100,3 +100,43 @@ test "a mark and a choice stay with their definition when its twin moves, or it 
   tab.click("Copy")
   expect tab.copied() == "Ask the PM (Project manager)."
 }
+
+type Job = one | two | three | four
+type Jobs = List<Job> where it.size <= 3
+
+// Sales defines PM as each of these jobs. `hers` is the one that she has marked and chosen.
+test "through any edits, she knows and has chosen just the meaning that she marked" (
+  marked: Job,
+  others: Jobs,
+  edits: [Jobs; 3],
+) {
+  set_time_limit(120s)
+  tab = open_tab("/")
+  var before = Set.of(others + [marked]).keys(), hers = marked
+  var seen = Set.of(before)
+  tab.store(:local, "glossary.source", defining(before))
+  tab.click("Choose a meaning for PM")
+  tab.click(css(".option small", text: marked.name))
+  tab.click("I know this: PM")
+
+  for drawn in edits {
+    after = Set.of(drawn).keys()
+    if before is [only] and after is [reworded] and not seen.has(reworded) {
+      if hers == only { hers = reworded }
+      _ = seen.swap_remove(only)
+    }
+
+    tab.store(:local, "glossary.source", defining(after))
+    expected = after.filter(job => job == hers).map(job => Text(job.name))
+    expect tab.count(css(".index-term .tick")) == expected.size
+    expect tab.texts(css(".terms-used .known p")) == expected
+    expect tab.texts(css(".terms-used li:not(.undecided) p")) == expected
+
+    for job in after { _ = seen.add(job) }
+    if not after.is_empty() { before = after }
+  }
+}
+
+fn defining(jobs: [Job]) -> Text {
+  json.encode("Memo: Ask the PM.{jobs.map(job => "\nPM [Sales]: {job.name}").join("")}")
+}
