@@ -4,7 +4,6 @@ import ./lexicon { Lexicon, Mention }
 import ./meaning { Meaning }
 import ./passage { Passage }
 import ./reader { Reader }
-import ./words
 
 // An entry, with its definition cut at the terms that it uses.
 pub data Article { key id: Text, entry: Entry, definition: Passage }
@@ -36,7 +35,8 @@ spec fn Article.is_filed_under(self, id: Str) -> Bool {
     and @definition.text == @entry.definition
 }
 
-pub fn Glossary.new(entries: [Entry]) -> Glossary {
+// `ids` has one for each entry, from a ledger.
+pub fn Glossary.new(entries: [Entry], ids: [Text]) -> Glossary {
   // No entry is lost to a namesake, and none is made up.
   claim every entry in entries {
     any _, article in result.articles { article.entry == entry }
@@ -44,7 +44,7 @@ pub fn Glossary.new(entries: [Entry]) -> Glossary {
 
   claim every _, article in result.articles { entries.has(article.entry) }
 
-  named = with_ids(entries)
+  named = with_ids(entries, ids)
   var lexicon = Lexicon(), articles = Map<Text, Article>()
   for id, entry in named {
     invariant every it: Meaning {
@@ -73,9 +73,9 @@ pub fn Glossary.new(entries: [Entry]) -> Glossary {
   Glossary { articles, lexicon }
 }
 
-// An id such as "finance.burn-rate" doesn't depend on the entry's place or its definition, so a
-// reader's marks outlast an edit. An entry that was pasted twice is kept once.
-fn with_ids(entries: [Entry]) -> Map<Text, Entry> {
+// An entry that was pasted twice is kept once. Two that differ both stay, even if their digests in
+// the ledger are the same.
+fn with_ids(entries: [Entry], ids: [Text]) -> Map<Text, Entry> {
   claim every entry in entries {
     any _, kept in result { kept == entry }
   }
@@ -83,22 +83,14 @@ fn with_ids(entries: [Entry]) -> Map<Text, Entry> {
   claim every _, kept in result { entries.has(kept) }
 
   var named = Map<Text, Entry>()
-  for entry in entries {
-    stem = "{slug(entry.department.label())}.{slug(entry.term)}"
-    var id = stem, number = 1
-    while named.get(id) is some(other) and other != entry {
-      number += 1
-      id = "{stem}.{number}"
-    }
-
+  for at, entry in entries {
+    var id = ids[at]
+    while named.get(id) is some(other) and other != entry { id.add(".1") }
     named[id] = entry
   }
 
   named
 }
-
-// It has no comma, since commas separate the ids in an address.
-fn slug(name: Str) -> Text { words.name_key(name).replace(" ", "-").replace(",", "") }
 
 pub fn Glossary.article(self, id: Str) -> read Article {
   @articles.get(id) else panic("an id comes from this glossary")

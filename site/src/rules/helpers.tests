@@ -2,12 +2,16 @@ import ./entry { Entry }
 import ./folds { Folds }
 import ./glossary { Glossary }
 import ./layers
+import ./ledger { Ledger }
 import ./pasting
 import ./prose
 import ./reader { Reader }
 import ./unfolding { Reading }
 
-pub fn glossary_of(source: Str) -> Glossary { Glossary(pasting.read(source).entries) }
+pub fn glossary_of(source: Str) -> Glossary {
+  entries = pasting.read(source).entries
+  Glossary(entries, Ledger().ids_for(entries))
+}
 
 pub fn summary_of(it: Entry) -> Text {
   "{it.department.label()}|{it.term}|{it.aliases.join(",")}|{it.definition}"

@@ -1,5 +1,4 @@
-import ./glossary { Glossary }
-import ./helpers { summary_of, unfolded_in }
+import ./helpers { glossary_of, summary_of, unfolded_in }
 
 fn summary(source: Str) -> List<Text> { read(source).entries.map(summary_of) }
 
@@ -144,7 +143,7 @@ test "however a list marks its terms, they're spotted in each other's definition
   (open, close) = surrounds[each(0..surrounds.size)]
   names: [Str] = ["Lead", ".NET", "C++", "401(k)", "#help"]
   lines = names.map(name => "{mark}{open}{name}{close} [Sales]: See {names.join(" or ")}")
-  glossary = Glossary(read(lines.join("\n")).entries)
+  glossary = glossary_of(lines.join("\n"))
   expect glossary.departments() == [:general, :named("Sales")]
   expect glossary.articles.values().map(it => it.entry.term) == names.map(name => Text(name))
   for _, article in glossary.articles {

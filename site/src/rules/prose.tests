@@ -2,6 +2,7 @@
 import ./entry { Entry }
 import ./folds { Route, Step }
 import ./glossary { Glossary }
+import ./ledger { Ledger }
 import ./reader { Question, Reader }
 
 type Word = al | bo | cy
@@ -112,14 +113,16 @@ fn Model.has_circle(self) -> Bool {
 }
 
 fn linked(entries: [Written]) -> Glossary {
-  Glossary(List.filled_by(entries.size, at => {
+  written = List.filled_by(entries.size, at => {
     Written { word, place, uses } = entries[at]
     Entry {
       term: word.name,
       department: if place == :general { :general } else { :named(place.name) },
       definition: "é{at}. {uses.0.name}. {uses.1.name}.",
     }
-  }))
+  })
+
+  Glossary(written, Ledger().ids_for(written))
 }
 
 // In "é0. al. bo.", the two words end after 7 bytes and 11.

@@ -1,5 +1,6 @@
 // What one reader knows, and the meanings that she has chosen.
 import json { Json }
+import ./ledger
 import ./meaning { Settled }
 import ./passage { Part, Passage }
 import ./words
@@ -14,6 +15,23 @@ pub Question is Json
 
 // It's the same question if the glossary's entries change places.
 fn Question.as_saved(self) -> Question { Question { ..self, options: @options.sorted() } }
+
+// It's alike if it differs only in which definitions a department has for one term.
+fn Question.is_like(self, other: Question) -> Bool {
+  @passage == other.passage and @word == other.word and have_same_terms(@options, other.options)
+}
+
+fn have_same_terms(options: [Text], others: [Text]) -> Bool {
+  options.all(id => has_term(others, id)) and others.all(id => has_term(options, id))
+}
+
+fn has_term(options: [Text], id: Str) -> Bool {
+  options.any(option => ledger.without_number(option) == ledger.without_number(id))
+}
+
+fn Question.allows(self, choice: Choice) -> Bool {
+  if choice is :meaning(id) { @options.has(id) } else { true }
+}
 
 // Earlier versions of the page saved a question without its word.
 pub data WordlessQuestion { passage: Text, options: List<Text> }
@@ -106,9 +124,33 @@ fn Reader.answer(self, question: Question) -> Choice? {
   if @takes_only_meanings and question.options is [only] { :meaning(only) } else { none }
 }
 
+// A choice follows its definition when a twin of that comes, goes or is reworded.
 fn Reader.choice_for(self, question: Question) -> Choice? {
   if @answers.get(question.as_saved()) is some(choice) { return choice }
-  @choices.get(WordlessQuestion { passage: question.passage, options: question.options })
+
+  choice = try @answer_like(question)
+  if question.allows(choice) { choice } else { none }
+}
+
+// Her latest answer to a question that's like this one.
+fn Reader.answer_like(self, question: Question) -> Choice? {
+  claim if result is some(choice) {
+    @choices.any((asked, said) => said == choice and asked.passage == question.passage)
+      or @answers.any((asked, said) => said == choice and asked.is_like(question))
+  }
+
+  var latest = @choices.get(WordlessQuestion { passage: question.passage, options: question.options })
+  for asked, said in @choices {
+    if latest is none and asked.passage == question.passage and have_same_terms(asked.options, question.options) {
+      latest = said
+    }
+  }
+
+  for asked, said in @answers {
+    if asked.is_like(question) { latest = said }
+  }
+
+  latest
 }
 
 // She made this choice in this passage, and for this word, if its word was saved.
@@ -133,7 +175,15 @@ pub fn Reader.choose(edit self, question: Question, choice: Choice) {
   claim @choice_for(question) == choice
   claim identical(self, Reader { ..old self, answers: @answers })
 
+  @answers.retain((asked, _) => not (asked.is_like(question) and asked.allows(choice)))
   @answers[question.as_saved()] = choice
+}
+
+// The entries that her marks and choices are about.
+pub fn Reader.ids(self) -> List<Text> {
+  @known.keys()
+    + @answers.keys().flat_map(asked => [asked.passage] + asked.options)
+    + @choices.keys().flat_map(asked => [asked.passage] + asked.options)
 }
 
 pub fn Reader.has_answered_in(self, passage: Str) -> Bool {

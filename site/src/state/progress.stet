@@ -8,7 +8,8 @@ import ./library
 live own = storage.slot("glossary.reader", Reader {})
 live of_sample = storage.slot("glossary.sample_reader", Reader {})
 
-pub live marks = if library.is_sample { @of_sample.value } else { @own.value }
+pub live own_marks = @own.value
+pub live marks = if library.is_sample { @of_sample.value } else { @own_marks }
 
 // Her choices alone, so that to mark a term as known doesn't cut the glossary afresh.
 pub live choices = Reader { answers: @marks.answers, choices: @marks.choices }

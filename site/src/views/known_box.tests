@@ -140,3 +140,25 @@ test "through any edits, she knows and has chosen just the meaning that she mark
 fn defining(jobs: [Job]) -> Text {
   json.encode("Memo: Ask the PM.{jobs.map(job => "\nPM [Sales]: {job.name}").join("")}")
 }
+
+test "a choice that's made inside one of two definitions stays in that one" {
+  (first, second) = ("Memo: Ask the PM.", "Memo: Tell the PM.")
+  tab = open_tab("/")
+  tab.store(:local, "glossary.source", json.encode("{first}\n{second}\n{product}\n{project}"))
+  tab.click("Choose a meaning for PM")
+  tab.click(css(".option small", text: "Project manager."))
+
+  tab.store(:local, "glossary.source", json.encode("{second}\n{first}\n{product}\n{project}"))
+  expect tab.texts(css(".outlook")) == ["1 word needs your choice."]
+  tab.click("Memo (General)")
+  expect tab.texts(css(".terms-used p")) == ["Project manager."]
+}
+
+test "a glossary that's removed leaves only the terms that she marked" {
+  tab = open_tab("/")
+  tab.store(:local, "glossary.source", `"Cover: A meal.\nPass: A shelf."`)
+  tab.click("I know this: Cover")
+  tab.store(:local, "glossary.source", `""`)
+  left = tab.stored(:local, "glossary.ledger") else ""
+  expect left.contains("cover") and not left.contains("pass") and not left.contains("meal")
+}
