@@ -162,3 +162,42 @@ test "a glossary that's removed leaves only the terms that she marked" {
   left = tab.stored(:local, "glossary.ledger") else ""
   expect left.contains("cover") and not left.contains("pass") and not left.contains("meal")
 }
+
+test "a mark and a choice that an earlier version saved stay with their definition" {
+  tab = open_tab("/")
+  question = `{"passage":"general.memo","word":"pm","options":["general.pm","general.pm.2"]}`
+  answer = `[[` + question + `,{"meaning":"general.pm.2"}]]`
+  field = each(`"answers"`, `"choices"`)
+  tab.store(:local, "glossary.reader", `{"known":["general.pm.2"],` + "{field}:{answer}}")
+  for lines in ["{product}\n{project}", "{project}\n{product}", "{project}\nPM: Premier."] {
+    tab.store(:local, "glossary.source", memo_with([lines]))
+    expect tab.texts(css(".terms-used .known p")) == ["Project manager."]
+  }
+}
+
+test "so does a mark in a glossary that's now read differently" {
+  notes = "Al: a\nNote: Roughly.\n\nNote: A loan."
+  leads = "## Sales\n### Roles\nLead: A boss.\nNote: Rare.\n## Sales\nLead: A buyer."
+  (source, id, known) = each(
+    (notes, "general.note", ""),
+    (notes, "general.note.2", "A loan."),
+    (leads, "sales.lead", "A buyer."),
+    (leads, "roles.lead", "A boss. Note: Rare."),
+    ("ID,Acronym,Definition\n1,AE,A seller.\n2,PR,A change.", "general.2", "A change."),
+    (
+      "Term,Meaning\nLead,A boss.\nSales\nTerm,Meaning\nLead,A buyer.",
+      "general.lead.2",
+      "A buyer.",
+    ),
+  )
+  tab = open_tab("/")
+  tab.store(:local, "glossary.reader", `{"known":["` + id + `"]}`)
+  tab.store(:local, "glossary.source", json.encode(Text(source)))
+  tab.reload()
+  tab.click("Known")
+  expect tab.count(css(".index-term")) == if known.is_empty() { 0 } else { 1 }
+  if known.is_empty() { return }
+
+  tab.click(css(".index-term"))
+  expect tab.texts(css(".passage")) == [Text(known)]
+}
