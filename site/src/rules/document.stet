@@ -5,7 +5,7 @@ import ./departments
 import ./entry { Department, Entry, Pasted, Skipped }
 import ./headwords
 import ./spreadsheet { Row }
-import ./tables { Role }
+import ./tables { Role, Span }
 
 const separators: [Str] = [": ", " - ", " – ", "—", " = ", "\t"]
 
@@ -20,7 +20,16 @@ const most_words_before_colon = 3
 
 // A line that isn't blank. `is_attached` says that there's text on the line just above it.
 // `text` is without a list's mark. `whole` has it, since a wrapped line may begin with "2019."
-data Line { number: Int, indent: Int, is_attached: Bool, text: Text, whole: Text, role: Role }
+// `is_aside` says that it continues the entry above it, if there is one.
+data Line {
+  number: Int,
+  indent: Int,
+  is_attached: Bool,
+  is_aside: Bool,
+  text: Text,
+  whole: Text,
+  role: Role,
+}
 
 fn Line.is_marked(self) -> Bool { @role == :text and is_marked(@text) }
 
@@ -28,9 +37,6 @@ fn Line.is_marked(self) -> Bool { @role == :text and is_marked(@text) }
 fn Line.is_tabled(self) -> Bool { @role is :header | :row(_) }
 
 fn Line.begins_entries(self) -> Bool { @is_tabled() or is_entry(@text) }
-
-// Whether it continues the entry above it, if there is one.
-fn Line.is_aside(self) -> Bool { @role == :text and @is_attached and is_aside(@text) }
 
 type Kind =
   | heading(Text)
@@ -61,12 +67,37 @@ fn Level.is_deeper(self, outer: Level) -> Bool {
 data Heading { at: Int, level: Level, name: Text }
 
 pub fn read(source: Str) -> Pasted {
-  lines = lines_of(source)
+  lines = lines_of(tables.spans_of(source))
+  kinds = settled_kinds(lines)
+  assemble(lines, kinds, departments_of(lines, kinds))
+}
+
+// For upgrade.stet. There were no tables or asides, and any heading but a letter was a department.
+pub fn read_as_before(source: Str) -> List<Entry> {
+  texts = source.lines()
+  spans =
+    List.filled_by(texts.size, i => Span { first: i + 1, last: i + 1, text: texts[i], role: :text })
+  lines = lines_of(spans).map(line => Line { ..line, is_aside: false })
+  kinds = settled_kinds(lines)
+
+  var homes = List<Department>(), home = Department.general
+  for kind in kinds {
+    if kind is :heading(name) and name.char_count() > 1 { home = departments.under_heading(name) }
+    if homes.is_empty() and has_title(lines, kinds) { home = :general }
+    homes.push(home)
+  }
+
+  assemble(lines, kinds, homes).entries
+}
+
+fn settled_kinds(lines: [Line]) -> List<Kind> {
   var kinds = kinds_of(lines)
   settle_departments(lines, edit kinds)
   settle_levels(lines, edit kinds)
-  homes = departments_of(lines, kinds)
+  kinds
+}
 
+fn assemble(lines: [Line], kinds: [Kind], homes: [Department]) -> Pasted {
   var entries = List<Entry>(), skipped = List<Skipped>()
   for i, line in lines {
     department = homes[i]
@@ -119,9 +150,9 @@ fn is_one_letter(text: Str) -> Bool {
     and letter.char_list().all(it => unicode.is_upper(it) or unicode.is_lower(it))
 }
 
-fn lines_of(source: Str) -> List<Line> {
+fn lines_of(spans: [Span]) -> List<Line> {
   var lines = List<Line>(), last: Int? = none
-  for span in tables.spans_of(source) {
+  for span in spans {
     whole = decoration.without_bullet_or_bold(span.text)
     if whole.is_empty() { continue }
 
@@ -134,7 +165,17 @@ fn lines_of(source: Str) -> List<Line> {
     }
 
     text = Text(decoration.without_list_mark(whole))
-    lines.push(Line { number: span.first, indent, is_attached, text, whole, role: span.role })
+    is_aside = is_attached and span.role == :text and begins_aside(text)
+    lines.push(Line {
+      number: span.first,
+      indent,
+      is_attached,
+      is_aside,
+      text,
+      whole,
+      role: span.role,
+    })
+
     last = span.last
   }
 
@@ -168,7 +209,7 @@ fn kinds_of(lines: [Line]) -> List<Kind> {
       :row(row) => :row(row)
       :text | :unread if awaits_definition => :more_definition
       :unread => :unclear
-      :text if line.is_aside() and entry_line is not none => :more_definition
+      :text if line.is_aside and entry_line is not none => :more_definition
       :text if kinds.last() is some(:row(_)) => kind_of(line, none, lines[i + 1..])
       :text => kind_of(line, entry_line, lines[i + 1..])
     }
@@ -192,7 +233,7 @@ fn kind_of(line: Line, entry_line: read Line?, rest: [Line]) -> Kind {
   // "## Sales - EMEA" has entries or deeper headings under it, and "## Lead - a buyer" doesn't.
   if is_marked(line.text) and split_entry(without_hashes(line.text)) is some((term, definition)) {
     is_heading = not line.text.ends_with(".")
-      and rest.first_where(it => not it.is_aside()) is some(below)
+      and rest.first_where(it => not it.is_aside) is some(below)
       and heads(line, below)
     return if is_heading { :heading(without_hashes(line.text)) } else { :entry(term, definition) }
   }
@@ -216,8 +257,7 @@ fn level_of(line: Line) -> Int {
 fn heads_a_definition(name: Str, rest: [Line]) -> Bool {
   section = rest[..rest.find_where(it => it.is_marked()) else rest.size]
   first = section.first() else return false
-  has_entries =
-    first.begins_entries() or section.any(it => it.begins_entries() and not it.is_aside())
+  has_entries = first.begins_entries() or section.any(it => it.begins_entries() and not it.is_aside)
   is_prose = first.text.ends_with(".") and not has_entries
   is_prose and is_name(name) and departments.under_heading(name) != :general
 }
@@ -405,7 +445,7 @@ fn without_hashes(text: Str) -> Str {
   (if unclosed.ends_with(" ") { unclosed } else { name }).trim_chars(ascii_set(": "))
 }
 
-pub fn is_aside(text: Str) -> Bool {
+pub fn begins_aside(text: Str) -> Bool {
   (label, some(_)) = text.cut(':') else return false
   aside_labels.has(with_plain_spaces(label).trim_chars(ascii_set("*_ ")).lower_ascii())
 }

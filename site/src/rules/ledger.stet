@@ -29,6 +29,17 @@ pub Ledger is Json
 
 pub fn Ledger.new() -> Ledger { Ledger {} }
 
+pub fn Ledger.add(edit self, id: Str, entry: Entry, is_current: Bool) {
+  record = Record { id, wording: wording_of(entry), is_current }
+  @records.get_or_insert(stem_of(entry), []).push(record)
+}
+
+// Records an id whose entry isn't known, so only a term that's defined once can take it over.
+pub fn Ledger.add_unworded(edit self, id: Str, is_current: Bool) {
+  record = Record { id, wording: Wording { names: "", definition: "" }, is_current }
+  @records.get_or_insert(id, []).push(record)
+}
+
 // Takes these as the glossary's entries after an edit, and returns each one's id.
 pub fn Ledger.enter(edit self, entries: [Entry]) -> ignorable List<Text> {
   keys = entries.map(entry => (stem_of(entry), wording_of(entry)))
@@ -45,7 +56,8 @@ pub fn Ledger.enter(edit self, entries: [Entry]) -> ignorable List<Text> {
   }
 
   for stem, wordings in by_stem {
-    current = wordings.map(wording => Record { id: ids[(stem, wording)], wording, is_current: true })
+    current =
+      wordings.map(wording => Record { id: ids[(stem, wording)], wording, is_current: true })
     gone = (@records.get(stem) else []).filter(record => current.all(it => it.id != record.id))
     @records[stem] = current + gone.map(record => Record { ..record, is_current: false })
   }
@@ -58,8 +70,8 @@ pub fn Ledger.ids_for(self, entries: [Entry]) -> List<Text> {
   edited.enter(entries)
 }
 
-// The id that an entry takes over, if any. `twins` are all of its department's entries for its term,
-// itself included, and `records` are those from before the edit.
+// The id that an entry takes over, if any. `twins` are all of its department's entries for its
+// term, itself included, and `records` are those from before the edit.
 fn inherited_id(wording: Wording, twins: [Wording], records: [Record]) -> Text? {
   spec is_defined_once = twins.size == 1 and records.count(it => it.is_current) == 1
 
@@ -67,7 +79,8 @@ fn inherited_id(wording: Wording, twins: [Wording], records: [Record]) -> Text? 
   claim if result is some(id) {
     any record in records {
       record.id == id
-        and (record.wording.definition == wording.definition or (is_defined_once and record.is_current))
+        and (record.wording.definition == wording.definition
+          or (is_defined_once and record.is_current))
     }
   }
 

@@ -7,8 +7,8 @@ import ./meaning { Meaning }
 // up to its end, so it stays the same however the text before it is cut.
 pub data Part { text: Text, end: Int, meanings: List<Meaning> = [], is_miscased: Bool = false }
 
-// A definition or a message. `home` is the department that it was written in. `opened` has the names
-// that have given way to the shorter ones inside them, outermost first.
+// A definition or a message. `home` is the department that it was written in. `opened` has the
+// names that have given way to the shorter ones inside them, outermost first.
 pub type Passage {
   pub readonly id: Text,
   pub readonly home: Department,

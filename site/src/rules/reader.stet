@@ -139,9 +139,12 @@ fn Reader.answer_like(self, question: Question) -> Choice? {
       or @answers.any((asked, said) => said == choice and asked.is_like(question))
   }
 
-  var latest = @choices.get(WordlessQuestion { passage: question.passage, options: question.options })
+  var latest =
+    @choices.get(WordlessQuestion { passage: question.passage, options: question.options })
   for asked, said in @choices {
-    if latest is none and asked.passage == question.passage and have_same_terms(asked.options, question.options) {
+    if latest is none
+        and asked.passage == question.passage
+        and have_same_terms(asked.options, question.options) {
       latest = said
     }
   }

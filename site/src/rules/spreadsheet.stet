@@ -84,6 +84,21 @@ pub fn opening(source: Str) -> Table? {
   Table { separator, titles: [], columns: try guess_columns(rows) }
 }
 
+// For upgrade.stet. The whole text was one table, and no column was passed over.
+pub fn read_as_before(source: Str) -> List<Entry>? {
+  var table = try opening(source)
+  rows = rows_of(source, table.separator) catch _ { return none }
+  has_header = not table.titles.is_empty()
+  if has_header {
+    titles: List<Text> =
+      table.titles.map(it => if column_titled(it.lower_ascii()) == :label { "Other" } else { it })
+    table = try headed(titles, table.separator)
+  }
+
+  body = rows[if has_header { 1 } else { 0 }..].filter_map(cells => table.row(cells))
+  headwords.unpack(body.map(row => row.entry(under: :general)))
+}
+
 fn Table.heads(self, rows: [List<Text>]) -> Bool {
   if @titles.any(title => column_titled(title.lower_ascii()) == :term) { return true }
   is_document = @reads_as_entry() or rows.count(row => row.size > 1) * 2 <= rows.size

@@ -64,7 +64,7 @@ fn is_rule(line: Str, separator: csv.Separator) -> Bool {
 // that looks like an entry or a heading, has to be written in the same way.
 fn is_row(line: Str, separator: csv.Separator, last_row: Str, is_inside: Bool) -> Bool {
   (first, some(rest)) = cut_outside_quotes(line, separator) else return false
-  if is_inside and document.is_aside(plain(line)) { return false }
+  if is_inside and document.begins_aside(plain(line)) { return false }
 
   (is_heading, is_entry) = (document.is_marked(plain(line)), document.is_entry(first))
   if is_inside and not is_heading and not is_entry { return true }
@@ -98,7 +98,7 @@ fn stands_alone(line: Str) -> Bool {
   text = plain(line)
   document.is_marked(text)
     or document.is_entry(text)
-    or document.is_aside(text)
+    or document.begins_aside(text)
     or departments.is_usual(text.trim_suffix(":"))
 }
 

@@ -136,8 +136,8 @@ fn Reading.role_of(self, part: Part, position: Int, within: Route, folds: Folds)
   )
 }
 
-// The words that end with this piece and are hers to choose: its own, and then each longer name that
-// she has called ordinary.
+// The words that end with this piece and are hers to choose: its own, and then each longer name
+// that she has called ordinary.
 pub fn Reading.choosable_at(self, piece: Piece) -> List<Part> {
   var parts = @source(piece.within).opened.filter(name => name.end == piece.part.end)
   if piece.role.is_hers_to_choose() { parts.push(piece.part) }

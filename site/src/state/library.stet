@@ -4,6 +4,7 @@ import storage
 import ../rules/glossary { Glossary }
 import ../rules/ledger { Ledger }
 import ../rules/pasting
+import ../rules/upgrade
 import ./progress
 
 pub const sample: Str = embed "sample.txt"
@@ -13,8 +14,10 @@ live saved = storage.slot("glossary.source", Text(""))
 live own_entries = pasting.read(@source).entries
 live entries = if @is_sample { pasting.read(sample).entries } else { @own_entries }
 
+// There's none beside a glossary that an earlier version of the page saved.
 live saved_ledger = storage.slot("glossary.ledger", Ledger())
-live ids = if @is_sample { Ledger().ids_for(@entries) } else { @saved_ledger.value.ids_for(@entries) }
+live own_ledger = @saved_ledger.found else upgrade.first_ledger(@source, @own_entries, Set.of(progress.own_marks.ids()))
+live ids = if @is_sample { Ledger().ids_for(@entries) } else { @own_ledger.ids_for(@entries) }
 live linked = Glossary(@entries, @ids)
 
 pub live source = @saved.value
@@ -26,10 +29,13 @@ pub live departments = @linked.departments()
 task follow_edits {
   restart on @source
 
-  var ledger = copy @saved_ledger.value
+  var ledger = copy @own_ledger
   in_use = ledger.enter(@own_entries) + progress.own_marks.ids()
   ledger.keep_only(Set.of(in_use))
   if ledger != @saved_ledger.value { @saved_ledger.set(ledger) }
 }
 
-pub fn save(text: Str) { @saved.set(text) }
+pub fn save(text: Str) {
+  if @saved_ledger.found is none { @saved_ledger.set(@own_ledger) }
+  @saved.set(text)
+}

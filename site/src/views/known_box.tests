@@ -201,3 +201,16 @@ test "so does a mark in a glossary that's now read differently" {
   tab.click(css(".index-term"))
   expect tab.texts(css(".passage")) == [Text(known)]
 }
+
+test "an earlier version's mark on an entry that has gone comes back only to a lone definition" {
+  (id, lines, count) = each(
+    ("general.pm", Text(product), 1),
+    ("general.pm", "{product}\n{project}", 0),
+    ("general.pm.2", "{product}\n{project}", 0),
+  )
+  tab = open_tab("/")
+  tab.store(:local, "glossary.reader", `{"known":["` + id + `"]}`)
+  tab.store(:local, "glossary.source", memo_with([]))
+  tab.store(:local, "glossary.source", memo_with([lines]))
+  expect tab.count(css(".tick")) == count
+}
