@@ -52,3 +52,12 @@ test "on a phone the index is in a drawer, and every screen fits" {
     expect not tab.overflows_horizontally(css("html"))
   }
 }
+
+test "after she picks a term with Enter, the next Tab lands in its entry" {
+  set_time_limit(120s)
+  tab = open_tab("/")
+  tab.focus(css(".index a[href$=backlog]"))
+  tab.press("enter")
+  tab.press("tab")
+  expect tab.is_focused("I know this: Backlog")
+}
