@@ -61,3 +61,21 @@ test "after she picks a term with Enter, the next Tab lands in its entry" {
   tab.press("tab")
   expect tab.is_focused("I know this: Backlog")
 }
+
+test "so it does for any term, open already or not, beside the entry or in the drawer" {
+  set_time_limit(180s)
+  is_phone = each(false, true)
+  tab = open_tab("/")
+  tab.resize(if is_phone { 360 } else { 1280 }, 740)
+
+  // A measurement takes the test to Chromium, for a real dialog's handling of the focus.
+  expect tab.bounding_box(css("h1")).y > 0.0
+  for (id, term) in [
+    ("general.win-win", "Win-win"), ("general.win-win", "Win-win"), ("sales.lead", "Lead"),
+  ] {
+    if is_phone { tab.press_in("Browse all terms", "enter") }
+    tab.press_in(css("{if is_phone { "dialog" } else { "aside" }} a[href$='{id}']"), "enter")
+    tab.press("tab")
+    expect tab.texts(css("h1")) == [Text(term)] and tab.is_focused("I know this: {term}")
+  }
+}
