@@ -10,6 +10,7 @@ aside {
 }
 
 main { flex: 1; outline: none; }
+.entry { display: grid; grid-template-columns: minmax(0, 1fr); gap: inherit; outline: none; }
 header { display: grid; gap: 0.5rem; }
 header p { margin: 0; }
 .aliases { color: var(--muted-foreground); font: italic 1.35rem var(--font-heading); }

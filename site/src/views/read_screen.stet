@@ -11,14 +11,22 @@ import ./known_box { KnownBox }
 import ./term_index { TermIndex }
 import ./unfolder { Unfolder }
 
+const entry_id = "entry"
+
+// Otherwise Tab would go on through the rest of the index.
+fn focus_entry() { Window.focus(entry_id) }
+
 pub view ReadScreen() {
   <div class="read-screen">
-    <aside class="wide-only"><TermIndex/></aside>
+    <aside class="wide-only"><TermIndex on.pick={focus_entry()}/></aside>
     <main class="screen" tabindex="-1">
       if library.is_sample and place.trail.size == 1 { <Welcome/> }
       <IndexDrawer/>
       if place.trail.last() is some(id) {
-        <EntryPage key={id} article={library.glossary.article(id)}/>
+        // This takes the focus just before the link is followed, so it has to outlast the entry.
+        <section id={entry_id} class="entry" aria-label={library.glossary.term(id)} tabindex="-1">
+          <EntryPage key={id} article={library.glossary.article(id)}/>
+        </section>
       }
     </main>
   </div>
@@ -43,7 +51,7 @@ view IndexDrawer() {
   </button>
   if @is_open {
     <dialog.Sheet side={:left} aria-label="Index" on.close={@is_open = false}>
-      <TermIndex on.pick={@is_open = false}/>
+      <TermIndex on.pick={@is_open = false; focus_entry()}/>
     </dialog.Sheet>
   }
 }
