@@ -72,3 +72,11 @@ test "a table is read among headings that are terms" {
   expect summary("## Al\nOne.\n## Bo\nTwo.\n## Sales\n|Term|Meaning|\n|Cy|c|")
     == ["General|Al||One.", "General|Bo||Two.", "Sales|Cy||c"]
 }
+
+test "a row without its definition is reported, and doesn't become a department" {
+  source = each(
+    "Term\tMeaning\nAl\ta\n\nBo\t\nCy\tc",
+    "|Term|Meaning|\n|-|-|\n|Al|a|\n|Bo||\n\n|Term|Meaning|\n|Cy|c|",
+  )
+  expect summary(source) == ["General|Al||a", "General|Cy||c"] and skipped(source) == [4]
+}
