@@ -32,7 +32,7 @@ pub fn spans_of(source: Str) -> List<Span> {
     var role: Role = if is_inside and not stands_alone(line) { :unread } else { :text }
     done = at + 1
     if header_at(lines, at, table, is_among_rows: is_inside and has_cells) is some(found) {
-      free_headings(edit spans, found.separator)
+      if not ends_its_table(spans, at + 1) { free_headings(edit spans, found.separator) }
       done = at + record(lines[at..], found.separator).line_count
       role = if found.has_terms() { :header } else { :unread }
       last_row = line
@@ -72,7 +72,10 @@ fn is_row(line: Str, separator: csv.Separator, last_row: Str, is_inside: Bool) -
   // As in "## Sales, EMEA" and "Quota: 1,000 calls".
   goes_on = rest.bytes is [' ' | '0'..='9', ..] and separator is ',' | ';'
   if goes_on and (is_heading or (is_entry and not is_inside)) { return false }
-  plain(line).has(separator) and style(line, separator) == style(last_row, separator)
+
+  // A tab may only be an indent, or follow a bullet.
+  has_cells = plain(line).has(separator) or (rest.is_blank() and not is_heading and not is_entry)
+  has_cells and style(line, separator) == style(last_row, separator)
 }
 
 type Style = edged | spaced | tight
@@ -137,6 +140,16 @@ fn is_header(table: Table, lines: [Text], at: Int, is_among_rows: Bool) -> Bool 
   end = below.find_where(line => not (line.is_blank() or line.has(separator))) else below.size
   rows = below[..end].filter(line => not line.is_blank()).map(line => cells_of(line, separator))
   not rows.is_empty() and not table.defines_a_title(rows)
+}
+
+// Whether the last span has cells, is directly under a row, and has a blank line between it and
+// `line`.
+fn ends_its_table(spans: [Span], line: Int) -> Bool {
+  [.., above, span] = spans else return false
+  above.role is :row(_)
+    and above.last + 1 == span.first
+    and span.last + 1 < line
+    and separators.any(it => span.text.has(it))
 }
 
 // The line above a header is its heading, and no row of the table before. A spreadsheet puts empty
