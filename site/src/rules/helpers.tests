@@ -2,7 +2,7 @@ import ./entry { Entry }
 import ./folds { Folds }
 import ./glossary { Glossary }
 import ./layers
-import ./ledger { Ledger }
+import ./ledger { first_ids }
 import ./pasting
 import ./prose
 import ./reader { Reader }
@@ -10,7 +10,7 @@ import ./unfolding { Reading }
 
 pub fn glossary_of(source: Str) -> Glossary {
   entries = pasting.read(source).entries
-  Glossary(entries, Ledger().ids_for(entries))
+  Glossary(entries, first_ids(entries))
 }
 
 pub fn summary_of(it: Entry) -> Text {

@@ -65,10 +65,16 @@ pub fn Ledger.enter(edit self, entries: [Entry]) -> ignorable List<Text> {
   keys.map(key => copy ids[key])
 }
 
-pub fn Ledger.ids_for(self, entries: [Entry]) -> List<Text> {
-  var edited = copy self
-  edited.enter(entries)
+pub data Entered { ledger: Ledger, ids: List<Text> }
+
+pub fn Ledger.after_edit(self, entries: [Entry]) -> Entered {
+  var ledger = self
+  ids = ledger.enter(entries)
+  Entered { ledger, ids }
 }
+
+// The ids in a glossary that has never been edited.
+pub fn first_ids(entries: [Entry]) -> List<Text> { Ledger().after_edit(entries).ids }
 
 // The id that an entry takes over, if any. `twins` are all of its department's entries for its
 // term, itself included, and `records` are those from before the edit.

@@ -2,7 +2,7 @@
 import ./entry { Entry }
 import ./folds { Route, Step }
 import ./glossary { Glossary }
-import ./ledger { Ledger }
+import ./ledger { first_ids }
 import ./reader { Question, Reader }
 
 type Word = al | bo | cy
@@ -122,7 +122,7 @@ fn linked(entries: [Written]) -> Glossary {
     }
   })
 
-  Glossary(written, Ledger().ids_for(written))
+  Glossary(written, first_ids(written))
 }
 
 // In "é0. al. bo.", the two words end after 7 bytes and 11.

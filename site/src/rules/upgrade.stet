@@ -2,7 +2,7 @@
 // works those ids out again, so that the marks that were saved under them stay with their meanings.
 import ./document
 import ./entry { Entry }
-import ./ledger { Ledger }
+import ./ledger { Ledger, first_ids }
 import ./spreadsheet
 
 // `entries` are what `source` is read as now, and `marked` has the ids in her marks and choices.
@@ -13,7 +13,7 @@ pub fn first_ledger(source: Str, entries: [Entry], marked: Set<Text>) -> Ledger 
 
   var changed = entries.filter(entry => not were.has(entry)), ledger = Ledger()
   distinct = were.keys()
-  ids = Ledger().ids_for(distinct)
+  ids = first_ids(distinct)
   for at, id in ids {
     entry = distinct[at]
     if not are.has(entry) and changed.find_where(it => has_become(entry, it)) is some(place) {

@@ -2,7 +2,7 @@
 // empty.
 import storage
 import ../rules/glossary { Glossary }
-import ../rules/ledger { Ledger }
+import ../rules/ledger { Ledger, first_ids }
 import ../rules/pasting
 import ../rules/upgrade
 import ./progress
@@ -16,8 +16,12 @@ live entries = if @is_sample { pasting.read(sample).entries } else { @own_entrie
 
 // There's none beside a glossary that an earlier version of the page saved.
 live saved_ledger = storage.slot("glossary.ledger", Ledger())
-live own_ledger = @saved_ledger.found else upgrade.first_ledger(@source, @own_entries, Set.of(progress.own_marks.ids()))
-live ids = if @is_sample { Ledger().ids_for(@entries) } else { @own_ledger.ids_for(@entries) }
+
+live own_ledger = @saved_ledger.found
+  else upgrade.first_ledger(@source, @own_entries, Set.of(progress.own_marks.ids()))
+
+live entered = @own_ledger.after_edit(@own_entries)
+live ids = if @is_sample { first_ids(@entries) } else { @entered.ids }
 live linked = Glossary(@entries, @ids)
 
 pub live source = @saved.value
@@ -29,9 +33,8 @@ pub live departments = @linked.departments()
 task follow_edits {
   restart on @source
 
-  var ledger = copy @own_ledger
-  in_use = ledger.enter(@own_entries) + progress.own_marks.ids()
-  ledger.keep_only(Set.of(in_use))
+  var ledger = copy @entered.ledger
+  ledger.keep_only(Set.of(@entered.ids + progress.own_marks.ids()))
   if ledger != @saved_ledger.value { @saved_ledger.set(ledger) }
 }
 

@@ -17,7 +17,9 @@ live sender_label: Text = @saved.value.sender else if library.is_sample { "Sales
 
 pub live text: Text = @saved.value.text else if library.is_sample { example } else { "" }
 pub live sender = library.departments.first_where(it => it.label() == @sender_label) else :general
-pub live passage = library.glossary.reread(library.glossary.link(id, @sender, @text), progress.choices)
+
+pub live passage =
+  library.glossary.reread(library.glossary.link(id, @sender, @text), progress.choices)
 
 // What she chose for one message mustn't be taken for granted in the next.
 pub fn set_text(typed: Str) {

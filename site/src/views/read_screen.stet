@@ -51,7 +51,12 @@ view IndexDrawer() {
   </button>
   if @is_open {
     <dialog.Sheet side={:left} aria-label="Index" on.close={@is_open = false}>
-      <TermIndex on.pick={@is_open = false; focus_entry()}/>
+      <TermIndex
+        on.pick={
+          @is_open = false
+          focus_entry()
+        }
+      />
     </dialog.Sheet>
   }
 }
