@@ -1,7 +1,8 @@
 // Which terms the reader has asked to unfold. The text itself is never changed.
+import ./passage { End }
 
-// The term whose bytes run to `end` in its passage, taken to mean the entry `id`.
-pub data Step { end: Int, id: Text }
+// The term that runs to `end` in its passage, taken to mean the entry `id`.
+pub data Step { end: End, id: Text }
 
 // The terms to go through, from the outermost text inward, to come to a definition.
 pub type Route = List<Step>

@@ -3,9 +3,12 @@ import ./entry { Department }
 import ./lexicon { Mention }
 import ./meaning { Meaning }
 
-// A term, or the ordinary words between two terms, which have no meanings. `end` counts the bytes
-// up to its end, so it stays the same however the text before it is cut.
-pub data Part { text: Text, end: Int, meanings: List<Meaning> = [], is_miscased: Bool = false }
+// Where a part ends: `short_by` bytes before the end of the part that had this `number` when the
+// text was first cut. So it stays the same when another name is cut afresh.
+pub data End { number: Int, short_by: Int = 0 }
+
+// A term, or the ordinary words between two terms, which have no meanings.
+pub data Part { text: Text, end: End, meanings: List<Meaning> = [], is_miscased: Bool = false }
 
 // A definition or a message. `home` is the department that it was written in. `opened` has the
 // names that have given way to the shorter ones inside them, outermost first.
@@ -23,7 +26,7 @@ pub fn Passage.new(id: Str, home: Department, text: Str, mentions: [Mention]) ->
   claim result.id == id and result.home == home and result.text == text
   claim has_just(mentions, result.parts, text)
 
-  Passage { id, home, text, parts: cut(text, mentions, 0) }
+  Passage { id, home, text, parts: cut(text, mentions, none) }
 }
 
 // Cuts the name at `position` at these mentions in it.
@@ -32,13 +35,13 @@ pub fn Passage.open(edit self, position: Int, mentions: [Mention]) {
   claim @id == old @id and @home == old @home and @text == old @text
 
   name = copy @parts[position]
-  inside = cut(name.text, mentions, name.end - name.text.size)
+  inside = cut(name.text, mentions, name.end)
   @parts = @parts[..position] + inside + @parts[position + 1..]
   @opened.push(name)
 }
 
-// `offset` counts the passage's bytes before `text`.
-fn cut(text: Str, mentions: [Mention], offset: Int) -> List<Part> {
+// `name_end` is where `text` ends, if it's a name that's being cut afresh.
+fn cut(text: Str, mentions: [Mention], name_end: End?) -> List<Part> {
   claim result.flat_map(part => part.text.bytes) == text.bytes
   claim has_just(mentions, result, text)
 
@@ -46,18 +49,25 @@ fn cut(text: Str, mentions: [Mention], offset: Int) -> List<Part> {
   for mention in mentions {
     Mention { start, end, meanings, is_miscased } = mention
     if done != start {
-      parts.push(Part { text: between(text, done, start), end: offset + start })
+      gap_end = end_of(parts.size, text.size - start, name_end)
+      parts.push(Part { text: between(text, done, start), end: gap_end })
     }
 
-    parts.push(Part { text: between(text, start, end), end: offset + end, meanings, is_miscased })
+    term_end = end_of(parts.size, text.size - end, name_end)
+    parts.push(Part { text: between(text, start, end), end: term_end, meanings, is_miscased })
     done = end
   }
 
   if done < text.size {
-    parts.push(Part { text: between(text, done, text.size), end: offset + text.size })
+    parts.push(Part { text: between(text, done, text.size), end: end_of(parts.size, 0, name_end) })
   }
 
   parts
+}
+
+fn end_of(number: Int, bytes_left: Int, name_end: End?) -> End {
+  outer = name_end else return End { number }
+  End { ..outer, short_by: outer.short_by + bytes_left }
 }
 
 fn between(text: Str, start: Int, end: Int) -> Str {

@@ -3,6 +3,7 @@ import ./entry { Entry }
 import ./folds { Route, Step }
 import ./glossary { Glossary }
 import ./ledger { first_ids }
+import ./passage { End }
 import ./reader { Question, Reader }
 
 type Word = al | bo | cy
@@ -125,9 +126,9 @@ fn linked(entries: [Written]) -> Glossary {
   Glossary(written, first_ids(written))
 }
 
-// In "é0. al. bo.", the two words end after 7 bytes and 11.
+// Every word has an entry, so a definition's two words are its second and fourth parts.
 fn route_of(way: Way, ids: [Text]) -> Route {
-  way.map(((which, entry)) => Step { end: 7 + 4 * which, id: ids[entry] })
+  way.map(((which, entry)) => Step { end: End { number: 2 * which + 1 }, id: ids[entry] })
 }
 
 test "whatever she does, the copy and the status agree with a plain model" (

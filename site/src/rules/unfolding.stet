@@ -35,7 +35,8 @@ pub fn Piece.route(self, id: Str) -> Route { @within + [Step { end: @part.end, i
 
 // Tells this piece from all the others, and stays the same as the text unfolds around it.
 pub fn Piece.address(self) -> Text {
-  (@within.map(step => "{step.end}") + ["{@part.end}"]).join("-")
+  ends = @within.map(step => step.end) + [@part.end]
+  ends.map(end => "{end.number}.{end.short_by}").join("-")
 }
 
 // One reader, reading one passage.
