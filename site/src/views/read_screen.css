@@ -9,7 +9,7 @@ aside {
   border-inline-end: 1px solid var(--border);
 }
 
-main { flex: 1; outline: none; }
+main { flex: 1; }
 .entry { display: grid; grid-template-columns: minmax(0, 1fr); gap: inherit; outline: none; }
 header { display: grid; gap: 0.5rem; }
 header p { margin: 0; }

@@ -19,7 +19,7 @@ fn focus_entry() { Window.focus(entry_id) }
 pub view ReadScreen() {
   <div class="read-screen">
     <aside class="wide-only"><TermIndex on.pick={focus_entry()}/></aside>
-    <main class="screen" tabindex="-1">
+    <main class="screen">
       if library.is_sample and place.trail.size == 1 { <Welcome/> }
       <IndexDrawer/>
       if place.trail.last() is some(id) {
