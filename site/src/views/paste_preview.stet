@@ -27,7 +27,7 @@ pub view Preview(pasted: Pasted) {
     data_table.column("term", "Term"),
     data_table.column("aliases", "Also called"),
     data_table.column("department", "Department", filter: true),
-    data_table.column("definition", "Definition", sortable: false),
+    data_table.column("definition", "Definition", sortable: false, cell_class: "definition"),
   ]
   live table = data_table.table(@rows, row => "{row.number}", @columns)
 

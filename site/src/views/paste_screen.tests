@@ -190,3 +190,13 @@ test "a mark follows its definition while two tabs take turns to edit" {
     expect tab.count(css(".tick")) == if source == "PM: c" { 0 } else { 1 }
   }
 }
+
+test "the preview wraps a long definition, and cuts none of it off" {
+  set_time_limit(120s)
+  tab = open_tab("/?screen=paste")
+  tab.resize(each(1280, 360), 740)
+  tab.type("Glossary text", "Al: Short.\nBo: {"Long words. ".repeat(30)}{"x".repeat(200)}")
+  (short, long) = (css("tbody tr:first-child td:last-child"), css("tr:nth-child(2) td:last-child"))
+  expect not tab.overflows_horizontally(long) and not tab.overflows_horizontally(css("html"))
+  expect tab.bounding_box(long).height > 2.0 * tab.bounding_box(short).height
+}
