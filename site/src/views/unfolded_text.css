@@ -3,8 +3,11 @@
   padding: 1.4rem var(--inset);
   font: clamp(1.12rem, 2.2vw, 1.4rem) / 2.05 var(--font-heading);
   overflow-wrap: anywhere;
-  white-space: pre-wrap;
+  white-space: pre;
 }
+
+/* A line may break within the words, but not between a button and the full stop after it. */
+.words { white-space: pre-wrap; }
 
 /* Each layer shows one more of five stacked underlines, so a definition's line runs on unbroken
    beneath the definitions that are unfolded inside it. */
@@ -22,6 +25,7 @@
 .inner:has(> .unfolded) {
   padding-inline: 0.2em 0.35em;
   border-start-start-radius: 0.4em;
+  white-space: pre-wrap;
 }
 
 .passage :global(.term) {
@@ -37,7 +41,7 @@
   line-height: 1.25;
   text-decoration: underline dotted 2px;
   text-underline-offset: 0.2em;
-  white-space: inherit;
+  white-space: pre-wrap;
   cursor: pointer;
 }
 

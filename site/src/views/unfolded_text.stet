@@ -39,7 +39,7 @@ pub view UnfoldedText(reading: Reading, pieces: [Piece], on.unfold: Route, on.fo
               if state == :unfolded { on.fold(route) } else { on.unfold(route) }
             }
           />
-          :no_term => "{words}"
+          :no_term => <span class="words">{words}</span>
           :undecided | :ordinary_word => {}
         }
         for part in reading.choosable_at(piece) key part.text {
@@ -73,7 +73,7 @@ view Term(
       {text}
       if closes_circle { <Icon name={icons.rotate_ccw}/> }
     </button>
-    :itself => "{text}"
+    :itself => <span class="words">{text}</span>
     :known => <a class="term known" href={place.link_onward(meant.id)} data-tip="You know {@name}">
       {text}
     </a>
