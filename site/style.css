@@ -14,6 +14,7 @@
   --known: light-dark(#2c7146, #7fcf9b);
   --question: light-dark(#1d5fb0, #8ebcf7);
   --circle: light-dark(#7a43b6, #c9a5f2);
+  --gap-ink: light-dark(#b01f6b, #f59ac6);
 }
 
 .shell > header { padding-inline: 1.25rem; }

@@ -32,13 +32,15 @@ fn entries_called(glossary: Glossary, name: Str) -> List<Text> {
   whole.meanings.map(meaning => meaning.id)
 }
 
-// Whether she doesn't yet know a term, but does know every other term in its definition.
+// Whether she doesn't yet know a term, but does know every other term in its definition, and
+// that has no gap.
 pub fn is_ready_to_learn(article: Article, reader: Reader) -> Bool {
   not reader.known.has(article.id) and article.definition.parts.all(part => {
     match reader.sense(part, article.definition) {
       :settled(meant) => reader.known.has(meant.id) or meant.id == article.id
       :undecided => false
-      :no_term | :ordinary_word => true
+      :no_term => part.gap is none
+      :ordinary_word => true
     }
   })
 }

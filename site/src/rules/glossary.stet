@@ -1,9 +1,11 @@
 // A glossary whose definitions have been linked to each other.
 import ./entry { Department, Entry }
+import ./gaps
 import ./lexicon { Lexicon, Mention }
 import ./meaning { Meaning }
 import ./passage { Passage }
 import ./reader { Reader }
+import ./words
 
 // An entry, with its definition cut at the terms that it uses.
 pub data Article { key id: Text, entry: Entry, definition: Passage }
@@ -62,7 +64,8 @@ pub fn Glossary.new(entries: [Entry], ids: [Text]) -> Glossary {
       }
     }
 
-    definition = Passage(id, entry.department, entry.definition, lexicon.spot(entry.definition))
+    definition =
+      Passage(id, entry.department, entry.definition, mentions_in(entry.definition, lexicon))
     articles[id] = Article { id, entry, definition }
   }
 
@@ -92,6 +95,13 @@ fn with_ids(entries: [Entry], ids: [Text]) -> Map<Text, Entry> {
   named
 }
 
+fn mentions_in(text: Str, lexicon: Lexicon) -> List<Mention> {
+  claim every mention in result { mention.meanings.all(meaning => lexicon.has(meaning)) }
+
+  tokens = words.tokenize(text)
+  gaps.among(lexicon.spot(text, tokens), text, tokens)
+}
+
 pub fn Glossary.article(self, id: Str) -> read Article {
   @articles.get(id) else panic("an id comes from this glossary")
 }
@@ -103,7 +113,7 @@ pub fn Glossary.link(self, id: Str, home: Department, text: Str) -> Passage {
   claim result.id == id and result.home == home and result.text == text
   claim links_to(@articles, result)
 
-  Passage(id, home, text, @lexicon.spot(text))
+  Passage(id, home, text, mentions_in(text, @lexicon))
 }
 
 // The glossary with each name that she has called ordinary cut at the shorter names within it.

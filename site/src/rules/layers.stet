@@ -25,7 +25,7 @@ pub fn first_mentions(reading: Reading, pieces: [Piece]) -> List<Piece> {
     is_new = match piece.role {
       :term(meant, _) => terms.add(meant.id)
       :undecided => questions.add(question_about(piece.part, reading.source(piece.within)))
-      :no_term | :ordinary_word => false
+      :no_term | :gap | :ordinary_word => false
     }
 
     if is_new { mentions.push(piece) }

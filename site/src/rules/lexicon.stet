@@ -15,8 +15,15 @@ data Spelling { meaning: Meaning, source: Source, casing: Casing?, may_be_miscas
 const shortest_miscased = 3
 
 // The bytes from `start` to `end` name a term, which has these meanings. If it `is_miscased`, they
-// would only name it with other capitals, as "opex" would OpEx.
-pub data Mention { start: Int, end: Int, meanings: List<Meaning>, is_miscased: Bool }
+// would only name it with other capitals, as "opex" would OpEx. If they're a word that the glossary
+// lacks, it has no meanings, and `gap` is that word in the singular.
+pub data Mention {
+  start: Int,
+  end: Int,
+  meanings: List<Meaning> = [],
+  is_miscased: Bool = false,
+  gap: Text? = none,
+}
 
 // The spellings' tokens make a tree, whose nodes are numbered. A search follows its branches.
 const root = 0
@@ -95,10 +102,9 @@ fn Lexicon.add_spelling(edit self, key: Str, spelling: Spelling) {
 }
 
 // Finds the terms in a text, from left to right. Where names overlap, the longest wins.
-pub fn Lexicon.spot(self, text: Str) -> List<Mention> {
+pub fn Lexicon.spot(self, text: Str, tokens: [Token]) -> List<Mention> {
   claim every mention in result { mention.meanings.all(meaning => @has(meaning)) }
 
-  tokens = words.tokenize(text)
   @spot_among(text, tokens, most_tokens: tokens.size)
 }
 

@@ -15,7 +15,7 @@ fn lexicon_of(entries: [Entry]) -> Lexicon {
 // Each term that's found, as it's written, with the entries that it may stand for. A question mark
 // says that it lacks its capitals.
 fn spotted(entries: [Entry], text: Str) -> List<Text> {
-  passage = Passage("", :general, text, lexicon_of(entries).spot(text))
+  passage = Passage("", :general, text, lexicon_of(entries).spot(text, words.tokenize(text)))
   terms = passage.parts.filter(part => not part.meanings.is_empty())
   terms.map(part => {
     "{part.text}{if part.is_miscased { "?" } else { "=" }}{part.meanings.map(it => it.id).join("|")}"
@@ -157,7 +157,8 @@ test "an abbreviation is its capitals, and only a small s makes it a plural" (
 ) {
   names = given.keys()
   text = "{written.letters}{if is_plural { "s" } else { "" }}"
-  found = lexicon_of(names.map(it => term(it.name, department: :named(it.name)))).spot(text)
+  found = lexicon_of(names.map(it => term(it.name, department: :named(it.name))))
+    .spot(text, words.tokenize(text))
   fitting = found.filter(mention => not mention.is_miscased)
   expect fitting.flat_map(mention => mention.meanings.map(meaning => meaning.id))
     == names.filter(it => it.letters == written.letters).map(it => Text(it.name))

@@ -7,8 +7,14 @@ import ./meaning { Meaning }
 // text was first cut. So it stays the same when another name is cut afresh.
 pub data End { number: Int, short_by: Int = 0 }
 
-// A term, or the ordinary words between two terms, which have no meanings.
-pub data Part { text: Text, end: End, meanings: List<Meaning> = [], is_miscased: Bool = false }
+// A term, a gap, or the ordinary words between two of those. Only a term has meanings.
+pub data Part {
+  text: Text,
+  end: End,
+  meanings: List<Meaning> = [],
+  is_miscased: Bool = false,
+  gap: Text? = none,
+}
 
 // A definition or a message. `home` is the department that it was written in. `opened` has the
 // names that have given way to the shorter ones inside them, outermost first.
@@ -47,14 +53,14 @@ fn cut(text: Str, mentions: [Mention], name_end: End?) -> List<Part> {
 
   var parts = List<Part>(), done = 0
   for mention in mentions {
-    Mention { start, end, meanings, is_miscased } = mention
+    Mention { start, end, meanings, is_miscased, gap } = mention
     if done != start {
-      gap_end = end_of(parts.size, text.size - start, name_end)
-      parts.push(Part { text: between(text, done, start), end: gap_end })
+      plain_end = end_of(parts.size, text.size - start, name_end)
+      parts.push(Part { text: between(text, done, start), end: plain_end })
     }
 
     term_end = end_of(parts.size, text.size - end, name_end)
-    parts.push(Part { text: between(text, start, end), end: term_end, meanings, is_miscased })
+    parts.push(Part { text: between(text, start, end), end: term_end, meanings, is_miscased, gap })
     done = end
   }
 
@@ -74,11 +80,11 @@ fn between(text: Str, start: Int, end: Int) -> Str {
   text.slice(start, end) else panic("mentions are in order, and made of whole characters")
 }
 
-// The terms among the parts are just the mentions, with their meanings.
+// The terms and gaps among the parts are just the mentions, with their meanings.
 spec fn has_just(mentions: [Mention], parts: [Part], text: Str) -> Bool {
   (every mention in mentions { parts.any(part => is_cut_for(part, mention, text)) })
     and every part in parts {
-      part.meanings.is_empty() or mentions.any(mention => is_cut_for(part, mention, text))
+      (part.meanings.is_empty() and part.gap is none) or mentions.any(mention => is_cut_for(part, mention, text))
     }
 }
 
@@ -86,4 +92,5 @@ spec fn is_cut_for(part: Part, mention: Mention, text: Str) -> Bool {
   text.slice(mention.start, mention.end) == part.text
     and part.meanings == mention.meanings
     and part.is_miscased == mention.is_miscased
+    and part.gap == mention.gap
 }

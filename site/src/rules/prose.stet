@@ -3,6 +3,7 @@ import ./circles
 import ./folds { Folds }
 import ./layers
 import ./unfolding { Piece, Reading }
+import ./words
 
 part proofs/prose
 
@@ -74,7 +75,8 @@ spec fn parentheses(from_depth: Int, to_depth: Int) -> [u8] {
 // Says what's still in the way of a text that has only familiar words.
 pub fn outlook(pieces: [Piece]) -> Text {
   spec says_familiar = result == "Only familiar words remain."
-  spec is_done = layers.is_all_explained(pieces) and pieces.all(it => it.role != :undecided)
+  spec is_done =
+    layers.is_all_explained(pieces) and pieces.all(it => it.role is not (:undecided | :gap))
   claim if says_familiar {
     is_done and every at in 0..pieces.size { not circles.closes_circle(pieces, at) }
   }
@@ -85,15 +87,18 @@ pub fn outlook(pieces: [Piece]) -> Text {
   left = layers.next_layer(pieces).size
   undecided = pieces.count(piece => piece.role == :undecided)
   circling = Set.of(circles.closings(pieces).keys().map(at => meant_by(pieces[at])))
-  status_line(left, undecided, circling.size)
+  gaps = Set.of(pieces.filter(piece => piece.role == :gap).map(piece => gap_key(piece)))
+  status_line(left, undecided, circling.size, gaps.size)
 }
+
+fn gap_key(piece: Piece) -> Text? { words.name_key(try piece.part.gap) }
 
 fn meant_by(piece: Piece) -> Text? {
   if piece.role is :term(meant, _) { meant.id } else { none }
 }
 
-fn status_line(left: Size, undecided: Size, closings: Size) -> Text {
-  claim (result == "Only familiar words remain.") == (left + undecided + closings == 0)
+fn status_line(left: Size, undecided: Size, closings: Size, gaps: Size) -> Text {
+  claim (result == "Only familiar words remain.") == (left + undecided + closings + gaps == 0)
 
   var notes = List<Text>()
   if left > 0 { notes.push("{left.with_noun("term", "terms")} to unfold.") }
@@ -103,6 +108,10 @@ fn status_line(left: Size, undecided: Size, closings: Size) -> Text {
 
   if closings > 0 {
     notes.push("{closings.with_noun("term leads", "terms lead")} back in a circle.")
+  }
+
+  if gaps > 0 {
+    notes.push("{gaps.with_noun("word isn't", "words aren't")} in the glossary.")
   }
 
   if notes.is_empty() { "Only familiar words remain." } else { notes.join(" ") }

@@ -11,7 +11,7 @@ part specs/unfolding, proofs/unfolding
 // `circle` where the definitions that it's inside have led back to it. A circle can also close at
 // a `folded` repeat, and `circles.closings` finds both kinds.
 pub type State = itself | known | circle | folded | unfolded
-pub type Role = no_term | ordinary_word | undecided | term(Settled, State)
+pub type Role = no_term | gap | ordinary_word | undecided | term(Settled, State)
 
 // Whether it belongs in a list of the terms that a text uses.
 pub fn Role.is_listed(self) -> Bool {
@@ -20,7 +20,7 @@ pub fn Role.is_listed(self) -> Bool {
 
 fn Role.is_hers_to_choose(self) -> Bool {
   match self {
-    :no_term => false
+    :no_term | :gap => false
     :ordinary_word | :undecided => true
     :term(meant, _) => meant.reason == :chosen
   }
@@ -120,7 +120,7 @@ fn Reading.role_of(self, part: Part, position: Int, within: Route, folds: Folds)
   claim @is_sound(Piece { within, position, part, role: result }, folds)
 
   meant = match @reader.sense(part, @source(within)) {
-    :no_term => return :no_term
+    :no_term => return if part.gap is none { :no_term } else { :gap }
     :ordinary_word => return :ordinary_word
     :undecided => return :undecided
     :settled(meant) => meant

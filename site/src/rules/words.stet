@@ -39,6 +39,9 @@ fn is_unseen(char: Char) -> Bool {
   unicode.is_default_ignorable(char) and char is not ('\u{fe0f}' | '\u{200d}')
 }
 
+// The text without what can't be seen, and with each accent joined to its letter.
+pub fn as_seen(text: Str) -> Text { unicode.nfc(unicode.split_where(text, is_unseen).join("")) }
+
 // Two names have the same key if they differ only in case, spacing and hyphens.
 pub fn name_key(name: Str) -> Text {
   var key = ""

@@ -40,6 +40,7 @@ pub view UnfoldedText(reading: Reading, pieces: [Piece], on.unfold: Route, on.fo
             }
           />
           :no_term => <span class="words">{words}</span>
+          :gap => <span class="term gap">{words}</span>
           :undecided | :ordinary_word => {}
         }
         for part in reading.choosable_at(piece) key part.text {

@@ -22,3 +22,32 @@ test "on a phone, a full stop stays on the line of the word before it" {
     expect not tab.overflows_horizontally(css(".passage"))
   }
 }
+
+test "gaps are marked wherever they stand, and the different ones are counted" {
+  message = "Our NRR fell. Bring EBITDA to both QBRs at 3 PM, OK? The QBR is short."
+  tab = open_tab("/?screen=decode")
+  tab.type("Sent from", "Finance")
+  tab.type("Message", message)
+  expect tab.texts(css(".outlook")) == ["4 words aren't in the glossary."]
+  expect tab.texts(css(".passage .gap")) == ["NRR", "EBITDA", "QBRs", "OK", "QBR"]
+  tab.click("Copy")
+  expect tab.copied() == message
+
+  tab.type("Message", "Sync with the PM on NRR.")
+  tab.click("One layer")
+  expect tab.texts(css(".outlook"))
+    == ["1 term to unfold. 1 word needs your choice. 1 word isn't in the glossary."]
+}
+
+test "a gap in a definition counts once it shows, and keeps its entry from being easy" {
+  tab = open_tab("/")
+  tab.store(:local, "glossary.source", `"Memo: Check the margin.\nMargin: EBITDA over sales."`)
+  tab.click("Easy next")
+  expect tab.texts(css(".outlook")) == ["1 term to unfold."] and tab.count(css(".index-term")) == 0
+  tab.click("Unfold all")
+  expect tab.texts(css(".outlook")) == ["1 word isn't in the glossary."]
+  expect tab.texts(css(".passage .inner .gap")) == ["EBITDA"]
+  tab.click("I know this: Margin")
+  expect tab.texts(css(".outlook")) == ["Only familiar words remain."]
+  expect tab.texts(css(".index-term")) == ["Memo"]
+}
