@@ -35,8 +35,9 @@ h2 { margin: 0; font: 600 1.3rem var(--font-heading); }
   padding: 1.5rem clamp(1rem, 3.5vw, 2.75rem) 4rem;
 }
 
-/* This menu opens from inside a passage, whose type it would otherwise inherit. */
+/* These menus open from inside a passage, whose type they would otherwise inherit. */
 .chooser { font: 0.93rem / 1.4 var(--font-sans); white-space: normal; }
+.chooser .ask { margin: 0; padding: 0.4rem 0.6rem; color: var(--muted-foreground); }
 
 /* A layer of unfolding has the same color in the text and on the map. */
 .layer-1 { --lines: 1; --ink: #e0a526; }

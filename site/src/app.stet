@@ -9,6 +9,7 @@ import ./state/progress
 import ./views/circles_screen { CirclesScreen }
 import ./views/decode_screen { DecodeScreen }
 import ./views/paste_screen { PasteScreen }
+import ./views/questions_screen { QuestionsScreen }
 import ./views/read_screen { ReadScreen }
 
 const config = site.Config { base: "./" }
@@ -29,6 +30,7 @@ view Page() {
         <ScreenLink screen={:circles} count={progress.circles_found.size}>
           <Icon name={icons.rotate_ccw}/>
         </ScreenLink>
+        <ScreenLink screen={:questions}><Icon name={icons.notebook_pen}/></ScreenLink>
         <ScreenLink screen={:paste}><Icon name={icons.clipboard_paste}/></ScreenLink>
       </nav>
     </header>
@@ -36,6 +38,7 @@ view Page() {
       :entries => <ReadScreen/>
       :decode => <DecodeScreen/>
       :circles => <CirclesScreen/>
+      :questions => <QuestionsScreen/>
       :paste => <PasteScreen/>
     }
     <dialog.ConfirmDialog/>

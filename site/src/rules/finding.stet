@@ -39,7 +39,7 @@ pub fn is_ready_to_learn(article: Article, reader: Reader) -> Bool {
     match reader.sense(part, article.definition) {
       :settled(meant) => reader.known.has(meant.id) or meant.id == article.id
       :undecided => false
-      :no_term => part.gap is none
+      :no_term => not reader.is_gap(part)
       :ordinary_word => true
     }
   })

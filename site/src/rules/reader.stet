@@ -39,11 +39,13 @@ pub WordlessQuestion is Json
 
 // `choices` has the answers that those versions saved, which hold until she answers again.
 // `takes_only_meanings` is her standing answer to the questions that have just one option.
+// `known_words` has the words that are no gaps to her, by their keys.
 pub data Reader {
   known: Set<Text> = Set(),
   answers: Map<Question, Choice> = Map(),
   choices: Map<WordlessQuestion, Choice> = Map(),
   takes_only_meanings: Bool = false,
+  known_words: Map<Text, Text> = Map(),
 }
 
 pub Reader is Json
@@ -172,6 +174,22 @@ pub fn Reader.set_known(edit self, id: Str, is_known: Bool) {
   claim identical(self, Reader { ..old self, known: @known })
 
   if is_known { _ = @known.add(id) } else { _ = @known.swap_remove(id) }
+}
+
+pub fn Reader.knows_word(self, word: Str) -> Bool { @known_words.has(words.name_key(word)) }
+
+pub fn Reader.is_gap(self, part: Part) -> Bool { part.gap is some(word) and not @knows_word(word) }
+
+pub fn Reader.set_word_known(edit self, word: Str, is_known: Bool) {
+  spec key = words.name_key(word)
+  claim every other: Text {
+    @known_words.has(other) == if other == key { is_known } else { (old @known_words).has(other) }
+  }
+
+  claim identical(self, Reader { ..old self, known_words: @known_words })
+
+  wanted = words.name_key(word)
+  if is_known { @known_words[wanted] = word } else { @known_words.retain((it, _) => it != wanted) }
 }
 
 pub fn Reader.choose(edit self, question: Question, choice: Choice) {

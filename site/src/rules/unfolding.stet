@@ -120,7 +120,7 @@ fn Reading.role_of(self, part: Part, position: Int, within: Route, folds: Folds)
   claim @is_sound(Piece { within, position, part, role: result }, folds)
 
   meant = match @reader.sense(part, @source(within)) {
-    :no_term => return if part.gap is none { :no_term } else { :gap }
+    :no_term => return if @reader.is_gap(part) { :gap } else { :no_term }
     :ordinary_word => return :ordinary_word
     :undecided => return :undecided
     :settled(meant) => meant

@@ -6,6 +6,7 @@ pub table Screen | label: Str {
   entries        | "Read"
   decode         | "Decode"
   circles        | "Circles"
+  questions      | "Questions"
   paste          | "Your glossary"
 }
 

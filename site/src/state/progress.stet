@@ -25,6 +25,8 @@ pub fn knows(id: Str) -> Bool { @marks.known.has(id) }
 
 pub fn set_known(id: Str, is_known: Bool) { change(it => it.set_known(id, is_known)) }
 
+pub fn set_word_known(word: Str, is_known: Bool) { change(it => it.set_word_known(word, is_known)) }
+
 pub fn choose(question: Question, choice: Choice) { change(it => it.choose(question, choice)) }
 
 pub fn set_takes_only_meanings(is_on: Bool) { change(it => it.takes_only_meanings = is_on) }

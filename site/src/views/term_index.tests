@@ -47,7 +47,7 @@ test "on a phone the index is in a drawer, and every screen fits" {
   tab.click(css("dialog .index-term", text: "Accrual"))
   expect tab.texts(css("h1")) == ["Accrual"] and tab.count(css("dialog")) == 0
 
-  for screen in ["decode", "circles", "paste"] {
+  for screen in ["decode", "circles", "questions", "paste"] {
     tab.visit("/?screen={screen}")
     expect not tab.overflows_horizontally(css("html"))
   }

@@ -4,6 +4,7 @@
   font: clamp(1.12rem, 2.2vw, 1.4rem) / 2.05 var(--font-heading);
   overflow-wrap: anywhere;
   white-space: pre;
+  outline: none;
 }
 
 /* A line may break within the words, but not between a button and the full stop after it. */

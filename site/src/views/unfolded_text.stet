@@ -10,6 +10,7 @@ import ../rules/unfolding { Piece, Reading, State }
 import ../state/library
 import ../state/place
 import ./chooser { Chooser }
+import ./gap_menu { GapMenu }
 
 const tint_count = 5
 
@@ -17,7 +18,8 @@ pub view UnfoldedText(reading: Reading, pieces: [Piece], on.unfold: Route, on.fo
   live explained = layers.explained(pieces)
   live closings = circles.closings(pieces)
 
-  <p class="passage">
+  // It takes the focus from a gap that she has come to know.
+  <p class="passage" tabindex="-1">
     for i, piece in pieces key piece.address() {
       words = prose.wording(reading, piece)
       if words.is_empty() { continue }
@@ -40,7 +42,7 @@ pub view UnfoldedText(reading: Reading, pieces: [Piece], on.unfold: Route, on.fo
             }
           />
           :no_term => <span class="words">{words}</span>
-          :gap => <span class="term gap">{words}</span>
+          :gap => <GapMenu part={piece.part}/>
           :undecided | :ordinary_word => {}
         }
         for part in reading.choosable_at(piece) key part.text {

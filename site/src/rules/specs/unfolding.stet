@@ -57,7 +57,7 @@ spec fn Reading.is_sound(self, piece: Piece, folds: Folds) -> Bool {
 
   // A term is read in the department of its own definition, and not that of the outermost text.
   meant = match @reader.sense(piece.part, source) {
-    :no_term => return piece.role == if piece.part.gap is none { :no_term } else { :gap }
+    :no_term => return piece.role == if @reader.is_gap(piece.part) { :gap } else { :no_term }
     :ordinary_word => return piece.role == :ordinary_word
     :undecided => return piece.role == :undecided
     :settled(meant) => meant

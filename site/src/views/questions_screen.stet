@@ -1,0 +1,31 @@
+// What she wants to ask, the answers that she has had, and the words that she needn't ask about.
+import icons { Icon }
+import ../state/progress
+
+pub view QuestionsScreen() {
+  <title>"Questions · The Unfolding Glossary"</title>
+  <main class="screen" tabindex="-1">
+    <hgroup>
+      <h1>"Ask a colleague"</h1>
+      <p>"Keep your questions here, and then the answers. They stay in this browser."</p>
+    </hgroup>
+    <KnownWords/>
+  </main>
+}
+
+view KnownWords() {
+  if progress.marks.known_words.is_empty() { return }
+  <section class="stack known-words">
+    <hgroup>
+      <h2>"Words that you know"</h2>
+      <p>"These aren't marked as missing from the glossary. Press one to take that back."</p>
+    </hgroup>
+    <div class="row">
+      for word in progress.marks.known_words.values() {
+        <button aria-label="Take back {word}" on.click={progress.set_word_known(word, false)}>
+          {word}<Icon name={icons.x}/>
+        </button>
+      }
+    </div>
+  </section>
+}
