@@ -19,6 +19,7 @@
 
 .shell > header { padding-inline: 1.25rem; }
 .shell > header .badge { background: var(--circle); color: var(--background); }
+.shell > header .count-questions { background: var(--gap-ink); }
 .brand { font: 600 1.2rem var(--font-heading); }
 h1 { margin: 0; font-size: clamp(1.9rem, 4vw, 2.6rem); font-weight: 600; overflow-wrap: anywhere; }
 h2 { margin: 0; font: 600 1.3rem var(--font-heading); }

@@ -3,9 +3,11 @@ import site
 import widgets/dialog
 import widgets/toasts
 import widgets/tooltips
+import ./rules/asking
 import ./rules/prose
 import ./state/place { Screen }
 import ./state/progress
+import ./state/questions
 import ./views/circles_screen { CirclesScreen }
 import ./views/decode_screen { DecodeScreen }
 import ./views/paste_screen { PasteScreen }
@@ -14,8 +16,10 @@ import ./views/read_screen { ReadScreen }
 
 const config = site.Config { base: "./" }
 
-// What's proved of `plain_text` is true of all that the page copies.
-claim before Clipboard.write(text) { prose.plain_text returned text }
+// What's proved of `plain_text` is true of all that the page copies, apart from her questions.
+claim before Clipboard.write(text) {
+  prose.plain_text returned text or asking.open_questions returned text
+}
 
 // What she pastes or marks stays in her browser.
 claim never uses network
@@ -30,7 +34,9 @@ view Page() {
         <ScreenLink screen={:circles} count={progress.circles_found.size}>
           <Icon name={icons.rotate_ccw}/>
         </ScreenLink>
-        <ScreenLink screen={:questions}><Icon name={icons.notebook_pen}/></ScreenLink>
+        <ScreenLink screen={:questions} count={questions.open_count}>
+          <Icon name={icons.notebook_pen}/>
+        </ScreenLink>
         <ScreenLink screen={:paste}><Icon name={icons.clipboard_paste}/></ScreenLink>
       </nav>
     </header>
@@ -50,6 +56,6 @@ view Page() {
 view ScreenLink(screen: Screen, count: Int = 0, children: view()) {
   <a href={place.link_to_screen(screen)} aria-current={if place.screen == screen { "page" }}>
     children() {screen.label}
-    if count > 0 { <span class="badge">"{count}"</span> }
+    if count > 0 { <span class="badge count-{screen.name}">"{count}"</span> }
   </a>
 }

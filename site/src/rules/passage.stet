@@ -84,7 +84,8 @@ fn between(text: Str, start: Int, end: Int) -> Str {
 spec fn has_just(mentions: [Mention], parts: [Part], text: Str) -> Bool {
   (every mention in mentions { parts.any(part => is_cut_for(part, mention, text)) })
     and every part in parts {
-      (part.meanings.is_empty() and part.gap is none) or mentions.any(mention => is_cut_for(part, mention, text))
+      (part.meanings.is_empty() and part.gap is none)
+        or mentions.any(mention => is_cut_for(part, mention, text))
     }
 }
 

@@ -6,6 +6,7 @@ import ../rules/ledger { Ledger, first_ids }
 import ../rules/pasting
 import ../rules/upgrade
 import ./progress
+import ./questions
 
 pub const sample: Str = embed "sample.txt"
 
@@ -34,7 +35,7 @@ task follow_edits {
   restart on @source
 
   var ledger = copy @entered.ledger
-  ledger.keep_only(Set.of(@entered.ids + progress.own_marks.ids()))
+  ledger.keep_only(Set.of(@entered.ids + progress.own_marks.ids() + questions.own_notebook.ids()))
   if ledger != @saved_ledger.value { @saved_ledger.set(ledger) }
 }
 

@@ -17,6 +17,7 @@ article {
 }
 
 article p { margin: 0; }
+.member-row { display: flex; align-items: start; justify-content: space-between; gap: 0.75rem; }
 .member a { margin-inline-end: 0.2rem; font: 600 1.05rem var(--font-heading); }
 article .ways-out { margin-top: auto; padding-top: 0.5rem; border-top: 1px dashed var(--border); }
 

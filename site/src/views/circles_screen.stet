@@ -4,6 +4,7 @@ import ../rules/circles { Circle }
 import ../state/library
 import ../state/place
 import ../state/progress
+import ./ask_button { AskButton }
 import ./ring { Ring }
 
 // More terms than this would crowd a ring, so they're only listed.
@@ -46,7 +47,10 @@ view CircleCard(circle: Circle) {
     if circle.members.size <= most_in_ring { <Ring members={circle.members}/> }
     for id in circle.members {
       entry = library.glossary.article(id).entry
-      <p class="member"><a href={place.link_to(id)}>{entry.term}</a>" {entry.definition}"</p>
+      <div class="member-row">
+        <p class="member"><a href={place.link_to(id)}>{entry.term}</a>" {entry.definition}"</p>
+        <AskButton id={id}/>
+      </div>
     }
     if not circle.is_closed() {
       <p class="muted ways-out">

@@ -1,6 +1,11 @@
 // What she wants to ask, the answers that she has had, and the words that she needn't ask about.
 import icons { Icon }
+import ../rules/asking
+import ../state/library
 import ../state/progress
+import ../state/questions
+import ./copying
+import ./question_card { QuestionCard }
 
 pub view QuestionsScreen() {
   <title>"Questions · The Unfolding Glossary"</title>
@@ -9,6 +14,26 @@ pub view QuestionsScreen() {
       <h1>"Ask a colleague"</h1>
       <p>"Keep your questions here, and then the answers. They stay in this browser."</p>
     </hgroup>
+    <div class="row">
+      <button
+        class="primary"
+        disabled={questions.open_count == 0}
+        on.click={copying.copy_text(asking.open_questions(questions.notebook, library.glossary))}
+      >
+        <Icon name={icons.clipboard_copy}/>"Copy questions"
+      </button>
+    </div>
+    if questions.notebook.inquiries.is_empty() {
+      <p class="empty">
+        "No questions yet. Press a word that isn't in the glossary, or “Ask about this” on an entry."
+      </p>
+    } else {
+      <ol class="questions">
+        for topic, inquiry in questions.notebook.inquiries key topic {
+          <QuestionCard topic={topic} inquiry={inquiry}/>
+        }
+      </ol>
+    }
     <KnownWords/>
   </main>
 }

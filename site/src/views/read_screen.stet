@@ -5,6 +5,7 @@ import ../rules/finding
 import ../rules/glossary { Article }
 import ../state/library
 import ../state/place
+import ./ask_button { AskButton }
 import ./circles_screen { CircleNotice }
 import ./department_badge { DepartmentBadge }
 import ./known_box { KnownBox }
@@ -72,6 +73,7 @@ view EntryPage(article: Article) {
       }
       <DepartmentBadge department={article.entry.department}/>
       <KnownBox id={article.id} class="end"/>
+      <AskButton id={article.id}/>
     </div>
     <Namesakes article={article}/>
     <CircleNotice id={article.id}/>

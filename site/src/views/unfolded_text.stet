@@ -42,7 +42,7 @@ pub view UnfoldedText(reading: Reading, pieces: [Piece], on.unfold: Route, on.fo
             }
           />
           :no_term => <span class="words">{words}</span>
-          :gap => <GapMenu part={piece.part}/>
+          :gap => <GapMenu piece={piece} source={reading.source(piece.within)}/>
           :undecided | :ordinary_word => {}
         }
         for part in reading.choosable_at(piece) key part.text {

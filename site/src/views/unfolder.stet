@@ -1,6 +1,5 @@
 // A passage whose terms unfold in place, with the buttons that unfold and fold all of them.
 import icons { Icon }
-import widgets/toasts
 import ../rules/folds { Folds }
 import ../rules/layers
 import ../rules/passage { Passage }
@@ -8,6 +7,7 @@ import ../rules/prose
 import ../rules/unfolding { Reading }
 import ../state/library
 import ../state/progress
+import ./copying
 import ./term_map { TermMap }
 import ./terms_used { TermsUsed }
 import ./unfolded_text { UnfoldedText }
@@ -37,7 +37,7 @@ pub view Unfolder(passage: Passage) {
         <button disabled={@is_original} on.click={@folds = Folds()}>
           <Icon name={icons.fold_horizontal}/>"Fold back"
         </button>
-        <button class="ghost" on.click={copy_text(prose.plain_text(@reading, @pieces))}>
+        <button class="ghost" on.click={copying.copy_text(prose.plain_text(@reading, @pieces))}>
           <Icon name={icons.clipboard_copy}/>"Copy"
         </button>
       </div>
@@ -55,15 +55,5 @@ pub view Unfolder(passage: Passage) {
       <TermMap reading={@reading} folds={edit @folds}/>
       <TermsUsed reading={@reading} pieces={@pieces}/>
     </div>
-  }
-}
-
-action copy_text(text: Text) {
-  skip if running
-
-  if await Clipboard.write(text) {
-    toasts.show("Copied.", kind: :success)
-  } else {
-    toasts.show("This browser wouldn't copy it.", kind: :error)
   }
 }

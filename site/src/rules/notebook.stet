@@ -1,0 +1,53 @@
+// The questions that she means to ask a colleague.
+import json { Json }
+import ./words
+
+// What a question is about: a word, by its key, or an entry, by its id.
+pub type Topic = word(Text) | entry(Text)
+pub Topic is Json
+
+pub fn topic_of(word: Str) -> Topic { :word(words.name_key(word)) }
+
+// Where she first asked: a department's label, and a gap's sentence or an entry's definition.
+pub data Context { department: Text, text: Text }
+pub Context is Json
+
+pub data Inquiry { term: Text, context: Context? = none }
+pub Inquiry is Json
+
+// `inquiries` is in the order that she asked them.
+pub type Notebook { pub readonly inquiries: Map<Topic, Inquiry> = Map() }
+pub Notebook is Json
+
+pub fn Notebook.new() -> Notebook { Notebook {} }
+
+pub fn Notebook.ask(edit self, topic: Topic, term: Str, context: Context) {
+  // To ask again changes nothing, and a new question goes last.
+  claim if (old @inquiries).has(topic) {
+    identical(self, old self)
+  } else {
+    @inquiries.keys() == (old @inquiries).keys() + [topic]
+      and @inquiries.get(topic) == Inquiry { term, context }
+  }
+
+  claim @has_the_rest_of(old self, topic)
+
+  if not @inquiries.has(topic) { @inquiries[topic] = Inquiry { term, context } }
+}
+
+pub fn Notebook.drop(edit self, topic: Topic) {
+  claim not @inquiries.has(topic) and @has_the_rest_of(old self, topic)
+
+  @inquiries.retain((other, _) => other != topic)
+}
+
+spec fn Notebook.has_the_rest_of(self, before: Notebook, topic: Topic) -> Bool {
+  every other: Topic {
+    other == topic or @inquiries.get(other) == before.inquiries.get(other)
+  }
+}
+
+// The entries that her questions are about.
+pub fn Notebook.ids(self) -> List<Text> {
+  @inquiries.keys().filter_map(topic => if topic is :entry(id) { some(copy id) } else { none })
+}

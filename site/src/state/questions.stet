@@ -1,0 +1,33 @@
+// Her questions, which are kept in this browser, apart from the text that she pasted.
+import storage
+import ../rules/asking
+import ../rules/notebook { Context, Notebook, Topic, topic_of }
+import ../rules/passage { Passage }
+import ./library
+
+live own = storage.slot("glossary.notebook", Notebook())
+live of_sample = storage.slot("glossary.sample_notebook", Notebook())
+
+pub live own_notebook = @own.value
+pub live notebook = if library.is_sample { @of_sample.value } else { @own_notebook }
+pub live open_count = @notebook.inquiries.size
+
+pub fn has_asked(topic: Topic) -> Bool { @notebook.inquiries.has(topic) }
+
+// The word is the gap at `position` in `passage`.
+pub fn ask_about_gap(word: Str, passage: Passage, position: Int) {
+  context = asking.context_of(passage, position)
+  change(it => it.ask(topic_of(word), word, context))
+}
+
+pub fn ask_about_entry(id: Str) {
+  entry = copy library.glossary.article(id).entry
+  context = Context { department: entry.department.label(), text: entry.definition }
+  change(it => it.ask(:entry(id), entry.term, context))
+}
+
+pub fn drop(topic: Topic) { change(it => it.drop(topic)) }
+
+fn change(make_change: pure fn(edit Notebook)) {
+  if library.is_sample { @of_sample.change(make_change) } else { @own.change(make_change) }
+}

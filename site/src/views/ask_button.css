@@ -1,0 +1,1 @@
+.ask-button { flex: none; outline: none; }

@@ -1,0 +1,29 @@
+import ../state/library
+import ../state/place
+import ../state/questions
+
+// Adds an entry to her questions, and then leads to them.
+pub view AskButton(id: Str) {
+  live term = library.glossary.term(id)
+
+  // It takes the focus when the button gives way to the link.
+  <span class="ask-button" tabindex="-1">
+    if questions.has_asked(:entry(id)) {
+      <a
+        class="button small ghost"
+        href={place.link_to_screen(:questions)}
+        aria-label="See your question: {@term}"
+      >
+        "See your question"
+      </a>
+    } else {
+      <button
+        class="small"
+        aria-label="Ask about this: {@term}"
+        on.click={questions.ask_about_entry(id)}
+      >
+        "Ask about this"
+      </button>
+    }
+  </span>
+}

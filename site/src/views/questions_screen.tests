@@ -1,0 +1,58 @@
+import test_tabs { css, open_tab }
+import ./helpers { ask_about_gap, decode, use_glossary }
+
+with test_tabs
+
+test "questions from two tabs are listed in the order asked, until she drops them" {
+  (tab, other) = (open_tab("/"), open_tab("/?screen=circles"))
+  decode(tab, "Finance", "Our NRR fell. Bring both QBRs.")
+  ask_about_gap(tab, "QBRs")
+  other.click("Ask about this: Alignment")
+  ask_about_gap(tab, "NRR")
+  other.click("See your question: Alignment")
+  expect other.texts(css(".questions h2")) == ["QBR", "Alignment", "NRR"]
+  expect other.texts(css(".context"))[0] == "Seen in Finance: “Bring both QBRs.”"
+  expect tab.texts(css(".count-questions")) == ["3"]
+
+  decode(tab, "Sales", "A QBR.")
+  tab.click("QBR: not in the glossary")
+  tab.click("See your question")
+  tab.click("Drop QBR")
+  expect other.texts(css(".questions h2")) == ["Alignment", "NRR"]
+  for term in ["NRR", "Alignment"] { other.click("Drop {term}") }
+  expect tab.is_disabled("Copy questions") and tab.has_text(css(".empty"), "No questions yet.")
+}
+
+test "a gap's question has the sentence and the department of the text that it's in" {
+  tab = open_tab("/")
+  use_glossary(tab, "Memo [Legal]: Hi. A margin on NRR.\nMargin: Sums. EBITDA over sales.")
+  tab.click("Unfold all")
+  for word in ["NRR", "EBITDA"] { ask_about_gap(tab, word) }
+  tab.visit("/?screen=questions")
+  tab.click("Copy questions")
+  expect tab.copied() == """
+    What does "NRR" mean? Seen in Legal: "A margin on NRR."
+    What does "EBITDA" mean? Seen in General: "EBITDA over sales."
+    """
+
+  // The sample has its own.
+  use_glossary(tab, "")
+  expect tab.count(css(".question-card")) == 0
+}
+
+test "a question follows its entry through edits, and outlasts it" {
+  tab = open_tab("/")
+  use_glossary(tab, "Cover: A meal.")
+  tab.click("Ask about this: Cover")
+  tab.click("See your question: Cover")
+  for (source, words) in [
+    ("Cover: A guest.", `says: "A guest."`),
+    ("Pass: A shelf.", `said: "A meal."`),
+    ("Cover: A lid.\nCover: A guest.", `says: "A guest."`),
+  ] {
+    use_glossary(tab, source)
+    tab.reload()
+    tab.click("Copy questions")
+    expect tab.copied() == `What does "Cover" mean? The glossary ` + words
+  }
+}
