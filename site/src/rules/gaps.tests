@@ -1,8 +1,11 @@
-import ./helpers { glossary_of }
+import ./glossary { Glossary }
+import ./ledger { first_ids }
+import ./pasting
 
 // Each gap as it's written, with its word.
-fn gaps_in(text: Str, source: Str = "Memo: x") -> List<Text> {
-  parts = glossary_of(source).link("message", :general, text).parts
+fn gaps_in(text: Str, source: Str = "Memo: x", typed: List<Text> = []) -> List<Text> {
+  entries = pasting.read(source).entries
+  parts = Glossary(entries, first_ids(entries), typed: typed).link("message", :general, text).parts
   parts.filter_map(part => "{part.text}={try part.gap}")
 }
 
@@ -56,3 +59,42 @@ test "gaps agree with the ticket's words, taken a letter at a time" (written: Li
 }
 
 fn spelled(word: [Sign]) -> Text { word.map(it => it.text).join("") }
+
+test "a typed word fits in any capitals, and with a small s, but not in a word or a clock time" {
+  expect gaps_in("Am, AM, ams, amS, ample, 3 am", typed: ["am"]) == ["Am=am", "AM=AM", "ams=am"]
+  expect gaps_in("r&d, R&Ds, R & D", typed: ["R&D"]) == ["r&d=R&D", "R&Ds=R&D"]
+}
+
+expect as_asked(each(" QBRs\t", "QBR")) == "QBR" and as_asked("all \n hands") == "all hands"
+
+type Noun = al | bo | cy
+type Name = List<Noun> where 1 <= it.size <= 3
+type Sentence = List<Noun> where it.size <= 12
+
+fn joined(nouns: [Noun]) -> Text { nouns.map(noun => noun.name).join(" ") }
+
+// The slow and obvious model: where each of these stands, taking the longest from left to right,
+// and leaving alone the places that are taken.
+fn places_of(names: [Name], text: [Noun], taken: [(Int, Int)]) -> List<(Int, Int)> {
+  var found = List<(Int, Int)>()
+  for start in 0..text.size {
+    for end in reverse start + 1..=text.size {
+      is_free = (taken + found).all(((from, to)) => to <= start or end <= from)
+      if is_free and names.any(name => name == text[start..end]) { found.push((start, end)) }
+    }
+  }
+
+  found
+}
+
+test "typed phrases are found just where they overlap no name" (
+  names: List<Name>,
+  typed: List<Name>,
+  text: Sentence,
+) {
+  source = "Memo: x\n{names.map(name => "{joined(name)}: x").join("\n")}"
+  expected = places_of(typed, text, places_of(names, text, []))
+    .map(((start, end)) => { "{joined(text[start..end])}={joined(text[start..end])}" })
+
+  expect gaps_in(joined(text), source: source, typed: typed.map(it => joined(it))) == expected
+}

@@ -1,6 +1,6 @@
 // A glossary whose definitions have been linked to each other.
 import ./entry { Department, Entry }
-import ./gaps
+import ./gaps { Phrases }
 import ./lexicon { Lexicon, Mention }
 import ./meaning { Meaning }
 import ./passage { Passage }
@@ -11,7 +11,7 @@ import ./words
 pub data Article { key id: Text, entry: Entry, definition: Passage }
 
 // `articles` is by id, in the order that they were written.
-pub type Glossary { pub readonly articles: Map<Text, Article>, lexicon: Lexicon }
+pub type Glossary { pub readonly articles: Map<Text, Article>, lexicon: Lexicon, phrases: Phrases }
   // A definition is its entry's own text, and is read in its entry's department.
   claim every id, article in @articles { article.is_filed_under(id) }
   // Each meaning that's found for a word is one of these entries, and has that entry's department.
@@ -37,8 +37,9 @@ spec fn Article.is_filed_under(self, id: Str) -> Bool {
     and @definition.text == @entry.definition
 }
 
-// `ids` has one for each entry, from a ledger.
-pub fn Glossary.new(entries: [Entry], ids: [Text]) -> Glossary {
+// `ids` has one for each entry, from a ledger. `typed` has the words and phrases that she has said
+// are gaps.
+pub fn Glossary.new(entries: [Entry], ids: [Text], typed: [Text] = []) -> Glossary {
   // No entry is lost to a namesake, and none is made up.
   claim every entry in entries {
     any _, article in result.articles { article.entry == entry }
@@ -46,7 +47,7 @@ pub fn Glossary.new(entries: [Entry], ids: [Text]) -> Glossary {
 
   claim every _, article in result.articles { entries.has(article.entry) }
 
-  named = with_ids(entries, ids)
+  (named, phrases) = (with_ids(entries, ids), Phrases(typed))
   var lexicon = Lexicon(), articles = Map<Text, Article>()
   for id, entry in named {
     invariant every it: Meaning {
@@ -65,7 +66,7 @@ pub fn Glossary.new(entries: [Entry], ids: [Text]) -> Glossary {
     }
 
     definition =
-      Passage(id, entry.department, entry.definition, mentions_in(entry.definition, lexicon))
+      Passage(id, entry.department, entry.definition, mentions_in(entry.definition, lexicon, phrases))
     articles[id] = Article { id, entry, definition }
   }
 
@@ -73,7 +74,7 @@ pub fn Glossary.new(entries: [Entry], ids: [Text]) -> Glossary {
     if lexicon.has(it) { is_among(articles, it) }
   }
 
-  Glossary { articles, lexicon }
+  Glossary { articles, lexicon, phrases }
 }
 
 // An entry that was pasted twice is kept once. Two that differ both stay, even if their digests in
@@ -95,11 +96,11 @@ fn with_ids(entries: [Entry], ids: [Text]) -> Map<Text, Entry> {
   named
 }
 
-fn mentions_in(text: Str, lexicon: Lexicon) -> List<Mention> {
+fn mentions_in(text: Str, lexicon: Lexicon, phrases: Phrases) -> List<Mention> {
   claim every mention in result { mention.meanings.all(meaning => lexicon.has(meaning)) }
 
   tokens = words.tokenize(text)
-  gaps.among(lexicon.spot(text, tokens), text, tokens)
+  gaps.among(lexicon.spot(text, tokens), text, tokens, phrases)
 }
 
 pub fn Glossary.article(self, id: Str) -> read Article {
@@ -113,7 +114,7 @@ pub fn Glossary.link(self, id: Str, home: Department, text: Str) -> Passage {
   claim result.id == id and result.home == home and result.text == text
   claim links_to(@articles, result)
 
-  Passage(id, home, text, mentions_in(text, @lexicon))
+  Passage(id, home, text, mentions_in(text, @lexicon, @phrases))
 }
 
 // The glossary with each name that she has called ordinary cut at the shorter names within it.
@@ -126,7 +127,7 @@ pub fn Glossary.as_read_by(self, reader: Reader) -> Glossary {
     articles[id] = Article { ..article, definition: @reread(article.definition, reader) }
   }
 
-  Glossary { articles, lexicon: @lexicon }
+  Glossary { articles, lexicon: @lexicon, phrases: @phrases }
 }
 
 // The same for one text.

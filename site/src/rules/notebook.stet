@@ -12,7 +12,9 @@ pub fn topic_of(word: Str) -> Topic { :word(words.name_key(word)) }
 pub data Context { department: Text, text: Text }
 pub Context is Json
 
-pub data Inquiry { term: Text, context: Context? = none }
+// A word that she has typed in is a gap in any capitals. It has no context if that was how she first
+// asked.
+pub data Inquiry { term: Text, context: Context? = none, is_typed: Bool = false }
 pub Inquiry is Json
 
 // `inquiries` is in the order that she asked them.
@@ -35,6 +37,14 @@ pub fn Notebook.ask(edit self, topic: Topic, term: Str, context: Context) {
   if not @inquiries.has(topic) { @inquiries[topic] = Inquiry { term, context } }
 }
 
+pub fn Notebook.type_in(edit self, word: Str) {
+  spec asked = (old @inquiries).get(topic_of(word)) else Inquiry { term: word }
+  claim @inquiries.get(topic_of(word)) == Inquiry { ..asked, is_typed: true }
+  claim @has_the_rest_of(old self, topic_of(word))
+
+  @inquiries.get_or_insert(topic_of(word), Inquiry { term: word }).is_typed = true
+}
+
 pub fn Notebook.drop(edit self, topic: Topic) {
   claim not @inquiries.has(topic) and @has_the_rest_of(old self, topic)
 
@@ -50,4 +60,9 @@ spec fn Notebook.has_the_rest_of(self, before: Notebook, topic: Topic) -> Bool {
 // The entries that her questions are about.
 pub fn Notebook.ids(self) -> List<Text> {
   @inquiries.keys().filter_map(topic => if topic is :entry(id) { some(copy id) } else { none })
+}
+
+// The words and phrases that are gaps because she typed them in.
+pub fn Notebook.typed(self) -> List<Text> {
+  @inquiries.values().filter(it => it.is_typed).map(it => copy it.term)
 }

@@ -3,8 +3,9 @@ import ./entry { Department }
 import ./lexicon { Mention }
 import ./meaning { Meaning }
 
-// Where a part ends: `short_by` bytes before the end of the part that had this `number` when the
-// text was first cut. So it stays the same when another name is cut afresh.
+// Where a part ends: `short_by` bytes before the end of the name that had this `number` when the
+// text was first cut, or of the whole text if that's 0. So a name's stays the same when another is
+// cut afresh, and when a gap comes or goes.
 pub data End { number: Int, short_by: Int = 0 }
 
 // A term, a gap, or the ordinary words between two of those. Only a term has meanings.
@@ -51,28 +52,29 @@ fn cut(text: Str, mentions: [Mention], name_end: End?) -> List<Part> {
   claim result.flat_map(part => part.text.bytes) == text.bytes
   claim has_just(mentions, result, text)
 
-  var parts = List<Part>(), done = 0
+  var parts = List<Part>(), done = 0, names = 0
   for mention in mentions {
     Mention { start, end, meanings, is_miscased, gap } = mention
     if done != start {
-      plain_end = end_of(parts.size, text.size - start, name_end)
+      plain_end = end_of(0, text.size - start, name_end)
       parts.push(Part { text: between(text, done, start), end: plain_end })
     }
 
-    term_end = end_of(parts.size, text.size - end, name_end)
+    if gap is none { names += 1 }
+    term_end = end_of(if gap is none { names } else { 0 }, text.size - end, name_end)
     parts.push(Part { text: between(text, start, end), end: term_end, meanings, is_miscased, gap })
     done = end
   }
 
   if done < text.size {
-    parts.push(Part { text: between(text, done, text.size), end: end_of(parts.size, 0, name_end) })
+    parts.push(Part { text: between(text, done, text.size), end: end_of(0, 0, name_end) })
   }
 
   parts
 }
 
 fn end_of(number: Int, bytes_left: Int, name_end: End?) -> End {
-  outer = name_end else return End { number }
+  outer = name_end else return End { number, short_by: if number == 0 { bytes_left } else { 0 } }
   End { ..outer, short_by: outer.short_by + bytes_left }
 }
 

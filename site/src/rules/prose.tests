@@ -126,9 +126,9 @@ fn linked(entries: [Written]) -> Glossary {
   Glossary(written, first_ids(written))
 }
 
-// Every word has an entry, so a definition's two words are its second and fourth parts.
+// Every word has an entry, so a definition's two words are its first and second names.
 fn route_of(way: Way, ids: [Text]) -> Route {
-  way.map(((which, entry)) => Step { end: End { number: 2 * which + 1 }, id: ids[entry] })
+  way.map(((which, entry)) => Step { end: End { number: which + 1 }, id: ids[entry] })
 }
 
 test "whatever she does, the copy and the status agree with a plain model" (

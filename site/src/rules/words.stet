@@ -45,12 +45,13 @@ pub fn as_seen(text: Str) -> Text { unicode.nfc(unicode.split_where(text, is_uns
 // Two names have the same key if they differ only in case, spacing and hyphens.
 pub fn name_key(name: Str) -> Text {
   var key = ""
-  for i, token in tokenize(name) {
-    if i > 0 and token.follows_gap { key.add(" ") }
-    key.add(token.key)
-  }
-
+  for token in tokenize(name) { add_to_key(edit key, token) }
   key
+}
+
+pub fn add_to_key(edit key: Text, token: Token) {
+  if token.follows_gap and not key.is_empty() { key.add(" ") }
+  key.add(token.key)
 }
 
 // Whether it has capitals that the start of a sentence wouldn't explain, as "IT" and "SaaS" have.

@@ -4,6 +4,7 @@ import ../rules/asking
 import ../rules/notebook { Context, Notebook, Topic, topic_of }
 import ../rules/passage { Passage }
 import ./library
+import ./progress
 
 live own = storage.slot("glossary.notebook", Notebook())
 live of_sample = storage.slot("glossary.sample_notebook", Notebook())
@@ -24,6 +25,12 @@ pub fn ask_about_entry(id: Str) {
   entry = copy library.glossary.article(id).entry
   context = Context { department: entry.department.label(), text: entry.definition }
   change(it => it.ask(:entry(id), entry.term, context))
+}
+
+// To type in a word takes back having said that she knows it.
+pub fn type_in(word: Str) {
+  change(it => it.type_in(word))
+  if progress.marks.knows_word(word) { progress.set_word_known(word, false) }
 }
 
 pub fn drop(topic: Topic) { change(it => it.drop(topic)) }

@@ -1,5 +1,5 @@
 import json
-import test_tabs { BrowserTab }
+import test_tabs { BrowserTab, css }
 
 pub fn use_glossary(tab: BrowserTab, source: Str) {
   tab.store(:local, "glossary.source", json.encode(Text(source)))
@@ -15,3 +15,11 @@ pub fn ask_about_gap(tab: BrowserTab, written: Str) {
   tab.click("{written}: not in the glossary")
   tab.click("Ask about it")
 }
+
+pub fn type_in(tab: BrowserTab, word: Str) {
+  tab.type("A word or phrase", word)
+  tab.click("Add question")
+}
+
+// The link's name has the count of her open questions.
+pub fn go_to(tab: BrowserTab, screen: Str) { tab.click(css("nav a[href*='screen={screen}']")) }

@@ -1,6 +1,10 @@
 // What she wants to ask, the answers that she has had, and the words that she needn't ask about.
 import icons { Icon }
+import widgets/toasts
 import ../rules/asking
+import ../rules/gaps
+import ../rules/notebook { topic_of }
+import ../rules/words
 import ../state/library
 import ../state/progress
 import ../state/questions
@@ -14,7 +18,8 @@ pub view QuestionsScreen() {
       <h1>"Ask a colleague"</h1>
       <p>"Keep your questions here, and then the answers. They stay in this browser."</p>
     </hgroup>
-    <div class="row">
+    <div class="row tools">
+      <TypeIn/>
       <button
         class="primary"
         disabled={questions.open_count == 0}
@@ -36,6 +41,23 @@ pub view QuestionsScreen() {
     }
     <KnownWords/>
   </main>
+}
+
+view TypeIn() {
+  var typed = ""
+
+  live word = gaps.as_asked(@typed)
+
+  fn add_question() {
+    if questions.has_asked(topic_of(@word)) { toasts.show("“{@word}” is already on your list.") }
+    questions.type_in(@word)
+    @typed = ""
+  }
+
+  <form class="type-in" on.submit={add_question()}>
+    <input aria-label="A word or phrase" placeholder="Any word or phrase" value={edit @typed}/>
+    <button disabled={words.name_key(@word).is_empty()}>"Add question"</button>
+  </form>
 }
 
 view KnownWords() {

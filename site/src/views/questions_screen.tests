@@ -1,5 +1,5 @@
 import test_tabs { css, open_tab }
-import ./helpers { ask_about_gap, decode, use_glossary }
+import ./helpers { ask_about_gap, decode, go_to, type_in, use_glossary }
 
 with test_tabs
 
@@ -55,4 +55,50 @@ test "a question follows its entry through edits, and outlasts it" {
     tab.click("Copy questions")
     expect tab.copied() == `What does "Cover" mean? The glossary ` + words
   }
+}
+
+test "what she types in is a gap too, and each question is copied once, as she first asked it" {
+  tab = open_tab("/")
+  decode(tab, "Finance", "Our NRR fell. Bring EBITDA to both QBRs at 3 PM, OK? The QBR is short.")
+  for word in ["NRR", "QBRs"] { ask_about_gap(tab, word) }
+  tab.visit("/?trail=general.alignment")
+  tab.click("Ask about this: Alignment")
+  go_to(tab, "questions")
+  for word in ["boil the ocean", "QBR"] { type_in(tab, word) }
+  decode(tab, "Finance", "Let's not Boil the Ocean.")
+  expect tab.texts(css(".outlook")) == ["1 word isn't in the glossary."]
+  expect tab.texts(css(".passage .gap")) == ["Boil the Ocean"]
+  tab.type("Message", "A qbr, two QBRs, an nrr.")
+  expect tab.texts(css(".passage .gap")) == ["qbr", "QBRs"]
+  expect tab.texts(css(".outlook")) == ["1 word isn't in the glossary."]
+
+  tab.reload()
+  go_to(tab, "questions")
+  tab.click("Copy questions")
+  expect tab.copied() == """
+    What does "NRR" mean? Seen in Finance: "Our NRR fell."
+    What does "QBR" mean? Seen in Finance: "Bring EBITDA to both QBRs at 3 PM, OK?"
+    What does "Alignment" mean? The glossary says: "Having buy-in from everyone."
+    What does "boil the ocean" mean?
+    """
+}
+
+test "a typed phrase is a gap in definitions too, until she knows it or drops it" {
+  (tab, other) = (open_tab("/"), open_tab("/?screen=questions"))
+  use_glossary(tab, "Memo: A NRR dip, and a talk.\nTalk: Plain.")
+  tab.click("Unfold all")
+  other.type("A word or phrase", " \u{200b}")
+  expect other.is_disabled("Add question")
+  type_in(other, " nrr  dip ")
+  expect tab.texts(css(".passage .gap")) == ["NRR dip"]
+
+  tab.click("NRR dip: not in the glossary")
+  tab.click("I know this word")
+  expect tab.texts(css(".passage .gap")) == ["NRR"]
+  expect tab.texts(css(".passage .unfolded")) == ["talk"]
+
+  type_in(other, "NRR Dip")
+  expect tab.texts(css(".passage .gap")) == ["NRR dip"] and other.count(css(".known-words")) == 0
+  other.click("Drop nrr dip")
+  expect tab.texts(css(".passage .gap")) == ["NRR"]
 }
