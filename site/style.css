@@ -15,6 +15,7 @@
   --question: light-dark(#1d5fb0, #8ebcf7);
   --circle: light-dark(#7a43b6, #c9a5f2);
   --gap-ink: light-dark(#b01f6b, #f59ac6);
+  --note-ink: light-dark(#0d6b72, #74d0d6);
 }
 
 .shell > header { padding-inline: 1.25rem; }

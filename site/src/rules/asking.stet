@@ -5,9 +5,10 @@ import ./notebook { Context, Inquiry, Notebook, Topic }
 import ./passage { Passage }
 
 // The department and the original sentence of the part at `position`.
-pub fn context_of(passage: Passage, position: Int) -> Context {
+pub fn context_of(passage: Passage, position: Int, glossary: Glossary) -> Context {
   start = passage.parts[..position].sum(part => part.text.size)
-  Context { department: passage.home.label(), text: sentence_at(passage.text, start) }
+  is_hers = glossary.articles.get(passage.id)?.is_hers() == true
+  Context { department: passage.home.label(), text: sentence_at(passage.text, start), is_hers }
 }
 
 // The sentence that has the byte at `place`.
@@ -31,7 +32,7 @@ fn is_line_break(char: Char) -> Bool { char is '\n'..='\r' | '\u{85}' | '\u{2028
 // A question about an entry goes by its latest words, for as long as it's in the glossary.
 pub fn brought_up_to_date(topic: Topic, inquiry: Inquiry, glossary: Glossary) -> Inquiry {
   :entry(id) = topic else return inquiry
-  entry = (glossary.articles.get(id) else return inquiry).entry
+  entry = glossary.articles.get(id)?.as_pasted() else return inquiry
   context = Context { department: entry.department.label(), text: entry.definition }
   Inquiry { ..inquiry, term: entry.term, context }
 }
@@ -47,7 +48,12 @@ pub fn lead_in(topic: Topic, context: Context, glossary: Glossary) -> Text {
 
 // The unanswered questions, a line each.
 pub fn open_questions(notebook: Notebook, glossary: Glossary) -> Text {
-  notebook.inquiries.map((topic, inquiry) => line_for(topic, inquiry, glossary)).join("\n")
+  var lines = List<Text>()
+  for topic, inquiry in notebook.inquiries {
+    if inquiry.note is none { lines.push(line_for(topic, inquiry, glossary)) }
+  }
+
+  lines.join("\n")
 }
 
 fn line_for(topic: Topic, inquiry: Inquiry, glossary: Glossary) -> Text {

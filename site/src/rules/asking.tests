@@ -1,9 +1,10 @@
 import ./helpers { glossary_of }
 
 fn sentence_with_gap(text: Str) -> Text {
-  passage = glossary_of("Café: x").link("message", :general, text)
+  glossary = glossary_of("Café: x")
+  passage = glossary.link("message", :general, text)
   position = passage.parts.find_where(part => part.gap is not none) else panic("it has a gap")
-  context_of(passage, position).text
+  context_of(passage, position, glossary).text
 }
 
 test "a sentence ends at a line break, or at a stop before a space" {

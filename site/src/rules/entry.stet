@@ -19,9 +19,6 @@ pub data Entry {
 
 pub fn Entry.names(self) -> List<Text> { [@term] + @aliases }
 
-// The term with its department, which tells it from its namesakes.
-pub fn Entry.title(self) -> Text { "{@term} ({@department.label()})" }
-
 // A line that couldn't be read as an entry. Lines count from 1.
 pub data Skipped { line: Int, text: Text }
 

@@ -3,12 +3,30 @@ import ./entry { Department, Entry }
 import ./gaps { Phrases }
 import ./lexicon { Lexicon, Mention }
 import ./meaning { Meaning }
+import ./notebook { Notes }
 import ./passage { Passage }
 import ./reader { Reader }
 import ./words
 
-// An entry, with its definition cut at the terms that it uses.
-pub data Article { key id: Text, entry: Entry, definition: Passage }
+// Whose words a definition is in. A note on an entry keeps those that it has taken the place of.
+pub type Origin = company | note_on_entry(company_words: Text)
+
+// An entry as she reads it, with its definition cut at the terms that it uses.
+pub data Article { key id: Text, entry: Entry, definition: Passage, origin: Origin }
+
+pub fn Article.is_hers(self) -> Bool { @origin != :company }
+
+pub fn Article.as_pasted(self) -> Entry? {
+  match @origin {
+    :company => @entry
+    :note_on_entry(definition) => Entry { ..@entry, definition }
+  }
+}
+
+// The term with its department, which tells it from its namesakes.
+pub fn Article.title(self) -> Text {
+  "{@entry.term} ({@entry.department.label()}{if @is_hers() { ", your note" } else { "" }})"
+}
 
 // `articles` is by id, in the order that they were written.
 pub type Glossary { pub readonly articles: Map<Text, Article>, lexicon: Lexicon, phrases: Phrases }
@@ -37,15 +55,23 @@ spec fn Article.is_filed_under(self, id: Str) -> Bool {
     and @definition.text == @entry.definition
 }
 
+// What's called the company's is the company's, and what's called hers is her note on that entry.
+spec fn Article.is_true_to(self, entries: [Entry], notes: Notes) -> Bool {
+  note = notes.on_entries.get(@id)
+  @as_pasted() is some(pasted)
+    and entries.has(pasted)
+    and if @is_hers() { note == @entry.definition } else { note is none }
+}
+
 // `ids` has one for each entry, from a ledger. `typed` has the words and phrases that she has said
 // are gaps.
-pub fn Glossary.new(entries: [Entry], ids: [Text], typed: [Text] = []) -> Glossary {
-  // No entry is lost to a namesake, and none is made up.
+pub fn Glossary.new(entries: [Entry], ids: [Text], typed: [Text] = [], notes: Notes = Notes {}) -> Glossary {
+  // No entry is lost to a namesake or changed by a note, and none is made up.
   claim every entry in entries {
-    any _, article in result.articles { article.entry == entry }
+    any _, article in result.articles { article.as_pasted() == entry }
   }
 
-  claim every _, article in result.articles { entries.has(article.entry) }
+  claim every _, article in result.articles { article.is_true_to(entries, notes) }
 
   (named, phrases) = (with_ids(entries, ids), Phrases(typed))
   var lexicon = Lexicon(), articles = Map<Text, Article>()
@@ -58,16 +84,22 @@ pub fn Glossary.new(entries: [Entry], ids: [Text], typed: [Text] = []) -> Glossa
   }
 
   for id, entry in named {
-    invariant every done, kept in named { _rest.has(done) or articles.get(done)?.entry == kept }
+    invariant every done, kept in named { _rest.has(done) or articles.get(done)?.as_pasted() == kept }
     invariant every _, article in articles {
       every part in article.definition.parts {
         every it in part.meanings { lexicon.has(it) }
       }
     }
 
-    definition =
-      Passage(id, entry.department, entry.definition, mentions_in(entry.definition, lexicon, phrases))
-    articles[id] = Article { id, entry, definition }
+    var hers = entry, origin = Origin.company
+    if notes.on_entries.get(id) is some(note) {
+      hers.definition = note
+      origin = :note_on_entry(entry.definition)
+    }
+
+    mentions = mentions_in(hers.definition, lexicon, phrases)
+    definition = Passage(id, hers.department, hers.definition, mentions)
+    articles[id] = Article { id, entry: hers, definition, origin }
   }
 
   prove every it: Meaning {
@@ -120,6 +152,7 @@ pub fn Glossary.link(self, id: Str, home: Department, text: Str) -> Passage {
 // The glossary with each name that she has called ordinary cut at the shorter names within it.
 pub fn Glossary.as_read_by(self, reader: Reader) -> Glossary {
   claim every id: Text { result.articles.get(id)?.entry == @articles.get(id)?.entry }
+  claim every id: Text { result.articles.get(id)?.origin == @articles.get(id)?.origin }
 
   var articles = @articles
   for id, article in @articles {

@@ -24,7 +24,8 @@ live own_ledger = @saved_ledger.found
 live entered = @own_ledger.after_edit(@own_entries)
 live ids = if @is_sample { first_ids(@entries) } else { @entered.ids }
 live typed = questions.notebook.typed().filter(word => not progress.marks.knows_word(word))
-live linked = Glossary(@entries, @ids, typed: @typed)
+live notes = questions.notebook.notes()
+live linked = Glossary(@entries, @ids, typed: @typed, notes: @notes)
 
 pub live source = @saved.value
 pub live is_sample = @own_entries.is_empty()

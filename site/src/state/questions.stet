@@ -1,5 +1,7 @@
-// Her questions, which are kept in this browser, apart from the text that she pasted.
+// Her questions and notes, which are kept in this browser, apart from the text that she pasted.
 import storage
+import unicode
+import ../rules/answering
 import ../rules/asking
 import ../rules/notebook { Context, Notebook, Topic, topic_of }
 import ../rules/passage { Passage }
@@ -11,13 +13,13 @@ live of_sample = storage.slot("glossary.sample_notebook", Notebook())
 
 pub live own_notebook = @own.value
 pub live notebook = if library.is_sample { @of_sample.value } else { @own_notebook }
-pub live open_count = @notebook.inquiries.size
+pub live open_count = @notebook.inquiries.count((_, inquiry) => inquiry.note is none)
 
 pub fn has_asked(topic: Topic) -> Bool { @notebook.inquiries.has(topic) }
 
 // The word is the gap at `position` in `passage`.
 pub fn ask_about_gap(word: Str, passage: Passage, position: Int) {
-  context = asking.context_of(passage, position)
+  context = asking.context_of(passage, position, library.glossary)
   change(it => it.ask(topic_of(word), word, context))
 }
 
@@ -32,6 +34,15 @@ pub fn type_in(word: Str) {
   change(it => it.type_in(word))
   if progress.marks.knows_word(word) { progress.set_word_known(word, false) }
 }
+
+// Returns the reason if the answer is refused.
+pub fn answer(topic: Topic, text: Str) -> Text? {
+  if answering.refusal(text) is some(reason) { return reason }
+  change(it => it.answer(topic, unicode.trim(text)))
+  none
+}
+
+pub fn delete_note(topic: Topic) { change(it => it.delete_note(topic)) }
 
 pub fn drop(topic: Topic) { change(it => it.drop(topic)) }
 

@@ -5,16 +5,18 @@ import ../state/questions
 // Adds an entry to her questions, and then leads to them.
 pub view AskButton(id: Str) {
   live term = library.glossary.term(id)
+  live is_hers = library.glossary.article(id).is_hers()
+  live label: Str = if @is_hers { "Change your note" } else { "See your question" }
 
   // It takes the focus when the button gives way to the link.
   <span class="ask-button" tabindex="-1">
-    if questions.has_asked(:entry(id)) {
+    if @is_hers or questions.has_asked(:entry(id)) {
       <a
         class="button small ghost"
         href={place.link_to_screen(:questions)}
-        aria-label="See your question: {@term}"
+        aria-label="{@label}: {@term}"
       >
-        "See your question"
+        {@label}
       </a>
     } else {
       <button

@@ -5,6 +5,7 @@ import ../rules/reader { question_about }
 import ../state/library
 import ../state/progress
 import ./department_badge { DepartmentBadge }
+import ./note_label { NoteLabel }
 
 // `children` is what its button shows.
 pub view Chooser(part: Part, passage: Passage, children: view(), ...button) {
@@ -16,7 +17,8 @@ pub view Chooser(part: Part, passage: Passage, children: view(), ...button) {
     view label() { children() }
     <p class="ask">"What does “{part.text}” mean here?"</p>
     for id in @question.options {
-      entry = library.glossary.article(id).entry
+      article = library.glossary.article(id)
+      entry = article.entry
       <menus.RadioItem
         checked={@sense is :settled(meant) and meant.id == id}
         on.click={progress.choose(@question, :meaning(id))}
@@ -25,7 +27,10 @@ pub view Chooser(part: Part, passage: Passage, children: view(), ...button) {
           <span>
             <strong>{entry.term}</strong> " " <DepartmentBadge department={entry.department}/>
           </span>
-          <small>{entry.definition}</small>
+          <small>
+            if article.is_hers() { <NoteLabel/> }
+            {entry.definition}
+          </small>
         </span>
       </menus.RadioItem>
     }

@@ -5,6 +5,7 @@ import ../state/library
 import ../state/place
 import ../state/progress
 import ./ask_button { AskButton }
+import ./note_label { NoteLabel }
 import ./ring { Ring }
 
 // More terms than this would crowd a ring, so they're only listed.
@@ -46,9 +47,13 @@ view CircleCard(circle: Circle) {
   <article>
     if circle.members.size <= most_in_ring { <Ring members={circle.members}/> }
     for id in circle.members {
-      entry = library.glossary.article(id).entry
+      article = library.glossary.article(id)
       <div class="member-row">
-        <p class="member"><a href={place.link_to(id)}>{entry.term}</a>" {entry.definition}"</p>
+        <p class="member">
+          <a href={place.link_to(id)}>{article.entry.term}</a>" "
+          if article.is_hers() { <NoteLabel/> }
+          {article.entry.definition}
+        </p>
         <AskButton id={id}/>
       </div>
     }

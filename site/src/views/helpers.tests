@@ -23,3 +23,15 @@ pub fn type_in(tab: BrowserTab, word: Str) {
 
 // The link's name has the count of her open questions.
 pub fn go_to(tab: BrowserTab, screen: Str) { tab.click(css("nav a[href*='screen={screen}']")) }
+
+pub fn answer(tab: BrowserTab, term: Str, text: Str) {
+  tab.type("Your note on {term}", text)
+  tab.click("Save note on {term}")
+}
+
+// What she copies after "Unfold all".
+pub fn unfolded(tab: BrowserTab) -> Text? {
+  tab.click("Unfold all")
+  tab.click("Copy")
+  tab.copied()
+}

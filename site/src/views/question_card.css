@@ -14,3 +14,6 @@ header { display: flex; align-items: center; gap: 0.6rem; }
 header button { flex: none; margin-inline-start: auto; }
 p { margin: 0; }
 .context { color: var(--muted-foreground); }
+.note { font: 1.1rem var(--font-heading); white-space: pre-wrap; }
+form { display: grid; gap: 0.6rem; max-width: none; }
+textarea { min-height: 2.5rem; max-height: 14rem; }

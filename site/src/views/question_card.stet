@@ -1,12 +1,36 @@
-// One of her questions.
+// One of her questions, with her note or the form in which to write one.
+import widgets/dialog
+import ../rules/answering
 import ../rules/asking
 import ../rules/notebook { Inquiry, Topic }
 import ../state/library
 import ../state/place
 import ../state/questions
+import ./note_label { NoteLabel }
 
 pub view QuestionCard(topic: Topic, inquiry: Inquiry) {
+  var is_rewording = false
+
   live latest = asking.brought_up_to_date(topic, inquiry, library.glossary)
+
+  action drop() {
+    skip if running
+
+    question = "Drop this question, and delete your note?"
+    if inquiry.note is none
+        or await dialog.confirm(question, accept: "Drop", is_destructive: true) {
+      questions.drop(topic)
+    }
+  }
+
+  action delete_note() {
+    skip if running
+
+    question = "Delete your note? Its question will be open again."
+    if await dialog.confirm(question, accept: "Delete", is_destructive: true) {
+      questions.delete_note(topic)
+    }
+  }
 
   <li class="question-card" tabindex="-1">
     <header>
@@ -17,12 +41,64 @@ pub view QuestionCard(topic: Topic, inquiry: Inquiry) {
           {@latest.term}
         }
       </h2>
-      <button class="small ghost" aria-label="Drop {@latest.term}" on.click={questions.drop(topic)}>
-        "Drop"
-      </button>
+      <button class="small ghost" aria-label="Drop {@latest.term}" on.click={drop()}>"Drop"</button>
     </header>
     if @latest.context is some(context) {
-      <p class="context">"{asking.lead_in(topic, context, library.glossary)} “{context.text}”"</p>
+      <p class="context">
+        "{asking.lead_in(topic, context, library.glossary)} "
+        if context.is_hers { <NoteLabel/> }
+        "“{context.text}”"
+      </p>
+    }
+    if inquiry.note is not none and answering.why_set_aside(topic, library.glossary) is some(why) {
+      <p class="alert warning set-aside">"Your note is set aside. {why}"</p>
+    }
+    if inquiry.note is some(note) and not @is_rewording {
+      <p class="note"><NoteLabel/><span>{note.text}</span></p>
+      <div class="row">
+        <button
+          class="small"
+          aria-label="Reword note on {@latest.term}"
+          on.click={@is_rewording = true}
+        >
+          "Reword"
+        </button>
+        <button
+          class="small ghost"
+          aria-label="Delete note on {@latest.term}"
+          on.click={delete_note()}
+        >
+          "Delete note"
+        </button>
+      </div>
+    } else {
+      <AnswerForm topic={topic} inquiry={@latest} on.close={@is_rewording = false}/>
     }
   </li>
+}
+
+view AnswerForm(topic: Topic, inquiry: Inquiry, on.close) {
+  var text = inquiry.note?.text else ""
+  var refusal: Text? = none
+
+  fn save() {
+    @refusal = questions.answer(topic, @text)
+    if @refusal is none { on.close() }
+  }
+
+  <form on.submit={save()}>
+    <textarea
+      aria-label="Your note on {inquiry.term}"
+      placeholder="The answer, in your own words"
+      autofocus={inquiry.note is not none}
+      value={edit @text}
+    ></textarea>
+    if @refusal is some(reason) { <p class="danger refusal" role="alert">{reason}</p> }
+    <div class="row">
+      <button class="small" aria-label="Save note on {inquiry.term}">"Save note"</button>
+      if inquiry.note is not none {
+        <button type="button" class="small ghost" on.click={on.close()}>"Cancel"</button>
+      }
+    </div>
+  </form>
 }

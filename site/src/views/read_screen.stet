@@ -88,7 +88,7 @@ view Namesakes(article: Article) {
   <p class="row muted namesakes">
     "Not to be confused with"
     for id in @others {
-      <a href={place.link_onward(id)}>{library.glossary.article(id).entry.title()}</a>
+      <a href={place.link_onward(id)}>{library.glossary.article(id).title()}</a>
     }
   </p>
 }

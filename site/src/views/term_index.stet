@@ -4,6 +4,7 @@ import ../rules/finding
 import ../state/library
 import ../state/place
 import ../state/progress
+import ./note_label { NoteLabel }
 
 table Filter | label: Str  | tip: Str                                       | if_empty: Str {
   every      | "All"       | "Every term"                                   | "No term matches."
@@ -47,7 +48,8 @@ pub view TermIndex(on.pick) {
 }
 
 view IndexLink(term_id: Str, ...a) {
-  entry = library.glossary.article(term_id).entry
+  article = library.glossary.article(term_id)
+  entry = article.entry
   <a href={place.link_to(term_id)} aria-current={if place.trail.last() == term_id { "page" }} ...>
     <span class="index-term">
       {entry.term}
@@ -55,6 +57,7 @@ view IndexLink(term_id: Str, ...a) {
         <span class="tick" role="img" aria-label="known"><Icon name={icons.check}/></span>
       }
     </span>
+    if article.is_hers() { <NoteLabel/> }
     <small>{entry.department.label()}</small>
   </a>
 }

@@ -10,6 +10,7 @@ import ../state/progress
 import ./chooser { Chooser }
 import ./department_badge { DepartmentBadge }
 import ./known_box { KnownBox }
+import ./note_label { NoteLabel }
 
 table explain(reason: Reason) -> Str {
   :own_department => "Its own department's meaning"
@@ -44,7 +45,10 @@ view SettledTerm(meant: Settled, part: Part, source: Passage) {
     <a href={place.link_onward(meant.id)} aria-label="Follow {@entry.term}">{@entry.term}</a>
     <DepartmentBadge department={@entry.department}/>
   </header>
-  <p>{@entry.definition}</p>
+  <p>
+    if library.glossary.article(meant.id).is_hers() { <NoteLabel/> }
+    {@entry.definition}
+  </p>
   <footer>
     <small>
       {explain(meant.reason)}

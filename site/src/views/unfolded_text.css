@@ -29,6 +29,8 @@
   white-space: pre-wrap;
 }
 
+.passage :global(.note-label) { margin-inline: 0.35em 0; }
+
 .passage :global(.term) {
   display: inline;
   min-height: 0;

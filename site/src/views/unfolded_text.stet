@@ -11,6 +11,7 @@ import ../state/library
 import ../state/place
 import ./chooser { Chooser }
 import ./gap_menu { GapMenu }
+import ./note_label { NoteLabel }
 
 const tint_count = 5
 
@@ -48,6 +49,9 @@ pub view UnfoldedText(reading: Reading, pieces: [Piece], on.unfold: Route, on.fo
         for part in reading.choosable_at(piece) key part.text {
           <InlineChooser part={part} piece={piece} source={reading.source(piece.within)}/>
         }
+        if piece.role is :term(meant, :unfolded) and reading.glossary.article(meant.id).is_hers() {
+          <NoteLabel/>
+        }
       </span>
     }
   </p>
@@ -61,7 +65,7 @@ view Term(
   closes_circle: Bool,
   on.toggle,
 ) {
-  live name = library.glossary.article(meant.id).entry.title()
+  live name = library.glossary.article(meant.id).title()
 
   match state {
     :folded | :unfolded => <button

@@ -17,6 +17,15 @@ header {
 
 .row { --gap: 0.5rem; }
 .outlook { flex: 1 1 16rem; margin: 0; color: var(--muted-foreground); font-size: 0.9rem; }
+.byline { margin: 0 0 -1rem; padding: 1rem var(--inset) 0; }
+
+.company-words {
+  margin: 0;
+  padding: 0.8rem var(--inset);
+  border-top: 1px dashed var(--border);
+  color: var(--muted-foreground);
+  overflow-wrap: anywhere;
+}
 
 .beneath {
   display: grid;

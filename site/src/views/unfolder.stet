@@ -8,6 +8,7 @@ import ../rules/unfolding { Reading }
 import ../state/library
 import ../state/progress
 import ./copying
+import ./note_label { NoteLabel }
 import ./term_map { TermMap }
 import ./terms_used { TermsUsed }
 import ./unfolded_text { UnfoldedText }
@@ -20,6 +21,7 @@ pub view Unfolder(passage: Passage) {
   live terms_left = layers.next_layer(@pieces).size
   live is_original = @pieces.all(piece => piece.within.is_empty())
   live has_terms = @pieces.any(piece => piece.role.is_listed())
+  live origin = library.glossary.articles.get(passage.id)?.origin else :company
 
   <section class="sheet" aria-label="The text">
     <header>
@@ -43,12 +45,16 @@ pub view Unfolder(passage: Passage) {
       </div>
       <p class="outlook" role="status">{prose.outlook(@pieces)}</p>
     </header>
+    if @origin != :company { <p class="byline"><NoteLabel/></p> }
     <UnfoldedText
       reading={@reading}
       pieces={@pieces}
       on.unfold={@folds.unfold(value)}
       on.fold={@folds.fold(value)}
     />
+    if @origin is :note_on_entry(words) {
+      <p class="company-words"><strong>"The glossary says:"</strong> " {words}"</p>
+    }
   </section>
   if @has_terms {
     <div class="beneath">

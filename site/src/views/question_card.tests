@@ -1,0 +1,86 @@
+import test_tabs { css, open_tab }
+import ./helpers { answer, ask_about_gap, decode, go_to, type_in, unfolded, use_glossary }
+
+with test_tabs
+
+test "a note on an entry takes its definition's place, and can break a circle or make one" {
+  tab = open_tab("/?screen=circles")
+  tab.click("Ask about this: Alignment")
+  tab.click("See your question: Alignment")
+  answer(tab, "Alignment", "Everyone agrees on the plan.")
+  expect tab.texts(css(".count-circles")) == ["3"] and tab.is_disabled("Copy questions")
+
+  tab.visit("/?trail=general.sync")
+  expect unfolded(tab) == "A short meeting to reach alignment (Everyone agrees on the plan)."
+  expect tab.texts(css(".outlook")) == ["Only familiar words remain."]
+  expect tab.count(css(".passage .note-label")) == 1 and tab.count(css(".byline")) == 0
+  expect tab.count(css(".terms-used .note-label")) == 1
+  tab.click("Fold back")
+  expect tab.texts(css(".passage")) == ["A short meeting to reach alignment."]
+
+  tab.click("Follow Alignment")
+  expect tab.texts(css(".byline, .passage, .company-words")) == [
+    "Your note",
+    "Everyone agrees on the plan.",
+    "The glossary says: Having buy-in from everyone.",
+  ]
+  tab.type("Find a term", "agrees")
+  expect tab.texts(css(".index a:has(.note-label) .index-term")) == ["Alignment"]
+
+  tab.click("Change your note: Alignment")
+  expect tab.texts(css(".context")) == ["The glossary says: “Having buy-in from everyone.”"]
+  tab.click("Reword note on Alignment")
+  expect tab.value("Your note on Alignment") == "Everyone agrees on the plan."
+  answer(tab, "Alignment", "Being in sync.")
+  go_to(tab, "circles")
+  expect tab.texts(css(".count-circles")) == ["4"]
+  expect tab.texts(css(".closed article:first-child .member a")) == ["Sync", "Alignment"]
+  expect tab.texts(css(".member:has(.note-label) a")) == ["Alignment"]
+}
+
+test "a note is read in its entry's department, and a blank one is refused" {
+  tab = open_tab("/?trail=engineering.deploy")
+  tab.click("Ask about this: Deploy")
+  go_to(tab, "questions")
+  answer(tab, "Deploy", " \n\u{a0}")
+  expect tab.texts(css(".refusal")) == ["Write an answer first. A note can't be blank."]
+  expect tab.texts(css(".count-questions")) == ["1"]
+
+  answer(tab, "Deploy", " Ask a lead for an LGTM. ")
+  tab.click("Deploy")
+  expect unfolded(tab) == "Ask a lead (The engineer who guides a team) for an LGTM."
+  ask_about_gap(tab, "LGTM")
+  go_to(tab, "questions")
+  expect tab.count(css(".context .note-label")) == 1
+
+  tab.click("Drop Deploy")
+  tab.click("Cancel")
+  expect tab.texts(css(".note span:last-child")) == ["Ask a lead for an LGTM."]
+  tab.click("Drop Deploy")
+  tab.click(css("dialog button", text: "Drop"))
+  tab.click("Read")
+  expect tab.texts(css(".byline, .passage")) == ["Put new code into production."]
+}
+
+test "a note stays with its definition when that moves, and is set aside while it's gone" {
+  (product, project) = ("PM: Product manager.", "PM: Project manager.")
+  (tab, notes) = (open_tab("/"), open_tab("/?screen=questions"))
+  use_glossary(tab, "{product}\n{project}")
+  tab.click("Ask about this: PM")
+  answer(notes, "PM", "Plans the product.")
+
+  use_glossary(tab, "{project}\n{product}")
+  expect tab.texts(css(".passage, .company-words")) == ["Project manager."]
+  tab.click("PM (General, your note)")
+  noted: List<Text> = ["Plans the product.", "The glossary says: Product manager."]
+  expect tab.texts(css(".passage, .company-words")) == noted
+
+  use_glossary(tab, project)
+  expect tab.texts(css(".passage")) == ["Project manager."] and tab.count(css(".note-label")) == 0
+  expect notes.texts(css(".set-aside, .note span:last-child"))
+    == ["Your note is set aside. Its entry is no longer in the glossary.", "Plans the product."]
+
+  use_glossary(tab, "")
+  use_glossary(tab, "{project}\n{product}")
+  expect tab.texts(css(".passage, .company-words")) == noted and notes.count(css(".set-aside")) == 0
+}
