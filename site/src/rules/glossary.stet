@@ -9,7 +9,7 @@ import ./reader { Reader }
 import ./words
 
 // Whose words a definition is in. A note on an entry keeps those that it has taken the place of.
-pub type Origin = company | note_on_entry(company_words: Text)
+pub type Origin = company | note_on_entry(company_words: Text) | note_on_gap
 
 // An entry as she reads it, with its definition cut at the terms that it uses.
 pub data Article { key id: Text, entry: Entry, definition: Passage, origin: Origin }
@@ -20,6 +20,7 @@ pub fn Article.as_pasted(self) -> Entry? {
   match @origin {
     :company => @entry
     :note_on_entry(definition) => Entry { ..@entry, definition }
+    :note_on_gap => none
   }
 }
 
@@ -55,12 +56,11 @@ spec fn Article.is_filed_under(self, id: Str) -> Bool {
     and @definition.text == @entry.definition
 }
 
-// What's called the company's is the company's, and what's called hers is her note on that entry.
+// What's called the company's is the company's, and what's called hers is her note.
 spec fn Article.is_true_to(self, entries: [Entry], notes: Notes) -> Bool {
   note = notes.on_entries.get(@id)
-  @as_pasted() is some(pasted)
-    and entries.has(pasted)
-    and if @is_hers() { note == @entry.definition } else { note is none }
+  pasted = @as_pasted() else return notes.on_gaps.get(@id) == @entry
+  entries.has(pasted) and if @is_hers() { note == @entry.definition } else { note is none }
 }
 
 // `ids` has one for each entry, from a ledger. `typed` has the words and phrases that she has said
@@ -73,8 +73,7 @@ pub fn Glossary.new(entries: [Entry], ids: [Text], typed: [Text] = [], notes: No
 
   claim every _, article in result.articles { article.is_true_to(entries, notes) }
 
-  (named, phrases) = (with_ids(entries, ids), Phrases(typed))
-  var lexicon = Lexicon(), articles = Map<Text, Article>()
+  var named = with_ids(entries, ids), lexicon = Lexicon(), articles = Map<Text, Article>()
   for id, entry in named {
     invariant every it: Meaning {
       if lexicon.has(it) { named.get(it.id)?.department == it.department }
@@ -83,6 +82,15 @@ pub fn Glossary.new(entries: [Entry], ids: [Text], typed: [Text] = [], notes: No
     lexicon.add(id, entry)
   }
 
+  // A note on a gap is set aside while the company has its name in that department.
+  var added = copy notes.on_gaps
+  added.retain((id, it) => not named.has(id) and lexicon.holder_of(it.term, it.department) is none)
+  for id, entry in added {
+    lexicon.add(id, entry)
+    named[id] = entry
+  }
+
+  phrases = Phrases(typed)
   for id, entry in named {
     invariant every done, kept in named { _rest.has(done) or articles.get(done)?.as_pasted() == kept }
     invariant every _, article in articles {
@@ -92,7 +100,9 @@ pub fn Glossary.new(entries: [Entry], ids: [Text], typed: [Text] = [], notes: No
     }
 
     var hers = entry, origin = Origin.company
-    if notes.on_entries.get(id) is some(note) {
+    if added.has(id) {
+      origin = :note_on_gap
+    } else if notes.on_entries.get(id) is some(note) {
       hers.definition = note
       origin = :note_on_entry(entry.definition)
     }
@@ -140,6 +150,11 @@ pub fn Glossary.article(self, id: Str) -> read Article {
 }
 
 pub fn Glossary.term(self, id: Str) -> Str { @article(id).entry.term }
+
+// The entry that already has this name in this department, if any.
+pub fn Glossary.holder_of(self, name: Str, department: Department) -> read Article? {
+  @articles.get(try @lexicon.holder_of(name, department))
+}
 
 // Links a text that isn't in the glossary, such as a colleague's message.
 pub fn Glossary.link(self, id: Str, home: Department, text: Str) -> Passage {

@@ -1,5 +1,5 @@
 // Every way that the glossary's terms may be written, and the search for them in a text.
-import ./entry { Entry }
+import ./entry { Department, Entry }
 import ./forms
 import ./meaning { Meaning }
 import ./words { Casing, Token }
@@ -99,6 +99,21 @@ fn Lexicon.add_spelling(edit self, key: Str, spelling: Spelling) {
   }
 
   @spellings.get_or_insert(node, []).push(spelling)
+}
+
+// An entry of this department that already goes by this name, or whose plural or initials it is.
+pub fn Lexicon.holder_of(self, name: Str, department: Department) -> Text? {
+  var node = root
+  for token in words.tokenize(name) { node = try @nodes.get(branch(node, token)) }
+
+  // A name that's no abbreviation would fit in any capitals, so "opex" would take over "OpEx".
+  (casing, fits_any) = (words.casing_of(name), not words.is_abbreviation(name))
+  holder = try (try @spellings.get(node)).first_where(it => {
+    it.meaning.department == department
+      and (it.casing is none or it.casing == casing or (fits_any and it.source != :initials))
+  })
+
+  holder.meaning.id
 }
 
 // Finds the terms in a text, from left to right. Where names overlap, the longest wins.

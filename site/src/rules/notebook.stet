@@ -1,5 +1,7 @@
 // The questions that she means to ask a colleague, and her notes of the answers.
 import json { Json }
+import ./departments { Register }
+import ./entry { Department, Entry }
 import ./words
 
 // What a question is about: a word, by its key, or an entry, by its id.
@@ -13,16 +15,22 @@ pub fn topic_of(word: Str) -> Topic { :word(words.name_key(word)) }
 pub data Context { department: Text, text: Text, is_hers: Bool = false }
 pub Context is Json
 
-pub data Note { text: Text }
+// Only a note on a gap has a `department`, which is a label.
+pub data Note { number: Int, text: Text, department: Text? = none }
 pub Note is Json
+
+// The id of the entry that a note on a gap becomes. None of the company's is the same, since
+// theirs all have a dot.
+pub fn Note.id(self) -> Text { "note-{@number}" }
 
 // A word that she has typed in is a gap in any capitals. It has no context if that was how she first
 // asked.
 pub data Inquiry { term: Text, context: Context? = none, is_typed: Bool = false, note: Note? = none }
 pub Inquiry is Json
 
-// `inquiries` is in the order that she asked them.
-pub type Notebook { pub readonly inquiries: Map<Topic, Inquiry> = Map() }
+// `inquiries` is in the order that she asked them. A note's number is never given to another, so
+// no mark can pass from one to the next.
+pub type Notebook { pub readonly inquiries: Map<Topic, Inquiry> = Map(), notes_written: Int = 0 }
 pub Notebook is Json
 
 pub fn Notebook.new() -> Notebook { Notebook {} }
@@ -50,15 +58,22 @@ pub fn Notebook.type_in(edit self, word: Str) {
 }
 
 // Another tab may have dropped the question meanwhile.
-pub fn Notebook.answer(edit self, topic: Topic, text: Str) {
+pub fn Notebook.answer(edit self, topic: Topic, text: Str, department: Text?) {
   claim match (old @inquiries).get(topic) {
-    some(asked) => @inquiries.get(topic) == Inquiry { ..asked, note: Note { text } }
-    none => not @inquiries.has(topic)
+    some(asked) => @inquiries.get(topic) is some(now)
+      and now == Inquiry { ..asked, note: now.note }
+      and now.note is some(note)
+      and note.text == text
+      and note.department == department
+      and note.number == (asked.note?.number else (old @notes_written) + 1)
+    none => identical(self, old self)
   }
 
   claim @has_the_rest_of(old self, topic)
 
-  if edit @inquiries.get(topic) is some(inquiry) { inquiry.note = Note { text } }
+  edit inquiry = @inquiries.get(topic) else return
+  if inquiry.note is none { @notes_written += 1 }
+  inquiry.note = Note { number: inquiry.note?.number else @notes_written, text, department }
 }
 
 pub fn Notebook.delete_note(edit self, topic: Topic) {
@@ -85,20 +100,28 @@ pub fn Notebook.ids(self) -> List<Text> {
   @inquiries.keys().filter_map(topic => if topic is :entry(id) { some(copy id) } else { none })
 }
 
-// The words and phrases that are gaps because she typed them in.
+// The words and phrases that are gaps because she typed them in, and has yet to answer them.
 pub fn Notebook.typed(self) -> List<Text> {
-  @inquiries.values().filter(it => it.is_typed).map(it => copy it.term)
+  @inquiries.values().filter(it => it.is_typed and it.note is none).map(it => copy it.term)
 }
 
-// Her notes, as a glossary takes them. `on_entries` is by the entries' ids.
-pub data Notes { on_entries: Map<Text, Text> = Map() }
+// Her notes, as a glossary takes them. Each is by the id of the entry that it's on, or that it is.
+pub data Notes { on_entries: Map<Text, Text> = Map(), on_gaps: Map<Text, Entry> = Map() }
 
-pub fn Notebook.notes(self) -> Notes {
+// `in_use` are the company's departments, which an edit may have spelled anew.
+pub fn Notebook.notes(self, in_use: [Department]) -> Notes {
   claim every id: Text { result.on_entries.get(id) == @inquiries.get(:entry(id))?.note?.text }
 
-  var notes = Notes {}
+  var notes = Notes {}, register = Register()
+  for department in in_use { _ = register.enter(department) }
   for topic, inquiry in @inquiries {
-    if topic is :entry(id) and inquiry.note is some(note) { notes.on_entries[id] = note.text }
+    note = inquiry.note else continue
+    if topic is :entry(id) {
+      notes.on_entries[id] = note.text
+    } else if note.department is some(label) {
+      department = register.enter(departments.named(label))
+      notes.on_gaps[note.id()] = Entry { term: inquiry.term, department, definition: note.text }
+    }
   }
 
   notes

@@ -24,7 +24,8 @@ live own_ledger = @saved_ledger.found
 live entered = @own_ledger.after_edit(@own_entries)
 live ids = if @is_sample { first_ids(@entries) } else { @entered.ids }
 live typed = questions.notebook.typed().filter(word => not progress.marks.knows_word(word))
-live notes = questions.notebook.notes()
+live company_departments = Set.of(@entries.map(entry => copy entry.department)).keys()
+live notes = questions.notebook.notes(@company_departments)
 live linked = Glossary(@entries, @ids, typed: @typed, notes: @notes)
 
 pub live source = @saved.value

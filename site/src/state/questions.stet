@@ -3,6 +3,7 @@ import storage
 import unicode
 import ../rules/answering
 import ../rules/asking
+import ../rules/entry { Department }
 import ../rules/notebook { Context, Notebook, Topic, topic_of }
 import ../rules/passage { Passage }
 import ./library
@@ -35,10 +36,12 @@ pub fn type_in(word: Str) {
   if progress.marks.knows_word(word) { progress.set_word_known(word, false) }
 }
 
-// Returns the reason if the answer is refused.
-pub fn answer(topic: Topic, text: Str) -> Text? {
-  if answering.refusal(text) is some(reason) { return reason }
-  change(it => it.answer(topic, unicode.trim(text)))
+// Returns the reason if the answer is refused. Only a note on a gap goes in the `picked` department.
+pub fn answer(topic: Topic, text: Str, picked: Department) -> Text? {
+  inquiry = try @notebook.inquiries.get(topic)
+  department: Department? = if topic is :word(_) { picked } else { none }
+  if answering.refusal(inquiry, text, department, library.glossary) is some(reason) { return reason }
+  change(it => it.answer(topic, unicode.trim(text), department?.label()))
   none
 }
 

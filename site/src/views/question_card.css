@@ -17,3 +17,4 @@ p { margin: 0; }
 .note { font: 1.1rem var(--font-heading); white-space: pre-wrap; }
 form { display: grid; gap: 0.6rem; max-width: none; }
 textarea { min-height: 2.5rem; max-height: 14rem; }
+select { width: auto; max-width: 100%; }

@@ -2,16 +2,19 @@
 import widgets/dialog
 import ../rules/answering
 import ../rules/asking
+import ../rules/departments
 import ../rules/notebook { Inquiry, Topic }
 import ../state/library
 import ../state/place
 import ../state/questions
+import ./department_badge { DepartmentBadge }
 import ./note_label { NoteLabel }
 
 pub view QuestionCard(topic: Topic, inquiry: Inquiry) {
   var is_rewording = false
 
   live latest = asking.brought_up_to_date(topic, inquiry, library.glossary)
+  live entry_id: Text? = if topic is :entry(id) { id } else { inquiry.note?.id() }
 
   action drop() {
     skip if running
@@ -35,12 +38,17 @@ pub view QuestionCard(topic: Topic, inquiry: Inquiry) {
   <li class="question-card" tabindex="-1">
     <header>
       <h2>
-        if topic is :entry(id) and library.glossary.articles.has(id) {
+        if @entry_id is some(id) and library.glossary.articles.has(id) {
           <a href={place.link_to(id)}>{@latest.term}</a>
         } else {
           {@latest.term}
         }
       </h2>
+      if answering.department_of(inquiry, library.glossary) is some(department) {
+        <DepartmentBadge department={department}/>
+      } else if topic is :entry(_) and @latest.context is some(context) {
+        <DepartmentBadge department={departments.named(context.department)}/>
+      }
       <button class="small ghost" aria-label="Drop {@latest.term}" on.click={drop()}>"Drop"</button>
     </header>
     if @latest.context is some(context) {
@@ -50,7 +58,7 @@ pub view QuestionCard(topic: Topic, inquiry: Inquiry) {
         "“{context.text}”"
       </p>
     }
-    if inquiry.note is not none and answering.why_set_aside(topic, library.glossary) is some(why) {
+    if answering.why_set_aside(topic, inquiry, library.glossary) is some(why) {
       <p class="alert warning set-aside">"Your note is set aside. {why}"</p>
     }
     if inquiry.note is some(note) and not @is_rewording {
@@ -79,10 +87,13 @@ pub view QuestionCard(topic: Topic, inquiry: Inquiry) {
 
 view AnswerForm(topic: Topic, inquiry: Inquiry, on.close) {
   var text = inquiry.note?.text else ""
+  var label = (answering.department_of(inquiry, library.glossary) else :general).label()
   var refusal: Text? = none
 
+  live picked = library.departments.first_where(it => it.label() == @label) else :general
+
   fn save() {
-    @refusal = questions.answer(topic, @text)
+    @refusal = questions.answer(topic, @text, @picked)
     if @refusal is none { on.close() }
   }
 
@@ -95,9 +106,20 @@ view AnswerForm(topic: Topic, inquiry: Inquiry, on.close) {
     ></textarea>
     if @refusal is some(reason) { <p class="danger refusal" role="alert">{reason}</p> }
     <div class="row">
-      <button class="small" aria-label="Save note on {inquiry.term}">"Save note"</button>
+      if topic is :word(_) {
+        <select
+          aria-label="Department for {inquiry.term}"
+          value={@picked.label()}
+          on.change={@label = value}
+        >
+          for department in library.departments key department.label() {
+            <option value={department.label()}>{department.label()}</option>
+          }
+        </select>
+      }
+      <button aria-label="Save note on {inquiry.term}">"Save note"</button>
       if inquiry.note is not none {
-        <button type="button" class="small ghost" on.click={on.close()}>"Cancel"</button>
+        <button type="button" class="ghost" on.click={on.close()}>"Cancel"</button>
       }
     </div>
   </form>

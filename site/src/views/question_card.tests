@@ -84,3 +84,99 @@ test "a note stays with its definition when that moves, and is set aside while i
   use_glossary(tab, "{project}\n{product}")
   expect tab.texts(css(".passage, .company-words")) == noted and notes.count(css(".set-aside")) == 0
 }
+
+test "a note on a gap is an entry, until she deletes it" {
+  tab = open_tab("/")
+  decode(tab, "Sales", "Our NRR fell.")
+  ask_about_gap(tab, "NRR")
+  go_to(tab, "questions")
+  answer(tab, "NRR", "The ARR that we keep after churn.")
+  expect tab.is_disabled("Copy questions")
+    and tab.texts(css(".question-card .badge")) == ["General"]
+  tab.click("NRR")
+  expect tab.texts(css(".tally")) == ["You know 0 of 56 terms"]
+  expect tab.texts(css(".byline, .company-words")) == ["Your note"]
+  tab.type("Find a term", "NRRs")
+  expect tab.texts(css(".index a:has(.note-label) .index-term")) == ["NRR"]
+
+  tab.click("Decode")
+  expect unfolded(tab)
+    == "Our NRR (The ARR (What our subscribers pay in a year) "
+      + "that we keep after churn (Stop being a customer)) fell."
+  expect tab.texts(css(".outlook")) == ["Only familiar words remain."]
+  expect tab.count(css(".passage .note-label")) == 1
+  tab.click("Fold back")
+  tab.click("Copy")
+  expect tab.copied() == "Our NRR fell."
+  tab.click("I know this: NRR")
+
+  go_to(tab, "questions")
+  tab.click("Delete note on NRR")
+  tab.click("Delete")
+  tab.click("Copy questions")
+  expect tab.copied() == `What does "NRR" mean? Seen in Sales: "Our NRR fell."`
+  tab.click("Read")
+  expect tab.texts(css(".tally")) == ["You know 0 of 55 terms"]
+  tab.click("Decode")
+  expect tab.texts(css(".passage .gap")) == ["NRR"]
+
+  // She doesn't know a new answer because she knew the last.
+  go_to(tab, "questions")
+  answer(tab, "NRR", "Something else.")
+  tab.click("Decode")
+  expect tab.texts(css(".outlook")) == ["1 term to unfold."]
+}
+
+test "a note follows the order of departments, and is refused where its name is taken" {
+  tab = open_tab("/?screen=questions")
+  type_in(tab, "QBR")
+  tab.type("Department for QBR", "Sales")
+  answer(tab, "QBR", "A talk with a lead.")
+  expected = "Book two QBRs (A talk with a lead (Someone who might buy from us))."
+  decode(tab, "Sales", "Book two QBRs.")
+  expect unfolded(tab) == expected
+  tab.type("Sent from", "Engineering")
+  expect tab.texts(css(".outlook")) == ["1 word needs your choice."]
+  tab.click("Choose a meaning for QBRs")
+  tab.click(css(".option:has(.note-label) strong"))
+  expect unfolded(tab) == expected
+
+  go_to(tab, "questions")
+  type_in(tab, "lead")
+  for (department, text, refusal) in [
+    ("Sales", "A metal.", "Sales already has this name, in the entry “Lead”."),
+    ("Finance", " ", "Write an answer first. A note can't be blank."),
+  ] {
+    tab.type("Department for lead", department)
+    answer(tab, "lead", text)
+    expect tab.texts(css(".refusal")) == [Text(refusal)] and tab.count(css(".note")) == 1
+  }
+
+  answer(tab, "lead", "A metal.")
+  tab.click("Reword note on lead")
+  expect tab.value("Department for lead") == "Finance"
+  answer(tab, "lead", "A soft metal.")
+  decode(tab, "Finance", "Buy lead.")
+  expect unfolded(tab) == "Buy lead (A soft metal)."
+}
+
+test "a note is set aside while the company has its name, and her mark stays with it" {
+  memo = "Memo: Ask about NRR."
+  (tab, notes) = (open_tab("/"), open_tab("/?screen=questions"))
+  use_glossary(tab, memo)
+  ask_about_gap(tab, "NRR")
+  answer(notes, "NRR", "What we keep.")
+  tab.click("I know this: NRR")
+  expect tab.stored(:local, "glossary.source") == "\"{memo}\""
+
+  use_glossary(tab, "{memo}\nNRR: Net revenue retention.")
+  expect unfolded(tab) == "Ask about NRR (Net revenue retention)."
+  expect tab.count(css(".question, .note-label, .tick")) == 0
+  expect notes.texts(css(".set-aside"))
+    == ["Your note is set aside. General now has this name, in the entry “NRR”."]
+
+  use_glossary(tab, memo)
+  tab.reload()
+  expect tab.texts(css(".terms-used .known p")) == ["Your noteWhat we keep."]
+  expect notes.count(css(".set-aside")) == 0
+}

@@ -1,0 +1,55 @@
+import ./ledger { first_ids }
+import ./notebook { Notebook, topic_of }
+import ./pasting
+
+fn with_notes(source: Str, notebook: Notebook) -> Glossary {
+  entries = pasting.read(source).entries
+  notes = notebook.notes(entries.map(entry => copy entry.department))
+  Glossary(entries, first_ids(entries), typed: notebook.typed(), notes: notes)
+}
+
+fn noted(word: Str, department: Str) -> Notebook {
+  var notebook = Notebook()
+  notebook.type_in(word)
+  notebook.answer(topic_of(word), "Hers.", Text(department))
+  notebook
+}
+
+test "the same names refuse a note and set one aside, and only in its own department" {
+  (word, name, is_taken) = each(
+    ("NRR", "NRR", true),
+    ("NRR", "Nrr", true),
+    ("NRR", "NRRs", true),
+    ("NRR", "Retention (NRR)", true),
+    ("NRR", "Net revenue retention", true),
+    ("leads", "Lead", true),
+    ("opex", "OpEx", true),
+    ("burn-rate", "Burn rate", true),
+    ("NRR", "NRR review", false),
+    ("POS", "POs", false),
+    ("cap", "Customer action plan", false),
+  )
+  owner: Str = each("Sales", "Legal", "General")
+  (source, clashes) = ("[{owner}]\n{name}: x", is_taken and owner == "Sales")
+  before = with_notes(source, Notebook())
+  expect (refusal(Inquiry { term: word }, "Hers.", :named("Sales"), before) is not none) == clashes
+
+  notebook = noted(word, "Sales")
+  (after, inquiry) = (with_notes(source, notebook), notebook.inquiries[topic_of(word)])
+  expect after.articles.size == if clashes { 1 } else { 2 }
+  expect (why_set_aside(topic_of(word), inquiry, after) is not none) == clashes
+  expect refusal(inquiry, "Reworded.", :named("Sales"), after) is none
+}
+
+test "a note keeps its department, even if that goes or is spelled anew" {
+  notebook = noted("NRR", "Sales")
+  expect with_notes("Al: a", notebook).departments() == [:general, :named("Sales")]
+  expect with_notes("[SALES]\nAl: a", notebook).departments() == [:general, :named("SALES")]
+  expect with_notes("[SALES]\nNRR: a", notebook).articles.size == 1
+}
+
+test "her own note takes a name too" {
+  glossary = with_notes("Al: a", noted("policy", "General"))
+  expect refusal(Inquiry { term: "policies" }, "Rules.", :general, glossary)
+    == "General already has this name, in your note “policy”."
+}
