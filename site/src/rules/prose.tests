@@ -3,18 +3,34 @@ import ./entry { Entry }
 import ./folds { Route, Step }
 import ./glossary { Glossary }
 import ./ledger { first_ids }
+import ./notebook { Notes }
 import ./passage { End }
 import ./reader { Question, Reader }
 
 type Word = al | bo | cy
 type Place = general | sales | legal
-data Written { word: Word, place: Place, uses: (Word, Word) }
+
+// A word that the glossary lacks.
+table Lacked | written: Str | word: Str {
+  single     | "QBR"        | "QBR"
+  plural     | "QBRs"       | "QBR"
+  other      | "NRR"        | "NRR"
+}
+
+// If it `is_noted`, these are her words, which have taken the place of the company's.
+data Written { word: Word, place: Place, uses: (Word, Word), lacks: Lacked?, is_noted: Bool }
+
+fn Written.opening(self, at: Int) -> Text {
+  if @lacks is some(it) { "é{at} {it.written}" } else { "é{at}" }
+}
+
 type Entries = List<Written> where it.size <= 6
 
 // A number picks one of the words that show, and a second number picks an answer.
 type Move =
   | press(u8)
   | toggle_known(u8)
+  | toggle_word(Lacked)
   | choose(u8, u8)
   | toggle_only_meanings
   | one_layer
@@ -32,6 +48,7 @@ data Model {
   entries: List<Written>,
   open: List<Way> = [],
   known: List<Int> = [],
+  known_words: Set<Text> = Set(),
   choices: Map<(Int, Word), Int?> = Map(),
   takes_only_meanings: Bool = false,
 }
@@ -62,7 +79,7 @@ fn Model.meant(self, source: Int, word: Word) -> Int? {
 // The definition that `within` leads to, without its full stop. Its words are added to `seen`.
 fn Model.text(self, within: Way, edit seen: List<Seen>) -> Text {
   source = within.last()?.1 else 0
-  var text = "é{source}"
+  var text = @entries[source].opening(source)
   for which, word in [@entries[source].uses.0, @entries[source].uses.1] {
     meant = @meant(source, word)
     way = within + [(which, meant else 0)]
@@ -103,6 +120,15 @@ fn Model.status_before_circles(self) -> Text {
   notes.join(" ")
 }
 
+fn Model.status_of_gaps(self) -> Text {
+  lacked = @seen().filter_map(it => Text((try @entries[it.source].lacks).word))
+  match Set.of(lacked.filter(word => not @known_words.has(word))).size {
+    0 => ""
+    1 => " 1 word isn't in the glossary."
+    else => " 2 words aren't in the glossary."
+  }
+}
+
 // Drops each link that leads to a dead end, until only circles could be left.
 fn Model.has_circle(self) -> Bool {
   var links = @seen().filter(it => it.meant is some(to) and to != it.source and not @known.has(to))
@@ -114,16 +140,26 @@ fn Model.has_circle(self) -> Bool {
 }
 
 fn linked(entries: [Written]) -> Glossary {
+  texts = List.filled_by(entries.size, at => {
+    "{entries[at].opening(at)}. {entries[at].uses.0.name}. {entries[at].uses.1.name}."
+  })
+
   written = List.filled_by(entries.size, at => {
-    Written { word, place, uses } = entries[at]
+    Written { word, place, is_noted, .. } = entries[at]
     Entry {
       term: word.name,
       department: if place == :general { :general } else { :named(place.name) },
-      definition: "é{at}. {uses.0.name}. {uses.1.name}.",
+      definition: if is_noted { "OLD al {at}" } else { texts[at] },
     }
   })
 
-  Glossary(written, first_ids(written))
+  ids = first_ids(written)
+  var notes = Notes {}
+  for at, entry in entries {
+    if entry.is_noted { notes.on_entries[ids[at]] = texts[at] }
+  }
+
+  Glossary(written, ids, notes: notes)
 }
 
 // Every word has an entry, so a definition's two words are its first and second names.
@@ -132,16 +168,12 @@ fn route_of(way: Way, ids: [Text]) -> Route {
 }
 
 test "whatever she does, the copy and the status agree with a plain model" (
-  first: [(Place, (Word, Word)); 3],
+  first: [Written; 3],
   more: Entries,
   moves: Moves,
 ) {
   set_time_limit(120s)
-  entries = Word.all.map(word => Written {
-    word,
-    place: first[Int(word)].0,
-    uses: first[Int(word)].1,
-  }) + more
+  entries = Word.all.map(word => Written { ..first[Int(word)], word }) + more
 
   glossary = linked(entries)
   ids = glossary.articles.keys()
@@ -169,6 +201,10 @@ test "whatever she does, the copy and the status agree with a plain model" (
         }
 
         reader.set_known(ids[entry], model.known.has(entry))
+      }
+      :toggle_word(lacked) => {
+        if not model.known_words.add(lacked.word) { _ = model.known_words.swap_remove(lacked.word) }
+        reader.set_word_known(lacked.word, model.known_words.has(lacked.word))
       }
       :choose(pick, answer) => {
         Seen { source, word, .. } = seen[Int(pick) % seen.size]
@@ -212,9 +248,11 @@ fn expect_agreement(model: Model, reading: Reading, pieces: [Piece]) {
   expect plain_text(reading, pieces) == "{text}."
 
   (status, start) = (outlook(pieces), model.status_before_circles())
+  end = model.status_of_gaps()
   if model.has_circle() {
-    expect status.starts_with(start) and status.ends_with("back in a circle.")
+    expect status.starts_with(start) and status.ends_with("back in a circle.{end}")
   } else {
-    expect status == if start.is_empty() { "Only familiar words remain." } else { start }
+    whole = "{start}{end}".trim()
+    expect status == if whole.is_empty() { "Only familiar words remain." } else { whole }
   }
 }
