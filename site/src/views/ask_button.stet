@@ -12,7 +12,7 @@ pub view AskButton(id: Str) {
   <span class="ask-button" tabindex="-1">
     if @is_hers or questions.has_asked(:entry(id)) {
       <a
-        class="button small ghost"
+        class="button small"
         href={place.link_to_screen(:questions)}
         aria-label="{@label}: {@term}"
       >

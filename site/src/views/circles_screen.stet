@@ -25,7 +25,7 @@ pub view CirclesScreen() {
       <p class="empty">"No circles were found in this glossary."</p>
     }
     <CircleGroup class="closed" title="These only lead to each other" group={@closed}>
-      "Ask a colleague to explain one of the terms. Mark it as known, and unfolding will stop there."
+      "Ask a colleague to explain one of the terms. Note the answer, or mark the term as known."
     </CircleGroup>
     <CircleGroup class="leaky" title="These go round, but lead elsewhere too" group={@leaky}>
       "The other terms that they use may give you a foothold."

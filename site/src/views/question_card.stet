@@ -107,6 +107,7 @@ view AnswerForm(topic: Topic, inquiry: Inquiry, on.close) {
     if @refusal is some(reason) { <p class="danger refusal" role="alert">{reason}</p> }
     <div class="row">
       if topic is :word(_) {
+        <span class="muted">"Department"</span>
         <select
           aria-label="Department for {inquiry.term}"
           value={@picked.label()}

@@ -180,3 +180,17 @@ test "a note is set aside while the company has its name, and her mark stays wit
   expect tab.texts(css(".terms-used .known p")) == ["Your noteWhat we keep."]
   expect notes.count(css(".set-aside")) == 0
 }
+
+test "long questions and notes fit a phone" {
+  set_time_limit(120s)
+  long = "w".repeat(90)
+  tab = open_tab("/?screen=questions")
+  tab.resize(360, 740)
+  type_in(tab, long)
+  expect not tab.overflows_horizontally(css("html"))
+  answer(tab, long, "A {long}, and an NRR.")
+  expect not tab.overflows_horizontally(css("html"))
+  decode(tab, "Sales", "The {long}.")
+  tab.click("Unfold all")
+  expect not tab.overflows_horizontally(css("html"))
+}

@@ -35,13 +35,15 @@ pub view TermMap(reading: Reading, edit folds: Folds) {
       <span><Icon name={icons.check}/>"You know it"</span>
       <span><Icon name={icons.rotate_ccw}/>"A circle"</span>
       <span><Icon name={icons.circle_question_mark}/>"Yours to choose"</span>
+      <span><Icon name={icons.pencil}/>"Has your note"</span>
     </p>
   </section>
 }
 
 view MapTerm(piece: Piece, closes_circle: Bool, edit folds: Folds) {
   if piece.role is :term(meant, state) {
-    (name, route) = (library.glossary.term(meant.id), piece.route(meant.id))
+    (article, route) = (library.glossary.article(meant.id), piece.route(meant.id))
+    name = if article.is_hers() { article.title() } else { article.entry.term }
     match state {
       :known => <span class="node known" data-tip={name}>
         {piece.part.text}<Icon name={icons.check}/>
@@ -60,6 +62,7 @@ view MapTerm(piece: Piece, closes_circle: Bool, edit folds: Folds) {
         }
       >
         {piece.part.text}
+        if article.is_hers() { <Icon name={icons.pencil}/> }
         if closes_circle { <Icon name={icons.rotate_ccw}/> }
       </button>
     }
