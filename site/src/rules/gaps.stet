@@ -99,7 +99,7 @@ pub fn as_asked(typed: Str) -> Text {
 // The word without a plural's s, if it's such a word as "NRR" or "B2B".
 fn in_capitals(written: Str) -> Text? {
   // Most words are in small letters, and this passes over them quickly.
-  if written.bytes is ['a'..='z', ..] or written.size < 2 { return none }
+  if written.bytes is [_] | ['a'..='z', ..] | [_, 'a'..='z', ..] { return none }
 
   word = words.as_seen(written).trim_suffix("s")
   if are_capitals(word.char_list()) { Text(word) } else { none }
