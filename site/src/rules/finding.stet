@@ -35,6 +35,12 @@ fn entries_called(glossary: Glossary, name: Str) -> List<Text> {
 // Whether she doesn't yet know a term, but does know every other term in its definition, and
 // that has no gap.
 pub fn is_ready_to_learn(article: Article, reader: Reader) -> Bool {
+  claim if result {
+    every part in article.definition.parts {
+      not (part.meanings.is_empty() and reader.is_gap(part))
+    }
+  }
+
   not reader.known.has(article.id) and article.definition.parts.all(part => {
     match reader.sense(part, article.definition) {
       :settled(meant) => reader.known.has(meant.id) or meant.id == article.id

@@ -65,7 +65,12 @@ spec fn Article.is_true_to(self, entries: [Entry], notes: Notes) -> Bool {
 
 // `ids` has one for each entry, from a ledger. `typed` has the words and phrases that she has said
 // are gaps.
-pub fn Glossary.new(entries: [Entry], ids: [Text], typed: [Text] = [], notes: Notes = Notes {}) -> Glossary {
+pub fn Glossary.new(
+  entries: [Entry],
+  ids: [Text],
+  typed: [Text] = [],
+  notes: Notes = Notes {},
+) -> Glossary {
   // No entry is lost to a namesake or changed by a note, and none is made up.
   claim every entry in entries {
     any _, article in result.articles { article.as_pasted() == entry }
@@ -73,7 +78,8 @@ pub fn Glossary.new(entries: [Entry], ids: [Text], typed: [Text] = [], notes: No
 
   claim every _, article in result.articles { article.is_true_to(entries, notes) }
 
-  var named = with_ids(entries, ids), lexicon = Lexicon(), articles = Map<Text, Article>()
+  named = with_ids(entries, ids)
+  var lexicon = Lexicon(), articles = Map<Text, Article>()
   for id, entry in named {
     invariant every it: Meaning {
       if lexicon.has(it) { named.get(it.id)?.department == it.department }
@@ -82,34 +88,43 @@ pub fn Glossary.new(entries: [Entry], ids: [Text], typed: [Text] = [], notes: No
     lexicon.add(id, entry)
   }
 
-  // A note on a gap is set aside while the company has its name in that department.
-  var added = copy notes.on_gaps
-  added.retain((id, it) => not named.has(id) and lexicon.holder_of(it.term, it.department) is none)
+  (added, phrases) = (gap_notes_in_use(notes, named, lexicon), Phrases(typed))
   for id, entry in added {
-    lexicon.add(id, entry)
-    named[id] = entry
-  }
-
-  phrases = Phrases(typed)
-  for id, entry in named {
-    invariant every done, kept in named { _rest.has(done) or articles.get(done)?.as_pasted() == kept }
-    invariant every _, article in articles {
-      every part in article.definition.parts {
-        every it in part.meanings { lexicon.has(it) }
+    invariant every it: Meaning {
+      if lexicon.has(it) {
+        named.get(it.id)?.department == it.department
+          or added.get(it.id)?.department == it.department
       }
     }
 
-    var hers = entry, origin = Origin.company
-    if added.has(id) {
-      origin = :note_on_gap
-    } else if notes.on_entries.get(id) is some(note) {
-      hers.definition = note
-      origin = :note_on_entry(entry.definition)
+    lexicon.add(id, entry)
+  }
+
+  for id, entry in named {
+    invariant every done, kept in named {
+      _rest.has(done) or articles.get(done)?.as_pasted() == kept
     }
 
-    mentions = mentions_in(hers.definition, lexicon, phrases)
-    definition = Passage(id, hers.department, hers.definition, mentions)
-    articles[id] = Article { id, entry: hers, definition, origin }
+    invariant every done, article in articles {
+      article.is_filed_under(done) and article.is_true_to(entries, notes) and article.is_in(lexicon)
+    }
+
+    articles[id] = if notes.on_entries.get(id) is some(note) {
+      hers = Entry { ..copy entry, definition: note }
+      linked(id, hers, :note_on_entry(entry.definition), lexicon, phrases)
+    } else {
+      linked(id, entry, :company, lexicon, phrases)
+    }
+  }
+
+  for id, entry in added {
+    invariant every done, kept in named { articles.get(done)?.as_pasted() == kept }
+    invariant every done, kept in added { _rest.has(done) or articles.get(done)?.entry == kept }
+    invariant every done, article in articles {
+      article.is_filed_under(done) and article.is_true_to(entries, notes) and article.is_in(lexicon)
+    }
+
+    articles[id] = linked(id, entry, :note_on_gap, lexicon, phrases)
   }
 
   prove every it: Meaning {
@@ -117,6 +132,38 @@ pub fn Glossary.new(entries: [Entry], ids: [Text], typed: [Text] = [], notes: No
   }
 
   Glossary { articles, lexicon, phrases }
+}
+
+// A note on a gap is set aside while the company has its name in that department.
+fn gap_notes_in_use(notes: Notes, named: Map<Text, Entry>, names: Lexicon) -> Map<Text, Entry> {
+  claim every id, entry in result { notes.on_gaps.get(id) == entry and not named.has(id) }
+  claim every id, entry in notes.on_gaps {
+    result.has(id) == (not named.has(id) and names.holder_of(entry.term, entry.department) is none)
+  }
+
+  var in_use = notes.on_gaps
+  in_use.retain((id, it) => not named.has(id) and names.holder_of(it.term, it.department) is none)
+  in_use
+}
+
+fn linked(id: Str, entry: Entry, origin: Origin, lexicon: Lexicon, phrases: Phrases) -> Article {
+  claim result.entry == entry and result.origin == origin
+  claim result.is_filed_under(id) and result.is_in(lexicon)
+
+  mentions = mentions_in(entry.definition, lexicon, phrases)
+  Article {
+    id,
+    entry,
+    definition: Passage(id, entry.department, entry.definition, mentions),
+    origin,
+  }
+}
+
+// Each meaning in its definition comes from this lexicon.
+spec fn Article.is_in(self, lexicon: Lexicon) -> Bool {
+  every part in @definition.parts {
+    every it in part.meanings { lexicon.has(it) }
+  }
 }
 
 // An entry that was pasted twice is kept once. Two that differ both stay, even if their digests in

@@ -23,14 +23,28 @@ pub Note is Json
 // theirs all have a dot.
 pub fn Note.id(self) -> Text { "note-{@number}" }
 
-// A word that she has typed in is a gap in any capitals. It has no context if that was how she first
-// asked.
-pub data Inquiry { term: Text, context: Context? = none, is_typed: Bool = false, note: Note? = none }
+// A word that she has typed in is a gap in any capitals. It has no context if that was how she
+// first asked.
+pub data Inquiry {
+  term: Text,
+  context: Context? = none,
+  is_typed: Bool = false,
+  note: Note? = none,
+}
+
 pub Inquiry is Json
 
 // `inquiries` is in the order that she asked them. A note's number is never given to another, so
 // no mark can pass from one to the next.
 pub type Notebook { pub readonly inquiries: Map<Topic, Inquiry> = Map(), notes_written: Int = 0 }
+  // allow(slow-guard): She writes each note by hand, so there are few.
+  claim every topic, inquiry in @inquiries {
+    if inquiry.note is some(note) {
+      note.number <= @notes_written
+        and every other, it in @inquiries { other == topic or it.note?.number != note.number }
+    }
+  }
+
 pub Notebook is Json
 
 pub fn Notebook.new() -> Notebook { Notebook {} }
@@ -110,11 +124,18 @@ pub data Notes { on_entries: Map<Text, Text> = Map(), on_gaps: Map<Text, Entry> 
 
 // `in_use` are the company's departments, which an edit may have spelled anew.
 pub fn Notebook.notes(self, in_use: [Department]) -> Notes {
-  claim every id: Text { result.on_entries.get(id) == @inquiries.get(:entry(id))?.note?.text }
+  claim every id: Text {
+    result.on_entries.get(id) == @inquiries.get(:entry(id))?.note?.text
+  }
 
   var notes = Notes {}, register = Register()
   for department in in_use { _ = register.enter(department) }
   for topic, inquiry in @inquiries {
+    invariant every id: Text {
+      notes.on_entries.get(id)
+        == if _rest.has(:entry(id)) { none } else { @inquiries.get(:entry(id))?.note?.text }
+    }
+
     note = inquiry.note else continue
     if topic is :entry(id) {
       notes.on_entries[id] = note.text

@@ -118,16 +118,16 @@ fn status_line(left: Size, undecided: Size, closings: Size, gaps: Size) -> Text 
 }
 
 // When she's told that only familiar words remain, she can follow any chain of unknown terms from
-// the text through the glossary. Each is unfolded, none has a word that needs her choice, and the
-// chain never comes back to one of them, or to the text itself.
+// the text through the glossary. Each is unfolded, none has a gap or a word that needs her choice,
+// and the chain never comes back to one of them, or to the text itself.
 pub proof fn familiar_is_true(reading: Reading, folds: Folds, chain: List<Text>) {
   claim if reading.pieces(folds) returns pieces
       and outlook(pieces) returns "Only familiar words remain."
       and reading.rests_on(chain) {
-    reading.is_decided(reading.passage) and chain.all_distinct(id => id) and every id in chain {
+    reading.is_plain(reading.passage) and chain.all_distinct(id => id) and every id in chain {
       id != reading.passage.id
         and layers.is_explained(id, pieces)
-        and reading.is_decided(reading.text_of(id))
+        and reading.is_plain(reading.text_of(id))
     }
   } by {
     spec shown = reading.pieces(folds)

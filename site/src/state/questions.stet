@@ -36,11 +36,15 @@ pub fn type_in(word: Str) {
   if progress.marks.knows_word(word) { progress.set_word_known(word, false) }
 }
 
-// Returns the reason if the answer is refused. Only a note on a gap goes in the `picked` department.
+// Returns the reason if the answer is refused. Only a note on a gap goes in the `picked`
+// department.
 pub fn answer(topic: Topic, text: Str, picked: Department) -> Text? {
   inquiry = try @notebook.inquiries.get(topic)
   department: Department? = if topic is :word(_) { picked } else { none }
-  if answering.refusal(inquiry, text, department, library.glossary) is some(reason) { return reason }
+  if answering.refusal(inquiry, text, department, library.glossary) is some(reason) {
+    return reason
+  }
+
   change(it => it.answer(topic, unicode.trim(text), department?.label()))
   none
 }

@@ -21,7 +21,7 @@ proof fn chain_is_shown(
   claim every i in 0..count {
     chain[i] != reading.passage.id
       and layers.is_explained(chain[i], pieces)
-      and reading.is_decided(reading.text_of(chain[i]))
+      and reading.is_plain(reading.text_of(chain[i]))
   }
 
   if count == 0 { return }
@@ -39,7 +39,7 @@ proof fn chain_is_shown(
 
 proof fn link_is_shown(reading: Reading, folds: Folds, pieces: [Piece], from: Text, to: Text) {
   require is_familiar(reading, folds, pieces), layers.is_explained(from, pieces)
-  claim reading.is_decided(reading.text_of(from))
+  claim reading.is_plain(reading.text_of(from))
   claim if reading.uses_unknown(reading.text_of(from), to) {
     to != reading.passage.id
       and layers.is_explained(to, pieces)

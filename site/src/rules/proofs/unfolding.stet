@@ -30,10 +30,10 @@ pub proof fn Reading.stays_unfolded(
   prove @is_sound(piece, fewer)
 }
 
-// No word waits for her choice, and no term is inside its own definition.
+// No word waits for her choice or is a gap, and no term is inside its own definition.
 pub spec fn is_unhindered(pieces: [Piece]) -> Bool {
   every piece in pieces {
-    piece.role != :undecided and piece.role is not :term(_, :circle)
+    piece.role is not (:undecided | :gap) and piece.role is not :term(_, :circle)
   }
 }
 
@@ -47,7 +47,7 @@ pub spec fn has_mention(shown: [Piece], within: [Step], id: Text) -> Bool {
 // What the glossary says of the outermost text can be seen in the pieces.
 pub proof fn Reading.passage_is_shown(self, pieces: [Piece], folds: Folds, id: Text) {
   require @is_layout(pieces, folds), is_unhindered(pieces)
-  claim @is_decided(@passage)
+  claim @is_plain(@passage)
   claim if @uses_unknown(@passage, id) { has_mention(pieces, [], id) }
 
   // The empty route leads to the outermost text.
@@ -65,7 +65,7 @@ pub proof fn Reading.definition_is_shown(
 ) {
   require @is_layout(pieces, folds), is_unhindered(pieces)
   require 0 <= at < pieces.size, pieces[at].unfolds(term)
-  claim @is_decided(@text_of(term))
+  claim @is_plain(@text_of(term))
   claim if @uses_unknown(@text_of(term), id) {
     id != @passage.id and has_mention(pieces[at + 1..], pieces[at].way_to(term), id)
   }
@@ -79,6 +79,6 @@ proof fn Reading.text_is_shown(self, route: [Step], shown: [Piece], folds: Folds
   require @shows_all_of(route, shown), is_unhindered(shown)
   require every piece in shown { @is_sound(piece, folds) }
 
-  claim @is_decided(text)
+  claim @is_plain(text)
   claim if @uses_unknown(text, id) { id != @passage.id and has_mention(shown, route, id) }
 }

@@ -16,8 +16,12 @@ pub spec fn Reading.uses_unknown(self, text: Passage, id: Text) -> Bool {
     and any part in text.parts { @reader.sense(part, text).means(id) }
 }
 
-pub spec fn Reading.is_decided(self, text: Passage) -> Bool {
-  every part in text.parts { @reader.sense(part, text) != :undecided }
+// No word in it awaits her choice, or is a gap to her.
+pub spec fn Reading.is_plain(self, text: Passage) -> Bool {
+  every part in text.parts {
+    sense = @reader.sense(part, text)
+    sense != :undecided and not (sense == :no_term and @reader.is_gap(part))
+  }
 }
 
 pub spec fn Reading.text_of(self, id: Text) -> Passage {
