@@ -81,6 +81,7 @@ pub fn unfold_all(reading: Reading, edit folds: Folds) {
 
   var pieces = reading.pieces(folds)
   loop {
+    // `pieces` is always the text as it's now unfolded.
     invariant pieces == reading.pieces(folds) and reading.is_layout(pieces, folds)
     decreases unexplained_count(reading.glossary.articles.keys(), pieces)
 

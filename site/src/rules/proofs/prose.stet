@@ -93,8 +93,12 @@ proof fn never_comes_round(reading: Reading, folds: Folds, pieces: [Piece], ring
   } by {
     // Nothing on the ring is unfolded after `at`, so this mention is a repeat.
     prove pieces[later].role is :term(_, :folded)
+
+    // Its term is unfolded earlier, and is on the ring.
     prove layers.is_explained(to, pieces[..later])
     prove circles.is_ring(pieces, ring) and ring.has(from) and ring.has(to)
+
+    // So is the definition that it's in.
     prove pieces[later].within.last()?.id == from
   }
 }
