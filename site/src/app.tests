@@ -37,5 +37,5 @@ test "another tab may change the glossary under an unfolded text and an open men
 
 test "no run of presses, typing and reloads breaks the page" {
   set_time_limit(240s)
-  open_tab(each("/", "/?screen=decode")).run_random_steps(60)
+  open_tab(each("/", "/?screen=decode", "/?screen=questions")).run_random_steps(60)
 }
