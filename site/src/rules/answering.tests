@@ -28,6 +28,8 @@ test "the same names refuse a note and set one aside, and only in its own depart
     ("NRR", "NRR review", false),
     ("POS", "POs", false),
     ("cap", "Customer action plan", false),
+    ("churned", "Churn", false),
+    ("onboard", "Onboarding", false),
   )
   owner: Str = each("Sales", "Legal", "General")
   (source, clashes) = ("[{owner}]\n{name}: x", is_taken and owner == "Sales")

@@ -3,8 +3,8 @@ import text_search
 import ./glossary { Article, Glossary }
 import ./reader { Reader }
 
-// The entries that have `query` in a name, or that it's a plural or an abbreviation of, and then
-// those that only have it in their definition or department. Each group is from A to Z.
+// The entries that have `query` in a name, or that it's another form or an abbreviation of, and
+// then those that only have it in their definition or department. Each group is from A to Z.
 pub fn search(glossary: Glossary, query: Str) -> List<Text> {
   wanted = query.trim()
   meant = entries_called(glossary, wanted)

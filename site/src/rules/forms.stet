@@ -1,4 +1,5 @@
 // The other ways that a name may be written in English. Names here are keys, so they're lower case.
+import unicode
 
 // Each pair is the ending of a singular, and that of its plural.
 const endings: [(Str, Str)] = [
@@ -16,6 +17,11 @@ const small_words: [Str] = ["a", "and", "for", "in", "of", "on", "per", "the", "
 
 // Two initials would too often spell something else, as "user story" does "US".
 const fewest_initials = 3
+
+// A shorter name's verb forms would too often be other words, as "feed" is to "fee".
+const fewest_verb_letters = 4
+
+const consonants = ascii_set("bcdfghjklmnpqrstvwxyz")
 
 // A name's plurals, and its singulars if it's a plural itself. Some aren't words, such as
 // "policys", which does no harm, since they're only looked for.
@@ -44,6 +50,39 @@ fn inflect_last_word(name: Str) -> List<Text> {
   }
 
   found
+}
+
+// The name with "ed" or "ing" on its last word, or on its first. As with plurals, some aren't
+// words.
+pub fn verb_forms(name: Str) -> List<Text> {
+  if name.char_list().count(unicode.is_letter) < fewest_verb_letters { return [] }
+
+  (first, after_first) = name.cut(' ')
+  rest = after_first else return with_verb_endings(name)
+
+  // Nothing would be left of the first word of "e sign", or the last of "plan e".
+  var found: List<Text> = if name.ends_with(" e") { [] } else { with_verb_endings(name) }
+  if first != "e" {
+    found.append(with_verb_endings(first).map(form => "{form} {rest}"))
+  }
+
+  found
+}
+
+fn with_verb_endings(verb: Str) -> List<Text> {
+  if verb.strip_suffix("e") is some(stem) { return ["{stem}ed", "{stem}ing"] }
+  if verb.strip_suffix("y") is some(stem) and final_consonant(stem) is not none {
+    return ["{stem}ied", "{stem}ying"]
+  }
+
+  plain: List<Text> = ["{verb}ed", "{verb}ing"]
+  doubled = final_consonant(verb) else return plain
+  if doubled == 'y' { plain } else { plain + ["{verb}{doubled}ed", "{verb}{doubled}ing"] }
+}
+
+fn final_consonant(word: Str) -> Char? {
+  last = try word.bytes.last()
+  if consonants.has(last) { Char(last) } else { none }
 }
 
 // A name's initials, with its small words and without them.

@@ -33,3 +33,24 @@ test "initials are taken with and without the small words, if there are three" {
   expect likely_abbreviations("statement of work") == ["sow"]
   expect likely_abbreviations("user story").is_empty()
 }
+
+test "a verb form drops a final e, turns a y after a consonant, and may double a consonant" {
+  expect verb_forms("close") == ["closed", "closing"]
+  expect verb_forms("verify") == ["verified", "verifying"]
+  expect verb_forms("deploy") == ["deployed", "deploying"]
+  expect verb_forms("demo") == ["demoed", "demoing"]
+  expect verb_forms("sauté") == ["sautéed", "sautéing"]
+  expect verb_forms("ship") == ["shiped", "shiping", "shipped", "shipping"]
+}
+
+test "either the first word or the last takes the ending, unless it's just an e" {
+  expect verb_forms("move the needle")
+    == ["move the needled", "move the needling", "moved the needle", "moving the needle"]
+  expect verb_forms("e file") == ["e filed", "e filing"]
+  expect verb_forms("phase e") == ["phased e", "phasing e"]
+}
+
+test "a name needs four letters in all to have verb forms" {
+  expect verb_forms(each("", "fee", "été", "web3", "2024", "a b c", "r&d")).is_empty()
+  expect verb_forms("go up").has("going up")
+}

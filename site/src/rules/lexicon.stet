@@ -4,8 +4,8 @@ import ./forms
 import ./meaning { Meaning }
 import ./words { Casing, Token }
 
-// How a spelling came to be known: the glossary gives it, or it's a plural, or it's a guess.
-type Source = given | inflected | initials
+// How a spelling came to be known: the glossary gives it, or it's a plural, a guess or a verb form.
+type Source = given | inflected | initials | verb_form
 
 // Only an abbreviation has a `casing`, in which it must be written. `may_be_miscased` says that
 // she's asked about it if it isn't.
@@ -62,6 +62,11 @@ pub fn Lexicon.add(edit self, id: Str, entry: Entry) {
     for (form, form_casing) in other_forms(key, casing) {
       @add_spelling(form, Spelling { ..given, source: :inflected, casing: form_casing })
     }
+
+    if casing is none {
+      verb = Spelling { meaning, source: :verb_form, casing: none }
+      for form in forms.verb_forms(key) { @add_spelling(form, verb) }
+    }
   }
 
   for letters in forms.likely_abbreviations(words.name_key(entry.term)) {
@@ -101,7 +106,8 @@ fn Lexicon.add_spelling(edit self, key: Str, spelling: Spelling) {
   @spellings.get_or_insert(node, []).push(spelling)
 }
 
-// An entry of this department that already goes by this name, or whose plural or initials it is.
+// An entry of this department that already goes by this name, or whose plural or initials it is. A
+// verb form holds no name, since it yields to an entry for the word itself.
 pub fn Lexicon.holder_of(self, name: Str, department: Department) -> Text? {
   var node = root
   for token in words.tokenize(name) { node = try @nodes.get(branch(node, token)) }
@@ -110,6 +116,7 @@ pub fn Lexicon.holder_of(self, name: Str, department: Department) -> Text? {
   (casing, fits_any) = (words.casing_of(name), not words.is_abbreviation(name))
   holder = try (try @spellings.get(node)).first_where(it => {
     it.meaning.department == department
+      and it.source != :verb_form
       and (it.casing is none or it.casing == casing or (fits_any and it.source != :initials))
   })
 
@@ -184,8 +191,19 @@ fn miscased_meanings(spellings: [Spelling]) -> List<Meaning> {
 fn meanings_of(written: Str, spellings: [Spelling]) -> List<Meaning> {
   // A department that has a meaning for a word keeps one, whatever the others call by that word.
   claim every spelling in spellings {
-    if fits(spelling, written) {
+    if fits(spelling, written) and spelling.source != :verb_form {
       result.any(meaning => meaning.department == spelling.meaning.department)
+    }
+  }
+
+  // Verb forms add no meaning to a word that's defined itself. Any other has all of theirs.
+  claim if is_defined(written, spellings) {
+    every meaning in result {
+      spellings.any(it => it.meaning == meaning and it.source != :verb_form and fits(it, written))
+    }
+  } else {
+    every it in spellings {
+      if fits(it, written) { result.has(it.meaning) }
     }
   }
 
@@ -219,23 +237,31 @@ fn meanings_of(written: Str, spellings: [Spelling]) -> List<Meaning> {
 }
 
 // A plural yields to a given name, as when Sales has both "booking" and "bookings", and a guess
-// yields to either. That's only within a department, since between them the context decides.
+// yields to either. That's only within a department, since between them the context decides. But a
+// verb form yields to any department's word, so that "accounting" is never taken for an Account.
 fn outranks(a: Spelling, b: Spelling) -> Bool {
-  if a.meaning.department != b.meaning.department { return false }
+  are_rivals = a.meaning.department == b.meaning.department
   match b.source {
     :given => false
-    :inflected => a.source == :given
-    :initials => a.source != :initials
+    :inflected => are_rivals and a.source == :given
+    :initials => are_rivals and a.source is :given | :inflected
+    :verb_form => a.source != :verb_form
   }
 }
 
-// A spelling counts if it fits what's written, and none of its department's that fits is surer.
+// A spelling counts if it fits what's written, and none of its department's that fits is surer. A
+// verb form also needs the word not to be defined itself.
 spec fn counts(spelling: Spelling, written: Str, spellings: [Spelling]) -> Bool {
+  if spelling.source == :verb_form and is_defined(written, spellings) { return false }
   fits(spelling, written) and every other in spellings {
     if fits(other, written) and other.meaning.department == spelling.meaning.department {
       doubt(spelling.source) <= doubt(other.source)
     }
   }
+}
+
+spec fn is_defined(written: Str, spellings: [Spelling]) -> Bool {
+  spellings.any(it => it.source != :verb_form and fits(it, written))
 }
 
 spec fn fits(spelling: Spelling, written: Str) -> Bool {
@@ -247,5 +273,6 @@ spec fn doubt(source: Source) -> Int {
     :given => 0
     :inflected => 1
     :initials => 2
+    :verb_form => 3
   }
 }

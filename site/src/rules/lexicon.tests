@@ -173,9 +173,10 @@ test "a term is spotted though it has a character that can't be seen, or a separ
 test "texts that look the same have the same terms" (in_name: u8, in_text: u8) {
   unseen = each("\u{200b}", "\u{ad}", "\u{feff}", "\u{200e}", "\u{2060}")
   name = with_inserted("Café rate", in_name, unseen)
-  text = with_inserted("a {each("café", "cafe\u{301}")}-rates, café rated", in_text, unseen)
+  cafe = each("café", "cafe\u{301}")
+  text = with_inserted("a {cafe}-rates, café rater, {cafe} rated", in_text, unseen)
   found = spotted([term(name)], text).map(it => unicode.nfc(it.replace(unseen, "")))
-  expect found == ["café-rates=Café rate"]
+  expect found == ["café-rates=Café rate", "café rated=Café rate"]
 }
 
 fn with_inserted(text: Str, place: u8, extra: Str) -> Text {
@@ -213,3 +214,105 @@ test "AM or PM is no term just when it follows a time on the clock" {
 }
 
 expect spotted([term("PM")], "Q3 PM, 3 PMs, at 3, PM, 2003 PM, 09:30\u{a0}PM").size == 4
+
+test "a verb form is spotted in any capitals, of any of a term's names, and only as whole words" {
+  entries = [term("Deploy", aliases: ["Roll out"]), term("RUNWAY")]
+  expect spotted(entries, "DEPLOYED, Deploying, rolled-out, runwayed")
+    == ["DEPLOYED=Deploy", "Deploying=Deploy", "rolled-out=Deploy", "runwayed=RUNWAY"]
+  expect spotted(entries, "redeployed, deployedly, deployings, rolled outside, rolled. Out")
+    .is_empty()
+}
+
+test "abbreviations and initials have no verb forms, and an ending is never taken off a name" {
+  entries = [term("SMART"), term("OpEx"), term("Cost of goods sold"), term("Onboarding")]
+  expect spotted(entries, "SMARTED, SMARTed, smarting, OpExed, COGSED, onboarded, onboard")
+    .is_empty()
+}
+
+test "a word that any department defines is no verb form" {
+  places: [Department] = [:general, :named("Sales"), :named("Finance")]
+  (name, book) = (each("Booking", "Bookings"), term("Book", department: places[each(0..3)]))
+  expect spotted([book, term(name, department: places[each(0..3)])], "booking, booked")
+    == ["booking={name}", "booked=Book"]
+}
+
+test "an abbreviation or initials only beat a verb form where they have their capitals" {
+  other = each("CODED", "Cash on delivery every day")
+  expect spotted([term("Code"), term(other)], "coded, CODED") == ["coded=Code", "CODED={other}"]
+}
+
+test "a verb form has the meaning of each name that it may come from" {
+  entries = [term("Scrap"), term("Scrape"), term("Scrapes", department: :named("Legal"))]
+  expect spotted(entries, "scraped, scrapped") == ["scraped=Scrap|Scrape", "scrapped=Scrap"]
+}
+
+// "fee" is too short to have these by itself, and "shipping" is also a form of "ship".
+table Verb | past: Str    | ongoing: Str {
+  ship     | "shipped"    | "shipping"
+  shipping | "shippinged" | "shippinging"
+  verify   | "verified"   | "verifying"
+  fee      | "feed"       | "feing"
+}
+
+type Tense = present | past | ongoing
+
+fn Verb.in_tense(self, tense: Tense) -> Text {
+  match tense {
+    :present => @name
+    :past => @past
+    :ongoing => @ongoing
+  }
+}
+
+type Verbs = List<Verb> where 1 <= it.size <= 3
+data Defined { verbs: Verbs, is_in_sales: Bool }
+
+fn Defined.name(self) -> Text { @verbs.map(verb => verb.name).join(" ") }
+
+// The name with the word at `place` in this tense.
+fn Defined.said(self, place: Int, tense: Tense) -> List<Text> {
+  List.filled_by(@verbs.size, at => @verbs[at].in_tense(if at == place { tense } else { :present }))
+}
+
+// The slow and obvious model, from the ticket's words.
+fn called_slowly(defined: [Defined], written: [Text]) -> List<Text> {
+  itself = defined.filter(it => it.said(0, :present) == written)
+  as_verbs = defined.filter(it => {
+    it.name() != "fee"
+      and [0, it.verbs.size - 1].any(at => Tense.all.any(tense => it.said(at, tense) == written))
+  })
+
+  (if itself.is_empty() { as_verbs } else { itself }).map(it => it.name())
+}
+
+fn verbs_spotted_slowly(defined: [Defined], written: [Text]) -> List<Text> {
+  if written.is_empty() { return [] }
+  for size in reverse 1..=min(3, written.size) {
+    meant = called_slowly(defined, written[..size])
+    if not meant.is_empty() {
+      return ["{written[..size].join(" ")}={meant.join("|")}"]
+        + verbs_spotted_slowly(defined, written[size..])
+    }
+  }
+
+  verbs_spotted_slowly(defined, written[1..])
+}
+
+// Each use picks a name, and any one of its words to put in a tense.
+test "spotting verb forms agrees with a slow search" (
+  first: Defined,
+  more: Set<Defined>,
+  uses: List<(u8, u8, Tense)>,
+) {
+  defined = Set.of([first] + more.keys()).keys()
+  written = uses.flat_map(((pick, place, tense)) => {
+    used = defined[Int(pick) % defined.size]
+    used.said(Int(place) % used.verbs.size, tense)
+  })
+
+  entries = defined.map(it => {
+    term(it.name(), department: if it.is_in_sales { :named("Sales") } else { :general })
+  })
+
+  expect spotted(entries, written.join(" ")) == verbs_spotted_slowly(defined, written)
+}
