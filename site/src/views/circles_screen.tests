@@ -1,4 +1,5 @@
 import test_tabs { css, open_tab }
+import ./helpers { use_glossary }
 
 with test_tabs
 
@@ -62,4 +63,11 @@ test "her choice can make a circle, and the list and the entry then show it" {
   tab.click(css(".option small", text: "An al."))
   expect tab.texts(css("nav .badge")) == ["1"]
   expect tab.texts(css(".circle-notice strong")) == ["Al → Bo → Al"]
+}
+
+test "verb forms can make a circle" {
+  tab = open_tab("/?screen=circles")
+  use_glossary(tab, "Align: Get synced.\nSync: Finish aligning.")
+  expect tab.texts(css(".count-circles")) == ["1"]
+  expect tab.texts(css(".closed .member a")) == ["Align", "Sync"]
 }

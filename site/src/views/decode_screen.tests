@@ -1,4 +1,5 @@
 import test_tabs { css, open_tab }
+import ./helpers { answer, decode, go_to, type_in, unfolded }
 
 with test_tabs
 
@@ -209,4 +210,61 @@ test "a time of day isn't a manager" {
   tab.click("Copy")
   expect tab.copied()
     == "At 3 PM or 4:30 PM, ask the PM (The person who decides what goes on the roadmap)."
+}
+
+test "verb forms are counted, unfolded and copied as they were written" {
+  message = "Three accounts churned, so we synced and closed the rest."
+  tab = open_tab("/")
+  decode(tab, "Sales", message)
+  expect tab.texts(css(".outlook")) == ["3 terms to unfold."]
+
+  tab.visit("/?trail=general.alignment")
+  tab.click("I know this: Alignment")
+  decode(tab, "Sales", message)
+  expect unfolded(tab)
+    == "Three accounts churned (Stop being a customer), "
+      + "so we synced (A short meeting to reach alignment) and closed (Get a signature) the rest."
+  expect tab.texts(css(".outlook")) == ["Only familiar words remain."]
+  tab.click("Fold back")
+  tab.click("Copy")
+  expect tab.copied() == message
+}
+
+test "two verb forms are one term, to unfold and to know" {
+  tab = open_tab("/")
+  decode(tab, "Engineering", "Deployed it, and deploying more.")
+  expect tab.texts(css(".outlook")) == ["1 term to unfold."]
+  tab.click("One layer")
+  tab.click("Copy")
+  expect tab.copied() == "Deployed (Put new code into production) it, and deploying more."
+  tab.click("I know this: Deploy")
+  expect tab.texts(css(".outlook")) == ["Only familiar words remain."]
+}
+
+test "another department's verb waits for her choice, which holds for that form alone" {
+  tab = open_tab("/")
+  decode(tab, "Sales", "We deployed it.")
+  expect tab.texts(css(".outlook")) == ["1 word needs your choice."]
+  tab.type("Message", "It laddered up.")
+  expect unfolded(tab) == "It laddered up (Help with a larger goal)."
+
+  tab.type("Message", "We deployed it, and are deploying more.")
+  tab.click("Choose a meaning for deployed")
+  tab.click(css(".option strong", text: "Deploy"))
+  expect tab.texts(css(".outlook")) == ["1 term to unfold. 1 word needs your choice."]
+}
+
+test "a typed word is no gap where it's a verb form, and her note on it wins" {
+  tab = open_tab("/?screen=questions")
+  type_in(tab, "churned")
+  decode(tab, "Sales", "CHURNED, and churning.")
+  expect tab.texts(css(".outlook")) == ["1 term to unfold."]
+
+  go_to(tab, "questions")
+  answer(tab, "churned", "Left after we SYNCED.")
+  tab.click("Decode")
+  tab.click("One layer")
+  tab.click("Copy")
+  expect tab.copied() == "CHURNED (Left after we SYNCED), and churning (Stop being a customer)."
+  expect tab.texts(css(".terms-used a")) == ["churned", "Churn", "Sync"]
 }

@@ -8,6 +8,8 @@ test "a search puts names before definitions, and understands abbreviations and 
   expect tab.texts(css(".index-term")) == ["Roadmap", "Product manager"]
   tab.type("Find a term", "SOWs")
   expect tab.texts(css(".index-term")) == ["Statement of work"]
+  tab.type("Find a term", "churned")
+  expect tab.texts(css(".index-term")) == ["Churn"]
   tab.type("Find a term", "marketing")
   expect tab.texts(css(".index-term")) == ["Campaign", "Funnel", "Lead", "Public relations"]
   tab.type("Find a term", "zebra")

@@ -1,4 +1,5 @@
 import test_tabs { css, open_tab }
+import ./helpers { unfolded, use_glossary }
 
 with test_tabs
 
@@ -55,4 +56,37 @@ test "another entry opens folded, even if it has the same term in the same place
   tab.click("Unfold all")
   tab.click(css(".index-term", text: "Bo"))
   expect tab.texts(css(".passage")) == ["One cy."]
+}
+
+test "a definition's verb forms unfold, whatever the ending does to the name" {
+  tab = open_tab("/")
+  use_glossary(tab, """
+    Memo: We shipped, verified and load-tested it, and are verifying more.
+    Ship: Send to customers.
+    Verify: Check twice.
+    Load test: Try with many users.
+    """)
+  expect unfolded(tab)
+    == "We shipped (Send to customers), verified (Check twice) "
+      + "and load-tested (Try with many users) it, and are verifying more."
+}
+
+test "an entry for the word itself beats a verb form, with no choice to make" {
+  tab = open_tab("/")
+  use_glossary(tab, "Memo: She booked a booking.\nBook: Write down.\nBooking: A signed order.")
+  expect tab.texts(css(".outlook")) == ["2 terms to unfold."]
+  expect unfolded(tab) == "She booked (Write down) a booking (A signed order)."
+}
+
+test "no verb form comes of a short name or an abbreviation, or is irregular or part of a word" {
+  tab = open_tab("/")
+  use_glossary(tab, """
+    Memo: The feed smarted, and was led away unshipped.
+    Fee: A charge.
+    SMART: A kind of goal.
+    Lead: A buyer.
+    Ship: Send to customers.
+    """)
+  expect tab.texts(css("h1")) == ["Memo"] and tab.count(css(".passage .term")) == 0
+  expect tab.texts(css(".outlook")) == ["Only familiar words remain."]
 }
