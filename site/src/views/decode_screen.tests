@@ -1,5 +1,5 @@
 import test_tabs { css, open_tab }
-import ./helpers { answer, decode, go_to, type_in, unfolded }
+import ./helpers { answer, decode, go_to, type_in, unfolded, use_glossary }
 
 with test_tabs
 
@@ -267,4 +267,48 @@ test "a typed word is no gap where it's a verb form, and her note on it wins" {
   tab.click("Copy")
   expect tab.copied() == "CHURNED (Left after we SYNCED), and churning (Stop being a customer)."
   expect tab.texts(css(".terms-used a")) == ["churned", "Churn", "Sync"]
+}
+
+const closing = """
+  [Sales]
+  Memo: We are closing the deal, and closed one.
+  Close: Get a signature.
+  [Finance]
+  Closing: Finishing the month's books.
+  """
+
+test "a department keeps its verb form, though another defines the word itself" {
+  tab = open_tab("/")
+  use_glossary(tab, closing.replace("Finance", each("Finance", "General")))
+  expect tab.texts(css(".outlook")) == ["1 term to unfold."]
+  expect unfolded(tab) == "We are closing (Get a signature) the deal, and closed one."
+}
+
+test "the sender decides between a verb form and the word itself, or else she does" {
+  tab = open_tab("/")
+  use_glossary(tab, closing)
+  decode(tab, "Finance", "We are closing it.")
+  expect unfolded(tab) == "We are closing (Finishing the month's books) it."
+
+  tab.type("Sent from", "I don't know")
+  expect tab.texts(css(".outlook")) == ["1 word needs your choice."]
+  tab.click("closing: choose its meaning")
+  expect tab.texts(css(".option strong")) == ["Close", "Closing"]
+}
+
+test "the word itself, or her note on it, only beats a verb form in its own department" {
+  tab = open_tab("/")
+  sales = "[Sales]\nMemo: She booked a booking.\nBook: Write down.\nBooking: A signed order."
+  use_glossary(tab, "{sales}\n[Marketing]\nAdvert: A paid notice.")
+  memo = "She booked (Write down) a booking (A signed order)."
+  expect tab.texts(css(".outlook")) == ["2 terms to unfold."] and unfolded(tab) == memo
+
+  go_to(tab, "questions")
+  type_in(tab, "booked")
+  tab.type("Department for booked", "Marketing")
+  answer(tab, "booked", "Fully reserved.")
+  tab.click("Read")
+  expect tab.texts(css(".outlook")) == ["2 terms to unfold."] and unfolded(tab) == memo
+  decode(tab, "Marketing", "We're booked.")
+  expect unfolded(tab) == "We're booked (Fully reserved)."
 }
