@@ -191,19 +191,8 @@ fn miscased_meanings(spellings: [Spelling]) -> List<Meaning> {
 fn meanings_of(written: Str, spellings: [Spelling]) -> List<Meaning> {
   // A department that has a meaning for a word keeps one, whatever the others call by that word.
   claim every spelling in spellings {
-    if fits(spelling, written) and spelling.source != :verb_form {
+    if fits(spelling, written) {
       result.any(meaning => meaning.department == spelling.meaning.department)
-    }
-  }
-
-  // Verb forms add no meaning to a word that's defined itself. Any other has all of theirs.
-  claim if is_defined(written, spellings) {
-    every meaning in result {
-      spellings.any(it => it.meaning == meaning and it.source != :verb_form and fits(it, written))
-    }
-  } else {
-    every it in spellings {
-      if fits(it, written) { result.has(it.meaning) }
     }
   }
 
@@ -249,19 +238,13 @@ fn outranks(a: Spelling, b: Spelling) -> Bool {
   }
 }
 
-// A spelling counts if it fits what's written, and none of its department's that fits is surer. A
-// verb form also needs the word not to be defined itself.
+// A spelling counts if it fits what's written, and none of its department's that fits is surer.
 spec fn counts(spelling: Spelling, written: Str, spellings: [Spelling]) -> Bool {
-  if spelling.source == :verb_form and is_defined(written, spellings) { return false }
   fits(spelling, written) and every other in spellings {
     if fits(other, written) and other.meaning.department == spelling.meaning.department {
       doubt(spelling.source) <= doubt(other.source)
     }
   }
-}
-
-spec fn is_defined(written: Str, spellings: [Spelling]) -> Bool {
-  spellings.any(it => it.source != :verb_form and fits(it, written))
 }
 
 spec fn fits(spelling: Spelling, written: Str) -> Bool {

@@ -229,11 +229,12 @@ test "abbreviations and initials have no verb forms, and an ending is never take
     .is_empty()
 }
 
-test "a word that any department defines is no verb form" {
+test "a word that a department defines is no verb form there, but still is in another" {
   places: [Department] = [:general, :named("Sales"), :named("Finance")]
-  (name, book) = (each("Booking", "Bookings"), term("Book", department: places[each(0..3)]))
-  expect spotted([book, term(name, department: places[each(0..3)])], "booking, booked")
-    == ["booking={name}", "booked=Book"]
+  (name, home, other) = (each("Booking", "Bookings"), each(0..3), each(0..3))
+  entries = [term("Book", department: places[home]), term(name, department: places[other])]
+  expect spotted(entries, "booking, booked")
+    == [if home == other { "booking={name}" } else { "booking=Book|{name}" }, "booked=Book"]
 }
 
 test "an abbreviation or initials only beat a verb form where they have their capitals" {
@@ -277,12 +278,13 @@ fn Defined.said(self, place: Int, tense: Tense) -> List<Text> {
 // The slow and obvious model, from the ticket's words.
 fn called_slowly(defined: [Defined], written: [Text]) -> List<Text> {
   itself = defined.filter(it => it.said(0, :present) == written)
-  as_verbs = defined.filter(it => {
-    it.name() != "fee"
+  meant = defined.filter(it => {
+    is_verb_form = it.name() != "fee"
       and [0, it.verbs.size - 1].any(at => Tense.all.any(tense => it.said(at, tense) == written))
+    itself.has(it) or (is_verb_form and itself.all(word => word.is_in_sales != it.is_in_sales))
   })
 
-  (if itself.is_empty() { as_verbs } else { itself }).map(it => it.name())
+  meant.map(it => it.name())
 }
 
 fn verbs_spotted_slowly(defined: [Defined], written: [Text]) -> List<Text> {
