@@ -225,15 +225,14 @@ fn meanings_of(written: Str, spellings: [Spelling]) -> List<Meaning> {
   meanings
 }
 
-// A plural yields to a given name, as when Sales has both "booking" and "bookings", and a guess
-// yields to either. That's only within a department, since between them the context decides. But a
-// verb form yields to any department's word, so that "accounting" is never taken for an Account.
+// A plural yields to a given name, as when Sales has both "booking" and "bookings", a guess yields
+// to either, and a verb form to all three. That's only within a department, since between them the
+// context decides.
 fn outranks(a: Spelling, b: Spelling) -> Bool {
-  are_rivals = a.meaning.department == b.meaning.department
-  match b.source {
+  a.meaning.department == b.meaning.department and match b.source {
     :given => false
-    :inflected => are_rivals and a.source == :given
-    :initials => are_rivals and a.source is :given | :inflected
+    :inflected => a.source == :given
+    :initials => a.source is :given | :inflected
     :verb_form => a.source != :verb_form
   }
 }
