@@ -39,13 +39,15 @@ pub WordlessQuestion is Json
 
 // `choices` has the answers that those versions saved, which hold until she answers again.
 // `takes_only_meanings` is her standing answer to the questions that have just one option.
-// `known_words` has the words that are no gaps to her, by their keys.
+// `known_words` has the words that are no gaps to her, by their keys. `edition` is for
+// upgrade.stet.
 pub data Reader {
   known: Set<Text> = Set(),
   answers: Map<Question, Choice> = Map(),
   choices: Map<WordlessQuestion, Choice> = Map(),
   takes_only_meanings: Bool = false,
   known_words: Map<Text, Text> = Map(),
+  edition: Int = 0,
 }
 
 pub Reader is Json
@@ -198,6 +200,34 @@ pub fn Reader.choose(edit self, question: Question, choice: Choice) {
 
   @answers.retain((asked, _) => not (asked.is_like(question) and asked.allows(choice)))
   @answers[question.as_saved()] = choice
+}
+
+// What she said when an open question had other options, if it still allows that.
+pub fn Reader.earlier_choice(self, question: Question) -> Choice? {
+  // No choice is made up for her, or taken from another text or another word.
+  claim if result is some(choice) {
+    @choices.any((asked, said) => said == choice and asked.passage == question.passage)
+      or any asked, said in @answers {
+        said == choice and asked.passage == question.passage and asked.word == question.word
+      }
+  }
+
+  claim if @choice_for(question) is not none { result is none }
+
+  if question.options.is_empty() or @choice_for(question) is not none { return none }
+  var latest: Choice? = none
+  for asked, said in @choices {
+    if asked.passage == question.passage and asked.options.all(id => question.options.has(id)) {
+      latest = said
+    }
+  }
+
+  for asked, said in @answers {
+    if asked.passage == question.passage and asked.word == question.word { latest = said }
+  }
+
+  choice = try latest
+  if question.allows(choice) { choice } else { none }
 }
 
 // The entries that her marks and choices are about.

@@ -1,11 +1,37 @@
-// Before there was a ledger, an id came from the way that the page then read the glossary. This
-// works those ids out again, so that the marks that were saved under them stay with their meanings.
+// Keeps what an earlier version of the page saved with its meanings, though that version read the
+// same glossary differently.
 import ./document
 import ./entry { Entry }
+import ./glossary { Glossary }
 import ./ledger { Ledger, first_ids }
+import ./passage { Passage }
+import ./reader { Reader, question_about }
 import ./spreadsheet
 
-// `entries` are what `source` is read as now, and `marked` has the ids in her marks and choices.
+// Add one to this whenever a glossary that hasn't been edited may be read or spotted differently.
+pub const edition = 1
+
+// She's asked again when an edit changes a word's meanings, but not when a new edition does.
+pub fn keep_choices(edit reader: Reader, glossary: Glossary, message: Passage) {
+  for _, article in glossary.articles { keep_choices_in(edit reader, glossary, article.definition) }
+  keep_choices_in(edit reader, glossary, message)
+  reader.edition = edition
+}
+
+fn keep_choices_in(edit reader: Reader, glossary: Glossary, passage: Passage) {
+  if not reader.has_answered_in(passage.id) { return }
+  for part in passage.parts {
+    question = question_about(part, passage)
+    if reader.earlier_choice(question) is some(choice) { reader.choose(question, choice) }
+  }
+
+  // A name that's ordinary again may show shorter ones, about which she has chosen too.
+  reread = glossary.reread(passage, reader)
+  if reread.parts != passage.parts { keep_choices_in(edit reader, glossary, reread) }
+}
+
+// Before there was a ledger, an id came from the way that the page then read the glossary, so this
+// works those ids out again. `entries` are what `source` is read as now, and `marked` has the ids in her marks and choices.
 pub fn first_ledger(source: Str, entries: [Entry], marked: Set<Text>) -> Ledger {
   text = source.trim_prefix("\u{feff}")
   before = spreadsheet.read_as_before(text) else document.read_as_before(text)

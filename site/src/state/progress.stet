@@ -2,17 +2,19 @@
 import storage
 import ../rules/circles { Links }
 import ../rules/reader { Choice, Question, Reader }
+import ../rules/upgrade
 import ./library
+import ./message
 
 // The sample is another company's, so what she knows of it says nothing of her own glossary.
-live own = storage.slot("glossary.reader", Reader {})
-live of_sample = storage.slot("glossary.sample_reader", Reader {})
+live own = storage.slot("glossary.reader", Reader { edition: upgrade.edition })
+live of_sample = storage.slot("glossary.sample_reader", Reader { edition: upgrade.edition })
 
 pub live own_marks = @own.value
 pub live marks = if library.is_sample { @of_sample.value } else { @own_marks }
 
 // Her choices alone, so that to mark a term as known doesn't cut the glossary afresh.
-pub live choices = Reader { answers: @marks.answers, choices: @marks.choices, known_words: Map() }
+pub live choices = Reader { answers: @marks.answers, choices: @marks.choices, known_words: Map(), edition: upgrade.edition }
 
 // Marks on entries that have left the glossary are kept, in case they come back, but not counted.
 pub live known_count = library.glossary.articles.count((id, _) => @marks.known.has(id))
@@ -20,6 +22,14 @@ pub live known_count = library.glossary.articles.count((id, _) => @marks.known.h
 // Her choices decide where some words lead, so they can make or break a circle.
 pub live links = Links(library.glossary, @marks)
 pub live circles_found = @links.circles()
+
+task keep_earlier_choices {
+  run while @marks.edition < upgrade.edition
+  restart on library.is_sample
+
+  (glossary, passage) = (copy library.glossary, copy message.passage)
+  change(it => upgrade.keep_choices(edit it, glossary, passage))
+}
 
 pub fn knows(id: Str) -> Bool { @marks.known.has(id) }
 

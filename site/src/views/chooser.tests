@@ -1,6 +1,7 @@
 import json
 import test_tabs { css, open_tab }
 import ../state/library
+import ./helpers { unfolded, use_glossary }
 
 with test_tabs
 
@@ -166,4 +167,47 @@ test "names inside names open one at a time, even in an unfolded definition, and
   tab.click("Unfold all")
   tab.click("Copy")
   expect tab.copied() == "A memo (The net burn rate (Loss) of a cy (Plain))."
+}
+
+// An earlier version didn't offer Sales' Close or Close out for these words.
+const closings = """
+  Memo: Closing, or closing out?
+  Close [Sales]: A signature.
+  Close out [Sales]: To sell off.
+  Closing [Finance]: The books.
+  Closing out [Finance]: The last step.
+  Out [Legal]: A way to leave.
+  """
+
+fn saved_answer(word: Str, id: Str, choice: Str) -> Text {
+  `[{"passage":"general.memo","word":"` + word + `","options":["` + id + `"]},` + choice + "]"
+}
+
+test "an earlier version's choices outlast the meanings that this one adds, but not an edit's" {
+  answers = [
+    saved_answer("closing", "finance.closing", `{"meaning":"finance.closing"}`),
+    saved_answer("closing out", "finance.closing-out", `"ordinary_word"`),
+    saved_answer("out", "legal.out", `"ordinary_word"`),
+  ]
+  tab = open_tab("/")
+  field = each(`"answers"`, `"choices"`)
+  tab.store(:local, "glossary.reader", "\{{field}:[{answers.join(",")}]}")
+  use_glossary(tab, closings)
+  tab.reload()
+  expect tab.texts(css(".outlook")) == ["1 term to unfold."]
+  expect unfolded(tab) == "Closing (The books), or closing out?"
+
+  // The second "closing" is the one within the name that she has called ordinary.
+  use_glossary(tab, "{closings}\nClosing [Legal]: A last speech.")
+  tab.reload()
+  expect tab.texts(css(".outlook")) == ["2 words need your choice."]
+}
+
+test "an earlier version's choice answers no other word, and yields to her department's meaning" {
+  answer = saved_answer("closing", "finance.closing", `{"meaning":"finance.closing"}`)
+  tab = open_tab("/")
+  tab.store(:local, "glossary.reader", `{"answers":[` + answer + "]}")
+  use_glossary(tab, "Memo: Closing closings.\nClose: A signature.\nClosing [Finance]: The books.")
+  expect tab.texts(css(".outlook")) == ["1 term to unfold. 1 word needs your choice."]
+  expect unfolded(tab) == "Closing (A signature) closings."
 }
