@@ -4,6 +4,7 @@ import codec
 import json { Json }
 import sha256
 import ./entry { Entry }
+import ./upgrade
 import ./words
 
 // Digests, so that the glossary isn't saved a second time.
@@ -23,11 +24,12 @@ data Record { id: Text, wording: Wording, is_current: Bool }
 Record is Json
 
 // `records` is by department and term, as in "finance.burn-rate". It keeps those of entries that
-// have gone, so that their ids aren't given to other meanings.
-pub type Ledger { records: Map<Text, List<Record>> = Map() }
+// have gone, so that their ids aren't given to other meanings. `edition` is the page's, from
+// when the glossary was last entered.
+pub type Ledger { records: Map<Text, List<Record>> = Map(), edition: Int = 0 }
 pub Ledger is Json
 
-pub fn Ledger.new() -> Ledger { Ledger {} }
+pub fn Ledger.new() -> Ledger { Ledger { edition: upgrade.edition } }
 
 pub fn Ledger.add(edit self, id: Str, entry: Entry, is_current: Bool) {
   record = Record { id, wording: wording_of(entry), is_current }
@@ -38,6 +40,36 @@ pub fn Ledger.add(edit self, id: Str, entry: Entry, is_current: Bool) {
 pub fn Ledger.add_unworded(edit self, id: Str, is_current: Bool) {
   record = Record { id, wording: Wording { names: "", definition: "" }, is_current }
   @records.get_or_insert(id, []).push(record)
+}
+
+// If an earlier edition entered this glossary, it may have found a term and its definition in
+// another department. That record then moves to where the entry is now.
+pub fn Ledger.as_now_read(self, entries: [Entry]) -> Ledger {
+  if @edition >= upgrade.edition { return self }
+
+  present = Set.of(entries.map(entry => (stem_of(entry), wording_of(entry))))
+  var ledger = Ledger(), strays = Map<Text, List<(Text, Record)>>()
+  for stem, records in @records {
+    for record in records {
+      if record.is_current and not present.has((stem, record.wording)) {
+        strays.get_or_insert(record.wording.definition, []).push((stem, record))
+      }
+    }
+  }
+
+  ledger.records = @records
+  for entry in entries {
+    wording = wording_of(entry)
+    if (ledger.records.get(stem_of(entry)) else []).any(it => it.wording == wording) { continue }
+
+    edit alike = strays.get(wording.definition) else continue
+    at = alike.find_where(((stem, _)) => stem.ends_with(".{slug(entry.term)}")) else continue
+    (stem, record) = alike.remove(at)
+    ledger.records[stem].retain(it => it.id != record.id)
+    ledger.add(record.id, entry, is_current: true)
+  }
+
+  ledger
 }
 
 // Takes these as the glossary's entries after an edit, and returns each one's id.

@@ -18,7 +18,7 @@ live entries = if @is_sample { pasting.read(sample).entries } else { @own_entrie
 // There's none beside a glossary that an earlier version of the page saved.
 live saved_ledger = storage.slot("glossary.ledger", Ledger())
 
-live own_ledger = @saved_ledger.found
+live own_ledger = @saved_ledger.found?.as_now_read(@own_entries)
   else upgrade.first_ledger(@source, @own_entries, Set.of(progress.own_marks.ids()))
 
 live entered = @own_ledger.after_edit(@own_entries)

@@ -1,6 +1,7 @@
 import json
 import test_tabs { css, open_tab }
 import ../state/library
+import ./helpers { answer, use_glossary }
 
 with test_tabs
 
@@ -213,4 +214,24 @@ test "an earlier version's mark on an entry that has gone comes back only to a l
   tab.store(:local, "glossary.source", memo_with([]))
   tab.store(:local, "glossary.source", memo_with([lines]))
   expect tab.count(css(".tick")) == count
+}
+
+test "a mark and a note follow an entry that's now read in another department, but not an edit" {
+  (tab, notes) = (open_tab("/"), open_tab("/?screen=questions"))
+  use_glossary(tab, "[Legal]\nLead: A buyer.\nLead: A lawyer.")
+  tab.click("I know this: Lead")
+  tab.click("Ask about this: Lead")
+  answer(notes, "Lead", "Might sign.")
+
+  is_edit = each(true, false)
+  ledger = tab.stored(:local, "glossary.ledger") else panic("it has been saved")
+  if not is_edit {
+    tab.store(:local, "glossary.ledger", "{ledger.cut_text(`,"edition"`).0}}")
+  }
+
+  use_glossary(tab, "[Sales]\nLead: A buyer.\n[Legal]\nLead: A lawyer.")
+  tab.reload()
+  expect tab.texts(css(".company-words")).is_empty() == is_edit
+  expect tab.is_checked("I know this: Lead") == not is_edit
+  expect tab.count(css(".tick")) + notes.count(css(".set-aside")) == 1
 }
