@@ -337,3 +337,43 @@ test "columns that only label the rows change nothing, unless no other is left" 
   expect summary("{each("", "# Glossary\n")}{rows}")
     == ["General|{if term is none { "7" } else { "AE" }}||Accounts, executive"]
 }
+
+const full_names = """
+  [General]
+  Depreciation: The loss of an asset's value over time.
+  RACI (Responsible, Accountable, Consulted, Informed): A chart of who does what.
+  [Finance]
+  EBITDA (Earnings before interest, taxes, depreciation, and amortization): A measure of profit.
+  """
+
+test "a piece of an abbreviation's full name doesn't take its definition" {
+  expect unfolded_in("{full_names}\nMemo: Depreciation rose. Keep me informed.", "finance.memo")
+    == "Depreciation (The loss of an asset's value over time) rose. Keep me informed."
+
+  in_full = "Earnings before interest, taxes, depreciation, and amortization"
+  expect unfolded_in("{full_names}\nMemo: {in_full} rose.", "finance.memo")
+    == "{in_full} (A measure of profit) rose."
+}
+
+// Each entry's department and names, which a bar tells apart even if they have commas.
+fn names_in(source: Str) -> List<Text> {
+  read(source).entries.map(it => "{it.department.label()}: {it.names().join("|")}")
+}
+
+test "a full name keeps its commas, but not the departments or abbreviations after it" {
+  source = """
+    SG&A (Sales, General and Administrative): Our overhead.
+    ARR (Annual recurring revenue, Finance): Yearly income.
+    PR (Pull request, MR): A change to the code.
+    Production (prod, live): What customers use.
+    GTM (Sales, Marketing): How we reach buyers.
+    """
+  expect names_in(source) == [
+    "General: SG&A|Sales, General and Administrative",
+    "Finance: ARR|Annual recurring revenue",
+    "General: PR|Pull request|MR",
+    "General: Production|prod|live",
+    "Sales: GTM",
+    "Marketing: GTM",
+  ]
+}
