@@ -377,3 +377,45 @@ test "a full name keeps its commas, but not the departments or abbreviations aft
     "Marketing: GTM",
   ]
 }
+
+table Headword | written: Str | term: Str  | is_short: Bool {
+  capitals     | "EBITDAR"    | "EBITDAR"  | true
+  signed       | "SG&A"       | "SG&A"     | true
+  mixed        | "*OpEx*"     | "OpEx"     | true
+  word         | "Overhead"   | "Overhead" | false
+  code         | "P0"         | "P0"       | false
+  phrase       | "Net ARR"    | "Net ARR"  | false
+}
+
+// What may stand between the commas in a term's brackets.
+table Piece   | text: Str       | is_words: Bool | homes: [Str] {
+  word        | "taxes"         | true           | []
+  capital     | "Informed"      | true           | []
+  words       | "and the EU"    | true           | []
+  short       | "MR"            | false          | []
+  long        | "EBITDA"        | false          | []
+  department  | "Sales"         | false          | ["Sales"]
+  departments | "Legal/Finance" | false          | ["Legal", "Finance"]
+}
+
+type Pieces = List<Piece> where it.size <= 3
+
+test "brackets read back as they were written, so no piece of a full name is a name" (
+  headword: Headword,
+  start: Pieces,
+  last_words: Piece,
+  rest: Pieces,
+) {
+  name = start + [if last_words.is_words { last_words } else { :word }]
+  after = rest.filter(it => not it.is_words)
+  comma: Str = each(", ", ",", "; ")
+  written = "{headword.written} ({(name + after).map(it => it.text).join(comma)})"
+
+  listed = if headword.is_short { after } else { name + after }
+  var names =
+    [Text(headword.term)] + listed.filter(it => it.homes.is_empty()).map(it => Text(it.text))
+  if headword.is_short { names.insert(1, name.map(it => it.text).join(comma)) }
+  homes = Set.of(listed.flat_map(it => it.homes)).keys()
+  expect names_in(each("{written}: a", "{written}\na", "Term\tMeaning\n{written}\ta"))
+    == (if homes.is_empty() { ["General"] } else { homes }).map(it => "{it}: {names.join("|")}")
+}
