@@ -69,7 +69,8 @@ data Heading { at: Int, level: Level, name: Text }
 pub fn read(source: Str) -> Pasted {
   lines = lines_of(tables.spans_of(source))
   kinds = settled_kinds(lines)
-  assemble(lines, kinds, departments_of(lines, kinds))
+  Pasted { entries, skipped } = assemble(lines, kinds, departments_of(lines, kinds))
+  Pasted { entries: headwords.unpack(entries), skipped }
 }
 
 // For upgrade.stet. There were no tables or asides, and any heading but a letter was a department.
@@ -87,7 +88,7 @@ pub fn read_as_before(source: Str) -> List<Entry> {
     homes.push(home)
   }
 
-  assemble(lines, kinds, homes).entries
+  headwords.unpack(assemble(lines, kinds, homes).entries, is_as_before: true)
 }
 
 fn settled_kinds(lines: [Line]) -> List<Kind> {
@@ -97,6 +98,7 @@ fn settled_kinds(lines: [Line]) -> List<Kind> {
   kinds
 }
 
+// The terms still have their brackets.
 fn assemble(lines: [Line], kinds: [Kind], homes: [Department]) -> Pasted {
   var entries = List<Entry>(), skipped = List<Skipped>()
   for i, line in lines {
@@ -110,7 +112,7 @@ fn assemble(lines: [Line], kinds: [Kind], homes: [Department]) -> Pasted {
     }
   }
 
-  Pasted { entries: headwords.unpack(entries), skipped }
+  Pasted { entries, skipped }
 }
 
 // The department that each line is in. `around` has the usual ones whose headings it's under.

@@ -6,9 +6,12 @@ import ./entry { Department, Entry }
 import ./forms
 import ./words
 
+const commas = ascii_set(",;")
+
 // Takes entries whose terms are still as they were written, and moves what's in their brackets to
 // their aliases and departments. A term that departments share becomes an entry in each.
-pub fn unpack(take entries: List<Entry>) -> List<Entry> {
+// `is_as_before` is for upgrade.stet, and splits even a full name at its commas.
+pub fn unpack(take entries: List<Entry>, is_as_before: Bool = false) -> List<Entry> {
   var register = Register()
   for edit entry in entries {
     entry.term = decoration.without_link(entry.term)
@@ -23,7 +26,7 @@ pub fn unpack(take entries: List<Entry>) -> List<Entry> {
   var unpacked = List<Entry>()
   for edit entry in entries {
     var owners = List<Department>()
-    for note in take_notes(edit entry.term) {
+    for note in take_notes(edit entry.term, is_as_before) {
       if not is_short_for(note, entry.term)
           and not is_short_for(entry.term, note)
           and register.enter_listed(note) is some(listed) {
@@ -46,15 +49,41 @@ pub fn unpack(take entries: List<Entry>) -> List<Entry> {
 
 // The names in a list such as "ARR, run rate".
 pub fn split_names(list: Str) -> List<Text> {
-  names = list.split_in(ascii_set(",;")).map(name => Text(decoration.without_emphasis(name)))
+  names = list.split_in(commas).map(name => Text(decoration.without_emphasis(name)))
   names.filter(name => not name.is_empty())
 }
 
 // A parenthesis only counts after a space, so "401(k)" keeps its own.
-fn take_notes(edit term: Text) -> List<Text> {
-  var notes = List<Text>()
-  while take_bracketed(edit term, " (", ")") is some(list) { notes.append(split_names(list)) }
-  notes
+fn take_notes(edit term: Text, is_as_before: Bool) -> List<Text> {
+  var lists = List<Text>()
+  while take_bracketed(edit term, " (", ")") is some(list) { lists.push(list) }
+
+  has_full_name = is_shortened(term) and not is_as_before
+  lists.flat_map(list => if has_full_name { split_after_full_name(list) } else { split_names(list) })
+}
+
+// Whether it's one word with two or more capitals, as "EBITDA" and "SG&A" are.
+fn is_shortened(name: Str) -> Bool {
+  unicode.words(name).size == 1 and name.char_list().count(unicode.is_upper) >= 2
+}
+
+// A full name keeps its commas, but usual departments and other abbreviations may follow it.
+fn split_after_full_name(list: Str) -> List<Text> {
+  // Where every word is in capitals, those don't show that a long one is an abbreviation.
+  has_small_letters = list.char_list().any(unicode.is_lower)
+  var end = list.size
+  for piece in reverse list.split_in(commas) {
+    name = decoration.without_emphasis(piece)
+    is_short = words.is_abbreviation(name) or (has_small_letters and is_shortened(name))
+    if not is_short and not name.split('/').list().all(departments.is_usual) {
+      in_full = list.first_bytes(end)
+      return [Text(decoration.without_emphasis(in_full))] + split_names(list.trim_prefix(in_full))
+    }
+
+    end -= piece.size + 1
+  }
+
+  split_names(list)
 }
 
 fn take_bracketed(edit text: Text, open: Str, close: Str) -> Text? {

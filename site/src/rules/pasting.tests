@@ -419,3 +419,9 @@ test "brackets read back as they were written, so no piece of a full name is a n
   expect names_in(each("{written}: a", "{written}\na", "Term\tMeaning\n{written}\ta"))
     == (if homes.is_empty() { ["General"] } else { homes }).map(it => "{it}: {names.join("|")}")
 }
+
+expect names_in("RACI (RESPONSIBLE, ACCOUNTABLE, INFORMED, RASCI): a")
+  == ["General: RACI|RESPONSIBLE, ACCOUNTABLE, INFORMED|RASCI"]
+
+expect names_in("PR (pull request,) (patch) (Kitchen): a\nPass [Kitchen]: b")
+  == ["Kitchen: PR|pull request|patch", "Kitchen: Pass"]

@@ -96,7 +96,7 @@ pub fn read_as_before(source: Str) -> List<Entry>? {
   }
 
   body = rows[if has_header { 1 } else { 0 }..].filter_map(cells => table.row(cells))
-  headwords.unpack(body.map(row => row.entry(under: :general)))
+  headwords.unpack(body.map(row => row.entry(under: :general)), is_as_before: true)
 }
 
 fn Table.heads(self, rows: [List<Text>]) -> Bool {
