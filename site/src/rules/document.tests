@@ -448,3 +448,56 @@ test "however an entry is written, the asides under it continue its definition" 
 expect summary("### Al - One\nNote: Two.") == ["General|Al||One Note: Two."]
 expect summary("## Sales - EMEA\nNote: a\nBo: b") == ["Sales - EMEA|Note||a", "Sales - EMEA|Bo||b"]
 expect summary("Al: a\nNote - b\nNotes: c\n### Note: d").size == 4
+
+const plain_wiki = """
+  Sales
+  Lead
+  Someone who might buy.
+  Quota
+  A target.
+
+  Engineering
+  Lead
+  The engineer who guides a team.
+  Deploy
+  Put code live.
+  """
+
+test "a plain department or letter above a term is a heading" {
+  (first, second, homes) =
+    each(("Sales", "Engineering", ["Sales", "Engineering"]), ("A", "B", ["General", "General"]))
+  gap: Str = each("", "\n")
+  source = plain_wiki
+    .replace(".\n", ".\n{gap}")
+    .replace("Sales\n", "{first}\n{gap}")
+    .replace("Engineering\n", "{second}\n{gap}")
+  expect summary(source) == [
+    "{homes[0]}|Lead||Someone who might buy.",
+    "{homes[0]}|Quota||A target.",
+    "{homes[1]}|Lead||The engineer who guides a team.",
+    "{homes[1]}|Deploy||Put code live.",
+  ]
+  expect read(source).skipped.is_empty()
+}
+
+expect summary("Sales\nThe team that sells.\nQuota\nA target.")
+  == ["General|Sales||The team that sells.", "General|Quota||A target."]
+
+test "a welcome under a plain department is reported, and its entries are its own" {
+  source = """
+    Engineering
+    Lead: The engineer who guides a team.
+
+    Sales
+    These are the words that our sellers use.
+    Lead: Someone who might buy.
+    Quota: A target.
+    """
+  expect summary(source) == [
+    "Engineering|Lead||The engineer who guides a team.",
+    "Sales|Lead||Someone who might buy.",
+    "Sales|Quota||A target.",
+  ]
+  expect read(source).skipped
+    == [Skipped { line: 5, text: "These are the words that our sellers use." }]
+}
