@@ -15,6 +15,11 @@ pub fn without_bullet_or_bold(line: Str) -> Text {
   unicode.trim(rest.replace("**", ""))
 }
 
+pub fn has_bullet(line: Str) -> Bool {
+  text = unicode.trim(line)
+  bullets.any(bullet => text.starts_with(bullet)) or bullet_signs.contains(text.first_chars(1))
+}
+
 // Drops a mark such as "1." or "+", which might mean something in the midst of a definition.
 pub fn without_list_mark(line: Str) -> Str {
   (mark, rest) = unicode.split_prefix_where(line, char => not char.is_space())

@@ -1,5 +1,6 @@
 // Reads a glossary that was pasted from a document or a wiki, with an entry on each line or row.
 import unicode
+import ./cues { Cue }
 import ./decoration
 import ./departments
 import ./entry { Department, Entry, Pasted, Skipped }
@@ -21,24 +22,30 @@ const most_words_before_colon = 3
 // A line that isn't blank. `is_attached` says that there's text on the line just above it.
 // `text` is without a list's mark. `whole` has it, since a wrapped line may begin with "2019."
 // `is_aside` says that it continues the entry above it, if there is one.
-data Line {
+pub data Line {
   number: Int,
   indent: Int,
   is_attached: Bool,
   is_aside: Bool,
+  is_item: Bool,
   text: Text,
   whole: Text,
   role: Role,
+  cue: Cue = :absent,
 }
 
-fn Line.is_marked(self) -> Bool { @role == :text and is_marked(@text) }
+pub fn Line.name(self) -> Str { @text.trim_suffix(":") }
+
+pub fn Line.begins_small(self) -> Bool { @text.first_chars(1).char_list().any(unicode.is_lower) }
+
+pub fn Line.is_marked(self) -> Bool { @role == :text and is_marked(@text) }
 
 // Whether it's the header or a row of a table of terms.
 fn Line.is_tabled(self) -> Bool { @role is :header | :row(_) }
 
 fn Line.begins_entries(self) -> Bool { @is_tabled() or is_entry(@text) }
 
-type Kind =
+pub type Kind =
   | heading(Text)
   | entry(term: Text, definition: Text)
   | more_definition
@@ -67,13 +74,17 @@ fn Level.is_deeper(self, outer: Level) -> Bool {
 data Heading { at: Int, level: Level, name: Text }
 
 pub fn read(source: Str) -> Pasted {
-  lines = lines_of(tables.spans_of(source))
-  kinds = settled_kinds(lines)
+  var lines = lines_of(tables.spans_of(source))
+  cues.mark_headings(edit lines)
+  var kinds = settled_kinds(lines)
+  if cues.correct(edit lines, kinds) { kinds = settled_kinds(lines) }
+
   Pasted { entries, skipped } = assemble(lines, kinds, departments_of(lines, kinds))
   Pasted { entries: headwords.unpack(entries), skipped }
 }
 
-// For upgrade.stet. There were no tables or asides, and any heading but a letter was a department.
+// For upgrade.stet. There were no tables, asides or cues, and any heading but a letter was a
+// department.
 pub fn read_as_before(source: Str) -> List<Entry> {
   texts = source.lines()
   spans =
@@ -140,7 +151,7 @@ fn departments_of(lines: [Line], kinds: [Kind]) -> List<Department> {
 }
 
 // "A" and "A-C" head parts of an alphabetical list, and aren't departments.
-fn is_letters(name: Str) -> Bool {
+pub fn is_letters(name: Str) -> Bool {
   name.char_count() <= 1 or range_signs.any(sign => {
     name.cut_text(sign) is (from, some(to)) and is_one_letter(from) and is_one_letter(to)
   })
@@ -173,6 +184,7 @@ fn lines_of(spans: [Span]) -> List<Line> {
       indent,
       is_attached,
       is_aside,
+      is_item: decoration.has_bullet(span.text) or text != whole,
       text,
       whole,
       role: span.role,
@@ -211,6 +223,7 @@ fn kinds_of(lines: [Line]) -> List<Kind> {
       :row(row) => :row(row)
       :text | :unread if awaits_definition => :more_definition
       :unread => :unclear
+      :text if line.cue == :welcome and entry_line is none => :unclear
       :text if line.is_aside and entry_line is not none => :more_definition
       :text if kinds.last() is some(:row(_)) => kind_of(line, none, lines[i + 1..])
       :text => kind_of(line, entry_line, lines[i + 1..])
@@ -241,6 +254,7 @@ fn kind_of(line: Line, entry_line: read Line?, rest: [Line]) -> Kind {
   }
 
   if entry_line is some(first) and continues(line, first) { return :more_definition }
+  if line.cue.is_heading() { return :heading(line.name()) }
   if split_entry(line.text) is some((term, definition)) { return :entry(term, definition) }
 
   kind_of_bare_name(line, rest, is_among_entries: line.is_attached and entry_line is not none)
@@ -300,8 +314,9 @@ fn kind_above_table(name: Str, line: Line, rest: [Line]) -> Kind? {
 }
 
 fn bare_name(line: Line, below: Line) -> Text? {
-  name = line.text.trim_suffix(":")
-  is_above_heading = below.role == :text and marked_heading(below.text) is not none
+  name = line.name()
+  is_above_heading = (below.role == :text and marked_heading(below.text) is not none)
+    or (below.cue.is_heading() and not continues(below, line))
   if not is_name(name) or name.ends_with(".") or is_above_heading { none } else { Text(name) }
 }
 
@@ -381,7 +396,7 @@ fn settle_whole_entries(
 }
 
 fn heading_at(at: Int, lines: [Line], kind: Kind) -> Heading? {
-  if lines[at].role != :text { return none }
+  if lines[at].role != :text or lines[at].cue != :absent { return none }
 
   text = lines[at].text
   is_whole_entry = kind is :entry(_, definition) and not definition.is_empty()
@@ -419,8 +434,7 @@ fn text_under(heading: Heading, lines: [Line], kinds: [Kind], by_line: [Heading?
 
 fn continues(line: Line, first: Line) -> Bool {
   is_prose = split_entry(line.text) is none
-  is_wrapped =
-    line.indent > first.indent or line.text.first_chars(1).char_list().any(unicode.is_lower)
+  is_wrapped = line.indent > first.indent or line.begins_small()
   line.is_attached and is_prose and (is_wrapped or line.text.ends_with("."))
 }
 
@@ -471,7 +485,7 @@ fn with_plain_spaces(text: Str) -> Text {
   unicode.split_where(text, char => unicode.category(char) == :space_separator).join(" ")
 }
 
-fn is_name(text: Str) -> Bool {
+pub fn is_name(text: Str) -> Bool {
   name = text.cut_text(" (").0
   name.char_list().any(unicode.is_word_char) and name.words().list().size <= most_words_in_name
 }

@@ -97,6 +97,6 @@ fn take_bracketed(edit text: Text, open: Str, close: Str) -> Text? {
 }
 
 // In "Human resources (HR)", the note is an abbreviation, though it's also a department.
-fn is_short_for(note: Str, term: Str) -> Bool {
+pub fn is_short_for(note: Str, term: Str) -> Bool {
   forms.initials(words.name_key(term)).has(words.name_key(note))
 }

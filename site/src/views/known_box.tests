@@ -183,6 +183,7 @@ test "so does a mark in a glossary that's now read differently" {
     (notes, "general.note", ""),
     (notes, "general.note.2", "A loan."),
     (leads, "sales.lead", "A buyer."),
+    ("Sales\nOur words.\nLead: A buyer.\n[General]\nLead: A boss.", "general.lead.2", "A boss."),
     ("SG&A (Sales, General and Administrative): Overhead.", "sales.sg&a", "Overhead."),
     (leads, "roles.lead", "A boss. Note: Rare."),
     ("ID,Acronym,Definition\n1,AE,A seller.\n2,PR,A change.", "general.2", "A change."),
