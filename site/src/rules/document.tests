@@ -572,3 +572,30 @@ test "a department's name or a letter is still a term where the text under it is
     "General|Lead||A buyer.",
   ]
 }
+
+const wrapped_and_listed = """
+  Runway: How many months our cash will last, as worked out by the
+  Finance team from last quarter's burn rate and the
+  ARR that we expect to keep.
+  Burn rate: What we spend in a month.
+  Qualified lead: A buyer who has all of these:
+  - Budget
+  - Authority
+  - Need
+
+  Quota
+  A target.
+  """
+
+test "a definition goes on through a list, and through lines that begin with a capital" {
+  expect summary(wrapped_and_listed) == [
+    "General|Runway||How many months our cash will last, as worked out by the "
+      + "Finance team from last quarter's burn rate and the ARR that we expect to keep.",
+    "General|Burn rate||What we spend in a month.",
+    "General|Qualified lead||A buyer who has all of these: Budget Authority Need",
+    "General|Quota||A target.",
+  ]
+  expect read(wrapped_and_listed).skipped.is_empty()
+  expect unfolded_in(wrapped_and_listed, "general.runway")
+    .contains("burn rate (What we spend in a month)")
+}
