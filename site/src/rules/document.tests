@@ -599,3 +599,81 @@ test "a definition goes on through a list, and through lines that begin with a c
   expect unfolded_in(wrapped_and_listed, "general.runway")
     .contains("burn rate (What we spend in a month)")
 }
+
+// A later line of a definition, as it's written and as it's read.
+table Later | written: Str                    | text: Str {
+  name      | "Finance team"                  | "Finance team"
+  clause    | "ARR that we keep and the"      | "ARR that we keep and the"
+  long      | "One 2 3 4 5 6 7 8 9 10 11 and" | "One 2 3 4 5 6 7 8 9 10 11 and"
+  sentence  | "It is set yearly."             | "It is set yearly."
+  small     | "sales"                         | "sales"
+  lead_in   | "It has all of these:"          | "It has all of these:"
+  item      | "- Budget"                      | "Budget"
+  numbered  | "1. Need"                       | "1. Need"
+  teams     | "• Sales\n• Legal"              | "Sales Legal"
+  letters   | "- A\n- B"                      | "A B"
+  aside     | "Example: Acme"                 | "Example: Acme"
+}
+
+// What comes before the entries, and the department that it puts them in.
+table Top | text: Str           | department: Str {
+  nothing | ""                  | "General"
+  marked  | "## Sales\n"        | "Sales"
+  plain   | "Sales\n"           | "Sales"
+  welcome | "Sales\nWelcome.\n" | "Sales"
+}
+
+type Laters = List<Later> where it.size <= 5
+
+test "a definition keeps all the lines under it, however they begin" (
+  top: Top,
+  entries: [(Laters, Bool); 3],
+) {
+  var source = Text(top.text), expected = List<Text>()
+  for i, (later, has_gap) in entries {
+    source.add("Term {i}{[": ", " - ", "\t"][i]}One of the\n")
+    source.add("{later.map(it => "{it.written}\n").join("")}{if has_gap { "\n" } else { "" }}")
+    expected.push("{top.department}|Term {i}||One of the{later.map(it => " {it.text}").join("")}")
+  }
+
+  // After a full stop, a name just above an entry may be a department, so it's reported.
+  if entries[..2].any(it => it.0 is [.., :sentence, :name]) { return }
+
+  source.add("\nQuota\nA target.")
+  expect summary(source) == expected + ["{top.department}|Quota||A target."]
+  expect read(source).skipped.size == if top == :welcome { 1 } else { 0 }
+}
+
+// A line of plain text. Each ? stands for a word that no other line has.
+table Shape | text: Str {
+  blank     | ""
+  name      | "?"
+  label     | "?:"
+  sentence  | "It is ?."
+  clause    | "It is ? and the"
+  small     | "and ?"
+  indented  | "  ?"
+  item      | "- ?"
+  entry     | "?: A thing"
+  aside     | "Note: ?"
+  usual     | "Sales"
+  letter    | "B"
+}
+
+test "whatever its plain lines, each is in an entry, is reported or is a heading" (
+  shapes: List<Shape>,
+) {
+  lines = List.filled_by(shapes.size, at => shapes[at].text.replace("?", "X{at}x"))
+  pasted = read(lines.join("\n"))
+  kept = pasted.entries.map(summary_of).join("\n")
+  for at, shape in shapes {
+    is_kept = kept.contains("X{at}x")
+    is_reported = pasted.skipped.any(it => it.line == at + 1)
+    expect not (is_kept and is_reported)
+
+    // Only a name directly above an entry can head a section, whose name isn't kept.
+    may_be_section = shapes[at + 1..].first_where(it => it != :blank) is some(:entry | :aside)
+      and shape is not :sentence | :entry | :aside
+    if shape.text.has('?') { expect is_kept or is_reported or may_be_section }
+  }
+}
