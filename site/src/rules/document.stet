@@ -21,7 +21,8 @@ const most_words_before_colon = 3
 
 // A line that isn't blank. `is_attached` says that there's text on the line just above it.
 // `text` is without a list's mark. `whole` has it, since a wrapped line may begin with "2019."
-// `is_aside` says that it continues the entry above it, if there is one.
+// `is_aside` says that it continues the entry above it, if there is one, and `is_sequel` that it's
+// more of a "Term: definition" entry.
 pub data Line {
   number: Int,
   indent: Int,
@@ -32,6 +33,7 @@ pub data Line {
   whole: Text,
   role: Role,
   cue: Cue = :absent,
+  is_sequel: Bool = false,
 }
 
 pub fn Line.name(self) -> Str { @text.trim_suffix(":") }
@@ -41,7 +43,7 @@ pub fn Line.begins_small(self) -> Bool { @text.first_chars(1).char_list().any(un
 pub fn Line.is_marked(self) -> Bool { @role == :text and is_marked(@text) }
 
 // Whether it's the header or a row of a table of terms.
-fn Line.is_tabled(self) -> Bool { @role is :header | :row(_) }
+pub fn Line.is_tabled(self) -> Bool { @role is :header | :row(_) }
 
 fn Line.begins_entries(self) -> Bool { @is_tabled() or is_entry(@text) }
 
@@ -52,6 +54,11 @@ pub type Kind =
   | header
   | row(Row)
   | unclear
+
+// Whether it has both a term and a definition on its line.
+pub fn Kind.is_whole_entry(self) -> Bool {
+  self is :entry(_, definition) and not definition.is_empty()
+}
 
 // `bare` is the level of the names on lines of their own, with text directly under them.
 type Level = hashes(Int) | brackets | bare
@@ -75,7 +82,7 @@ data Heading { at: Int, level: Level, name: Text }
 
 pub fn read(source: Str) -> Pasted {
   var lines = lines_of(tables.spans_of(source))
-  cues.mark_headings(edit lines)
+  cues.mark(edit lines)
   var kinds = settled_kinds(lines)
   if cues.correct(edit lines, kinds) { kinds = settled_kinds(lines) }
 
@@ -196,7 +203,7 @@ fn lines_of(spans: [Span]) -> List<Line> {
   lines
 }
 
-fn is_rule(text: Str) -> Bool { text.trim_chars(ascii_set("-=_*")).is_empty() }
+pub fn is_rule(text: Str) -> Bool { text.trim_chars(ascii_set("-=_*")).is_empty() }
 
 // The marks that a heading's underline stands for.
 fn hashes_for(underline: Str) -> Str? {
@@ -224,7 +231,7 @@ fn kinds_of(lines: [Line]) -> List<Kind> {
       :text | :unread if awaits_definition => :more_definition
       :unread => :unclear
       :text if line.cue == :welcome and entry_line is none => :unclear
-      :text if line.is_aside and entry_line is not none => :more_definition
+      :text if (line.is_aside or line.is_sequel) and entry_line is not none => :more_definition
       :text if kinds.last() is some(:row(_)) => kind_of(line, none, lines[i + 1..])
       :text => kind_of(line, entry_line, lines[i + 1..])
     }
@@ -384,7 +391,7 @@ fn settle_whole_entries(
   by_line: [Heading?],
   edit kinds: List<Kind>,
 ) {
-  whole = peers.count(it => kinds[it.at] is :entry(_, definition) and not definition.is_empty())
+  whole = peers.count(it => kinds[it.at].is_whole_entry())
   if whole * 2 <= peers.size { return }
 
   for heading in peers {
@@ -399,8 +406,7 @@ fn heading_at(at: Int, lines: [Line], kind: Kind) -> Heading? {
   if lines[at].role != :text or lines[at].cue != :absent { return none }
 
   text = lines[at].text
-  is_whole_entry = kind is :entry(_, definition) and not definition.is_empty()
-  if kind == :more_definition or (is_whole_entry and not is_marked(text)) { return none }
+  if kind == :more_definition or (kind.is_whole_entry() and not is_marked(text)) { return none }
 
   hashes = level_of(lines[at])
   if hashes > 0 {
@@ -432,7 +438,7 @@ fn text_under(heading: Heading, lines: [Line], kinds: [Kind], by_line: [Heading?
   places
 }
 
-fn continues(line: Line, first: Line) -> Bool {
+pub fn continues(line: Line, first: Line) -> Bool {
   is_prose = split_entry(line.text) is none
   is_wrapped = line.indent > first.indent or line.begins_small()
   line.is_attached and is_prose and (is_wrapped or line.text.ends_with("."))

@@ -677,3 +677,27 @@ test "whatever its plain lines, each is in an entry, is reported or is a heading
     if shape.text.has('?') { expect is_kept or is_reported or may_be_section }
   }
 }
+
+test "departments, letters, rules and tables under an entry aren't more of its definition" {
+  (lines, last, left_out) = each(
+    ("Sales\nBo: Two.", "Sales|Bo||Two.", 0),
+    ("- Sales\n  - Bo: Two.", "Sales|Bo||Two.", 0),
+    ("Sales\nBo\nTwo.", "Sales|Bo||Two.", 0),
+    ("Sales\nTwo.", "General|Sales||Two.", 0),
+    ("Kitchen\nTerm,Meaning\nBo,Two.", "Kitchen|Bo||Two.", 0),
+    ("B\nBo\nTwo.", "General|Bo||Two.", 0),
+    ("B\nBo: Two.", "General|Bo||Two.", 1),
+    ("Kitchen\nBo: Two.", "General|Bo||Two.", 1),
+    ("---\nBo: Two.", "General|Bo||Two.", 1),
+  )
+  source = "Al: One.\n{lines}"
+  expect summary(source) == ["General|Al||One.", Text(last)]
+  expect read(source).skipped.size == left_out
+}
+
+test "a term with its text beneath needs a blank line after an entry of the other style" {
+  (top, home) = each(("", "General"), ("Sales\n", "Sales"), ("[Kitchen]\n", "Kitchen"))
+  expect summary("{top}Al: One.\nBo\nTwo.\nCy\nThree.") == ["{home}|Al||One. Bo Two. Cy Three."]
+}
+
+expect summary("Kitchen\nAl: One.\nBo\nTwo.") == ["Kitchen|Al||One. Bo Two."]
