@@ -561,6 +561,7 @@ test "a department's name or a letter is still a term where the text under it is
     ("Sales", "The team that sells our\nproduct."),
     ("Sales", "The team that does these:\nselling, renewing."),
     ("Product", "A thing.\nExample: A phone."),
+    ("Support", "1. Email\n2. phone"),
     ("HR", "Human resources"),
     ("IT", "Information technology"),
     ("CS", "Customer success"),
