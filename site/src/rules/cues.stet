@@ -77,7 +77,8 @@ fn mark_sequels(edit lines: List<Line>, are_entries: [Bool], is_sure: Bool) {
     line = lines[at]
     below: read Line? = lines.get(at + 1)
     is_in_doubt = is_in_doubt and line.is_attached
-    is_sequel = entry is some(first)
+    is_sequel = not are_entries[at]
+      and entry is some(first)
       and goes_on(line, lines[first], lines[at - 1], below)
       and not (is_in_doubt and looks_like_term(line, below))
 
@@ -143,7 +144,7 @@ fn is_letter(line: Line) -> Bool {
 fn is_entry(line: Line) -> Bool { line.role == :text and document.is_entry(line.text) }
 
 fn is_prose(line: Line) -> Bool {
-  line.role == :text and not line.is_marked() and not document.is_entry(line.text)
+  line.role == :text and not is_entry(line) and not line.is_marked()
 }
 
 fn is_plain_name(line: Line) -> Bool {
