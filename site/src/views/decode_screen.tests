@@ -312,3 +312,18 @@ test "the word itself, or her note on it, only beats a verb form in its own depa
   decode(tab, "Marketing", "We're booked.")
   expect unfolded(tab) == "We're booked (Fully reserved)."
 }
+
+test "a code that ends in a digit has a plural, in her notes too" {
+  tab = open_tab("/")
+  codes = "P0: A fault that stops everything.\nW2: A tax form."
+  use_glossary(tab, "Memo: Fix both P0s, and send the W2s.\n{codes}")
+  expect tab.texts(css(".outlook")) == ["2 terms to unfold."]
+  expect unfolded(tab)
+    == "Fix both P0s (A fault that stops everything), and send the W2s (A tax form)."
+
+  go_to(tab, "questions")
+  type_in(tab, "P1")
+  answer(tab, "P1", "A lesser fault.")
+  decode(tab, "I don't know", "Two P1s.")
+  expect unfolded(tab) == "Two P1s (A lesser fault)."
+}
