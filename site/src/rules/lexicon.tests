@@ -318,3 +318,24 @@ test "spotting verb forms agrees with a slow search" (
 
   expect spotted(entries, written.join(" ")) == verbs_spotted_slowly(defined, written)
 }
+
+table Character | text: Str {
+  capital       | "P"
+  accented      | "É"
+  small         | "v"
+  digit         | "0"
+  hyphenated    | "-1"
+  dotted        | ".2"
+  spaced        | " 3"
+}
+
+type Code = List<Character> where 1 <= it.size <= 6
+
+// A lone capital is left out, since "As" and "Is" are words.
+test "whatever capitals and digits a name has, it's spotted with a small s" (code: Code) {
+  name = Text(code.map(it => it.text).join("").trim())
+  if code is [:capital | :accented] { return }
+  expect spotted([term(name)], "Two {name}s.") == ["{name}s={name}"]
+}
+
+expect spotted([term("A"), term("I"), term("P0")], "As, Is, p0s, P0S").is_empty()
