@@ -70,11 +70,21 @@ pub fn is_in_capitals(text: Str) -> Bool {
 pub type Casing = ordinary | capitals | capitals_and_small_s
 
 pub fn casing_of(text: Str) -> Casing {
-  claim (result == :ordinary) == not is_in_capitals(text)
-  claim (result == :capitals_and_small_s) == (is_in_capitals(text) and text.bytes.last() == 's')
+  spec has_capitals = is_in_capitals(text) or is_plural_code(text)
+  claim (result == :ordinary) == not has_capitals
+  claim (result == :capitals_and_small_s) == (has_capitals and text.bytes.last() == 's')
 
-  if not is_in_capitals(text) { return :ordinary }
+  if not is_in_capitals(text) and not is_plural_code(text) { return :ordinary }
   if text.ends_with("s") { :capitals_and_small_s } else { :capitals }
+}
+
+// "P0s" has just one capital, as "As" has, but its digit shows that it's no ordinary word.
+fn is_plural_code(text: Str) -> Bool {
+  claim if result { text.char_list().any(unicode.is_digit) and text.bytes.last() == 's' }
+
+  text.ends_with("s")
+    and text.char_list().any(unicode.is_digit)
+    and is_in_capitals(text.trim_suffix("s"))
 }
 
 const longest_abbreviation = 5
