@@ -1,5 +1,7 @@
 # Reviews
 
+Since these reviews, bugs 1, 2 and 3 of the first and bugs 1 and 3 of the second have been fixed, and the other eleven are open. The owner has decided that a department keeps its own verb form, and the other questions as the page behaved.
+
 ## 2027-01-08, at c3bacaa
 
 I built the site and drove it in Chromium. I tried about 70 pasted glossaries; verb forms against plurals, longer names, notes and departments; odd signs in terms and addresses; rewording, replacing and restoring a glossary that has marks and notes; two tabs; full storage, which is reported; and 25 generated glossaries in odd Unicode with random presses. No proved rule broke, nothing panicked, and "Fold back" was always exact. With 3,000 entries that lead to each other, "Unfold all" took 9 s and the other steps under 2 s. A message of 120 KB took 3 s.
