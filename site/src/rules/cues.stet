@@ -52,7 +52,8 @@ fn may_head_term(heading: Line, below: [Line]) -> Bool {
   [term, text, ..] = below else return false
   runs_on = is_long(term) and (text.begins_small() or term.text.ends_with(":"))
   is_list = term.is_item and is_in_list_with(term, text)
-  is_plain_name(term) and not (runs_on or is_list or spells_out(term, heading))
+  is_plain_name(term)
+    and not (runs_on or is_list or spells_out(term, heading))
     and (text.is_attached or term.cue == :over_term)
 }
 

@@ -59,7 +59,11 @@ fn take_notes(edit term: Text, is_as_before: Bool) -> List<Text> {
   while take_bracketed(edit term, " (", ")") is some(list) { lists.push(list) }
 
   has_full_name = is_shortened(term) and not is_as_before
-  lists.flat_map(list => if has_full_name { split_after_full_name(list) } else { split_names(list) })
+  lists.flat_map(list => if has_full_name {
+    split_after_full_name(list)
+  } else {
+    split_names(list)
+  })
 }
 
 // Whether it's one word with two or more capitals, as "EBITDA" and "SG&A" are.

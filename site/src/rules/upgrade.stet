@@ -31,7 +31,8 @@ fn keep_choices_in(edit reader: Reader, glossary: Glossary, passage: Passage) {
 }
 
 // Before there was a ledger, an id came from the way that the page then read the glossary, so this
-// works those ids out again. `entries` are what `source` is read as now, and `marked` has the ids in her marks and choices.
+// works those ids out again. `entries` are what `source` is read as now, and `marked` has the ids
+// in her marks and choices.
 pub fn first_ledger(source: Str, entries: [Entry], marked: Set<Text>) -> Ledger {
   text = source.trim_prefix("\u{feff}")
   before = spreadsheet.read_as_before(text) else document.read_as_before(text)

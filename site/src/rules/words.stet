@@ -80,7 +80,9 @@ pub fn casing_of(text: Str) -> Casing {
 
 // "P0s" has just one capital, as "As" has, but its digit shows that it's no ordinary word.
 fn is_plural_code(text: Str) -> Bool {
-  claim if result { text.char_list().any(unicode.is_digit) and text.bytes.last() == 's' }
+  claim if result {
+    text.char_list().any(unicode.is_digit) and text.bytes.last() == 's'
+  }
 
   text.ends_with("s")
     and text.char_list().any(unicode.is_digit)

@@ -14,7 +14,12 @@ pub live own_marks = @own.value
 pub live marks = if library.is_sample { @of_sample.value } else { @own_marks }
 
 // Her choices alone, so that to mark a term as known doesn't cut the glossary afresh.
-pub live choices = Reader { answers: @marks.answers, choices: @marks.choices, known_words: Map(), edition: upgrade.edition }
+pub live choices = Reader {
+  answers: @marks.answers,
+  choices: @marks.choices,
+  known_words: Map(),
+  edition: upgrade.edition,
+}
 
 // Marks on entries that have left the glossary are kept, in case they come back, but not counted.
 pub live known_count = library.glossary.articles.count((id, _) => @marks.known.has(id))
