@@ -80,3 +80,21 @@ test "a row without its definition is reported, and doesn't become a department"
   )
   expect summary(source) == ["General|Al||a", "General|Cy||c"] and skipped(source) == [4]
 }
+
+test "an empty department cell is general, and a slash lists departments but an ampersand doesn't" {
+  source = """
+    Term,Department,Definition
+    Lead,Sales,A buyer.
+    Pipeline,,Open deals.
+    Demo,Sales/Marketing,A showing.
+    Funnel,Sales & Marketing,The steps to a sale.
+    """
+  expect summary(source) == [
+    "Sales|Lead||A buyer.",
+    "General|Pipeline||Open deals.",
+    "Sales|Demo||A showing.",
+    "Marketing|Demo||A showing.",
+    "Sales & Marketing|Funnel||The steps to a sale.",
+  ]
+  expect skipped(source).is_empty()
+}

@@ -1,7 +1,7 @@
 import json
 import test_tabs { css, open_tab }
 import ../state/library
-import ./helpers { unfolded, use_glossary }
+import ./helpers { decode, unfolded, use_glossary }
 
 with test_tabs
 
@@ -210,4 +210,14 @@ test "an earlier version's choice answers no other word, and yields to her depar
   use_glossary(tab, "Memo: Closing closings.\nClose: A signature.\nClosing [Finance]: The books.")
   expect tab.texts(css(".outlook")) == ["1 term to unfold. 1 word needs your choice."]
   expect unfolded(tab) == "Closing (A signature) closings."
+}
+
+test "one choice covers a word in any capitals, even where those make it an abbreviation" {
+  tab = open_tab("/")
+  use_glossary(tab, "[Legal]\nSAFE: A promise of future shares.")
+  decode(tab, "I don't know", "It is safe to sign the SAFE.")
+  expect tab.texts(css(".outlook")) == ["2 words need your choice."]
+  tab.click("safe: choose its meaning")
+  tab.click("It's an ordinary word here")
+  expect tab.texts(css(".outlook")) == ["Only familiar words remain."]
 }

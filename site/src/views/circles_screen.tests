@@ -34,6 +34,15 @@ test "knowing one term of a circle lets the other unfold to familiar words" {
   expect tab.texts(css(".outlook")) == ["Only familiar words remain."]
 }
 
+test "a circle is still listed and noticed once she knows one of its terms" {
+  tab = open_tab("/?trail=general.alignment")
+  tab.click("I know this: Alignment")
+  tab.click("Unfold all")
+  expect tab.texts(css(".outlook")) == ["Only familiar words remain."]
+  expect tab.texts(css(".circle-notice strong")) == ["Alignment → Buy-in → Alignment"]
+  expect tab.texts(css(".count-circles")) == ["4"]
+}
+
 test "a definition that just names its own term isn't a circle" {
   tab = open_tab("/?screen=circles")
   tab.store(:local, "glossary.source", `"Sprint: A sprint is two weeks."`)

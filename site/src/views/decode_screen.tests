@@ -313,6 +313,18 @@ test "the word itself, or her note on it, only beats a verb form in its own depa
   expect unfolded(tab) == "We're booked (Fully reserved)."
 }
 
+test "a longer name's verb form hides the sender's own word" {
+  tab = open_tab("/")
+  use_glossary(tab, """
+    Account manager: Looks after a customer.
+    Accounting [Finance]: Keeping the books.
+    """)
+  decode(tab, "Finance", "Ask the accounting manager.")
+  expect unfolded(tab) == "Ask the accounting manager (Looks after a customer)."
+  tab.type("Message", "Ask accounting.")
+  expect unfolded(tab) == "Ask accounting (Keeping the books)."
+}
+
 test "a code that ends in a digit has a plural, in her notes too" {
   tab = open_tab("/")
   codes = "P0: A fault that stops everything.\nW2: A tax form."

@@ -181,6 +181,45 @@ test "a note is set aside while the company has its name, and her mark stays wit
   expect notes.count(css(".set-aside")) == 0
 }
 
+test "a mark and a note don't follow a department that's renamed, but return with its name" {
+  source = "[Sales]\nMemo: Call the lead.\nLead: A buyer."
+  (tab, other) = (open_tab("/?trail=sales.lead"), open_tab("/?screen=questions"))
+  use_glossary(tab, source)
+  tab.click("I know this: Lead")
+  tab.click("Ask about this: Lead")
+  answer(other, "Lead", "Might sign.")
+
+  use_glossary(tab, source.replace("[Sales]", "[Sales team]"))
+  expect tab.texts(css(".tally")) == ["You know 0 of 2 terms"]
+  expect other.texts(css(".set-aside"))
+    == ["Your note is set aside. Its entry is no longer in the glossary."]
+
+  use_glossary(tab, source)
+  expect tab.texts(css(".tally")) == ["You know 1 of 2 terms"]
+  expect other.count(css(".set-aside")) == 0 and other.count(css(".note")) == 1
+}
+
+test "a note that's set aside is used again once she moves it to another department" {
+  source = "Memo: Ask about NRR.\nLead [Sales]: A buyer."
+  tab = open_tab("/")
+  use_glossary(tab, source)
+  ask_about_gap(tab, "NRR")
+  go_to(tab, "questions")
+  answer(tab, "NRR", "What we keep.")
+  use_glossary(tab, "{source}\nNRR: Net revenue retention.")
+  expect tab.count(css(".set-aside")) == 1
+
+  tab.click("Reword note on NRR")
+  tab.type("Department for NRR", "Sales")
+  tab.click("Save note on NRR")
+  expect tab.count(css(".set-aside")) == 0
+
+  decode(tab, "Sales", "NRR fell.")
+  expect unfolded(tab) == "NRR (What we keep) fell."
+  tab.visit("/?trail=general.memo")
+  expect unfolded(tab) == "Ask about NRR (Net revenue retention)."
+}
+
 test "long questions and notes fit a phone" {
   set_time_limit(120s)
   long = "w".repeat(90)
