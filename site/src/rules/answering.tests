@@ -1,12 +1,5 @@
-import ./ledger { first_ids }
+import ./helpers { glossary_of }
 import ./notebook { Notebook, topic_of }
-import ./pasting
-
-fn with_notes(source: Str, notebook: Notebook) -> Glossary {
-  entries = pasting.read(source).entries
-  notes = notebook.notes(entries.map(entry => copy entry.department))
-  Glossary(entries, first_ids(entries), typed: notebook.typed(), notes: notes)
-}
 
 fn noted(word: Str, department: Str) -> Notebook {
   var notebook = Notebook()
@@ -33,11 +26,11 @@ test "the same names refuse a note and set one aside, and only in its own depart
   )
   owner: Str = each("Sales", "Legal", "General")
   (source, clashes) = ("[{owner}]\n{name}: x", is_taken and owner == "Sales")
-  before = with_notes(source, Notebook())
+  before = glossary_of(source)
   expect (refusal(Inquiry { term: word }, "Hers.", :named("Sales"), before) is not none) == clashes
 
   notebook = noted(word, "Sales")
-  (after, inquiry) = (with_notes(source, notebook), notebook.inquiries[topic_of(word)])
+  (after, inquiry) = (glossary_of(source, notebook: notebook), notebook.inquiries[topic_of(word)])
   expect after.articles.size == if clashes { 1 } else { 2 }
   expect (why_set_aside(topic_of(word), inquiry, after) is not none) == clashes
   expect refusal(inquiry, "Reworded.", :named("Sales"), after) is none
@@ -45,13 +38,14 @@ test "the same names refuse a note and set one aside, and only in its own depart
 
 test "a note keeps its department, even if that goes or is spelled anew" {
   notebook = noted("NRR", "Sales")
-  expect with_notes("Al: a", notebook).departments() == [:general, :named("Sales")]
-  expect with_notes("[SALES]\nAl: a", notebook).departments() == [:general, :named("SALES")]
-  expect with_notes("[SALES]\nNRR: a", notebook).articles.size == 1
+  expect glossary_of("Al: a", notebook: notebook).departments() == [:general, :named("Sales")]
+  expect glossary_of("[SALES]\nAl: a", notebook: notebook).departments()
+    == [:general, :named("SALES")]
+  expect glossary_of("[SALES]\nNRR: a", notebook: notebook).articles.size == 1
 }
 
 test "her own note takes a name too" {
-  glossary = with_notes("Al: a", noted("policy", "General"))
+  glossary = glossary_of("Al: a", notebook: noted("policy", "General"))
   expect refusal(Inquiry { term: "policies" }, "Rules.", :general, glossary)
     == "General already has this name, in your note “policy”."
 }

@@ -1,6 +1,4 @@
-import ./helpers { glossary_of, summary_of, unfolded_in }
-
-fn summary(source: Str) -> List<Text> { read(source).entries.map(summary_of) }
+import ./helpers { glossary_of, skipped, summary, unfolded_in }
 
 test "an entry may have any of the usual separators, a bullet or bold" {
   line = each(
@@ -30,7 +28,7 @@ test "a heading that has only sentences under it is a term" {
   source =
     "# Glossary\nHello.\n## Sales\n### Lead\n\nA buyer.\n## Kitchen\nOur words.\nPass: A shelf."
   expect summary(source) == ["Sales|Lead||A buyer.", "Kitchen|Pass||A shelf."]
-  expect read(source).skipped.map(it => it.line) == [2, 8]
+  expect skipped(source) == [2, 8]
 }
 
 test "a colon in a definition doesn't turn its heading into a department" {
@@ -115,7 +113,7 @@ test "parentheses hold abbreviations, or a department that's usual or named else
     401(k) [Kitchen]: e
     """
   expect summary(source) == [
-    "Finance|Annual recurring revenue|ARR,run rate|a",
+    "Finance|Annual recurring revenue|ARR + run rate|a",
     "Sales|Pipeline||b",
     "General|Human resources|HR|c",
     "Kitchen|Batch||d",
@@ -131,7 +129,7 @@ test "a definition may be wrapped, or be on the line below its term" {
 test "a line that isn't understood is reported, and doesn't become a department" {
   source = "Welcome to the team.\n\nAl: a\nBacklog:\nCy: c\n\nThe end"
   expect summary(source) == ["General|Al||a", "General|Cy||c"]
-  expect read(source).skipped.map(it => it.line) == [1, 4, 7]
+  expect skipped(source) == [1, 4, 7]
 }
 
 table Scrap | text: Str {
@@ -213,7 +211,7 @@ test "a wiki in which most terms are plainly terms reads back as it was written"
   }
 
   expect summary(source) == expected
-  expect read(source).skipped.is_empty()
+  expect skipped(source).is_empty()
 }
 
 test "a no-break space after a term's colon doesn't join it to the entry above" {
@@ -262,7 +260,7 @@ test "a heading that's a whole entry doesn't keep its marks" {
 test "a sentence of welcome doesn't turn a department into a term" {
   source = "## Sales\nWords that sellers use.\n### Lead\nA buyer."
   expect summary(source) == ["Sales|Lead||A buyer."]
-  expect read(source).skipped.map(it => it.line) == [2]
+  expect skipped(source) == [2]
 }
 
 test "an underlined heading doesn't swallow its entries" {
@@ -302,7 +300,7 @@ test "any of the departments may have a welcome above its terms" (has_welcome: [
   }
 
   expect summary(source) == expected
-  expect read(source).skipped.size == 2 * has_welcome.count(it => it)
+  expect skipped(source).size == 2 * has_welcome.count(it => it)
 }
 
 // What mustn't be taken for a department.
@@ -477,7 +475,7 @@ test "a plain department or letter above a term is a heading" {
     "{homes[1]}|Lead||The engineer who guides a team.",
     "{homes[1]}|Deploy||Put code live.",
   ]
-  expect read(source).skipped.is_empty()
+  expect skipped(source).is_empty()
 }
 
 expect summary("Sales\nThe team that sells.\nQuota\nA target.")
@@ -596,7 +594,7 @@ test "a definition goes on through a list, and through lines that begin with a c
     "General|Qualified lead||A buyer who has all of these: Budget Authority Need",
     "General|Quota||A target.",
   ]
-  expect read(wrapped_and_listed).skipped.is_empty()
+  expect skipped(wrapped_and_listed).is_empty()
   expect unfolded_in(wrapped_and_listed, "general.runway")
     .contains("burn rate (What we spend in a month)")
 }
@@ -642,7 +640,7 @@ test "a definition keeps all the lines under it, however they begin" (
 
   source.add("\nQuota\nA target.")
   expect summary(source) == expected + ["{top.department}|Quota||A target."]
-  expect read(source).skipped.size == if top == :welcome { 1 } else { 0 }
+  expect skipped(source).size == if top == :welcome { 1 } else { 0 }
 }
 
 // A line of plain text. Each ? stands for a word that no other line has.
@@ -665,11 +663,11 @@ test "whatever its plain lines, each is in an entry, is reported or is a heading
   shapes: List<Shape>,
 ) {
   lines = List.filled_by(shapes.size, at => shapes[at].text.replace("?", "X{at}x"))
-  pasted = read(lines.join("\n"))
-  kept = pasted.entries.map(summary_of).join("\n")
+  source = lines.join("\n")
+  (kept, left_out) = (summary(source).join("\n"), skipped(source))
   for at, shape in shapes {
     is_kept = kept.contains("X{at}x")
-    is_reported = pasted.skipped.any(it => it.line == at + 1)
+    is_reported = left_out.has(at + 1)
     expect not (is_kept and is_reported)
 
     // Only a name directly above an entry can head a section, whose name isn't kept.
@@ -693,7 +691,7 @@ test "departments, letters, rules and tables under an entry aren't more of its d
   )
   source = "Al: One.\n{lines}"
   expect summary(source) == ["General|Al||One.", Text(last)]
-  expect read(source).skipped.size == left_out
+  expect skipped(source).size == left_out
 }
 
 test "a term with its text beneath needs a blank line after an entry of the other style" {

@@ -1,11 +1,11 @@
-import ./glossary { Glossary }
-import ./ledger { first_ids }
-import ./pasting
+import ./helpers { glossary_of }
+import ./notebook { Notebook }
 
 // Each gap as it's written, with its word.
 fn gaps_in(text: Str, source: Str = "Memo: x", typed: List<Text> = []) -> List<Text> {
-  entries = pasting.read(source).entries
-  parts = Glossary(entries, first_ids(entries), typed: typed).link("message", :general, text).parts
+  var notebook = Notebook()
+  for word in typed { notebook.type_in(word) }
+  parts = glossary_of(source, notebook: notebook).link("message", :general, text).parts
   parts.filter_map(part => "{part.text}={try part.gap}")
 }
 

@@ -1,10 +1,9 @@
-import ./helpers { glossary_of, summary_of, unfolded_in }
-
-fn summary(source: Str) -> List<Text> { read(source).entries.map(summary_of) }
+import ./helpers { glossary_of, skipped, summary, unfolded_in }
 
 test "a header names the columns, in any order" {
   source = "\u{feff}Team,Owner,Definition,Term,Acronym\r\nSales,Jo,\"Sells, a lot\",Account executive,AE; rep\r\n,Jo,A chat,Sync,"
-  expect summary(source) == ["Sales|Account executive|AE,rep|Sells, a lot", "General|Sync||A chat"]
+  expect summary(source)
+    == ["Sales|Account executive|AE + rep|Sells, a lot", "General|Sync||A chat"]
 }
 
 const acronyms = "ARR,What subscribers pay in a year.,Finance\nMRR,A twelfth of ARR.,Finance"
@@ -25,7 +24,7 @@ test "what an acronym stands for is another name for it" {
 test "a column titled as the term is the term, and keeps its other names" {
   source =
     "Owner,Stands for,Acronym,Term,Meaning\nJo,Sales rep,SR,Rep,a\nJo,Sync,,Sync,b\nJo,-,,Cy,c"
-  expect summary(source) == ["General|Rep|SR,Sales rep|a", "General|Sync||b", "General|Cy||c"]
+  expect summary(source) == ["General|Rep|SR + Sales rep|a", "General|Sync||b", "General|Cy||c"]
 }
 
 test "an entry isn't taken for a header because it has a title's word in it" {
@@ -54,8 +53,8 @@ test "quotation marks in a cell are kept, and don't swallow the next row" {
 }
 
 test "a row with too little or too much is reported" {
-  pasted = read("term,definition\nAl,\n\nBo,one, two\nCy,c")
-  expect pasted.skipped.map(it => it.line) == [2, 4] and pasted.entries.size == 1
+  source = "term,definition\nAl,\n\nBo,one, two\nCy,c"
+  expect skipped(source) == [2, 4] and summary(source) == ["General|Cy||c"]
 }
 
 test "a document isn't taken for a table because it has commas or tabs" {
@@ -120,7 +119,7 @@ test "a table reads back as it was written, whatever its term's column is called
   }
 
   expect summary(source) == expected
-  expect read(source).skipped.is_empty()
+  expect skipped(source).is_empty()
 }
 
 test "a term doesn't keep a word processor's bullet, or the marks around it" {
@@ -175,7 +174,7 @@ expect summary("Al [Sales, EMEA]: a\nBo (A/B) [QA/QC]: b")
 
 test "a table's other names come from all their columns, and a dash isn't one" {
   source = "Term,Acronym,Alias,Team,Definition\nAccount executive,AE,rep,Sales,a\nSync,-,N/A,—,b"
-  expect summary(source) == ["Sales|Account executive|AE,rep|a", "General|Sync||b"]
+  expect summary(source) == ["Sales|Account executive|AE + rep|a", "General|Sync||b"]
 }
 
 table Filler | text: Str {
@@ -237,7 +236,7 @@ test "tables may stand under a title or headings" {
     "Sales|Demo||Showing a lead the product.",
     "Engineering|Lead||The engineer who guides a team.",
   ]
-  expect read(source).skipped.is_empty()
+  expect skipped(source).is_empty()
   expect unfolded_in(source, "sales.demo") == "Showing a lead (A likely buyer) the product."
 }
 
@@ -355,11 +354,6 @@ test "a piece of an abbreviation's full name doesn't take its definition" {
     == "{in_full} (A measure of profit) rose."
 }
 
-// Each entry's department and names, which a bar tells apart even if they have commas.
-fn names_in(source: Str) -> List<Text> {
-  read(source).entries.map(it => "{it.department.label()}: {it.names().join("|")}")
-}
-
 test "a full name keeps its commas, but not the departments or abbreviations after it" {
   source = """
     SG&A (Sales, General and Administrative): Our overhead.
@@ -368,13 +362,13 @@ test "a full name keeps its commas, but not the departments or abbreviations aft
     Production (prod, live): What customers use.
     GTM (Sales, Marketing): How we reach buyers.
     """
-  expect names_in(source) == [
-    "General: SG&A|Sales, General and Administrative",
-    "Finance: ARR|Annual recurring revenue",
-    "General: PR|Pull request|MR",
-    "General: Production|prod|live",
-    "Sales: GTM",
-    "Marketing: GTM",
+  expect summary(source) == [
+    "General|SG&A|Sales, General and Administrative|Our overhead.",
+    "Finance|ARR|Annual recurring revenue|Yearly income.",
+    "General|PR|Pull request + MR|A change to the code.",
+    "General|Production|prod + live|What customers use.",
+    "Sales|GTM||How we reach buyers.",
+    "Marketing|GTM||How we reach buyers.",
   ]
 }
 
@@ -412,16 +406,16 @@ test "brackets read back as they were written, so no piece of a full name is a n
   written = "{headword.written} ({(name + after).map(it => it.text).join(comma)})"
 
   listed = if headword.is_short { after } else { name + after }
-  var names =
-    [Text(headword.term)] + listed.filter(it => it.homes.is_empty()).map(it => Text(it.text))
-  if headword.is_short { names.insert(1, name.map(it => it.text).join(comma)) }
+  var aliases = listed.filter(it => it.homes.is_empty()).map(it => Text(it.text))
+  if headword.is_short { aliases.insert(0, name.map(it => it.text).join(comma)) }
   homes = Set.of(listed.flat_map(it => it.homes)).keys()
-  expect names_in(each("{written}: a", "{written}\na", "Term\tMeaning\n{written}\ta"))
-    == (if homes.is_empty() { ["General"] } else { homes }).map(it => "{it}: {names.join("|")}")
+  entry = "{headword.term}|{aliases.join(" + ")}|a"
+  expect summary(each("{written}: a", "{written}\na", "Term\tMeaning\n{written}\ta"))
+    == (if homes.is_empty() { ["General"] } else { homes }).map(it => "{it}|{entry}")
 }
 
-expect names_in("RACI (RESPONSIBLE, ACCOUNTABLE, INFORMED, RASCI): a")
-  == ["General: RACI|RESPONSIBLE, ACCOUNTABLE, INFORMED|RASCI"]
+expect summary("RACI (RESPONSIBLE, ACCOUNTABLE, INFORMED, RASCI): a")
+  == ["General|RACI|RESPONSIBLE, ACCOUNTABLE, INFORMED + RASCI|a"]
 
-expect names_in("PR (pull request,) (patch) (Kitchen): a\nPass [Kitchen]: b")
-  == ["Kitchen: PR|pull request|patch", "Kitchen: Pass"]
+expect summary("PR (pull request,) (patch) (Kitchen): a\nPass [Kitchen]: b")
+  == ["Kitchen|PR|pull request + patch|a", "Kitchen|Pass||b"]

@@ -1,8 +1,4 @@
-import ./helpers { summary_of }
-import ./pasting { read }
-
-fn summary(source: Str) -> List<Text> { read(source).entries.map(summary_of) }
-fn skipped(source: Str) -> List<Int> { read(source).skipped.map(it => it.line) }
+import ./helpers { skipped, summary }
 
 test "a title or a welcome doesn't come between a table and its department" {
   top = each(

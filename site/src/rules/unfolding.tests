@@ -1,46 +1,36 @@
-import ./helpers { glossary_of }
-import ./layers
+import ./helpers { glossary_of, unfolded_in }
 import ./prose
-
-// The first entry's definition, with everything unfolded.
-fn unfolded(source: Str, known: List<Text> = []) -> Text {
-  glossary = glossary_of(source)
-  reader = Reader { known: Set.of(known) }
-  passage = glossary.articles.values()[0].definition
-  reading = Reading { glossary, reader, passage }
-  var folds = Folds()
-  layers.unfold_all(reading, edit folds)
-  prose.plain_text(reading, reading.pieces(folds))
-}
 
 const chain = "Epic: Many stories.\nStory: A few tasks.\nTask: A job."
 
 test "unfolding goes down to plain words, or to a known term" {
-  expect unfolded(chain) == "Many stories (A few tasks (A job))."
-  expect unfolded(chain, known: ["general.task"]) == "Many stories (A few tasks)."
-  expect unfolded(chain, known: ["general.story"]) == "Many stories."
+  expect unfolded_in(chain, "general.epic") == "Many stories (A few tasks (A job))."
+  expect unfolded_in(chain, "general.epic", known: ["general.task"])
+    == "Many stories (A few tasks)."
+  expect unfolded_in(chain, "general.epic", known: ["general.story"]) == "Many stories."
 }
 
 test "unfolding stops where a circle closes, whether or not the entry is on it" {
-  expect unfolded("Al: al, bo\nBo: al") == "al, bo (al)"
-  expect unfolded("Al: bo\nBo: cy\nCy: bo, di\nDi: plain") == "bo (cy (bo, di (plain)))"
+  expect unfolded_in("Al: al, bo\nBo: al", "general.al") == "al, bo (al)"
+  expect unfolded_in("Al: bo\nBo: cy\nCy: bo, di\nDi: plain", "general.al")
+    == "bo (cy (bo, di (plain)))"
 }
 
 test "each layer is read in its own entry's department" {
   source = "[Sales]\nDemo: lead, build\nLead: buyer\n[Data]\nLead: boss\n[General]\nBuild: lead\nLead: metal"
-  expect unfolded(source) == "lead (buyer), build (lead (metal))"
+  expect unfolded_in(source, "sales.demo") == "lead (buyer), build (lead (metal))"
 }
 
 test "a word that's waiting for a choice stays folded" {
-  expect unfolded("Memo: lead\nLead [Sales]: buyer\nLead [Data]: boss") == "lead"
+  expect unfolded_in("Memo: lead\nLead [Sales]: buyer\nLead [Data]: boss", "general.memo") == "lead"
 }
 
 test "a term that's mentioned again is explained once, nearest the top" {
-  expect unfolded("Al: bo, cy, cy\nBo: cy\nCy: plain") == "bo (cy), cy (plain), cy"
+  expect unfolded_in("Al: bo, cy, cy\nBo: cy\nCy: plain", "general.al") == "bo (cy), cy (plain), cy"
 
   var doubling = ""
   for n in 0..40 { doubling.add("t{n}: t{n + 1} t{n + 1}\n") }
-  expect unfolded(doubling).count("(") == 39
+  expect unfolded_in(doubling, "general.t0").count("(") == 39
 }
 
 type Name = al | bo | cy | di
