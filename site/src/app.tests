@@ -1,4 +1,5 @@
 import test_tabs { css, open_tab }
+import ./views/helpers { use_glossary }
 
 with test_tabs
 
@@ -30,7 +31,7 @@ test "another tab may change the glossary under an unfolded text and an open men
   tab = open_tab("/")
   tab.click("Unfold all")
   tab.click("PM: choose its meaning")
-  tab.store(:local, "glossary.source", `"Pipeline review [Sales]: A sync.\nSync: A chat."`)
+  use_glossary(tab, "Pipeline review [Sales]: A sync.\nSync: A chat.")
   expect tab.texts(css(".passage .inner")) == ["sync", "A chat"]
   expect tab.texts(css(".terms-used a")) == ["Sync"]
 }

@@ -1,4 +1,3 @@
-import json
 import test_tabs { css, open_tab }
 import ../state/library
 import ./helpers { decode, unfolded, use_glossary }
@@ -84,22 +83,20 @@ test "initials take their own department's meaning first, and then the general o
     ("[Legal]", "legal.deal", "Needs a signed SOW (Our part of their spend)."),
   )
   tab = open_tab("/?trail={id}")
-  tab.store(:local, "glossary.source", json.encode(two_sows.replace("[Sales]", heading)))
-  tab.click("Unfold all")
-  tab.click("Copy")
-  expect tab.copied() == expected
+  use_glossary(tab, two_sows.replace("[Sales]", heading))
+  expect unfolded(tab) == expected
 }
 
 test "otherwise she chooses among the initials and the given names" {
   tab = open_tab("/?trail=finance.audit")
-  tab.store(:local, "glossary.source", json.encode(Text(two_sows)))
+  use_glossary(tab, two_sows)
   tab.click("SOW: choose its meaning")
   expect tab.texts(css(".option strong")) == ["Statement of work", "Share of wallet"]
 }
 
 test "a word is asked about once in each definition that has it" {
   tab = open_tab("/")
-  tab.store(:local, "glossary.source", `"Al: cy, cy, bo\nBo: cy\nCy [Sales]: Plain."`)
+  use_glossary(tab, "Al: cy, cy, bo\nBo: cy\nCy [Sales]: Plain.")
   expect tab.count(css(".terms-used .undecided")) == 1
   tab.click("Unfold all")
   expect tab.count(css(".terms-used .undecided")) == 2
@@ -124,7 +121,7 @@ test "a choice that was saved without its word holds until she changes it" {
   options = `["product.product-manager","operations.project-manager"]`
   question = `{"passage":"sales.pipeline-review","options":` + options + "}"
   choice = `{"meaning":"operations.project-manager"}`
-  tab.store(:local, "glossary.source", json.encode(Text(library.sample)))
+  use_glossary(tab, library.sample)
   tab.store(:local, "glossary.reader", `{"choices":[[` + "{question},{choice}]]}")
   expect tab.is_visible("Follow Project manager")
 
@@ -136,10 +133,10 @@ test "a choice that was saved without its word holds until she changes it" {
 
 test "a choice outlasts the sorting of the glossary" {
   tab = open_tab("/")
-  tab.store(:local, "glossary.source", `"Al: A PM.\nPM [Sales]: A seller.\nPM [Legal]: A lawyer."`)
+  use_glossary(tab, "Al: A PM.\nPM [Sales]: A seller.\nPM [Legal]: A lawyer.")
   tab.click("Choose a meaning for PM")
   tab.click(css(".option small", text: "A seller."))
-  tab.store(:local, "glossary.source", `"Al: A PM.\nPM [Legal]: A lawyer.\nPM [Sales]: A seller."`)
+  use_glossary(tab, "Al: A PM.\nPM [Legal]: A lawyer.\nPM [Sales]: A seller.")
   expect tab.texts(css(".terms-used p")) == ["A seller."]
 }
 
@@ -147,7 +144,7 @@ test "names inside names open one at a time, even in an unfolded definition, and
   tab = open_tab("/")
   source = "Al: A memo.\nMemo: The net burn rate of a cy.\nCy: Plain.\nRate: An al.\n"
     + "[Finance]\nNet burn rate: Loss.\nBurn rate: Spend."
-  tab.store(:local, "glossary.source", json.encode(source))
+  use_glossary(tab, source)
   tab.click("Unfold all")
   for name in ["net burn rate", "burn rate"] {
     tab.click("{name}: choose its meaning")
@@ -157,16 +154,12 @@ test "names inside names open one at a time, even in an unfolded definition, and
   }
 
   tab.reload()
-  tab.click("Unfold all")
-  tab.click("Copy")
-  expect tab.copied() == "A memo (The net burn rate (An al) of a cy (Plain))."
+  expect unfolded(tab) == "A memo (The net burn rate (An al) of a cy (Plain))."
   expect tab.texts(css(".circle-notice strong")) == ["Al → Memo → Rate → Al"]
 
   tab.click("net burn rate: choose its meaning")
   tab.click(css(".option strong"))
-  tab.click("Unfold all")
-  tab.click("Copy")
-  expect tab.copied() == "A memo (The net burn rate (Loss) of a cy (Plain))."
+  expect unfolded(tab) == "A memo (The net burn rate (Loss) of a cy (Plain))."
 }
 
 // An earlier version didn't offer Sales' Close or Close out for these words.

@@ -45,7 +45,7 @@ test "a circle is still listed and noticed once she knows one of its terms" {
 
 test "a definition that just names its own term isn't a circle" {
   tab = open_tab("/?screen=circles")
-  tab.store(:local, "glossary.source", `"Sprint: A sprint is two weeks."`)
+  use_glossary(tab, "Sprint: A sprint is two weeks.")
   expect tab.is_visible("No circles were found in this glossary.")
   expect tab.count(css("nav .badge")) == 0
   tab.click("Read")
@@ -66,7 +66,7 @@ test "an arrow's head is at the term that's used, on the rim or across it" {
 
 test "her choice can make a circle, and the list and the entry then show it" {
   tab = open_tab("/")
-  tab.store(:local, "glossary.source", `"Al: A bo.\nBo [Legal]: Plain.\nBo [Sales]: An al."`)
+  use_glossary(tab, "Al: A bo.\nBo [Legal]: Plain.\nBo [Sales]: An al.")
   expect tab.count(css("nav .badge")) == 0
   tab.click("bo: choose its meaning")
   tab.click(css(".option small", text: "An al."))

@@ -49,7 +49,7 @@ test "following a term starts a new trail, and the message is there on her retur
 
 test "with her own glossary, no sender is taken for granted" {
   tab = open_tab("/?screen=decode")
-  tab.store(:local, "glossary.source", `"Lead [Sales]: A buyer."`)
+  use_glossary(tab, "Lead [Sales]: A buyer.")
   tab.type("Message", "Ask the lead.")
   expect tab.texts(css(".outlook")) == ["1 word needs your choice."]
 }
@@ -73,8 +73,7 @@ test "a circle is reported when its terms are unfolded side by side, until she k
 
 test "a circle of three is reported, but a mere repeat isn't" {
   tab = open_tab("/?screen=decode")
-  tab.type("Sent from", "Sales")
-  tab.type("Message", "Our OKRs move the needle toward the north star.")
+  decode(tab, "Sales", "Our OKRs move the needle toward the north star.")
   tab.click("Unfold all")
   expect tab.texts(css(".outlook")) == ["1 term leads back in a circle."]
   expect tab.texts(css(".passage .circle")) == ["OKRs"]
@@ -108,7 +107,7 @@ test "the copy is also the original once she has folded each term, or come to kn
 
 test "each term at which a circle closes is counted" {
   tab = open_tab("/?screen=decode")
-  tab.store(:local, "glossary.source", `"Al: bo\nBo: al\nCy: di\nDi: cy"`)
+  use_glossary(tab, "Al: bo\nBo: al\nCy: di\nDi: cy")
   tab.type("Message", "Al, Cy and Di")
   tab.click("Unfold all")
   expect tab.texts(css(".outlook")) == ["2 terms lead back in a circle."]
@@ -142,7 +141,7 @@ test "the folded text is drawn whole, whatever each word is to her" {
 
 test "a term that closes two circles is counted once" {
   tab = open_tab("/?screen=decode")
-  tab.store(:local, "glossary.source", `"Al: bo, cy\nBo: al\nCy: al"`)
+  use_glossary(tab, "Al: bo, cy\nBo: al\nCy: al")
   tab.type("Message", "Al")
   tab.click("Unfold all")
   expect tab.texts(css(".passage .circle")) == ["al", "al"]
@@ -154,25 +153,22 @@ test "a new message also forgets what she chose in it under the other glossary" 
   tab.type("Message", "Ask the PM.")
   tab.click("Choose a meaning for PM")
   tab.click(css(".option strong", text: "Product manager"))
-  tab.store(:local, "glossary.source", `"Al: a"`)
+  use_glossary(tab, "Al: a")
   tab.type("Message", "The PM is away.")
-  tab.store(:local, "glossary.source", `""`)
+  use_glossary(tab, "")
   expect tab.texts(css(".outlook")) == ["1 word needs your choice."]
 }
 
 test "an abbreviation in small letters waits for her choice, unless it's short or a guess" {
   tab = open_tab("/?screen=decode")
-  tab.type("Sent from", "Finance")
-  tab.type("Message", "cut opex and check the sla")
+  decode(tab, "Finance", "cut opex and check the sla")
   expect tab.texts(css(".outlook")) == ["2 words need your choice."]
   for word in ["opex", "sla"] {
     tab.click("Choose a meaning for {word}")
     tab.click(css(".option strong"))
   }
 
-  tab.click("Unfold all")
-  tab.click("Copy")
-  expect tab.copied()
+  expect unfolded(tab)
     == "cut opex (What it costs to keep the company running) "
       + "and check the sla (Our promise of how seldom things will break)"
 
@@ -182,8 +178,7 @@ test "an abbreviation in small letters waits for her choice, unless it's short o
 
 test "a name that she calls ordinary shows the terms inside it, until she changes her mind" {
   tab = open_tab("/?screen=decode")
-  tab.type("Sent from", "Engineering")
-  tab.type("Message", "Does the pipeline review each change?")
+  decode(tab, "Engineering", "Does the pipeline review each change?")
   tab.click("pipeline review: choose its meaning")
   tab.click("It's an ordinary word here")
   expect tab.texts(css(".outlook")) == ["1 term to unfold."]
@@ -204,8 +199,7 @@ test "a name that she calls ordinary shows the terms inside it, until she change
 
 test "a time of day isn't a manager" {
   tab = open_tab("/?screen=decode")
-  tab.type("Sent from", "Product")
-  tab.type("Message", "At 3 PM or 4:30 PM, ask the PM.")
+  decode(tab, "Product", "At 3 PM or 4:30 PM, ask the PM.")
   tab.click("One layer")
   tab.click("Copy")
   expect tab.copied()

@@ -1,4 +1,5 @@
 import test_tabs { css, open_tab }
+import ./helpers { decode, use_glossary }
 
 with test_tabs
 
@@ -6,8 +7,7 @@ const message = "Our NRR fell. Bring EBITDA to both QBRs at 3 PM, OK? The QBR is
 
 test "a word that she knows is a gap nowhere, in any tab, until she takes that back" {
   (tab, other) = (open_tab("/?screen=decode"), open_tab("/?screen=questions"))
-  tab.type("Sent from", "Finance")
-  tab.type("Message", message)
+  decode(tab, "Finance", message)
   tab.click("OK: not in the glossary")
   tab.click("I know this word")
   expect tab.texts(css(".outlook")) == ["3 words aren't in the glossary."]
@@ -23,7 +23,7 @@ test "a word that she knows is a gap nowhere, in any tab, until she takes that b
 
 test "to know a plural is to know its word, which folds nothing and makes an entry easy" {
   tab = open_tab("/")
-  tab.store(:local, "glossary.source", `"Memo: Two QBRs, a talk.\nTalk: A QBR."`)
+  use_glossary(tab, "Memo: Two QBRs, a talk.\nTalk: A QBR.")
   tab.click("Easy next")
   tab.click("Unfold all")
   tab.click("QBRs: not in the glossary")
@@ -33,7 +33,7 @@ test "to know a plural is to know its word, which folds nothing and makes an ent
   expect tab.texts(css(".index-term")) == ["Talk"]
 
   // The sample has its own.
-  tab.store(:local, "glossary.source", `""`)
+  use_glossary(tab, "")
   tab.click("Decode")
   tab.type("Message", "A QBR.")
   expect tab.texts(css(".passage .gap")) == ["QBR"]

@@ -1,7 +1,6 @@
-import json
 import test_tabs { css, open_tab }
 import ../state/library
-import ./helpers { answer, use_glossary }
+import ./helpers { answer, unfolded, use_glossary }
 
 with test_tabs
 
@@ -52,15 +51,15 @@ test "marks made in two tabs are all counted, outlast a reload, and can be taken
 test "to know the sample's meaning isn't to know her company's" {
   tab = open_tab("/")
   tab.click("I know this: Sync")
-  tab.store(:local, "glossary.source", `"Outage: A failed sync.\nSync: Copying data."`)
+  use_glossary(tab, "Outage: A failed sync.\nSync: Copying data.")
   expect tab.texts(css(".outlook")) == ["1 term to unfold."]
 }
 
 test "whatever she marks in the sample or in her glossary stays there" {
-  sources = [`""`, json.encode(Text(library.sample))]
+  sources: [Str] = ["", library.sample]
   marked = each(0, 1)
   tab = open_tab("/?trail=marketing.campaign")
-  tab.store(:local, "glossary.source", sources[marked])
+  use_glossary(tab, sources[marked])
   untouched = tab.texts(css(".outlook"))
   presses: List<Text> = each(
     ["I know this: Funnel"],
@@ -70,36 +69,34 @@ test "whatever she marks in the sample or in her glossary stays there" {
   for label in presses { tab.click(label) }
   changed = tab.texts(css(".outlook"))
 
-  tab.store(:local, "glossary.source", sources[1 - marked])
+  use_glossary(tab, sources[1 - marked])
   expect tab.texts(css(".outlook")) == untouched
-  tab.store(:local, "glossary.source", sources[marked])
+  use_glossary(tab, sources[marked])
   expect tab.texts(css(".outlook")) == changed and changed != untouched
 }
 
 const product = "PM: Product manager."
 const project = "PM: Project manager."
 
-fn memo_with(lines: [Str]) -> Text { json.encode("Memo: Ask the PM.\n{lines.join("\n")}") }
+fn memo_with(lines: [Str]) -> Text { "Memo: Ask the PM.\n{lines.join("\n")}" }
 
 test "a mark and a choice stay with their definition when its twin moves, or it goes" {
   tab = open_tab("/")
-  tab.store(:local, "glossary.source", memo_with([product, project]))
+  use_glossary(tab, memo_with([product, project]))
   tab.click("Choose a meaning for PM")
   tab.click(css(".option small", text: "Product manager."))
   tab.click("I know this: PM")
 
   if each(true, false) {
-    tab.store(:local, "glossary.source", memo_with([project, product]))
+    use_glossary(tab, memo_with([project, product]))
     tab.reload()
     expect tab.texts(css(".terms-used .known p")) == ["Product manager."]
     expect tab.texts(css(".tally")) == ["You know 1 of 3 terms"]
   }
 
-  tab.store(:local, "glossary.source", memo_with([project]))
+  use_glossary(tab, memo_with([project]))
   expect tab.texts(css(".tally")) == ["You know 0 of 2 terms"]
-  tab.click("Unfold all")
-  tab.click("Copy")
-  expect tab.copied() == "Ask the PM (Project manager)."
+  expect unfolded(tab) == "Ask the PM (Project manager)."
 }
 
 type Job = one | two | three | four
@@ -115,7 +112,7 @@ test "through any edits, she knows and has chosen just the meaning that she mark
   tab = open_tab("/")
   var before = Set.of(others + [marked]).keys(), hers = marked
   var seen = Set.of(before)
-  tab.store(:local, "glossary.source", defining(before))
+  use_glossary(tab, defining(before))
   tab.click("Choose a meaning for PM")
   tab.click(css(".option small", text: marked.name))
   tab.click("I know this: PM")
@@ -127,7 +124,7 @@ test "through any edits, she knows and has chosen just the meaning that she mark
       _ = seen.swap_remove(only)
     }
 
-    tab.store(:local, "glossary.source", defining(after))
+    use_glossary(tab, defining(after))
     expected = after.filter(job => job == hers).map(job => Text(job.name))
     expect tab.count(css(".index-term .tick")) == expected.size
     expect tab.texts(css(".terms-used .known p")) == expected
@@ -139,17 +136,17 @@ test "through any edits, she knows and has chosen just the meaning that she mark
 }
 
 fn defining(jobs: [Job]) -> Text {
-  json.encode("Memo: Ask the PM.{jobs.map(job => "\nPM [Sales]: {job.name}").join("")}")
+  "Memo: Ask the PM.{jobs.map(job => "\nPM [Sales]: {job.name}").join("")}"
 }
 
 test "a choice that's made inside one of two definitions stays in that one" {
   (first, second) = ("Memo: Ask the PM.", "Memo: Tell the PM.")
   tab = open_tab("/")
-  tab.store(:local, "glossary.source", json.encode("{first}\n{second}\n{product}\n{project}"))
+  use_glossary(tab, "{first}\n{second}\n{product}\n{project}")
   tab.click("Choose a meaning for PM")
   tab.click(css(".option small", text: "Project manager."))
 
-  tab.store(:local, "glossary.source", json.encode("{second}\n{first}\n{product}\n{project}"))
+  use_glossary(tab, "{second}\n{first}\n{product}\n{project}")
   expect tab.texts(css(".outlook")) == ["1 word needs your choice."]
   tab.click("Memo (General)")
   expect tab.texts(css(".terms-used p")) == ["Project manager."]
@@ -157,9 +154,9 @@ test "a choice that's made inside one of two definitions stays in that one" {
 
 test "a glossary that's removed leaves only the terms that she marked" {
   tab = open_tab("/")
-  tab.store(:local, "glossary.source", `"Cover: A meal.\nPass: A shelf."`)
+  use_glossary(tab, "Cover: A meal.\nPass: A shelf.")
   tab.click("I know this: Cover")
-  tab.store(:local, "glossary.source", `""`)
+  use_glossary(tab, "")
   left = tab.stored(:local, "glossary.ledger") else ""
   expect left.contains("cover") and not left.contains("pass") and not left.contains("meal")
 }
@@ -171,7 +168,7 @@ test "a mark and a choice that an earlier version saved stay with their definiti
   field = each(`"answers"`, `"choices"`)
   tab.store(:local, "glossary.reader", `{"known":["general.pm.2"],` + "{field}:{answer}}")
   for lines in ["{product}\n{project}", "{project}\n{product}", "{project}\nPM: Premier."] {
-    tab.store(:local, "glossary.source", memo_with([lines]))
+    use_glossary(tab, memo_with([lines]))
     expect tab.texts(css(".terms-used .known p")) == ["Project manager."]
   }
 }
@@ -195,7 +192,7 @@ test "so does a mark in a glossary that's now read differently" {
   )
   tab = open_tab("/")
   tab.store(:local, "glossary.reader", `{"known":["` + id + `"]}`)
-  tab.store(:local, "glossary.source", json.encode(Text(source)))
+  use_glossary(tab, source)
   tab.reload()
   tab.click("Known")
   expect tab.count(css(".index-term")) == if known.is_empty() { 0 } else { 1 }
@@ -213,8 +210,8 @@ test "an earlier version's mark on an entry that has gone comes back only to a l
   )
   tab = open_tab("/")
   tab.store(:local, "glossary.reader", `{"known":["` + id + `"]}`)
-  tab.store(:local, "glossary.source", memo_with([]))
-  tab.store(:local, "glossary.source", memo_with([lines]))
+  use_glossary(tab, memo_with([]))
+  use_glossary(tab, memo_with([lines]))
   expect tab.count(css(".tick")) == count
 }
 

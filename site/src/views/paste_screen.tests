@@ -1,5 +1,6 @@
 // The code field needs a layout, so these tests run in Chromium, which is slow to start.
 import test_tabs { css, open_tab }
+import ./helpers { unfolded }
 
 with test_tabs
 
@@ -18,9 +19,7 @@ test "a pasted glossary is previewed, linked and kept" {
   tab.reload()
   expect not tab.is_visible("Paste your own")
   expect tab.texts(css(".index-term")) == ["Cover", "Head chef", "Pass"]
-  tab.click("Unfold all")
-  tab.click("Copy")
-  expect tab.copied() == "Where the HC (The boss) checks <b>covers (One meal)</b>."
+  expect unfolded(tab) == "Where the HC (The boss) checks <b>covers (One meal)</b>."
 
   tab.click("Your glossary")
   expect tab.value("Glossary text") == kitchen
@@ -33,9 +32,7 @@ test "a table of acronyms is previewed and linked" {
   tab.type("Glossary text", "Acronym,Definition,Department\n{rows}")
   expect tab.is_visible("2 entries found")
   tab.click("Use this glossary")
-  tab.click("Unfold all")
-  tab.click("Copy")
-  expect tab.copied() == "A twelfth of ARR (What subscribers pay in a year)."
+  expect unfolded(tab) == "A twelfth of ARR (What subscribers pay in a year)."
 }
 
 test "a text without entries can't be used" {

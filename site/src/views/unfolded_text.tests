@@ -1,11 +1,12 @@
 import test_tabs { css, open_tab, wait }
+import ./helpers { decode, use_glossary }
 
 with test_tabs
 
 test "on a phone, a full stop stays on the line of the word before it" {
   set_time_limit(120s)
   tab = open_tab("/?screen=decode")
-  tab.store(:local, "glossary.source", `"Chat: With the PM.\nPM [Sales]: A boss."`)
+  use_glossary(tab, "Chat: With the PM.\nPM [Sales]: A boss.")
   tab.type("Message", "Please go and ask {each("the other PM", "for a chat")}. Then go.")
   if tab.is_enabled("Unfold all") { tab.click("Unfold all") }
   wait(1s)
@@ -26,8 +27,7 @@ test "on a phone, a full stop stays on the line of the word before it" {
 test "gaps are marked wherever they stand, and the different ones are counted" {
   message = "Our NRR fell. Bring EBITDA to both QBRs at 3 PM, OK? The QBR is short."
   tab = open_tab("/?screen=decode")
-  tab.type("Sent from", "Finance")
-  tab.type("Message", message)
+  decode(tab, "Finance", message)
   expect tab.texts(css(".outlook")) == ["4 words aren't in the glossary."]
   expect tab.texts(css(".passage .gap")) == ["NRR", "EBITDA", "QBRs", "OK", "QBR"]
   tab.click("Copy")
@@ -41,7 +41,7 @@ test "gaps are marked wherever they stand, and the different ones are counted" {
 
 test "a gap in a definition counts once it shows, and keeps its entry from being easy" {
   tab = open_tab("/")
-  tab.store(:local, "glossary.source", `"Memo: Check the margin.\nMargin: EBITDA over sales."`)
+  use_glossary(tab, "Memo: Check the margin.\nMargin: EBITDA over sales.")
   tab.click("Easy next")
   expect tab.texts(css(".outlook")) == ["1 term to unfold."] and tab.count(css(".index-term")) == 0
   tab.click("Unfold all")

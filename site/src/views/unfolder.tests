@@ -52,7 +52,7 @@ test "unfolding all stops at a circle, and says so" {
 
 test "another entry opens folded, even if it has the same term in the same place" {
   tab = open_tab("/")
-  tab.store(:local, "glossary.source", `"Al: A cy.\nBo: One cy.\nCy: Plain."`)
+  use_glossary(tab, "Al: A cy.\nBo: One cy.\nCy: Plain.")
   tab.click("Unfold all")
   tab.click(css(".index-term", text: "Bo"))
   expect tab.texts(css(".passage")) == ["One cy."]
