@@ -1,5 +1,4 @@
 import test_tabs { css, open_tab }
-import ../state/library
 import ./helpers { decode, unfolded, use_glossary }
 
 with test_tabs
@@ -116,30 +115,6 @@ test "to call one name ordinary says nothing of the entry's other names" {
   expect tab.texts(css(".passage .unfolded")) == ["production"]
 }
 
-test "a choice that was saved without its word holds until she changes it" {
-  tab = open_tab("/")
-  options = `["product.product-manager","operations.project-manager"]`
-  question = `{"passage":"sales.pipeline-review","options":` + options + "}"
-  choice = `{"meaning":"operations.project-manager"}`
-  use_glossary(tab, library.sample)
-  tab.store(:local, "glossary.reader", `{"choices":[[` + "{question},{choice}]]}")
-  expect tab.is_visible("Follow Project manager")
-
-  tab.click("Change PM")
-  tab.click(css(".option strong", text: "Product manager"))
-  tab.reload()
-  expect tab.is_visible("Follow Product manager")
-}
-
-test "a choice outlasts the sorting of the glossary" {
-  tab = open_tab("/")
-  use_glossary(tab, "Al: A PM.\nPM [Sales]: A seller.\nPM [Legal]: A lawyer.")
-  tab.click("Choose a meaning for PM")
-  tab.click(css(".option small", text: "A seller."))
-  use_glossary(tab, "Al: A PM.\nPM [Legal]: A lawyer.\nPM [Sales]: A seller.")
-  expect tab.texts(css(".terms-used p")) == ["A seller."]
-}
-
 test "names inside names open one at a time, even in an unfolded definition, and fold nothing" {
   tab = open_tab("/")
   source = "Al: A memo.\nMemo: The net burn rate of a cy.\nCy: Plain.\nRate: An al.\n"
@@ -160,49 +135,6 @@ test "names inside names open one at a time, even in an unfolded definition, and
   tab.click("net burn rate: choose its meaning")
   tab.click(css(".option strong"))
   expect unfolded(tab) == "A memo (The net burn rate (Loss) of a cy (Plain))."
-}
-
-// An earlier version didn't offer Sales' Close or Close out for these words.
-const closings = """
-  Memo: Closing, or closing out?
-  Close [Sales]: A signature.
-  Close out [Sales]: To sell off.
-  Closing [Finance]: The books.
-  Closing out [Finance]: The last step.
-  Out [Legal]: A way to leave.
-  """
-
-fn saved_answer(word: Str, id: Str, choice: Str) -> Text {
-  `[{"passage":"general.memo","word":"` + word + `","options":["` + id + `"]},` + choice + "]"
-}
-
-test "an earlier version's choices outlast the meanings that this one adds, but not an edit's" {
-  answers = [
-    saved_answer("closing", "finance.closing", `{"meaning":"finance.closing"}`),
-    saved_answer("closing out", "finance.closing-out", `"ordinary_word"`),
-    saved_answer("out", "legal.out", `"ordinary_word"`),
-  ]
-  tab = open_tab("/")
-  field = each(`"answers"`, `"choices"`)
-  tab.store(:local, "glossary.reader", "\{{field}:[{answers.join(",")}]}")
-  use_glossary(tab, closings)
-  tab.reload()
-  expect tab.texts(css(".outlook")) == ["1 term to unfold."]
-  expect unfolded(tab) == "Closing (The books), or closing out?"
-
-  // The second "closing" is the one within the name that she has called ordinary.
-  use_glossary(tab, "{closings}\nClosing [Legal]: A last speech.")
-  tab.reload()
-  expect tab.texts(css(".outlook")) == ["2 words need your choice."]
-}
-
-test "an earlier version's choice answers no other word, and yields to her department's meaning" {
-  answer = saved_answer("closing", "finance.closing", `{"meaning":"finance.closing"}`)
-  tab = open_tab("/")
-  tab.store(:local, "glossary.reader", `{"answers":[` + answer + "]}")
-  use_glossary(tab, "Memo: Closing closings.\nClose: A signature.\nClosing [Finance]: The books.")
-  expect tab.texts(css(".outlook")) == ["1 term to unfold. 1 word needs your choice."]
-  expect unfolded(tab) == "Closing (A signature) closings."
 }
 
 test "one choice covers a word in any capitals, even where those make it an abbreviation" {

@@ -35,3 +35,9 @@ pub fn unfolded(tab: BrowserTab) -> Text? {
   tab.click("Copy")
   tab.copied()
 }
+
+// Two definitions of one term, and a glossary whose first entry uses it.
+pub const product = "PM: Product manager."
+pub const project = "PM: Project manager."
+
+pub fn memo_with(lines: [Str]) -> Text { "Memo: Ask the PM.\n{lines.join("\n")}" }

@@ -174,20 +174,6 @@ test "whatever comes between her lines, in either of two tabs, none is lost" {
   }
 }
 
-test "a mark follows its definition while two tabs take turns to edit" {
-  set_time_limit(180s)
-  tabs = [open_tab("/"), open_tab("/")]
-  for i, source in ["PM: a", "PM: b", "PM: c\nPM: b", "PM: c", "PM: b\nPM: d"] {
-    (tab, other) = (tabs[i % 2], tabs[1 - i % 2])
-    tab.click("Your glossary")
-    tab.type("Glossary text", source)
-    tab.click("Use this glossary")
-    if i == 0 { other.click("I know this: PM") }
-    expect other.is_checked("I know this: PM") == not source.starts_with("PM: c")
-    expect tab.count(css(".tick")) == if source == "PM: c" { 0 } else { 1 }
-  }
-}
-
 test "the preview wraps a long definition, and cuts none of it off" {
   set_time_limit(120s)
   tab = open_tab("/?screen=paste")

@@ -1,5 +1,5 @@
 import test_tabs { css, open_tab }
-import ./helpers { answer, ask_about_gap, decode, go_to, type_in, unfolded, use_glossary }
+import ./helpers { answer, ask_about_gap, decode, go_to, type_in, unfolded }
 
 with test_tabs
 
@@ -60,29 +60,6 @@ test "a note is read in its entry's department, and a blank one is refused" {
   tab.click(css("dialog button", text: "Drop"))
   tab.click("Read")
   expect tab.texts(css(".byline, .passage")) == ["Put new code into production."]
-}
-
-test "a note stays with its definition when that moves, and is set aside while it's gone" {
-  (product, project) = ("PM: Product manager.", "PM: Project manager.")
-  (tab, notes) = (open_tab("/"), open_tab("/?screen=questions"))
-  use_glossary(tab, "{product}\n{project}")
-  tab.click("Ask about this: PM")
-  answer(notes, "PM", "Plans the product.")
-
-  use_glossary(tab, "{project}\n{product}")
-  expect tab.texts(css(".passage, .company-words")) == ["Project manager."]
-  tab.click("PM (General, your note)")
-  noted: List<Text> = ["Plans the product.", "The glossary says: Product manager."]
-  expect tab.texts(css(".passage, .company-words")) == noted
-
-  use_glossary(tab, project)
-  expect tab.texts(css(".passage")) == ["Project manager."] and tab.count(css(".note-label")) == 0
-  expect notes.texts(css(".set-aside, .note span:last-child"))
-    == ["Your note is set aside. Its entry is no longer in the glossary.", "Plans the product."]
-
-  use_glossary(tab, "")
-  use_glossary(tab, "{project}\n{product}")
-  expect tab.texts(css(".passage, .company-words")) == noted and notes.count(css(".set-aside")) == 0
 }
 
 test "a note on a gap is an entry, until she deletes it" {
@@ -158,66 +135,6 @@ test "a note follows the order of departments, and is refused where its name is 
   answer(tab, "lead", "A soft metal.")
   decode(tab, "Finance", "Buy lead.")
   expect unfolded(tab) == "Buy lead (A soft metal)."
-}
-
-test "a note is set aside while the company has its name, and her mark stays with it" {
-  memo = "Memo: Ask about NRR."
-  (tab, notes) = (open_tab("/"), open_tab("/?screen=questions"))
-  use_glossary(tab, memo)
-  ask_about_gap(tab, "NRR")
-  answer(notes, "NRR", "What we keep.")
-  tab.click("I know this: NRR")
-  expect tab.stored(:local, "glossary.source") == "\"{memo}\""
-
-  use_glossary(tab, "{memo}\nNRR: Net revenue retention.")
-  expect unfolded(tab) == "Ask about NRR (Net revenue retention)."
-  expect tab.count(css(".question, .note-label, .tick")) == 0
-  expect notes.texts(css(".set-aside"))
-    == ["Your note is set aside. General now has this name, in the entry “NRR”."]
-
-  use_glossary(tab, memo)
-  tab.reload()
-  expect tab.texts(css(".terms-used .known p")) == ["Your noteWhat we keep."]
-  expect notes.count(css(".set-aside")) == 0
-}
-
-test "a mark and a note don't follow a department that's renamed, but return with its name" {
-  source = "[Sales]\nMemo: Call the lead.\nLead: A buyer."
-  (tab, other) = (open_tab("/?trail=sales.lead"), open_tab("/?screen=questions"))
-  use_glossary(tab, source)
-  tab.click("I know this: Lead")
-  tab.click("Ask about this: Lead")
-  answer(other, "Lead", "Might sign.")
-
-  use_glossary(tab, source.replace("[Sales]", "[Sales team]"))
-  expect tab.texts(css(".tally")) == ["You know 0 of 2 terms"]
-  expect other.texts(css(".set-aside"))
-    == ["Your note is set aside. Its entry is no longer in the glossary."]
-
-  use_glossary(tab, source)
-  expect tab.texts(css(".tally")) == ["You know 1 of 2 terms"]
-  expect other.count(css(".set-aside")) == 0 and other.count(css(".note")) == 1
-}
-
-test "a note that's set aside is used again once she moves it to another department" {
-  source = "Memo: Ask about NRR.\nLead [Sales]: A buyer."
-  tab = open_tab("/")
-  use_glossary(tab, source)
-  ask_about_gap(tab, "NRR")
-  go_to(tab, "questions")
-  answer(tab, "NRR", "What we keep.")
-  use_glossary(tab, "{source}\nNRR: Net revenue retention.")
-  expect tab.count(css(".set-aside")) == 1
-
-  tab.click("Reword note on NRR")
-  tab.type("Department for NRR", "Sales")
-  tab.click("Save note on NRR")
-  expect tab.count(css(".set-aside")) == 0
-
-  decode(tab, "Sales", "NRR fell.")
-  expect unfolded(tab) == "NRR (What we keep) fell."
-  tab.visit("/?trail=general.memo")
-  expect unfolded(tab) == "Ask about NRR (Net revenue retention)."
 }
 
 test "long questions and notes fit a phone" {

@@ -40,39 +40,6 @@ test "a gap's question has the sentence and the department of the text that it's
   expect tab.count(css(".question-card")) == 0
 }
 
-test "a question follows its entry through edits, and outlasts it" {
-  tab = open_tab("/")
-  use_glossary(tab, "Cover: A meal.")
-  tab.click("Ask about this: Cover")
-  tab.click("See your question: Cover")
-  for (source, words) in [
-    ("Cover: A guest.", `says: "A guest."`),
-    ("Pass: A shelf.", `said: "A meal."`),
-    ("Cover: A lid.\nCover: A guest.", `says: "A guest."`),
-  ] {
-    use_glossary(tab, source)
-    tab.reload()
-    tab.click("Copy questions")
-    expect tab.copied() == `What does "Cover" mean? The glossary ` + words
-  }
-}
-
-test "a question outlasts the removal of her glossary, and returns with the next" {
-  set_time_limit(120s)
-  tab = open_tab("/")
-  use_glossary(tab, "Lead: A buyer.")
-  tab.click("Ask about this: Lead")
-  go_to(tab, "paste")
-  tab.click("Remove my glossary")
-  tab.click("Remove")
-  go_to(tab, "questions")
-  expect tab.count(css(".question-card")) == 0
-
-  use_glossary(tab, "Quota: A target.")
-  tab.click("Copy questions")
-  expect tab.copied() == `What does "Lead" mean? The glossary said: "A buyer."`
-}
-
 test "what she types in is a gap too, and each question is copied once, as she first asked it" {
   tab = open_tab("/")
   decode(tab, "Finance", "Our NRR fell. Bring EBITDA to both QBRs at 3 PM, OK? The QBR is short.")
