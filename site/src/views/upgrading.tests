@@ -136,3 +136,21 @@ test "an earlier version's choice answers no other word, and yields to her depar
   expect tab.texts(css(".outlook")) == ["1 term to unfold. 1 word needs your choice."]
   expect unfolded(tab) == "Closing (A signature) closings."
 }
+
+test "her choices and questions are read and saved under the names that they've always had" {
+  about_pm = `{"passage":"general.memo","word":"pm","options":["general.pm","general.pm.2"]}`
+  choices = `"answers":[[` + about_pm + `,{"meaning":"general.pm.2"}]]`
+  questions = `"inquiries":[[{"word":"nrr"},{"term":"NRR","is_typed":true}]]`
+  tab = open_tab("/")
+  tab.store(:local, "glossary.reader", `{"edition":1,` + choices + "}")
+  tab.store(:local, "glossary.notebook", "\{{questions}}")
+  use_glossary(tab, memo_with([product, project]))
+  expect unfolded(tab) == "Ask the PM (Project manager)."
+  tab.click("I know this: Memo")
+  tab.click("Ask about this: Memo")
+  tab.click("See your question: Memo")
+  expect tab.texts(css(".questions h2")) == ["NRR", "Memo"]
+
+  expect (tab.stored(:local, "glossary.reader") else "").contains(choices + `,"choices":[]`)
+  expect (tab.stored(:local, "glossary.notebook") else "").contains(questions.trim_suffix("]"))
+}
