@@ -12,7 +12,7 @@
   /* A term has the same color for its state wherever it's drawn. */
   --jargon: var(--primary-text);
   --known: light-dark(#2c7146, #7fcf9b);
-  --question: light-dark(#1d5fb0, #8ebcf7);
+  --choice: light-dark(#1d5fb0, #8ebcf7);
   --circle: light-dark(#7a43b6, #c9a5f2);
   --gap-ink: light-dark(#b01f6b, #f59ac6);
   --note-ink: light-dark(#0d6b72, #74d0d6);

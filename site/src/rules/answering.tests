@@ -27,13 +27,13 @@ test "the same names refuse a note and set one aside, and only in its own depart
   owner: Str = each("Sales", "Legal", "General")
   (source, clashes) = ("[{owner}]\n{name}: x", is_taken and owner == "Sales")
   before = glossary_of(source)
-  expect (refusal(Inquiry { term: word }, "Hers.", :named("Sales"), before) is not none) == clashes
+  expect (refusal(Question { term: word }, "Hers.", :named("Sales"), before) is not none) == clashes
 
   notebook = noted(word, "Sales")
-  (after, inquiry) = (glossary_of(source, notebook: notebook), notebook.inquiries[topic_of(word)])
+  (after, question) = (glossary_of(source, notebook: notebook), notebook.questions[topic_of(word)])
   expect after.articles.size == if clashes { 1 } else { 2 }
-  expect (why_set_aside(topic_of(word), inquiry, after) is not none) == clashes
-  expect refusal(inquiry, "Reworded.", :named("Sales"), after) is none
+  expect (why_set_aside(topic_of(word), question, after) is not none) == clashes
+  expect refusal(question, "Reworded.", :named("Sales"), after) is none
 }
 
 test "a note keeps its department, even if that goes or is spelled anew" {
@@ -46,6 +46,6 @@ test "a note keeps its department, even if that goes or is spelled anew" {
 
 test "her own note takes a name too" {
   glossary = glossary_of("Al: a", notebook: noted("policy", "General"))
-  expect refusal(Inquiry { term: "policies" }, "Rules.", :general, glossary)
+  expect refusal(Question { term: "policies" }, "Rules.", :general, glossary)
     == "General already has this name, in your note “policy”."
 }

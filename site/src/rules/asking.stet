@@ -1,7 +1,7 @@
 // Puts her questions into words that a colleague can answer.
 import unicode
 import ./glossary { Glossary }
-import ./notebook { Context, Inquiry, Notebook, Topic }
+import ./notebook { Context, Notebook, Question, Topic }
 import ./passage { Passage }
 
 // The department and the original sentence of the part at `position`.
@@ -30,11 +30,11 @@ fn sentence_at(text: Str, place: Int) -> Text {
 fn is_line_break(char: Char) -> Bool { char is '\n'..='\r' | '\u{85}' | '\u{2028}' | '\u{2029}' }
 
 // A question about an entry goes by its latest words, for as long as it's in the glossary.
-pub fn brought_up_to_date(topic: Topic, inquiry: Inquiry, glossary: Glossary) -> Inquiry {
-  :entry(id) = topic else return inquiry
-  entry = glossary.articles.get(id)?.as_pasted() else return inquiry
+pub fn brought_up_to_date(topic: Topic, question: Question, glossary: Glossary) -> Question {
+  :entry(id) = topic else return question
+  entry = glossary.articles.get(id)?.as_pasted() else return question
   context = Context { department: entry.department.label(), text: entry.definition }
-  Inquiry { ..inquiry, term: entry.term, context }
+  Question { ..question, term: entry.term, context }
 }
 
 // The words that come before a question's sentence or definition.
@@ -49,15 +49,15 @@ pub fn lead_in(topic: Topic, context: Context, glossary: Glossary) -> Text {
 // The unanswered questions, a line each.
 pub fn open_questions(notebook: Notebook, glossary: Glossary) -> Text {
   var lines = List<Text>()
-  for topic, inquiry in notebook.inquiries {
-    if inquiry.note is none { lines.push(line_for(topic, inquiry, glossary)) }
+  for topic, question in notebook.questions {
+    if question.note is none { lines.push(line_for(topic, question, glossary)) }
   }
 
   lines.join("\n")
 }
 
-fn line_for(topic: Topic, inquiry: Inquiry, glossary: Glossary) -> Text {
-  latest = brought_up_to_date(topic, inquiry, glossary)
+fn line_for(topic: Topic, question: Question, glossary: Glossary) -> Text {
+  latest = brought_up_to_date(topic, question, glossary)
   var line = "What does \"{latest.term}\" mean?"
   if latest.context is some(context) {
     line.add(" {lead_in(topic, context, glossary)} \"{context.text}\"")

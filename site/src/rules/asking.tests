@@ -20,7 +20,7 @@ test "a sentence ends at a line break, or at a stop before a space" {
 }
 
 test "a question takes one line, even if its definition has more" {
-  inquiry = Inquiry { term: "Al", context: Context { department: "General", text: "a\nb" } }
-  expect line_for(:entry("gone"), inquiry, glossary_of("Bo: x"))
+  question = Question { term: "Al", context: Context { department: "General", text: "a\nb" } }
+  expect line_for(:entry("gone"), question, glossary_of("Bo: x"))
     == `What does "Al" mean? The glossary said: "a b"`
 }

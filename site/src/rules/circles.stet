@@ -2,7 +2,7 @@
 import graph { Graph }
 import ./glossary { Article, Glossary }
 import ./layers
-import ./reader { Reader, question_about }
+import ./reader { Reader, ambiguity_of }
 import ./unfolding { Piece }
 
 part proofs/circles
@@ -36,7 +36,7 @@ fn targets_of(article: Article, reader: Reader) -> Targets {
   for part in article.definition.parts {
     options: List<Text> = match reader.sense(part, article.definition) {
       :settled(meant) => [meant.id]
-      :undecided => question_about(part, article.definition).options
+      :undecided => ambiguity_of(part, article.definition).options
       :no_term | :ordinary_word => continue
     }
 

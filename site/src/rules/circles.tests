@@ -2,7 +2,7 @@ import ./folds { Folds }
 import ./helpers { glossary_of }
 import ./layers
 import ./prose
-import ./reader { Question }
+import ./reader { Ambiguity }
 import ./unfolding { Piece, Reading }
 
 test "a closed circle is told from one with a way out, and what leads into one isn't in it" {
@@ -27,15 +27,18 @@ test "a circle between departments is found, and a choice can complete one" {
   var reader = Reader {}
   expect Links(glossary, reader).circles().is_empty()
 
-  question = Question { passage: "general.al", word: "bo", options: ["legal.bo", "sales.bo"] }
-  reader.choose(question, :meaning("sales.bo"))
+  ambiguity = Ambiguity { passage: "general.al", word: "bo", options: ["legal.bo", "sales.bo"] }
+  reader.choose(ambiguity, :meaning("sales.bo"))
   expect Links(glossary, reader).circles()
     == [Circle { members: ["general.al", "sales.bo"], ways_out: [] }]
 }
 
 test "a word that she has called ordinary leads nowhere" {
   var reader = Reader {}
-  reader.choose(Question { passage: "legal.al", word: "bo", options: ["sales.bo"] }, :ordinary_word)
+  reader.choose(
+    Ambiguity { passage: "legal.al", word: "bo", options: ["sales.bo"] },
+    :ordinary_word,
+  )
   expect Links(glossary_of("Al [Legal]: bo\nBo [Sales]: al"), reader).circles().is_empty()
 }
 

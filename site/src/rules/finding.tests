@@ -1,5 +1,5 @@
 import ./helpers { glossary_of }
-import ./reader { Question }
+import ./reader { Ambiguity }
 
 test "a term that names itself is easy, but one that waits for her choice isn't" {
   glossary = glossary_of("Sprint: A sprint is short.\nDoor: It can close.\nClose [Finance]: Sums.")
@@ -8,7 +8,7 @@ test "a term that names itself is easy, but one that waits for her choice isn't"
   expect not is_ready_to_learn(glossary.article("general.door"), reader)
 
   reader.choose(
-    Question { passage: "general.door", word: "close", options: ["finance.close"] },
+    Ambiguity { passage: "general.door", word: "close", options: ["finance.close"] },
     :ordinary_word,
   )
   expect is_ready_to_learn(glossary.article("general.door"), reader)

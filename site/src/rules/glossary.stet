@@ -218,7 +218,7 @@ pub fn Glossary.as_read_by(self, reader: Reader) -> Glossary {
 
   var articles = @articles
   for id, article in @articles {
-    if not reader.has_answered_in(id) { continue }
+    if not reader.has_chosen_in(id) { continue }
     articles[id] = Article { ..article, definition: @reread(article.definition, reader) }
   }
 

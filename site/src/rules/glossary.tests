@@ -1,5 +1,5 @@
 import ./helpers { glossary_of }
-import ./reader { Question, Reader }
+import ./reader { Ambiguity, Reader }
 
 test "ids name the department and the term, and only an exact repeat is dropped" {
   glossary = glossary_of("[Finance]\nBurn rate: a\nBurn rate: a\nBurn-rate: b\n[HR]\nPay, net: c")
@@ -48,13 +48,13 @@ test "no name that she calls ordinary hides a shorter one" (
   var reader = Reader {}
   for name, is_ordinary in names {
     word = spelled(name)
-    question = Question {
+    ambiguity = Ambiguity {
       passage: "general.memo",
       word,
       options: ["sales.{word.replace(" ", "-")}"],
     }
 
-    if is_ordinary { reader.choose(question, :ordinary_word) }
+    if is_ordinary { reader.choose(ambiguity, :ordinary_word) }
   }
 
   hers = glossary.as_read_by(reader)

@@ -1,7 +1,7 @@
 // Unfolds many terms at once. Each meaning is unfolded only once, since to repeat a definition at
 // every mention could double the text with each layer.
 import ./folds { Folds, Route }
-import ./reader { Question, question_about }
+import ./reader { Ambiguity, ambiguity_of }
 import ./unfolding { Piece, Reading }
 
 part proofs/layers
@@ -18,13 +18,13 @@ pub fn explained(pieces: [Piece]) -> Set<Text> {
   ids
 }
 
-// One mention of each term and each open question in the text, outermost first.
+// One mention of each term and each word that awaits her choice in the text, outermost first.
 pub fn first_mentions(reading: Reading, pieces: [Piece]) -> List<Piece> {
-  var terms = Set<Text>(), questions = Set<Question>(), mentions = List<Piece>()
+  var terms = Set<Text>(), ambiguities = Set<Ambiguity>(), mentions = List<Piece>()
   for piece in pieces.filter(it => it.role.is_listed()).sorted_by(it => it.within.size) {
     is_new = match piece.role {
       :term(meant, _) => terms.add(meant.id)
-      :undecided => questions.add(question_about(piece.part, reading.source(piece.within)))
+      :undecided => ambiguities.add(ambiguity_of(piece.part, reading.source(piece.within)))
       :no_term | :gap | :ordinary_word => false
     }
 

@@ -25,57 +25,57 @@ pub fn Note.id(self) -> Text { "note-{@number}" }
 
 // A word that she has typed in is a gap in any capitals. It has no context if that was how she
 // first asked.
-pub data Inquiry {
+pub data Question {
   term: Text,
   context: Context? = none,
   is_typed: Bool = false,
   note: Note? = none,
 }
 
-pub Inquiry is Json
+pub Question is Json
 
-// `inquiries` is in the order that she asked them. A note's number is never given to another, so
+// `questions` is in the order that she asked them. A note's number is never given to another, so
 // no mark can pass from one to the next.
-pub type Notebook { pub readonly inquiries: Map<Topic, Inquiry> = Map(), notes_written: Int = 0 }
+pub type Notebook { pub readonly questions: Map<Topic, Question> = Map(), notes_written: Int = 0 }
   // allow(slow-guard): She writes each note by hand, so there are few.
-  claim every topic, inquiry in @inquiries {
-    if inquiry.note is some(note) {
+  claim every topic, question in @questions {
+    if question.note is some(note) {
       note.number <= @notes_written
-        and every other, it in @inquiries { other == topic or it.note?.number != note.number }
+        and every other, it in @questions { other == topic or it.note?.number != note.number }
     }
   }
 
-pub Notebook is Json
+pub Notebook is Json { questions as "inquiries" }
 
 pub fn Notebook.new() -> Notebook { Notebook {} }
 
 pub fn Notebook.ask(edit self, topic: Topic, term: Str, context: Context) {
   // To ask again changes nothing, and a new question goes last.
-  claim if (old @inquiries).has(topic) {
+  claim if (old @questions).has(topic) {
     identical(self, old self)
   } else {
-    @inquiries.keys() == (old @inquiries).keys() + [topic]
-      and @inquiries.get(topic) == Inquiry { term, context }
+    @questions.keys() == (old @questions).keys() + [topic]
+      and @questions.get(topic) == Question { term, context }
   }
 
   claim @has_the_rest_of(old self, topic)
 
-  if not @inquiries.has(topic) { @inquiries[topic] = Inquiry { term, context } }
+  if not @questions.has(topic) { @questions[topic] = Question { term, context } }
 }
 
 pub fn Notebook.type_in(edit self, word: Str) {
-  spec asked = (old @inquiries).get(topic_of(word)) else Inquiry { term: word }
-  claim @inquiries.get(topic_of(word)) == Inquiry { ..asked, is_typed: true }
+  spec asked = (old @questions).get(topic_of(word)) else Question { term: word }
+  claim @questions.get(topic_of(word)) == Question { ..asked, is_typed: true }
   claim @has_the_rest_of(old self, topic_of(word))
 
-  @inquiries.get_or_insert(topic_of(word), Inquiry { term: word }).is_typed = true
+  @questions.get_or_insert(topic_of(word), Question { term: word }).is_typed = true
 }
 
 // Another tab may have dropped the question meanwhile.
 pub fn Notebook.answer(edit self, topic: Topic, text: Str, department: Text?) {
-  claim match (old @inquiries).get(topic) {
-    some(asked) => @inquiries.get(topic) is some(now)
-      and now == Inquiry { ..asked, note: now.note }
+  claim match (old @questions).get(topic) {
+    some(asked) => @questions.get(topic) is some(now)
+      and now == Question { ..asked, note: now.note }
       and now.note is some(note)
       and note.text == text
       and note.department == department
@@ -85,38 +85,39 @@ pub fn Notebook.answer(edit self, topic: Topic, text: Str, department: Text?) {
 
   claim @has_the_rest_of(old self, topic)
 
-  edit inquiry = @inquiries.get(topic) else return
-  if inquiry.note is none { @notes_written += 1 }
-  inquiry.note = Note { number: inquiry.note?.number else @notes_written, text, department }
+  edit question = @questions.get(topic) else return
+  if question.note is none { @notes_written += 1 }
+  question.note = Note { number: question.note?.number else @notes_written, text, department }
 }
 
 pub fn Notebook.delete_note(edit self, topic: Topic) {
-  claim @inquiries.get(topic) == (old @inquiries).get(topic).map(it => Inquiry { ..it, note: none })
+  claim @questions.get(topic)
+    == (old @questions).get(topic).map(it => Question { ..it, note: none })
   claim @has_the_rest_of(old self, topic)
 
-  if edit @inquiries.get(topic) is some(inquiry) { inquiry.note = none }
+  if edit @questions.get(topic) is some(question) { question.note = none }
 }
 
 pub fn Notebook.drop(edit self, topic: Topic) {
-  claim not @inquiries.has(topic) and @has_the_rest_of(old self, topic)
+  claim not @questions.has(topic) and @has_the_rest_of(old self, topic)
 
-  @inquiries.retain((other, _) => other != topic)
+  @questions.retain((other, _) => other != topic)
 }
 
 spec fn Notebook.has_the_rest_of(self, before: Notebook, topic: Topic) -> Bool {
   every other: Topic {
-    other == topic or @inquiries.get(other) == before.inquiries.get(other)
+    other == topic or @questions.get(other) == before.questions.get(other)
   }
 }
 
 // The entries that her questions are about.
 pub fn Notebook.ids(self) -> List<Text> {
-  @inquiries.keys().filter_map(topic => if topic is :entry(id) { some(copy id) } else { none })
+  @questions.keys().filter_map(topic => if topic is :entry(id) { some(copy id) } else { none })
 }
 
 // The words and phrases that are gaps because she typed them in, and has yet to answer them.
 pub fn Notebook.typed(self) -> List<Text> {
-  @inquiries.values().filter(it => it.is_typed and it.note is none).map(it => copy it.term)
+  @questions.values().filter(it => it.is_typed and it.note is none).map(it => copy it.term)
 }
 
 // Her notes, as a glossary takes them. Each is by the id of the entry that it's on, or that it is.
@@ -125,23 +126,23 @@ pub data Notes { on_entries: Map<Text, Text> = Map(), on_gaps: Map<Text, Entry> 
 // `in_use` are the company's departments, which an edit may have spelled anew.
 pub fn Notebook.notes(self, in_use: [Department]) -> Notes {
   claim every id: Text {
-    result.on_entries.get(id) == @inquiries.get(:entry(id))?.note?.text
+    result.on_entries.get(id) == @questions.get(:entry(id))?.note?.text
   }
 
   var notes = Notes {}, register = Register()
   for department in in_use { _ = register.enter(department) }
-  for topic, inquiry in @inquiries {
+  for topic, question in @questions {
     invariant every id: Text {
       notes.on_entries.get(id)
-        == if _rest.has(:entry(id)) { none } else { @inquiries.get(:entry(id))?.note?.text }
+        == if _rest.has(:entry(id)) { none } else { @questions.get(:entry(id))?.note?.text }
     }
 
-    note = inquiry.note else continue
+    note = question.note else continue
     if topic is :entry(id) {
       notes.on_entries[id] = note.text
     } else if note.department is some(label) {
       department = register.enter(departments.named(label))
-      notes.on_gaps[note.id()] = Entry { term: inquiry.term, department, definition: note.text }
+      notes.on_gaps[note.id()] = Entry { term: question.term, department, definition: note.text }
     }
   }
 

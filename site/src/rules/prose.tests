@@ -5,7 +5,7 @@ import ./glossary { Glossary }
 import ./ledger { first_ids }
 import ./notebook { Notes }
 import ./passage { End }
-import ./reader { Question, Reader }
+import ./reader { Ambiguity, Reader }
 
 type Word = al | bo | cy
 type Place = general | sales | legal
@@ -26,7 +26,7 @@ fn Written.opening(self, at: Int) -> Text {
 
 type Entries = List<Written> where it.size <= 6
 
-// A number picks one of the words that show, and a second number picks an answer.
+// A number picks one of the words that show, and a second number picks a choice.
 type Move =
   | press(u8)
   | toggle_known(u8)
@@ -206,18 +206,21 @@ test "whatever she does, the copy and the status agree with a plain model" (
         if not model.known_words.add(lacked.word) { _ = model.known_words.swap_remove(lacked.word) }
         reader.set_word_known(lacked.word, model.known_words.has(lacked.word))
       }
-      :choose(pick, answer) => {
+      :choose(pick, option) => {
         Seen { source, word, .. } = seen[Int(pick) % seen.size]
         options = model.options(source, word)
-        choice: Int? = options.get(Int(answer) % (options.size + 1))
+        choice: Int? = options.get(Int(option) % (options.size + 1))
         model.choices[(source, word)] = choice
-        question = Question {
+        ambiguity = Ambiguity {
           passage: ids[source],
           word: word.name,
           options: options.map(it => copy ids[it]),
         }
 
-        reader.choose(question, if choice is some(it) { :meaning(ids[it]) } else { :ordinary_word })
+        reader.choose(
+          ambiguity,
+          if choice is some(it) { :meaning(ids[it]) } else { :ordinary_word },
+        )
       }
       :toggle_only_meanings => {
         model.takes_only_meanings = not model.takes_only_meanings

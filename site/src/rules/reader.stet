@@ -10,14 +10,14 @@ pub type Choice = meaning(Text) | ordinary_word
 pub Choice is Json
 
 // A word that the departments don't settle: its passage's id, its key, and its meanings' ids.
-pub data Question { passage: Text, word: Text, options: List<Text> }
-pub Question is Json
+pub data Ambiguity { passage: Text, word: Text, options: List<Text> }
+pub Ambiguity is Json
 
-// It's the same question if the glossary's entries change places.
-fn Question.as_saved(self) -> Question { Question { ..self, options: @options.sorted() } }
+// It's the same one if the glossary's entries change places.
+fn Ambiguity.as_saved(self) -> Ambiguity { Ambiguity { ..self, options: @options.sorted() } }
 
 // It's alike if it differs only in which definitions a department has for one term.
-fn Question.is_like(self, other: Question) -> Bool {
+fn Ambiguity.is_like(self, other: Ambiguity) -> Bool {
   @passage == other.passage and @word == other.word and have_same_terms(@options, other.options)
 }
 
@@ -29,34 +29,37 @@ fn has_term(options: [Text], id: Str) -> Bool {
   options.any(option => ledger.without_number(option) == ledger.without_number(id))
 }
 
-fn Question.allows(self, choice: Choice) -> Bool {
+fn Ambiguity.allows(self, choice: Choice) -> Bool {
   if choice is :meaning(id) { @options.has(id) } else { true }
 }
 
-// Earlier versions of the page saved a question without its word.
-pub data WordlessQuestion { passage: Text, options: List<Text> }
-pub WordlessQuestion is Json
+// Earlier versions of the page saved a choice without its word.
+pub data WordlessAmbiguity { passage: Text, options: List<Text> }
+pub WordlessAmbiguity is Json
 
-// `choices` has the answers that those versions saved, which hold until she answers again.
-// `takes_only_meanings` is her standing answer to the questions that have just one option.
+// `wordless_choices` are the ones that those versions saved, which hold until she chooses again.
+// `takes_only_meanings` is her standing choice wherever there's just one option.
 // `known_words` has the words that are no gaps to her, by their keys. `edition` is for
 // upgrade.stet.
 pub data Reader {
   known: Set<Text> = Set(),
-  answers: Map<Question, Choice> = Map(),
-  choices: Map<WordlessQuestion, Choice> = Map(),
+  chosen: Map<Ambiguity, Choice> = Map(),
+  wordless_choices: Map<WordlessAmbiguity, Choice> = Map(),
   takes_only_meanings: Bool = false,
   known_words: Map<Text, Text> = Map(),
   edition: Int = 0,
 }
 
-pub Reader is Json
+pub Reader is Json {
+  wordless_choices as "choices"
+  chosen as "answers"
+}
 
 pub type Sense = no_term | settled(Settled) | undecided | ordinary_word
 
 pub spec fn Sense.means(self, id: Str) -> Bool { self is :settled(meant) and meant.id == id }
 
-pub fn question_about(part: Part, passage: Passage) -> Question {
+pub fn ambiguity_of(part: Part, passage: Passage) -> Ambiguity {
   claim result.passage == passage.id and result.word == words.name_key(part.text)
 
   // She's offered all that the order of departments allows, and nothing else.
@@ -65,7 +68,7 @@ pub fn question_about(part: Part, passage: Passage) -> Question {
   }
 
   options = meaning.shortlist(part.meanings, passage.home).map(option => option.id)
-  Question { passage: passage.id, word: words.name_key(part.text), options }
+  Ambiguity { passage: passage.id, word: words.name_key(part.text), options }
 }
 
 // What a part of a passage means to her.
@@ -102,7 +105,7 @@ pub fn Reader.sense(self, part: Part, passage: Passage) -> Sense {
   // A term that the departments don't settle is what she said of it here, and waits until she has.
   claim (result == :no_term) == part.meanings.is_empty()
   claim if not is_clear and not part.meanings.is_empty() {
-    match @choice_for(question_about(part, passage)) {
+    match @choice_for(ambiguity_of(part, passage)) {
       some(:ordinary_word) => result == :ordinary_word
       some(:meaning(id)) if meaning.may_mean(id, part.meanings, passage.home) => result.means(id)
       none if @takes_only_meanings and nearest.size == 1 => result.means(nearest[0].id)
@@ -111,7 +114,7 @@ pub fn Reader.sense(self, part: Part, passage: Passage) -> Sense {
   }
 
   if part.meanings.is_empty() { return :no_term }
-  choice = @answer(question_about(part, passage))
+  choice = @choice_or_only_meaning(ambiguity_of(part, passage))
   chosen: Text? = if choice is some(:meaning(id)) { id } else { none }
   settled = if part.is_miscased {
     meaning.as_chosen(part.meanings, passage.home, chosen)
@@ -123,38 +126,41 @@ pub fn Reader.sense(self, part: Part, passage: Passage) -> Sense {
   if choice == :ordinary_word { :ordinary_word } else { :undecided }
 }
 
-fn Reader.answer(self, question: Question) -> Choice? {
-  if @choice_for(question) is some(choice) { return choice }
-  if @takes_only_meanings and question.options is [only] { :meaning(only) } else { none }
+fn Reader.choice_or_only_meaning(self, ambiguity: Ambiguity) -> Choice? {
+  if @choice_for(ambiguity) is some(choice) { return choice }
+  if @takes_only_meanings and ambiguity.options is [only] { :meaning(only) } else { none }
 }
 
 // A choice follows its definition when a twin of that comes, goes or is reworded.
-fn Reader.choice_for(self, question: Question) -> Choice? {
-  if @answers.get(question.as_saved()) is some(choice) { return choice }
+fn Reader.choice_for(self, ambiguity: Ambiguity) -> Choice? {
+  if @chosen.get(ambiguity.as_saved()) is some(choice) { return choice }
 
-  choice = try @answer_like(question)
-  if question.allows(choice) { choice } else { none }
+  choice = try @choice_like(ambiguity)
+  if ambiguity.allows(choice) { choice } else { none }
 }
 
-// Her latest answer to a question that's like this one.
-fn Reader.answer_like(self, question: Question) -> Choice? {
+// Her latest choice for an ambiguity that's like this one.
+fn Reader.choice_like(self, ambiguity: Ambiguity) -> Choice? {
   claim if result is some(choice) {
-    @choices.any((asked, said) => said == choice and asked.passage == question.passage)
-      or @answers.any((asked, said) => said == choice and asked.is_like(question))
+    @wordless_choices.any((saved, said) => said == choice and saved.passage == ambiguity.passage)
+      or @chosen.any((saved, said) => said == choice and saved.is_like(ambiguity))
   }
 
-  var latest =
-    @choices.get(WordlessQuestion { passage: question.passage, options: question.options })
-  for asked, said in @choices {
+  var latest = @wordless_choices.get(WordlessAmbiguity {
+    passage: ambiguity.passage,
+    options: ambiguity.options,
+  })
+
+  for saved, said in @wordless_choices {
     if latest is none
-        and asked.passage == question.passage
-        and have_same_terms(asked.options, question.options) {
+        and saved.passage == ambiguity.passage
+        and have_same_terms(saved.options, ambiguity.options) {
       latest = said
     }
   }
 
-  for asked, said in @answers {
-    if asked.is_like(question) { latest = said }
+  for saved, said in @chosen {
+    if saved.is_like(ambiguity) { latest = said }
   }
 
   latest
@@ -162,9 +168,9 @@ fn Reader.answer_like(self, question: Question) -> Choice? {
 
 // She made this choice in this passage, and for this word, if its word was saved.
 spec fn Reader.has_said(self, choice: Choice, part: Part, passage: Passage) -> Bool {
-  @choices.any((asked, said) => said == choice and asked.passage == passage.id)
-    or any asked, said in @answers {
-      said == choice and asked.passage == passage.id and asked.word == words.name_key(part.text)
+  @wordless_choices.any((saved, said) => said == choice and saved.passage == passage.id)
+    or any saved, said in @chosen {
+      said == choice and saved.passage == passage.id and saved.word == words.name_key(part.text)
     }
 }
 
@@ -194,57 +200,57 @@ pub fn Reader.set_word_known(edit self, word: Str, is_known: Bool) {
   if is_known { @known_words[wanted] = word } else { @known_words.retain((it, _) => it != wanted) }
 }
 
-pub fn Reader.choose(edit self, question: Question, choice: Choice) {
-  claim @choice_for(question) == choice
-  claim identical(self, Reader { ..old self, answers: @answers })
+pub fn Reader.choose(edit self, ambiguity: Ambiguity, choice: Choice) {
+  claim @choice_for(ambiguity) == choice
+  claim identical(self, Reader { ..old self, chosen: @chosen })
 
-  @answers.retain((asked, _) => not (asked.is_like(question) and asked.allows(choice)))
-  @answers[question.as_saved()] = choice
+  @chosen.retain((saved, _) => not (saved.is_like(ambiguity) and saved.allows(choice)))
+  @chosen[ambiguity.as_saved()] = choice
 }
 
-// What she said when an open question had other options, if it still allows that.
-pub fn Reader.earlier_choice(self, question: Question) -> Choice? {
+// What she said when a word that awaits her choice had other options, if it still allows that.
+pub fn Reader.earlier_choice(self, ambiguity: Ambiguity) -> Choice? {
   // No choice is made up for her, or taken from another text or another word.
   claim if result is some(choice) {
-    @choices.any((asked, said) => said == choice and asked.passage == question.passage)
-      or any asked, said in @answers {
-        said == choice and asked.passage == question.passage and asked.word == question.word
+    @wordless_choices.any((saved, said) => said == choice and saved.passage == ambiguity.passage)
+      or any saved, said in @chosen {
+        said == choice and saved.passage == ambiguity.passage and saved.word == ambiguity.word
       }
   }
 
-  claim if @choice_for(question) is not none { result is none }
+  claim if @choice_for(ambiguity) is not none { result is none }
 
-  if question.options.is_empty() or @choice_for(question) is not none { return none }
+  if ambiguity.options.is_empty() or @choice_for(ambiguity) is not none { return none }
   var latest: Choice? = none
-  for asked, said in @choices {
-    if asked.passage == question.passage and asked.options.all(id => question.options.has(id)) {
+  for saved, said in @wordless_choices {
+    if saved.passage == ambiguity.passage and saved.options.all(id => ambiguity.options.has(id)) {
       latest = said
     }
   }
 
-  for asked, said in @answers {
-    if asked.passage == question.passage and asked.word == question.word { latest = said }
+  for saved, said in @chosen {
+    if saved.passage == ambiguity.passage and saved.word == ambiguity.word { latest = said }
   }
 
   choice = try latest
-  if question.allows(choice) { choice } else { none }
+  if ambiguity.allows(choice) { choice } else { none }
 }
 
 // The entries that her marks and choices are about.
 pub fn Reader.ids(self) -> List<Text> {
   @known.keys()
-    + @answers.keys().flat_map(asked => [asked.passage] + asked.options)
-    + @choices.keys().flat_map(asked => [asked.passage] + asked.options)
+    + @chosen.keys().flat_map(saved => [saved.passage] + saved.options)
+    + @wordless_choices.keys().flat_map(saved => [saved.passage] + saved.options)
 }
 
-pub fn Reader.has_answered_in(self, passage: Str) -> Bool {
-  @answers.any((asked, _) => asked.passage == passage)
-    or @choices.any((asked, _) => asked.passage == passage)
+pub fn Reader.has_chosen_in(self, passage: Str) -> Bool {
+  @chosen.any((saved, _) => saved.passage == passage)
+    or @wordless_choices.any((saved, _) => saved.passage == passage)
 }
 
-pub fn Reader.forget_answers_in(edit self, passage: Str) {
-  claim not @has_answered_in(passage)
+pub fn Reader.forget_choices_in(edit self, passage: Str) {
+  claim not @has_chosen_in(passage)
 
-  @answers.retain((asked, _) => asked.passage != passage)
-  @choices.retain((asked, _) => asked.passage != passage)
+  @chosen.retain((saved, _) => saved.passage != passage)
+  @wordless_choices.retain((saved, _) => saved.passage != passage)
 }

@@ -11,7 +11,7 @@ const source = """
   """
 
 fn passage_of(id: Str) -> Passage { glossary_of(source).article("general.{id}").definition }
-fn question_in(id: Str) -> Question { question_about(passage_of(id).parts[0], passage_of(id)) }
+fn ambiguity_in(id: Str) -> Ambiguity { ambiguity_of(passage_of(id).parts[0], passage_of(id)) }
 
 fn sense_in(id: Str, reader: Reader) -> Sense {
   reader.sense(passage_of(id).parts[0], passage_of(id))
@@ -19,19 +19,19 @@ fn sense_in(id: Str, reader: Reader) -> Sense {
 
 test "a choice holds only in the entry where it was made" {
   var reader = Reader {}
-  reader.choose(question_in("memo"), :meaning("data.pipeline"))
+  reader.choose(ambiguity_in("memo"), :meaning("data.pipeline"))
   expect sense_in("memo", reader) == :settled(Settled { id: "data.pipeline", reason: :chosen })
   expect sense_in("note", reader) == :undecided
 }
 
-test "her standing answer covers a word with one meaning, until she says that it's ordinary" {
+test "her standing choice covers a word with one meaning, until she says that it's ordinary" {
   expect sense_in("door", Reader {}) == :undecided
 
   var reader = Reader { takes_only_meanings: true }
   expect sense_in("door", reader) == :settled(Settled { id: "finance.close", reason: :chosen })
   expect sense_in("note", reader) == :undecided
 
-  reader.choose(question_in("door"), :ordinary_word)
+  reader.choose(ambiguity_in("door"), :ordinary_word)
   expect sense_in("door", reader) == :ordinary_word
 }
 
@@ -61,7 +61,7 @@ test "however each department names a term, its own comes first, then the genera
   if own != :absent or general != :absent {
     expect sense is :settled(meant) and glossary.article(meant.id).entry.definition == owners[0]
   } else {
-    options = question_about(deal.parts[0], deal).options
+    options = ambiguity_of(deal.parts[0], deal).options
     expect options.map(id => glossary.article(id).entry.definition) == owners
     expect sense == if owners.is_empty() { Sense.no_term } else { Sense.undecided }
   }
@@ -86,7 +86,7 @@ test "a choice holds for just the word that it was made for" (
   passage = glossary.link("message", :general, "{asked.text}, {other.text}")
   var reader = Reader {}
   choice: Choice = if is_ordinary { :ordinary_word } else { :meaning("product.product-manager") }
-  reader.choose(question_about(passage.parts[0], passage), choice)
+  reader.choose(ambiguity_of(passage.parts[0], passage), choice)
   expect (reader.sense(passage.parts[2], passage) != :undecided) == (asked.word == other.word)
 }
 
@@ -98,7 +98,7 @@ test "a choice holds while the word has the same meanings, in whatever order" (
 ) {
   (asked, edited) = (message_among(before), message_among(after))
   var reader = Reader {}
-  reader.choose(question_about(asked.parts[0], asked), :meaning("{before[0].name}.pm"))
+  reader.choose(ambiguity_of(asked.parts[0], asked), :meaning("{before[0].name}.pm"))
   has_same_meanings = Team.all.all(team => before.has(team) == after.has(team))
   expect reader.sense(edited.parts[0], edited)
     == if has_same_meanings { reader.sense(asked.parts[0], asked) } else { Sense.undecided }
@@ -141,7 +141,7 @@ test "whatever its capitals, an abbreviation goes by the order of departments" (
 
     passage = glossary.link("message", :named("legal"), word)
     sense = Reader { takes_only_meanings }.sense(passage.parts[0], passage)
-    expect question_about(passage.parts[0], passage).options == offered
+    expect ambiguity_of(passage.parts[0], passage).options == offered
     if is_near and not exact.is_empty() {
       expect sense is :settled(meant) and meant.id == offered[0] and meant.reason != :chosen
     } else if takes_only_meanings and offered is [only] {

@@ -5,7 +5,7 @@ import ./entry { Entry }
 import ./glossary { Glossary }
 import ./ledger { Ledger, first_ids }
 import ./passage { Passage }
-import ./reader { Reader, question_about }
+import ./reader { Reader, ambiguity_of }
 import ./spreadsheet
 
 // Add one to this whenever a glossary that hasn't been edited may be read or spotted differently.
@@ -19,10 +19,10 @@ pub fn keep_choices(edit reader: Reader, glossary: Glossary, message: Passage) {
 }
 
 fn keep_choices_in(edit reader: Reader, glossary: Glossary, passage: Passage) {
-  if not reader.has_answered_in(passage.id) { return }
+  if not reader.has_chosen_in(passage.id) { return }
   for part in passage.parts {
-    question = question_about(part, passage)
-    if reader.earlier_choice(question) is some(choice) { reader.choose(question, choice) }
+    ambiguity = ambiguity_of(part, passage)
+    if reader.earlier_choice(ambiguity) is some(choice) { reader.choose(ambiguity, choice) }
   }
 
   // A name that's ordinary again may show shorter ones, about which she has chosen too.

@@ -19,18 +19,18 @@ live entries = if @is_sample { pasting.read(sample).entries } else { @own_entrie
 live saved_ledger = storage.slot("glossary.ledger", Ledger())
 
 live own_ledger = @saved_ledger.found?.as_now_read(@own_entries)
-  else upgrade.first_ledger(@source, @own_entries, Set.of(progress.own_marks.ids()))
+  else upgrade.first_ledger(@source, @own_entries, Set.of(progress.own_reader.ids()))
 
 live entered = @own_ledger.after_edit(@own_entries)
 live ids = if @is_sample { first_ids(@entries) } else { @entered.ids }
-live typed = questions.notebook.typed().filter(word => not progress.marks.knows_word(word))
+live typed = questions.notebook.typed().filter(word => not progress.reader.knows_word(word))
 live company_departments = Set.of(@entries.map(entry => copy entry.department)).keys()
 live notes = questions.notebook.notes(@company_departments)
 live linked = Glossary(@entries, @ids, typed: @typed, notes: @notes)
 
 pub live source = @saved.value
 pub live is_sample = @own_entries.is_empty()
-pub live glossary = @linked.as_read_by(progress.choices)
+pub live glossary = @linked.as_read_by(progress.choosing_reader)
 pub live departments = @linked.departments()
 
 // The next edit is compared with this version, whichever tab saved it.
@@ -38,7 +38,7 @@ task follow_edits {
   restart on @source
 
   var ledger = copy @entered.ledger
-  ledger.keep_only(Set.of(@entered.ids + progress.own_marks.ids() + questions.own_notebook.ids()))
+  ledger.keep_only(Set.of(@entered.ids + progress.own_reader.ids() + questions.own_notebook.ids()))
   if ledger != @saved_ledger.value { @saved_ledger.set(ledger) }
 }
 

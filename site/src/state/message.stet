@@ -19,7 +19,7 @@ pub live text: Text = @saved.value.text else if library.is_sample { example } el
 pub live sender = library.departments.first_where(it => it.label() == @sender_label) else :general
 
 pub live passage =
-  library.glossary.reread(library.glossary.link(id, @sender, @text), progress.choices)
+  library.glossary.reread(library.glossary.link(id, @sender, @text), progress.choosing_reader)
 
 // What she chose for one message mustn't be taken for granted in the next.
 pub fn set_text(typed: Str) {

@@ -1,7 +1,7 @@
 // What the reader has marked, which is kept in this browser.
 import storage
 import ../rules/circles { Links }
-import ../rules/reader { Choice, Question, Reader }
+import ../rules/reader { Ambiguity, Choice, Reader }
 import ../rules/upgrade
 import ./library
 import ./message
@@ -10,47 +10,48 @@ import ./message
 live own = storage.slot("glossary.reader", Reader { edition: upgrade.edition })
 live of_sample = storage.slot("glossary.sample_reader", Reader { edition: upgrade.edition })
 
-pub live own_marks = @own.value
-pub live marks = if library.is_sample { @of_sample.value } else { @own_marks }
+pub live own_reader = @own.value
+pub live reader = if library.is_sample { @of_sample.value } else { @own_reader }
 
-// Her choices alone, so that to mark a term as known doesn't cut the glossary afresh.
-pub live choices = Reader {
-  answers: @marks.answers,
-  choices: @marks.choices,
+// The reader with her choices alone, so that to mark a term as known doesn't cut the glossary
+// afresh.
+pub live choosing_reader = Reader {
+  chosen: @reader.chosen,
+  wordless_choices: @reader.wordless_choices,
   known_words: Map(),
   edition: upgrade.edition,
 }
 
 // Marks on entries that have left the glossary are kept, in case they come back, but not counted.
-pub live known_count = library.glossary.articles.count((id, _) => @marks.known.has(id))
+pub live known_count = library.glossary.articles.count((id, _) => @reader.known.has(id))
 
 // Her choices decide where some words lead, so they can make or break a circle.
-pub live links = Links(library.glossary, @marks)
+pub live links = Links(library.glossary, @reader)
 pub live circles_found = @links.circles()
 
 task keep_earlier_choices {
-  run while @marks.edition < upgrade.edition
+  run while @reader.edition < upgrade.edition
   restart on library.is_sample
 
   (glossary, passage) = (copy library.glossary, copy message.passage)
   change(it => upgrade.keep_choices(edit it, glossary, passage))
 }
 
-pub fn knows(id: Str) -> Bool { @marks.known.has(id) }
+pub fn knows(id: Str) -> Bool { @reader.known.has(id) }
 
 pub fn set_known(id: Str, is_known: Bool) { change(it => it.set_known(id, is_known)) }
 
 pub fn set_word_known(word: Str, is_known: Bool) { change(it => it.set_word_known(word, is_known)) }
 
-pub fn choose(question: Question, choice: Choice) { change(it => it.choose(question, choice)) }
+pub fn choose(ambiguity: Ambiguity, choice: Choice) { change(it => it.choose(ambiguity, choice)) }
 
 pub fn set_takes_only_meanings(is_on: Bool) { change(it => it.takes_only_meanings = is_on) }
 
 // A message stays when the glossary changes, so it may have choices in both.
 pub fn forget_choices_in(passage: Str) {
-  if @own.value.has_answered_in(passage) { @own.change(it => it.forget_answers_in(passage)) }
-  if @of_sample.value.has_answered_in(passage) {
-    @of_sample.change(it => it.forget_answers_in(passage))
+  if @own.value.has_chosen_in(passage) { @own.change(it => it.forget_choices_in(passage)) }
+  if @of_sample.value.has_chosen_in(passage) {
+    @of_sample.change(it => it.forget_choices_in(passage))
   }
 }
 

@@ -14,9 +14,9 @@ live of_sample = storage.slot("glossary.sample_notebook", Notebook())
 
 pub live own_notebook = @own.value
 pub live notebook = if library.is_sample { @of_sample.value } else { @own_notebook }
-pub live open_count = @notebook.inquiries.count((_, inquiry) => inquiry.note is none)
+pub live open_count = @notebook.questions.count((_, question) => question.note is none)
 
-pub fn has_asked(topic: Topic) -> Bool { @notebook.inquiries.has(topic) }
+pub fn has_asked(topic: Topic) -> Bool { @notebook.questions.has(topic) }
 
 // The word is the gap at `position` in `passage`.
 pub fn ask_about_gap(word: Str, passage: Passage, position: Int) {
@@ -33,15 +33,15 @@ pub fn ask_about_entry(id: Str) {
 // To type in a word takes back having said that she knows it.
 pub fn type_in(word: Str) {
   change(it => it.type_in(word))
-  if progress.marks.knows_word(word) { progress.set_word_known(word, false) }
+  if progress.reader.knows_word(word) { progress.set_word_known(word, false) }
 }
 
 // Returns the reason if the answer is refused. Only a note on a gap goes in the `picked`
 // department.
 pub fn answer(topic: Topic, text: Str, picked: Department) -> Text? {
-  inquiry = try @notebook.inquiries.get(topic)
+  question = try @notebook.questions.get(topic)
   department: Department? = if topic is :word(_) { picked } else { none }
-  if answering.refusal(inquiry, text, department, library.glossary) is some(reason) {
+  if answering.refusal(question, text, department, library.glossary) is some(reason) {
     return reason
   }
 

@@ -10,7 +10,7 @@ test "the same word takes each department's meaning, and the page says why" {
     == ["Engineering", "General", "Engineering", "Engineering"]
   expect tab.texts(css(".terms-used small"))[..2]
     == ["Its own department's meaning", "The general meaning"]
-  expect tab.count(css(".question")) == 0
+  expect tab.count(css(".choosable")) == 0
 
   tab.visit("/")
   tab.click("pipeline")

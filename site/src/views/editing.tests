@@ -169,7 +169,7 @@ test "a note is set aside while the company has its name, and her mark stays wit
 
   use_glossary(tab, "{memo}\nNRR: Net revenue retention.")
   expect unfolded(tab) == "Ask about NRR (Net revenue retention)."
-  expect tab.count(css(".question, .note-label, .tick")) == 0
+  expect tab.count(css(".choosable, .note-label, .tick")) == 0
   expect other.texts(css(".set-aside"))
     == ["Your note is set aside. General now has this name, in the entry “NRR”."]
 

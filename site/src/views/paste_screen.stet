@@ -56,8 +56,8 @@ pub view PasteScreen() {
     }
 
     has_draft = @is_changed and not @text.is_blank()
-    question = "Replace the changes that you haven't used?"
-    if not has_draft or await dialog.confirm(question, accept: "Replace", is_destructive: true) {
+    prompt = "Replace the changes that you haven't used?"
+    if not has_draft or await dialog.confirm(prompt, accept: "Replace", is_destructive: true) {
       @text = content
     }
   }

@@ -3,25 +3,24 @@ import widgets/dialog
 import ../rules/answering
 import ../rules/asking
 import ../rules/departments
-import ../rules/notebook { Inquiry, Topic }
+import ../rules/notebook { Question, Topic }
 import ../state/library
 import ../state/place
 import ../state/questions
 import ./department_badge { DepartmentBadge }
 import ./note_label { NoteLabel }
 
-pub view QuestionCard(topic: Topic, inquiry: Inquiry) {
+pub view QuestionCard(topic: Topic, question: Question) {
   var is_rewording = false
 
-  live latest = asking.brought_up_to_date(topic, inquiry, library.glossary)
-  live entry_id: Text? = if topic is :entry(id) { id } else { inquiry.note?.id() }
+  live latest = asking.brought_up_to_date(topic, question, library.glossary)
+  live entry_id: Text? = if topic is :entry(id) { id } else { question.note?.id() }
 
   action drop() {
     skip if running
 
-    question = "Drop this question, and delete your note?"
-    if inquiry.note is none
-        or await dialog.confirm(question, accept: "Drop", is_destructive: true) {
+    prompt = "Drop this question, and delete your note?"
+    if question.note is none or await dialog.confirm(prompt, accept: "Drop", is_destructive: true) {
       questions.drop(topic)
     }
   }
@@ -29,8 +28,8 @@ pub view QuestionCard(topic: Topic, inquiry: Inquiry) {
   action delete_note() {
     skip if running
 
-    question = "Delete your note? Its question will be open again."
-    if await dialog.confirm(question, accept: "Delete", is_destructive: true) {
+    prompt = "Delete your note? Its question will be open again."
+    if await dialog.confirm(prompt, accept: "Delete", is_destructive: true) {
       questions.delete_note(topic)
     }
   }
@@ -44,7 +43,7 @@ pub view QuestionCard(topic: Topic, inquiry: Inquiry) {
           {@latest.term}
         }
       </h2>
-      if answering.department_of(inquiry, library.glossary) is some(department) {
+      if answering.department_of(question, library.glossary) is some(department) {
         <DepartmentBadge department={department}/>
       } else if topic is :entry(_) and @latest.context is some(context) {
         <DepartmentBadge department={departments.named(context.department)}/>
@@ -58,10 +57,10 @@ pub view QuestionCard(topic: Topic, inquiry: Inquiry) {
         "“{context.text}”"
       </p>
     }
-    if answering.why_set_aside(topic, inquiry, library.glossary) is some(why) {
+    if answering.why_set_aside(topic, question, library.glossary) is some(why) {
       <p class="alert warning set-aside">"Your note is set aside. {why}"</p>
     }
-    if inquiry.note is some(note) and not @is_rewording {
+    if question.note is some(note) and not @is_rewording {
       <p class="note"><NoteLabel/><span>{note.text}</span></p>
       <div class="row">
         <button
@@ -80,14 +79,14 @@ pub view QuestionCard(topic: Topic, inquiry: Inquiry) {
         </button>
       </div>
     } else {
-      <AnswerForm topic={topic} inquiry={@latest} on.close={@is_rewording = false}/>
+      <AnswerForm topic={topic} question={@latest} on.close={@is_rewording = false}/>
     }
   </li>
 }
 
-view AnswerForm(topic: Topic, inquiry: Inquiry, on.close) {
-  var text = inquiry.note?.text else ""
-  var label = (answering.department_of(inquiry, library.glossary) else :general).label()
+view AnswerForm(topic: Topic, question: Question, on.close) {
+  var text = question.note?.text else ""
+  var label = (answering.department_of(question, library.glossary) else :general).label()
   var refusal: Text? = none
 
   live picked = library.departments.first_where(it => it.label() == @label) else :general
@@ -99,9 +98,9 @@ view AnswerForm(topic: Topic, inquiry: Inquiry, on.close) {
 
   <form on.submit={save()}>
     <textarea
-      aria-label="Your note on {inquiry.term}"
+      aria-label="Your note on {question.term}"
       placeholder="The answer, in your own words"
-      autofocus={inquiry.note is not none}
+      autofocus={question.note is not none}
       value={edit @text}
     ></textarea>
     if @refusal is some(reason) { <p class="danger refusal" role="alert">{reason}</p> }
@@ -109,7 +108,7 @@ view AnswerForm(topic: Topic, inquiry: Inquiry, on.close) {
       if topic is :word(_) {
         <span class="muted">"Department"</span>
         <select
-          aria-label="Department for {inquiry.term}"
+          aria-label="Department for {question.term}"
           value={@picked.label()}
           on.change={@label = value}
         >
@@ -118,8 +117,8 @@ view AnswerForm(topic: Topic, inquiry: Inquiry, on.close) {
           }
         </select>
       }
-      <button aria-label="Save note on {inquiry.term}">"Save note"</button>
-      if inquiry.note is not none {
+      <button aria-label="Save note on {question.term}">"Save note"</button>
+      if question.note is not none {
         <button type="button" class="ghost" on.click={on.close()}>"Cancel"</button>
       }
     </div>

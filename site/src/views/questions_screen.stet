@@ -28,14 +28,14 @@ pub view QuestionsScreen() {
         <Icon name={icons.clipboard_copy}/>"Copy questions"
       </button>
     </div>
-    if questions.notebook.inquiries.is_empty() {
+    if questions.notebook.questions.is_empty() {
       <p class="empty">
         "No questions yet. Press a word that isn't in the glossary, or “Ask about this” on an entry."
       </p>
     } else {
       <ol class="questions">
-        for topic, inquiry in questions.notebook.inquiries key topic {
-          <QuestionCard topic={topic} inquiry={inquiry}/>
+        for topic, question in questions.notebook.questions key topic {
+          <QuestionCard topic={topic} question={question}/>
         }
       </ol>
     }
@@ -61,14 +61,14 @@ view TypeIn() {
 }
 
 view KnownWords() {
-  if progress.marks.known_words.is_empty() { return }
+  if progress.reader.known_words.is_empty() { return }
   <section class="stack known-words">
     <hgroup>
       <h2>"Words that you know"</h2>
       <p>"These aren't marked as missing from the glossary. Press one to take that back."</p>
     </hgroup>
     <div class="row">
-      for word in progress.marks.known_words.values() {
+      for word in progress.reader.known_words.values() {
         <button aria-label="Take back {word}" on.click={progress.set_word_known(word, false)}>
           {word}<Icon name={icons.x}/>
         </button>

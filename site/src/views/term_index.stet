@@ -15,7 +15,7 @@ table Filter | label: Str  | tip: Str                                       | if
 fn Filter.admits(self, id: Str) -> Bool {
   match self {
     :every => true
-    :ready => finding.is_ready_to_learn(library.glossary.article(id), progress.marks)
+    :ready => finding.is_ready_to_learn(library.glossary.article(id), progress.reader)
     :known => progress.knows(id)
   }
 }

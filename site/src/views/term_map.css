@@ -30,7 +30,7 @@ button.node:hover { border-color: var(--ink); }
 span.node { border-color: currentColor; border-style: dashed; background: none; }
 .known { color: var(--known); }
 .circle { color: var(--circle); }
-.undecided { color: var(--question); }
+.undecided { color: var(--choice); }
 
 .legend { --gap: 1rem; color: var(--muted-foreground); font-size: 0.8rem; }
 .legend span { display: inline-flex; align-items: center; gap: 0.3rem; }

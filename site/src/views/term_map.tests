@@ -2,7 +2,7 @@ import test_tabs { css, open_tab }
 
 with test_tabs
 
-test "the map shows every layer, and ends at known terms, circles and open questions" {
+test "the map shows every layer, and ends at known terms, circles and words that await her choice" {
   tab = open_tab("/")
   expect tab.texts(css(".map .layer-1")) == ["sync", "AEs", "pipeline", "quota", "blockers", "PM"]
   expect tab.texts(css(".map .layer-3")) == ["buy-in", "lead"]

@@ -23,5 +23,5 @@ p { flex: 1; margin: 0; }
 small { color: var(--muted-foreground); font-size: 0.75rem; }
 .known-box { flex: none; font-size: 0.8rem; }
 li.known { border-color: transparent; background: color-mix(in srgb, var(--known) 9%, transparent); }
-li.undecided { border: 1px dashed var(--question); }
-li.undecided header > span { color: var(--question); }
+li.undecided { border: 1px dashed var(--choice); }
+li.undecided header > span { color: var(--choice); }

@@ -2,7 +2,7 @@
 import ../rules/layers
 import ../rules/meaning { Reason, Settled }
 import ../rules/passage { Part, Passage }
-import ../rules/reader { question_about }
+import ../rules/reader { ambiguity_of }
 import ../rules/unfolding { Piece, Reading }
 import ../state/library
 import ../state/place
@@ -64,7 +64,7 @@ view SettledTerm(meant: Settled, part: Part, source: Passage) {
 }
 
 view OpenTerm(part: Part, source: Passage) {
-  live options = question_about(part, source).options
+  live options = ambiguity_of(part, source).options
   live owners = Set.of(@options.map(id => library.glossary.article(id).entry.department.label()))
 
   <header>

@@ -50,7 +50,7 @@
 
 .passage :global(.term:hover) { background: color-mix(in srgb, currentColor 12%, transparent); }
 .passage :global(.term svg) { display: inline; width: 0.72em; height: 0.72em; margin-inline-start: 0.15em; vertical-align: baseline; }
-.passage :global(.term.question) { color: var(--question); }
+.passage :global(.term.choosable) { color: var(--choice); }
 .passage :global(.term.gap) { color: var(--gap-ink); text-decoration: underline wavy 1px; }
 .passage :global(.term.ordinary) { color: inherit; text-decoration: underline dotted 1px var(--muted-foreground); }
 .passage a.term.known { color: inherit; text-decoration: underline 1px var(--known); }

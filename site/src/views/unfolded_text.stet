@@ -110,7 +110,7 @@ view InlineChooser(part: Part, piece: Piece, source: Passage) {
   <Chooser
     part={part}
     passage={source}
-    class="plain term question"
+    class="plain term choosable"
     class.ordinary={@is_opened or piece.role == :ordinary_word}
     aria-label="{part.text}: choose its meaning"
     data-tip={if @is_opened { "You've called “{part.text}” ordinary here" }}

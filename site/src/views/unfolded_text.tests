@@ -12,7 +12,7 @@ test "on a phone, a full stop stays on the line of the word before it" {
   wait(1s)
 
   tab.resize(440, 740)
-  (word, rest) = (css(".passage .question"), css(".passage > :last-child"))
+  (word, rest) = (css(".passage .choosable"), css(".passage > :last-child"))
   (wide, margin) = (tab.bounding_box(word), tab.bounding_box(css(".passage > :first-child")).x)
   snug = (wide.x + wide.width + margin).to_int_clamped(0, 440)
 

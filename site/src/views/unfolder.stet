@@ -16,7 +16,7 @@ import ./unfolded_text { UnfoldedText }
 pub view Unfolder(passage: Passage) {
   var folds = Folds()
 
-  live reading = Reading { glossary: library.glossary, reader: progress.marks, passage }
+  live reading = Reading { glossary: library.glossary, reader: progress.reader, passage }
   live pieces = @reading.pieces(@folds)
   live terms_left = layers.next_layer(@pieces).size
   live is_original = @pieces.all(piece => piece.within.is_empty())

@@ -8,10 +8,10 @@ with test_tabs
 test "a choice that was saved without its word holds until she changes it" {
   tab = open_tab("/")
   options = `["product.product-manager","operations.project-manager"]`
-  question = `{"passage":"sales.pipeline-review","options":` + options + "}"
+  ambiguity = `{"passage":"sales.pipeline-review","options":` + options + "}"
   choice = `{"meaning":"operations.project-manager"}`
   use_glossary(tab, library.sample)
-  tab.store(:local, "glossary.reader", `{"choices":[[` + "{question},{choice}]]}")
+  tab.store(:local, "glossary.reader", `{"choices":[[` + "{ambiguity},{choice}]]}")
   expect tab.is_visible("Follow Project manager")
 
   tab.click("Change PM")
@@ -22,10 +22,10 @@ test "a choice that was saved without its word holds until she changes it" {
 
 test "a mark and a choice that an earlier version saved stay with their definition" {
   tab = open_tab("/")
-  question = `{"passage":"general.memo","word":"pm","options":["general.pm","general.pm.2"]}`
-  answer = `[[` + question + `,{"meaning":"general.pm.2"}]]`
+  ambiguity = `{"passage":"general.memo","word":"pm","options":["general.pm","general.pm.2"]}`
+  choices = `[[` + ambiguity + `,{"meaning":"general.pm.2"}]]`
   field = each(`"answers"`, `"choices"`)
-  tab.store(:local, "glossary.reader", `{"known":["general.pm.2"],` + "{field}:{answer}}")
+  tab.store(:local, "glossary.reader", `{"known":["general.pm.2"],` + "{field}:{choices}}")
   for lines in ["{product}\n{project}", "{project}\n{product}", "{project}\nPM: Premier."] {
     use_glossary(tab, memo_with([lines]))
     expect tab.texts(css(".terms-used .known p")) == ["Project manager."]
@@ -104,19 +104,19 @@ const closings = """
   Out [Legal]: A way to leave.
   """
 
-fn saved_answer(word: Str, id: Str, choice: Str) -> Text {
+fn saved_choice(word: Str, id: Str, choice: Str) -> Text {
   `[{"passage":"general.memo","word":"` + word + `","options":["` + id + `"]},` + choice + "]"
 }
 
 test "an earlier version's choices outlast the meanings that this one adds, but not an edit's" {
-  answers = [
-    saved_answer("closing", "finance.closing", `{"meaning":"finance.closing"}`),
-    saved_answer("closing out", "finance.closing-out", `"ordinary_word"`),
-    saved_answer("out", "legal.out", `"ordinary_word"`),
+  choices = [
+    saved_choice("closing", "finance.closing", `{"meaning":"finance.closing"}`),
+    saved_choice("closing out", "finance.closing-out", `"ordinary_word"`),
+    saved_choice("out", "legal.out", `"ordinary_word"`),
   ]
   tab = open_tab("/")
   field = each(`"answers"`, `"choices"`)
-  tab.store(:local, "glossary.reader", "\{{field}:[{answers.join(",")}]}")
+  tab.store(:local, "glossary.reader", "\{{field}:[{choices.join(",")}]}")
   use_glossary(tab, closings)
   tab.reload()
   expect tab.texts(css(".outlook")) == ["1 term to unfold."]
@@ -128,10 +128,10 @@ test "an earlier version's choices outlast the meanings that this one adds, but 
   expect tab.texts(css(".outlook")) == ["2 words need your choice."]
 }
 
-test "an earlier version's choice answers no other word, and yields to her department's meaning" {
-  answer = saved_answer("closing", "finance.closing", `{"meaning":"finance.closing"}`)
+test "an earlier version's choice covers no other word, and yields to her department's meaning" {
+  choice = saved_choice("closing", "finance.closing", `{"meaning":"finance.closing"}`)
   tab = open_tab("/")
-  tab.store(:local, "glossary.reader", `{"answers":[` + answer + "]}")
+  tab.store(:local, "glossary.reader", `{"answers":[` + choice + "]}")
   use_glossary(tab, "Memo: Closing closings.\nClose: A signature.\nClosing [Finance]: The books.")
   expect tab.texts(css(".outlook")) == ["1 term to unfold. 1 word needs your choice."]
   expect unfolded(tab) == "Closing (A signature) closings."
