@@ -142,6 +142,6 @@ test "the status reports a circle just when unknown terms in the text lead round
 fn expect_marked_terms_counted(pieces: [Piece]) {
   marked = closings(pieces).keys().map(at => copy pieces[at].part.text)
   count = nodes.count(node => marked.has("t{node}"))
-  note = " {count.with_noun("term leads", "terms lead")} back in a circle."
-  expect " {prose.outlook(pieces)}".ends_with(note) == (count > 0)
+  sentence = " {count.with_noun("term leads", "terms lead")} back in a circle."
+  expect " {prose.outlook(pieces)}".ends_with(sentence) == (count > 0)
 }

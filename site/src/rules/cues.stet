@@ -96,7 +96,7 @@ fn mark_sequels(edit lines: List<Line>, are_entries: [Bool], is_sure: Bool) {
 
 // `first` began the entry whose text is `above`.
 fn goes_on(line: Line, first: Line, above: Line, below: read Line?) -> Bool {
-  if not line.is_attached or line.role != :text or line.is_marked() { return false }
+  if not line.is_attached or line.form != :text or line.is_marked() { return false }
   if line.is_aside or document.continues(line, first) { return true }
   if is_entry(line) or document.is_rule(line.text) { return false }
 
@@ -142,10 +142,10 @@ fn is_letter(line: Line) -> Bool {
   document.is_letters(line.name()) and line.text.char_list().any(unicode.is_letter)
 }
 
-fn is_entry(line: Line) -> Bool { line.role == :text and document.is_entry(line.text) }
+fn is_entry(line: Line) -> Bool { line.form == :text and document.is_entry(line.text) }
 
 fn is_prose(line: Line) -> Bool {
-  line.role == :text and not is_entry(line) and not line.is_marked()
+  line.form == :text and not is_entry(line) and not line.is_marked()
 }
 
 fn is_plain_name(line: Line) -> Bool {

@@ -6,7 +6,7 @@ import ./departments
 import ./entry { Department, Entry, Pasted, Skipped }
 import ./headwords
 import ./spreadsheet { Row }
-import ./tables { Role, Span }
+import ./tables { Form, Span }
 
 const separators: [Str] = [": ", " - ", " – ", "—", " = ", "\t"]
 
@@ -31,7 +31,7 @@ pub data Line {
   is_item: Bool,
   text: Text,
   whole: Text,
-  role: Role,
+  form: Form,
   cue: Cue = :absent,
   is_sequel: Bool = false,
 }
@@ -40,10 +40,10 @@ pub fn Line.name(self) -> Str { @text.trim_suffix(":") }
 
 pub fn Line.begins_small(self) -> Bool { @text.first_chars(1).char_list().any(unicode.is_lower) }
 
-pub fn Line.is_marked(self) -> Bool { @role == :text and is_marked(@text) }
+pub fn Line.is_marked(self) -> Bool { @form == :text and is_marked(@text) }
 
 // Whether it's the header or a row of a table of terms.
-pub fn Line.is_tabled(self) -> Bool { @role is :header | :row(_) }
+pub fn Line.is_tabled(self) -> Bool { @form is :header | :row(_) }
 
 fn Line.begins_entries(self) -> Bool { @is_tabled() or is_entry(@text) }
 
@@ -95,7 +95,7 @@ pub fn read(source: Str) -> Pasted {
 pub fn read_as_before(source: Str) -> List<Entry> {
   texts = source.lines()
   spans =
-    List.filled_by(texts.size, i => Span { first: i + 1, last: i + 1, text: texts[i], role: :text })
+    List.filled_by(texts.size, i => Span { first: i + 1, last: i + 1, text: texts[i], form: :text })
   lines = lines_of(spans).map(line => Line { ..line, is_aside: false })
   kinds = settled_kinds(lines)
 
@@ -185,7 +185,7 @@ fn lines_of(spans: [Span]) -> List<Line> {
     }
 
     text = Text(decoration.without_list_mark(whole))
-    is_aside = is_attached and span.role == :text and begins_aside(text)
+    is_aside = is_attached and span.form == :text and begins_aside(text)
     lines.push(Line {
       number: span.first,
       indent,
@@ -194,7 +194,7 @@ fn lines_of(spans: [Span]) -> List<Line> {
       is_item: decoration.has_bullet(span.text) or text != whole,
       text,
       whole,
-      role: span.role,
+      form: span.form,
     })
 
     last = span.last
@@ -215,7 +215,7 @@ fn hashes_for(underline: Str) -> Str? {
 fn may_be_underlined(lines: [Line]) -> Bool {
   line = lines.last() else return false
   if lines is [.., above, _] and (line.is_attached or level_of(above) > 1) { return false }
-  line.role == :text
+  line.form == :text
     and is_name(line.text)
     and not (line.text.ends_with(".") or is_marked(line.text) or is_entry(line.text))
 }
@@ -225,7 +225,7 @@ fn kinds_of(lines: [Line]) -> List<Kind> {
   var kinds = List<Kind>(), entry_line: read Line? = none
   for i, line in lines {
     awaits_definition = kinds.last() is some(:entry(_, ""))
-    kind: Kind = match line.role {
+    kind: Kind = match line.form {
       :header => :header
       :row(row) => :row(row)
       :text | :unread if awaits_definition => :more_definition
@@ -273,7 +273,7 @@ fn heads(heading: Line, below: Line) -> Bool {
 
 // How many # marks a line begins with.
 fn level_of(line: Line) -> Int {
-  if line.role == :text { line.text.skip(0, ascii_set("#")) } else { 0 }
+  if line.form == :text { line.text.skip(0, ascii_set("#")) } else { 0 }
 }
 
 // A wiki often makes each term a heading, with only sentences between it and the next.
@@ -305,7 +305,7 @@ fn kind_of_bare_name(line: Line, rest: [Line], is_among_entries: Bool) -> Kind {
 // A name heads the table under it. A title or a usual department does even with a welcome between.
 fn kind_above_table(name: Str, line: Line, rest: [Line]) -> Kind? {
   below = try rest.first()
-  if below.role == :unread { return :unclear }
+  if below.form == :unread { return :unclear }
   if below.is_tabled() {
     is_lead_in = line.text.ends_with(":") and name.words().list().size > most_words_before_colon
     return if is_lead_in { :unclear } else { :heading(name) }
@@ -313,16 +313,16 @@ fn kind_above_table(name: Str, line: Line, rest: [Line]) -> Kind? {
 
   if departments.is_usual(name) or departments.under_heading(name) == :general {
     next: read Line? = rest.first_where(it => it.is_marked() or it.begins_entries())
-    if next?.role == :header { return :heading(name) }
+    if next?.form == :header { return :heading(name) }
   }
 
   // The table's department isn't this name's definition.
-  if rest.get(1)?.role == :header and departments.is_usual(below.text) { :unclear } else { none }
+  if rest.get(1)?.form == :header and departments.is_usual(below.text) { :unclear } else { none }
 }
 
 fn bare_name(line: Line, below: Line) -> Text? {
   name = line.name()
-  is_above_heading = (below.role == :text and marked_heading(below.text) is not none)
+  is_above_heading = (below.form == :text and marked_heading(below.text) is not none)
     or (below.cue.is_heading() and not continues(below, line))
   if not is_name(name) or name.ends_with(".") or is_above_heading { none } else { Text(name) }
 }
@@ -403,7 +403,7 @@ fn settle_whole_entries(
 }
 
 fn heading_at(at: Int, lines: [Line], kind: Kind) -> Heading? {
-  if lines[at].role != :text or lines[at].cue != :absent { return none }
+  if lines[at].form != :text or lines[at].cue != :absent { return none }
 
   text = lines[at].text
   if kind == :more_definition or (kind.is_whole_entry() and not is_marked(text)) { return none }

@@ -179,7 +179,7 @@ table Wording | is_plain: Bool | text: Str {
 }
 
 // How a wiki sets out a term, and whether it leaves a blank line after the definition.
-table Layout | before: Str | after: Str | gap: Str {
+table Layout | before: Str | after: Str | end: Str {
   hashes     | "### "      | "\n"       | "\n"
   spaced     | "### "      | "\n\n"     | "\n\n"
   brackets   | "["         | "]\n"      | "\n"
@@ -206,7 +206,7 @@ test "a wiki in which most terms are plainly terms reads back as it was written"
       source.add("## {department}\n")
     }
 
-    source.add("{layout.before}Term {i}{layout.after}{topic.wording.text}{layout.gap}")
+    source.add("{layout.before}Term {i}{layout.after}{topic.wording.text}{layout.end}")
     expected.push("{department}|Term {i}||{topic.wording.text.replace("\n", " ")}")
   }
 
@@ -464,11 +464,11 @@ const plain_wiki = """
 test "a plain department or letter above a term is a heading" {
   (first, second, homes) =
     each(("Sales", "Engineering", ["Sales", "Engineering"]), ("A", "B", ["General", "General"]))
-  gap: Str = each("", "\n")
+  blank_line: Str = each("", "\n")
   source = plain_wiki
-    .replace(".\n", ".\n{gap}")
-    .replace("Sales\n", "{first}\n{gap}")
-    .replace("Engineering\n", "{second}\n{gap}")
+    .replace(".\n", ".\n{blank_line}")
+    .replace("Sales\n", "{first}\n{blank_line}")
+    .replace("Engineering\n", "{second}\n{blank_line}")
   expect summary(source) == [
     "{homes[0]}|Lead||Someone who might buy.",
     "{homes[0]}|Quota||A target.",
@@ -629,9 +629,11 @@ test "a definition keeps all the lines under it, however they begin" (
   entries: [(Laters, Bool); 3],
 ) {
   var source = Text(top.text), expected = List<Text>()
-  for i, (later, has_gap) in entries {
+  for i, (later, has_blank_line) in entries {
     source.add("Term {i}{[": ", " - ", "\t"][i]}One of the\n")
-    source.add("{later.map(it => "{it.written}\n").join("")}{if has_gap { "\n" } else { "" }}")
+    source.add(
+      "{later.map(it => "{it.written}\n").join("")}{if has_blank_line { "\n" } else { "" }}"
+    )
     expected.push("{top.department}|Term {i}||One of the{later.map(it => " {it.text}").join("")}")
   }
 

@@ -26,13 +26,13 @@ pub fn unpack(take entries: List<Entry>, is_as_before: Bool = false) -> List<Ent
   var unpacked = List<Entry>()
   for edit entry in entries {
     var owners = List<Department>()
-    for note in take_notes(edit entry.term, is_as_before) {
-      if not is_short_for(note, entry.term)
-          and not is_short_for(entry.term, note)
-          and register.enter_listed(note) is some(listed) {
+    for name in take_bracketed_names(edit entry.term, is_as_before) {
+      if not is_short_for(name, entry.term)
+          and not is_short_for(entry.term, name)
+          and register.enter_listed(name) is some(listed) {
         owners.append(listed)
       } else {
-        entry.aliases.push(note)
+        entry.aliases.push(name)
       }
     }
 
@@ -54,7 +54,7 @@ pub fn split_names(list: Str) -> List<Text> {
 }
 
 // A parenthesis only counts after a space, so "401(k)" keeps its own.
-fn take_notes(edit term: Text, is_as_before: Bool) -> List<Text> {
+fn take_bracketed_names(edit term: Text, is_as_before: Bool) -> List<Text> {
   var lists = List<Text>()
   while take_bracketed(edit term, " (", ")") is some(list) { lists.push(list) }
 
@@ -100,7 +100,7 @@ fn take_bracketed(edit text: Text, open: Str, close: Str) -> Text? {
   found
 }
 
-// In "Human resources (HR)", the note is an abbreviation, though it's also a department.
-pub fn is_short_for(note: Str, term: Str) -> Bool {
-  forms.initials(words.name_key(term)).has(words.name_key(note))
+// In "Human resources (HR)", "HR" is an abbreviation, though it's also a department.
+pub fn is_short_for(short: Str, term: Str) -> Bool {
+  forms.initials(words.name_key(term)).has(words.name_key(short))
 }

@@ -28,10 +28,10 @@ pub data Mention {
 // The spellings' tokens make a tree, whose nodes are numbered. A search follows its branches.
 const root = 0
 
-data Branch { from: Int, follows_gap: Bool, key: Text }
+data Branch { from: Int, follows_space: Bool, key: Text }
 
 fn branch(from: Int, token: Token) -> Branch {
-  Branch { from, follows_gap: from != root and token.follows_gap, key: token.key }
+  Branch { from, follows_space: from != root and token.follows_space, key: token.key }
 }
 
 // `spellings` is by the node at which they end.

@@ -94,22 +94,22 @@ table Noun | text: Str  | capitals: Str {
 }
 
 // What follows a word, and whether a name can go on across it.
-table Gap | text: Str   | joins: Bool {
-  space   | " "         | true
-  wrap    | " \n\u{a0}" | true
-  hyphen  | "-"         | true
-  stop    | ". "        | false
-  dash    | " - "       | false
+table Space | text: Str   | joins: Bool {
+  plain     | " "         | true
+  wrap      | " \n\u{a0}" | true
+  hyphen    | "-"         | true
+  stop      | ". "        | false
+  dash      | " - "       | false
 }
 
-data Typed { noun: Noun, has_capitals: Bool, is_plural: Bool, gap: Gap }
+data Typed { noun: Noun, has_capitals: Bool, is_plural: Bool, space: Space }
 type Name = List<Noun> where 1 <= it.size <= 3
 
 fn Typed.word(self) -> Text {
   "{if @has_capitals { @noun.capitals } else { @noun.text }}{if @is_plural { "s" } else { "" }}"
 }
 
-fn text_of(typed: [Typed]) -> Text { typed.map(it => "{it.word()}{it.gap.text}").join("") }
+fn text_of(typed: [Typed]) -> Text { typed.map(it => "{it.word()}{it.space.text}").join("") }
 fn spelled(name: [Noun]) -> Text { name.map(noun => noun.text).join(" ") }
 
 // The slow and obvious model, which goes by whole words and never looks at the text.
@@ -118,7 +118,7 @@ fn spotted_slowly(names: [Name], typed: [Typed]) -> List<Text> {
   for size in reverse 1..=typed.size {
     (first, last) = (typed[..size - 1], typed[size - 1])
     name = typed[..size].map(it => it.noun)
-    if names.any(it => it == name) and first.all(it => it.gap.joins and not it.is_plural) {
+    if names.any(it => it == name) and first.all(it => it.space.joins and not it.is_plural) {
       return ["{text_of(first)}{last.word()}={spelled(name)}"]
         + spotted_slowly(names, typed[size..])
     }

@@ -100,21 +100,24 @@ fn meant_by(piece: Piece) -> Text? {
 fn status_line(left: Size, undecided: Size, closings: Size, gaps: Size) -> Text {
   claim (result == "Only familiar words remain.") == (left + undecided + closings + gaps == 0)
 
-  var notes = List<Text>()
-  if left > 0 { notes.push("{left.with_noun("term", "terms")} to unfold.") }
+  var sentences = List<Text>()
+  if left > 0 {
+    sentences.push("{left.with_noun("term", "terms")} to unfold.")
+  }
+
   if undecided > 0 {
-    notes.push("{undecided.with_noun("word needs", "words need")} your choice.")
+    sentences.push("{undecided.with_noun("word needs", "words need")} your choice.")
   }
 
   if closings > 0 {
-    notes.push("{closings.with_noun("term leads", "terms lead")} back in a circle.")
+    sentences.push("{closings.with_noun("term leads", "terms lead")} back in a circle.")
   }
 
   if gaps > 0 {
-    notes.push("{gaps.with_noun("word isn't", "words aren't")} in the glossary.")
+    sentences.push("{gaps.with_noun("word isn't", "words aren't")} in the glossary.")
   }
 
-  if notes.is_empty() { "Only familiar words remain." } else { notes.join(" ") }
+  if sentences.is_empty() { "Only familiar words remain." } else { sentences.join(" ") }
 }
 
 // When she's told that only familiar words remain, she can follow any chain of unknown terms from

@@ -110,14 +110,14 @@ fn Model.status_before_circles(self) -> Text {
   left = @next_layer().size
   waiting = @seen().count(it => { it.meant is none and not @choices.has((it.source, it.word)) })
 
-  var notes = List<Text>()
+  var sentences = List<Text>()
   if left > 0 {
-    notes.push(if left == 1 { "1 term to unfold." } else { "{left} terms to unfold." })
+    sentences.push(if left == 1 { "1 term to unfold." } else { "{left} terms to unfold." })
   }
 
-  if waiting == 1 { notes.push("1 word needs your choice.") }
-  if waiting > 1 { notes.push("{waiting} words need your choice.") }
-  notes.join(" ")
+  if waiting == 1 { sentences.push("1 word needs your choice.") }
+  if waiting > 1 { sentences.push("{waiting} words need your choice.") }
+  sentences.join(" ")
 }
 
 fn Model.status_of_gaps(self) -> Text {

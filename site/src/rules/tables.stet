@@ -7,10 +7,10 @@ import ./document
 import ./spreadsheet { Row, Table }
 
 // An `unread` line is in a table, but makes no entry.
-pub type Role = text | header | row(Row) | unread
+pub type Form = text | header | row(Row) | unread
 
 // The lines from `first` to `last`, counting from 1. Only a table's can have more than one.
-pub data Span { first: Int, last: Int, text: Text, role: Role }
+pub data Span { first: Int, last: Int, text: Text, form: Form }
 
 const separators: [csv.Separator] = ['|', '\t', ';', ',']
 
@@ -22,29 +22,29 @@ pub fn spans_of(source: Str) -> List<Span> {
   for at, line in lines {
     if at < done or unicode.trim(line).is_empty() { continue }
 
-    is_inside = spans.last() is some(above) and above.last == at and above.role != :text
+    is_inside = spans.last() is some(above) and above.last == at and above.form != :text
     if table is some(it) and is_rule(line, it.separator) and (is_inside or line.has(it.separator)) {
       if is_inside { spans[spans.size - 1].last += 1 }
       continue
     }
 
     has_cells = table is some(it) and is_row(line, it.separator, last_row, is_inside)
-    var role: Role = if is_inside and not stands_alone(line) { :unread } else { :text }
+    var form: Form = if is_inside and not stands_alone(line) { :unread } else { :text }
     done = at + 1
     if header_at(lines, at, table, is_among_rows: is_inside and has_cells) is some(found) {
       if not ends_its_table(spans, at + 1) { free_headings(edit spans, found.separator) }
-      done = at + record(lines[at..], found.separator).line_count
-      role = if found.has_terms() { :header } else { :unread }
+      done = at + cells_at(lines[at..], found.separator).line_count
+      form = if found.has_terms() { :header } else { :unread }
       last_row = line
       table = found
     } else if has_cells and table is some(it) {
-      Record { cells, line_count } = record(lines[at..], it.separator)
+      Cells { cells, line_count } = cells_at(lines[at..], it.separator)
       done = at + line_count
-      role = if it.row(cells) is some(row) { :row(row) } else { :unread }
+      form = if it.row(cells) is some(row) { :row(row) } else { :unread }
       last_row = line
     }
 
-    spans.push(Span { first: at + 1, last: done, text: line, role })
+    spans.push(Span { first: at + 1, last: done, text: line, form })
   }
 
   spans
@@ -115,7 +115,7 @@ fn header_at(lines: [Text], at: Int, current: Table?, is_among_rows: Bool) -> Ta
   for separator in separators {
     if not line.has(separator) or (is_among_rows and current?.separator != separator) { continue }
 
-    titles = record(lines[at..], separator).cells
+    titles = cells_at(lines[at..], separator).cells
     table = spreadsheet.headed(titles, separator) else continue
     if current == table or is_header(table, lines, at, is_among_rows) { return table }
   }
@@ -146,7 +146,7 @@ fn is_header(table: Table, lines: [Text], at: Int, is_among_rows: Bool) -> Bool 
 // `line`.
 fn ends_its_table(spans: [Span], line: Int) -> Bool {
   [.., above, span] = spans else return false
-  above.role is :row(_)
+  above.form is :row(_)
     and above.last + 1 == span.first
     and span.last + 1 < line
     and separators.any(it => span.text.has(it))
@@ -158,25 +158,25 @@ fn free_headings(edit spans: List<Span>, separator: csv.Separator) {
   for at in reverse 0..spans.size {
     is_nearest = at == spans.size - 1
     edit span = spans[at]
-    if span.role != :text and not (is_nearest and span.role == :unread) { return }
+    if span.form != :text and not (is_nearest and span.form == :unread) { return }
     [name] = filled_cells(span.text, separator) else return
     if span.text.has(separator) { span.text = name }
-    if not separators.any(it => name.has(it)) { span.role = :text }
+    if not separators.any(it => name.has(it)) { span.form = :text }
   }
 }
 
 // The cells of the row that begins at a line. One that's in quotation marks may have line breaks.
-data Record { cells: List<Text>, line_count: Int }
+data Cells { cells: List<Text>, line_count: Int }
 
-fn record(lines: [Text], separator: csv.Separator) -> Record {
+fn cells_at(lines: [Text], separator: csv.Separator) -> Cells {
   if has_odd_quotes(lines[0])
       and spreadsheet.only_row(lines[0], separator) is none
       and lines[1..].find_where(line => has_odd_quotes(line)) is some(more)
       and spreadsheet.only_row(lines[..more + 2].join("\n"), separator) is some(cells) {
-    return Record { cells, line_count: more + 2 }
+    return Cells { cells, line_count: more + 2 }
   }
 
-  Record { cells: cells_of(lines[0], separator), line_count: 1 }
+  Cells { cells: cells_of(lines[0], separator), line_count: 1 }
 }
 
 fn has_odd_quotes(line: Str) -> Bool { line.count("\"") % 2 == 1 }

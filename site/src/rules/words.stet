@@ -2,28 +2,28 @@
 import unicode
 
 // A word, or one sign such as "&". `start` and `end` count bytes, and `key` ignores case.
-pub data Token { start: Int, end: Int, key: Text, follows_gap: Bool }
+pub data Token { start: Int, end: Int, key: Text, follows_space: Bool }
 
 // Spaces aren't tokens, and nor is a hyphen after a word, so "burn-rate" reads as "burn rate".
 pub fn tokenize(text: Str) -> List<Token> {
-  var tokens = List<Token>(), is_in_word = false, follows_gap = false
+  var tokens = List<Token>(), is_in_word = false, follows_space = false
   for (start, char) in unicode.char_indices(text) {
     if is_unseen(char) { continue }
 
     end = start + "{char}".size
     is_letter = unicode.is_word_char(char)
-    is_gap = unicode.trim("{char}").is_empty() or (is_in_word and char is '-' | '‐' | '‑')
+    is_space = unicode.trim("{char}").is_empty() or (is_in_word and char is '-' | '‐' | '‑')
     key = if char == '’' { "'" } else { "{unicode.lower_char(char)}" }
     if is_letter and is_in_word {
       edit word = tokens[tokens.size - 1]
       word.end = end
       word.key.add(key)
-    } else if not is_gap {
-      tokens.push(Token { start, end, key, follows_gap })
+    } else if not is_space {
+      tokens.push(Token { start, end, key, follows_space })
     }
 
     is_in_word = is_letter
-    follows_gap = is_gap
+    follows_space = is_space
   }
 
   // An accent may have been typed apart from its letter.
@@ -50,7 +50,7 @@ pub fn name_key(name: Str) -> Text {
 }
 
 pub fn add_to_key(edit key: Text, token: Token) {
-  if token.follows_gap and not key.is_empty() { key.add(" ") }
+  if token.follows_space and not key.is_empty() { key.add(" ") }
   key.add(token.key)
 }
 
@@ -119,7 +119,7 @@ fn has_fraction(tokens: [Token]) -> Bool {
   [.., whole, sign, last] = tokens else return false
   whole.key.parse_digits(10) is not none
     and sign.key is ":" | "."
-    and not (sign.follows_gap or last.follows_gap)
+    and not (sign.follows_space or last.follows_space)
 }
 
 expect name_key("  Go-to-Market\u{a0} plan ") == "go to market plan"

@@ -5,13 +5,13 @@ import ../rules/entry { Pasted, Skipped }
 
 const most_skipped_shown = 5
 
-data Row { number: Int, term: Text, aliases: Text, department: Text, definition: Text }
-pub Row is fields.Fields
+data PreviewRow { number: Int, term: Text, aliases: Text, department: Text, definition: Text }
+pub PreviewRow is fields.Fields
 
-fn rows_of(pasted: Pasted) -> List<Row> {
+fn rows_of(pasted: Pasted) -> List<PreviewRow> {
   List.filled_by(pasted.entries.size, number => {
     found = pasted.entries[number]
-    Row {
+    PreviewRow {
       number,
       term: found.term,
       aliases: found.aliases.join(", "),
