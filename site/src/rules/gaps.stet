@@ -1,10 +1,9 @@
 // Finds the words that the glossary lacks: those that look like jargon, and those that she typed
 // in.
 import unicode
+import ./capitals
 import ./lexicon { Mention }
 import ./words { Token }
-
-const most_capitals = 6
 
 // The words and phrases that she has typed in, by their keys. `beginnings` has each key's first
 // token, its first two, and so on.
@@ -86,29 +85,12 @@ fn gap_at(text: Str, tokens: [Token], typed: Phrases) -> Mention? {
   if phrase is some(longer) and longer.end > end { return phrase }
 
   written = text.slice(start, end) else panic("a token is made of whole characters")
-  word = in_capitals(written) else return phrase
+  word = capitals.as_gap(written) else return phrase
   Mention { start, end, gap: word }
 }
 
 // What she has typed, on one line, and in the singular if it's a word in capitals.
 pub fn as_asked(typed: Str) -> Text {
   phrase = unicode.words(words.as_seen(typed)).join(" ")
-  in_capitals(phrase) else phrase
-}
-
-// The word without a plural's s, if it's such a word as "NRR" or "B2B".
-fn in_capitals(written: Str) -> Text? {
-  // Most words are in small letters, and this passes over them quickly.
-  if written.bytes is [_] | ['a'..='z', ..] | [_, 'a'..='z', ..] { return none }
-
-  word = words.as_seen(written).trim_suffix("s")
-  if are_capitals(word.char_list()) { Text(word) } else { none }
-}
-
-fn are_capitals(letters: [Char]) -> Bool {
-  [first, ..] = letters else return false
-  letters.size <= most_capitals
-    and letters.all(it => unicode.is_upper(it) or unicode.is_digit(it))
-    and unicode.is_upper(first)
-    and letters[1..].any(unicode.is_upper)
+  capitals.as_gap(phrase) else phrase
 }

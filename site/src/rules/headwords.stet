@@ -1,5 +1,6 @@
 // Reads what stands before a definition, as in "Annual recurring revenue (ARR) [Finance]".
 import unicode
+import ./capitals
 import ./decoration
 import ./departments { Register }
 import ./entry { Department, Entry }
@@ -58,17 +59,12 @@ fn take_bracketed_names(edit term: Text, is_as_before: Bool) -> List<Text> {
   var lists = List<Text>()
   while take_bracketed(edit term, " (", ")") is some(list) { lists.push(list) }
 
-  has_full_name = is_shortened(term) and not is_as_before
+  has_full_name = capitals.is_one_word_abbreviation(term) and not is_as_before
   lists.flat_map(list => if has_full_name {
     split_after_full_name(list)
   } else {
     split_names(list)
   })
-}
-
-// Whether it's one word with two or more capitals, as "EBITDA" and "SG&A" are.
-fn is_shortened(name: Str) -> Bool {
-  unicode.words(name).size == 1 and name.char_list().count(unicode.is_upper) >= 2
 }
 
 // A full name keeps its commas, but usual departments and other abbreviations may follow it.
@@ -78,7 +74,8 @@ fn split_after_full_name(list: Str) -> List<Text> {
   var end = list.size
   for piece in reverse list.split_in(commas) {
     name = decoration.without_emphasis(piece)
-    is_short = words.is_abbreviation(name) or (has_small_letters and is_shortened(name))
+    is_short = capitals.is_short_abbreviation(name)
+      or (has_small_letters and capitals.is_one_word_abbreviation(name))
     if not is_short and not name.split('/').list().all(departments.is_usual) {
       in_full = list.first_bytes(end)
       return [Text(decoration.without_emphasis(in_full))] + split_names(list.trim_prefix(in_full))

@@ -1,8 +1,9 @@
 // Every way that the glossary's terms may be written, and the search for them in a text.
+import ./capitals { Casing }
 import ./entry { Department, Entry }
 import ./forms
 import ./meaning { Meaning }
-import ./words { Casing, Token }
+import ./words { Token }
 
 // How a spelling came to be known: the glossary gives it, or it's a plural, a guess or a verb form.
 type Source = given | inflected | initials | verb_form
@@ -55,7 +56,12 @@ pub fn Lexicon.add(edit self, id: Str, entry: Entry) {
   meaning = Meaning { id, department: entry.department }
   for name in entry.names() {
     key = words.name_key(name)
-    casing: Casing? = if words.is_abbreviation(name) { words.casing_of(name) } else { none }
+    casing: Casing? = if capitals.is_short_abbreviation(name) {
+      capitals.casing_of(name)
+    } else {
+      none
+    }
+
     may_be_miscased = name.trim_suffix("s").char_count() >= shortest_miscased
     given = Spelling { meaning, source: :given, casing, may_be_miscased }
     @add_spelling(key, given)
@@ -113,7 +119,7 @@ pub fn Lexicon.holder_of(self, name: Str, department: Department) -> Text? {
   for token in words.tokenize(name) { node = try @nodes.get(branch(node, token)) }
 
   // A name that's no abbreviation would fit in any capitals, so "opex" would take over "OpEx".
-  (casing, fits_any) = (words.casing_of(name), not words.is_abbreviation(name))
+  (casing, fits_any) = (capitals.casing_of(name), not capitals.is_short_abbreviation(name))
   holder = try (try @spellings.get(node)).first_where(it => {
     it.meaning.department == department
       and it.source != :verb_form
@@ -209,7 +215,7 @@ fn meanings_of(written: Str, spellings: [Spelling]) -> List<Meaning> {
 
   claim result.all_distinct(meaning => meaning)
 
-  casing = words.casing_of(written)
+  casing = capitals.casing_of(written)
   fitting = spellings.filter(spelling => spelling.casing is none or spelling.casing == casing)
 
   var meanings = List<Meaning>()
@@ -247,7 +253,7 @@ spec fn counts(spelling: Spelling, written: Str, spellings: [Spelling]) -> Bool 
 }
 
 spec fn fits(spelling: Spelling, written: Str) -> Bool {
-  spelling.casing is none or spelling.casing == words.casing_of(written)
+  spelling.casing is none or spelling.casing == capitals.casing_of(written)
 }
 
 spec fn doubt(source: Source) -> Int {

@@ -54,47 +54,6 @@ pub fn add_to_key(edit key: Text, token: Token) {
   key.add(token.key)
 }
 
-// Whether it has capitals that the start of a sentence wouldn't explain, as "IT" and "SaaS" have.
-pub fn is_in_capitals(text: Str) -> Bool {
-  spec upper = text.char_list().count(unicode.is_upper)
-  claim if upper == 0 { not result }                                             // "it"
-  claim if upper == 1 and text.char_list().any(unicode.is_lower) { not result }  // "It"
-  claim if upper >= 2 { result }                                                 // "IT"
-
-  letters = text.char_list()
-  capitals = letters.count(unicode.is_upper)
-  capitals > 1 or (capitals == 1 and not letters.any(unicode.is_lower))
-}
-
-// The plural "POs" is another word than "POS", though they have the same key.
-pub type Casing = ordinary | capitals | capitals_and_small_s
-
-pub fn casing_of(text: Str) -> Casing {
-  spec has_capitals = is_in_capitals(text) or is_plural_code(text)
-  claim (result == :ordinary) == not has_capitals
-  claim (result == :capitals_and_small_s) == (has_capitals and text.bytes.last() == 's')
-
-  if not is_in_capitals(text) and not is_plural_code(text) { return :ordinary }
-  if text.ends_with("s") { :capitals_and_small_s } else { :capitals }
-}
-
-// "P0s" has just one capital, as "As" has, but its digit shows that it's no ordinary word.
-fn is_plural_code(text: Str) -> Bool {
-  claim if result {
-    text.char_list().any(unicode.is_digit) and text.bytes.last() == 's'
-  }
-
-  text.ends_with("s")
-    and text.char_list().any(unicode.is_digit)
-    and is_in_capitals(text.trim_suffix("s"))
-}
-
-const longest_abbreviation = 5
-
-pub fn is_abbreviation(name: Str) -> Bool {
-  name.char_count() <= longest_abbreviation and is_in_capitals(name)
-}
-
 // Whether these tokens end in a time such as "3 PM" or "4:30 AM".
 pub fn ends_in_time(tokens: [Token]) -> Bool {
   [.., _, last] = tokens else return false
@@ -127,5 +86,3 @@ expect name_key("P&L") == "p&l"
 expect name_key("burn - rate") == "burn - rate"
 expect name_key("Employer’s Café") == "employer's café"
 expect tokenize("é, b").map(token => (token.start, token.end)) == [(0, 2), (2, 3), (4, 5)]
-expect is_abbreviation(each("IT", "SaaS", "P&L", "Q1", "OKRs", "SMART"))
-expect not is_abbreviation(each("It", "Churn", "1:1", "RUNWAY"))
