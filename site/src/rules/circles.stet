@@ -1,8 +1,9 @@
 // Finds the definitions that lead back to each other.
 import graph { Graph }
+import ./choosing { ambiguity_of }
 import ./glossary { Article, Glossary }
 import ./layers
-import ./reader { Reader, ambiguity_of }
+import ./reader { Reader }
 import ./unfolding { Piece }
 
 part proofs/circles

@@ -1,8 +1,8 @@
+import ./choosing { Ambiguity }
 import ./folds { Folds }
 import ./helpers { glossary_of }
 import ./layers
 import ./prose
-import ./reader { Ambiguity }
 import ./unfolding { Piece, Reading }
 
 test "a closed circle is told from one with a way out, and what leads into one isn't in it" {

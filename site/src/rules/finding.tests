@@ -1,5 +1,5 @@
+import ./choosing { Ambiguity }
 import ./helpers { glossary_of }
-import ./reader { Ambiguity }
 
 test "a term that names itself is easy, but one that waits for her choice isn't" {
   glossary = glossary_of("Sprint: A sprint is short.\nDoor: It can close.\nClose [Finance]: Sums.")

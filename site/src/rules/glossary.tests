@@ -1,5 +1,6 @@
+import ./choosing { Ambiguity }
 import ./helpers { glossary_of }
-import ./reader { Ambiguity, Reader }
+import ./reader { Reader }
 
 test "ids name the department and the term, and only an exact repeat is dropped" {
   glossary = glossary_of("[Finance]\nBurn rate: a\nBurn rate: a\nBurn-rate: b\n[HR]\nPay, net: c")

@@ -1,7 +1,7 @@
 // Unfolds many terms at once. Each meaning is unfolded only once, since to repeat a definition at
 // every mention could double the text with each layer.
+import ./choosing { Ambiguity, ambiguity_of }
 import ./folds { Folds, Route }
-import ./reader { Ambiguity, ambiguity_of }
 import ./unfolding { Piece, Reading }
 
 part proofs/layers

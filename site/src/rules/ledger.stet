@@ -3,8 +3,8 @@
 import codec
 import json { Json }
 import sha256
+import ./earlier/upgrade
 import ./entry { Entry }
-import ./upgrade
 import ./words
 
 // Digests, so that the glossary isn't saved a second time.

@@ -1,11 +1,12 @@
 // Compares the copied text and the status with a plain model, which shares no code with the page.
+import ./choosing { Ambiguity }
 import ./entry { Entry }
 import ./folds { Route, Step }
 import ./glossary { Glossary }
 import ./ledger { first_ids }
 import ./notebook { Notes }
 import ./passage { End }
-import ./reader { Ambiguity, Reader }
+import ./reader { Reader }
 
 type Word = al | bo | cy
 type Place = general | sales | legal

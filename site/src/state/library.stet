@@ -1,10 +1,10 @@
 // The glossary that's being read. It's the sample until the reader has pasted one, so it's never
 // empty.
 import storage
+import ../rules/earlier/upgrade
 import ../rules/glossary { Glossary }
 import ../rules/ledger { Ledger, first_ids }
 import ../rules/pasting
-import ../rules/upgrade
 import ./progress
 import ./questions
 

@@ -1,8 +1,9 @@
 // What the reader has marked, which is kept in this browser.
 import storage
+import ../rules/choosing { Ambiguity, Choice }
 import ../rules/circles { Links }
-import ../rules/reader { Ambiguity, Choice, Reader }
-import ../rules/upgrade
+import ../rules/earlier/upgrade
+import ../rules/reader { Reader }
 import ./library
 import ./message
 

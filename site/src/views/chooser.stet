@@ -1,7 +1,7 @@
 // The menu in which the reader says what a word means.
 import widgets/menus
+import ../rules/choosing { ambiguity_of }
 import ../rules/passage { Part, Passage }
-import ../rules/reader { ambiguity_of }
 import ../state/library
 import ../state/progress
 import ./department_badge { DepartmentBadge }

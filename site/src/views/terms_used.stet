@@ -1,8 +1,8 @@
 // A card for each term that shows in the text, from which to follow it or mark it as known.
+import ../rules/choosing { ambiguity_of }
 import ../rules/layers
 import ../rules/meaning { Reason, Settled }
 import ../rules/passage { Part, Passage }
-import ../rules/reader { ambiguity_of }
 import ../rules/unfolding { Piece, Reading }
 import ../state/library
 import ../state/place

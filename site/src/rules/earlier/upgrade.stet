@@ -1,12 +1,14 @@
 // Keeps what an earlier version of the page saved with its meanings, though that version read the
 // same glossary differently.
-import ./document
-import ./entry { Entry }
-import ./glossary { Glossary }
-import ./ledger { Ledger, first_ids }
-import ./passage { Passage }
-import ./reader { Reader, ambiguity_of }
-import ./spreadsheet
+import ../choosing { Ambiguity, Choice, Chosen }
+import ../document
+import ../entry { Entry }
+import ../glossary { Glossary }
+import ../ledger { Ledger, first_ids }
+import ../passage { Passage }
+import ../reader { Reader }
+import ../spreadsheet
+import ./wordless
 
 // Add one to this whenever a glossary that hasn't been edited may be read or spotted differently.
 pub const edition = 1
@@ -21,13 +23,42 @@ pub fn keep_choices(edit reader: Reader, glossary: Glossary, message: Passage) {
 fn keep_choices_in(edit reader: Reader, glossary: Glossary, passage: Passage) {
   if not reader.has_chosen_in(passage.id) { return }
   for part in passage.parts {
-    ambiguity = ambiguity_of(part, passage)
-    if reader.earlier_choice(ambiguity) is some(choice) { reader.choose(ambiguity, choice) }
+    ambiguity = choosing.ambiguity_of(part, passage)
+    if earlier_choice(reader, ambiguity) is some(choice) { reader.choose(ambiguity, choice) }
   }
 
   // A name that's ordinary again may show shorter ones, about which she has chosen too.
   reread = glossary.reread(passage, reader)
   if reread.parts != passage.parts { keep_choices_in(edit reader, glossary, reread) }
+}
+
+// What she said when a word that awaits her choice had other options, if it still allows that.
+fn earlier_choice(reader: Reader, ambiguity: Ambiguity) -> Choice? {
+  // No choice is made up for her, or taken from another text or another word.
+  claim if result is some(choice) {
+    choosing.has_said(reader.chosen, choice, ambiguity.passage, ambiguity.word)
+      or wordless.has_said(reader.wordless_choices, choice, ambiguity.passage)
+  }
+
+  claim if reader.choice_for(ambiguity) is not none { result is none }
+
+  if ambiguity.options.is_empty() or reader.choice_for(ambiguity) is not none { return none }
+  choice = latest_for_word(reader.chosen, ambiguity)
+    else try wordless.choice_among(reader.wordless_choices, ambiguity)
+  if ambiguity.allows(choice) { choice } else { none }
+}
+
+fn latest_for_word(chosen: Chosen, ambiguity: Ambiguity) -> Choice? {
+  claim if result is some(choice) {
+    choosing.has_said(chosen, choice, ambiguity.passage, ambiguity.word)
+  }
+
+  var latest: Choice? = none
+  for saved, said in chosen {
+    if saved.passage == ambiguity.passage and saved.word == ambiguity.word { latest = said }
+  }
+
+  latest
 }
 
 // Before there was a ledger, an id came from the way that the page then read the glossary, so this
