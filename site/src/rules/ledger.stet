@@ -3,15 +3,14 @@
 import codec
 import json { Json }
 import sha256
-import ./earlier/upgrade
 import ./entry { Entry }
 import ./words
 
 // Digests, so that the glossary isn't saved a second time.
-data Wording { names: Text, definition: Text }
+internal data Wording { names: Text, definition: Text }
 Wording is Json
 
-fn wording_of(entry: Entry) -> Wording {
+internal fn wording_of(entry: Entry) -> Wording {
   names = (entry.names() + [entry.department.label()]).join("\n")
   Wording { names: digest(names), definition: digest(entry.definition) }
 }
@@ -20,57 +19,16 @@ fn digest(text: Str) -> Text { codec.hex(sha256.sha256(text)[..8]) }
 
 // An id, and how its entry was last worded. It `is_current` if that entry was there the last time
 // that its term was defined at all.
-data Record { id: Text, wording: Wording, is_current: Bool }
+internal data Record { id: Text, wording: Wording, is_current: Bool }
 Record is Json
 
 // `records` is by department and term, as in "finance.burn-rate". It keeps those of entries that
-// have gone, so that their ids aren't given to other meanings. `edition` is the page's, from
-// when the glossary was last entered.
-pub type Ledger { records: Map<Text, List<Record>> = Map(), edition: Int = 0 }
+// have gone, so that their ids aren't given to other meanings. earlier/upgrade.stet explains
+// `edition`.
+pub type Ledger { internal records: Map<Text, List<Record>> = Map(), internal edition: Int = 0 }
 pub Ledger is Json
 
-pub fn Ledger.new() -> Ledger { Ledger { edition: upgrade.edition } }
-
-pub fn Ledger.add(edit self, id: Str, entry: Entry, is_current: Bool) {
-  record = Record { id, wording: wording_of(entry), is_current }
-  @records.get_or_insert(stem_of(entry), []).push(record)
-}
-
-// Records an id whose entry isn't known, so only a term that's defined once can take it over.
-pub fn Ledger.add_unworded(edit self, id: Str, is_current: Bool) {
-  record = Record { id, wording: Wording { names: "", definition: "" }, is_current }
-  @records.get_or_insert(id, []).push(record)
-}
-
-// If an earlier edition entered this glossary, it may have found a term and its definition in
-// another department. That record then moves to where the entry is now.
-pub fn Ledger.as_now_read(self, entries: [Entry]) -> Ledger {
-  if @edition >= upgrade.edition { return self }
-
-  present = Set.of(entries.map(entry => (stem_of(entry), wording_of(entry))))
-  var ledger = Ledger(), strays = Map<Text, List<(Text, Record)>>()
-  for stem, records in @records {
-    for record in records {
-      if record.is_current and not present.has((stem, record.wording)) {
-        strays.get_or_insert(record.wording.definition, []).push((stem, record))
-      }
-    }
-  }
-
-  ledger.records = @records
-  for entry in entries {
-    wording = wording_of(entry)
-    if (ledger.records.get(stem_of(entry)) else []).any(it => it.wording == wording) { continue }
-
-    edit alike = strays.get(wording.definition) else continue
-    at = alike.find_where(((stem, _)) => stem.ends_with(".{slug(entry.term)}")) else continue
-    (stem, record) = alike.remove(at)
-    ledger.records[stem].retain(it => it.id != record.id)
-    ledger.add(record.id, entry, is_current: true)
-  }
-
-  ledger
-}
+pub fn Ledger.new() -> Ledger { Ledger {} }
 
 // Takes these as the glossary's entries after an edit, and returns each one's id.
 pub fn Ledger.enter(edit self, entries: [Entry]) -> ignorable List<Text> {
@@ -155,10 +113,10 @@ fn new_id(stem: Str, taken: Set<Text>) -> Text {
 // What the ids of a department's definitions of one term have in common.
 pub fn without_number(id: Str) -> Str { id.trim_end_chars(ascii_set(".0123456789")) }
 
-fn stem_of(entry: Entry) -> Text { "{slug(entry.department.label())}.{slug(entry.term)}" }
+internal fn stem_of(entry: Entry) -> Text { "{slug(entry.department.label())}.{slug(entry.term)}" }
 
 // It has no comma, since commas separate the ids in an address.
-fn slug(name: Str) -> Text { words.name_key(name).replace(" ", "-").replace(",", "") }
+internal fn slug(name: Str) -> Text { words.name_key(name).replace(" ", "-").replace(",", "") }
 
 // Forgets each term that has none of these ids.
 pub fn Ledger.keep_only(edit self, ids: Set<Text>) {

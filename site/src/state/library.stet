@@ -3,7 +3,7 @@
 import storage
 import ../rules/earlier/upgrade
 import ../rules/glossary { Glossary }
-import ../rules/ledger { Ledger, first_ids }
+import ../rules/ledger { first_ids }
 import ../rules/pasting
 import ./progress
 import ./questions
@@ -16,10 +16,13 @@ live own_entries = pasting.read(@source).entries
 live entries = if @is_sample { pasting.read(sample).entries } else { @own_entries }
 
 // There's none beside a glossary that an earlier version of the page saved.
-live saved_ledger = storage.slot("glossary.ledger", Ledger())
+live saved_ledger = storage.slot("glossary.ledger", upgrade.new_ledger())
 
-live own_ledger = @saved_ledger.found?.as_now_read(@own_entries)
-  else upgrade.first_ledger(@source, @own_entries, Set.of(progress.own_reader.ids()))
+live own_ledger = if @saved_ledger.found is some(found) {
+  upgrade.keep_ledger(found, @own_entries)
+} else {
+  upgrade.first_ledger(@source, @own_entries, progress.own_reader)
+}
 
 live entered = @own_ledger.after_edit(@own_entries)
 live ids = if @is_sample { first_ids(@entries) } else { @entered.ids }

@@ -8,8 +8,8 @@ import ./library
 import ./message
 
 // The sample is another company's, so what she knows of it says nothing of her own glossary.
-live own = storage.slot("glossary.reader", Reader { edition: upgrade.edition })
-live of_sample = storage.slot("glossary.sample_reader", Reader { edition: upgrade.edition })
+live own = storage.slot("glossary.reader", upgrade.new_reader())
+live of_sample = storage.slot("glossary.sample_reader", upgrade.new_reader())
 
 pub live own_reader = @own.value
 pub live reader = if library.is_sample { @of_sample.value } else { @own_reader }

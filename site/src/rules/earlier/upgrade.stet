@@ -1,17 +1,36 @@
-// Keeps what an earlier version of the page saved with its meanings, though that version read the
-// same glossary differently.
+// What each earlier version of the page saved in her browser, and what carries it over. All of that
+// is in this folder, and today's rules can be read without it.
+//
+// 1. At first, a choice was saved without its word. Those are in `Reader.wordless_choices`, and
+//    wordless.stet reads them for as long as she has any.
+// 2. Until the sample had marks of its own, all were saved together. Nothing carries those over, so
+//    they count as marks on her own glossary.
+// 3. Until there was a ledger, an entry's id came from the way that her glossary was then read.
+//    `first_ledger` reads it that way again, and gives each entry the id that it had.
+// 4. Until there were editions, marks and ledgers had no `edition`, which reads as 0. Edition 1
+//    finds more meanings for some words, and files some entries in other departments. So
+//    `keep_choices` carries her choices over, and `keep_ledger` her entries' ids, once each.
+//
+// Three fields are still saved under the names that they first had: `Reader.chosen` as "answers",
+// `Reader.wordless_choices` as "choices", and `Notebook.questions` as "inquiries". Every other
+// field that an earlier version lacked starts empty.
 import ../choosing { Ambiguity, Choice, Chosen }
 import ../document
 import ../entry { Entry }
 import ../glossary { Glossary }
-import ../ledger { Ledger, first_ids }
+import ../ledger { Ledger }
 import ../passage { Passage }
 import ../reader { Reader }
 import ../spreadsheet
+import ./ledgers
 import ./wordless
 
 // Add one to this whenever a glossary that hasn't been edited may be read or spotted differently.
 pub const edition = 1
+
+// What she starts with, which needs no carrying over.
+pub fn new_reader() -> Reader { Reader { edition } }
+pub fn new_ledger() -> Ledger { Ledger { edition } }
 
 // She's asked again when an edit changes a word's meanings, but not when a new edition does.
 pub fn keep_choices(edit reader: Reader, glossary: Glossary, message: Passage) {
@@ -61,39 +80,15 @@ fn latest_for_word(chosen: Chosen, ambiguity: Ambiguity) -> Choice? {
   latest
 }
 
-// Before there was a ledger, an id came from the way that the page then read the glossary, so this
-// works those ids out again. `entries` are what `source` is read as now, and `marked` has the ids
-// in her marks and choices.
-pub fn first_ledger(source: Str, entries: [Entry], marked: Set<Text>) -> Ledger {
-  text = source.trim_prefix("\u{feff}")
-  before = spreadsheet.read_as_before(text) else document.read_as_before(text)
-  (were, are) = (Set.of(before), Set.of(entries))
-
-  var changed = entries.filter(entry => not were.has(entry)), ledger = Ledger()
-  distinct = were.keys()
-  ids = first_ids(distinct)
-  for at, id in ids {
-    entry = distinct[at]
-    if not are.has(entry) and changed.find_where(it => has_become(entry, it)) is some(place) {
-      ledger.add(id, changed.remove(place), is_current: true)
-    } else {
-      ledger.add(id, entry, is_current: are.has(entry))
-    }
-  }
-
-  // She may have marked entries that have since gone.
-  present = Set.of(ids)
-  for id in marked {
-    if not present.has(id) {
-      ledger.add_unworded(id, is_current: not marked.has("{id}.2"))
-    }
-  }
-
-  ledger
+// `entries` are what her glossary is read as now.
+pub fn keep_ledger(saved: Ledger, entries: [Entry]) -> Ledger {
+  if saved.edition >= edition { return saved }
+  Ledger { ..ledgers.refiled(saved, entries), edition }
 }
 
-// It may have changed its department, taken its term from another column, or gained an example.
-fn has_become(before: Entry, now: Entry) -> Bool {
-  now.definition == before.definition
-    or (now.term == before.term and now.definition.starts_with(before.definition))
+// `entries` are what `source` is read as now, and `reader` has her marks and choices about them.
+pub fn first_ledger(source: Str, entries: [Entry], reader: Reader) -> Ledger {
+  text = source.trim_prefix("\u{feff}")
+  before = spreadsheet.read_as_before(text) else document.read_as_before(text)
+  Ledger { ..ledgers.worked_out(before, entries, Set.of(reader.ids())), edition }
 }
