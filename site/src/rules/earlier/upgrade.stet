@@ -15,13 +15,13 @@
 // `Reader.wordless_choices` as "choices", and `Notebook.questions` as "inquiries". Every other
 // field that an earlier version lacked starts empty.
 import ../choosing { Ambiguity, Choice, Chosen }
-import ../document
 import ../entry { Entry }
 import ../glossary { Glossary }
 import ../ledger { Ledger }
 import ../passage { Passage }
+import ../paste/document
+import ../paste/spreadsheet
 import ../reader { Reader }
-import ../spreadsheet
 import ./ledgers
 import ./wordless
 

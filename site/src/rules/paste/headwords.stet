@@ -1,11 +1,11 @@
 // Reads what stands before a definition, as in "Annual recurring revenue (ARR) [Finance]".
 import unicode
-import ./capitals
+import ../capitals
+import ../departments { Register }
+import ../entry { Department, Entry }
+import ../forms
+import ../words
 import ./decoration
-import ./departments { Register }
-import ./entry { Department, Entry }
-import ./forms
-import ./words
 
 const commas = ascii_set(",;")
 

@@ -1,10 +1,10 @@
 // Reads the header and the rows of one table, be it Markdown, a spreadsheet's cells or CSV.
 import csv
 import unicode
-import ./departments
-import ./document
-import ./entry { Department, Entry }
+import ../departments
+import ../entry { Department, Entry }
 import ./headwords
+import ./syntax
 
 type Column = term | definition | department | aliases | stands_for | label | other | untitled
 
@@ -51,7 +51,7 @@ pub fn Table.names_its_term(self) -> Bool {
 // A document isn't a table just because it has "Spec: A name, description, and owner."
 pub fn Table.reads_as_entry(self) -> Bool {
   last = @columns.find_last_where(it => it is :term | :definition) else return false
-  @titles[..=last].any(title => document.is_entry(title))
+  @titles[..=last].any(title => syntax.is_entry(title))
 }
 
 // Nor because a definition wraps before "name, description, and owner."

@@ -1,8 +1,9 @@
 // Text from a wiki or a PDF has no marks, so this tells what its lines are from those around them.
 import unicode
-import ./departments
+import ../departments
 import ./document { Kind, Line }
 import ./headwords
+import ./syntax
 
 // A heading stands over a term that has its text beneath, or over a welcome and then entries.
 pub type Cue = absent | over_term | over_welcome | welcome
@@ -98,7 +99,7 @@ fn mark_sequels(edit lines: List<Line>, are_entries: [Bool], is_sure: Bool) {
 fn goes_on(line: Line, first: Line, above: Line, below: read Line?) -> Bool {
   if not line.is_attached or line.form != :text or line.is_marked() { return false }
   if line.is_aside or document.continues(line, first) { return true }
-  if is_entry(line) or document.is_rule(line.text) { return false }
+  if is_entry(line) or syntax.is_rule(line.text) { return false }
 
   is_above_entry = below is some(next) and is_entry(next) and not next.is_aside
 
@@ -130,7 +131,7 @@ fn looks_like_term(line: Line, below: read Line?) -> Bool {
 }
 
 fn may_be_heading(line: Line) -> Bool {
-  departments.is_usual(line.name()) or document.is_letters(line.name())
+  departments.is_usual(line.name()) or syntax.is_letters(line.name())
 }
 
 // In a list of abbreviations, "HR" over "Human resources" is an entry, and neither is a heading.
@@ -139,17 +140,17 @@ fn spells_out(line: Line, above: Line) -> Bool {
 }
 
 fn is_letter(line: Line) -> Bool {
-  document.is_letters(line.name()) and line.text.char_list().any(unicode.is_letter)
+  syntax.is_letters(line.name()) and line.text.char_list().any(unicode.is_letter)
 }
 
-fn is_entry(line: Line) -> Bool { line.form == :text and document.is_entry(line.text) }
+fn is_entry(line: Line) -> Bool { line.form == :text and syntax.is_entry(line.text) }
 
 fn is_prose(line: Line) -> Bool {
   line.form == :text and not is_entry(line) and not line.is_marked()
 }
 
 fn is_plain_name(line: Line) -> Bool {
-  not ends_sentence(line) and document.is_name(line.text) and is_prose(line)
+  not ends_sentence(line) and syntax.is_name(line.text) and is_prose(line)
 }
 
 fn is_long(line: Line) -> Bool {

@@ -1,10 +1,10 @@
 // Finds the tables on a page, wherever they stand among its other lines.
 import csv
 import unicode
+import ../departments
 import ./decoration
-import ./departments
-import ./document
 import ./spreadsheet { Row, Table }
+import ./syntax
 
 // An `unread` line is in a table, but makes no entry.
 pub type Form = text | header | row(Row) | unread
@@ -64,9 +64,9 @@ fn is_rule(line: Str, separator: csv.Separator) -> Bool {
 // that looks like an entry or a heading, has to be written in the same way.
 fn is_row(line: Str, separator: csv.Separator, last_row: Str, is_inside: Bool) -> Bool {
   (first, some(rest)) = cut_outside_quotes(line, separator) else return false
-  if is_inside and document.begins_aside(plain(line)) { return false }
+  if is_inside and syntax.begins_aside(plain(line)) { return false }
 
-  (is_heading, is_entry) = (document.is_marked(plain(line)), document.is_entry(first))
+  (is_heading, is_entry) = (syntax.is_marked(plain(line)), syntax.is_entry(first))
   if is_inside and not is_heading and not is_entry { return true }
 
   // As in "## Sales, EMEA" and "Quota: 1,000 calls".
@@ -99,9 +99,9 @@ fn cut_outside_quotes(line: Str, separator: csv.Separator) -> (Str, Str?) {
 // Whether it's a heading, an entry or an aside, even directly under a row.
 fn stands_alone(line: Str) -> Bool {
   text = plain(line)
-  document.is_marked(text)
-    or document.is_entry(text)
-    or document.begins_aside(text)
+  syntax.is_marked(text)
+    or syntax.is_entry(text)
+    or syntax.begins_aside(text)
     or departments.is_usual(text.trim_suffix(":"))
 }
 

@@ -1,4 +1,4 @@
-import ./helpers { skipped, summary }
+import ../helpers { skipped, summary }
 
 test "a title or a welcome doesn't come between a table and its department" {
   top = each(

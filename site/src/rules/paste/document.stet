@@ -1,20 +1,13 @@
 // Reads a glossary that was pasted from a document or a wiki, with an entry on each line or row.
 import unicode
+import ../departments
+import ../entry { Department, Entry, Pasted, Skipped }
 import ./cues { Cue }
 import ./decoration
-import ./departments
-import ./entry { Department, Entry, Pasted, Skipped }
 import ./headwords
 import ./spreadsheet { Row }
+import ./syntax
 import ./tables { Form, Span }
-
-const separators: [Str] = [": ", " - ", " – ", "—", " = ", "\t"]
-
-const aside_labels: [Str] = ["example", "note", "see also"]
-const range_signs: [Str] = ["-", "–", "—", " to "]
-
-// More words than this make a sentence, and not a term or a heading.
-const most_words_in_name = 10
 
 // More words than this lead into a table, as "Here are our terms:" does, and name no department.
 const most_words_before_colon = 3
@@ -40,12 +33,12 @@ pub fn Line.name(self) -> Str { @text.trim_suffix(":") }
 
 pub fn Line.begins_small(self) -> Bool { @text.first_chars(1).char_list().any(unicode.is_lower) }
 
-pub fn Line.is_marked(self) -> Bool { @form == :text and is_marked(@text) }
+pub fn Line.is_marked(self) -> Bool { @form == :text and syntax.is_marked(@text) }
 
 // Whether it's the header or a row of a table of terms.
 pub fn Line.is_tabled(self) -> Bool { @form is :header | :row(_) }
 
-fn Line.begins_entries(self) -> Bool { @is_tabled() or is_entry(@text) }
+fn Line.begins_entries(self) -> Bool { @is_tabled() or syntax.is_entry(@text) }
 
 pub type Kind =
   | heading(Text)
@@ -138,12 +131,12 @@ fn departments_of(lines: [Line], kinds: [Kind]) -> List<Department> {
   var found = List<Department>(), around = List<(Level, Department)>(), current = Department.general
   for at, line in lines {
     level = line.level()
-    if level is :hashes(_) or (kinds[at] is :heading(name) and not is_letters(name)) {
+    if level is :hashes(_) or (kinds[at] is :heading(name) and not syntax.is_letters(name)) {
       around.truncate(around.find_where(outer => not level.is_deeper(outer.0)) else around.size)
     }
 
     if kinds[at] is :heading(name)
-        and not is_letters(name)
+        and not syntax.is_letters(name)
         and not (at == 0 and has_title(lines, kinds)) {
       own = departments.under_heading(name)
       is_title = departments.is_mere_title(name, is_top: level == :hashes(1))
@@ -157,19 +150,6 @@ fn departments_of(lines: [Line], kinds: [Kind]) -> List<Department> {
   found
 }
 
-// "A" and "A-C" head parts of an alphabetical list, and aren't departments.
-pub fn is_letters(name: Str) -> Bool {
-  name.char_count() <= 1 or range_signs.any(sign => {
-    name.cut_text(sign) is (from, some(to)) and is_one_letter(from) and is_one_letter(to)
-  })
-}
-
-fn is_one_letter(text: Str) -> Bool {
-  letter = unicode.trim(text).trim_suffix(":")
-  letter.char_count() == 1
-    and letter.char_list().all(it => unicode.is_upper(it) or unicode.is_lower(it))
-}
-
 fn lines_of(spans: [Span]) -> List<Line> {
   var lines = List<Line>(), last: Int? = none
   for span in spans {
@@ -178,14 +158,14 @@ fn lines_of(spans: [Span]) -> List<Line> {
 
     indent = span.text.size - span.text.trim_start().size
     is_attached = last == span.first - 1
-    if is_attached and hashes_for(whole) is some(hashes) and may_be_underlined(lines) {
+    if is_attached and syntax.hashes_for(whole) is some(hashes) and may_be_underlined(lines) {
       edit heading = lines[lines.size - 1]
       heading.text = "{hashes} {heading.text}"
       continue
     }
 
     text = Text(decoration.without_list_mark(whole))
-    is_aside = is_attached and span.form == :text and begins_aside(text)
+    is_aside = is_attached and span.form == :text and syntax.begins_aside(text)
     lines.push(Line {
       number: span.first,
       indent,
@@ -203,21 +183,13 @@ fn lines_of(spans: [Span]) -> List<Line> {
   lines
 }
 
-pub fn is_rule(text: Str) -> Bool { text.trim_chars(ascii_set("-=_*")).is_empty() }
-
-// The marks that a heading's underline stands for.
-fn hashes_for(underline: Str) -> Str? {
-  if underline.size < 3 or not is_rule(underline) { return none }
-  if underline.starts_with("=") { "#" } else { "##" }
-}
-
 // Whether the last line is a name that stands apart, and isn't the text of a heading above it.
 fn may_be_underlined(lines: [Line]) -> Bool {
   line = lines.last() else return false
   if lines is [.., above, _] and (line.is_attached or level_of(above) > 1) { return false }
   line.form == :text
-    and is_name(line.text)
-    and not (line.text.ends_with(".") or is_marked(line.text) or is_entry(line.text))
+    and syntax.is_name(line.text)
+    and not (line.text.ends_with(".") or syntax.is_marked(line.text) or syntax.is_entry(line.text))
 }
 
 // What each line seems to be, going by the lines around it.
@@ -248,21 +220,26 @@ fn kinds_of(lines: [Line]) -> List<Kind> {
 
 // `entry_line` began the entry that's being read, if there is one.
 fn kind_of(line: Line, entry_line: read Line?, rest: [Line]) -> Kind {
-  if marked_heading(line.text) is some(name) {
+  if syntax.marked_heading(line.text) is some(name) {
     return if heads_a_definition(name, rest) { :entry(name, "") } else { :heading(name) }
   }
 
   // "## Sales - EMEA" has entries or deeper headings under it, and "## Lead - a buyer" doesn't.
-  if is_marked(line.text) and split_entry(without_hashes(line.text)) is some((term, definition)) {
+  if syntax.is_marked(line.text)
+      and syntax.split_entry(syntax.without_hashes(line.text)) is some((term, definition)) {
     is_heading = not line.text.ends_with(".")
       and rest.first_where(it => not it.is_aside) is some(below)
       and heads(line, below)
-    return if is_heading { :heading(without_hashes(line.text)) } else { :entry(term, definition) }
+    return if is_heading {
+      :heading(syntax.without_hashes(line.text))
+    } else {
+      :entry(term, definition)
+    }
   }
 
   if entry_line is some(first) and continues(line, first) { return :more_definition }
   if line.cue.is_heading() { return :heading(line.name()) }
-  if split_entry(line.text) is some((term, definition)) { return :entry(term, definition) }
+  if syntax.split_entry(line.text) is some((term, definition)) { return :entry(term, definition) }
 
   kind_of_bare_name(line, rest, is_among_entries: line.is_attached and entry_line is not none)
 }
@@ -282,7 +259,7 @@ fn heads_a_definition(name: Str, rest: [Line]) -> Bool {
   first = section.first() else return false
   has_entries = first.begins_entries() or section.any(it => it.begins_entries() and not it.is_aside)
   is_prose = first.text.ends_with(".") and not has_entries
-  is_prose and is_name(name) and departments.under_heading(name) != :general
+  is_prose and syntax.is_name(name) and departments.under_heading(name) != :general
 }
 
 // A name on a line of its own is a heading if entries follow it, and a term if prose does.
@@ -290,7 +267,7 @@ fn kind_of_bare_name(line: Line, rest: [Line], is_among_entries: Bool) -> Kind {
   below = rest.first() else return :unclear
   name = bare_name(line, below) else return :unclear
   if kind_above_table(name, line, rest) is some(kind) { return kind }
-  if is_entry(below.text) {
+  if syntax.is_entry(below.text) {
     // In the midst of other entries, it's more likely a term whose definition is missing.
     return if is_among_entries and not departments.is_usual(name) {
       :unclear
@@ -299,7 +276,7 @@ fn kind_of_bare_name(line: Line, rest: [Line], is_among_entries: Bool) -> Kind {
     }
   }
 
-  if below.is_attached and not is_rule(below.text) { :entry(name, "") } else { :unclear }
+  if below.is_attached and not syntax.is_rule(below.text) { :entry(name, "") } else { :unclear }
 }
 
 // A name heads the table under it. A title or a usual department does even with a welcome between.
@@ -322,9 +299,13 @@ fn kind_above_table(name: Str, line: Line, rest: [Line]) -> Kind? {
 
 fn bare_name(line: Line, below: Line) -> Text? {
   name = line.name()
-  is_above_heading = (below.form == :text and marked_heading(below.text) is not none)
+  is_above_heading = (below.form == :text and syntax.marked_heading(below.text) is not none)
     or (below.cue.is_heading() and not continues(below, line))
-  if not is_name(name) or name.ends_with(".") or is_above_heading { none } else { Text(name) }
+  if not syntax.is_name(name) or name.ends_with(".") or is_above_heading {
+    none
+  } else {
+    Text(name)
+  }
 }
 
 // Where more than half of a level's headings are usual departments, so is each that has deeper
@@ -396,7 +377,7 @@ fn settle_whole_entries(
 
   for heading in peers {
     if kinds[heading.at] is not :heading(_) { continue }
-    (term, definition) = split_entry(heading.name) else continue
+    (term, definition) = syntax.split_entry(heading.name) else continue
     kinds[heading.at] = :entry(term, definition)
     for at in text_under(heading, lines, kinds, by_line) { kinds[at] = :more_definition }
   }
@@ -406,14 +387,16 @@ fn heading_at(at: Int, lines: [Line], kind: Kind) -> Heading? {
   if lines[at].form != :text or lines[at].cue != :absent { return none }
 
   text = lines[at].text
-  if kind == :more_definition or (kind.is_whole_entry() and not is_marked(text)) { return none }
+  if kind == :more_definition or (kind.is_whole_entry() and not syntax.is_marked(text)) {
+    return none
+  }
 
   hashes = level_of(lines[at])
   if hashes > 0 {
-    return Heading { at, level: :hashes(hashes), name: without_hashes(text) }
+    return Heading { at, level: :hashes(hashes), name: syntax.without_hashes(text) }
   }
 
-  if marked_heading(text) is some(name) { return Heading { at, level: :brackets, name } }
+  if syntax.marked_heading(text) is some(name) { return Heading { at, level: :brackets, name } }
 
   below = try lines.get(at + 1)
   if not below.is_attached { return none }
@@ -432,68 +415,16 @@ fn text_under(heading: Heading, lines: [Line], kinds: [Kind], by_line: [Heading?
       if not line.is_attached or (is_next_name and not continues(line, lines[heading.at])) { break }
     }
 
-    if not is_rule(line.text) { places.push(at) }
+    if not syntax.is_rule(line.text) { places.push(at) }
   }
 
   places
 }
 
 pub fn continues(line: Line, first: Line) -> Bool {
-  is_prose = split_entry(line.text) is none
+  is_prose = syntax.split_entry(line.text) is none
   is_wrapped = line.indent > first.indent or line.begins_small()
   line.is_attached and is_prose and (is_wrapped or line.text.ends_with("."))
-}
-
-// The name in "## Finance" or "[Finance]".
-fn marked_heading(text: Str) -> Str? {
-  looks_like_entry = split_entry(text) is not none
-  if text.starts_with("#") and not looks_like_entry { return without_hashes(text) }
-
-  // "[Sales] Lead: A buyer [new]" is an entry.
-  name = (try (try text.strip_prefix("[")).strip_suffix("]")).trim()
-  if looks_like_entry and name.has(']') { none } else { name }
-}
-
-// "## Stage 1: Discovery" is marked as a heading, though it looks like an entry. "#help: Ask"
-// isn't.
-pub fn is_marked(text: Str) -> Bool {
-  text.cut(' ').0.trim_chars(ascii_set("#")).is_empty() or marked_heading(text) is not none
-}
-
-// Marks that close a heading stand apart from it, so "## C#" keeps its own.
-fn without_hashes(text: Str) -> Str {
-  name = text.trim_start_chars(ascii_set("#"))
-  unclosed = name.trim_end_chars(ascii_set("#"))
-  (if unclosed.ends_with(" ") { unclosed } else { name }).trim_chars(ascii_set(": "))
-}
-
-pub fn begins_aside(text: Str) -> Bool {
-  (label, some(_)) = text.cut(':') else return false
-  aside_labels.has(with_plain_spaces(label).trim_chars(ascii_set("*_ ")).lower_ascii())
-}
-
-pub fn is_entry(text: Str) -> Bool { split_entry(text) is not none }
-
-// Cuts a line at its first separator, into a term and a definition.
-fn split_entry(text: Str) -> (Text, Str)? {
-  if is_letters(text.trim_start_chars(ascii_set("#"))) { return none }
-
-  plain = with_plain_spaces(text)
-  separator = try separators.min_by(it => plain.find_bytes(it) else plain.size)
-  (before, some(_)) = plain.cut_text(separator) else return none
-  after = text.trim_prefix(text.first_chars(before.char_count() + separator.char_count()))
-  (term, definition) = (unicode.trim(before).trim_suffix(":"), unicode.trim(after))
-  if is_name(term) and not definition.is_empty() { (Text(term), definition) } else { none }
-}
-
-// A wiki often puts a no-break space after a bold term.
-fn with_plain_spaces(text: Str) -> Text {
-  unicode.split_where(text, char => unicode.category(char) == :space_separator).join(" ")
-}
-
-pub fn is_name(text: Str) -> Bool {
-  name = text.cut_text(" (").0
-  name.char_list().any(unicode.is_word_char) and name.words().list().size <= most_words_in_name
 }
 
 fn extend(edit definition: Text, more: Str) {

@@ -1,4 +1,4 @@
-import ./helpers { glossary_of, skipped, summary, unfolded_in }
+import ../helpers { glossary_of, skipped, summary, unfolded_in }
 
 test "an entry may have any of the usual separators, a bullet or bold" {
   line = each(
