@@ -6,7 +6,7 @@
 // 2. Until the sample had marks of its own, all were saved together. Nothing carries those over, so
 //    they count as marks on her own glossary.
 // 3. Until there was a ledger, an entry's id came from the way that her glossary was then read.
-//    `first_ledger` reads it that way again, and gives each entry the id that it had.
+//    `first_ledger` has first_reading.stet read it that way again, and keeps each entry's id.
 // 4. Until there were editions, marks and ledgers had no `edition`, which reads as 0. Edition 1
 //    finds more meanings for some words, and files some entries in other departments. So
 //    `keep_choices` carries her choices over, and `keep_ledger` her entries' ids, once each.
@@ -19,9 +19,8 @@ import ../entry { Entry }
 import ../glossary { Glossary }
 import ../ledger { Ledger }
 import ../passage { Passage }
-import ../paste/document
-import ../paste/spreadsheet
 import ../reader { Reader }
+import ./first_reading
 import ./ledgers
 import ./wordless
 
@@ -88,7 +87,6 @@ pub fn keep_ledger(saved: Ledger, entries: [Entry]) -> Ledger {
 
 // `entries` are what `source` is read as now, and `reader` has her marks and choices about them.
 pub fn first_ledger(source: Str, entries: [Entry], reader: Reader) -> Ledger {
-  text = source.trim_prefix("\u{feff}")
-  before = spreadsheet.read_as_before(text) else document.read_as_before(text)
+  before = first_reading.entries_of(source)
   Ledger { ..ledgers.worked_out(before, entries, Set.of(reader.ids())), edition }
 }

@@ -83,26 +83,7 @@ pub fn read(source: Str) -> Pasted {
   Pasted { entries: headwords.unpack(entries), skipped }
 }
 
-// For upgrade.stet. There were no tables, asides or cues, and any heading but a letter was a
-// department.
-pub fn read_as_before(source: Str) -> List<Entry> {
-  texts = source.lines()
-  spans =
-    List.filled_by(texts.size, i => Span { first: i + 1, last: i + 1, text: texts[i], form: :text })
-  lines = lines_of(spans).map(line => Line { ..line, is_aside: false })
-  kinds = settled_kinds(lines)
-
-  var homes = List<Department>(), home = Department.general
-  for kind in kinds {
-    if kind is :heading(name) and name.char_count() > 1 { home = departments.under_heading(name) }
-    if homes.is_empty() and has_title(lines, kinds) { home = :general }
-    homes.push(home)
-  }
-
-  headwords.unpack(assemble(lines, kinds, homes).entries, is_as_before: true)
-}
-
-fn settled_kinds(lines: [Line]) -> List<Kind> {
+pub fn settled_kinds(lines: [Line]) -> List<Kind> {
   var kinds = kinds_of(lines)
   settle_departments(lines, edit kinds)
   settle_levels(lines, edit kinds)
@@ -110,7 +91,7 @@ fn settled_kinds(lines: [Line]) -> List<Kind> {
 }
 
 // The terms still have their brackets.
-fn assemble(lines: [Line], kinds: [Kind], homes: [Department]) -> Pasted {
+pub fn assemble(lines: [Line], kinds: [Kind], homes: [Department]) -> Pasted {
   var entries = List<Entry>(), skipped = List<Skipped>()
   for i, line in lines {
     department = homes[i]
@@ -150,7 +131,7 @@ fn departments_of(lines: [Line], kinds: [Kind]) -> List<Department> {
   found
 }
 
-fn lines_of(spans: [Span]) -> List<Line> {
+pub fn lines_of(spans: [Span]) -> List<Line> {
   var lines = List<Line>(), last: Int? = none
   for span in spans {
     whole = decoration.without_bullet_or_bold(span.text)
@@ -357,7 +338,7 @@ fn settle_levels(lines: [Line], edit kinds: List<Kind>) {
 }
 
 // A page that begins with its only # heading has a title, unless that names a usual department.
-fn has_title(lines: [Line], kinds: [Kind]) -> Bool {
+pub fn has_title(lines: [Line], kinds: [Kind]) -> Bool {
   [:heading(name), ..] = kinds else return false
   level_of(lines[0]) == 1
     and not departments.is_usual(name)

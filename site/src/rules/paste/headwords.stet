@@ -11,23 +11,39 @@ const commas = ascii_set(",;")
 
 // Takes entries whose terms are still as they were written, and moves what's in their brackets to
 // their aliases and departments. A term that departments share becomes an entry in each.
-// `is_as_before` is for upgrade.stet, and splits even a full name at its commas.
-pub fn unpack(take entries: List<Entry>, is_as_before: Bool = false) -> List<Entry> {
-  var register = Register()
+pub fn unpack(take entries: List<Entry>) -> List<Entry> {
+  var bracketed = List<List<Text>>()
   for edit entry in entries {
-    entry.term = decoration.without_link(entry.term)
-    if take_bracketed(edit entry.term, "[", "]") is some(name) {
-      entry.department = departments.named(name)
-    }
-
-    entry.department = register.enter(entry.department)
+    lists = take_off_brackets(edit entry)
+    bracketed.push(lists.flat_map(list => names_after(entry.term, list)))
   }
+
+  with_names(entries, bracketed)
+}
+
+// Square brackets give the entry its department, and this returns what's in the round ones. A
+// parenthesis only counts after a space, so "401(k)" keeps its own.
+pub fn take_off_brackets(edit entry: Entry) -> List<Text> {
+  entry.term = decoration.without_link(entry.term)
+  if take_bracketed(edit entry.term, "[", "]") is some(name) {
+    entry.department = departments.named(name)
+  }
+
+  var lists = List<Text>()
+  while take_bracketed(edit entry.term, " (", ")") is some(list) { lists.push(list) }
+  lists
+}
+
+// `bracketed` has the names that followed each entry's term. Each is an alias or a department.
+pub fn with_names(take entries: List<Entry>, bracketed: [List<Text>]) -> List<Entry> {
+  var register = Register()
+  for edit entry in entries { entry.department = register.enter(entry.department) }
 
   // A department that's first named further down counts too, so this needs a second pass.
   var unpacked = List<Entry>()
-  for edit entry in entries {
+  for at, edit entry in entries {
     var owners = List<Department>()
-    for name in take_bracketed_names(edit entry.term, is_as_before) {
+    for name in bracketed[at] {
       if not is_short_for(name, entry.term)
           and not is_short_for(entry.term, name)
           and register.enter_listed(name) is some(listed) {
@@ -54,17 +70,12 @@ pub fn split_names(list: Str) -> List<Text> {
   names.filter(name => not name.is_empty())
 }
 
-// A parenthesis only counts after a space, so "401(k)" keeps its own.
-fn take_bracketed_names(edit term: Text, is_as_before: Bool) -> List<Text> {
-  var lists = List<Text>()
-  while take_bracketed(edit term, " (", ")") is some(list) { lists.push(list) }
-
-  has_full_name = capitals.is_one_word_abbreviation(term) and not is_as_before
-  lists.flat_map(list => if has_full_name {
+fn names_after(term: Str, list: Str) -> List<Text> {
+  if capitals.is_one_word_abbreviation(term) {
     split_after_full_name(list)
   } else {
     split_names(list)
-  })
+  }
 }
 
 // A full name keeps its commas, but usual departments and other abbreviations may follow it.

@@ -6,9 +6,9 @@ import ../entry { Department, Entry }
 import ./headwords
 import ./syntax
 
-type Column = term | definition | department | aliases | stands_for | label | other | untitled
+pub type Column = term | definition | department | aliases | stands_for | label | other | untitled
 
-table column_titled(title: Str) -> Column {
+pub table column_titled(title: Str) -> Column {
   "term" or "word" or "name"                 => :term
   "definition" or "meaning" or "description" => :definition
   "department" or "dept" or "team"           => :department
@@ -20,7 +20,11 @@ table column_titled(title: Str) -> Column {
 }
 
 // It has no `titles` if its columns were guessed.
-pub type Table { pub readonly separator: csv.Separator, titles: List<Text>, columns: List<Column> }
+pub type Table {
+  pub readonly separator: csv.Separator,
+  pub readonly titles: List<Text>,
+  columns: List<Column>,
+}
 
 // A Markdown table whose header has no term or no definition.
 pub fn Table.unknown() -> Table { Table { separator: '|', titles: [], columns: [] } }
@@ -84,28 +88,13 @@ pub fn opening(source: Str) -> Table? {
   Table { separator, titles: [], columns: try guess_columns(rows) }
 }
 
-// For upgrade.stet. The whole text was one table, and no column was passed over.
-pub fn read_as_before(source: Str) -> List<Entry>? {
-  var table = try opening(source)
-  rows = rows_of(source, table.separator) catch _ { return none }
-  has_header = not table.titles.is_empty()
-  if has_header {
-    titles: List<Text> =
-      table.titles.map(it => if column_titled(it.lower_ascii()) == :label { "Other" } else { it })
-    table = try headed(titles, table.separator)
-  }
-
-  body = rows[if has_header { 1 } else { 0 }..].filter_map(cells => table.row(cells))
-  headwords.unpack(body.map(row => row.entry(under: :general)), is_as_before: true)
-}
-
 fn Table.heads(self, rows: [List<Text>]) -> Bool {
   if @titles.any(title => column_titled(title.lower_ascii()) == :term) { return true }
   is_document = @reads_as_entry() or rows.count(row => row.size > 1) * 2 <= rows.size
   not is_document and not @defines_a_title(rows[1..])
 }
 
-fn rows_of(source: Str, separator: csv.Separator) -> List<List<Text>> {
+pub fn rows_of(source: Str, separator: csv.Separator) -> List<List<Text>> {
   repaired = csv.repair(source, separator, leniency: csv.Leniency { quotes: :allow_stray })
   rows = csv.rows(repaired, separator).map(row => row.map(cell => tidy(cell)))
   rows.filter(row => not is_blank(row))
