@@ -3,8 +3,10 @@
 // those reaches it too, and has to leave its answers as they are.
 import ../departments
 import ../entry { Department, Entry }
-import ../paste/document { Line }
+import ../paste/document
+import ../paste/guesses { Guesses }
 import ../paste/headwords
+import ../paste/line { lines_of }
 import ../paste/spreadsheet { column_titled }
 import ../paste/tables { Span }
 
@@ -28,13 +30,16 @@ fn table_entries(source: Str) -> List<Entry>? {
   body.map(row => row.entry(under: :general))
 }
 
-// There were no tables, asides or cues, and any heading but a letter was a department.
+// There were no tables, asides or guesses, and any heading but a letter was a department.
 fn document_entries(source: Str) -> List<Entry> {
   texts = source.lines()
-  spans =
-    List.filled_by(texts.size, i => Span { first: i + 1, last: i + 1, text: texts[i], form: :text })
-  lines = document.lines_of(spans).map(line => Line { ..line, is_aside: false })
-  kinds = document.settled_kinds(lines)
+  spans = List.filled_by(texts.size, i => Span { first: i + 1, last: i + 1, text: texts[i] })
+  var lines = lines_of(spans)
+  for edit line in lines {
+    if line.form == :aside { line.form = :plain }
+  }
+
+  kinds = document.settled_kinds(lines, Guesses {})
 
   var homes = List<Department>(), home = Department.general
   for kind in kinds {

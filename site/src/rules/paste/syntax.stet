@@ -13,7 +13,7 @@ const most_words_in_name = 10
 pub fn is_entry(text: Str) -> Bool { split_entry(text) is not none }
 
 // Cuts a line at its first separator, into a term and a definition.
-pub fn split_entry(text: Str) -> (Text, Str)? {
+pub fn split_entry(text: Str) -> (Text, Text)? {
   if is_letters(text.trim_start_chars(ascii_set("#"))) { return none }
 
   plain = with_plain_spaces(text)
@@ -21,7 +21,7 @@ pub fn split_entry(text: Str) -> (Text, Str)? {
   (before, some(_)) = plain.cut_text(separator) else return none
   after = text.trim_prefix(text.first_chars(before.char_count() + separator.char_count()))
   (term, definition) = (unicode.trim(before).trim_suffix(":"), unicode.trim(after))
-  if is_name(term) and not definition.is_empty() { (Text(term), definition) } else { none }
+  if is_name(term) and not definition.is_empty() { (Text(term), Text(definition)) } else { none }
 }
 
 // A wiki often puts a no-break space after a bold term.

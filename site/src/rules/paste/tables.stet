@@ -1,4 +1,4 @@
-// Finds the tables on a page, wherever they stand among its other lines.
+// Stage 1 finds the tables on a page, wherever they stand among its other lines.
 import csv
 import unicode
 import ../departments
@@ -7,10 +7,10 @@ import ./spreadsheet { Row, Table }
 import ./syntax
 
 // An `unread` line is in a table, but makes no entry.
-pub type Form = text | header | row(Row) | unread
+pub type TableLine = header | row(Row) | unread
 
 // The lines from `first` to `last`, counting from 1. Only a table's can have more than one.
-pub data Span { first: Int, last: Int, text: Text, form: Form }
+pub data Span { first: Int, last: Int, text: Text, in_table: TableLine? = none }
 
 const separators: [csv.Separator] = ['|', '\t', ';', ',']
 
@@ -22,29 +22,29 @@ pub fn spans_of(source: Str) -> List<Span> {
   for at, line in lines {
     if at < done or unicode.trim(line).is_empty() { continue }
 
-    is_inside = spans.last() is some(above) and above.last == at and above.form != :text
+    is_inside = spans.last() is some(above) and above.last == at and above.in_table is not none
     if table is some(it) and is_rule(line, it.separator) and (is_inside or line.has(it.separator)) {
       if is_inside { spans[spans.size - 1].last += 1 }
       continue
     }
 
     has_cells = table is some(it) and is_row(line, it.separator, last_row, is_inside)
-    var form: Form = if is_inside and not stands_alone(line) { :unread } else { :text }
+    var in_table: TableLine? = if is_inside and not stands_alone(line) { :unread } else { none }
     done = at + 1
     if header_at(lines, at, table, is_among_rows: is_inside and has_cells) is some(found) {
       if not ends_its_table(spans, at + 1) { free_headings(edit spans, found.separator) }
       done = at + cells_at(lines[at..], found.separator).line_count
-      form = if found.has_terms() { :header } else { :unread }
+      in_table = if found.has_terms() { :header } else { :unread }
       last_row = line
       table = found
     } else if has_cells and table is some(it) {
       Cells { cells, line_count } = cells_at(lines[at..], it.separator)
       done = at + line_count
-      form = if it.row(cells) is some(row) { :row(row) } else { :unread }
+      in_table = if it.row(cells) is some(row) { :row(row) } else { :unread }
       last_row = line
     }
 
-    spans.push(Span { first: at + 1, last: done, text: line, form })
+    spans.push(Span { first: at + 1, last: done, text: line, in_table })
   }
 
   spans
@@ -146,7 +146,7 @@ fn is_header(table: Table, lines: [Text], at: Int, is_among_rows: Bool) -> Bool 
 // `line`.
 fn ends_its_table(spans: [Span], line: Int) -> Bool {
   [.., above, span] = spans else return false
-  above.form is :row(_)
+  above.in_table is some(:row(_))
     and above.last + 1 == span.first
     and span.last + 1 < line
     and separators.any(it => span.text.has(it))
@@ -158,10 +158,10 @@ fn free_headings(edit spans: List<Span>, separator: csv.Separator) {
   for at in reverse 0..spans.size {
     is_nearest = at == spans.size - 1
     edit span = spans[at]
-    if span.form != :text and not (is_nearest and span.form == :unread) { return }
+    if span.in_table is not none and not (is_nearest and span.in_table == :unread) { return }
     [name] = filled_cells(span.text, separator) else return
     if span.text.has(separator) { span.text = name }
-    if not separators.any(it => name.has(it)) { span.form = :text }
+    if not separators.any(it => name.has(it)) { span.in_table = none }
   }
 }
 
