@@ -1,7 +1,20 @@
-// Does a line continue the definition above it?
+// Does a line continue the definition above it? Every rule for that is here.
+//
+// - `continues` decides, as the page is read from the top. It goes by `is_wrapped` and `sequels`.
+// - `text_under` overrules it, where a vote finds that a heading is a term after all.
 import ../departments
-import ./line { Line }
+import ./line { Kind, Level, Line }
 import ./syntax
+
+// `first` began the entry that's being read, and `above` is the kind of the line above.
+pub fn continues(line: Line, first: Line, above: Kind, is_sequel: Bool) -> Bool {
+  if above is :entry(_, "") { return not line.is_tabled() }
+  match line.form {
+    :in_table(_) | :marked => false
+    :aside => true
+    :plain => is_sequel or (above is not :row(_) and is_wrapped(line, first))
+  }
+}
 
 // Whether it's prose that's indented, begins in a small letter or ends in a full stop. `first`
 // began the entry.
@@ -11,9 +24,9 @@ pub fn is_wrapped(line: Line, first: Line) -> Bool {
     and (line.indent > first.indent or line.begins_small() or line.text.ends_with("."))
 }
 
-// The places of the lines that go on with a "Term: definition" entry. `are_entries` says which
-// lines are such entries. Until that `is_sure`, one under a name may only be that name's text, so
-// what looks like the next term is left to be one.
+// The places of the lines that go on with a "Term: definition" entry, even in capitals or as a
+// list. `are_entries` says which lines are such entries. Until that `is_sure`, one under a name may
+// only be that name's text, so what looks like the next term is left to be one.
 pub fn sequels(lines: [Line], are_entries: [Bool], is_sure: Bool) -> Set<Int> {
   var places = Set<Int>(), entry: Int? = none, is_in_doubt = false
   for at, line in lines {
@@ -64,4 +77,23 @@ fn looks_like_term(line: Line, below: read Line?) -> Bool {
 
 fn may_be_heading(line: Line) -> Bool {
   departments.is_usual(line.name()) or syntax.is_letters(line.name())
+}
+
+// The places of the lines from the heading at `start` up to the next heading or table, apart from
+// rules such as "---". Only a marked heading ends a marked heading's text, and a blank line also
+// ends a bare name's. `levels` has the level of each line that may be a heading.
+pub fn text_under(start: Int, lines: [Line], kinds: [Kind], levels: [Level?]) -> List<Int> {
+  var places = List<Int>()
+  for at in start + 1..lines.size {
+    line = lines[at]
+    if line.is_tabled() or levels[at] is some(:hashes(_) | :brackets) { break }
+    if levels[start] == :bare {
+      is_next_name = levels[at] is not none or kinds[at] is :heading(_)
+      if not line.is_attached or (is_next_name and not is_wrapped(line, lines[start])) { break }
+    }
+
+    if not syntax.is_rule(line.text) { places.push(at) }
+  }
+
+  places
 }

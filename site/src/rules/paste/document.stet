@@ -7,6 +7,7 @@ import ./headwords
 import ./line { Kind, Level, Line, lines_of }
 import ./syntax
 import ./tables
+import ./welcomes
 
 // More words than this lead into a table, as "Here are our terms:" does, and name no department.
 const most_words_before_colon = 3
@@ -85,32 +86,31 @@ fn departments_of(lines: [Line], kinds: [Kind]) -> List<Department> {
 // What each line seems to be, going by the lines around it.
 fn kinds_of(lines: [Line], guessed: Guesses) -> List<Kind> {
   var kinds = List<Kind>(), entry_line: read Line? = none
-  for i, line in lines {
-    awaits_definition = kinds.last() is some(:entry(_, ""))
+  for at, line in lines {
+    if entry_line is some(first)
+        and continuation.continues(line, first, kinds[at - 1], guessed.sequels.has(at)) {
+      kinds.push(:more_definition)
+      continue
+    }
+
+    is_among_entries = line.is_attached and entry_line is not none and kinds[at - 1] is not :row(_)
     kind: Kind = match line.form {
       :in_table(:header) => :header
       :in_table(:row(row)) => :row(row)
-      _ if awaits_definition => :more_definition
       :in_table(:unread) => :skipped
-      _ if guessed.welcomes.has(i) and entry_line is none => :skipped
-      _ if (line.form == :aside or guessed.sequels.has(i)) and entry_line is not none =>
-        :more_definition
-      _ if kinds.last() is some(:row(_)) => kind_of(i, lines, guessed, none)
-      else => kind_of(i, lines, guessed, entry_line)
+      _ if entry_line is none and guessed.welcomes.has(at) => :skipped
+      else => kind_of(at, lines, guessed, is_among_entries)
     }
 
-    if kind is not :more_definition {
-      entry_line = if kind is :entry(..) | :row(_) { line } else { none }
-    }
-
+    entry_line = if kind is :entry(..) | :row(_) { line } else { none }
     kinds.push(kind)
   }
 
   kinds
 }
 
-// `entry_line` began the entry that's being read, if there is one.
-fn kind_of(at: Int, lines: [Line], guessed: Guesses, entry_line: read Line?) -> Kind {
+// `is_among_entries` says that an entry's text is directly above it.
+fn kind_of(at: Int, lines: [Line], guessed: Guesses, is_among_entries: Bool) -> Kind {
   (line, rest) = (lines[at], lines[at + 1..])
   if syntax.marked_heading(line.text) is some(name) {
     return if heads_a_definition(name, rest) { :entry(name, "") } else { :heading(name) }
@@ -129,16 +129,10 @@ fn kind_of(at: Int, lines: [Line], guessed: Guesses, entry_line: read Line?) -> 
     }
   }
 
-  if entry_line is some(first) and continuation.is_wrapped(line, first) { return :more_definition }
   if guessed.headings.has(at) { return :heading(line.name()) }
   if line.as_entry is some((term, definition)) { return :entry(term, definition) }
 
-  kind_of_bare_name(
-    at,
-    lines,
-    guessed,
-    is_among_entries: line.is_attached and entry_line is not none,
-  )
+  kind_of_bare_name(at, lines, guessed, is_among_entries)
 }
 
 fn heads(heading: Line, below: Line) -> Bool {
@@ -186,10 +180,7 @@ fn kind_above_table(name: Str, line: Line, rest: [Line]) -> Kind? {
     return if is_lead_in { :skipped } else { :heading(name) }
   }
 
-  if departments.is_usual(name) or departments.under_heading(name) == :general {
-    next: read Line? = rest.first_where(it => it.form == :marked or it.begins_entries())
-    if next?.form == :in_table(:header) { return :heading(name) }
-  }
+  if welcomes.is_above_table(name, rest) { return :heading(name) }
 
   // The table's department isn't this name's definition.
   if rest.get(1)?.form == :in_table(:header) and departments.is_usual(below.text) {
@@ -225,10 +216,8 @@ fn settle_departments(lines: [Line], guessed: Guesses, edit kinds: List<Kind>) {
       if heading.level != level or not heads(lines[heading.at], lines[next.at]) { continue }
 
       kinds[heading.at] = :heading(heading.name)
-      for at in heading.at + 1..next.at {
-        if kinds[at] != :more_definition { break }
-        kinds[at] = :skipped
-      }
+      below = heading.at + 1
+      kinds[below..below + welcomes.size_above_heading(kinds[below..next.at])].fill(:skipped)
     }
   }
 }
@@ -237,17 +226,17 @@ fn settle_departments(lines: [Line], guessed: Guesses, edit kinds: List<Kind>) {
 // that text is its definition.
 fn settle_levels(lines: [Line], guessed: Guesses, edit kinds: List<Kind>) {
   by_line = List.filled_by(lines.size, at => heading_at(at, lines, guessed, kinds[at]))
-  headings = by_line.filter_map(it => it)
+  (headings, levels) = (by_line.filter_map(it => it), by_line.map(it => it?.level))
 
   // Bare names come last, since those that turn out to be in a definition don't count.
   for level in Set.of(headings.map(it => it.level)).keys().sorted_by(it => it == :bare) {
     peers = headings.filter(it => it.level == level and kinds[it.at] != :more_definition)
-    settle_whole_entries(peers, lines, by_line, edit kinds)
+    settle_whole_entries(peers, lines, levels, edit kinds)
     if peers.count(it => kinds[it.at] is :entry(_, "")) * 2 <= peers.size { continue }
 
     for heading in peers {
       if heading.name.is_empty() or kinds[heading.at] == :more_definition { continue }
-      text = text_under(heading, lines, kinds, by_line)
+      text = continuation.text_under(heading.at, lines, kinds, levels)
 
       // One heading alone, with entries under it, is the page's title.
       is_title = peers.size == 1 and text.any(at => kinds[at] is :entry(..))
@@ -269,12 +258,7 @@ pub fn has_title(lines: [Line], kinds: [Kind]) -> Bool {
 
 // Where more than half of them are whole entries, as "## PR - Pull request" is, so are the others
 // that look like one.
-fn settle_whole_entries(
-  peers: [Heading],
-  lines: [Line],
-  by_line: [Heading?],
-  edit kinds: List<Kind>,
-) {
+fn settle_whole_entries(peers: [Heading], lines: [Line], levels: [Level?], edit kinds: List<Kind>) {
   whole = peers.count(it => kinds[it.at].is_whole_entry())
   if whole * 2 <= peers.size { return }
 
@@ -282,7 +266,9 @@ fn settle_whole_entries(
     if kinds[heading.at] is not :heading(_) { continue }
     (term, definition) = syntax.split_entry(heading.name) else continue
     kinds[heading.at] = :entry(term, definition)
-    for at in text_under(heading, lines, kinds, by_line) { kinds[at] = :more_definition }
+    for at in continuation.text_under(heading.at, lines, kinds, levels) {
+      kinds[at] = :more_definition
+    }
   }
 }
 
@@ -306,27 +292,6 @@ fn heading_at(at: Int, lines: [Line], guessed: Guesses, kind: Kind) -> Heading? 
   below = try lines.get(at + 1)
   if not below.is_attached { return none }
   Heading { at, level: :bare, name: try bare_name(at, lines, guessed) }
-}
-
-// The places of the lines up to the next heading or table, apart from rules such as "---". Only a
-// marked heading ends a marked heading's text, and a blank line also ends a bare name's.
-fn text_under(heading: Heading, lines: [Line], kinds: [Kind], by_line: [Heading?]) -> List<Int> {
-  var places = List<Int>()
-  for at in heading.at + 1..lines.size {
-    line = lines[at]
-    if line.is_tabled() or (by_line[at] is some(next) and next.level != :bare) { break }
-    if heading.level == :bare {
-      is_next_name = by_line[at] is not none or kinds[at] is :heading(_)
-      if not line.is_attached
-          or (is_next_name and not continuation.is_wrapped(line, lines[heading.at])) {
-        break
-      }
-    }
-
-    if not syntax.is_rule(line.text) { places.push(at) }
-  }
-
-  places
 }
 
 fn extend(edit definition: Text, more: Str) {
