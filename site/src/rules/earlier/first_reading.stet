@@ -3,10 +3,12 @@
 // those reaches it too, and has to leave its answers as they are.
 import ../departments
 import ../entry { Department, Entry }
-import ../paste/document
+import ../paste/assembly
+import ../paste/classifying
 import ../paste/guesses { Guesses }
 import ../paste/headwords
 import ../paste/line { lines_of }
+import ../paste/sections
 import ../paste/spreadsheet { column_titled }
 import ../paste/tables { Span }
 
@@ -39,16 +41,16 @@ fn document_entries(source: Str) -> List<Entry> {
     if line.form == :aside { line.form = :plain }
   }
 
-  kinds = document.settled_kinds(lines, Guesses {})
+  kinds = classifying.one_pass(lines, Guesses {})
 
   var homes = List<Department>(), home = Department.general
   for kind in kinds {
     if kind is :heading(name) and name.char_count() > 1 { home = departments.under_heading(name) }
-    if homes.is_empty() and document.has_title(lines, kinds) { home = :general }
+    if homes.is_empty() and sections.has_title(lines, kinds) { home = :general }
     homes.push(home)
   }
 
-  document.assemble(lines, kinds, homes).entries
+  assembly.assemble(lines, kinds, homes).entries
 }
 
 // Even an abbreviation's full name was split at its commas.

@@ -1,4 +1,6 @@
+import ../entry { Skipped }
 import ../helpers { glossary_of, skipped, summary, unfolded_in }
+import ../pasting { read }
 
 test "an entry may have any of the usual separators, a bullet or bold" {
   line = each(

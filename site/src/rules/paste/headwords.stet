@@ -1,4 +1,4 @@
-// Reads what stands before a definition, as in "Annual recurring revenue (ARR) [Finance]".
+// Stage 6 reads what stands before a definition, as in "Annual recurring revenue (ARR) [Finance]".
 import unicode
 import ../capitals
 import ../departments { Register }
