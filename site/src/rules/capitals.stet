@@ -1,5 +1,5 @@
 // Every way that the page judges a word by its capitals. The rules differ because a wrong guess
-// costs something different in each job. The test at the end has them side by side.
+// costs something different in each job. capitals.tests shows how each judges the same words.
 //
 // - `is_short_abbreviation`: must one of the glossary's names be written with its capitals?
 // - `casing_of`: is a word in a text written with them, in the singular or the plural?
@@ -78,27 +78,3 @@ fn are_gap_letters(letters: [Char]) -> Bool {
     and unicode.is_upper(first)
     and letters[1..].any(unicode.is_upper)
 }
-
-table Example | text: Str | is_short: Bool | casing: Casing        | is_one_word: Bool | gap: Str {
-  word        | "It"      | false          | :ordinary             | false             | ""
-  two         | "IT"      | true           | :capitals             | true              | "IT"
-  plural      | "OKRs"    | true           | :capitals_and_small_s | true              | "OKR"
-  mixed       | "SaaS"    | true           | :capitals             | true              | ""
-  signed      | "P&L"     | true           | :capitals             | true              | ""
-  spaced      | "HR BP"   | true           | :capitals             | false             | ""
-  code        | "P0"      | true           | :capitals             | false             | ""
-  codes       | "P0s"     | false          | :capitals_and_small_s | false             | ""
-  six         | "EBITDA"  | false          | :capitals             | true              | "EBITDA"
-  seven       | "EBITDAR" | false          | :capitals             | true              | ""
-}
-
-test "each rule judges capitals in its own way" {
-  it = each(Example.all)
-  expect is_short_abbreviation(it.text) == it.is_short
-  expect casing_of(it.text) == it.casing
-  expect is_one_word_abbreviation(it.text) == it.is_one_word
-  expect (as_gap(it.text) else "") == it.gap
-}
-
-expect is_short_abbreviation(each("IT", "SaaS", "P&L", "Q1", "OKRs", "SMART"))
-expect not is_short_abbreviation(each("It", "Churn", "1:1", "RUNWAY"))

@@ -35,3 +35,15 @@ pub fn unfolded_in(source: Str, id: Str, known: List<Text> = []) -> Text {
   layers.unfold_all(reading, edit folds)
   prose.plain_text(reading, reading.pieces(folds))
 }
+
+// What may stand under a term. Only the first two show by themselves that it's a term.
+pub table Prose | is_plain: Bool | text: Str {
+  sentence      | true           | "A target."
+  sentences     | true           | "A target.\nIt's set yearly."
+  colon         | false          | "A target: a sum."
+  hyphen        | false          | "A target - a sum."
+  dash          | false          | "A target—a sum."
+  equals        | false          | "Sum = price times count"
+  wrapped       | false          | "A target: what a\nseller must\nbring in."
+  labeled       | false          | "Means: a target.\nExample: ten deals."
+}
