@@ -25,6 +25,33 @@ test "a pasted glossary is previewed, linked and kept" {
   expect tab.value("Glossary text") == kitchen
 }
 
+test "the example in README.md runs as shown" {
+  set_time_limit(120s)
+  tab = open_tab("/")
+  tab.click("Your glossary")
+  tab.type(
+    "Glossary text",
+    """
+      [Sales]
+      Pipeline: All the leads that might sign this quarter.
+      Lead: Someone who might buy.
+
+      [Engineering]
+      Lead: The engineer who guides a team.
+
+      [General]
+      Quarter: Three months.
+      """,
+  )
+  tab.click("Use this glossary")
+  expect tab.texts(css("h1")) == ["Pipeline"]
+  expect unfolded(tab)
+    == "All the leads (Someone who might buy) that might sign this quarter (Three months)."
+  expect tab.texts(css(".outlook")) == ["Only familiar words remain."]
+  tab.click("Fold back")
+  expect tab.texts(css(".passage")) == ["All the leads that might sign this quarter."]
+}
+
 test "a table of acronyms is previewed and linked" {
   set_time_limit(120s)
   tab = open_tab("/?screen=paste")
