@@ -120,8 +120,8 @@ pub fn Reader.choose(edit self, ambiguity: Ambiguity, choice: Choice) {
   choosing.add(edit @chosen, ambiguity, choice)
 }
 
-// The rest is where `wordless` stands behind `choosing`. It's empty unless the first version of the
-// page saved some of her choices.
+// Each function below asks `choosing`, which has today's rules, and then falls back on `wordless`.
+// That adds nothing unless the first version of the page saved some of her choices.
 
 pub fn Reader.choice_for(self, ambiguity: Ambiguity) -> Choice? {
   if @chosen.get(ambiguity.as_saved()) is some(choice) { return choice }
